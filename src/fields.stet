@@ -1,0 +1,56 @@
+// The fields that a map declares, and the steps that hold their values.
+import ./values { Value, Width, differ }
+
+pub table Role | is_timing: Bool {
+  address      | false  // Where the step's instruction is.
+  kind         | false  // Its opcode or mnemonic.
+  value        | false
+  timing       | true
+}
+
+// A field with no width holds a word.
+pub data Field { name: Text, width: Width?, role: Role }
+
+// One line of a log. It has a value for each field, in the order that the map declares them.
+pub data Step { line: Int, values: List<Value> }
+
+pub type Side = emulator | reference
+
+pub data Both<T> { emulator: T, reference: T }
+
+pub fn Side.other(self) -> Side {
+  if self is :emulator { :reference } else { :emulator }
+}
+
+pub fn Both.of(self, side: Side) -> edit T {
+  if side is :emulator { @emulator } else { @reference }
+}
+
+// Returns the positions of the fields whose values really differ.
+pub fn differences(fields: [Field], a: Step, b: Step) -> List<Int> {
+  require a.values.size == fields.size, b.values.size == fields.size
+  claim every at in 0..fields.size {
+    result.has(at) == (not fields[at].role.is_timing and differ(a.values[at], b.values[at]))
+  }
+
+  claim every at in result { 0 <= at < fields.size }
+
+  var found = List<Int>()
+  for at, field in fields {
+    if not field.role.is_timing and differ(a.values[at], b.values[at]) { found.push(at) }
+  }
+
+  found
+}
+
+test "only known values that aren't timing can differ" {
+  fields = [
+    Field { name: "pc", width: 16, role: :address },
+    Field { name: "a", width: 8, role: :value },
+    Field { name: "y", width: 8, role: :value },
+    Field { name: "scanline", width: 9, role: :timing },
+  ]
+  a = Step { line: 1, values: [:number(1), :number(2), :unknown, :number(4)] }
+  b = Step { line: 2, values: [:number(1), :number(3), :number(0), :number(5)] }
+  expect differences(fields, a, b) == [1]
+}

@@ -1,0 +1,46 @@
+import ./values { Value }
+
+fn pc_and_p() -> List<Field> {
+  [Field { name: "pc", width: 16, role: :address }, Field { name: "p", width: 8, role: :value }]
+}
+
+fn layout_of(pc: Place, p: Place) -> Layout {
+  Layout { sources: [Source { place: pc, notation: :hex }, Source { place: p, notation: :hex }] }
+}
+
+fn values_in(layout: Layout, line: Str) -> List<Value> {
+  var found = List<Value>()
+  layout.read(pc_and_p(), line, (_, reading) => found.push(reading.value))
+  found
+}
+
+test "a value is found by its column, its label or its characters" {
+  layout = layout_of(each(Place.column(0), :chars(0, 6)), each(Place.column(3), :chars(16, 99)))
+  expect values_in(layout, " C000:\tLDA  #1   24") == [:number(0xc000), :number(0x24)]
+
+  line = each("PC:C000 SP:FD P:24,", "[SP = FD|P = 24|PC = C000]", `{"PC": "C000", "P": "24"}`)
+  expect values_in(layout_of(:after("PC"), :after("P")), line) == [:number(0xc000), :number(0x24)]
+}
+
+test "a header names the columns" {
+  var layout = Layout { ..layout_of(:heading("pc"), :heading("Status")), separator: ',' }
+  expect layout.has_header()
+  expect layout.read_header("PC,flags") fails BadLine {
+    message: "the header has no column called Status",
+  }
+
+  layout = Layout { ..layout_of(:heading("pc"), :heading("Status")), separator: ',' }
+  layout.read_header("\"status\", op, PC")
+  expect values_in(layout, "24,, C000") == [:number(0xc000), :number(0x24)]
+}
+
+test "a value that a line lacks is unknown" {
+  layout = layout_of(:column(0), each(Place.column(2), :after("P:"), :chars(20, 22)))
+  expect values_in(layout, "C000 SP:FD") == [:number(0xc000), :unknown]
+}
+
+test "a line with no address or a bad number isn't a step" {
+  layout = layout_of(:after("PC:"), :after("P:"))
+  expect values_in(layout, "P:24") fails BadLine { message: "the line has no pc" }
+  expect values_in(layout, "PC:1 P:2G") fails BadLine { message: "can't read p as hex from \"2G\"" }
+}
