@@ -1,11 +1,11 @@
 // The fields that a map declares, and the steps that hold their values.
 import ./values { Value, Width, differ }
 
-pub table Role | is_timing: Bool {
-  address      | false  // Where the step's instruction is.
-  kind         | false  // Its opcode or mnemonic.
-  value        | false
-  timing       | true
+pub table Role | is_timing: Bool | is_unique: Bool | may_be_text: Bool {
+  address      | false           | true            | false  // Where the step's instruction is.
+  kind         | false           | true            | true   // Its opcode or mnemonic.
+  value        | false           | false           | true
+  timing       | true            | false           | true
 }
 
 // A field with no width holds a word.

@@ -1,0 +1,160 @@
+// The map file, which declares the fields and says where each log has them.
+import ./fields { Both, Field, Role, Side }
+import ./layouts { Layout, Place, Source }
+import ./values { Notation, Width }
+
+// What the steps mean, whichever log they come from.
+pub data Machine {
+  fields: List<Field>,
+  address: Size,  // This and `kind` are positions in `fields`.
+  kind: Size?,
+}
+
+pub data TraceMap { machine: Machine, layouts: Both<Layout> }
+
+// There's no line if the mistake is in the map as a whole.
+pub data BadMap { line: Int?, message: Text }
+
+type Mistake { message: Text }
+
+// A map that's partly read. `section` is the log that the latest `log` line named.
+type Draft { fields: List<Field> = [], layouts: Both<Layout>, section: Side? = none }
+
+pub fn parse(text: Str) -> TraceMap {
+  empty = Layout { sources: [] }
+  var draft = Draft { layouts: Both { emulator: empty, reference: empty } }
+  for index, line in text.trim_prefix("\u{feff}").lines() {
+    words = line.words().list()
+    if words.is_empty() or words[0].starts_with("#") { continue }
+    draft.read_line(words) catch e { fail BadMap { line: index + 1, message: e.message } }
+  }
+
+  draft.finish() catch e { fail BadMap { line: none, message: e.message } }
+}
+
+fn Draft.read_line(edit self, words: [Str]) {
+  if words is ["log", name] {
+    @section = Side.from_name(name)
+      else fail Mistake { message: "expected `log emulator` or `log reference`" }
+  } else if @section is some(side) {
+    read_layout_line(edit @layouts.of(side), @fields, words)
+  } else {
+    @read_machine_line(words)
+  }
+}
+
+fn Draft.read_machine_line(edit self, words: [Str]) {
+  match words {
+    ["field", name, width] => @declare(name, width, "value")
+    ["field", name, width, role] => @declare(name, width, role)
+    else => fail Mistake { message: "expected `field NAME WIDTH [ROLE]` or `log`" }
+  }
+}
+
+fn Draft.declare(edit self, name: Str, width_word: Str, role_word: Str) {
+  if @fields.any(field => field.name == name) {
+    fail Mistake { message: "{name} is declared twice" }
+  }
+
+  role = Role.from_name(role_word) else fail Mistake {
+    message: "the role must be one of {Role.all.map(role => role.name).join(", ")}",
+  }
+
+  if role.is_unique and @fields.any(field => field.role == role) {
+    fail Mistake { message: "only one field can be the {role.name}" }
+  }
+
+  width = parse_width(width_word)
+  if width is none and not role.may_be_text {
+    fail Mistake { message: "the {role.name} field must be a number" }
+  }
+
+  @fields.push(Field { name, width, role })
+  for side in Side.all { @layouts.of(side).sources.push(none) }
+}
+
+fn parse_width(word: Str) -> Width? {
+  if word == "text" { return none }
+  if word.parse_digits(10) is some(number) and Width.of(number) is some(width) { return width }
+  fail Mistake { message: "the width must be from 1 to 64 bits, or `text`" }
+}
+
+fn position_of(fields: [Field], name: Str) -> Int {
+  fields.find_where(field => field.name == name)
+    else fail Mistake { message: "no field is called {name}" }
+}
+
+fn read_layout_line(edit layout: Layout, fields: [Field], words: [Str]) {
+  match words {
+    [name, "=", how, argument, ..] => {
+      at = position_of(fields, name)
+      if layout.sources[at] is not none { fail Mistake { message: "{name} is mapped twice" } }
+      layout.sources[at] = parse_source(fields[at], parse_place(how, argument), words[4..])
+    }
+    ["separator", "tab"] => layout.separator = '\t'
+    ["separator", mark] if mark.size == 1 => layout.separator = mark[0]
+    ["skip", count] => layout.skipped_lines = parse_count(count)
+    ["ignore", _, ..] => layout.ignored_prefixes.push(words[1..].join(" "))
+    else => fail Mistake {
+      message: "expected `NAME = PLACE`, `separator CHARACTER`, `skip COUNT`, `ignore PREFIX` or `log`",
+    }
+  }
+}
+
+fn parse_source(field: Field, take place: Place, options: [Str]) -> Source {
+  var source = Source { place, notation: if field.role.is_timing { :decimal } else { :hex } }
+  for option in options {
+    source.notation = Notation.from_name(option)
+      else fail Mistake { message: "expected hex, decimal, binary or letters, and not {option}" }
+  }
+
+  source
+}
+
+fn parse_place(how: Str, argument: Str) -> Place {
+  match how {
+    "column" => :column(parse_position(argument))
+    "heading" => :heading(argument)
+    "after" => :after(argument)
+    "chars" => {
+      (first, last) = argument.cut('-')
+      from = parse_position(first)
+      to = parse_position(last else first) + 1
+      if to <= from {
+        fail Mistake { message: "the range {argument} runs backward" }
+      }
+
+      :chars(from, to)
+    }
+    else => fail Mistake {
+      message: "expected `column N`, `heading NAME`, `after LABEL` or `chars N-M`",
+    }
+  }
+}
+
+fn parse_count(word: Str) -> Size {
+  if word.parse_digits(10) is some(number) and Size.of(number) is some(count) { return count }
+  fail Mistake { message: "{word} isn't a count" }
+}
+
+// The map counts from 1, and the result counts from 0.
+fn parse_position(word: Str) -> Size {
+  Size.of(parse_count(word) - 1) else fail Mistake { message: "positions begin at 1" }
+}
+
+fn Draft.finish(self) -> TraceMap {
+  address = @fields.find_where(field => field.role is :address)
+    else fail Mistake { message: "no field has the role `address`" }
+  @require_in_both_logs(address)
+
+  kind = @fields.find_where(field => field.role is :kind)
+  TraceMap { machine: Machine { fields: @fields, address, kind }, layouts: @layouts }
+}
+
+fn Draft.require_in_both_logs(self, at: Int) {
+  for side in Side.all {
+    if @layouts.of(side).sources[at] is none {
+      fail Mistake { message: "`log {side.name}` must say where {@fields[at].name} is" }
+    }
+  }
+}
