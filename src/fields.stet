@@ -18,9 +18,14 @@ pub type Side = emulator | reference
 
 pub data Both<T> { emulator: T, reference: T }
 
+// A step of each log, which the comparison has lined up.
+pub type Pair = Both<Frozen<Step>>
+
 pub fn Side.other(self) -> Side {
   if self is :emulator { :reference } else { :emulator }
 }
+
+pub fn Both.same<T: Copy>(value: T) -> Both<T> { Both { emulator: value, reference: value } }
 
 pub fn Both.of(self, side: Side) -> edit T {
   if side is :emulator { @emulator } else { @reference }

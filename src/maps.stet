@@ -21,8 +21,7 @@ type Mistake { message: Text }
 type Draft { fields: List<Field> = [], layouts: Both<Layout>, section: Side? = none }
 
 pub fn parse(text: Str) -> TraceMap {
-  empty = Layout { sources: [] }
-  var draft = Draft { layouts: Both { emulator: empty, reference: empty } }
+  var draft = Draft { layouts: Both.same(Layout { sources: [] }) }
   for index, line in text.trim_prefix("\u{feff}").lines() {
     words = line.words().list()
     if words.is_empty() or words[0].starts_with("#") { continue }

@@ -1,0 +1,57 @@
+// Compares logs that are written out in a test.
+import io
+import ./alignment { Outcome }
+import ./fields { Both, Side }
+import ./logs { Log }
+import ./maps { TraceMap }
+import ./tallies { Reason }
+import ./traces { Trace }
+
+// A map for two logs whose columns are these fields, in order. `rules` are more of its lines.
+pub fn plain_map(fields: [Str], rules: Str = "") -> Text {
+  var declarations = "", layout = ""
+  for at, field in fields {
+    declarations.add("field {field}\n")
+    layout.add("{field.cut(' ').0} = column {at + 1}\n")
+  }
+
+  "{declarations}{rules}\nlog emulator\n{layout}log reference\n{layout}"
+}
+
+// In `text`, a comma ends each line.
+fn trace_of(map: TraceMap, side: Side, text: Str) -> Trace {
+  path: Path = "./{side.name}"
+  io.save(path, text.replace(",", "\n"), durable: false)
+  Trace.new(Log.new(io.reader(path), map.machine.fields, map.layouts.of(side)))
+}
+
+// The tallies in the result cover the whole of both logs.
+pub fn compare_logs(map_text: Str, emulator: Str, reference: Str) -> Outcome {
+  map = maps.parse(map_text)
+  var traces = Both {
+    emulator: trace_of(map, :emulator, emulator),
+    reference: trace_of(map, :reference, reference),
+  }
+
+  var outcome = alignment.compare(map.machine, edit traces)
+  for side in Side.all {
+    expect traces.of(side).log.unreadable is none
+    outcome.seen.tallies.of(side) = traces.of(side).finish(outcome.seen.tallies.of(side)).tally
+  }
+
+  outcome
+}
+
+// The finding in a few words. Line numbers are the emulator's and then the reference's.
+pub fn brief(outcome: Outcome) -> Text {
+  match outcome.finding {
+    :agreed => "agreed"
+    :diverged(found) =>
+      "fields {found.differing} at {found.steps.emulator.line}/{found.steps.reference.line}"
+    :ended(ending) => "{ending.side.name} ended before {ending.next.line}"
+  }
+}
+
+pub fn counts(outcome: Outcome, reason: Reason) -> (Int, Int) {
+  (outcome.seen.tallies.emulator.count(reason), outcome.seen.tallies.reference.count(reason))
+}
