@@ -1,0 +1,148 @@
+// Puts the outcome of a comparison into words.
+import unicode
+import ./alignment { Observations, Outcome }
+import ./fields { Both, Field, Pair, Side, Step }
+import ./findings { Divergence, Ending }
+import ./logs { Summary }
+import ./maps { Machine }
+import ./tallies { Reason }
+import ./values { Value }
+
+pub fn finding(machine: Machine, outcome: Outcome) -> Text {
+  match outcome.finding {
+    :agreed => "No divergence: the logs agree to their ends.\n"
+    :diverged(divergence) => diverged(machine, divergence)
+    :ended(ending) => ended(machine, ending)
+  }
+}
+
+fn diverged(machine: Machine, divergence: Divergence) -> Text {
+  names = divergence.differing.map(at => machine.fields[at].name)
+  verb = if names.size == 1 { "differs" } else { "differ" }
+  var text = "Divergence: {names.join(", ")} {verb} at {lines_of(divergence.steps)}.\n\n"
+  text.add(step_table(machine.fields, divergence))
+  text
+}
+
+// The last steps that agreed, and then the two that don't, with the differences underlined.
+fn step_table(fields: [Field], divergence: Divergence) -> Text {
+  var rows: List<List<Text>> = [cells(["", "line"], fields.map(field => field.name))]
+  for pair in divergence.context { rows.append(pair_rows(fields, pair, " ")) }
+  rows.append(pair_rows(fields, divergence.steps, ">"))
+
+  marks = List.filled_by(fields.size, at => {
+    width = show(fields[at], divergence.steps.emulator.values[at]).size
+    if divergence.differing.has(at) { "^".repeat(width) } else { "" }
+  })
+
+  rows.push(cells(["", ""], marks))
+  unicode.format_table(rows, [:left, :right])
+}
+
+fn pair_rows(fields: [Field], pair: Pair, marker: Str) -> List<List<Text>> {
+  Side.all.map(side => {
+    step = pair.of(side)
+    shown = List.filled_by(fields.size, at => show(fields[at], step.values[at]))
+    cells(["{marker} {side.name}", "{step.line}"], shown)
+  })
+}
+
+fn cells(take first: List<Text>, take rest: List<Text>) -> List<Text> { first + rest }
+
+fn ended(machine: Machine, ending: Ending) -> Text {
+  var text = "Incomplete: no value differs, but the {ending.side.name}'s log ends first.\n"
+  text.add("The {ending.side.other().name} goes on at {describe(machine, ending.next.value)}.\n")
+  text
+}
+
+// Warns of a divergence that may come from a damaged log, and not from the emulator.
+pub fn damage(side: Side, step: Step, log: logs.Log) -> Text {
+  var text = ""
+  if log.unfinished_line == step.line {
+    text.add("\nThe {side.name}'s line {step.line} has no line ending, so it may be cut off.\n")
+  }
+
+  if log.unreadable is some(bad) {
+    text.add("\nThe {side.name}'s log couldn't be read from line {bad.line} on: {bad.message}.\n")
+  }
+
+  text
+}
+
+// Says what wasn't compared: fields, bits and lines.
+pub fn coverage(fields: [Field], seen: Observations, summaries: Both<Summary>) -> Text {
+  var gaps = List<Text>()
+  for at, field in fields {
+    for side in Side.all {
+      summary = summaries.of(side)
+      unknown = seen.unknown_counts.of(side)[at]
+      if unknown > 0 {
+        share = if unknown == summary.tally.count(:compared) {
+          "every step"
+        } else {
+          unknown.with_noun("step")
+        }
+
+        gaps.push("{field.name} is unknown in {share} of the {side.name}'s log")
+      }
+
+      if summary.first_cut_lines[at] is some(line) and field.width is some(width) {
+        gaps.push(
+          "{field.name} has more than {width} bits in the {side.name}'s log, first at line {line}"
+        )
+      }
+    }
+  }
+
+  section("Not compared", gaps.join("\n")) + section("Lines", tally_table(summaries))
+}
+
+fn tally_table(summaries: Both<Summary>) -> Text {
+  (emulator, reference) = (summaries.emulator.tally, summaries.reference.tally)
+  var rows: List<List<Text>> = [["emulator", "reference"]]
+  for reason in Reason.all {
+    if emulator.count(reason) > 0 or reference.count(reason) > 0 {
+      rows.push([
+        emulator.count(reason).with_commas(),
+        reference.count(reason).with_commas(),
+        reason.text,
+      ])
+    }
+  }
+
+  rows.push([emulator.total.with_commas(), reference.total.with_commas(), "in all"])
+  unicode.format_table(rows, [:right, :right])
+}
+
+// A section with no body is left out.
+fn section(title: Str, body: Str) -> Text {
+  if body.is_empty() { return "" }
+  "\n{title}\n" + body.lines().map(line => "  {line}\n").join("")
+}
+
+fn lines_of(pair: Pair) -> Text {
+  "emulator line {pair.emulator.line} and reference line {pair.reference.line}"
+}
+
+// As in "line 12 (C004 LDA)".
+fn describe(machine: Machine, step: Step) -> Text {
+  var text = show(machine.fields[machine.address], step.values[machine.address])
+  if machine.kind is some(at) and step.values[at].is_known() {
+    text.add(" {show(machine.fields[at], step.values[at])}")
+  }
+
+  "line {step.line} ({text})"
+}
+
+// Timing is shown in decimal, and other numbers in hex.
+fn show(field: Field, value: Value) -> Text {
+  match value {
+    :unknown => "?"
+    :word(word) => word
+    :number(number) if field.role.is_timing => "{number}"
+    :number(number) => {
+      width = field.width else panic("only a field with a width holds a number")
+      number.hex(width.ceil_div(4)).upper_ascii()
+    }
+  }
+}
