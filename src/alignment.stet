@@ -1,6 +1,6 @@
 // Walks through both traces together, as far as the first difference that matters.
 import ./fields { Both, Pair, Side, differences }
-import ./findings { Divergence, Ending, Finding }
+import ./findings { Divergence, Ending, Finding, Suspect }
 import ./maps { Machine }
 import ./tallies { Tally }
 import ./traces { Trace }
@@ -35,7 +35,8 @@ fn Walk.run(edit self, edit traces: Both<Trace>) -> Finding {
     differing = differences(@machine.fields, pair.emulator.value, pair.reference.value)
     @pass(edit traces, pair)
     if not differing.is_empty() {
-      return :diverged(Divergence { steps: pair, differing, context: history.into_list() })
+      suspects = differing.map(field => suspect(traces, field))
+      return :diverged(Divergence { steps: pair, suspects, context: history.into_list() })
     }
 
     history.push_back(pair)
@@ -45,6 +46,15 @@ fn Walk.run(edit self, edit traces: Both<Trace>) -> Finding {
 
 fn next_pair(edit traces: Both<Trace>) -> Pair? {
   Both { emulator: try traces.emulator.peek(), reference: try traces.reference.peek() }
+}
+
+fn suspect(traces: Both<Trace>, field: Int) -> Suspect {
+  writes = Both {
+    emulator: traces.emulator.writers.last_write(field),
+    reference: traces.reference.writers.last_write(field),
+  }
+
+  Suspect { field, writes }
 }
 
 // At least one of the traces has ended.
@@ -59,7 +69,7 @@ fn ending(edit traces: Both<Trace>) -> Finding {
 // Moves past two steps that have been compared.
 fn Walk.pass(edit self, edit traces: Both<Trace>, pair: Pair) {
   for side in Side.all {
-    _ = traces.of(side).advance()
+    traces.of(side).advance(@machine)
     @seen.tallies.of(side).add(:compared)
     for at, value in pair.of(side).values {
       if not value.is_known() { @seen.unknown_counts.of(side)[at] += 1 }

@@ -1,11 +1,12 @@
 // The fields that a map declares, and the steps that hold their values.
 import ./values { Value, Width, differ }
 
-pub table Role | is_timing: Bool | is_unique: Bool | may_be_text: Bool {
-  address      | false           | true            | false  // Where the step's instruction is.
-  kind         | false           | true            | true   // Its opcode or mnemonic.
-  value        | false           | false           | true
-  timing       | true            | false           | true
+// A field that `is_state` holds something that steps write, such as a register.
+pub table Role | is_state: Bool | is_timing: Bool | is_unique: Bool | may_be_text: Bool {
+  address      | false          | false           | true            | false  // Where the step's instruction is.
+  kind         | false          | false           | true            | true  // Its opcode or mnemonic.
+  value        | true           | false           | false           | true
+  timing       | false          | true            | false           | true
 }
 
 // A field with no width holds a word.

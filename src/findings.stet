@@ -1,13 +1,17 @@
 // What a comparison can conclude.
-import ./fields { Pair, Side, Step }
+import ./fields { Both, Pair, Side, Step }
+import ./writers { Write }
 
 pub type Finding = agreed | diverged(Divergence) | ended(Ending)
 
 pub data Divergence {
   steps: Pair,
-  differing: List<Int>,  // The positions of the fields that differ.
-  context: List<Pair>,   // The last few steps that agreed.
+  suspects: List<Suspect>,
+  context: List<Pair>,  // The last few steps that agreed.
 }
+
+// A field that differs, and what last wrote it in each log.
+pub data Suspect { field: Int, writes: Both<Write?> }
 
 // The log of `side` has no more steps, and the other goes on with `next`.
 pub data Ending { side: Side, next: Frozen<Step> }

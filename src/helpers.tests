@@ -22,7 +22,7 @@ pub fn plain_map(fields: [Str], rules: Str = "") -> Text {
 fn trace_of(map: TraceMap, side: Side, text: Str) -> Trace {
   path: Path = "./{side.name}"
   io.save(path, text.replace(",", "\n"), durable: false)
-  Trace.new(Log.new(io.reader(path), map.machine.fields, map.layouts.of(side)))
+  Trace.new(map.machine, Log.new(io.reader(path), map.machine.fields, map.layouts.of(side)))
 }
 
 // The tallies in the result cover the whole of both logs.
@@ -46,8 +46,7 @@ pub fn compare_logs(map_text: Str, emulator: Str, reference: Str) -> Outcome {
 pub fn brief(outcome: Outcome) -> Text {
   match outcome.finding {
     :agreed => "agreed"
-    :diverged(found) =>
-      "fields {found.differing} at {found.steps.emulator.line}/{found.steps.reference.line}"
+    :diverged(found) => "fields {found.suspects.map(suspect => suspect.field)} at {found.steps.emulator.line}/{found.steps.reference.line}"
     :ended(ending) => "{ending.side.name} ended before {ending.next.line}"
   }
 }

@@ -38,7 +38,7 @@ fn read_map(file: cli.File) -> TraceMap {
 
 fn open_trace(map: TraceMap, side: Side, file: cli.FileOrDash) -> Trace {
   reader = io.reader_or_stdin(file.path())
-  var trace = Trace.new(Log.new(reader, map.machine.fields, map.layouts.of(side)))
+  var trace = Trace.new(map.machine, Log.new(reader, map.machine.fields, map.layouts.of(side)))
   if trace.peek() is none {
     refuse_unreadable(trace.log, file)
     fail BadInput { message: "{file.text()}: the log has no steps" }

@@ -46,6 +46,10 @@ test "a divergence is shown with the steps before it, and every line is counted"
     > reference     4  8004  STA  0B  00
                                   ^^
 
+    Last write of a
+      emulator   line 3 (8002 ADC)  05 -> 0A
+      reference  line 3 (8002 ADC)  05 -> 0B
+
     Not compared
       a has more than 8 bits in the emulator's log, first at line 3
       y is unknown in every step of the emulator's log

@@ -1,13 +1,18 @@
 // The map file, which declares the fields and says where each log has them.
-import ./fields { Both, Field, Role, Side }
+import ./fields { Both, Field, Role, Side, Step }
 import ./layouts { Layout, Place, Source }
-import ./values { Notation, Width }
+import ./values { Notation, Value, Width }
+
+// Whether a line shows the values from before its step or after it.
+pub type State = before | after
 
 // What the steps mean, whichever log they come from.
 pub data Machine {
   fields: List<Field>,
   address: Size,  // This and `kind` are positions in `fields`.
   kind: Size?,
+  state: State,
+  writes: Map<Value, List<Int>>,  // The fields that each kind of step is declared to write.
 }
 
 pub data TraceMap { machine: Machine, layouts: Both<Layout> }
@@ -18,7 +23,19 @@ pub data BadMap { line: Int?, message: Text }
 type Mistake { message: Text }
 
 // A map that's partly read. `section` is the log that the latest `log` line named.
-type Draft { fields: List<Field> = [], layouts: Both<Layout>, section: Side? = none }
+type Draft {
+  fields: List<Field> = [],
+  state: State = :before,
+  writes: Map<Value, List<Int>> = Map(),
+  layouts: Both<Layout>,
+  section: Side? = none,
+}
+
+pub fn Machine.fields_written_by(self, step: Step) -> [Int] {
+  if @writes.is_empty() { return [] }
+  kind = @kind else panic("`writes` is refused without a kind")
+  @writes.get(step.values[kind]) else []
+}
 
 pub fn parse(text: Str) -> TraceMap {
   var draft = Draft { layouts: Both.same(Layout { sources: [] }) }
@@ -46,8 +63,37 @@ fn Draft.read_machine_line(edit self, words: [Str]) {
   match words {
     ["field", name, width] => @declare(name, width, "value")
     ["field", name, width, role] => @declare(name, width, role)
-    else => fail Mistake { message: "expected `field NAME WIDTH [ROLE]` or `log`" }
+    ["state", "before"] => @state = :before
+    ["state", "after"] => @state = :after
+    ["writes", name, _, ..] => @declare_writes(name, words[2..])
+    else => fail Mistake {
+      message: "expected `field NAME WIDTH [ROLE]`, `state before`, `state after`, `writes FIELD KIND...` or `log`",
+    }
   }
+}
+
+fn Draft.declare_writes(edit self, name: Str, kinds: [Str]) {
+  written = position_of(@fields, name)
+  if not @fields[written].role.is_state {
+    fail Mistake { message: "{name} isn't a value that steps write" }
+  }
+
+  kind = @fields.first_where(field => field.role is :kind)
+    else fail Mistake { message: "declare a field with the role `kind` first" }
+  for word in kinds {
+    @writes.get_or_insert(parse_value(kind, word), []).push(written)
+  }
+}
+
+// The map writes a field's numbers in hex.
+fn parse_value(field: Field, word: Str) -> Value {
+  reading = match field.width {
+    some(width) => values.read_number(word, :hex, width)
+    none => values.read_word(word).map(value => values.Reading { value })
+  }
+
+  if reading is some(read) and read.value.is_known() and not read.is_cut { return read.value }
+  fail Mistake { message: "{field.name} can't be {word}" }
 }
 
 fn Draft.declare(edit self, name: Str, width_word: Str, role_word: Str) {
@@ -147,7 +193,8 @@ fn Draft.finish(self) -> TraceMap {
   @require_in_both_logs(address)
 
   kind = @fields.find_where(field => field.role is :kind)
-  TraceMap { machine: Machine { fields: @fields, address, kind }, layouts: @layouts }
+  machine = Machine { fields: @fields, address, kind, state: @state, writes: @writes }
+  TraceMap { machine, layouts: @layouts }
 }
 
 fn Draft.require_in_both_logs(self, at: Int) {

@@ -59,6 +59,13 @@ test "a mistake is reported with its line" {
   expect mistake("log reference", "log mine") == "13: expected `log emulator` or `log reference`"
 }
 
+test "`writes` needs a value and a kind" {
+  expect mistake("9 timing", "9 timing\nwrites dot LDA") == "6: dot isn't a value that steps write"
+  expect mistake("field op text kind", "field b 8\nwrites b LDA")
+    == "4: declare a field with the role `kind` first"
+  expect mistake("op text kind", "op 8 kind\nfield b 8\nwrites b 1FF") == "5: op can't be 1FF"
+}
+
 test "both logs need an address" {
   expect mistake("16 address", "16") == "0: no field has the role `address`"
   expect mistake("pc = heading PC", "") == "0: `log reference` must say where pc is"

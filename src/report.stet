@@ -2,11 +2,12 @@
 import unicode
 import ./alignment { Observations, Outcome }
 import ./fields { Both, Field, Pair, Side, Step }
-import ./findings { Divergence, Ending }
+import ./findings { Divergence, Ending, Suspect }
 import ./logs { Summary }
 import ./maps { Machine }
 import ./tallies { Reason }
 import ./values { Value }
+import ./writers { Write }
 
 pub fn finding(machine: Machine, outcome: Outcome) -> Text {
   match outcome.finding {
@@ -17,11 +18,33 @@ pub fn finding(machine: Machine, outcome: Outcome) -> Text {
 }
 
 fn diverged(machine: Machine, divergence: Divergence) -> Text {
-  names = divergence.differing.map(at => machine.fields[at].name)
+  names = divergence.suspects.map(suspect => machine.fields[suspect.field].name)
   verb = if names.size == 1 { "differs" } else { "differ" }
   var text = "Divergence: {names.join(", ")} {verb} at {lines_of(divergence.steps)}.\n\n"
   text.add(step_table(machine.fields, divergence))
+  for suspect in divergence.suspects { text.add(last_writes(machine, divergence.steps, suspect)) }
   text
+}
+
+fn last_writes(machine: Machine, steps: Pair, suspect: Suspect) -> Text {
+  field = machine.fields[suspect.field]
+  if field.role is :kind { return "" }  // A trace doesn't show what wrote the code.
+
+  rows = Side.all.map(side => {
+    value = show(field, steps.of(side).values[suspect.field])
+    match suspect.writes.of(side) {
+      some(write) =>
+        cells([side.name, writer(machine, write)], ["{show(field, write.replaced)} -> {value}"])
+      none => cells([side.name, "none in this log"], ["always {value}"])
+    }
+  })
+
+  section("Last write of {field.name}", unicode.format_table(rows, []))
+}
+
+fn writer(machine: Machine, write: Write) -> Text {
+  step = describe(machine, write.by.value)
+  if write.uncertain_since is some(line) { "between line {line} and {step}" } else { step }
 }
 
 // The last steps that agreed, and then the two that don't, with the differences underlined.
@@ -32,7 +55,7 @@ fn step_table(fields: [Field], divergence: Divergence) -> Text {
 
   marks = List.filled_by(fields.size, at => {
     width = show(fields[at], divergence.steps.emulator.values[at]).size
-    if divergence.differing.has(at) { "^".repeat(width) } else { "" }
+    if divergence.suspects.any(suspect => suspect.field == at) { "^".repeat(width) } else { "" }
   })
 
   rows.push(cells(["", ""], marks))

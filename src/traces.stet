@@ -1,11 +1,19 @@
 // The steps of one log that the comparison hasn't reached yet. They're only read when needed.
 import ./fields { Step }
 import ./logs { Log, Summary }
+import ./maps { Machine }
 import ./tallies { Tally }
+import ./writers { Writers }
 
-pub type Trace { pub readonly log: Log, ahead: Deque<Frozen<Step>> = Deque() }
+pub type Trace {
+  pub readonly log: Log,
+  ahead: Deque<Frozen<Step>> = Deque(),
+  pub readonly writers: Writers,
+}
 
-pub fn Trace.new(take log: Log) -> Trace { Trace { log } }
+pub fn Trace.new(machine: Machine, take log: Log) -> Trace {
+  Trace { log, writers: Writers.new(machine) }
+}
 
 // Position 0 is the next step. Returns none if the trace ends first.
 pub fn Trace.peek(edit self, at: Int = 0) -> Frozen<Step>? {
@@ -13,8 +21,9 @@ pub fn Trace.peek(edit self, at: Int = 0) -> Frozen<Step>? {
   @ahead[at]
 }
 
-pub fn Trace.advance(edit self) -> Frozen<Step> {
-  @ahead.pop_front() else panic("a step is peeked at before it's passed")
+pub fn Trace.advance(edit self, machine: Machine) {
+  step = @ahead.pop_front() else panic("a step is peeked at before it's passed")
+  @writers.observe(machine, step)
 }
 
 // Counts all that's left. `passed` says what became of the steps so far.

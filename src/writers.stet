@@ -1,0 +1,56 @@
+// Remembers which step of a log last wrote each field.
+import ./fields { Step }
+import ./maps { Machine }
+import ./values { Value, differ }
+
+pub data Write {
+  by: Frozen<Step>,
+  replaced: Value,
+  // If the lines before didn't show the field, any step from this line on could be the writer.
+  uncertain_since: Int? = none,
+}
+
+// The latest value that the log showed, and the line that showed it.
+type Track { value: Value = :unknown, line: Int = 0, write: Write? = none }
+
+pub type Writers { tracks: List<Track>, previous: Frozen<Step>? = none }
+
+pub fn Writers.new(machine: Machine) -> Writers {
+  Writers { tracks: machine.fields.map(_ => Track {}) }
+}
+
+pub fn Writers.last_write(self, field: Int) -> Write? { @tracks[field].write }
+
+// Takes the log's next step into account.
+pub fn Writers.observe(edit self, machine: Machine, step: Frozen<Step>) {
+  // Whichever state a line shows, the step before it chose its address.
+  if @previous is some(previous) {
+    @tracks[machine.address].write = Write {
+      by: previous,
+      replaced: previous.values[machine.address],
+    }
+  }
+
+  author: Frozen<Step>? = if machine.state is :after { step } else { @previous }
+  declared = if author is some(by) { machine.fields_written_by(by.value) } else { [] }
+  for at, field in machine.fields {
+    if not field.role.is_state { continue }
+    edit track = @tracks[at]
+    value = step.values[at]
+    if author is some(by) {
+      if declared.has(at) {
+        track = Track { write: Write { by, replaced: track.value } }
+      } else if differ(track.value, value) {
+        uncertain_since: Int? = if @previous?.line == track.line { none } else { track.line }
+        track.write = Write { by, replaced: track.value, uncertain_since }
+      }
+    }
+
+    if value.is_known() {
+      track.value = value
+      track.line = step.line
+    }
+  }
+
+  @previous = step
+}

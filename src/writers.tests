@@ -1,0 +1,44 @@
+import system { FakeDisk }
+import ./fields { Side }
+import ./helpers { compare_logs, plain_map }
+
+with Fs, Disk, FileInfo, FileControl = FakeDisk.new()
+
+// The lines that last wrote the first field that differs.
+fn blamed(rules: Str, emulator: Str, reference: Str) -> Text {
+  map = plain_map(["pc 16 address", "op text kind", "a 8"], rules)
+  :diverged(divergence) = compare_logs(map, emulator, reference).finding else return "no divergence"
+  Side.all
+    .map(side => match divergence.suspects[0].writes.of(side) {
+      none => "none"
+      some(Write { by, uncertain_since: some(line), .. }) => "{line} to {by.line}"
+      some(write) => "{write.by.line}"
+    })
+    .join("/")
+}
+
+test "the writer depends on whether a line shows the state before or after its step" {
+  (emulator, reference) = ("1 LDA 0, 2 ADC 5, 3 STA 8", "1 LDA 0, 2 ADC 5, 3 STA 9")
+  expect blamed(each("", "state before"), emulator, reference) == "2/2"
+  expect blamed("state after", emulator, reference) == "3/3"
+}
+
+test "a write that leaves the value as it was only shows if the map declares it" {
+  (emulator, reference) =
+    ("1 LDA 0, 2 NOP 5, 3 ADC 5, 4 STA 5", "1 LDA 0, 2 NOP 5, 3 ADC 5, 4 STA 6")
+  expect blamed("", emulator, reference) == "1/3"
+  expect blamed("writes a lda adc", emulator, reference) == "3/3"
+}
+
+test "the step before wrote an address" {
+  expect blamed(each("", "state after"), "1 CMP 0, 2 BEQ 0, 3 NOP 0", "1 CMP 0, 2 BEQ 0, 9 NOP 0")
+    == "2/2"
+}
+
+test "a value that differs from the start has no writer" {
+  expect blamed("", "1 NOP 0", "1 NOP 1") == "none/none"
+}
+
+test "lines that lack the field make its writer uncertain" {
+  expect blamed("", "1 A 0, 2 B, 3 C, 4 D 7", "1 A 0, 2 B 0, 3 C 6, 4 D 6") == "1 to 3/2"
+}
