@@ -1,6 +1,6 @@
 // Compares logs that are written out in a test.
 import io
-import ./alignment { Outcome }
+import ./alignment { Limits, Outcome }
 import ./fields { Both, Side }
 import ./logs { Log }
 import ./maps { TraceMap }
@@ -26,14 +26,19 @@ fn trace_of(map: TraceMap, side: Side, text: Str) -> Trace {
 }
 
 // The tallies in the result cover the whole of both logs.
-pub fn compare_logs(map_text: Str, emulator: Str, reference: Str) -> Outcome {
+pub fn compare_logs(
+  map_text: Str,
+  emulator: Str,
+  reference: Str,
+  limits: Limits = Limits {},
+) -> Outcome {
   map = maps.parse(map_text)
   var traces = Both {
     emulator: trace_of(map, :emulator, emulator),
     reference: trace_of(map, :reference, reference),
   }
 
-  var outcome = alignment.compare(map.machine, edit traces)
+  var outcome = alignment.compare(map.machine, limits, edit traces)
   for side in Side.all {
     expect traces.of(side).log.unreadable is none
     outcome.seen.tallies.of(side) = traces.of(side).finish(outcome.seen.tallies.of(side)).tally

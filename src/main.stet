@@ -5,7 +5,7 @@ import cli
 import io
 import printf
 import system
-import ./alignment
+import ./alignment { Limit, Limits }
 import ./fields { Both, Side }
 import ./findings { Finding }
 import ./logs { Log }
@@ -15,9 +15,10 @@ import ./traces { Trace }
 
 // Finds the first difference that matters between an emulator's trace and a reference trace.
 data Options {
-  map: cli.File,              // declares the fields, and where each log has them
-  emulator: cli.FileOrDash,   // the emulator's log, or - for standard input
-  reference: cli.FileOrDash,  // the reference log, or - for standard input
+  map: cli.File,                         // declares the fields, and where each log has them
+  emulator: cli.FileOrDash,              // the emulator's log, or - for standard input
+  reference: cli.FileOrDash,             // the reference log, or - for standard input
+  max_loop: Limit = Limits {}.max_loop,  // the most steps in one pass of a waiting loop
 }
 
 Options is cli.Cli {
@@ -69,7 +70,8 @@ fn run(options: Options) -> Finding {
     reference: open_trace(map, :reference, options.reference),
   }
 
-  outcome = alignment.compare(map.machine, edit traces)
+  limits = Limits { max_loop: options.max_loop }
+  outcome = alignment.compare(map.machine, limits, edit traces)
 
   var text = report.finding(map.machine, outcome)
   if outcome.finding is :diverged(divergence) {
@@ -83,7 +85,7 @@ fn run(options: Options) -> Finding {
   }
 
   // This is printed first, since counting the rest of two huge logs takes a while.
-  print(text)
+  print(text + report.timing(map.machine, outcome.seen))
 
   summaries = Both {
     emulator: traces.emulator.finish(outcome.seen.tallies.emulator),

@@ -50,6 +50,8 @@ test "a divergence is shown with the steps before it, and every line is counted"
       emulator   line 3 (8002 ADC)  05 -> 0A
       reference  line 3 (8002 ADC)  05 -> 0B
 
+    The emulator's log couldn't be read from line 5 on: can't read pc as hex from "Segmentation".
+
     Not compared
       a has more than 8 bits in the emulator's log, first at line 3
       y is unknown in every step of the emulator's log
@@ -59,7 +61,8 @@ test "a divergence is shown with the steps before it, and every line is counted"
              3          3  compared
              0          1  the header
              1          0  ignored, as the map says
-             1          1  after the comparison stopped
+             1          0  unreadable
+             0          1  after the comparison stopped
              5          5  in all
 
     """
@@ -81,6 +84,22 @@ test "only logs that agree to their ends exit with 0" with scenarios {
     expect run_with("8000\n8002\n8004\n8007\noops\n")
       == trouble("-:5: can't read pc as hex from \"oops\"")
     expect run_with(each("", "# nothing\n")) == trouble("-: the log has no steps")
+  })
+}
+
+test "folded loops are listed, and so is one that never ends" with scenarios {
+  with_tool(() => {
+    waited = run_with("8000\n8002\n8004\n8004\n8004\n8007\n")
+    expect waited.exit_code == 0
+    expect waited.stdout.contains(
+      "  loop at  emulator  reference\n  8004            2          0\n"
+    )
+
+    stuck = run_with("8000\n8002\n8004\n8004\n8004\n")
+    expect stuck.exit_code == 3
+    expect stuck.stdout.contains(
+      "went round a waiting loop 2 more times, from line 4 (8004), and never left it"
+    )
   })
 }
 

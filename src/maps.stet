@@ -31,6 +31,11 @@ type Draft {
   section: Side? = none,
 }
 
+pub fn Machine.address_of(self, step: Step) -> u64 {
+  :number(address) = step.values[@address] else panic("a line with no address isn't a step")
+  address
+}
+
 pub fn Machine.fields_written_by(self, step: Step) -> [Int] {
   if @writes.is_empty() { return [] }
   kind = @kind else panic("`writes` is refused without a kind")

@@ -2,12 +2,14 @@
 import unicode
 import ./alignment { Observations, Outcome }
 import ./fields { Both, Field, Pair, Side, Step }
-import ./findings { Divergence, Ending, Suspect }
+import ./findings { Divergence, Ending, Suspect, Wait }
 import ./logs { Summary }
 import ./maps { Machine }
 import ./tallies { Reason }
 import ./values { Value }
 import ./writers { Write }
+
+const max_rows = 10
 
 pub fn finding(machine: Machine, outcome: Outcome) -> Text {
   match outcome.finding {
@@ -23,7 +25,18 @@ fn diverged(machine: Machine, divergence: Divergence) -> Text {
   var text = "Divergence: {names.join(", ")} {verb} at {lines_of(divergence.steps)}.\n\n"
   text.add(step_table(machine.fields, divergence))
   for suspect in divergence.suspects { text.add(last_writes(machine, divergence.steps, suspect)) }
+  for side in Side.all {
+    if divergence.waits.of(side) is some(wait) {
+      text.add("\nJust before this, {waited(machine, side, wait)}.\n")
+    }
+  }
+
   text
+}
+
+fn waited(machine: Machine, side: Side, wait: Wait) -> Text {
+  times = wait.passes.with_noun("more time")
+  "the {side.name} went round a waiting loop {times}, from {describe(machine, wait.first.value)}"
 }
 
 fn last_writes(machine: Machine, steps: Pair, suspect: Suspect) -> Text {
@@ -74,6 +87,10 @@ fn cells(take first: List<Text>, take rest: List<Text>) -> List<Text> { first + 
 
 fn ended(machine: Machine, ending: Ending) -> Text {
   var text = "Incomplete: no value differs, but the {ending.side.name}'s log ends first.\n"
+  if ending.wait is some(wait) {
+    text.add("It may be stuck: {waited(machine, ending.side, wait)}, and never left it.\n")
+  }
+
   text.add("The {ending.side.other().name} goes on at {describe(machine, ending.next.value)}.\n")
   text
 }
@@ -87,6 +104,37 @@ pub fn damage(side: Side, step: Step, log: logs.Log) -> Text {
 
   if log.unreadable is some(bad) {
     text.add("\nThe {side.name}'s log couldn't be read from line {bad.line} on: {bad.message}.\n")
+  }
+
+  text
+}
+
+// Says how the logs differ in timing alone.
+pub fn timing(machine: Machine, seen: Observations) -> Text {
+  section("Extra passes of waiting loops", loop_table(machine, seen.folded_passes))
+}
+
+fn loop_table(machine: Machine, passes: Map<u64, Both<Int>>) -> Text {
+  busiest = passes.entry_list().sorted_by(entry => -(entry.value.emulator + entry.value.reference))
+  rows = busiest.map(entry => {
+    address = show(machine.fields[machine.address], :number(entry.key))
+    cells([address], Side.all.map(side => entry.value.of(side).with_commas()))
+  })
+
+  shortened_table(["loop at", "emulator", "reference"], rows, [:left, :right, :right])
+}
+
+// Shows the first few rows, or nothing if there are none.
+fn shortened_table(
+  take titles: List<Text>,
+  rows: [List<Text>],
+  alignments: [unicode.Align],
+) -> Text {
+  if rows.is_empty() { return "" }
+  var shown = [titles] + rows.first_items(max_rows)
+  var text = unicode.format_table(shown, alignments)
+  if rows.size > max_rows {
+    text.add("and {(rows.size - max_rows).with_commas()} more\n")
   }
 
   text

@@ -2,6 +2,7 @@
 
 pub table Reason | text: Str {
   compared       | "compared"
+  folded         | "folded, as extra passes of a waiting loop"
   skipped        | "skipped at the start, as the map says"
   header         | "the header"
   blank          | "blank"
