@@ -2,7 +2,7 @@
 //
 // Steps are paired off while they agree. Only where they don't is a waiting loop looked for, so a
 // line is never skipped if it could be compared.
-import ./fields { Both, Pair, Side, Step, differences }
+import ./fields { Both, Limit, Pair, Side, Step, differences }
 import ./findings { Divergence, Ending, Finding, Suspect, Wait }
 import ./loops
 import ./maps { Machine }
@@ -11,10 +11,8 @@ import ./traces { Trace }
 
 const context_steps = 2
 
-pub type Limit = Size where it >= 1, "must be at least 1"
-
 // These bound how far the walk looks, and so how much it keeps in memory.
-pub data Limits { max_loop: Limit = 256 }
+pub data Limits { max_loop: Limit = 256, max_handler: Limit = 100_000 }
 
 // What the walk saw on its way.
 pub data Observations {
@@ -67,7 +65,7 @@ fn Walk.differing(self, pair: Pair) -> List<Int> {
 // Moves past two steps that have been compared.
 fn Walk.pass(edit self, edit traces: Both<Trace>, pair: Pair) {
   for side in Side.all {
-    traces.of(side).advance(@machine)
+    traces.of(side).advance()
     @seen.tallies.of(side).add(:compared)
     for at, value in pair.of(side).values {
       if not value.is_known() { @seen.unknown_counts.of(side)[at] += 1 }
@@ -86,7 +84,7 @@ fn Recent.remember(edit self, take pair: Pair, limits: Limits) {
 // Skips one pass of a waiting loop. Returns false if the trace doesn't go on with one.
 fn Walk.fold(edit self, edit traces: Both<Trace>, side: Side, edit recent: Recent) -> Bool {
   pass = @waiting_pass(edit traces, side, recent.history) else return false
-  for _ in pass { traces.of(side).advance(@machine) }
+  for _ in pass { traces.of(side).advance() }
   @seen.tallies.of(side).add(:folded, pass.size)
 
   address = pass.map(step => @machine.address_of(step.value)).min() else panic("a pass has steps")

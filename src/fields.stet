@@ -15,6 +15,9 @@ pub data Field { name: Text, width: Width?, role: Role }
 // One line of a log. It has a value for each field, in the order that the map declares them.
 pub data Step { line: Int, values: List<Value> }
 
+// A number of steps that the user allows for something.
+pub type Limit = Size where it >= 1, "must be at least 1"
+
 pub type Side = emulator | reference
 
 pub data Both<T> { emulator: T, reference: T }

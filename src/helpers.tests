@@ -1,7 +1,7 @@
 // Compares logs that are written out in a test.
 import io
 import ./alignment { Limits, Outcome }
-import ./fields { Both, Side }
+import ./fields { Both, Limit, Side }
 import ./logs { Log }
 import ./maps { TraceMap }
 import ./tallies { Reason }
@@ -19,10 +19,14 @@ pub fn plain_map(fields: [Str], rules: Str = "") -> Text {
 }
 
 // In `text`, a comma ends each line.
-fn trace_of(map: TraceMap, side: Side, text: Str) -> Trace {
+pub fn trace_of(map: TraceMap, side: Side, text: Str, max_handler: Limit) -> Trace {
   path: Path = "./{side.name}"
   io.save(path, text.replace(",", "\n"), durable: false)
-  Trace.new(map.machine, Log.new(io.reader(path), map.machine.fields, map.layouts.of(side)))
+  Trace.new(
+    map.machine,
+    max_handler,
+    Log.new(io.reader(path), map.machine.fields, map.layouts.of(side)),
+  )
 }
 
 // The tallies in the result cover the whole of both logs.
@@ -34,13 +38,13 @@ pub fn compare_logs(
 ) -> Outcome {
   map = maps.parse(map_text)
   var traces = Both {
-    emulator: trace_of(map, :emulator, emulator),
-    reference: trace_of(map, :reference, reference),
+    emulator: trace_of(map, :emulator, emulator, limits.max_handler),
+    reference: trace_of(map, :reference, reference, limits.max_handler),
   }
 
   var outcome = alignment.compare(map.machine, limits, edit traces)
   for side in Side.all {
-    expect traces.of(side).log.unreadable is none
+    expect traces.of(side).unreadable() is none
     outcome.seen.tallies.of(side) = traces.of(side).finish(outcome.seen.tallies.of(side)).tally
   }
 

@@ -5,8 +5,8 @@ import cli
 import io
 import printf
 import system
-import ./alignment { Limit, Limits }
-import ./fields { Both, Side }
+import ./alignment { Limits }
+import ./fields { Both, Limit, Side }
 import ./findings { Finding }
 import ./logs { Log }
 import ./maps { TraceMap }
@@ -37,19 +37,23 @@ fn read_map(file: cli.File) -> TraceMap {
   }
 }
 
-fn open_trace(map: TraceMap, side: Side, file: cli.FileOrDash) -> Trace {
+fn open_trace(map: TraceMap, side: Side, file: cli.FileOrDash, limits: Limits) -> Trace {
   reader = io.reader_or_stdin(file.path())
-  var trace = Trace.new(map.machine, Log.new(reader, map.machine.fields, map.layouts.of(side)))
+  var trace = Trace.new(
+    map.machine,
+    limits.max_handler,
+    Log.new(reader, map.machine.fields, map.layouts.of(side)),
+  )
   if trace.peek() is none {
-    refuse_unreadable(trace.log, file)
+    refuse_unreadable(trace, file)
     fail BadInput { message: "{file.text()}: the log has no steps" }
   }
 
   trace
 }
 
-fn refuse_unreadable(log: Log, file: cli.FileOrDash) {
-  if log.unreadable is some(bad) {
+fn refuse_unreadable(trace: Trace, file: cli.FileOrDash) {
+  if trace.unreadable() is some(bad) {
     fail BadInput { message: "{file.text()}:{bad.line}: {bad.message}" }
   }
 }
@@ -65,23 +69,23 @@ fn run(options: Options) -> Finding {
   }
 
   map = read_map(options.map)
+  limits = Limits { max_loop: options.max_loop }
   var traces = Both {
-    emulator: open_trace(map, :emulator, options.emulator),
-    reference: open_trace(map, :reference, options.reference),
+    emulator: open_trace(map, :emulator, options.emulator, limits),
+    reference: open_trace(map, :reference, options.reference, limits),
   }
 
-  limits = Limits { max_loop: options.max_loop }
   outcome = alignment.compare(map.machine, limits, edit traces)
 
   var text = report.finding(map.machine, outcome)
   if outcome.finding is :diverged(divergence) {
     for side in Side.all {
-      text.add(report.damage(side, divergence.steps.of(side).value, traces.of(side).log))
+      text.add(report.damage(side, divergence.steps.of(side).value, traces.of(side)))
     }
   } else {
     // Any other finding may rest on a log having ended, and an unreadable line isn't an end.
-    refuse_unreadable(traces.emulator.log, options.emulator)
-    refuse_unreadable(traces.reference.log, options.reference)
+    refuse_unreadable(traces.emulator, options.emulator)
+    refuse_unreadable(traces.reference, options.reference)
   }
 
   // This is printed first, since counting the rest of two huge logs takes a while.

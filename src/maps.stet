@@ -13,7 +13,11 @@ pub data Machine {
   kind: Size?,
   state: State,
   writes: Map<Value, List<Int>>,  // The fields that each kind of step is declared to write.
+  entries: List<u64>,             // The addresses where interrupt handlers begin.
+  returns: List<Sign>,            // A step that has any of these is the last of its handler.
 }
+
+pub data Sign { field: Size, value: Value }
 
 pub data TraceMap { machine: Machine, layouts: Both<Layout> }
 
@@ -27,6 +31,8 @@ type Draft {
   fields: List<Field> = [],
   state: State = :before,
   writes: Map<Value, List<Int>> = Map(),
+  entries: List<u64> = [],
+  returns: List<Sign> = [],
   layouts: Both<Layout>,
   section: Side? = none,
 }
@@ -34,6 +40,12 @@ type Draft {
 pub fn Machine.address_of(self, step: Step) -> u64 {
   :number(address) = step.values[@address] else panic("a line with no address isn't a step")
   address
+}
+
+pub fn Machine.is_entry(self, step: Step) -> Bool { @entries.has(@address_of(step)) }
+
+pub fn Machine.is_return(self, step: Step) -> Bool {
+  @returns.any(sign => step.values[sign.field] == sign.value)
 }
 
 pub fn Machine.fields_written_by(self, step: Step) -> [Int] {
@@ -71,8 +83,11 @@ fn Draft.read_machine_line(edit self, words: [Str]) {
     ["state", "before"] => @state = :before
     ["state", "after"] => @state = :after
     ["writes", name, _, ..] => @declare_writes(name, words[2..])
+    ["interrupt", _, ..] => @declare_entries(words[1..])
+    ["return", name, _, ..] => @declare_returns(name, words[2..])
     else => fail Mistake {
-      message: "expected `field NAME WIDTH [ROLE]`, `state before`, `state after`, `writes FIELD KIND...` or `log`",
+      message: "expected `field NAME WIDTH [ROLE]`, `state before|after`, `writes FIELD KIND...`, "
+        + "`interrupt ADDRESS...`, `return FIELD VALUE...` or `log emulator|reference`",
     }
   }
 }
@@ -83,11 +98,30 @@ fn Draft.declare_writes(edit self, name: Str, kinds: [Str]) {
     fail Mistake { message: "{name} isn't a value that steps write" }
   }
 
-  kind = @fields.first_where(field => field.role is :kind)
-    else fail Mistake { message: "declare a field with the role `kind` first" }
+  kind = @field_with(:kind)
   for word in kinds {
     @writes.get_or_insert(parse_value(kind, word), []).push(written)
   }
+}
+
+fn Draft.declare_entries(edit self, addresses: [Str]) {
+  field = @field_with(:address)
+  for word in addresses {
+    :number(address) = parse_value(field, word) else panic("an address is a number")
+    @entries.push(address)
+  }
+}
+
+fn Draft.declare_returns(edit self, name: Str, words: [Str]) {
+  field = position_of(@fields, name)
+  for word in words {
+    @returns.push(Sign { field, value: parse_value(@fields[field], word) })
+  }
+}
+
+fn Draft.field_with(self, role: Role) -> Field {
+  @fields.first_where(field => field.role == role)
+    else fail Mistake { message: "declare a field with the role `{role.name}` first" }
 }
 
 // The map writes a field's numbers in hex.
@@ -196,9 +230,22 @@ fn Draft.finish(self) -> TraceMap {
   address = @fields.find_where(field => field.role is :address)
     else fail Mistake { message: "no field has the role `address`" }
   @require_in_both_logs(address)
+  for sign in @returns { @require_in_both_logs(sign.field) }
+  if @entries.is_empty() != @returns.is_empty() {
+    fail Mistake { message: "`interrupt` and `return` are needed together" }
+  }
 
   kind = @fields.find_where(field => field.role is :kind)
-  machine = Machine { fields: @fields, address, kind, state: @state, writes: @writes }
+  machine = Machine {
+    fields: @fields,
+    address,
+    kind,
+    state: @state,
+    writes: @writes,
+    entries: @entries,
+    returns: @returns,
+  }
+
   TraceMap { machine, layouts: @layouts }
 }
 

@@ -66,6 +66,14 @@ test "`writes` needs a value and a kind" {
   expect mistake("op text kind", "op 8 kind\nfield b 8\nwrites b 1FF") == "5: op can't be 1FF"
 }
 
+test "an interrupt needs a return that both logs show" {
+  expect mistake("9 timing", "9 timing\ninterrupt F0\nreturn pc FF") == "accepted"
+  expect mistake("9 timing", "9 timing\ninterrupt F0")
+    == "0: `interrupt` and `return` are needed together"
+  expect mistake("9 timing", "9 timing\ninterrupt F0\nreturn op RTI")
+    == "0: `log reference` must say where op is"
+}
+
 test "both logs need an address" {
   expect mistake("16 address", "16") == "0: no field has the role `address`"
   expect mistake("pc = heading PC", "") == "0: `log reference` must say where pc is"

@@ -6,6 +6,7 @@ import ./findings { Divergence, Ending, Suspect, Wait }
 import ./logs { Summary }
 import ./maps { Machine }
 import ./tallies { Reason }
+import ./traces { Trace }
 import ./values { Value }
 import ./writers { Write }
 
@@ -96,13 +97,13 @@ fn ended(machine: Machine, ending: Ending) -> Text {
 }
 
 // Warns of a divergence that may come from a damaged log, and not from the emulator.
-pub fn damage(side: Side, step: Step, log: logs.Log) -> Text {
+pub fn damage(side: Side, step: Step, trace: Trace) -> Text {
   var text = ""
-  if log.unfinished_line == step.line {
+  if trace.unfinished_line() == step.line {
     text.add("\nThe {side.name}'s line {step.line} has no line ending, so it may be cut off.\n")
   }
 
-  if log.unreadable is some(bad) {
+  if trace.unreadable() is some(bad) {
     text.add("\nThe {side.name}'s log couldn't be read from line {bad.line} on: {bad.message}.\n")
   }
 

@@ -1,34 +1,128 @@
-// The steps of one log that the comparison hasn't reached yet. They're only read when needed.
-import ./fields { Step }
-import ./logs { Log, Summary }
+// The steps of one log that the comparison hasn't reached yet, and where its interrupt handlers
+// begin and end. Steps are only read when they're needed.
+import ./fields { Limit, Step }
+import ./logs { Log, Summary, Unreadable }
 import ./maps { Machine }
 import ./tallies { Tally }
 import ./writers { Writers }
 
+// A step that enters a handler is `open` until its return has been read. Then it has the handler's
+// size, which includes any handlers that interrupt that one.
+type Mark = plain | open | returns(Size)
+
+type Marked { step: Frozen<Step>, mark: Mark }
+
 pub type Trace {
-  pub readonly log: Log,
-  ahead: Deque<Frozen<Step>> = Deque(),
+  machine: Frozen<Machine>,
+  max_handler: Limit,
+  log: Log?,  // A handler's trace has none, since all its steps are in `ahead`.
+  ahead: Deque<Marked> = Deque(),
+  passed: Int = 0,
+  open_handlers: Deque<Int> = Deque(),  // How many steps come before each, outermost first.
   pub readonly writers: Writers,
+  // The entry of a handler that was taken though its end is out of reach. Nothing follows that.
+  pub readonly lost_in: Frozen<Step>? = none,
 }
 
-pub fn Trace.new(machine: Machine, take log: Log) -> Trace {
-  Trace { log, writers: Writers.new(machine) }
+// An interrupt's steps, taken out of their log so that they can be compared at another time.
+pub data Handler { entry: Frozen<Step>, trace: Trace, returns: Bool }
+
+pub fn Trace.new(machine: Machine, max_handler: Limit, take log: Log) -> Trace {
+  Trace { machine: Frozen.of(machine), max_handler, log, writers: Writers.new(machine) }
 }
+
+pub fn Trace.unreadable(self) -> Unreadable? { @log?.unreadable }
+
+pub fn Trace.unfinished_line(self) -> Int? { @log?.unfinished_line }
+
+// How many steps have been read and not passed. For a handler, that's all that it has left.
+pub fn Trace.unpassed(self) -> Int { @ahead.size }
 
 // Position 0 is the next step. Returns none if the trace ends first.
 pub fn Trace.peek(edit self, at: Int = 0) -> Frozen<Step>? {
-  while @ahead.size <= at { @ahead.push_back(Frozen.of(try @log.next_step())) }
-  @ahead[at]
+  if @has(at) { @ahead[at].step } else { none }
 }
 
-pub fn Trace.advance(edit self, machine: Machine) {
-  step = @ahead.pop_front() else panic("a step is peeked at before it's passed")
-  @writers.observe(machine, step)
+pub fn Trace.advance(edit self) { _ = @pop() }
+
+// The handler's address, if the step at this position enters one.
+pub fn Trace.interrupt(edit self, at: Int = 0) -> u64? {
+  if not @has(at) or @ahead[at].mark is :plain { return none }
+  @machine.address_of(@ahead[at].step.value)
+}
+
+// The size of the handler that's entered at this position, or none if it doesn't return in time.
+pub fn Trace.handler_size(edit self, at: Int = 0) -> Int? {
+  if not @has(at) { return none }
+  while @ahead[at].mark is :open and @ahead.size - at < @max_handler and @read_step() {}
+  if @ahead[at].mark is :returns(size) and at + size <= @ahead.size { size } else { none }
+}
+
+// The first position from `start` on that isn't in a handler. A storm of interrupts has none.
+pub fn Trace.skip_handlers(edit self, start: Int) -> Int? {
+  var at = start
+  while @interrupt(at) is not none {
+    if at - start > @max_handler { return none }
+    at += try @handler_size(at)
+  }
+
+  at
+}
+
+// Takes out the handler that the next step enters, or as much of it as is within reach.
+pub fn Trace.take_handler(edit self) -> Handler {
+  size = @handler_size()
+  entry = @ahead[0].step
+  var trace = Trace { machine: @machine, max_handler: @max_handler, log: none, writers: @writers }
+  for _ in 0..(size else min(@ahead.size, @max_handler)) { trace.ahead.push_back(@pop()) }
+  trace.ahead[0].mark = :plain
+
+  if size is none and @has(0) { @lost_in = entry }
+  Handler { entry, trace, returns: size is not none }
 }
 
 // Counts all that's left. `passed` says what became of the steps so far.
 pub fn Trace.finish(edit self, take passed: Tally) -> Summary {
   passed.add(:after_stop, @ahead.size)
   @ahead.clear()
-  @log.finish(passed)
+  edit log = @log else panic("only a whole log's trace is finished")
+  log.finish(passed)
+}
+
+fn Trace.has(edit self, at: Int) -> Bool {
+  if @lost_in is not none { return false }
+  while @ahead.size <= at {
+    if not @read_step() { return false }
+  }
+
+  true
+}
+
+fn Trace.pop(edit self) -> Marked {
+  marked = @ahead.pop_front() else panic("a step is peeked at before it's passed")
+  @passed += 1
+  @writers.observe(@machine.value, marked.step)
+  marked
+}
+
+// Reads one more step, and matches entries with returns as if they were brackets.
+fn Trace.read_step(edit self) -> Bool {
+  edit log = @log else return false
+  step = Frozen.of(log.next_step() else return false)
+  index = @passed + @ahead.size
+  if @open_handlers.first() is some(oldest) and index - oldest >= @max_handler {
+    @open_handlers.pop_front()
+  }
+
+  is_entry = @machine.is_entry(step.value)
+  if is_entry { @open_handlers.push_back(index) }
+  @ahead.push_back(Marked { step, mark: if is_entry { :open } else { :plain } })
+
+  if @machine.is_return(step.value)
+      and @open_handlers.pop_back() is some(start)
+      and start >= @passed {
+    @ahead[start - @passed].mark = :returns(index - start + 1)
+  }
+
+  true
 }
