@@ -1,35 +1,56 @@
 // Walks through both traces together, as far as the first difference that matters.
 //
-// Steps are paired off while they agree. Only where they don't is a waiting loop looked for, so a
-// line is never skipped if it could be compared.
+// Steps are paired off while they agree, and a waiting loop is only looked for where they don't. An
+// interrupt's handler is set aside until the other log takes the same interrupt, and then the two
+// handlers are walked through in the same way.
+import ./backlogs { Backlog, Parked }
 import ./fields { Both, Limit, Pair, Side, Step, differences }
-import ./findings { Divergence, Ending, Finding, Suspect, Wait }
+import ./findings { Divergence, Ending, Finding, Interrupt, Missed, Suspect, Wait }
 import ./loops
 import ./maps { Machine }
 import ./tallies { Tally }
-import ./traces { Trace }
+import ./traces { Handler, Trace }
 
 const context_steps = 2
 
 // These bound how far the walk looks, and so how much it keeps in memory.
-pub data Limits { max_loop: Limit = 256, max_handler: Limit = 100_000 }
+pub data Limits { max_loop: Limit = 256, max_shift: Limit = 1000, max_handler: Limit = 100_000 }
 
 // What the walk saw on its way.
 pub data Observations {
   tallies: Both<Tally>,
   unknown_counts: Both<List<Int>>,             // For each field, the compared steps that lacked it.
   folded_passes: Map<u64, Both<Int>> = Map(),  // By the lowest address in the loop.
+  interrupts: Int = 0,
+  early_interrupts: Both<Int> = Both.same(0),
+  largest_shift: Shift? = none,
 }
 
-pub data Outcome { finding: Finding, seen: Observations }
+pub data Shift { steps: Int, entries: Pair }
 
-type Walk { machine: Machine, limits: Limits, seen: Observations }
+pub data Outcome {
+  finding: Finding,
+  seen: Observations,
+  outstanding: List<Interrupt>,  // For each log, the first that the other hadn't taken at the stop.
+}
 
-// What the walk remembers of the code that it's in.
-type Recent {
+type Walk {
+  machine: Machine,
+  limits: Limits,
+  seen: Observations,
+  backlogs: Both<Backlog>,
+  main_steps: Int = 0,  // How many have been compared outside handlers.
+}
+
+// What the walk remembers of the code that it's in: the main program, or a pair of handlers.
+type Level {
+  handlers: Pair? = none,                // Their first steps.
   history: Deque<Pair> = Deque(),        // The latest steps that agreed.
   waits: Both<Wait?> = Both.same(none),  // What has been folded since the last of them.
 }
+
+// Ends the walk, from however deep in handlers it is.
+type Stop { finding: Finding }
 
 pub fn compare(machine: Machine, limits: Limits, edit traces: Both<Trace>) -> Outcome {
   seen = Observations {
@@ -37,19 +58,35 @@ pub fn compare(machine: Machine, limits: Limits, edit traces: Both<Trace>) -> Ou
     unknown_counts: Both.same(List.filled(machine.fields.size, 0)),
   }
 
-  var walk = Walk { machine, limits, seen }
-  finding = walk.run(edit traces)
-  Outcome { finding, seen: walk.seen }
+  backlogs = Both { emulator: Backlog.new(), reference: Backlog.new() }
+  var walk = Walk { machine, limits, seen, backlogs }
+
+  var finding = walk.run(edit traces, Level {}) catch Stop(stop) { stop.finding }
+  outstanding = Side.all.filter_map(side => walk.oldest_interrupt(side))
+  if finding is :agreed and outstanding.first() is some(first) { finding = :unanswered(first) }
+  if finding is :agreed | :unanswered(_) | :ended(_) {
+    for side in Side.all {
+      if traces.of(side).lost_in is some(entry) { finding = :lost(Interrupt { side, entry }) }
+    }
+  }
+
+  for side in Side.all {
+    walk.seen.tallies.of(side).add(:unmatched, walk.backlogs.of(side).steps)
+  }
+
+  Outcome { finding, seen: walk.seen, outstanding }
 }
 
-fn Walk.run(edit self, edit traces: Both<Trace>) -> Finding {
-  var recent = Recent {}
+fn Walk.run(edit self, edit traces: Both<Trace>, take level: Level) -> Finding {
   loop {
+    if @meet_interrupt(edit traces, edit level) { continue }
+
     if next_pair(edit traces) is some(pair) and @differing(pair).is_empty() {
       @pass(edit traces, pair)
-      recent.remember(pair, @limits)
-    } else if not Side.all.any(side => @fold(edit traces, side, edit recent)) {
-      return @conclude(edit traces, recent)
+      level.remember(pair, @limits)
+      if level.handlers is none { @count_main_step() }
+    } else if not Side.all.any(side => @fold(edit traces, side, edit level)) {
+      return @conclude(edit traces, level)
     }
   }
 }
@@ -73,7 +110,7 @@ fn Walk.pass(edit self, edit traces: Both<Trace>, pair: Pair) {
   }
 }
 
-fn Recent.remember(edit self, take pair: Pair, limits: Limits) {
+fn Level.remember(edit self, take pair: Pair, limits: Limits) {
   @waits = Both.same(none)
   @history.push_back(pair)
 
@@ -82,15 +119,21 @@ fn Recent.remember(edit self, take pair: Pair, limits: Limits) {
 }
 
 // Skips one pass of a waiting loop. Returns false if the trace doesn't go on with one.
-fn Walk.fold(edit self, edit traces: Both<Trace>, side: Side, edit recent: Recent) -> Bool {
-  pass = @waiting_pass(edit traces, side, recent.history) else return false
-  for _ in pass { traces.of(side).advance() }
-  @seen.tallies.of(side).add(:folded, pass.size)
+fn Walk.fold(edit self, edit traces: Both<Trace>, side: Side, edit level: Level) -> Bool {
+  pass = @waiting_pass(edit traces, side, level.history) else return false
+  for _ in pass {
+    while traces.of(side).interrupt() is some(address) {
+      @take_interrupt(edit traces.of(side), side, address, level)
+    }
+
+    traces.of(side).advance()
+    @seen.tallies.of(side).add(:folded)
+  }
 
   address = pass.map(step => @machine.address_of(step.value)).min() else panic("a pass has steps")
   @seen.folded_passes.get_or_insert(address, Both.same(0)).of(side) += 1
 
-  edit wait = recent.waits.of(side)
+  edit wait = level.waits.of(side)
   wait = Wait {
     first: wait?.first else pass[0],
     passes: (wait?.passes else 0) + 1,
@@ -100,27 +143,130 @@ fn Walk.fold(edit self, edit traces: Both<Trace>, side: Side, edit recent: Recen
   true
 }
 
+// Interrupts may arrive during the pass, and their handlers aren't part of it.
 fn Walk.waiting_pass(
   self,
   edit traces: Both<Trace>,
   side: Side,
   history: Deque<Pair>,
 ) -> List<Frozen<Step>>? {
-  var pass = List<Frozen<Step>>()
-  var following = Both { emulator: traces.emulator.peek(), reference: traces.reference.peek() }
+  var following = Both.same<Frozen<Step>?>(none), pass = List<Frozen<Step>>()
+  if traces.of(side.other()).skip_handlers(0) is some(at) {
+    following.of(side.other()) = traces.of(side.other()).peek(at)
+  }
+
+  edit trace = traces.of(side)
+  var next = trace.skip_handlers(0)
   while pass.size < @limits.max_loop {
-    pass.push(try following.of(side))
-    following.of(side) = traces.of(side).peek(pass.size)
+    at = try next
+    pass.push(try trace.peek(at))
+    next = trace.skip_handlers(at + 1)
+    following.of(side) = if next is some(position) { trace.peek(position) } else { none }
     if loops.is_waiting(@machine, history, side, pass, following) { return pass }
   }
 
   none
 }
 
-// The traces can't be lined up any further, and this says why.
-fn Walk.conclude(edit self, edit traces: Both<Trace>, recent: Recent) -> Finding {
+// Moves the walk on if a trace's next step enters a handler. Returns false if that step is to be
+// treated like any other.
+fn Walk.meet_interrupt(edit self, edit traces: Both<Trace>, edit level: Level) -> Bool {
+  addresses = Both {
+    emulator: traces.emulator.interrupt(),
+    reference: traces.reference.interrupt(),
+  }
+
   for side in Side.all {
-    wait = recent.waits.of(side)
+    if addresses.of(side) is some(address) and @backlogs.of(side.other()).has(address) {
+      @take_interrupt(edit traces.of(side), side, address, level)
+      return true
+    }
+  }
+
+  side: Side = if addresses.emulator is not none { :emulator } else { :reference }
+  address = addresses.of(side) else return false
+  other = side.other()
+  if addresses.of(other) == address {
+    // Some handlers never return. That's no obstacle if both logs enter them together.
+    if Side.all.any(each => traces.of(each).handler_size() is none) { return false }
+  } else if addresses.of(other) is none {
+    if traces.of(other).peek() is none { return false }
+
+    // The other log may only be waiting for this same interrupt.
+    is_idle = @backlogs.of(other).oldest() is none
+    if is_idle and @fold(edit traces, other, edit level) { return true }
+  }
+
+  @take_interrupt(edit traces.of(side), side, address, level)
+  true
+}
+
+// Compares the trace's next handler with the other log's, or sets it aside until there is one.
+fn Walk.take_interrupt(edit self, edit trace: Trace, side: Side, address: u64, level: Level) {
+  handler = trace.take_handler()
+  if @backlogs.of(side.other()).remove(address) is some(partner) {
+    return @compare_handlers(partner, side.other(), handler)
+  }
+
+  // Interrupts that pile up would otherwise fill the memory, as when one is never acknowledged.
+  is_piling_up = @backlogs.of(side).steps > @limits.max_handler
+  @backlogs.of(side).add(Parked { handler, address, main_steps: @main_steps })
+  if is_piling_up and @oldest_interrupt(side) is some(interrupt) {
+    fail Stop { finding: :missed(Missed { interrupt, wait: level.waits.of(side) }) }
+  }
+}
+
+// The log of `early` ran its handler first.
+fn Walk.compare_handlers(edit self, take parked: Parked, early: Side, take late: Handler) {
+  shift = @main_steps - parked.main_steps
+  handlers = Both.led_by(early, take parked.handler, late)
+  entries = Both { emulator: handlers.emulator.entry, reference: handlers.reference.entry }
+  returns = Both { emulator: handlers.emulator.returns, reference: handlers.reference.returns }
+  @seen.interrupts += 1
+  if shift > 0 { @seen.early_interrupts.of(early) += 1 }
+  if shift > (@seen.largest_shift?.steps else 0) {
+    @seen.largest_shift = Shift { steps: shift, entries }
+  }
+
+  var traces = Both {
+    emulator: take handlers.emulator.trace,
+    reference: take handlers.reference.trace,
+  }
+
+  finding = @run(edit traces, Level { handlers: entries }) catch Stop(stop) { stop.finding }
+  if finding is :agreed { return }
+
+  for side in Side.all {
+    @seen.tallies.of(side).add(:after_stop, traces.of(side).unpassed())
+  }
+
+  if finding is :ended(Ending { side, .. }) and returns.of(side) {
+    fail Stop { finding: :lost(Interrupt { side: side.other(), entry: entries.of(side.other()) }) }
+  }
+
+  fail Stop { finding }
+}
+
+fn Walk.count_main_step(edit self) {
+  @main_steps += 1
+  for side in Side.all {
+    parked = @backlogs.of(side).oldest() else continue
+    if @main_steps - parked.main_steps > @limits.max_shift {
+      fail Stop {
+        finding: :missed(Missed { interrupt: Interrupt { side, entry: parked.handler.entry } }),
+      }
+    }
+  }
+}
+
+fn Walk.oldest_interrupt(self, side: Side) -> Interrupt? {
+  Interrupt { side, entry: (try @backlogs.of(side).oldest()).handler.entry }
+}
+
+// The traces can't be lined up any further, and this says why.
+fn Walk.conclude(edit self, edit traces: Both<Trace>, level: Level) -> Finding {
+  for side in Side.all {
+    wait = level.waits.of(side)
     if traces.of(side.other()).peek() is some(next) and @has_run_out(edit traces.of(side), wait) {
       return :ended(Ending { side, next, wait })
     }
@@ -129,21 +275,25 @@ fn Walk.conclude(edit self, edit traces: Both<Trace>, recent: Recent) -> Finding
   steps = next_pair(edit traces) else return :agreed
   @pass(edit traces, steps)
   suspects = @differing(steps).map(field => suspect(traces, field))
-  context = recent.history.map(pair => pair).last_items(context_steps)
-  :diverged(Divergence { steps, suspects, context, waits: recent.waits })
+  context = level.history.map(pair => pair).last_items(context_steps)
+  :diverged(Divergence { steps, suspects, context, waits: level.waits, handlers: level.handlers })
 }
 
 // Whether the trace has nothing left, or just the start of another pass of the loop that it's in.
 fn Walk.has_run_out(self, edit trace: Trace, wait: Wait?) -> Bool {
-  some(Wait { last_pass, .. }) = wait else return trace.peek() is none
-  for at, expected in last_pass {
+  var at = 0
+  for expected in wait?.last_pass else [] {
+    // A handler with no end in reach may be the one that the log stops in.
+    at = trace.skip_handlers(at) else return at > 0 and trace.peek(at + @limits.max_handler) is none
     step = trace.peek(at) else return true
     if not loops.is_same_but_for_timing(@machine.fields, expected.value, step.value) {
       return false
     }
+
+    at += 1
   }
 
-  false
+  trace.peek() is none
 }
 
 fn suspect(traces: Both<Trace>, field: Int) -> Suspect {

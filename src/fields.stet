@@ -31,6 +31,14 @@ pub fn Side.other(self) -> Side {
 
 pub fn Both.same<T: Copy>(value: T) -> Both<T> { Both { emulator: value, reference: value } }
 
+// `first` is for `side`, and `second` for the other.
+pub fn Both.led_by<T>(side: Side, take first: T, take second: T) -> Both<T> {
+  match side {
+    :emulator => Both { emulator: first, reference: second }
+    :reference => Both { emulator: second, reference: first }
+  }
+}
+
 pub fn Both.of(self, side: Side) -> edit T {
   if side is :emulator { @emulator } else { @reference }
 }

@@ -2,17 +2,29 @@
 import ./fields { Both, Pair, Side, Step }
 import ./writers { Write }
 
-pub type Finding = agreed | diverged(Divergence) | ended(Ending)
+pub type Finding =
+  | agreed
+  | diverged(Divergence)
+  | missed(Missed)
+  | ended(Ending)
+  | unanswered(Interrupt)  // Both logs ended before the other one took it.
+  | lost(Interrupt)        // Its handler's return couldn't be found.
 
 pub data Divergence {
   steps: Pair,
   suspects: List<Suspect>,
   context: List<Pair>,  // The last few steps that agreed.
   waits: Both<Wait?>,
+  handlers: Pair?,  // The first steps of the handlers that it's in.
 }
 
 // A field that differs, and what last wrote it in each log.
 pub data Suspect { field: Int, writes: Both<Write?> }
+
+pub data Interrupt { side: Side, entry: Frozen<Step> }
+
+// An interrupt that the other log didn't take in time.
+pub data Missed { interrupt: Interrupt, wait: Wait? = none }
 
 // The log of `side` has no more steps, and the other goes on with `next`.
 pub data Ending { side: Side, next: Frozen<Step>, wait: Wait? }
@@ -23,7 +35,7 @@ pub data Wait { first: Frozen<Step>, passes: Int, last_pass: List<Frozen<Step>> 
 pub fn Finding.exit_code(self) -> u8 {
   match self {
     :agreed => 0
-    :diverged(_) => 1
-    :ended(_) => 3
+    :diverged(_) | :missed(_) => 1
+    :ended(_) | :unanswered(_) | :lost(_) => 3
   }
 }

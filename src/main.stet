@@ -15,10 +15,12 @@ import ./traces { Trace }
 
 // Finds the first difference that matters between an emulator's trace and a reference trace.
 data Options {
-  map: cli.File,                         // declares the fields, and where each log has them
-  emulator: cli.FileOrDash,              // the emulator's log, or - for standard input
-  reference: cli.FileOrDash,             // the reference log, or - for standard input
-  max_loop: Limit = Limits {}.max_loop,  // the most steps in one pass of a waiting loop
+  map: cli.File,                               // declares the fields, and where each log has them
+  emulator: cli.FileOrDash,                    // the emulator's log, or - for standard input
+  reference: cli.FileOrDash,                   // the reference log, or - for standard input
+  max_loop: Limit = Limits {}.max_loop,        // the most steps in one pass of a waiting loop
+  max_shift: Limit = Limits {}.max_shift,      // the most steps that an interrupt may be late
+  max_handler: Limit = Limits {}.max_handler,  // the most steps in an interrupt's handler
 }
 
 Options is cli.Cli {
@@ -69,7 +71,12 @@ fn run(options: Options) -> Finding {
   }
 
   map = read_map(options.map)
-  limits = Limits { max_loop: options.max_loop }
+  limits = Limits {
+    max_loop: options.max_loop,
+    max_shift: options.max_shift,
+    max_handler: options.max_handler,
+  }
+
   var traces = Both {
     emulator: open_trace(map, :emulator, options.emulator, limits),
     reference: open_trace(map, :reference, options.reference, limits),

@@ -6,6 +6,8 @@ const map = """
   field op text kind
   field a 8
   field y 8
+  interrupt F000
+  return op RTI
 
   log emulator
     ignore #
@@ -100,6 +102,26 @@ test "folded loops are listed, and so is one that never ends" with scenarios {
     expect stuck.stdout.contains(
       "went round a waiting loop 2 more times, from line 4 (8004), and never left it"
     )
+  })
+}
+
+test "an interrupt is shifted, missed or left open" with scenarios {
+  with_tool(() => {
+    emulator = "8000\nF000 RTI\n8002\n8004\n8007\n"
+    unanswered = run_with(emulator)
+    expect unanswered.exit_code == 3 and unanswered.stdout.contains("log ends without it")
+
+    missed = run_command("map - ref --max-shift 2", input: emulator)
+    expect missed.exit_code == 1
+    expect missed.stdout.starts_with(
+      "Divergence: the emulator takes an interrupt at line 2 (F000 RTI),"
+    )
+
+    write_file("ref", reference.replace("11,0,8007", "11,0,F000,rti\n11,0,8007"))
+    shifted = run_with(emulator)
+    expect shifted.exit_code == 0
+    expect shifted.stdout.contains("1 matched: the emulator took 1 early and 0 late")
+    expect shifted.stdout.contains("shift is 2 steps, at emulator line 2 and reference line 5")
   })
 }
 

@@ -2,7 +2,7 @@
 import unicode
 import ./alignment { Observations, Outcome }
 import ./fields { Both, Field, Pair, Side, Step }
-import ./findings { Divergence, Ending, Suspect, Wait }
+import ./findings { Divergence, Ending, Interrupt, Missed, Suspect, Wait }
 import ./logs { Summary }
 import ./maps { Machine }
 import ./tallies { Reason }
@@ -13,18 +13,59 @@ import ./writers { Write }
 const max_rows = 10
 
 pub fn finding(machine: Machine, outcome: Outcome) -> Text {
-  match outcome.finding {
+  var text = match outcome.finding {
     :agreed => "No divergence: the logs agree to their ends.\n"
+    :missed(details) => missed(machine, details)
+    :unanswered(interrupt) => unanswered(machine, interrupt)
+    :lost(interrupt) => lost(machine, interrupt)
     :diverged(divergence) => diverged(machine, divergence)
     :ended(ending) => ended(machine, ending)
   }
+
+  if outcome.finding is :diverged(_) | :ended(_) {
+    for interrupt in outcome.outstanding {
+      text.add("\nThis may be the cause: {taken(machine, interrupt)},\n")
+      text.add("and the {interrupt.side.other().name} hasn't taken it yet.\n")
+    }
+  }
+
+  text
+}
+
+fn missed(machine: Machine, details: Missed) -> Text {
+  side = details.interrupt.side
+  var text = "Divergence: {taken(machine, details.interrupt)},\n"
+  text.add("and the {side.other().name} doesn't take it in time (see --max-shift).\n")
+  if details.wait is some(wait) {
+    text.add("\nIt may be stuck: {waited(machine, side, wait)}.\n")
+  }
+
+  text
+}
+
+fn unanswered(machine: Machine, interrupt: Interrupt) -> Text {
+  "Incomplete: no value differs, but {taken(machine, interrupt)},\n"
+    + "and the {interrupt.side.other().name}'s log ends without it.\n"
+}
+
+fn lost(machine: Machine, interrupt: Interrupt) -> Text {
+  "Incomplete: no value differs, but {taken(machine, interrupt)},\n"
+    + "and its return can't be found (see --max-handler, and `return` in the map).\n"
+}
+
+fn taken(machine: Machine, interrupt: Interrupt) -> Text {
+  "the {interrupt.side.name} takes an interrupt at {describe(machine, interrupt.entry.value)}"
 }
 
 fn diverged(machine: Machine, divergence: Divergence) -> Text {
   names = divergence.suspects.map(suspect => machine.fields[suspect.field].name)
   verb = if names.size == 1 { "differs" } else { "differ" }
-  var text = "Divergence: {names.join(", ")} {verb} at {lines_of(divergence.steps)}.\n\n"
-  text.add(step_table(machine.fields, divergence))
+  var text = "Divergence: {names.join(", ")} {verb} at {lines_of(divergence.steps)}.\n"
+  if divergence.handlers is some(entries) {
+    text.add("That's in the interrupt that begins at {lines_of(entries)}.\n")
+  }
+
+  text.add("\n{step_table(machine.fields, divergence)}")
   for suspect in divergence.suspects { text.add(last_writes(machine, divergence.steps, suspect)) }
   for side in Side.all {
     if divergence.waits.of(side) is some(wait) {
@@ -113,6 +154,19 @@ pub fn damage(side: Side, step: Step, trace: Trace) -> Text {
 // Says how the logs differ in timing alone.
 pub fn timing(machine: Machine, seen: Observations) -> Text {
   section("Extra passes of waiting loops", loop_table(machine, seen.folded_passes))
+    + section("Interrupts", interrupt_summary(seen))
+}
+
+fn interrupt_summary(seen: Observations) -> Text {
+  if seen.interrupts == 0 { return "" }
+  early = seen.early_interrupts
+  var text = "{seen.interrupts.with_commas()} matched: the emulator took {early.emulator.with_commas()} early"
+  text.add(" and {early.reference.with_commas()} late\n")
+  if seen.largest_shift is some(shift) {
+    text.add("the largest shift is {shift.steps.with_noun("step")}, at {lines_of(shift.entries)}\n")
+  }
+
+  text
 }
 
 fn loop_table(machine: Machine, passes: Map<u64, Both<Int>>) -> Text {

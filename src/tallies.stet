@@ -3,6 +3,7 @@
 pub table Reason | text: Str {
   compared       | "compared"
   folded         | "folded, as extra passes of a waiting loop"
+  unmatched      | "in an interrupt that the other log didn't match"
   skipped        | "skipped at the start, as the map says"
   header         | "the header"
   blank          | "blank"

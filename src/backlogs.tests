@@ -1,0 +1,104 @@
+// How the walk pairs up interrupts that the logs take at different steps.
+import system { FakeDisk }
+import ./alignment { Limits, Outcome }
+import ./fields { Both }
+import ./helpers { brief, compare_logs, counts, plain_map }
+
+with Fs, Disk, FileInfo, FileControl = FakeDisk.new()
+
+// Handlers are entered at F0 and E0, and return at FF. F and E stand for two whole ones.
+fn walk(emulator: Str, reference: Str, limits: Limits = Limits {}) -> Outcome {
+  map = plain_map(["pc 16 address", "a 8"], "interrupt F0 E0\nreturn pc FF")
+  compare_logs(map, expand(emulator), expand(reference), limits)
+}
+
+fn expand(log: Str) -> Text {
+  log.split(',')
+    .map(line => match line.trim() {
+      "F" => "F0, F1, FF"
+      "E" => "E0, FF"
+      else => line
+    })
+    .join(",")
+}
+
+test "a shifted interrupt is no divergence, and its handlers are compared" {
+  outcome = walk("1, F, 2, 3, 4", "1, 2, 3, F, 4")
+  expect brief(outcome) == "agreed" and counts(outcome, :compared) == (7, 7)
+  expect outcome.seen.early_interrupts == Both { emulator: 1, reference: 0 }
+  expect outcome.seen.largest_shift?.steps == 2
+}
+
+test "interrupts may overlap, swap places and interrupt each other" {
+  logs = [
+    "1, F, 2, F, E, 3, 4",
+    "1, 2, 3, E, F, F, 4",
+    "1, F0, E, F1, FF, 2, 3, F, 4",
+    "1, F0, F1, F, FF, E, 2, 3, 4",
+  ]
+  outcome = walk(logs[each(0..4)], logs[each(0..4)])
+  expect brief(outcome) == "agreed" and outcome.seen.interrupts == 3
+}
+
+test "a difference in a shifted handler is found" {
+  outcome = walk("1 0, F0 0, F1 5, FF 0, 2 0, 3 0", "1 0, 2 0, F0 0, F1 6, FF 0, 3 0")
+  expect brief(outcome) == "fields [1] at 3/4"
+  expect outcome.finding is :diverged(found) and found.handlers?.reference.line == 3
+  expect brief(walk("1, F0, F2, FF, 2, 3", "1, 2, F, 3")) == "fields [0] at 3/4"
+}
+
+test "a difference between the two interrupts is found" {
+  outcome = walk("1 0, F, 2 0, 3 5, 4 5", "1 0, 2 0, 3 6, F, 4 6")
+  expect brief(outcome) == "fields [1] at 6/3"
+  expect outcome.outstanding.map(interrupt => interrupt.entry.line) == [2]
+}
+
+test "an interrupt is missed once it's later than the limit" {
+  (early, late) = ("1, F, 2, 3, 4, 5", "1, 2, 3, 4, F, 5")
+  expect brief(walk(early, late, Limits { max_shift: 3 })) == "agreed"
+
+  outcome = walk(late, early, Limits { max_shift: 2 })
+  expect brief(outcome) == "only the reference took 2" and counts(outcome, :unmatched) == (0, 3)
+}
+
+test "an interrupt with no partner when the logs end isn't agreement" {
+  expect brief(walk("1, F, 2", "1, 2")) == "the logs ended after the emulator took 2"
+  expect brief(walk("1, F, 2", "1, E, 2")) == "the logs ended after the emulator took 2"
+}
+
+test "a storm of interrupts stops the walk" {
+  outcome = walk("1, " + "F, ".repeat(50) + "2", "1, F, 2", Limits { max_handler: 10 })
+  expect brief(outcome) == "only the emulator took 5" and counts(outcome, :unmatched) == (15, 0)
+}
+
+// The loop at 1 polls a flag that the handler sets.
+fn wait_for_interrupt(passes: Int, is_mid_pass: Bool) -> Text {
+  last = if is_mid_pass { "1 0, F, 2 0, 1 0" } else { "F, 1 0" }
+  "0 0, " + "1 0, 2 0, ".repeat(passes) + "{last}, 2 1, 3 1"
+}
+
+test "an interrupt may end a wait in any pass, and at any step of it" {
+  emulator = wait_for_interrupt(each(0, 1, 5), each(false, true))
+  reference = wait_for_interrupt(each(0, 1, 5), each(false, true))
+  expect brief(walk(emulator, reference, Limits { max_shift: 4 })) == "agreed"
+}
+
+test "an interrupt may fall inside one log's wait, and after the other's" {
+  expect brief(walk("1 0, 2 0, 1 0, 2 0, F, 1 0, 2 1, 3 1, 4 1", "1 0, 2 1, 3 1, F, 4 1"))
+    == "agreed"
+}
+
+test "a handler may have a waiting loop" {
+  outcome = walk("1, F0, F1, F1, F1, FF, 2, 3", "1, 2, F, 3")
+  expect brief(outcome) == "agreed" and counts(outcome, :folded) == (2, 0)
+}
+
+test "a handler needn't return if both logs enter it together" {
+  log = "1, F0, 2, 3, 4, 5, 6"
+  expect brief(walk(log, log, Limits { max_handler: each(3, 100) })) == "agreed"
+}
+
+test "a shifted handler that's too long to set aside isn't agreement" {
+  outcome = walk("1, F0, F1, F2, FF, 2, 3", "1, 2, F0, F1, F2, FF, 3", Limits { max_handler: 3 })
+  expect brief(outcome) == "no return from the emulator's 2"
+}
