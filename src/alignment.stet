@@ -8,6 +8,7 @@ import ./fields { Both, Limit, Pair, Side, Step, differences }
 import ./findings { Divergence, Ending, Finding, Interrupt, Missed, Suspect, Wait }
 import ./loops
 import ./maps { Machine }
+import ./shifts { Inheritance }
 import ./tallies { Tally }
 import ./traces { Handler, Trace }
 
@@ -24,7 +25,11 @@ pub data Observations {
   interrupts: Int = 0,
   early_interrupts: Both<Int> = Both.same(0),
   largest_shift: Shift? = none,
+  inherited: Excused? = none,
 }
+
+// The steps of shifted handlers that differed, but only in what they inherited.
+pub data Excused { steps: Int, first: Pair }
 
 pub data Shift { steps: Int, entries: Pair }
 
@@ -45,6 +50,7 @@ type Walk {
 // What the walk remembers of the code that it's in: the main program, or a pair of handlers.
 type Level {
   handlers: Pair? = none,                // Their first steps.
+  inheritance: Inheritance? = none,      // Only shifted handlers have one.
   history: Deque<Pair> = Deque(),        // The latest steps that agreed.
   waits: Both<Wait?> = Both.same(none),  // What has been folded since the last of them.
 }
@@ -81,7 +87,8 @@ fn Walk.run(edit self, edit traces: Both<Trace>, take level: Level) -> Finding {
   loop {
     if @meet_interrupt(edit traces, edit level) { continue }
 
-    if next_pair(edit traces) is some(pair) and @differing(pair).is_empty() {
+    if next_pair(edit traces) is some(pair) and @differing(pair, level).is_empty() {
+      if level.inheritance is not none { @count_inherited(pair) }
       @pass(edit traces, pair)
       level.remember(pair, @limits)
       if level.handlers is none { @count_main_step() }
@@ -95,8 +102,18 @@ fn next_pair(edit traces: Both<Trace>) -> Pair? {
   Both { emulator: try traces.emulator.peek(), reference: try traces.reference.peek() }
 }
 
-fn Walk.differing(self, pair: Pair) -> List<Int> {
-  differences(@machine.fields, pair.emulator.value, pair.reference.value)
+fn Walk.differing(self, pair: Pair, level: Level) -> List<Int> {
+  found = differences(@machine.fields, pair.emulator.value, pair.reference.value)
+  inheritance = level.inheritance else return found
+  found.filter(field => not inheritance.explains(@machine.fields, pair, field))
+}
+
+fn Walk.count_inherited(edit self, pair: Pair) {
+  if differences(@machine.fields, pair.emulator.value, pair.reference.value).is_empty() { return }
+  @seen.inherited = Excused {
+    steps: (@seen.inherited?.steps else 0) + 1,
+    first: @seen.inherited?.first else pair,
+  }
 }
 
 // Moves past two steps that have been compared.
@@ -205,22 +222,31 @@ fn Walk.meet_interrupt(edit self, edit traces: Both<Trace>, edit level: Level) -
 fn Walk.take_interrupt(edit self, edit trace: Trace, side: Side, address: u64, level: Level) {
   handler = trace.take_handler()
   if @backlogs.of(side.other()).remove(address) is some(partner) {
-    return @compare_handlers(partner, side.other(), handler)
+    return @compare_handlers(partner, side.other(), handler, level)
   }
 
   // Interrupts that pile up would otherwise fill the memory, as when one is never acknowledged.
   is_piling_up = @backlogs.of(side).steps > @limits.max_handler
-  @backlogs.of(side).add(Parked { handler, address, main_steps: @main_steps })
+  @backlogs.of(side)
+    .add(Parked { handler, address, main_steps: @main_steps, progress: @progress() })
   if is_piling_up and @oldest_interrupt(side) is some(interrupt) {
     fail Stop { finding: :missed(Missed { interrupt, wait: level.waits.of(side) }) }
   }
 }
 
 // The log of `early` ran its handler first.
-fn Walk.compare_handlers(edit self, take parked: Parked, early: Side, take late: Handler) {
+fn Walk.compare_handlers(
+  edit self,
+  take parked: Parked,
+  early: Side,
+  take late: Handler,
+  outer: Level,
+) {
   shift = @main_steps - parked.main_steps
+  is_shifted = @progress() != parked.progress or outer.inheritance is not none
   handlers = Both.led_by(early, take parked.handler, late)
-  entries = Both { emulator: handlers.emulator.entry, reference: handlers.reference.entry }
+  around = Both { emulator: handlers.emulator.around, reference: handlers.reference.around }
+  entries = Both { emulator: around.emulator.entry, reference: around.reference.entry }
   returns = Both { emulator: handlers.emulator.returns, reference: handlers.reference.returns }
   @seen.interrupts += 1
   if shift > 0 { @seen.early_interrupts.of(early) += 1 }
@@ -233,7 +259,16 @@ fn Walk.compare_handlers(edit self, take parked: Parked, early: Side, take late:
     reference: take handlers.reference.trace,
   }
 
-  finding = @run(edit traces, Level { handlers: entries }) catch Stop(stop) { stop.finding }
+  inheritance: Inheritance? = if is_shifted {
+    Inheritance.of(@machine.fields, around)
+  } else {
+    none
+  }
+
+  finding = @run(edit traces, Level { handlers: entries, inheritance }) catch Stop(stop) {
+    stop.finding
+  }
+
   if finding is :agreed { return }
 
   for side in Side.all {
@@ -247,20 +282,28 @@ fn Walk.compare_handlers(edit self, take parked: Parked, early: Side, take late:
   fail Stop { finding }
 }
 
+fn Walk.progress(self) -> Int {
+  Side.all.sum(
+    side => @seen.tallies.of(side).count(:compared) + @seen.tallies.of(side).count(:folded)
+  )
+}
+
 fn Walk.count_main_step(edit self) {
   @main_steps += 1
   for side in Side.all {
     parked = @backlogs.of(side).oldest() else continue
     if @main_steps - parked.main_steps > @limits.max_shift {
       fail Stop {
-        finding: :missed(Missed { interrupt: Interrupt { side, entry: parked.handler.entry } }),
+        finding: :missed(Missed {
+          interrupt: Interrupt { side, entry: parked.handler.around.entry },
+        }),
       }
     }
   }
 }
 
 fn Walk.oldest_interrupt(self, side: Side) -> Interrupt? {
-  Interrupt { side, entry: (try @backlogs.of(side).oldest()).handler.entry }
+  Interrupt { side, entry: (try @backlogs.of(side).oldest()).handler.around.entry }
 }
 
 // The traces can't be lined up any further, and this says why.
@@ -274,7 +317,7 @@ fn Walk.conclude(edit self, edit traces: Both<Trace>, level: Level) -> Finding {
 
   steps = next_pair(edit traces) else return :agreed
   @pass(edit traces, steps)
-  suspects = @differing(steps).map(field => suspect(traces, field))
+  suspects = @differing(steps, level).map(field => suspect(traces, field))
   context = level.history.map(pair => pair).last_items(context_steps)
   :diverged(Divergence { steps, suspects, context, waits: level.waits, handlers: level.handlers })
 }

@@ -1,8 +1,9 @@
 // The handlers that one log has run and the other hasn't yet, oldest first.
 import ./traces { Handler }
 
-// `main_steps` is how many steps had been compared outside handlers when this one was set aside.
-pub data Parked { handler: Handler, address: u64, main_steps: Int }
+// `main_steps` is how many steps had been compared outside handlers when this one was set aside,
+// and `progress` is how many had been compared or folded anywhere.
+pub data Parked { handler: Handler, address: u64, main_steps: Int, progress: Int }
 
 pub type Backlog { parked: Deque<Parked> = Deque(), pub readonly steps: Int = 0 }
 

@@ -6,6 +6,8 @@ pub table Role | is_state: Bool | is_timing: Bool | is_unique: Bool | may_be_tex
   address      | false          | false           | true            | false  // Where the step's instruction is.
   kind         | false          | false           | true            | true  // Its opcode or mnemonic.
   value        | true           | false           | false           | true
+  flags        | true           | false           | false           | true  // A value that steps set as a side effect.
+  stack        | true           | false           | true            | false  // The stack pointer.
   timing       | false          | true            | false           | true
 }
 

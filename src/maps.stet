@@ -9,8 +9,9 @@ pub type State = before | after
 // What the steps mean, whichever log they come from.
 pub data Machine {
   fields: List<Field>,
-  address: Size,  // This and `kind` are positions in `fields`.
+  address: Size,  // This, `kind` and `stack` are positions in `fields`.
   kind: Size?,
+  stack: Size?,
   state: State,
   writes: Map<Value, List<Int>>,  // The fields that each kind of step is declared to write.
   entries: List<u64>,             // The addresses where interrupt handlers begin.
@@ -240,6 +241,7 @@ fn Draft.finish(self) -> TraceMap {
     fields: @fields,
     address,
     kind,
+    stack: @fields.find_where(field => field.role is :stack),
     state: @state,
     writes: @writes,
     entries: @entries,

@@ -166,6 +166,13 @@ fn interrupt_summary(seen: Observations) -> Text {
     text.add("the largest shift is {shift.steps.with_noun("step")}, at {lines_of(shift.entries)}\n")
   }
 
+  if seen.inherited is some(excused) {
+    text.add(
+      "{excused.steps.with_noun("step")} in shifted handlers differed only in inherited values,\n"
+    )
+    text.add("  first at {lines_of(excused.first)}\n")
+  }
+
   text
 }
 

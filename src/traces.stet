@@ -3,12 +3,16 @@
 import ./fields { Limit, Step }
 import ./logs { Log, Summary, Unreadable }
 import ./maps { Machine }
+import ./shifts { Surroundings }
 import ./tallies { Tally }
 import ./writers { Writers }
 
 // A step that enters a handler is `open` until its return has been read. Then it has the handler's
 // size, which includes any handlers that interrupt that one.
 type Mark = plain | open | returns(Size)
+
+// `index` is how many steps come before it in the log.
+type OpenHandler { index: Int, entry: Frozen<Step> }
 
 type Marked { step: Frozen<Step>, mark: Mark }
 
@@ -18,14 +22,15 @@ pub type Trace {
   log: Log?,  // A handler's trace has none, since all its steps are in `ahead`.
   ahead: Deque<Marked> = Deque(),
   passed: Int = 0,
-  open_handlers: Deque<Int> = Deque(),  // How many steps come before each, outermost first.
+  open_handlers: Deque<OpenHandler> = Deque(),  // Outermost first.
+  latest: Frozen<Step>? = none,  // The last step that was passed, apart from those of handlers.
   pub readonly writers: Writers,
   // The entry of a handler that was taken though its end is out of reach. Nothing follows that.
   pub readonly lost_in: Frozen<Step>? = none,
 }
 
 // An interrupt's steps, taken out of their log so that they can be compared at another time.
-pub data Handler { entry: Frozen<Step>, trace: Trace, returns: Bool }
+pub data Handler { around: Surroundings, trace: Trace, returns: Bool }
 
 pub fn Trace.new(machine: Machine, max_handler: Limit, take log: Log) -> Trace {
   Trace { machine: Frozen.of(machine), max_handler, log, writers: Writers.new(machine) }
@@ -43,7 +48,7 @@ pub fn Trace.peek(edit self, at: Int = 0) -> Frozen<Step>? {
   if @has(at) { @ahead[at].step } else { none }
 }
 
-pub fn Trace.advance(edit self) { _ = @pop() }
+pub fn Trace.advance(edit self) { @latest = @pop().step }
 
 // The handler's address, if the step at this position enters one.
 pub fn Trace.interrupt(edit self, at: Int = 0) -> u64? {
@@ -78,7 +83,9 @@ pub fn Trace.take_handler(edit self) -> Handler {
   trace.ahead[0].mark = :plain
 
   if size is none and @has(0) { @lost_in = entry }
-  Handler { entry, trace, returns: size is not none }
+  resumed = @peek()
+  around = Surroundings { before: @latest, entry, resumed }
+  Handler { around, trace, returns: size is not none }
 }
 
 // Counts all that's left. `passed` says what became of the steps so far.
@@ -110,19 +117,30 @@ fn Trace.read_step(edit self) -> Bool {
   edit log = @log else return false
   step = Frozen.of(log.next_step() else return false)
   index = @passed + @ahead.size
-  if @open_handlers.first() is some(oldest) and index - oldest >= @max_handler {
+  if @open_handlers.first() is some(oldest) and index - oldest.index >= @max_handler {
     @open_handlers.pop_front()
   }
 
-  is_entry = @machine.is_entry(step.value)
-  if is_entry { @open_handlers.push_back(index) }
+  is_entry = @machine.is_entry(step.value) and not @loops_to_entry(step.value)
+  if is_entry { @open_handlers.push_back(OpenHandler { index, entry: step }) }
   @ahead.push_back(Marked { step, mark: if is_entry { :open } else { :plain } })
 
   if @machine.is_return(step.value)
-      and @open_handlers.pop_back() is some(start)
+      and @open_handlers.pop_back() is some(OpenHandler { index: start, .. })
       and start >= @passed {
     @ahead[start - @passed].mark = :returns(index - start + 1)
   }
 
   true
+}
+
+// An interrupt pushes something, so a return to the handler's first step with the same stack is a
+// jump.
+fn Trace.loops_to_entry(self, step: Step) -> Bool {
+  stack = @machine.stack else return false
+  innermost = @open_handlers.last() else return false
+  entry = innermost.entry.value
+  @machine.address_of(entry) == @machine.address_of(step)
+    and step.values[stack].is_known()
+    and step.values[stack] == entry.values[stack]
 }

@@ -17,7 +17,7 @@ test "a handler reaches to its own return, past those that interrupt it" {
 
   trace.advance()
   var handler = trace.take_handler()
-  expect handler.returns and handler.entry.line == 2 and handler.trace.unpassed() == 6
+  expect handler.returns and handler.around.entry.line == 2 and handler.trace.unpassed() == 6
   expect handler.trace.interrupt() is none and handler.trace.handler_size(2) == 2
   expect trace.peek()?.line == 8
 }
