@@ -79,11 +79,23 @@ pub fn Trace.take_handler(edit self) -> Handler {
   size = @handler_size()
   entry = @ahead[0].step
   var trace = Trace { machine: @machine, max_handler: @max_handler, log: none, writers: @writers }
-  for _ in 0..(size else min(@ahead.size, @max_handler)) { trace.ahead.push_back(@pop()) }
+  trace.ahead.push_back(@pop())
+
+  // A line that shows the state before its step still shows the interrupted code's last write.
+  is_before = @machine.state is :before
+  saved = if is_before { copy @writers } else { copy trace.writers }
+  while trace.ahead.size < (size else @max_handler) and not @ahead.is_empty() {
+    trace.ahead.push_back(@pop())
+  }
+
   trace.ahead[0].mark = :plain
 
   if size is none and @has(0) { @lost_in = entry }
   resumed = @peek()
+  if (if is_before { resumed } else { trace.ahead.last()?.step }) is some(restored) {
+    @writers.look_past_handler(@machine.value, saved, restored.value)
+  }
+
   around = Surroundings { before: @latest, entry, resumed }
   Handler { around, trace, returns: size is not none }
 }

@@ -54,3 +54,16 @@ pub fn Writers.observe(edit self, machine: Machine, step: Frozen<Step>) {
 
   @previous = step
 }
+
+// Forgets a handler's writes to the fields that it put back, since saving and restoring a value
+// doesn't make it wrong. `saved` is from when it began, and `restored` shows the state that it
+// left.
+pub fn Writers.look_past_handler(edit self, machine: Machine, saved: Writers, restored: Step) {
+  for at, field in machine.fields {
+    track = saved.tracks[at]
+    if field.role.is_state and track.value.is_known() and track.value == restored.values[at] {
+      @tracks[at].value = track.value
+      @tracks[at].write = track.write
+    }
+  }
+}

@@ -42,3 +42,23 @@ test "a value that differs from the start has no writer" {
 test "lines that lack the field make its writer uncertain" {
   expect blamed("", "1 A 0, 2 B, 3 C, 4 D 7", "1 A 0, 2 B 0, 3 C 6, 4 D 6") == "1 to 3/2"
 }
+
+const interrupts = "interrupt F0\nreturn op RTI"
+
+test "a handler that saves and restores a value isn't its writer" {
+  emulator = "1 ADC 0, F0 PHA 8, F1 LDA 8, F2 PLA 1, F3 RTI 8, 2 STA 8"
+  expect blamed(interrupts, emulator, "1 ADC 0, 2 STA 9") == "1/1"
+
+  after = "0 NOP 0, 1 LDA 5, F0 PHA 5, F1 LDA 1, F2 PLA 5, F3 RTI 5, 2 ADC 5"
+  expect blamed("state after\n{interrupts}", after, "0 NOP 0, 1 LDA 5, 2 ADC 6") == "2/3"
+}
+
+test "a handler that fails to restore a value is its writer" {
+  emulator = "1 LDA 0, F0 PHA 8, F1 LDA 8, F2 PLA 1, F3 RTI 7, 2 STA 7"
+  expect blamed(interrupts, emulator, "1 LDA 0, 2 STA 8") == "4/1"
+}
+
+test "a shifted handler's own writes are found" {
+  emulator = "1 NOP 0, F0 LDA 0, F1 RTI 5, 2 NOP 0, 3 NOP 0"
+  expect blamed(interrupts, emulator, "1 NOP 0, 2 NOP 0, F0 LDA 0, F1 RTI 6, 3 NOP 0") == "2/3"
+}
