@@ -68,13 +68,14 @@ pub fn compare(machine: Machine, limits: Limits, edit traces: Both<Trace>) -> Ou
   var walk = Walk { machine, limits, seen, backlogs }
 
   var finding = walk.run(edit traces, Level {}) catch Stop(stop) { stop.finding }
+  lost =
+    Side.all.filter_map(side => traces.of(side).lost_in.map(entry => Interrupt { side, entry }))
+  finding = walk.settle(edit traces, finding)
   outstanding = Side.all.filter_map(side => walk.oldest_interrupt(side))
+
+  // A trace that's lost in a handler only seems to have ended.
+  if not finding.is_serious() and lost.first() is some(first) { finding = :lost(first) }
   if finding is :agreed and outstanding.first() is some(first) { finding = :unanswered(first) }
-  if finding is :agreed | :unanswered(_) | :ended(_) {
-    for side in Side.all {
-      if traces.of(side).lost_in is some(entry) { finding = :lost(Interrupt { side, entry }) }
-    }
-  }
 
   for side in Side.all {
     walk.seen.tallies.of(side).add(:unmatched, walk.backlogs.of(side).steps)
@@ -282,10 +283,12 @@ fn Walk.compare_handlers(
   fail Stop { finding }
 }
 
+// This grows whenever either log moves on to another step of the code that it's in.
 fn Walk.progress(self) -> Int {
-  Side.all.sum(
-    side => @seen.tallies.of(side).count(:compared) + @seen.tallies.of(side).count(:folded)
-  )
+  Side.all.sum(side => {
+    tally = @seen.tallies.of(side)
+    tally.count(:compared) + tally.count(:folded) + tally.count(:after_stop)
+  })
 }
 
 fn Walk.count_main_step(edit self) {
@@ -304,6 +307,56 @@ fn Walk.count_main_step(edit self) {
 
 fn Walk.oldest_interrupt(self, side: Side) -> Interrupt? {
   Interrupt { side, entry: (try @backlogs.of(side).oldest()).handler.around.entry }
+}
+
+// If the walk stopped while one log was still owed an interrupt, that may be the real fault. This
+// reads on to find out, and returns the finding that should be reported.
+fn Walk.settle(edit self, edit traces: Both<Trace>, take finding: Finding) -> Finding {
+  for late in Side.all {
+    edit trace = traces.of(late)
+    if finding is :diverged(divergence) and divergence.handlers is none {
+      if @skip_to_owed_interrupt(edit trace, late) is :overdue(interrupt) {
+        return :missed(Missed { interrupt, divergence })
+      }
+    } else if finding is :ended(Ending { wait: none, .. }) {
+      // A log may end in a handler because of a fault in it, so the two are still compared.
+      @catch_up(edit trace, late) catch Stop(stop) {
+        if stop.finding.is_serious() { return stop.finding }
+      }
+    }
+  }
+
+  finding
+}
+
+fn Walk.catch_up(edit self, edit trace: Trace, late: Side) {
+  loop {
+    match @skip_to_owed_interrupt(edit trace, late) {
+      :found(address) => @take_interrupt(edit trace, late, address, Level {})
+      :overdue(interrupt) => fail Stop { finding: :missed(Missed { interrupt }) }
+      :nothing_left => return
+    }
+  }
+}
+
+type Search = found(u64) | overdue(Interrupt) | nothing_left
+
+// Passes over steps, without comparing them, as far as an interrupt that the other log has taken.
+fn Walk.skip_to_owed_interrupt(edit self, edit trace: Trace, late: Side) -> Search {
+  interrupt = @oldest_interrupt(late.other()) else return :nothing_left
+  since = @backlogs.of(late.other()).oldest()?.main_steps else panic("there's an oldest interrupt")
+  for _ in @main_steps - since..=@limits.max_shift {
+    if trace.peek() is none { return :nothing_left }
+    if trace.interrupt() is some(address) {
+      if @backlogs.of(late.other()).has(address) { return :found(address) }
+      @seen.tallies.of(late).add(:after_stop, trace.take_handler().trace.unpassed())
+    } else {
+      trace.advance()
+      @seen.tallies.of(late).add(:after_stop)
+    }
+  }
+
+  :overdue(interrupt)
 }
 
 // The traces can't be lined up any further, and this says why.

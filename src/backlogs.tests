@@ -102,3 +102,29 @@ test "a shifted handler that's too long to set aside isn't agreement" {
   outcome = walk("1, F0, F1, F2, FF, 2, 3", "1, 2, F0, F1, F2, FF, 3", Limits { max_handler: 3 })
   expect brief(outcome) == "no return from the emulator's 2"
 }
+
+test "a missed interrupt is reported ahead of the difference that it causes" {
+  (emulator, reference) = ("1 0, 2 0, 3 0, 4 0, 5 0, 6 0", "1 0, F, 2 0, 3 1, 4 1, 5 1, 6 1")
+  outcome = walk(emulator, reference, Limits { max_shift: 3 })
+  expect brief(outcome) == "only the reference took 2"
+  expect outcome.finding.differing_steps()?.emulator.line == 3
+
+  // If the log ends first, the interrupt may still have been on its way.
+  expect brief(walk(emulator, reference)) == "fields [1] at 3/6"
+}
+
+test "a log may end anywhere in a shifted handler" {
+  cut = each("F0", "F0, F1", "F")
+  expect brief(walk("1, {cut}", "1, 2, 3, F, 4")) == "emulator ended before 2"
+  expect brief(walk("1, F, 2, 3, 4", "1, 2, {cut}")).starts_with("reference ended before")
+}
+
+test "a fault that keeps a shifted handler from returning is found" {
+  limits = Limits { max_handler: each(4, 100) }
+  expect brief(walk("1, F0, 70, 71, 72, 73, 74", "1, 2, 3, F, 4", limits)) == "fields [0] at 3/5"
+}
+
+test "a log that ends after an interrupt that the other never takes has diverged" {
+  expect brief(walk("1, F, 2", "1, 2, 3, 4, 5, 6", Limits { max_shift: 3 }))
+    == "only the emulator took 2"
+}

@@ -23,14 +23,24 @@ pub data Suspect { field: Int, writes: Both<Write?> }
 
 pub data Interrupt { side: Side, entry: Frozen<Step> }
 
-// An interrupt that the other log didn't take in time.
-pub data Missed { interrupt: Interrupt, wait: Wait? = none }
+// An interrupt that the other log didn't take in time, and any divergence that it led to.
+pub data Missed { interrupt: Interrupt, wait: Wait? = none, divergence: Divergence? = none }
 
 // The log of `side` has no more steps, and the other goes on with `next`.
 pub data Ending { side: Side, next: Frozen<Step>, wait: Wait? }
 
 // The passes of a waiting loop that were folded in one log since the logs last agreed.
 pub data Wait { first: Frozen<Step>, passes: Int, last_pass: List<Frozen<Step>> }
+
+pub fn Finding.is_serious(self) -> Bool { self is :diverged(_) | :missed(_) }
+
+pub fn Finding.differing_steps(self) -> Pair? {
+  match self {
+    :diverged(divergence) => divergence.steps
+    :missed(missed) => missed.divergence?.steps
+    :agreed | :ended(_) | :unanswered(_) | :lost(_) => none
+  }
+}
 
 pub fn Finding.exit_code(self) -> u8 {
   match self {

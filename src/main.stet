@@ -85,9 +85,9 @@ fn run(options: Options) -> Finding {
   outcome = alignment.compare(map.machine, limits, edit traces)
 
   var text = report.finding(map.machine, outcome)
-  if outcome.finding is :diverged(divergence) {
+  if outcome.finding.is_serious() {
     for side in Side.all {
-      text.add(report.damage(side, divergence.steps.of(side).value, traces.of(side)))
+      text.add(report.damage(outcome.finding, side, traces.of(side)))
     }
   } else {
     // Any other finding may rest on a log having ended, and an unreadable line isn't an end.

@@ -2,7 +2,7 @@
 import unicode
 import ./alignment { Observations, Outcome }
 import ./fields { Both, Field, Pair, Side, Step }
-import ./findings { Divergence, Ending, Interrupt, Missed, Suspect, Wait }
+import ./findings { Divergence, Ending, Finding, Interrupt, Missed, Suspect, Wait }
 import ./logs { Summary }
 import ./maps { Machine }
 import ./tallies { Reason }
@@ -18,7 +18,7 @@ pub fn finding(machine: Machine, outcome: Outcome) -> Text {
     :missed(details) => missed(machine, details)
     :unanswered(interrupt) => unanswered(machine, interrupt)
     :lost(interrupt) => lost(machine, interrupt)
-    :diverged(divergence) => diverged(machine, divergence)
+    :diverged(divergence) => "Divergence: {diverged(machine, divergence)}"
     :ended(ending) => ended(machine, ending)
   }
 
@@ -40,6 +40,7 @@ fn missed(machine: Machine, details: Missed) -> Text {
     text.add("\nIt may be stuck: {waited(machine, side, wait)}.\n")
   }
 
+  if details.divergence is some(later) { text.add("\nAfter that, {diverged(machine, later)}") }
   text
 }
 
@@ -60,7 +61,7 @@ fn taken(machine: Machine, interrupt: Interrupt) -> Text {
 fn diverged(machine: Machine, divergence: Divergence) -> Text {
   names = divergence.suspects.map(suspect => machine.fields[suspect.field].name)
   verb = if names.size == 1 { "differs" } else { "differ" }
-  var text = "Divergence: {names.join(", ")} {verb} at {lines_of(divergence.steps)}.\n"
+  var text = "{names.join(", ")} {verb} at {lines_of(divergence.steps)}.\n"
   if divergence.handlers is some(entries) {
     text.add("That's in the interrupt that begins at {lines_of(entries)}.\n")
   }
@@ -138,10 +139,10 @@ fn ended(machine: Machine, ending: Ending) -> Text {
 }
 
 // Warns of a divergence that may come from a damaged log, and not from the emulator.
-pub fn damage(side: Side, step: Step, trace: Trace) -> Text {
+pub fn damage(found: Finding, side: Side, trace: Trace) -> Text {
   var text = ""
-  if trace.unfinished_line() == step.line {
-    text.add("\nThe {side.name}'s line {step.line} has no line ending, so it may be cut off.\n")
+  if trace.unfinished_line() is some(line) and found.differing_steps()?.of(side).line == line {
+    text.add("\nThe {side.name}'s line {line} has no line ending, so it may be cut off.\n")
   }
 
   if trace.unreadable() is some(bad) {
