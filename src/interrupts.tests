@@ -1,7 +1,4 @@
-// How the walk pairs up interrupts that the logs take at different steps.
 import system { FakeDisk }
-import ./alignment { Limits, Outcome }
-import ./fields { Both }
 import ./helpers { brief, compare_logs, counts, plain_map }
 
 with Fs, Disk, FileInfo, FileControl = FakeDisk.new()

@@ -1,0 +1,69 @@
+// How the walk finds the extra passes of a waiting loop, and skips them.
+part of alignment
+
+// Skips one pass of a waiting loop. Returns false if the trace doesn't go on with one.
+fn Walk.fold(edit self, edit traces: Both<Trace>, side: Side, edit level: Level) -> Bool {
+  pass = @waiting_pass(edit traces, side, level.history) else return false
+  for _ in pass {
+    while traces.of(side).interrupt() is some(address) {
+      @take_interrupt(edit traces.of(side), side, address, level)
+    }
+
+    traces.of(side).advance()
+    @seen.tallies.of(side).add(:folded)
+  }
+
+  address = pass.map(step => @machine.address_of(step.value)).min() else panic("a pass has steps")
+  @seen.folded_passes.get_or_insert(address, Both.same(0)).of(side) += 1
+
+  edit wait = level.waits.of(side)
+  wait = Wait {
+    first: wait?.first else pass[0],
+    passes: (wait?.passes else 0) + 1,
+    last_pass: pass,
+  }
+
+  true
+}
+
+// Interrupts may arrive during the pass, and their handlers aren't part of it.
+fn Walk.waiting_pass(
+  self,
+  edit traces: Both<Trace>,
+  side: Side,
+  history: Deque<Pair>,
+) -> List<Frozen<Step>>? {
+  var following = Both.same<Frozen<Step>?>(none), pass = List<Frozen<Step>>()
+  if traces.of(side.other()).skip_handlers(0) is some(at) {
+    following.of(side.other()) = traces.of(side.other()).peek(at)
+  }
+
+  edit trace = traces.of(side)
+  var next = trace.skip_handlers(0)
+  while pass.size < @limits.max_loop {
+    at = try next
+    pass.push(try trace.peek(at))
+    next = trace.skip_handlers(at + 1)
+    following.of(side) = if next is some(position) { trace.peek(position) } else { none }
+    if loops.is_waiting(@machine, history, side, pass, following) { return pass }
+  }
+
+  none
+}
+
+// Whether the trace has nothing left, or just the start of another pass of the loop that it's in.
+fn Walk.has_run_out(self, edit trace: Trace, wait: Wait?) -> Bool {
+  var at = 0
+  for expected in wait?.last_pass else [] {
+    // A handler with no end in reach may be the one that the log stops in.
+    at = trace.skip_handlers(at) else return at > 0 and trace.peek(at + @limits.max_handler) is none
+    step = trace.peek(at) else return true
+    if not loops.is_same_but_for_timing(@machine.fields, expected.value, step.value) {
+      return false
+    }
+
+    at += 1
+  }
+
+  trace.peek() is none
+}

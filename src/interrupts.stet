@@ -1,0 +1,183 @@
+// How the walk pairs up the interrupts of the two logs.
+part of alignment
+
+// Moves the walk on if a trace's next step enters a handler. Returns false if that step is to be
+// treated like any other.
+fn Walk.meet_interrupt(edit self, edit traces: Both<Trace>, edit level: Level) -> Bool {
+  addresses = Both {
+    emulator: traces.emulator.interrupt(),
+    reference: traces.reference.interrupt(),
+  }
+
+  for side in Side.all {
+    if addresses.of(side) is some(address) and @backlogs.of(side.other()).has(address) {
+      @take_interrupt(edit traces.of(side), side, address, level)
+      return true
+    }
+  }
+
+  side: Side = if addresses.emulator is not none { :emulator } else { :reference }
+  address = addresses.of(side) else return false
+  other = side.other()
+  if addresses.of(other) == address {
+    // Some handlers never return. That's no obstacle if both logs enter them together.
+    if Side.all.any(each => traces.of(each).handler_size() is none) { return false }
+  } else if addresses.of(other) is none {
+    if traces.of(other).peek() is none { return false }
+
+    // The other log may only be waiting for this same interrupt.
+    is_idle = @backlogs.of(other).oldest() is none
+    if is_idle and @fold(edit traces, other, edit level) { return true }
+  }
+
+  @take_interrupt(edit traces.of(side), side, address, level)
+  true
+}
+
+// Compares the trace's next handler with the other log's, or sets it aside until there is one.
+fn Walk.take_interrupt(edit self, edit trace: Trace, side: Side, address: u64, level: Level) {
+  handler = trace.take_handler()
+  if @backlogs.of(side.other()).remove(address) is some(partner) {
+    return @compare_handlers(partner, side.other(), handler, level)
+  }
+
+  // Interrupts that pile up would otherwise fill the memory, as when one is never acknowledged.
+  is_piling_up = @backlogs.of(side).steps > @limits.max_handler
+  @backlogs.of(side)
+    .add(Parked { handler, address, main_steps: @main_steps, progress: @progress() })
+  if is_piling_up and @oldest_interrupt(side) is some(interrupt) {
+    fail Stop { finding: :missed(Missed { interrupt, wait: level.waits.of(side) }) }
+  }
+}
+
+// The log of `early` ran its handler first.
+fn Walk.compare_handlers(
+  edit self,
+  take parked: Parked,
+  early: Side,
+  take late: Handler,
+  outer: Level,
+) {
+  shift = @main_steps - parked.main_steps
+  is_shifted = @progress() != parked.progress or outer.inheritance is not none
+  handlers = Both.led_by(early, take parked.handler, late)
+  around = Both { emulator: handlers.emulator.around, reference: handlers.reference.around }
+  entries = Both { emulator: around.emulator.entry, reference: around.reference.entry }
+  returns = Both { emulator: handlers.emulator.returns, reference: handlers.reference.returns }
+  @seen.interrupts += 1
+  if shift > 0 { @seen.early_interrupts.of(early) += 1 }
+  if shift > (@seen.largest_shift?.steps else 0) {
+    @seen.largest_shift = Shift { steps: shift, entries }
+  }
+
+  var traces = Both {
+    emulator: take handlers.emulator.trace,
+    reference: take handlers.reference.trace,
+  }
+
+  inheritance: Inheritance? = if is_shifted {
+    Inheritance.of(@machine.fields, around)
+  } else {
+    none
+  }
+
+  finding = @run(edit traces, Level { handlers: entries, inheritance }) catch Stop(stop) {
+    stop.finding
+  }
+
+  if finding is :agreed { return }
+
+  for side in Side.all {
+    @seen.tallies.of(side).add(:after_stop, traces.of(side).unpassed())
+  }
+
+  if finding is :ended(Ending { side, .. }) and returns.of(side) {
+    fail Stop { finding: :lost(Interrupt { side: side.other(), entry: entries.of(side.other()) }) }
+  }
+
+  fail Stop { finding }
+}
+
+fn Walk.count_inherited(edit self, pair: Pair) {
+  if differences(@machine.fields, pair.emulator.value, pair.reference.value).is_empty() { return }
+  @seen.inherited = Excused {
+    steps: (@seen.inherited?.steps else 0) + 1,
+    first: @seen.inherited?.first else pair,
+  }
+}
+
+// This grows whenever either log moves on to another step of the code that it's in.
+fn Walk.progress(self) -> Int {
+  Side.all.sum(side => {
+    tally = @seen.tallies.of(side)
+    tally.count(:compared) + tally.count(:folded) + tally.count(:after_stop)
+  })
+}
+
+fn Walk.count_main_step(edit self) {
+  @main_steps += 1
+  for side in Side.all {
+    parked = @backlogs.of(side).oldest() else continue
+    if @main_steps - parked.main_steps > @limits.max_shift {
+      fail Stop {
+        finding: :missed(Missed {
+          interrupt: Interrupt { side, entry: parked.handler.around.entry },
+        }),
+      }
+    }
+  }
+}
+
+fn Walk.oldest_interrupt(self, side: Side) -> Interrupt? {
+  Interrupt { side, entry: (try @backlogs.of(side).oldest()).handler.around.entry }
+}
+
+// If the walk stopped while one log was still owed an interrupt, that may be the real fault. This
+// reads on to find out, and returns the finding that should be reported.
+fn Walk.settle(edit self, edit traces: Both<Trace>, take finding: Finding) -> Finding {
+  for late in Side.all {
+    edit trace = traces.of(late)
+    if finding is :diverged(divergence) and divergence.handlers is none {
+      if @skip_to_owed_interrupt(edit trace, late) is :overdue(interrupt) {
+        return :missed(Missed { interrupt, divergence })
+      }
+    } else if finding is :ended(Ending { wait: none, .. }) {
+      // A log may end in a handler because of a fault in it, so the two are still compared.
+      @catch_up(edit trace, late) catch Stop(stop) {
+        if stop.finding.is_serious() { return stop.finding }
+      }
+    }
+  }
+
+  finding
+}
+
+fn Walk.catch_up(edit self, edit trace: Trace, late: Side) {
+  loop {
+    match @skip_to_owed_interrupt(edit trace, late) {
+      :found(address) => @take_interrupt(edit trace, late, address, Level {})
+      :overdue(interrupt) => fail Stop { finding: :missed(Missed { interrupt }) }
+      :nothing_left => return
+    }
+  }
+}
+
+type Search = found(u64) | overdue(Interrupt) | nothing_left
+
+// Passes over steps, without comparing them, as far as an interrupt that the other log has taken.
+fn Walk.skip_to_owed_interrupt(edit self, edit trace: Trace, late: Side) -> Search {
+  interrupt = @oldest_interrupt(late.other()) else return :nothing_left
+  since = @backlogs.of(late.other()).oldest()?.main_steps else panic("there's an oldest interrupt")
+  for _ in @main_steps - since..=@limits.max_shift {
+    if trace.peek() is none { return :nothing_left }
+    if trace.interrupt() is some(address) {
+      if @backlogs.of(late.other()).has(address) { return :found(address) }
+      @seen.tallies.of(late).add(:after_stop, trace.take_handler().trace.unpassed())
+    } else {
+      trace.advance()
+      @seen.tallies.of(late).add(:after_stop)
+    }
+  }
+
+  :overdue(interrupt)
+}
