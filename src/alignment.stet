@@ -55,6 +55,8 @@ type Level {
   inheritance: Inheritance? = none,      // Only shifted handlers have one.
   history: Deque<Pair> = Deque(),        // The latest steps that agreed.
   waits: Both<Wait?> = Both.same(none),  // What has been folded since the last of them.
+  parting: Divergence? = none,           // The first steps since then that didn't agree.
+  waiting: Side? = none,                 // The log that has been folded since those.
 }
 
 // Ends the walk, from however deep in handlers it is.
@@ -73,7 +75,9 @@ pub fn compare(machine: Machine, limits: Limits, edit traces: Both<Trace>) -> Ou
   lost =
     Side.all.filter_map(side => traces.of(side).lost_in.map(entry => Interrupt { side, entry }))
   finding = walk.settle(edit traces, finding)
-  outstanding = Side.all.filter_map(side => walk.oldest_interrupt(side))
+  outstanding = Side.all
+    .filter_map(side => walk.oldest_interrupt(side))
+    .filter(interrupt => finding.may_follow_from(interrupt))
 
   // A trace that's lost in a handler only seems to have ended.
   if not finding.is_serious() and lost.first() is some(first) { finding = :lost(first) }
@@ -95,7 +99,7 @@ fn Walk.run(edit self, edit traces: Both<Trace>, take level: Level) -> Finding {
       @pass(edit traces, pair)
       level.remember(pair, @limits)
       if level.handlers is none { @count_main_step() }
-    } else if not Side.all.any(side => @fold(edit traces, side, edit level)) {
+    } else if not @wait_for_agreement(edit traces, edit level) {
       return @conclude(edit traces, level)
     }
   }
@@ -124,33 +128,75 @@ fn Walk.pass(edit self, edit traces: Both<Trace>, pair: Pair) {
 
 fn Level.remember(edit self, take pair: Pair, limits: Limits) {
   @waits = Both.same(none)
+  @parting = none
+  @waiting = none
   @history.push_back(pair)
 
   // Judging a loop takes up to three passes of it.
   if @history.size > 3 * limits.max_loop { @history.pop_front() }
 }
 
-// The traces can't be lined up any further, and this says why.
-fn Walk.conclude(edit self, edit traces: Both<Trace>, level: Level) -> Finding {
+// The next steps don't agree, or a trace has ended. Folds a pass of a waiting loop if there is one.
+fn Walk.wait_for_agreement(edit self, edit traces: Both<Trace>, edit level: Level) -> Bool {
+  if level.parting is none { level.parting = @divergence_here(edit traces, level) }
+
+  // If both logs had passes to spare they'd be in different loops, so only one of them may wait.
   for side in Side.all {
-    wait = level.waits.of(side)
-    if traces.of(side.other()).peek() is some(next) and @has_run_out(edit traces.of(side), wait) {
-      return :ended(Ending { side, next, wait })
+    if level.waiting != side.other() and @fold(edit traces, side, edit level) {
+      level.waiting = side
+      return true
     }
   }
 
-  steps = next_pair(edit traces) else return :agreed
-  @pass(edit traces, steps)
-  suspects = @differing(steps, level).map(field => suspect(traces, field))
-  context = level.history.map(pair => pair).last_items(context_steps)
-  :diverged(Divergence { steps, suspects, context, waits: level.waits, handlers: level.handlers })
+  false
 }
 
-fn suspect(traces: Both<Trace>, field: Int) -> Suspect {
-  writes = Both {
-    emulator: traces.emulator.writers.last_write(field),
-    reference: traces.reference.writers.last_write(field),
+// The traces can't be lined up any further, and this says why.
+fn Walk.conclude(edit self, edit traces: Both<Trace>, level: Level) -> Finding {
+  if level.waiting is some(side) and level.parting is some(parting) {
+    // A wait that leads nowhere doesn't explain the steps where the logs parted.
+    has_run_out = @has_run_out(edit traces.of(side), level.waits.of(side))
+    is_no_nearer = traces.of(side).peek() is some(next)
+      and loops.is_same_but_for_timing(@machine.fields, next.value, parting.steps.of(side).value)
+    if has_run_out or is_no_nearer {
+      return :diverged(Divergence {
+        ..parting,
+        waits: level.waits,
+        ran_out: if has_run_out { side } else { none },
+      })
+    }
   }
 
-  Suspect { field, writes }
+  if @divergence_here(edit traces, level) is some(divergence) {
+    @pass(edit traces, divergence.steps)
+    return :diverged(divergence)
+  }
+
+  for side in Side.all {
+    next = traces.of(side.other()).peek() else continue
+    wait = level.waits.of(side)
+    is_overdue = (wait?.steps else 0) > @limits.max_shift
+    if is_overdue and traces.of(side.other()).interrupt() is not none {
+      return :missed(Missed { interrupt: Interrupt { side: side.other(), entry: next }, wait })
+    }
+
+    return :ended(Ending { side, next, wait })
+  }
+
+  :agreed
+}
+
+// Describes how the traces' next steps differ, without passing them. Returns none if one has ended.
+fn Walk.divergence_here(self, edit traces: Both<Trace>, level: Level) -> Divergence? {
+  steps = try next_pair(edit traces)
+  emulator = traces.emulator.writers_after(steps.emulator)
+  reference = traces.reference.writers_after(steps.reference)
+  suspects = @differing(steps, level).map(field => Suspect {
+    field,
+    writes: Both { emulator: emulator.last_write(field), reference: reference.last_write(field) },
+  })
+
+  size = min(level.history.size, context_steps)
+  context = List.filled_by(size, at => level.history[level.history.size - size + at])
+  Divergence { steps, suspects, context, waits: level.waits, handlers: level.handlers }
 }

@@ -1,9 +1,14 @@
 // The handlers that one log has run and the other hasn't yet, oldest first.
 import ./traces { Handler }
 
-// `main_steps` is how many steps had been compared outside handlers when this one was set aside,
-// and `progress` is how many had been compared or folded anywhere.
-pub data Parked { handler: Handler, address: u64, main_steps: Int, progress: Int }
+// A handler, and how far the walk had come when it was set aside.
+pub data Parked {
+  handler: Handler,
+  address: u64,
+  main_steps: Int,    // The steps that had been compared outside handlers.
+  progress: Int,      // The steps that had been passed anywhere.
+  other_folded: Int,  // The other log's folded steps, before any wait that it was in.
+}
 
 pub type Backlog { parked: Deque<Parked> = Deque(), pub readonly steps: Int = 0 }
 

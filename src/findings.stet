@@ -15,7 +15,8 @@ pub data Divergence {
   suspects: List<Suspect>,
   context: List<Pair>,  // The last few steps that agreed.
   waits: Both<Wait?>,
-  handlers: Pair?,  // The first steps of the handlers that it's in.
+  handlers: Pair?,        // The first steps of the handlers that it's in.
+  ran_out: Side? = none,  // The log that went into a wait at these steps, and ended in it.
 }
 
 // A field that differs, and what last wrote it in each log.
@@ -30,7 +31,13 @@ pub data Missed { interrupt: Interrupt, wait: Wait? = none, divergence: Divergen
 pub data Ending { side: Side, next: Frozen<Step>, wait: Wait? }
 
 // The passes of a waiting loop that were folded in one log since the logs last agreed.
-pub data Wait { first: Frozen<Step>, passes: Int, last_pass: List<Frozen<Step>> }
+pub data Wait {
+  side: Side,
+  first: Frozen<Step>,
+  passes: Int,
+  steps: Int,
+  last_pass: List<Frozen<Step>>,
+}
 
 pub fn Finding.is_serious(self) -> Bool { self is :diverged(_) | :missed(_) }
 
@@ -39,6 +46,21 @@ pub fn Finding.differing_steps(self) -> Pair? {
     :diverged(divergence) => divergence.steps
     :missed(missed) => missed.divergence?.steps
     :agreed | :ended(_) | :unanswered(_) | :lost(_) => none
+  }
+}
+
+// An interrupt that's taken after the logs part can't be why they did.
+pub fn Finding.may_follow_from(self, interrupt: Interrupt) -> Bool {
+  steps = @differing_steps() else return true
+  interrupt.entry.line < steps.of(interrupt.side).line
+}
+
+// Whether it might be different if a log had gone on.
+pub fn Finding.rests_on_an_end(self) -> Bool {
+  match self {
+    :diverged(divergence) => divergence.ran_out is not none
+    :missed(_) => false
+    :agreed | :ended(_) | :unanswered(_) | :lost(_) => true
   }
 }
 

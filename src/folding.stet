@@ -18,8 +18,10 @@ fn Walk.fold(edit self, edit traces: Both<Trace>, side: Side, edit level: Level)
 
   edit wait = level.waits.of(side)
   wait = Wait {
+    side,
     first: wait?.first else pass[0],
     passes: (wait?.passes else 0) + 1,
+    steps: (wait?.steps else 0) + pass.size,
     last_pass: pass,
   }
 

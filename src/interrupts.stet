@@ -43,9 +43,15 @@ fn Walk.take_interrupt(edit self, edit trace: Trace, side: Side, address: u64, l
 
   // Interrupts that pile up would otherwise fill the memory, as when one is never acknowledged.
   is_piling_up = @backlogs.of(side).steps > @limits.max_handler
-  @backlogs.of(side)
-    .add(Parked { handler, address, main_steps: @main_steps, progress: @progress() })
+  other = side.other()
+  other_folded = @seen.tallies.of(other).count(:folded) - (level.waits.of(other)?.steps else 0)
+  parked = Parked { handler, address, main_steps: @main_steps, progress: @progress(), other_folded }
+  @backlogs.of(side).add(parked)
   if is_piling_up and @oldest_interrupt(side) is some(interrupt) {
+    if level.parting is some(parting) {
+      fail Stop { finding: :diverged(Divergence { ..parting, waits: level.waits }) }
+    }
+
     fail Stop { finding: :missed(Missed { interrupt, wait: level.waits.of(side) }) }
   }
 }
@@ -136,12 +142,15 @@ fn Walk.oldest_interrupt(self, side: Side) -> Interrupt? {
 // reads on to find out, and returns the finding that should be reported.
 fn Walk.settle(edit self, edit traces: Both<Trace>, take finding: Finding) -> Finding {
   for late in Side.all {
+    owed = @oldest_interrupt(late.other()) else continue
+    if not finding.may_follow_from(owed) { continue }
+
     edit trace = traces.of(late)
     if finding is :diverged(divergence) and divergence.handlers is none {
       if @skip_to_owed_interrupt(edit trace, late) is :overdue(interrupt) {
         return :missed(Missed { interrupt, divergence })
       }
-    } else if finding is :ended(Ending { wait: none, .. }) {
+    } else if finding is :ended(_) | :agreed {
       // A log may end in a handler because of a fault in it, so the two are still compared.
       @catch_up(edit trace, late) catch Stop(stop) {
         if stop.finding.is_serious() { return stop.finding }
@@ -167,9 +176,14 @@ type Search = found(u64) | overdue(Interrupt) | nothing_left
 // Passes over steps, without comparing them, as far as an interrupt that the other log has taken.
 fn Walk.skip_to_owed_interrupt(edit self, edit trace: Trace, late: Side) -> Search {
   interrupt = @oldest_interrupt(late.other()) else return :nothing_left
-  since = @backlogs.of(late.other()).oldest()?.main_steps else panic("there's an oldest interrupt")
-  for _ in @main_steps - since..=@limits.max_shift {
-    if trace.peek() is none { return :nothing_left }
+  parked = @backlogs.of(late.other()).oldest() else panic("there's an oldest interrupt")
+  waited = @seen.tallies.of(late).count(:folded) - parked.other_folded
+  for steps in @main_steps - parked.main_steps..=@limits.max_shift {
+    // Waiting doesn't make an interrupt late, unless the log ends and it never came.
+    if trace.peek() is none {
+      return if steps + waited > @limits.max_shift { :overdue(interrupt) } else { :nothing_left }
+    }
+
     if trace.interrupt() is some(address) {
       if @backlogs.of(late.other()).has(address) { return :found(address) }
       @seen.tallies.of(late).add(:after_stop, trace.take_handler().trace.unpassed())

@@ -125,3 +125,16 @@ test "a log that ends after an interrupt that the other never takes has diverged
   expect brief(walk("1, F, 2", "1, 2, 3, 4, 5, 6", Limits { max_shift: 3 }))
     == "only the emulator took 2"
 }
+
+test "a log that waits to its end for an interrupt has missed it" {
+  spin = "1 0, 2 0, ".repeat(9)
+  reference = each("1 0, 2 0, F, 1 0, 2 1", "1 0, F, 2 0, 1 0, 2 1")
+  expect brief(walk(spin + each("", "1 0"), reference, Limits { max_shift: 5 }))
+    .starts_with("only the reference took")
+}
+
+test "interrupts during an endless wait aren't blamed for it" {
+  stuck = "1 0, 2 0, " + "1 0, 2 0, F, ".repeat(9)
+  outcome = walk(stuck, "1 0, 2 0, 1 0, 2 1, 3 1", Limits { max_handler: each(5, 100) })
+  expect brief(outcome) == "fields [1] at 4/4" and outcome.outstanding.is_empty()
+}

@@ -67,11 +67,22 @@ test "a difference straight after a wait is found" {
   expect outcome.finding is :diverged(found) and found.waits.emulator?.passes == 4
 }
 
-test "a log that ends while it waits has stopped short, wherever in the loop that is" {
-  outcome =
-    walk("0 0 0, " + "1 0 0, 2 7 0, 3 0 0, ".repeat(5) + each("", "1 0 0", "1 0 0, 2 7 0"), poll(1))
-  expect brief(outcome) == "emulator ended before 6"
-  expect outcome.finding is :ended(ending) and ending.wait is not none
+test "a wait that never ends is a divergence where it began, wherever in the loop the log stops" {
+  stuck = "0 0 0, " + "1 0 0, 2 7 0, 3 0 0, ".repeat(5) + each("", "1 0 0", "1 0 0, 2 7 0")
+  outcome = walk(stuck, poll(1))
+  expect brief(outcome) == "fields [1] at 6/6"
+  expect outcome.finding is :diverged(found) and found.ran_out == :emulator
+}
+
+test "a wrong value isn't lost by folding the other log's passes of the same loop" {
+  emulator = "0 0 0, 1 0 0, 2 7 0, 3 0 0, 1 0 0, 2 6 0, 3 0 0"
+  reference = "0 0 0, " + "1 0 0, 2 7 0, 3 0 0, ".repeat(9) + each("", "1 0 0, 2 7 0, 4 0 0")
+  expect brief(walk(emulator, reference)) == "fields [1] at 6/6"
+}
+
+test "logs that wait in different loops have diverged" {
+  ending = each("", ", 4 0 0")
+  expect brief(walk("1 0 0, 2 0 0, 1 0 0{ending}", "1 0 0, 3 0 0, 1 0 0{ending}")) != "agreed"
 }
 
 test "logs that end in the same loop agree" {

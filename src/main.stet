@@ -84,15 +84,15 @@ fn run(options: Options) -> Finding {
 
   outcome = alignment.compare(map.machine, limits, edit traces)
 
-  var text = report.finding(map.machine, outcome)
-  if outcome.finding.is_serious() {
-    for side in Side.all {
-      text.add(report.damage(outcome.finding, side, traces.of(side)))
-    }
-  } else {
-    // Any other finding may rest on a log having ended, and an unreadable line isn't an end.
+  if outcome.finding.rests_on_an_end() {
+    // An unreadable line only looks like the end of its log.
     refuse_unreadable(traces.emulator, options.emulator)
     refuse_unreadable(traces.reference, options.reference)
+  }
+
+  var text = report.finding(map.machine, outcome)
+  for side in Side.all {
+    text.add(report.damage(outcome.finding, side, traces.of(side)))
   }
 
   // This is printed first, since counting the rest of two huge logs takes a while.

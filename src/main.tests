@@ -98,10 +98,10 @@ test "folded loops are listed, and so is one that never ends" with scenarios {
     )
 
     stuck = run_with("8000\n8002\n8004\n8004\n8004\n")
-    expect stuck.exit_code == 3
-    expect stuck.stdout.contains(
-      "went round a waiting loop 2 more times, from line 4 (8004), and never left it"
-    )
+    expect stuck.exit_code == 1 and stuck.stdout.contains("so it's stuck")
+    expect stuck.stdout.contains("went round a waiting loop 2 more times, from line 4 (8004).")
+
+    expect run_with("8000\n8002\n8004\n8004\noops\n8007\n").exit_code == 2
   })
 }
 

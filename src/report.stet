@@ -33,12 +33,11 @@ pub fn finding(machine: Machine, outcome: Outcome) -> Text {
 }
 
 fn missed(machine: Machine, details: Missed) -> Text {
-  side = details.interrupt.side
   var text = "Divergence: {taken(machine, details.interrupt)},\n"
-  text.add("and the {side.other().name} doesn't take it in time (see --max-shift).\n")
-  if details.wait is some(wait) {
-    text.add("\nIt may be stuck: {waited(machine, side, wait)}.\n")
-  }
+  text.add(
+    "and the {details.interrupt.side.other().name} doesn't take it in time (see --max-shift).\n"
+  )
+  if details.wait is some(wait) { text.add("\nIt may be stuck: {waited(machine, wait)}.\n") }
 
   if details.divergence is some(later) { text.add("\nAfter that, {diverged(machine, later)}") }
   text
@@ -69,17 +68,25 @@ fn diverged(machine: Machine, divergence: Divergence) -> Text {
   text.add("\n{step_table(machine.fields, divergence)}")
   for suspect in divergence.suspects { text.add(last_writes(machine, divergence.steps, suspect)) }
   for side in Side.all {
-    if divergence.waits.of(side) is some(wait) {
-      text.add("\nJust before this, {waited(machine, side, wait)}.\n")
+    wait = divergence.waits.of(side) else continue
+    when = if wait.first.line < divergence.steps.of(side).line {
+      "Just before this"
+    } else {
+      "After this"
+    }
+
+    text.add("\n{when}, {waited(machine, wait)}.\n")
+    if divergence.ran_out == side {
+      text.add("Its log ends there, so it's stuck, unless the log was cut short.\n")
     }
   }
 
   text
 }
 
-fn waited(machine: Machine, side: Side, wait: Wait) -> Text {
+fn waited(machine: Machine, wait: Wait) -> Text {
   times = wait.passes.with_noun("more time")
-  "the {side.name} went round a waiting loop {times}, from {describe(machine, wait.first.value)}"
+  "the {wait.side.name} went round a waiting loop {times}, from {describe(machine, wait.first.value)}"
 }
 
 fn last_writes(machine: Machine, steps: Pair, suspect: Suspect) -> Text {
@@ -131,7 +138,7 @@ fn cells(take first: List<Text>, take rest: List<Text>) -> List<Text> { first + 
 fn ended(machine: Machine, ending: Ending) -> Text {
   var text = "Incomplete: no value differs, but the {ending.side.name}'s log ends first.\n"
   if ending.wait is some(wait) {
-    text.add("It may be stuck: {waited(machine, ending.side, wait)}, and never left it.\n")
+    text.add("It may be stuck: {waited(machine, wait)}, and never left it.\n")
   }
 
   text.add("The {ending.side.other().name} goes on at {describe(machine, ending.next.value)}.\n")

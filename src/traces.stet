@@ -24,7 +24,7 @@ pub type Trace {
   passed: Int = 0,
   open_handlers: Deque<OpenHandler> = Deque(),  // Outermost first.
   latest: Frozen<Step>? = none,  // The last step that was passed, apart from those of handlers.
-  pub readonly writers: Writers,
+  writers: Writers,
   // The entry of a handler that was taken though its end is out of reach. Nothing follows that.
   pub readonly lost_in: Frozen<Step>? = none,
 }
@@ -49,6 +49,13 @@ pub fn Trace.peek(edit self, at: Int = 0) -> Frozen<Step>? {
 }
 
 pub fn Trace.advance(edit self) { @latest = @pop().step }
+
+// What would have last written each field, if `next` were passed.
+pub fn Trace.writers_after(self, next: Frozen<Step>) -> Writers {
+  var writers = @writers
+  writers.observe(@machine.value, next)
+  writers
+}
 
 // The handler's address, if the step at this position enters one.
 pub fn Trace.interrupt(edit self, at: Int = 0) -> u64? {
