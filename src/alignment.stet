@@ -6,6 +6,7 @@
 part folding, interrupts
 
 import ./backlogs { Backlog, Parked }
+import ./drift { Drift }
 import ./fields { Both, Limit, Pair, Side, Step, differences }
 import ./findings { Divergence, Ending, Finding, Interrupt, Missed, Suspect, Wait }
 import ./loops
@@ -28,6 +29,7 @@ pub data Observations {
   early_interrupts: Both<Int> = Both.same(0),
   largest_shift: Shift? = none,
   inherited: Excused? = none,
+  drift: Drift = Drift.new(),
 }
 
 // The steps of shifted handlers that differed, but only in what they inherited.
@@ -96,6 +98,12 @@ fn Walk.run(edit self, edit traces: Both<Trace>, take level: Level) -> Finding {
 
     if next_pair(edit traces) is some(pair) and @differing(pair, level).is_empty() {
       if level.inheritance is not none { @count_inherited(pair) }
+      around = Both {
+        emulator: traces.emulator.neighborhood(),
+        reference: traces.reference.neighborhood(),
+      }
+
+      @seen.drift.measure(@machine, around)
       @pass(edit traces, pair)
       level.remember(pair, @limits)
       if level.handlers is none { @count_main_step() }

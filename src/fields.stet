@@ -8,6 +8,7 @@ pub table Role | is_state: Bool | is_timing: Bool | is_unique: Bool | may_be_tex
   value        | true           | false           | false           | true
   flags        | true           | false           | false           | true  // A value that steps set as a side effect.
   stack        | true           | false           | true            | false  // The stack pointer.
+  cycles       | false          | true            | true            | false
   timing       | false          | true            | false           | true
 }
 

@@ -9,7 +9,7 @@ pub type Place =
   | after(Text)
   | chars(from: Size, to: Size)
 
-pub data Source { place: Place, notation: Notation }
+pub data Source { place: Place, notation: Notation, is_per_step: Bool = false }
 
 pub data Layout {
   sources: List<Source?>,  // One for each field, and none if this log lacks it.

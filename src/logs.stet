@@ -42,6 +42,10 @@ pub fn Log.new(take reader: io.Reader, fields: [Field], layout: Layout) -> Log {
   }
 }
 
+pub fn Log.has_cycles_per_step(self) -> Bool {
+  @layout.sources.any(source => source?.is_per_step == true)
+}
+
 // Returns none at the end of the log, or from an unreadable line on. The caller has to count each
 // step that it's given.
 pub fn Log.next_step(edit self) -> Step? {

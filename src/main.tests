@@ -1,5 +1,6 @@
 // These tests run the real main on a simulated machine.
 import server/scenarios { CommandResult, run_command, write_file }
+import ./helpers
 
 const map = """
   field pc 16 address
@@ -122,6 +123,29 @@ test "an interrupt is shifted, missed or left open" with scenarios {
     expect shifted.exit_code == 0
     expect shifted.stdout.contains("1 matched: the emulator took 1 early and 0 late")
     expect shifted.stdout.contains("shift is 2 steps, at emulator line 2 and reference line 5")
+  })
+}
+
+test "drift is reported, and isn't a divergence" with scenarios {
+  expected = """
+    No divergence: the logs agree to their ends.
+
+    Cycle drift
+      kind   steps  net cycles  first in emulator  in reference
+      69    2 of 2          +2  3 at line 2        2 at line 2
+      A9    1 of 1          -1  1 at line 1        2 at line 1
+
+    Other timing
+      dot differs in 1 step, first at emulator line 4 and reference line 4
+
+    """
+  with_tool(() => {
+    write_file("map", helpers.plain_map([
+      "pc 16 address", "op 8 kind", "cyc 32 cycles", "dot 9 timing",
+    ]))
+    write_file("ref", "1 a9 0 0\n2 69 2 0\n3 69 4 0\n4 00 6 0\n")
+    result = run_with("1 a9 0 0\n2 69 1 0\n3 69 4 0\n4 00 7 1\n")
+    expect result.exit_code == 0 and result.stdout.starts_with(expected)
   })
 }
 

@@ -9,9 +9,10 @@ pub type State = before | after
 // What the steps mean, whichever log they come from.
 pub data Machine {
   fields: List<Field>,
-  address: Size,  // This, `kind` and `stack` are positions in `fields`.
+  address: Size,  // This and the next three are positions in `fields`.
   kind: Size?,
   stack: Size?,
+  cycles: Size?,
   state: State,
   writes: Map<Value, List<Int>>,  // The fields that each kind of step is declared to write.
   entries: List<u64>,             // The addresses where interrupt handlers begin.
@@ -189,8 +190,15 @@ fn read_layout_line(edit layout: Layout, fields: [Field], words: [Str]) {
 fn parse_source(field: Field, take place: Place, options: [Str]) -> Source {
   var source = Source { place, notation: if field.role.is_timing { :decimal } else { :hex } }
   for option in options {
-    source.notation = Notation.from_name(option)
-      else fail Mistake { message: "expected hex, decimal, binary or letters, and not {option}" }
+    if option == "per-step" {
+      if field.role is not :cycles { fail Mistake { message: "only the cycles can be per-step" } }
+      source.is_per_step = true
+      continue
+    }
+
+    source.notation = Notation.from_name(option) else fail Mistake {
+      message: "expected hex, decimal, binary, letters or per-step, and not {option}",
+    }
   }
 
   source
@@ -242,6 +250,7 @@ fn Draft.finish(self) -> TraceMap {
     address,
     kind,
     stack: @fields.find_where(field => field.role is :stack),
+    cycles: @fields.find_where(field => field.role is :cycles),
     state: @state,
     writes: @writes,
     entries: @entries,

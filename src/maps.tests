@@ -56,6 +56,7 @@ test "a mistake is reported with its line" {
   expect mistake("6-8", "8-6") == "11: the range 8-6 runs backward"
   expect mistake("skip 2", "skip -2") == "8: -2 isn't a count"
   expect mistake("decimal", "octal").starts_with("12: expected hex, decimal")
+  expect mistake("decimal", "per-step") == "12: only the cycles can be per-step"
   expect mistake("log reference", "log mine") == "13: expected `log emulator` or `log reference`"
 }
 

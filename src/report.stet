@@ -1,6 +1,7 @@
 // Puts the outcome of a comparison into words.
 import unicode
 import ./alignment { Observations, Outcome }
+import ./drift { Drift, Kind }
 import ./fields { Both, Field, Pair, Side, Step }
 import ./findings { Divergence, Ending, Finding, Interrupt, Missed, Suspect, Wait }
 import ./logs { Summary }
@@ -161,8 +162,54 @@ pub fn damage(found: Finding, side: Side, trace: Trace) -> Text {
 
 // Says how the logs differ in timing alone.
 pub fn timing(machine: Machine, seen: Observations) -> Text {
-  section("Extra passes of waiting loops", loop_table(machine, seen.folded_passes))
+  section("Cycle drift", drift_table(machine, seen.drift))
+    + section("Other timing", skew_list(machine.fields, seen.drift))
+    + section("Extra passes of waiting loops", loop_table(machine, seen.folded_passes))
     + section("Interrupts", interrupt_summary(seen))
+}
+
+// Every kind that drifted is listed, worst first, unless there are only addresses to go by.
+fn drift_table(machine: Machine, drift: Drift) -> Text {
+  if machine.cycles is none { return "" }
+  entries = drift.kinds.entry_list()
+  rows = entries.sorted_by(entry => -entry.value.drifted).filter_map(entry => {
+    totals = entry.value
+    first = try totals.first
+    cells(
+      [kind_name(machine, entry.key)],
+      [
+        "{totals.drifted.with_commas()} of {totals.measured.with_commas()}",
+        if totals.excess > 0 { "+{totals.excess}" } else { "{totals.excess}" },
+        "{first.cycles.emulator} at line {first.steps.emulator.line}",
+        "{first.cycles.reference} at line {first.steps.reference.line}",
+      ],
+    )
+  })
+
+  if rows.is_empty() {
+    return "none in the {entries.sum(entry => entry.value.measured).with_noun("step")} that could be measured"
+  }
+
+  titles: List<Text> = ["kind", "steps", "net cycles", "first in emulator", "in reference"]
+  limit = if entries.any(entry => entry.key is :named(_)) { rows.size } else { max_rows }
+  shortened_table(titles, rows, [:left, :right, :right], limit)
+}
+
+fn kind_name(machine: Machine, kind: Kind) -> Text {
+  match kind {
+    :named(value) =>
+      show(machine.fields[machine.kind else panic("a named kind has a field")], value)
+    :at_address(address) => "at {show(machine.fields[machine.address], :number(address))}"
+    :interrupt_entry => "interrupt entry"
+  }
+}
+
+fn skew_list(fields: [Field], drift: Drift) -> Text {
+  lines = drift.skews.map((at, skew) => {
+    "{fields[at].name} differs in {skew.steps.with_noun("step")}, first at {lines_of(skew.first)}"
+  })
+
+  lines.join("\n")
 }
 
 fn interrupt_summary(seen: Observations) -> Text {
@@ -199,13 +246,12 @@ fn shortened_table(
   take titles: List<Text>,
   rows: [List<Text>],
   alignments: [unicode.Align],
+  limit: Size = max_rows,
 ) -> Text {
   if rows.is_empty() { return "" }
-  var shown = [titles] + rows.first_items(max_rows)
+  var shown = [titles] + rows.first_items(limit)
   var text = unicode.format_table(shown, alignments)
-  if rows.size > max_rows {
-    text.add("and {(rows.size - max_rows).with_commas()} more\n")
-  }
+  if rows.size > limit { text.add("and {(rows.size - limit).with_commas()} more\n") }
 
   text
 }

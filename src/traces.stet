@@ -1,5 +1,6 @@
 // The steps of one log that the comparison hasn't reached yet, and where its interrupt handlers
 // begin and end. Steps are only read when they're needed.
+import ./drift { Neighborhood }
 import ./fields { Limit, Step }
 import ./logs { Log, Summary, Unreadable }
 import ./maps { Machine }
@@ -19,7 +20,9 @@ type Marked { step: Frozen<Step>, mark: Mark }
 pub type Trace {
   machine: Frozen<Machine>,
   max_handler: Limit,
-  log: Log?,  // A handler's trace has none, since all its steps are in `ahead`.
+  is_per_step: Bool,
+  resumed: Frozen<Step>? = none,  // What follows a handler's trace in its log.
+  log: Log?,                      // A handler's trace has none, since all its steps are in `ahead`.
   ahead: Deque<Marked> = Deque(),
   passed: Int = 0,
   open_handlers: Deque<OpenHandler> = Deque(),  // Outermost first.
@@ -33,7 +36,13 @@ pub type Trace {
 pub data Handler { around: Surroundings, trace: Trace, returns: Bool }
 
 pub fn Trace.new(machine: Machine, max_handler: Limit, take log: Log) -> Trace {
-  Trace { machine: Frozen.of(machine), max_handler, log, writers: Writers.new(machine) }
+  Trace {
+    machine: Frozen.of(machine),
+    max_handler,
+    is_per_step: log.has_cycles_per_step(),
+    log,
+    writers: Writers.new(machine),
+  }
 }
 
 pub fn Trace.unreadable(self) -> Unreadable? { @log?.unreadable }
@@ -49,6 +58,17 @@ pub fn Trace.peek(edit self, at: Int = 0) -> Frozen<Step>? {
 }
 
 pub fn Trace.advance(edit self) { @latest = @pop().step }
+
+// The next step, and the lines beside it.
+pub fn Trace.neighborhood(edit self) -> Neighborhood {
+  next = @line_at(1)
+  Neighborhood {
+    previous: @writers.previous,
+    step: @ahead[0].step,
+    next,
+    is_per_step: @is_per_step,
+  }
+}
 
 // What would have last written each field, if `next` were passed.
 pub fn Trace.writers_after(self, next: Frozen<Step>) -> Writers {
@@ -85,7 +105,14 @@ pub fn Trace.skip_handlers(edit self, start: Int) -> Int? {
 pub fn Trace.take_handler(edit self) -> Handler {
   size = @handler_size()
   entry = @ahead[0].step
-  var trace = Trace { machine: @machine, max_handler: @max_handler, log: none, writers: @writers }
+  var trace = Trace {
+    machine: @machine,
+    max_handler: @max_handler,
+    is_per_step: @is_per_step,
+    log: none,
+    writers: @writers,
+  }
+
   trace.ahead.push_back(@pop())
 
   // A line that shows the state before its step still shows the interrupted code's last write.
@@ -98,7 +125,8 @@ pub fn Trace.take_handler(edit self) -> Handler {
   trace.ahead[0].mark = :plain
 
   if size is none and @has(0) { @lost_in = entry }
-  resumed = @peek()
+  resumed = @line_at(0)
+  trace.resumed = resumed
   if (if is_before { resumed } else { trace.ahead.last()?.step }) is some(restored) {
     @writers.look_past_handler(@machine.value, saved, restored.value)
   }
@@ -114,6 +142,9 @@ pub fn Trace.finish(edit self, take passed: Tally) -> Summary {
   edit log = @log else panic("only a whole log's trace is finished")
   log.finish(passed)
 }
+
+// Like `peek`, but it sees one step past the end of a handler.
+fn Trace.line_at(edit self, at: Int) -> Frozen<Step>? { @peek(at) else @resumed }
 
 fn Trace.has(edit self, at: Int) -> Bool {
   if @lost_in is not none { return false }

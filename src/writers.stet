@@ -13,7 +13,7 @@ pub data Write {
 // The latest value that the log showed, and the line that showed it.
 type Track { value: Value = :unknown, line: Int = 0, write: Write? = none }
 
-pub type Writers { tracks: List<Track>, previous: Frozen<Step>? = none }
+pub type Writers { tracks: List<Track>, pub readonly previous: Frozen<Step>? = none }
 
 pub fn Writers.new(machine: Machine) -> Writers {
   Writers { tracks: machine.fields.map(_ => Track {}) }
