@@ -22,6 +22,10 @@ fn Walk.meet_interrupt(edit self, edit traces: Both<Trace>, edit level: Level) -
   if addresses.of(other) == address {
     // Some handlers never return. That's no obstacle if both logs enter them together.
     if Side.all.any(each => traces.of(each).handler_size() is none) { return false }
+
+    // The interrupt may come just after a poll that succeeded in only one of the logs.
+    is_apart = next_pair(edit traces) is some(pair) and not @differing(pair, level).is_empty()
+    if is_apart and Side.all.any(each => @fold(edit traces, each, edit level)) { return true }
   } else if addresses.of(other) is none {
     if traces.of(other).peek() is none { return false }
 

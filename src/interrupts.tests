@@ -138,3 +138,9 @@ test "interrupts during an endless wait aren't blamed for it" {
   outcome = walk(stuck, "1 0, 2 0, 1 0, 2 1, 3 1", Limits { max_handler: each(5, 100) })
   expect brief(outcome) == "fields [1] at 4/4" and outcome.outstanding.is_empty()
 }
+
+test "both logs may be interrupted just after a poll that only one has finished" {
+  outcome =
+    walk("1 0, 2 0, 1 0, F0 0, FF 0, 2 0, 1 0, 2 1, 3 1", "1 0, 2 0, 1 0, F0 1, FF 1, 2 1, 3 1")
+  expect brief(outcome) == "agreed"
+}

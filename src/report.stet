@@ -99,7 +99,7 @@ fn last_writes(machine: Machine, steps: Pair, suspect: Suspect) -> Text {
     match suspect.writes.of(side) {
       some(write) =>
         cells([side.name, writer(machine, write)], ["{show(field, write.replaced)} -> {value}"])
-      none => cells([side.name, "none in this log"], ["always {value}"])
+      none => cells([side.name, "none seen"], ["{value} since it was first logged"])
     }
   })
 

@@ -1,0 +1,181 @@
+// Runs a small made-up console twice, with generated timing and a planted fault or none. The answer
+// is known from how the logs were made, and owes nothing to the code that compares them.
+import system { FakeDisk }
+import ./alignment { Outcome }
+import ./fields { Both, Side }
+import ./helpers { brief, compare_logs, counts, plain_map }
+import ./maps { State }
+
+with Fs, Disk, FileInfo, FileControl = FakeDisk.new()
+
+type Polls = Int where 1 <= it <= 5
+type Offset = Int where 0 <= it <= 18
+
+// One trip round the main program: how often the status isn't ready, and when an interrupt comes.
+data Timing { polls: Polls, interrupt_at: Offset }
+data Round { timing: Both<Timing>, has_interrupt: Bool }
+type Rounds = List<Round> where 1 <= it.size <= 8
+
+data Setup { rounds: Rounds, state: State, is_add_slow: Bool, lacks_x: Side? }
+
+type Fault = wrong_sum | wrong_count_in_handler | wrong_jump
+
+data Registers { a: u8 = 0, x: u8 = 0, p: u8 = 0, sp: u8 = 0xff, cycles: u16 = 0xfff0 }
+
+type Toy {
+  setup: Setup,
+  side: Side,
+  now: Registers = Registers {},
+  lines: List<Text> = [],
+  until_interrupt: Int? = none,
+  interrupts: u8 = 0,
+  fault: Fault? = none,  // It strikes once, at the next chance.
+  faulty_line: Int? = none,
+}
+
+fn Toy.strikes(edit self, fault: Fault) -> Bool {
+  if @fault != fault { return false }
+  @fault = none
+  @faulty_line = @lines.size + 1
+  true
+}
+
+fn Toy.execute(edit self, pc: Int, op: Str, cycles: u16, effect: fn(edit Registers)) {
+  before = @now
+  effect(edit @now)
+  @now.cycles = @now.cycles +% cycles
+  shown = if @setup.state is :before { before } else { @now }
+  x = if @setup.lacks_x == @side { "--" } else { Int(shown.x).hex(2) }
+  @lines.push("{pc} {op} {Int(shown.a).hex(2)} {x} {shown.p} {Int(shown.sp).hex(2)} {shown.cycles}")
+}
+
+fn Registers.load(edit self, value: u8) {
+  @a = value
+  @p = if value == 0 { 2 } else { value >> 7 }
+}
+
+fn Toy.run_handler(edit self) {
+  saved = @now
+  @until_interrupt = none
+  @interrupts += 1
+  @now.sp -= 3
+  @now.cycles = @now.cycles +% 7
+
+  @execute(90, "PHA", 3, (edit r) => { r.sp -= 1 })
+  @execute(91, "TXA", 2, (edit r) => r.load(r.x))
+  count = 100 + @interrupts + if @strikes(:wrong_count_in_handler) { 50 } else { 0 }
+  @execute(92, "LDA", 4, (edit r) => r.load(count))
+  @execute(93, "PLA", 4, (edit r) => {
+    r.load(saved.a)
+    r.sp += 1
+  })
+
+  @execute(94, "RTI", 6, (edit r) => {
+    r.p = saved.p
+    r.sp += 3
+  })
+}
+
+// This comes before each step of the main program.
+fn Toy.poll_interrupt(edit self) {
+  steps = @until_interrupt else return
+  if steps == 0 { @run_handler() } else { @until_interrupt = steps - 1 }
+}
+
+fn Toy.step(edit self, pc: Int, op: Str, cycles: u16, effect: fn(edit Registers)) {
+  @poll_interrupt()
+  @execute(pc, op, cycles, effect)
+}
+
+fn Toy.run_round(edit self, round: Round) {
+  timing = round.timing.of(@side)
+  if round.has_interrupt { @until_interrupt = timing.interrupt_at }
+
+  @poll_interrupt()
+  addend: u8 = if @strikes(:wrong_sum) { 4 } else { 3 }
+  add_cycles: u16 = if @setup.is_add_slow and @side is :emulator { 3 } else { 2 }
+  @execute(10, "ADD", add_cycles, (edit r) => r.load(r.a +% addend))
+  sum = @now.a
+  @step(11, "INX", 2, (edit r) => { r.x += 1 })
+  @step(12, "PHA", 3, (edit r) => { r.sp -= 1 })
+  for poll in 0..=timing.polls {
+    is_ready = poll == timing.polls
+    @step(13, "LDA", 4, (edit r) => r.load(if is_ready { 0x80 } else { 0 }))
+    @step(14, "BPL", if is_ready { 2 } else { 3 }, (edit _) => {})
+  }
+
+  @step(15, "PLA", 4, (edit r) => {
+    r.load(sum)
+    r.sp += 1
+  })
+
+  @poll_interrupt()
+  is_astray = @strikes(:wrong_jump)
+  @execute(16, "JMP", 3, (edit _) => {})
+  if is_astray {
+    @execute(66, "INX", 2, (edit r) => { r.x += 1 })
+  }
+
+  if @until_interrupt is not none { @run_handler() }
+}
+
+// Returns the outcome, and the emulator's line for the step that went wrong.
+fn play(setup: Setup, fault: Fault?, faulty_round: Int) -> (Outcome, Int?) {
+  var toys = Both {
+    emulator: Toy { setup, side: :emulator },
+    reference: Toy { setup, side: :reference },
+  }
+
+  // A first line can't show what its own step wrote, so the program begins with one that writes
+  // nothing.
+  for side in Side.all {
+    toys.of(side).step(9, "NOP", 2, (edit _) => {})
+  }
+
+  for at, round in setup.rounds {
+    if at == faulty_round { toys.emulator.fault = fault }
+    for side in Side.all { toys.of(side).run_round(round) }
+  }
+
+  for side in Side.all {
+    toys.of(side).step(17, "END", 1, (edit _) => {})
+  }
+
+  fields = [
+    "pc 16 address", "op text kind", "a 8", "x 8", "p 8 flags", "sp 8 stack", "cyc 16 cycles",
+  ]
+  map = plain_map(fields, "state {setup.state.name}\ninterrupt 90\nreturn op RTI")
+  outcome = compare_logs(map, toys.emulator.lines.join(","), toys.reference.lines.join(","))
+  (outcome, toys.emulator.faulty_line)
+}
+
+test "timing alone is never a divergence, and just the extra polls are folded" (setup: Setup) {
+  (outcome, _) = play(setup, none, 0)
+  expect brief(outcome) == "agreed"
+  expect outcome.seen.interrupts == setup.rounds.count(round => round.has_interrupt)
+
+  (emulator, reference) = counts(outcome, :folded)
+  extra_polls =
+    setup.rounds.sum(round => round.timing.emulator.polls - round.timing.reference.polls)
+  expect emulator - reference == 2 * extra_polls
+  expect counts(outcome, :after_stop) == (0, 0) and counts(outcome, :unmatched) == (0, 0)
+
+  for kind, totals in outcome.seen.drift.kinds {
+    if kind is :interrupt_entry and setup.is_add_slow { continue }  // It may overlap an ADD.
+    is_slow = setup.is_add_slow and kind == :named(:word("ADD"))
+    expect totals.drifted == if is_slow { totals.measured } else { 0 }
+  }
+}
+
+test "a planted fault is found, and its step is blamed" (setup: Setup, fault: Fault, round: u8) {
+  (outcome, faulty_line) = play(setup, fault, Int(round) % setup.rounds.size)
+  line = faulty_line else {
+    expect brief(outcome) == "agreed"  // No interrupt came, so the handler's fault never struck.
+    return
+  }
+
+  :diverged(divergence) = outcome.finding else panic("expected a divergence: {brief(outcome)}")
+  suspect = divergence.suspects[0]
+  expect suspect.field == if fault is :wrong_jump { 0 } else { 2 }
+  expect suspect.writes.emulator?.by.line == line
+}
