@@ -14,6 +14,8 @@ pub type Backlog { parked: Deque<Parked> = Deque(), pub readonly steps: Int = 0 
 
 pub fn Backlog.new() -> Backlog { Backlog {} }
 
+pub fn Backlog.count(self) -> Int { @parked.size }
+
 pub fn Backlog.oldest(self) -> read Parked? { @parked.first() }
 
 pub fn Backlog.has(self, address: u64) -> Bool { @parked.any(parked => parked.address == address) }

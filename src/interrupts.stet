@@ -45,8 +45,10 @@ fn Walk.take_interrupt(edit self, edit trace: Trace, side: Side, address: u64, l
     return @compare_handlers(partner, side.other(), handler, level)
   }
 
-  // Interrupts that pile up would otherwise fill the memory, as when one is never acknowledged.
-  is_piling_up = @backlogs.of(side).steps > @limits.max_handler
+  // Interrupts that pile up would otherwise use up memory and time, as when one is never
+  // acknowledged.
+  is_piling_up =
+    @backlogs.of(side).steps > @limits.max_handler or @backlogs.of(side).count() > @limits.max_shift
   other = side.other()
   other_folded = @seen.tallies.of(other).count(:folded) - (level.waits.of(other)?.steps else 0)
   parked = Parked { handler, address, main_steps: @main_steps, progress: @progress(), other_folded }

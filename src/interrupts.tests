@@ -66,6 +66,9 @@ test "an interrupt with no partner when the logs end isn't agreement" {
 test "a storm of interrupts stops the walk" {
   outcome = walk("1, " + "F, ".repeat(50) + "2", "1, F, 2", Limits { max_handler: 10 })
   expect brief(outcome) == "only the emulator took 5" and counts(outcome, :unmatched) == (15, 0)
+
+  counted = walk("1, " + "F, ".repeat(50) + "2", "1, F, 2", Limits { max_shift: 5 })
+  expect brief(counted) == "only the emulator took 5" and counts(counted, :unmatched) == (21, 0)
 }
 
 // The loop at 1 polls a flag that the handler sets.
