@@ -50,7 +50,8 @@ pub fn Both.of(self, side: Side) -> edit T {
 pub fn differences(fields: [Field], a: Step, b: Step) -> List<Int> {
   require a.values.size == fields.size, b.values.size == fields.size
   claim every at in 0..fields.size {
-    result.has(at) == (not fields[at].role.is_timing and differ(a.values[at], b.values[at]))
+    result.has(at)
+      == (fields[at].role is not :cycles | :timing and differ(a.values[at], b.values[at]))
   }
 
   claim every at in result { 0 <= at < fields.size }

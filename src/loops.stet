@@ -33,6 +33,28 @@ pub fn is_waiting(
 ) -> Bool {
   require pass.size > 0
 
+  // The pass ends with every value as it was when the logs last agreed.
+  claim if result {
+    history.size > 0 and every at, field in machine.fields {
+      if field.role is :value | :flags | :stack {
+        pass[pass.size - 1].values[at] == history[history.size - 1].of(side).values[at]
+      }
+    }
+  }
+
+  // Folding hides no value: each was also in the last step that agreed, or in that a pass earlier.
+  claim if result {
+    every index, step in pass {
+      every at, field in machine.fields {
+        if field.role is :value | :flags | :stack {
+          step.values[at] == history[history.size - 1].of(side).values[at]
+            or (pass.size <= history.size
+              and step.values[at] == history[history.size - pass.size + index].of(side).values[at])
+        }
+      }
+    }
+  }
+
   if history.is_empty() { return false }
   start = history[history.size - 1].of(side).value
   if not comes_back(machine, start, pass, following.of(side)) { return false }

@@ -39,7 +39,7 @@ fn is_same(a: Frozen<Step>?, b: Frozen<Step>?, field: Int) -> Bool {
 
 // Whether the shift accounts for this field's differing in these two steps of the handlers.
 pub fn Inheritance.explains(self, fields: [Field], steps: Pair, field: Int) -> Bool {
-  claim if result { fields[field].role.is_state }
+  claim if result { fields[field].role is :value | :flags | :stack }
 
   if not fields[field].role.is_state { return false }
   now = values_of(steps, field)

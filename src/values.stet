@@ -47,6 +47,10 @@ pub fn read_word(token: [u8]) -> Value? {
 
 // Returns none if the token isn't a number in this notation.
 pub fn read_number(token: [u8], notation: Notation, width: Width) -> Reading? {
+  claim if result is some(Reading { value: :number(number), .. }) {
+    width == 64 or number >> width == 0
+  }
+
   // In letters, a row of dashes means that every bit is clear.
   if notation is :letters and not token.is_empty() and not token.has('?') {
     return read_digits(token, notation, width)
