@@ -141,7 +141,7 @@ fn Level.remember(edit self, take pair: Pair, limits: Limits) {
   @history.push_back(pair)
 
   // Judging a loop takes up to three passes of it.
-  if @history.size > 3 * limits.max_loop { @history.pop_front() }
+  if @history.size.ceil_div(3) > limits.max_loop { @history.pop_front() }
 }
 
 // The next steps don't agree, or a trace has ended. Folds a pass of a waiting loop if there is one.

@@ -19,7 +19,7 @@ pub data Field { name: Text, width: Width?, role: Role }
 pub data Step { line: Int, values: List<Value> }
 
 // A number of steps that the user allows for something.
-pub type Limit = Size where it >= 1, "must be at least 1"
+pub type Limit = Int where it >= 1
 
 pub type Side = emulator | reference
 

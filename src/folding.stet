@@ -58,7 +58,7 @@ fn Walk.has_run_out(self, edit trace: Trace, wait: Wait?) -> Bool {
   var at = 0
   for expected in wait?.last_pass else [] {
     // A handler with no end in reach may be the one that the log stops in.
-    at = trace.skip_handlers(at) else return at > 0 and trace.peek(at + @limits.max_handler) is none
+    at = trace.skip_handlers(at) else return at > 0 and trace.ends_within_handler_limit(at)
     step = trace.peek(at) else return true
     if not loops.is_same_but_for_timing(@machine.fields, expected.value, step.value) {
       return false

@@ -147,3 +147,11 @@ test "both logs may be interrupted just after a poll that only one has finished"
     walk("1 0, 2 0, 1 0, F0 0, FF 0, 2 0, 1 0, 2 1, 3 1", "1 0, 2 0, 1 0, F0 1, FF 1, 2 1, 3 1")
   expect brief(outcome) == "agreed"
 }
+
+test "an endless wait may be cut off in a handler, whatever the limits" {
+  limit = each(5, Int.max_value())
+  limits = Limits { max_loop: limit, max_shift: limit, max_handler: limit }
+  outcome = walk("1 0, 2 0, 1 0, 2 0, 1 0, 2 0, F0, F1", "1 0, 2 0, 1 0, 2 1, 3 1", limits)
+  expect brief(outcome) == "fields [1] at 4/4"
+  expect outcome.finding is :diverged(found) and found.ran_out == :emulator
+}

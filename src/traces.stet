@@ -101,6 +101,14 @@ pub fn Trace.skip_handlers(edit self, start: Int) -> Int? {
   at
 }
 
+pub fn Trace.ends_within_handler_limit(edit self, start: Int) -> Bool {
+  while @ahead.size - start <= @max_handler {
+    if not @read_step() { return true }
+  }
+
+  false
+}
+
 // Takes out the handler that the next step enters, or as much of it as is within reach.
 pub fn Trace.take_handler(edit self) -> Handler {
   size = @handler_size()
