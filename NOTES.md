@@ -8,6 +8,10 @@
   field. It's folded unless the other log shows the field changing in that loop.
 - **Values in a shifted handler.** The two handlers interrupt different steps, so they save and
   restore different values. Those differences count as timing, and the report says how many there were.
+- **A wait that only one log has.** If the first pass of a loop changes a register, and the other log
+  never makes that pass, the spec's rule forbids folding it. So that's reported as a divergence.
+- **A log that ends in a wait which the other left.** It may be stuck, or merely cut short. It's
+  reported as a divergence where the logs parted, with a note if a whole pass was folded.
 
 ## Rules that must always hold
 1. A value that really differs is never passed over, and I'm shown the first one.
@@ -17,3 +21,24 @@
 5. A field that a log lacks is unknown. It never counts as a difference, and I'm told it wasn't compared.
 6. Values are compared exactly at their declared widths, however each log writes them.
 7. I'm never told that the logs agree when one stopped short or couldn't be read.
+
+## Other rules
+- A line that can't be read is an error if the finding depends on what follows it. If a divergence
+  comes first, that's reported, and the line is mentioned if it was reached.
+- A log with no steps is an error.
+- A negative number is read in two's complement. `$`, `0x` and `0b` may begin a number, and `:` and
+  `_` may part its digits. A column can't contain its separator, even in quotes.
+- In `letters`, dashes are clear bits, so only `?` marks an unknown value.
+- A cycle counter that moves by half its range or more is taken to have been reset, and that step
+  isn't measured.
+- The cycles for entering a handler can't be told from those of the step that shares their interval,
+  so the two are reported together as "interrupt entry".
+- Interrupts with the same address are paired in order. Steps of a folded wait don't make one late,
+  unless the log ends without it.
+- A handler that reaches its own first step again has been interrupted again, unless a `stack` field
+  has the value that it had on entry.
+- A handler that never returns is compared like any other code, if both logs enter it together.
+- Outside handlers, a shift excuses nothing. If a shifted handler leaves a register changed, or reads
+  memory that the steps in between changed, that's a divergence.
+- A handler that saves and restores a value isn't named as its writer.
+- The finding is printed at once. The rest of both logs is then read, only to count its lines.

@@ -149,6 +149,25 @@ test "drift is reported, and isn't a divergence" with scenarios {
   })
 }
 
+const example_map: [u8] = embed "../example/console.map"
+const example_emulator: [u8] = embed "../example/emulator.log"
+const example_reference: [u8] = embed "../example/reference.csv"
+
+test "the README's example" with scenarios {
+  with_tool(() => {
+    write_file("map", example_map)
+    write_file("emulator", example_emulator)
+    write_file("ref", example_reference)
+    result = run_command("map emulator ref")
+    expect result.exit_code == 1
+    expect result.stdout.starts_with(
+      "Divergence: a differs at emulator line 27 and reference line 21."
+    )
+    expect result.stdout.contains("emulator   line 26 (C014 ADC)  80 -> 90")
+    expect result.stdout.contains("STA   3 of 3          +3  5 at line 19       4 at line 9\n\n")
+  })
+}
+
 test "a last line that may be cut off is pointed out" with scenarios {
   with_tool(() => {
     expect run_with("8000 LDA A:00\n8002 AD").stdout.contains("line 2 has no line ending")
