@@ -148,6 +148,22 @@ test "both logs may be interrupted just after a poll that only one has finished"
   expect brief(outcome) == "agreed"
 }
 
+test "the shorter pass is the wait when both logs are interrupted just after a poll" {
+  round = "1 1, 2 0, 1 0, 2 8, 3 8, 4 1"
+  ready = "{round}, 1 1, 2 0, 1 0, F0 8, FF 8, 2 8, 3 8, 4 1, {round}"
+  waiting = "{round}, 1 1, 2 0, 1 0, F0 0, FF 0, 2 0, 1 0, 2 8, 3 8, 4 1, {round}"
+  expect counts(walk(ready, waiting), :folded) == (0, 2)
+  expect counts(walk(waiting, ready), :folded) == (2, 0)
+}
+
+test "the shorter pass is the wait when only the log that's waiting is interrupted" {
+  round = "1 1, 2 0, 1 0, 2 8, 3 8, 4 1"
+  ready = "{round}, 1 1, 2 0, 1 0, 2 8, 3 8, F, 4 1, {round}"
+  waiting = "{round}, 1 1, 2 0, 1 0, F, 2 0, 1 0, 2 8, 3 8, 4 1, {round}"
+  expect counts(walk(ready, waiting), :folded) == (0, 2)
+  expect counts(walk(waiting, ready), :folded) == (2, 0)
+}
+
 test "an endless wait may be cut off in a handler, whatever the limits" {
   limit = each(5, Int.max_value())
   limits = Limits { max_loop: limit, max_shift: limit, max_handler: limit }

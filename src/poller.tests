@@ -2,8 +2,14 @@
 // byte, and goes round again. Every round leaves the registers as it found them.
 import ./maps { State }
 
-// With `paused`, there's a counted pause after each poll that fails.
-pub type Style = plain | paused
+// `paused` has a counted pause after each poll that fails. `quiet` polls without loading `a`, and
+// `still` never changes `a` at all.
+pub table Style | pass_size: Int {
+  plain  | 2
+  paused | 8
+  quiet  | 2
+  still  | 2
+}
 
 pub data Poller {
   style: Style = :plain,
@@ -15,12 +21,16 @@ pub data Poller {
 }
 
 // `loaded` is what the step puts in `a`.
-fn Poller.step(edit self, code: Str, cycles: Int, loaded: Int? = none) {
+pub fn Poller.step(edit self, code: Str, cycles: Int, loaded: Int? = none) {
   before = (@a, @cycles)
   @a = loaded else @a
   @cycles += cycles
   shown = if @state is :before { before } else { (@a, @cycles) }
   @lines.push("{code} {shown.0.hex(2)} {shown.1}")
+}
+
+fn Poller.poll(edit self, status: Int) {
+  if @style is :quiet | :still { @step("8000 BIT", 4) } else { @step("8000 LDA", 4, status) }
 }
 
 fn Poller.pause(edit self) {
@@ -35,7 +45,7 @@ fn Poller.pause(edit self) {
 
 pub fn Poller.fail_polls(edit self, polls: Int) {
   for _ in 0..polls {
-    @step("8000 LDA", 4, 0)
+    @poll(0)
     @step("8003 BPL", 3)
     if @style is :paused { @pause() }
   }
@@ -43,10 +53,11 @@ pub fn Poller.fail_polls(edit self, polls: Int) {
 
 pub fn Poller.run_round(edit self, failed_polls: Int, byte: Int = 1) {
   @fail_polls(failed_polls)
-  @step("8000 LDA", 4, 0x80)
+  @poll(0x80)
   @step("8003 BPL", 2)
   @step("8005 LDA", 2, byte)
   @step("8007 STA", @store_cycles)
+  if @style is :quiet { @step("8009 LDA", 2, 0) }
   @step("800A JMP", 3)
 }
 

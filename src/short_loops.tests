@@ -1,0 +1,63 @@
+// Runs the poller twice, with generated timing. Any round of its work could pass for a wait, and
+// what should be folded is known from how the logs were made.
+import system { FakeDisk }
+import ./alignment { Outcome }
+import ./fields { Both, Side }
+import ./helpers { brief, compare_logs, counts, plain_map }
+import ./maps { State }
+import ./poller { Poller, Style }
+
+with Fs, Disk, FileInfo, FileControl = FakeDisk.new()
+
+type Polls = Int where 0 <= it <= 2
+
+data Round { extra_polls: Both<Polls> }
+type Rounds = List<Round> where 1 <= it.size <= 8
+
+// With `is_in_handler`, all the rounds are in an interrupt that the logs take at different steps.
+data Setup { rounds: Rounds, style: Style, state: State, is_in_handler: Bool }
+
+// A wait's first pass has to be in both logs if it changes a register, and a round that has no wait
+// and changes nothing is itself a pass of an idle loop. That leaves `quiet` free to be ready at
+// once.
+fn Setup.failed_polls(self, round: Round, side: Side) -> Int {
+  round.extra_polls.of(side) + if @style is :quiet { 0 } else { 1 }
+}
+
+fn Setup.run(self, side: Side) -> Poller {
+  var poller = Poller { style: @style, state: @state, a: if @style is :quiet { 0 } else { 1 } }
+  poller.step("7000 NOP", 2)
+  is_early = @is_in_handler and side is :reference
+  if not is_early { poller.step("7001 NOP", 2) }
+  if @is_in_handler { poller.step("E000 NOP", 2) }
+
+  for round in @rounds { poller.run_round(@failed_polls(round, side)) }
+
+  poller.step("9000 NOP", 2)
+  if @is_in_handler { poller.step("E001 RTI", 6) }
+  if is_early { poller.step("7001 NOP", 2) }
+  poller.step("7002 END", 2)
+  poller
+}
+
+fn Setup.compare(self, logs: Both<Poller>) -> Outcome {
+  fields = ["pc 16 address", "op text kind", "a 8", "cyc 32 cycles"]
+  map = plain_map(fields, "state {@state.name}\ninterrupt E000\nreturn op RTI")
+  compare_logs(map, logs.emulator.log(), logs.reference.log())
+}
+
+fn Setup.run_both(self) -> Both<Poller> {
+  Both { emulator: @run(:emulator), reference: @run(:reference) }
+}
+
+// The steps of the polls that only this log makes.
+fn Setup.extra_steps(self, side: Side) -> Int {
+  @style.pass_size
+    * @rounds.sum(round => max(round.extra_polls.of(side) - round.extra_polls.of(side.other()), 0))
+}
+
+test "the extra polls are folded in whichever log has them, and nothing else is" (setup: Setup) {
+  outcome = setup.compare(setup.run_both())
+  expect brief(outcome) == "agreed"
+  expect counts(outcome, :folded) == (setup.extra_steps(:emulator), setup.extra_steps(:reference))
+}
