@@ -21,6 +21,7 @@
 5. A field that a log lacks is unknown. It never counts as a difference, and I'm told it wasn't compared.
 6. Values are compared exactly at their declared widths, however each log writes them.
 7. I'm never told that the logs agree when one stopped short or couldn't be read.
+8. Extra passes of a wait are folded in whichever log has them, however short the main loop is.
 
 ## Other rules
 - A line that can't be read is an error if the finding depends on what follows it. If a divergence
@@ -33,6 +34,8 @@
   isn't measured.
 - The cycles for entering a handler can't be told from those of the step that shares their interval,
   so the two are reported together as "interrupt entry".
+- If both logs have a pass of the same length, the emulator's is folded. But where only one log is
+  entering a handler, it's the other's.
 - Interrupts with the same address are paired in order. Steps of a folded wait don't make one late,
   unless the log ends without it.
 - A handler that reaches its own first step again has been interrupted again, unless a `stack` field

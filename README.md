@@ -82,8 +82,9 @@ gives each step's own cycles. A field is unknown if a layout or a line lacks it,
 
 - **Waiting loops.** Where the logs part, one may go round a loop more often. A pass is folded if it
   ends with the values that it began with, and either changes no value on the way or repeats the
-  pass that was just compared. A pass may have up to `--max-loop` steps (256). A counter that isn't
-  in the map or in either log can't be seen, so look over the list of folded loops.
+  pass that was just compared. If both logs have such a pass, as they may in a short main loop, the
+  one with the shorter pass is waiting. A pass may have up to `--max-loop` steps (256). A counter
+  that isn't in the map or in either log can't be seen, so look over the list of folded loops.
 - **Interrupts.** A handler is set aside until the other log enters the same one, at most
   `--max-shift` compared steps later (1,000), and then the two are compared. It may have up to
   `--max-handler` steps (100,000). Shifted handlers begin with different values, so copies of those,

@@ -149,14 +149,11 @@ fn Walk.wait_for_agreement(edit self, edit traces: Both<Trace>, edit level: Leve
   if level.parting is none { level.parting = @divergence_here(edit traces, level) }
 
   // If both logs had passes to spare they'd be in different loops, so only one of them may wait.
-  for side in Side.all {
-    if level.waiting != side.other() and @fold(edit traces, side, edit level) {
-      level.waiting = side
-      return true
-    }
-  }
-
-  false
+  sides = Side.all.filter(side => level.waiting != side.other())
+  pass = @shortest_pass(edit traces, sides, level) else return false
+  level.waiting = pass.side
+  @fold(edit traces, pass, edit level)
+  true
 }
 
 // The traces can't be lined up any further, and this says why.

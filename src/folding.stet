@@ -1,10 +1,27 @@
 // How the walk finds the extra passes of a waiting loop, and skips them.
 part of alignment
 
-// Skips one pass of a waiting loop. Returns false if the trace doesn't go on with one.
-fn Walk.fold(edit self, edit traces: Both<Trace>, side: Side, edit level: Level) -> Bool {
-  pass = @waiting_pass(edit traces, side, level.history) else return false
-  for _ in pass {
+// Steps that the log of `side` goes on with, which could be one more pass of a waiting loop.
+data Pass { side: Side, steps: List<Frozen<Step>> }
+
+// A short main loop comes back to the same values too, so both logs may seem to have a pass. The
+// one with the shorter is the one that's waiting. Of two equal ones, it's the first of `sides`.
+fn Walk.shortest_pass(self, edit traces: Both<Trace>, sides: [Side], level: Level) -> Pass? {
+  var shortest: Pass? = none
+  for side in sides {
+    max_steps = if shortest is some(pass) { pass.steps.size - 1 } else { @limits.max_loop }
+    if @waiting_pass(edit traces, side, level.history, max_steps) is some(steps) {
+      shortest = Pass { side, steps }
+    }
+  }
+
+  shortest
+}
+
+// Skips one pass of a waiting loop.
+fn Walk.fold(edit self, edit traces: Both<Trace>, take pass: Pass, edit level: Level) {
+  Pass { side, steps } = take pass
+  for _ in steps {
     while traces.of(side).interrupt() is some(address) {
       @take_interrupt(edit traces.of(side), side, address, level)
     }
@@ -13,19 +30,17 @@ fn Walk.fold(edit self, edit traces: Both<Trace>, side: Side, edit level: Level)
     @seen.tallies.of(side).add(:folded)
   }
 
-  address = pass.map(step => @machine.address_of(step.value)).min() else panic("a pass has steps")
+  address = steps.map(step => @machine.address_of(step.value)).min() else panic("a pass has steps")
   @seen.folded_passes.get_or_insert(address, Both.same(0)).of(side) += 1
 
   edit wait = level.waits.of(side)
   wait = Wait {
     side,
-    first: wait?.first else pass[0],
+    first: wait?.first else steps[0],
     passes: (wait?.passes else 0) + 1,
-    steps: (wait?.steps else 0) + pass.size,
-    last_pass: pass,
+    steps: (wait?.steps else 0) + steps.size,
+    last_pass: steps,
   }
-
-  true
 }
 
 // Interrupts may arrive during the pass, and their handlers aren't part of it.
@@ -34,6 +49,7 @@ fn Walk.waiting_pass(
   edit traces: Both<Trace>,
   side: Side,
   history: Deque<Pair>,
+  max_steps: Int,
 ) -> List<Frozen<Step>>? {
   var following = Both.same<Frozen<Step>?>(none), pass = List<Frozen<Step>>()
   if traces.of(side.other()).skip_handlers(0) is some(at) {
@@ -42,7 +58,7 @@ fn Walk.waiting_pass(
 
   edit trace = traces.of(side)
   var next = trace.skip_handlers(0)
-  while pass.size < @limits.max_loop {
+  while pass.size < max_steps {
     at = try next
     pass.push(try trace.peek(at))
     next = trace.skip_handlers(at + 1)

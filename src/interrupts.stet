@@ -25,17 +25,32 @@ fn Walk.meet_interrupt(edit self, edit traces: Both<Trace>, edit level: Level) -
 
     // The interrupt may come just after a poll that succeeded in only one of the logs.
     is_apart = next_pair(edit traces) is some(pair) and not @differing(pair, level).is_empty()
-    if is_apart and Side.all.any(each => @fold(edit traces, each, edit level)) { return true }
+    if is_apart and @shortest_pass(edit traces, Side.all, level) is some(pass) {
+      @fold(edit traces, pass, edit level)
+      return true
+    }
   } else if addresses.of(other) is none {
     if traces.of(other).peek() is none { return false }
 
-    // The other log may only be waiting for this same interrupt.
-    is_idle = @backlogs.of(other).oldest() is none
-    if is_idle and @fold(edit traces, other, edit level) { return true }
+    if @pass_before_interrupt(edit traces, other, level) is some(pass) {
+      @fold(edit traces, pass, edit level)
+      return true
+    }
   }
 
   @take_interrupt(edit traces.of(side), side, address, level)
   true
+}
+
+// One log is entering a handler, and the log of `late` may only be waiting for the same interrupt.
+fn Walk.pass_before_interrupt(self, edit traces: Both<Trace>, late: Side, level: Level) -> Pass? {
+  if @backlogs.of(late).oldest() is not none { return none }
+  steps = try @waiting_pass(edit traces, late, level.history, @limits.max_loop)
+  if @waiting_pass(edit traces, late.other(), level.history, steps.size - 1) is not none {
+    return none
+  }
+
+  Pass { side: late, steps }
 }
 
 // Compares the trace's next handler with the other log's, or sets it aside until there is one.

@@ -85,6 +85,20 @@ test "logs that wait in different loops have diverged" {
   expect brief(walk("1 0 0, 2 0 0, 1 0 0{ending}", "1 0 0, 3 0 0, 1 0 0{ending}")) != "agreed"
 }
 
+test "of two passes the shorter is folded, and of two equal ones the emulator's" {
+  (short, long) = ("1 0 0, 2 0 0, 1 0 0, 5 0 0", "1 0 0, 3 0 0, 4 0 0, 1 0 0, 5 0 0")
+  expect counts(walk(short, long), :folded) == (2, 0)
+  expect counts(walk(long, short), :folded) == (0, 2)
+  expect counts(walk("1 0 0, 3 0 0, 1 0 0, 5 0 0", short), :folded) == (2, 0)
+}
+
+test "a wait that has another wait inside it is folded" {
+  outer = "1 0 0, 2 1 0, 3 1 0, 2 1 0, 3 1 0, 4 1 0, "
+  (shorter, longer) = ("{outer.repeat(2)}5 0 0", "{outer.repeat(4)}5 0 0")
+  expect counts(walk(shorter, longer), :folded) == (0, 12)
+  expect counts(walk(longer, shorter), :folded) == (12, 0)
+}
+
 test "logs that end in the same loop agree" {
   expect brief(walk("1 0 0, 2 0 0, 2 0 0, 2 0 0", "1 0 0, 2 0 0")) == "agreed"
 }

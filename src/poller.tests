@@ -5,10 +5,10 @@ import ./maps { State }
 // `paused` has a counted pause after each poll that fails. `quiet` polls without loading `a`, and
 // `still` never changes `a` at all.
 pub table Style | pass_size: Int {
-  plain  | 2
-  paused | 8
-  quiet  | 2
-  still  | 2
+  plain         | 2
+  paused        | 8
+  quiet         | 2
+  still         | 2
 }
 
 pub data Poller {
