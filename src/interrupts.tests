@@ -164,6 +164,17 @@ test "the shorter pass is the wait when only the log that's waiting is interrupt
   expect counts(walk(waiting, ready), :folded) == (2, 0)
 }
 
+test "a round of work isn't folded just because the other log is interrupted in it" {
+  round = "1 1, 2 0, 1 0, 2 8, 3 8, 4 1"
+  slow = "1 1, 2 0, 1 0, 2 0, 1 0, 2 8, 3 8, 4 1"
+  early = "{round}, {round}, F, {round}, {slow}, 5 1"
+  late = "{round}, {round}, {round}, F, {round}, 5 1"
+  (first, second) = each((early, late), (late, early))
+  outcome = walk(first, second)
+  expect brief(outcome) == "agreed"
+  expect counts(outcome, :folded) == if first == early { (2, 0) } else { (0, 2) }
+}
+
 test "an endless wait may be cut off in a handler, whatever the limits" {
   limit = each(5, Int.max_value())
   limits = Limits { max_loop: limit, max_shift: limit, max_handler: limit }
