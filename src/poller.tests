@@ -18,10 +18,22 @@ pub data Poller {
   a: Int = 1,
   cycles: Int = 0,
   lines: List<Text> = [],
+  interrupts_due: List<Int> = [],  // For each, the steps that are left before it.
 }
 
 // `loaded` is what the step puts in `a`.
 pub fn Poller.step(edit self, code: Str, cycles: Int, loaded: Int? = none) {
+  for _ in 0..@interrupts_due.count(left => left == 0) { @run_handler() }
+  @interrupts_due = @interrupts_due.filter(left => left > 0).map(left => left - 1)
+  @execute(code, cycles, loaded)
+}
+
+pub fn Poller.run_handler(edit self) {
+  @execute("F000 NOP", 2, none)
+  @execute("F001 RTI", 6, none)
+}
+
+fn Poller.execute(edit self, code: Str, cycles: Int, loaded: Int?) {
   before = (@a, @cycles)
   @a = loaded else @a
   @cycles += cycles

@@ -10,8 +10,10 @@ import ./poller { Poller, Style }
 with Fs, Disk, FileInfo, FileControl = FakeDisk.new()
 
 type Polls = Int where 0 <= it <= 2
+type Offset = Int where 0 <= it <= 15
 
-data Round { extra_polls: Both<Polls> }
+// The interrupt comes that many steps after the round begins, which may be in a later round.
+data Round { extra_polls: Both<Polls>, interrupt_at: Both<Offset>? }
 type Rounds = List<Round> where 1 <= it.size <= 8
 
 // With `is_in_handler`, all the rounds are in an interrupt that the logs take at different steps.
@@ -31,9 +33,13 @@ fn Setup.run(self, side: Side) -> Poller {
   if not is_early { poller.step("7001 NOP", 2) }
   if @is_in_handler { poller.step("E000 NOP", 2) }
 
-  for round in @rounds { poller.run_round(@failed_polls(round, side)) }
+  for round in @rounds {
+    if round.interrupt_at is some(offsets) { poller.interrupts_due.push(offsets.of(side)) }
+    poller.run_round(@failed_polls(round, side))
+  }
 
   poller.step("9000 NOP", 2)
+  for _ in replace(edit poller.interrupts_due, []) { poller.run_handler() }
   if @is_in_handler { poller.step("E001 RTI", 6) }
   if is_early { poller.step("7001 NOP", 2) }
   poller.step("7002 END", 2)
@@ -42,7 +48,7 @@ fn Setup.run(self, side: Side) -> Poller {
 
 fn Setup.compare(self, logs: Both<Poller>) -> Outcome {
   fields = ["pc 16 address", "op text kind", "a 8", "cyc 32 cycles"]
-  map = plain_map(fields, "state {@state.name}\ninterrupt E000\nreturn op RTI")
+  map = plain_map(fields, "state {@state.name}\ninterrupt E000 F000\nreturn op RTI")
   compare_logs(map, logs.emulator.log(), logs.reference.log())
 }
 
@@ -56,8 +62,30 @@ fn Setup.extra_steps(self, side: Side) -> Int {
     * @rounds.sum(round => max(round.extra_polls.of(side) - round.extra_polls.of(side.other()), 0))
 }
 
-test "the extra polls are folded in whichever log has them, and nothing else is" (setup: Setup) {
+test "the extra polls are folded in whichever log has them, and nothing else is" (drawn: Setup) {
+  setup = Setup {
+    ..drawn,
+    rounds: drawn.rounds.map(round => Round { ..round, interrupt_at: none }),
+  }
+
   outcome = setup.compare(setup.run_both())
   expect brief(outcome) == "agreed"
   expect counts(outcome, :folded) == (setup.extra_steps(:emulator), setup.extra_steps(:reference))
+}
+
+// Any round is longer than a pass of its wait, so a folded one would show in these counts.
+fn expect_only_polls_folded(outcome: Outcome, style: Style) {
+  passes = outcome.seen.folded_passes.values()
+  expect counts(outcome, :folded)
+    == (
+      style.pass_size * passes.sum(both => both.emulator),
+      style.pass_size * passes.sum(both => both.reference),
+    )
+}
+
+// Polls that both logs make may be folded in both, if an interrupt comes among them.
+test "no work is folded, wherever the interrupts fall" (setup: Setup) {
+  outcome = setup.compare(setup.run_both())
+  expect brief(outcome) == "agreed"
+  expect_only_polls_folded(outcome, setup.style)
 }
