@@ -22,6 +22,7 @@
 6. Values are compared exactly at their declared widths, however each log writes them.
 7. I'm never told that the logs agree when one stopped short or couldn't be read.
 8. Extra passes of a wait are folded in whichever log has them, however short the main loop is.
+9. Up to the first real difference, the work that both logs do between waits is compared, never folded.
 
 ## Other rules
 - A line that can't be read is an error if the finding depends on what follows it. If a divergence
@@ -36,6 +37,9 @@
   so the two are reported together as "interrupt entry".
 - If both logs have a pass of the same length, the emulator's is folded. But where only one log is
   entering a handler, it's the other's.
+- While one log is entering a handler, the other's pass is compared as work if a shorter loop shows
+  inside it. It's folded all the same if that loop is a pause, and both logs leave the outer loop by the
+  same step after different numbers of passes, or if the interrupt would otherwise be too late.
 - Interrupts with the same address are paired in order. Steps of a folded wait don't make one late,
   unless the log ends without it.
 - A handler that reaches its own first step again has been interrupted again, unless a `stack` field

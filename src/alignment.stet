@@ -3,7 +3,7 @@
 // Steps are paired off while they agree, and a waiting loop is only looked for where they don't. An
 // interrupt's handler is set aside until the other log takes the same interrupt, and then the two
 // handlers are walked through in the same way.
-part folding, interrupts
+part folding, interrupts, lagging
 
 import ./backlogs { Backlog, Parked }
 import ./drift { Drift }
@@ -48,7 +48,8 @@ type Walk {
   limits: Limits,
   seen: Observations,
   backlogs: Both<Backlog>,
-  main_steps: Int = 0,  // How many have been compared outside handlers.
+  main_steps: Int = 0,                // How many have been compared outside handlers.
+  wait_sizes: Map<u64, Int> = Map(),  // The shortest pass that was folded, by its lowest address.
 }
 
 // What the walk remembers of the code that it's in: the main program, or a pair of handlers.

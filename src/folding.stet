@@ -30,8 +30,10 @@ fn Walk.fold(edit self, edit traces: Both<Trace>, take pass: Pass, edit level: L
     @seen.tallies.of(side).add(:folded)
   }
 
-  address = steps.map(step => @machine.address_of(step.value)).min() else panic("a pass has steps")
+  address = @route(steps).min() else panic("a pass has steps")
   @seen.folded_passes.get_or_insert(address, Both.same(0)).of(side) += 1
+  edit shortest = @wait_sizes.get_or_insert(address, steps.size)
+  shortest = min(shortest, steps.size)
 
   edit wait = level.waits.of(side)
   wait = Wait {

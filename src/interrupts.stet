@@ -42,17 +42,6 @@ fn Walk.meet_interrupt(edit self, edit traces: Both<Trace>, edit level: Level) -
   true
 }
 
-// One log is entering a handler, and the log of `late` may only be waiting for the same interrupt.
-fn Walk.pass_before_interrupt(self, edit traces: Both<Trace>, late: Side, level: Level) -> Pass? {
-  if @backlogs.of(late).oldest() is not none { return none }
-  steps = try @waiting_pass(edit traces, late, level.history, @limits.max_loop)
-  if @waiting_pass(edit traces, late.other(), level.history, steps.size - 1) is not none {
-    return none
-  }
-
-  Pass { side: late, steps }
-}
-
 // Compares the trace's next handler with the other log's, or sets it aside until there is one.
 fn Walk.take_interrupt(edit self, edit trace: Trace, side: Side, address: u64, level: Level) {
   handler = trace.take_handler()
@@ -60,10 +49,7 @@ fn Walk.take_interrupt(edit self, edit trace: Trace, side: Side, address: u64, l
     return @compare_handlers(partner, side.other(), handler, level)
   }
 
-  // Interrupts that pile up would otherwise use up memory and time, as when one is never
-  // acknowledged.
-  is_piling_up =
-    @backlogs.of(side).steps > @limits.max_handler or @backlogs.of(side).count() > @limits.max_shift
+  is_piling_up = @is_piling_up(side)
   other = side.other()
   other_folded = @seen.tallies.of(other).count(:folded) - (level.waits.of(other)?.steps else 0)
   parked = Parked { handler, address, main_steps: @main_steps, progress: @progress(), other_folded }
@@ -75,6 +61,11 @@ fn Walk.take_interrupt(edit self, edit trace: Trace, side: Side, address: u64, l
 
     fail Stop { finding: :missed(Missed { interrupt, wait: level.waits.of(side) }) }
   }
+}
+
+// Interrupts that pile up would use up memory and time, as when one is never acknowledged.
+fn Walk.is_piling_up(self, side: Side) -> Bool {
+  @backlogs.of(side).steps > @limits.max_handler or @backlogs.of(side).count() > @limits.max_shift
 }
 
 // The log of `early` ran its handler first.

@@ -175,6 +175,43 @@ test "a round of work isn't folded just because the other log is interrupted in 
   expect counts(outcome, :folded) == if first == early { (2, 0) } else { (0, 2) }
 }
 
+test "a round that changes no value is still work, if its last wait was folded in both logs" {
+  (start, end) = ("1, 2, 1, 2, 3, 1", "1, 2, 1, 2, 3, 4")
+  outcome = walk("{start}, 2, F, 1, 2, 3, F, F, {end}", "{start}, F, 2, 1, 2, F, 3, F, {end}")
+  expect brief(outcome) == "agreed" and counts(outcome, :folded) == (2, 2)
+}
+
+test "a round that changes no value is still work, if there's a wait in it" {
+  early = each("1, 2, 1, F, 2, 3", "1, 2, 1, 2, F, 3")
+  outcome = walk("{early}, F, 1, 2, 1, 2, 3, 4", "1, 2, 1, 2, 3, F, F, 1, 2, 1, 2, 3, 4")
+  expect brief(outcome) == "agreed" and counts(outcome, :folded) == (0, 0)
+}
+
+// One pass of a wait at 1, with a counted pause at 3.
+const paused_pass = "1 0, 2 0, 3 2, 3 1, 4 0, "
+
+test "a wait with a counted pause is folded up to the interrupt that ends it" {
+  (short, long) = (paused_pass.repeat(2), paused_pass.repeat(9))
+  limits = Limits { max_shift: each(4, 1000) }
+  outcome = walk("{short}F, 1 0, 2 1, 5 1", "{long}F, 1 0, 2 1, 5 1", limits)
+  expect brief(outcome) == "agreed" and counts(outcome, :folded) == (0, 35)
+  expect outcome.seen.largest_shift is none
+}
+
+test "an idle loop may go round more often between every two interrupts" {
+  pass = each("1 0, 2 0, ", "1 0, 2 7, 3 0, ", paused_pass, "1, 2, 2, 2, 3, ")
+  (short, long) = ("{pass.repeat(2)}F, ".repeat(40), "{pass.repeat(5)}F, ".repeat(40))
+  limits = each(Limits {}, Limits { max_shift: 20 }, Limits { max_handler: 10 })
+  expect brief(walk(short, long, limits)) == "agreed"
+  expect brief(walk(long, short, limits)) == "agreed"
+}
+
+test "a plain wait is folded in both logs if they're interrupted in different passes" {
+  pass = each("1 0, 2 0", "1 0, 2 7")
+  outcome = walk("{pass}, F, {pass}, {pass}, 3", "{pass}, {pass}, {pass}, F, 3")
+  expect brief(outcome) == "agreed" and counts(outcome, :folded) == (4, 4)
+}
+
 test "an endless wait may be cut off in a handler, whatever the limits" {
   limit = each(5, Int.max_value())
   limits = Limits { max_loop: limit, max_shift: limit, max_handler: limit }

@@ -65,6 +65,18 @@ pub fn is_waiting(
   not other_log_shows_change(machine, history, side, pass, following.of(side.other()))
 }
 
+// Whether the route returns to one of a pass's addresses in fewer steps than the pass takes.
+pub fn has_shortcut(pass: [u64], route: [u64]) -> Bool {
+  var visits = Map.of(pass, address => (address, -pass.size))
+  for at, address in route {
+    edit visit = visits.get(address) else continue
+    if at - visit < pass.size { return true }
+    visit = at
+  }
+
+  false
+}
+
 fn comes_back(
   machine: Machine,
   start: Step,

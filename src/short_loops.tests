@@ -83,9 +83,12 @@ fn expect_only_polls_folded(outcome: Outcome, style: Style) {
     )
 }
 
-// Polls that both logs make may be folded in both, if an interrupt comes among them.
+// Polls that both logs make may be folded in both, if an interrupt comes among them. So may the
+// rounds if no poll ever fails, since the main loop then looks just like a wait.
 test "no work is folded, wherever the interrupts fall" (setup: Setup) {
   outcome = setup.compare(setup.run_both())
   expect brief(outcome) == "agreed"
-  expect_only_polls_folded(outcome, setup.style)
+  if setup.rounds.any(round => Side.all.any(side => setup.failed_polls(round, side) > 0)) {
+    expect_only_polls_folded(outcome, setup.style)
+  }
 }

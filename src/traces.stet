@@ -101,6 +101,35 @@ pub fn Trace.skip_handlers(edit self, start: Int) -> Int? {
   at
 }
 
+// Up to `count` of the next steps that aren't in handlers.
+pub fn Trace.upcoming(edit self, count: Int) -> List<Frozen<Step>> {
+  var steps = List<Frozen<Step>>(), at = 0
+  while steps.size < count {
+    at = @skip_handlers(at) else break
+    steps.push(@peek(at) else break)
+    at += 1
+  }
+
+  steps
+}
+
+// How many steps outside handlers come before the nth interrupt from here, if at most `max_steps`.
+pub fn Trace.steps_to_interrupt(edit self, nth: Int, max_steps: Int) -> Int? {
+  var steps = 0, interrupts = 0, at = 0
+  while steps <= max_steps and @has(at) {
+    if @interrupt(at) is none {
+      steps += 1
+      at += 1
+    } else {
+      interrupts += 1
+      if interrupts == nth { return steps }
+      at += try @handler_size(at)
+    }
+  }
+
+  none
+}
+
 pub fn Trace.ends_within_handler_limit(edit self, start: Int) -> Bool {
   while @ahead.size - start <= @max_handler {
     if not @read_step() { return true }
