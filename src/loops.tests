@@ -80,6 +80,13 @@ test "a wrong value isn't lost by folding the other log's passes of the same loo
   expect brief(walk(emulator, reference)) == "fields [1] at 6/6"
 }
 
+test "a wrong value straight after a wait is reported there, though a round of work follows" {
+  round = "1 1 0, 2 0 0, 1 0 0, 2 8 0, 3 8 0, "
+  emulator = round + round.replace("2 8", "2 9") + round
+  reference = round + "1 1 0, 2 0 0, 1 0 0, 2 0 0, 1 0 0, 2 8 0, 3 8 0, " + round + "4 8 0"
+  expect brief(walk(emulator, reference)) == "fields [1] at 9/11"
+}
+
 test "logs that wait in different loops have diverged" {
   ending = each("", ", 4 0 0")
   expect brief(walk("1 0 0, 2 0 0, 1 0 0{ending}", "1 0 0, 3 0 0, 1 0 0{ending}")) != "agreed"
