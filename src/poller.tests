@@ -63,9 +63,9 @@ pub fn Poller.fail_polls(edit self, polls: Int) {
   }
 }
 
-pub fn Poller.run_round(edit self, failed_polls: Int, byte: Int = 1) {
+pub fn Poller.run_round(edit self, failed_polls: Int, status: Int = 0x80, byte: Int = 1) {
   @fail_polls(failed_polls)
-  @poll(0x80)
+  @poll(status)
   @step("8003 BPL", 2)
   @step("8005 LDA", 2, byte)
   @step("8007 STA", @store_cycles)

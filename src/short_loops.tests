@@ -26,21 +26,34 @@ fn Setup.failed_polls(self, round: Round, side: Side) -> Int {
   round.extra_polls.of(side) + if @style is :quiet { 0 } else { 1 }
 }
 
-fn Setup.run(self, side: Side) -> Poller {
-  var poller = Poller { style: @style, state: @state, a: if @style is :quiet { 0 } else { 1 } }
+// In one round, one of the logs reads a wrong status, or loads a wrong byte.
+data Fault { side: Side, round: u8, is_in_status: Bool }
+
+fn Setup.run(self, side: Side, fault: Fault?) -> Poller {
+  a = if @style is :quiet { 0 } else { 1 }
+  var poller = Poller { style: @style, state: @state, a }
   poller.step("7000 NOP", 2)
   is_early = @is_in_handler and side is :reference
   if not is_early { poller.step("7001 NOP", 2) }
   if @is_in_handler { poller.step("E000 NOP", 2) }
 
-  for round in @rounds {
+  for at, round in @rounds {
     if round.interrupt_at is some(offsets) { poller.interrupts_due.push(offsets.of(side)) }
-    poller.run_round(@failed_polls(round, side))
+    polls = @failed_polls(round, side)
+    if fault is some(wrong) and wrong.side == side and Int(wrong.round) % @rounds.size == at {
+      if wrong.is_in_status and @style is :plain | :paused {
+        poller.run_round(polls, status: 0x88)
+      } else {
+        poller.run_round(polls, byte: 3)
+      }
+    } else {
+      poller.run_round(polls)
+    }
   }
 
   poller.step("9000 NOP", 2)
   for _ in replace(edit poller.interrupts_due, []) { poller.run_handler() }
-  if @is_in_handler { poller.step("E001 RTI", 6) }
+  if @is_in_handler { poller.step("E001 RTI", 6, loaded: a) }
   if is_early { poller.step("7001 NOP", 2) }
   poller.step("7002 END", 2)
   poller
@@ -52,8 +65,8 @@ fn Setup.compare(self, logs: Both<Poller>) -> Outcome {
   compare_logs(map, logs.emulator.log(), logs.reference.log())
 }
 
-fn Setup.run_both(self) -> Both<Poller> {
-  Both { emulator: @run(:emulator), reference: @run(:reference) }
+fn Setup.run_both(self, fault: Fault? = none) -> Both<Poller> {
+  Both { emulator: @run(:emulator, fault), reference: @run(:reference, fault) }
 }
 
 // The steps of the polls that only this log makes.
@@ -91,4 +104,21 @@ test "no work is folded, wherever the interrupts fall" (setup: Setup) {
   if setup.rounds.any(round => Side.all.any(side => setup.failed_polls(round, side) > 0)) {
     expect_only_polls_folded(outcome, setup.style)
   }
+}
+
+// How many rounds the log has finished before this line.
+fn rounds_before(log: Poller, line: Int) -> Int {
+  log.lines[..line - 1].count(step => step.starts_with("800A"))
+}
+
+test "a wrong value is shown beside the right one from its round" (setup: Setup, fault: Fault) {
+  logs = setup.run_both(fault)
+  outcome = setup.compare(logs)
+  steps = outcome.finding.differing_steps() else panic("expected a divergence: {brief(outcome)}")
+  for side in Side.all {
+    expect rounds_before(logs.of(side), steps.of(side).line) == Int(fault.round) % setup.rounds.size
+  }
+
+  shown = (steps.of(fault.side).values[2], steps.of(fault.side.other()).values[2])
+  expect shown == (:number(0x88), :number(0x80)) or shown == (:number(3), :number(1))
 }
