@@ -37,6 +37,8 @@
   so the two are reported together as "interrupt entry".
 - If both logs have a pass of the same length, the emulator's is folded. But where only one log is
   entering a handler, it's the other's.
+- If a log's wait is followed by a longer pass that leads nowhere, the logs are said to part after the
+  wait. Passes after that point still count as folded.
 - While one log is entering a handler, the other's pass is compared as work if a shorter loop shows
   inside it. It's folded all the same if that loop is a pause, and both logs leave the outer loop by the
   same step after different numbers of passes, or if the interrupt would otherwise be too late.

@@ -59,8 +59,11 @@ type Level {
   history: Deque<Pair> = Deque(),        // The latest steps that agreed.
   waits: Both<Wait?> = Both.same(none),  // What has been folded since the last of them.
   parting: Divergence? = none,           // The first steps since then that didn't agree.
-  waiting: Side? = none,                 // The log that has been folded since those.
+  waiting: Waiting? = none,              // The log that has been folded since those.
 }
+
+// `from` is the step that it went on with where the logs parted, apart from any handler.
+data Waiting { side: Side, from: Frozen<Step>, longest_pass: Int }
 
 // Ends the walk, from however deep in handlers it is.
 type Stop { finding: Finding }
@@ -150,20 +153,36 @@ fn Walk.wait_for_agreement(edit self, edit traces: Both<Trace>, edit level: Leve
   if level.parting is none { level.parting = @divergence_here(edit traces, level) }
 
   // If both logs had passes to spare they'd be in different loops, so only one of them may wait.
-  sides = Side.all.filter(side => level.waiting != side.other())
+  sides = Side.all.filter(side => level.waiting?.side != side.other())
   pass = @shortest_pass(edit traces, sides, level) else return false
-  level.waiting = pass.side
+  var waiting = level.waiting
+    else Waiting { side: pass.side, from: pass.steps[0], longest_pass: pass.steps.size }
+
+  // A longer pass after a wait may be a round of work. If that leads nowhere, the logs parted here.
+  if pass.steps.size > waiting.longest_pass and not @is_back_at(waiting, pass.steps[0]) {
+    waiting.from = pass.steps[0]
+    level.waits.of(pass.side) = none
+    level.parting = @divergence_here(edit traces, level)
+  }
+
+  waiting.longest_pass = max(waiting.longest_pass, pass.steps.size)
+  level.waiting = waiting
   @fold(edit traces, pass, edit level)
   true
 }
 
+fn Walk.is_back_at(self, waiting: Waiting, step: Frozen<Step>) -> Bool {
+  loops.is_same_but_for_timing(@machine.fields, step.value, waiting.from.value)
+}
+
 // The traces can't be lined up any further, and this says why.
 fn Walk.conclude(edit self, edit traces: Both<Trace>, level: Level) -> Finding {
-  if level.waiting is some(side) and level.parting is some(parting) {
+  if level.waiting is some(waiting) and level.parting is some(parting) {
+    side = waiting.side
+
     // A wait that leads nowhere doesn't explain the steps where the logs parted.
     has_run_out = @has_run_out(edit traces.of(side), level.waits.of(side))
-    is_no_nearer = traces.of(side).peek() is some(next)
-      and loops.is_same_but_for_timing(@machine.fields, next.value, parting.steps.of(side).value)
+    is_no_nearer = traces.of(side).peek() is some(next) and @is_back_at(waiting, next)
     if has_run_out or is_no_nearer {
       return :diverged(Divergence {
         ..parting,

@@ -25,10 +25,7 @@ fn Walk.meet_interrupt(edit self, edit traces: Both<Trace>, edit level: Level) -
 
     // The interrupt may come just after a poll that succeeded in only one of the logs.
     is_apart = next_pair(edit traces) is some(pair) and not @differing(pair, level).is_empty()
-    if is_apart and @shortest_pass(edit traces, Side.all, level) is some(pass) {
-      @fold(edit traces, pass, edit level)
-      return true
-    }
+    if is_apart and @wait_for_agreement(edit traces, edit level) { return true }
   } else if addresses.of(other) is none {
     if traces.of(other).peek() is none { return false }
 

@@ -164,6 +164,14 @@ test "the shorter pass is the wait when only the log that's waiting is interrupt
   expect counts(walk(waiting, ready), :folded) == (2, 0)
 }
 
+test "a wrong value that both logs are interrupted with is reported there, though work follows" {
+  round = "1 1, 2 0, 1 0, 2 8, 3 8, 4 1"
+  right = "1 1, 2 0, 1 0, 2 8, 3 8, F0 1, FF 1, 4 1, {round}, 5 1"
+  wrong = "1 1, 2 0, 1 0, 2 8, 3 8, F0 3, FF 3, 4 3, {round}, 5 1"
+  expect brief(walk(right, wrong)) == "fields [1] at 6/6"
+  expect brief(walk(wrong, right)) == "fields [1] at 6/6"
+}
+
 test "a round of work isn't folded just because the other log is interrupted in it" {
   round = "1 1, 2 0, 1 0, 2 8, 3 8, 4 1"
   slow = "1 1, 2 0, 1 0, 2 0, 1 0, 2 8, 3 8, 4 1"

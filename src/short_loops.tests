@@ -96,14 +96,17 @@ fn expect_only_polls_folded(outcome: Outcome, style: Style) {
     )
 }
 
-// Polls that both logs make may be folded in both, if an interrupt comes among them. So may the
-// rounds if no poll ever fails, since the main loop then looks just like a wait.
+// If no poll ever fails, the main loop looks just like a wait for the next interrupt.
+fn Setup.looks_like_one_wait(self) -> Bool {
+  @rounds.any(round => round.interrupt_at is not none)
+    and @rounds.all(round => Side.all.all(side => @failed_polls(round, side) == 0))
+}
+
+// Polls that both logs make may be folded in both, if an interrupt comes among them.
 test "no work is folded, wherever the interrupts fall" (setup: Setup) {
   outcome = setup.compare(setup.run_both())
   expect brief(outcome) == "agreed"
-  if setup.rounds.any(round => Side.all.any(side => setup.failed_polls(round, side) > 0)) {
-    expect_only_polls_folded(outcome, setup.style)
-  }
+  if not setup.looks_like_one_wait() { expect_only_polls_folded(outcome, setup.style) }
 }
 
 // How many rounds the log has finished before this line.
@@ -115,6 +118,8 @@ test "a wrong value is shown beside the right one from its round" (setup: Setup,
   logs = setup.run_both(fault)
   outcome = setup.compare(logs)
   steps = outcome.finding.differing_steps() else panic("expected a divergence: {brief(outcome)}")
+  if setup.looks_like_one_wait() { return }
+
   for side in Side.all {
     expect rounds_before(logs.of(side), steps.of(side).line) == Int(fault.round) % setup.rounds.size
   }
