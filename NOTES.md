@@ -1,17 +1,11 @@
 # Notes
 
 ## Open questions about the spec
-- **A number that's wider than its field.** "Compared exactly at their declared widths" is taken to
-  mean that only the low bits count, so `01FD` equals `FD` at 8 bits. That could hide a register that
-  an emulator forgot to wrap, so the report names the first such line of each field.
-- **A loop in a log that lacks a field.** Nobody can tell from that log whether the loop changes the
-  field. It's folded unless the other log shows the field changing in that loop.
-- **Values in a shifted handler.** The two handlers interrupt different steps, so they save and
-  restore different values. Those differences count as timing, and the report says how many there were.
-- **A wait that only one log has.** If the first pass of a loop changes a register, and the other log
-  never makes that pass, the spec's rule forbids folding it. So that's reported as a divergence.
-- **A log that ends in a wait which the other left.** It may be stuck, or merely cut short. It's
-  reported as a divergence where the logs parted, with a note if a whole pass was folded.
+- **A wait whose pass is longer than the main loop's.** The shorter pass is taken to be the wait. If
+  the logs show no value changing in a wait that has a long pause, a trip round the main loop may be
+  the shorter, and then the wrong log is folded. Should a map be able to name its waits?
+- **Rounds in which nothing has to wait.** Such a main loop looks just like a wait, so a round of it
+  may be folded in both logs around a shifted interrupt. Naming the waits would settle that too.
 
 ## Rules that must always hold
 1. A value that really differs is never passed over, and I'm shown the first one.
@@ -25,6 +19,15 @@
 9. Up to the first real difference, the work that both logs do between waits is compared, never folded.
 
 ## Other rules
+- Only the low bits of a number that's wider than its field count, and the report names the first such
+  line of each field.
+- A loop in a log that lacks a field is folded unless the other log shows the field changing in it.
+- The values that shifted handlers inherit, save and restore count as timing, and the report says in how
+  many steps they differed.
+- If the first pass of a loop changes a register, and the other log never makes that pass, that's a
+  divergence.
+- A log that ends in a wait which the other left has diverged where the logs parted. The report has a
+  note if a whole pass was folded.
 - A line that can't be read is an error if the finding depends on what follows it. If a divergence
   comes first, that's reported, and the line is mentioned if it was reached.
 - A log with no steps is an error.

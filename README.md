@@ -91,6 +91,24 @@ gives each step's own cycles. A field is unknown if a layout or a line lacks it,
   the offset between their stacks and their flags may differ. The report counts such steps.
 - **Drift.** A step's cycles are compared when both logs go on to the same place.
 
+## Limits
+
+- **Bits above a field's width are dropped,** so `01FD` equals `FD` at 8 bits. A register that an
+  emulator forgot to wrap isn't a divergence, but the report names the first such line of each field.
+- **A loop in a log that lacks a field is folded,** unless the other log shows that field changing in
+  it. So a loop that counts in that field may pass for a wait.
+- **What shifted handlers inherit is excused.** A real fault in their flags, or one that looks like a
+  copy of an inherited value, only shows once it has another effect.
+- **A wait that only one log enters is a divergence** if its first pass changes a register, even
+  though the cause may be timing alone.
+- **A log that ends in a wait which the other left is a divergence,** though it may only have been
+  cut short.
+- **A main loop can pass for a wait** if its rounds repeat exactly. That happens if it's shorter than
+  a pass of a wait that changes no logged value, which can cause a false divergence. It also happens
+  around a shifted interrupt, if no wait shows in it within `--max-loop` steps and none was folded
+  before, or if the interrupt would otherwise be too late. And rounds after a divergence may be
+  counted as folded.
+
 ## What's proved and what's tested
 
 Proved, for every input:
@@ -102,6 +120,8 @@ Proved, for every input:
 
 Checked on every run: the counts in the report add up to the number of lines in each log.
 
-Only tested: reading the map and the digits, finding the loops and handlers, the walk that uses the
-proved rules, which values a shift excuses, the last writer, drift and the report. That includes a
-toy console that's run with generated timing and planted faults, and two logs of two million lines.
+Only tested: reading the map and the digits, finding the loops and handlers, telling which log is
+waiting and whether a pass is work, the walk that uses the proved rules, which values a shift
+excuses, the last writer, drift and the report. That includes a toy console and a short polling
+loop, which are both run with generated timing and planted faults, and two logs of two million
+lines.
