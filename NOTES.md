@@ -45,6 +45,7 @@
 - While one log is entering a handler, the other's pass is compared as work if a shorter loop shows
   inside it. It's folded all the same if that loop is a pause, and both logs leave the outer loop by the
   same step after different numbers of passes, or if the interrupt would otherwise be too late.
+  A loop that has been folded before, with no shorter one inside it, is taken for a wait again.
 - Interrupts with the same address are paired in order. Steps of a folded wait don't make one late,
   unless the log ends without it.
 - A handler that reaches its own first step again has been interrupted again, unless a `stack` field

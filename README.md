@@ -103,11 +103,11 @@ gives each step's own cycles. A field is unknown if a layout or a line lacks it,
   though the cause may be timing alone.
 - **A log that ends in a wait which the other left is a divergence,** though it may only have been
   cut short.
-- **A main loop can pass for a wait** if its rounds repeat exactly. That happens if it's shorter than
-  a pass of a wait that changes no logged value, which can cause a false divergence. It also happens
-  around a shifted interrupt, if no wait shows in it within `--max-loop` steps and none was folded
-  before, or if the interrupt would otherwise be too late. And rounds after a divergence may be
-  counted as folded.
+- **A main loop can pass for a wait** if its rounds repeat exactly. That happens if it's shorter
+  than a pass of a wait that changes no logged value, which can cause a false divergence. Around a
+  shifted interrupt, a round may be folded if the interrupt would otherwise be too late, if no wait
+  shows in the loop within `--max-loop` steps, or if only whole rounds of it have been folded so
+  far. And rounds after a divergence may be counted as folded.
 
 ## What's proved and what's tested
 

@@ -37,7 +37,7 @@ fn Walk.is_work(self, edit traces: Both<Trace>, pass: Pass, level: Level) -> Boo
 }
 
 // A round of work has a shorter loop inside it, which is its wait. That may not go round in this
-// very pass, so this also looks at what has been folded, and `reach` steps back and ahead.
+// very pass, so this goes by what has been folded here, or else looks `reach` steps back and ahead.
 fn Walk.has_loop_inside(
   self,
   edit traces: Both<Trace>,
@@ -46,8 +46,9 @@ fn Walk.has_loop_inside(
   reach: Int,
 ) -> Bool {
   addresses = @route(pass.steps)
-  if addresses.any(address => @wait_sizes.get(address) is some(size) and size < addresses.size) {
-    return true
+  folded_sizes = addresses.filter_map(address => @wait_sizes.get(address))
+  if folded_sizes.min() is some(shortest) and shortest <= addresses.size {
+    return shortest < addresses.size
   }
 
   size = min(history.size, reach)
