@@ -1,0 +1,140 @@
+// A sequence of steps, kept as packed rows. A step has the same index for as long as it's kept.
+import ./fields { Step }
+import ./packing { Packing, Slot }
+import ./values { Value }
+
+// How far past the last row or tick a vector may read or write.
+pub const slack = 64
+
+// A value that rows can't hold. Its slot is zero, so equal values always have equal slots.
+pub data Fixed { field: Size, value: Value }
+
+// Steps on consecutive lines, which differ only in their rows and ticks. A step's cycle count is
+// the `epoch` plus its tick.
+pub data Stretch { start: Int, line: Int, fixed: List<Fixed>, epoch: u64 }
+
+pub type Tape {
+  pub readonly packing: Frozen<Packing>,
+  pub readonly start: Int,
+  pub readonly end: Int,
+  rows: List<u8> = [],
+  ticks: List<u16> = [],
+  stretches: List<Stretch> = [],
+}
+
+pub fn epoch_of(cycles: u64) -> u64 { cycles & ~u64(0xffff) }
+
+pub fn Stretch.fixed_value(self, field: Int) -> read Value? {
+  @fixed.first_where(fixed => fixed.field == field)?.value
+}
+
+pub fn Tape.new(take packing: Frozen<Packing>, start: Int = 0) -> Tape {
+  Tape { packing, start, end: start }
+}
+
+pub fn Tape.size(self) -> Int { @end - @start }
+
+pub fn Tape.push(edit self, step: Step) {
+  @make_room(1)
+  var fixed = List<Fixed>(), cycles: u64 = 0
+  offset = @offset_of(@end)
+  for field, slot in @packing.slots {
+    packed = @packing.pack(field, step.values[field])
+    if packed is none { fixed.push(Fixed { field, value: step.values[field] }) }
+    if field == @packing.cycles { cycles = packed else 0 }
+
+    // The next slot is written over whatever this puts past its own.
+    @rows.store_le64(offset + slot.offset, packed else 0)
+  }
+
+  @ticks[@size()] = u16.wrap(cycles)
+  @continue_with(@end, step.line, fixed, epoch_of(cycles))
+  @end += 1
+}
+
+// Adds the other tape's steps in `from..to`, with `lines_before` added to their line numbers.
+pub fn Tape.append(edit self, other: Tape, from: Int, to: Int, lines_before: Int = 0) {
+  if from == to { return }
+  @make_room(to - from)
+  rows = other.rows[other.offset_of(from)..other.offset_of(to)]
+  @rows[@offset_of(@end)..][..rows.size].copy_from(rows)
+  @ticks[@size()..][..to - from].copy_from(other.ticks_from(from)[..to - from])
+  for stretch in other.stretches[other.position_of(from)..] {
+    if stretch.start >= to { break }
+    first = max(stretch.start, from)
+    line = lines_before + stretch.line + first - stretch.start
+    @continue_with(@end + first - from, line, stretch.fixed, stretch.epoch)
+  }
+
+  @end += to - from
+}
+
+// Lets go of the steps before this one, unless moving the rest would cost more than that saves.
+pub fn Tape.release_before(edit self, index: Int) {
+  kept = @end - index
+  if index == @start or index - @start < kept { return }
+  @rows.copy_items(@offset_of(index), 0, kept * @packing.row_size)
+  @ticks.copy_items(index - @start, 0, kept)
+  @stretches.remove_range(0, if kept == 0 { @stretches.size } else { @position_of(index) })
+  @start = index
+}
+
+// Empties the tape, and counts from 0 again.
+pub fn Tape.clear(edit self) {
+  (@start, @end) = (0, 0)
+  @stretches.clear()
+}
+
+pub fn Tape.step(self, index: Int) -> Step {
+  stretch = @stretch_at(index)
+  values = List.filled_by(@packing.slots.size, field => @value_in(stretch, index, field))
+  Step { line: stretch.line + index - stretch.start, values }
+}
+
+pub fn Tape.value(self, index: Int, field: Int) -> Value {
+  @value_in(@stretch_at(index), index, field)
+}
+
+pub fn Tape.packed(self, index: Int, slot: Slot) -> u64 {
+  @rows.load_le64(@offset_of(index) + slot.offset) & slot.mask
+}
+
+// This and `ticks_from` go on for at least `slack` items past the last step.
+pub fn Tape.rows_from(self, index: Int) -> [u8] { @rows[@offset_of(index)..] }
+
+pub fn Tape.ticks_from(self, index: Int) -> [u16] { @ticks[index - @start..] }
+
+pub fn Tape.stretch_at(self, index: Int) -> read Stretch { @stretches[@position_of(index)] }
+
+// Where the stretch that has this step ends.
+pub fn Tape.stretch_end(self, index: Int) -> Int {
+  @stretches.get(@position_of(index) + 1)?.start else @end
+}
+
+fn Tape.value_in(self, stretch: Stretch, index: Int, field: Int) -> Value {
+  if stretch.fixed_value(field) is some(value) { return value }
+  if field == @packing.cycles { return :number(stretch.epoch | u64(@ticks[index - @start])) }
+  @packing.unpack(field, @packed(index, @packing.slots[field]))
+}
+
+fn Tape.offset_of(self, index: Int) -> Int { (index - @start) * @packing.row_size }
+
+fn Tape.position_of(self, index: Int) -> Int {
+  require @start <= index < @end
+
+  @stretches.partition_point(stretch => stretch.start <= index) - 1
+}
+
+fn Tape.make_room(edit self, steps: Int) {
+  @rows.grow_to(@offset_of(@end + steps) + slack, 0)
+  @ticks.grow_to(@size() + steps + slack, 0)
+}
+
+// Begins a stretch at `start`, unless the last one can just go on.
+fn Tape.continue_with(edit self, start: Int, line: Int, fixed: [Fixed], epoch: u64) {
+  goes_on = @stretches.last() is some(last)
+    and last.line + start - last.start == line
+    and last.epoch == epoch
+    and last.fixed == fixed
+  if not goes_on { @stretches.push(Stretch { start, line, fixed, epoch }) }
+}
