@@ -22,11 +22,7 @@ pub fn plain_map(fields: [Str], rules: Str = "") -> Text {
 pub fn trace_of(map: TraceMap, side: Side, text: Str, max_handler: Limit) -> Trace {
   path: Path = "./{side.name}"
   io.save(path, text.replace(",", "\n"), durable: false)
-  Trace.new(
-    map.machine,
-    max_handler,
-    Log.new(io.reader(path), map.machine.fields, map.layouts.of(side)),
-  )
+  Trace.new(map.machine, max_handler, Log.new(io.reader(path), map.machine, map.layouts.of(side)))
 }
 
 // The tallies in the result cover the whole of both logs.

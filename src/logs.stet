@@ -3,8 +3,12 @@ import io
 import streams
 import system
 import ./fields { Field, Step }
+import ./landmarks { Landmarks }
 import ./layouts { Layout }
+import ./maps { Machine }
+import ./packing { Packing }
 import ./tallies { Reason, Tally }
+import ./tapes { Tape }
 import ./values { Value }
 
 pub data Unreadable { line: Int, message: Text }
@@ -14,6 +18,8 @@ pub type Log {
   lines: streams.LineReader,
   fields: List<Field>,
   layout: Layout,
+  pub readonly packing: Frozen<Packing>,
+  landmarks: Landmarks,
   needs_header: Bool,
   tally: Tally,
   first_cut_lines: List<Int?>,
@@ -30,12 +36,16 @@ pub data Summary {
 
 const byte_order_mark = "\u{feff}"
 
-pub fn Log.new(take reader: io.Reader, fields: [Field], layout: Layout) -> Log {
+pub fn Log.new(take reader: io.Reader, machine: Machine, layout: Layout) -> Log {
+  fields = machine.fields
+  packing = Packing.new(fields)
   Log {
     reader,
     lines: streams.LineReader.new(system.no_limit),
     fields,
     layout,
+    landmarks: Landmarks.new(machine, packing),
+    packing: Frozen.of(packing),
     needs_header: layout.has_header(),
     tally: Tally.new(),
     first_cut_lines: fields.map(_ => none),
@@ -46,9 +56,17 @@ pub fn Log.has_cycles_per_step(self) -> Bool {
   @layout.sources.any(source => source?.is_per_step == true)
 }
 
+// Adds more steps to the tape, and gives the landmarks among them to `note`. Returns false if there
+// are no more.
+pub fn Log.load(edit self, edit tape: Tape, note: fn(Int)) -> Bool {
+  tape.push(@next_step() else return false)
+  for index in @landmarks.find(tape, tape.end - 1) { note(index) }
+  true
+}
+
 // Returns none at the end of the log, or from an unreadable line on. The caller has to count each
 // step that it's given.
-pub fn Log.next_step(edit self) -> Step? {
+fn Log.next_step(edit self) -> Step? {
   while @unreadable is none and @next_line() {
     if @reason_to_skip() is some(reason) {
       @tally.add(reason)

@@ -1,4 +1,5 @@
 import system { FakeDisk }
+import ./helpers
 import ./layouts { Source }
 
 with Fs, Disk, FileInfo, FileControl = FakeDisk.new()
@@ -11,7 +12,7 @@ fn open(text: Str) -> Log {
     ignored_prefixes: ["#"],
   }
 
-  Log.new(io.reader("log"), [Field { name: "pc", width: 8, role: :address }], layout)
+  Log.new(io.reader("log"), maps.parse(helpers.plain_map(["pc 8 address"])).machine, layout)
 }
 
 fn counted(summary: Summary) -> Text {

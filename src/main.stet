@@ -41,11 +41,8 @@ fn read_map(file: cli.File) -> TraceMap {
 
 fn open_trace(map: TraceMap, side: Side, file: cli.FileOrDash, limits: Limits) -> Trace {
   reader = io.reader_or_stdin(file.path())
-  var trace = Trace.new(
-    map.machine,
-    limits.max_handler,
-    Log.new(reader, map.machine.fields, map.layouts.of(side)),
-  )
+  var trace =
+    Trace.new(map.machine, limits.max_handler, Log.new(reader, map.machine, map.layouts.of(side)))
   if trace.peek() is none {
     refuse_unreadable(trace, file)
     fail BadInput { message: "{file.text()}: the log has no steps" }

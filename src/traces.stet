@@ -1,30 +1,39 @@
 // The steps of one log that the comparison hasn't reached yet, and where its interrupt handlers
-// begin and end. Steps are only read when they're needed.
+// begin and end.
+//
+// A step only counts as read once the comparison asks for it, however far ahead the log has been
+// loaded. So the report never depends on how the log was cut into pieces.
 import ./drift { Neighborhood }
 import ./fields { Limit, Step }
 import ./logs { Log, Summary, Unreadable }
 import ./maps { Machine }
 import ./shifts { Surroundings }
 import ./tallies { Tally }
+import ./tapes { Tape }
 import ./writers { Writers }
 
 // A step that enters a handler is `open` until its return has been read. Then it has the handler's
 // size, which includes any handlers that interrupt that one.
 type Mark = plain | open | returns(Size)
 
-// `index` is how many steps come before it in the log.
+// An `index` is how many steps come before it in the log.
 type OpenHandler { index: Int, entry: Frozen<Step> }
 
-type Marked { step: Frozen<Step>, mark: Mark }
+// A step that may enter a handler or return from one. It's `plain` until it has been read.
+type Landmark { index: Int, mark: Mark = :plain }
 
 pub type Trace {
   machine: Frozen<Machine>,
   max_handler: Limit,
   is_per_step: Bool,
   resumed: Frozen<Step>? = none,  // What follows a handler's trace in its log.
-  log: Log?,                      // A handler's trace has none, since all its steps are in `ahead`.
-  ahead: Deque<Marked> = Deque(),
-  passed: Int = 0,
+  log: Log?,  // A handler's trace has none, since all its steps are on its tape.
+  tape: Tape,
+  passed: Int,                               // The index of the next step.
+  reached: Int,                              // The index of the first that hasn't been read.
+  unpacked: Deque<Frozen<Step>?> = Deque(),  // Those that have been peeked at, from the next on.
+  landmarks: Deque<Landmark> = Deque(),      // From the next step on.
+  landmarks_read: Int = 0,
   open_handlers: Deque<OpenHandler> = Deque(),  // Outermost first.
   latest: Frozen<Step>? = none,  // The last step that was passed, apart from those of handlers.
   writers: Writers,
@@ -40,7 +49,10 @@ pub fn Trace.new(machine: Machine, max_handler: Limit, take log: Log) -> Trace {
     machine: Frozen.of(machine),
     max_handler,
     is_per_step: log.has_cycles_per_step(),
+    tape: Tape.new(log.packing),
     log,
+    passed: 0,
+    reached: 0,
     writers: Writers.new(machine),
   }
 }
@@ -50,24 +62,20 @@ pub fn Trace.unreadable(self) -> Unreadable? { @log?.unreadable }
 pub fn Trace.unfinished_line(self) -> Int? { @log?.unfinished_line }
 
 // How many steps have been read and not passed. For a handler, that's all that it has left.
-pub fn Trace.unpassed(self) -> Int { @ahead.size }
+pub fn Trace.unpassed(self) -> Int { @reached - @passed }
 
 // Position 0 is the next step. Returns none if the trace ends first.
 pub fn Trace.peek(edit self, at: Int = 0) -> Frozen<Step>? {
-  if @has(at) { @ahead[at].step } else { none }
+  if @has(at) { @unpack(at) } else { none }
 }
 
-pub fn Trace.advance(edit self) { @latest = @pop().step }
+pub fn Trace.advance(edit self) { @latest = @pop() }
 
 // The next step, and the lines beside it.
 pub fn Trace.neighborhood(edit self) -> Neighborhood {
   next = @line_at(1)
-  Neighborhood {
-    previous: @writers.previous,
-    step: @ahead[0].step,
-    next,
-    is_per_step: @is_per_step,
-  }
+  step = @unpack(0)
+  Neighborhood { previous: @writers.previous, step, next, is_per_step: @is_per_step }
 }
 
 // What would have last written each field, if `next` were passed.
@@ -79,15 +87,17 @@ pub fn Trace.writers_after(self, next: Frozen<Step>) -> Writers {
 
 // The handler's address, if the step at this position enters one.
 pub fn Trace.interrupt(edit self, at: Int = 0) -> u64? {
-  if not @has(at) or @ahead[at].mark is :plain { return none }
-  @machine.address_of(@ahead[at].step.value)
+  if not @has(at) or @mark(at) is :plain { return none }
+  @address(at)
 }
 
 // The size of the handler that's entered at this position, or none if it doesn't return in time.
 pub fn Trace.handler_size(edit self, at: Int = 0) -> Int? {
   if not @has(at) { return none }
-  while @ahead[at].mark is :open and @ahead.size - at < @max_handler and @read_step() {}
-  if @ahead[at].mark is :returns(size) and at + size <= @ahead.size { size } else { none }
+  while @mark(at) is :open
+    and @unpassed() - at < @max_handler
+    and @read_steps(@max_handler - (@unpassed() - at)) {}
+  if @mark(at) is :returns(size) and at + size <= @unpassed() { size } else { none }
 }
 
 // The first position from `start` on that isn't in a handler. A storm of interrupts has none.
@@ -131,8 +141,8 @@ pub fn Trace.steps_to_interrupt(edit self, nth: Int, max_steps: Int) -> Int? {
 }
 
 pub fn Trace.ends_within_handler_limit(edit self, start: Int) -> Bool {
-  while @ahead.size - start <= @max_handler {
-    if not @read_step() { return true }
+  while @unpassed() - start <= @max_handler {
+    if not @read_steps(1) { return true }
   }
 
   false
@@ -141,30 +151,20 @@ pub fn Trace.ends_within_handler_limit(edit self, start: Int) -> Bool {
 // Takes out the handler that the next step enters, or as much of it as is within reach.
 pub fn Trace.take_handler(edit self) -> Handler {
   size = @handler_size()
-  entry = @ahead[0].step
-  var trace = Trace {
-    machine: @machine,
-    max_handler: @max_handler,
-    is_per_step: @is_per_step,
-    log: none,
-    writers: @writers,
-  }
-
-  trace.ahead.push_back(@pop())
+  entry = @unpack(0)
+  var trace = @excerpt(min(size else @max_handler, @unpassed()))
+  _ = @pop()
 
   // A line that shows the state before its step still shows the interrupted code's last write.
   is_before = @machine.state is :before
   saved = if is_before { copy @writers } else { copy trace.writers }
-  while trace.ahead.size < (size else @max_handler) and not @ahead.is_empty() {
-    trace.ahead.push_back(@pop())
-  }
-
-  trace.ahead[0].mark = :plain
+  while @passed < trace.reached { _ = @pop() }
 
   if size is none and @has(0) { @lost_in = entry }
   resumed = @line_at(0)
   trace.resumed = resumed
-  if (if is_before { resumed } else { trace.ahead.last()?.step }) is some(restored) {
+  last: Frozen<Step>? = if is_before { copy resumed } else { copy @writers.previous }
+  if last is some(restored) {
     @writers.look_past_handler(@machine.value, saved, restored.value)
   }
 
@@ -174,10 +174,33 @@ pub fn Trace.take_handler(edit self) -> Handler {
 
 // Counts all that's left. `passed` says what became of the steps so far.
 pub fn Trace.finish(edit self, take passed: Tally) -> Summary {
-  passed.add(:after_stop, @ahead.size)
-  @ahead.clear()
+  passed.add(:after_stop, @tape.end - @passed)
   edit log = @log else panic("only a whole log's trace is finished")
   log.finish(passed)
+}
+
+// A trace of just the next `count` steps, in which the first doesn't enter a handler.
+fn Trace.excerpt(self, count: Int) -> Trace {
+  end = @passed + count
+  var tape = Tape.new(@tape.packing, @passed), landmarks = Deque<Landmark>()
+  tape.append(@tape, @passed, end)
+  for landmark in @landmarks {
+    if landmark.index >= end { break }
+    if landmark.index > @passed { landmarks.push_back(landmark) }
+  }
+
+  Trace {
+    machine: @machine,
+    max_handler: @max_handler,
+    is_per_step: @is_per_step,
+    log: none,
+    tape,
+    passed: @passed,
+    reached: end,
+    landmarks_read: landmarks.size,
+    landmarks,
+    writers: @writers,
+  }
 }
 
 // Like `peek`, but it sees one step past the end of a handler.
@@ -185,40 +208,87 @@ fn Trace.line_at(edit self, at: Int) -> Frozen<Step>? { @peek(at) else @resumed 
 
 fn Trace.has(edit self, at: Int) -> Bool {
   if @lost_in is not none { return false }
-  while @ahead.size <= at {
-    if not @read_step() { return false }
+  while @unpassed() <= at {
+    if not @read_steps(at + 1 - @unpassed()) { return false }
   }
 
   true
 }
 
-fn Trace.pop(edit self) -> Marked {
-  marked = @ahead.pop_front() else panic("a step is peeked at before it's passed")
-  @passed += 1
-  @writers.observe(@machine.value, marked.step)
-  marked
+fn Trace.unpack(edit self, at: Int) -> Frozen<Step> {
+  while @unpacked.size <= at { @unpacked.push_back(none) }
+  if @unpacked[at] is some(step) { return step }
+  step = Frozen.of(@tape.step(@passed + at))
+  @unpacked[at] = step
+  step
 }
 
-// Reads one more step, and matches entries with returns as if they were brackets.
-fn Trace.read_step(edit self) -> Bool {
+fn Trace.address(self, at: Int) -> u64 {
+  @tape.packed(@passed + at, @tape.packing.slots[@machine.address])
+}
+
+fn Trace.mark(self, at: Int) -> Mark {
+  landmark = @landmarks.get(@landmarks_before(@passed + at)) else return :plain
+  if landmark.index == @passed + at { landmark.mark } else { :plain }
+}
+
+fn Trace.landmarks_before(self, index: Int) -> Int {
+  var low = 0, high = @landmarks.size
+  while low < high {
+    middle = (low + high) / 2
+    if @landmarks[middle].index < index { low = middle + 1 } else { high = middle }
+  }
+
+  low
+}
+
+fn Trace.pop(edit self) -> Frozen<Step> {
+  if @passed == @reached { panic("a step is peeked at before it's passed") }
+  step = @unpack(0)
+  @unpacked.pop_front()
+  if @landmarks.first()?.index == @passed {
+    @landmarks.pop_front()
+    @landmarks_read -= 1
+  }
+
+  @passed += 1
+  @writers.observe(@machine.value, step)
+  step
+}
+
+// Reads from 1 to `max_steps` more steps, and none past a landmark. Returns false at the log's end.
+fn Trace.read_steps(edit self, max_steps: Int) -> Bool {
+  if @reached == @tape.end and not @load() { return false }
+  next = @landmarks.get(@landmarks_read)?.index else @tape.end
+  @reached += min(max_steps, min(next + 1, @tape.end) - @reached)
+  if @reached > next { @read_landmark(next) }
+  true
+}
+
+fn Trace.load(edit self) -> Bool {
   edit log = @log else return false
-  step = Frozen.of(log.next_step() else return false)
-  index = @passed + @ahead.size
-  if @open_handlers.first() is some(oldest) and index - oldest.index >= @max_handler {
+  @tape.release_before(@passed)
+  log.load(edit @tape, index => @landmarks.push_back(Landmark { index }))
+}
+
+// Matches entries with returns as if they were brackets.
+fn Trace.read_landmark(edit self, index: Int) {
+  step = @unpack(index - @passed)
+  while @open_handlers.first() is some(oldest) and index - oldest.index >= @max_handler {
     @open_handlers.pop_front()
   }
 
-  is_entry = @machine.is_entry(step.value) and not @loops_to_entry(step.value)
-  if is_entry { @open_handlers.push_back(OpenHandler { index, entry: step }) }
-  @ahead.push_back(Marked { step, mark: if is_entry { :open } else { :plain } })
+  if @machine.is_entry(step.value) and not @loops_to_entry(step.value) {
+    @open_handlers.push_back(OpenHandler { index, entry: step })
+    @landmarks[@landmarks_read].mark = :open
+  }
 
+  @landmarks_read += 1
   if @machine.is_return(step.value)
       and @open_handlers.pop_back() is some(OpenHandler { index: start, .. })
       and start >= @passed {
-    @ahead[start - @passed].mark = :returns(index - start + 1)
+    @landmarks[@landmarks_before(start)].mark = :returns(index - start + 1)
   }
-
-  true
 }
 
 // An interrupt pushes something, so a return to the handler's first step with the same stack is a
