@@ -2,6 +2,7 @@
 import io
 import ./alignment { Limits, Outcome }
 import ./fields { Both, Limit, Side }
+import ./heads
 import ./logs { Log }
 import ./maps { TraceMap }
 import ./tallies { Reason }
@@ -22,7 +23,9 @@ pub fn plain_map(fields: [Str], rules: Str = "") -> Text {
 pub fn trace_of(map: TraceMap, side: Side, text: Str, max_handler: Limit) -> Trace {
   path: Path = "./{side.name}"
   io.save(path, text.replace(",", "\n"), durable: false)
-  Trace.new(map.machine, max_handler, Log.new(io.reader(path), map.machine, map.layouts.of(side)))
+  var reader = io.reader(path)
+  head = heads.read(edit reader, map.machine.fields, map.layouts.of(side))
+  Trace.new(map.machine, max_handler, Log.new(reader, map.machine, head))
 }
 
 // The tallies in the result cover the whole of both logs.

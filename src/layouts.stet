@@ -1,5 +1,6 @@
 // Finds each field's value in a line of one log.
 import ./fields { Field }
+import ./tallies { Reason }
 import ./values { Notation, Reading }
 
 // Positions count from 0.
@@ -28,6 +29,22 @@ const token_bytes =
 
 pub fn Layout.has_header(self) -> Bool {
   @sources.any(source => source?.place is some(:heading(_)))
+}
+
+// Returns none if the line should be a step or the header.
+pub fn Layout.reason_to_skip(self, line: [u8]) -> Reason? {
+  text = line.trim_start()
+  if text.is_empty() { return :blank }
+  if @ignored_prefixes.any(prefix => text.starts_with(prefix)) { return :ignored }
+  none
+}
+
+// For each byte, whether a line that begins with it may have a reason to be skipped.
+pub fn Layout.first_bytes_of_skipped_lines(self) -> [Bool; 256] {
+  var found = [false; 256]
+  for byte in " \t\n\r\u{c}".bytes { found[byte] = true }
+  for prefix in @ignored_prefixes { found[prefix[0]] = true }
+  found
 }
 
 // Turns each heading into the column that has it.

@@ -8,6 +8,7 @@ import system
 import ./alignment { Limits }
 import ./fields { Both, Limit, Side }
 import ./findings { Finding }
+import ./heads { BadLog }
 import ./logs { Log }
 import ./maps { TraceMap }
 import ./report
@@ -31,30 +32,27 @@ type BadInput { message: Text }
 
 const trouble_code: u8 = 2
 
+fn bad_input(file: Str, line: Int?, message: Str) -> BadInput {
+  place = if line is some(number) { ":{number}" } else { "" }
+  BadInput { message: "{file}{place}: {message}" }
+}
+
 fn read_map(file: cli.File) -> TraceMap {
   text = io.reader(file.path()).read_all().utf8_lossy()
-  maps.parse(text) catch e {
-    place = if e.line is some(line) { ":{line}" } else { "" }
-    fail BadInput { message: "{file.text()}{place}: {e.message}" }
-  }
+  maps.parse(text) catch e { fail bad_input(file.text(), e.line, e.message) }
 }
 
 fn open_trace(map: TraceMap, side: Side, file: cli.FileOrDash, limits: Limits) -> Trace {
-  reader = io.reader_or_stdin(file.path())
-  var trace =
-    Trace.new(map.machine, limits.max_handler, Log.new(reader, map.machine, map.layouts.of(side)))
-  if trace.peek() is none {
-    refuse_unreadable(trace, file)
-    fail BadInput { message: "{file.text()}: the log has no steps" }
+  var reader = io.reader_or_stdin(file.path())
+  head = heads.read(edit reader, map.machine.fields, map.layouts.of(side)) catch BadLog(bad) {
+    fail bad_input(file.text(), bad.line, bad.message)
   }
 
-  trace
+  Trace.new(map.machine, limits.max_handler, Log.new(reader, map.machine, head))
 }
 
 fn refuse_unreadable(trace: Trace, file: cli.FileOrDash) {
-  if trace.unreadable() is some(bad) {
-    fail BadInput { message: "{file.text()}:{bad.line}: {bad.message}" }
-  }
+  if trace.unreadable() is some(bad) { fail bad_input(file.text(), bad.line, bad.message) }
 }
 
 // The report quotes the logs, which may hold anything.

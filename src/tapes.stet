@@ -28,6 +28,8 @@ pub fn Stretch.fixed_value(self, field: Int) -> read Value? {
   @fixed.first_where(fixed => fixed.field == field)?.value
 }
 
+fn Stretch.line_of(self, index: Int) -> Int { @line + index - @start }
+
 pub fn Tape.new(take packing: Frozen<Packing>, start: Int = 0) -> Tape {
   Tape { packing, start, end: start }
 }
@@ -62,7 +64,7 @@ pub fn Tape.append(edit self, other: Tape, from: Int, to: Int, lines_before: Int
   for stretch in other.stretches[other.position_of(from)..] {
     if stretch.start >= to { break }
     first = max(stretch.start, from)
-    line = lines_before + stretch.line + first - stretch.start
+    line = lines_before + stretch.line_of(first)
     @continue_with(@end + first - from, line, stretch.fixed, stretch.epoch)
   }
 
@@ -88,8 +90,10 @@ pub fn Tape.clear(edit self) {
 pub fn Tape.step(self, index: Int) -> Step {
   stretch = @stretch_at(index)
   values = List.filled_by(@packing.slots.size, field => @value_in(stretch, index, field))
-  Step { line: stretch.line + index - stretch.start, values }
+  Step { line: stretch.line_of(index), values }
 }
+
+pub fn Tape.line(self, index: Int) -> Int { @stretch_at(index).line_of(index) }
 
 pub fn Tape.value(self, index: Int, field: Int) -> Value {
   @value_in(@stretch_at(index), index, field)
@@ -133,7 +137,7 @@ fn Tape.make_room(edit self, steps: Int) {
 // Begins a stretch at `start`, unless the last one can just go on.
 fn Tape.continue_with(edit self, start: Int, line: Int, fixed: [Fixed], epoch: u64) {
   goes_on = @stretches.last() is some(last)
-    and last.line + start - last.start == line
+    and last.line_of(start) == line
     and last.epoch == epoch
     and last.fixed == fixed
   if not goes_on { @stretches.push(Stretch { start, line, fixed, epoch }) }

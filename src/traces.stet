@@ -3,9 +3,10 @@
 //
 // A step only counts as read once the comparison asks for it, however far ahead the log has been
 // loaded. So the report never depends on how the log was cut into pieces.
+import ./batches { Unreadable }
 import ./drift { Neighborhood }
 import ./fields { Limit, Step }
-import ./logs { Log, Summary, Unreadable }
+import ./logs { Log, Summary }
 import ./maps { Machine }
 import ./shifts { Surroundings }
 import ./tallies { Tally }
@@ -48,7 +49,7 @@ pub fn Trace.new(machine: Machine, max_handler: Limit, take log: Log) -> Trace {
   Trace {
     machine: Frozen.of(machine),
     max_handler,
-    is_per_step: log.has_cycles_per_step(),
+    is_per_step: log.is_per_step,
     tape: Tape.new(log.packing),
     log,
     passed: 0,
@@ -175,8 +176,9 @@ pub fn Trace.take_handler(edit self) -> Handler {
 // Counts all that's left. `passed` says what became of the steps so far.
 pub fn Trace.finish(edit self, take passed: Tally) -> Summary {
   passed.add(:after_stop, @tape.end - @passed)
+  first_unread: Int? = if @reached < @tape.end { @tape.line(@reached) } else { none }
   edit log = @log else panic("only a whole log's trace is finished")
-  log.finish(passed)
+  log.finish(passed, first_unread)
 }
 
 // A trace of just the next `count` steps, in which the first doesn't enter a handler.

@@ -1,0 +1,55 @@
+// Reads what comes before a log's first step. After that, a line's meaning doesn't depend on those
+// before it, so the rest can be read in pieces.
+import io
+import ./fields { Field }
+import ./layouts { Layout }
+import ./tallies { Tally }
+
+// The layout has a column in place of each heading.
+pub data Head { layout: Layout, tally: Tally }
+
+// There's no line if the fault is in the log as a whole.
+pub data BadLog { line: Int?, message: Text }
+
+const byte_order_mark = "\u{feff}"
+
+// Leaves the reader at the first step. Fails unless there is one, and it can be read.
+pub fn read(edit reader: io.Reader, fields: [Field], take layout: Layout) -> Head {
+  _ = buffer_line(edit reader)
+  if reader.buffered().starts_with(byte_order_mark) { reader.skip(byte_order_mark.size) }
+
+  var tally = Tally.new()
+  loop {
+    size = buffer_line(edit reader)
+    if size == 0 { fail BadLog { line: none, message: "the log has no steps" } }
+    line = reader.buffered()[..size]
+    number = tally.total + 1
+    if number <= layout.skipped_lines {
+      tally.add(:skipped)
+    } else if layout.reason_to_skip(line) is some(reason) {
+      tally.add(reason)
+    } else if layout.has_header() {
+      layout.read_header(line) catch e { fail BadLog { line: number, message: e.message } }
+      tally.add(:header)
+    } else {
+      layout.read(fields, line, (_, _) => {}) catch e {
+        fail BadLog { line: number, message: e.message }
+      }
+
+      return Head { layout, tally }
+    }
+
+    reader.skip(size)
+  }
+}
+
+// Waits until the reader has a whole line, and for no more, since a pipe may be slow. Returns its
+// size with any ending, which is 0 only at the end of the input.
+pub fn buffer_line(edit reader: io.Reader) -> Size {
+  var searched = 0
+  loop {
+    if reader.buffered()[searched..].find('\n') is some(at) { return searched + at + 1 }
+    searched = reader.buffered().size
+    if reader.fill(searched + 1) == searched { return searched }
+  }
+}
