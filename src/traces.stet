@@ -38,6 +38,7 @@ pub type Trace {
   open_handlers: Deque<OpenHandler> = Deque(),  // Outermost first.
   latest: Frozen<Step>? = none,  // The last step that was passed, apart from those of handlers.
   writers: Writers,
+  observed: Int,  // `latest` and `writers` only cover the steps before this one. See `catch_up`.
   // The entry of a handler that was taken though its end is out of reach. Nothing follows that.
   pub readonly lost_in: Frozen<Step>? = none,
 }
@@ -54,6 +55,7 @@ pub fn Trace.new(machine: Machine, max_handler: Limit, take log: Log) -> Trace {
     log,
     passed: 0,
     reached: 0,
+    observed: 0,
     writers: Writers.new(machine),
   }
 }
@@ -70,17 +72,37 @@ pub fn Trace.peek(edit self, at: Int = 0) -> Frozen<Step>? {
   if @has(at) { @unpack(at) } else { none }
 }
 
-pub fn Trace.advance(edit self) { @latest = @pop() }
+pub fn Trace.advance(edit self) {
+  @catch_up()
+  step = @unpack(0)
+  @writers.observe(@machine.value, step)
+  @latest = step
+  @skip(1)
+  @observed = @passed
+}
+
+// Like calling `advance` for each of these steps, but it doesn't unpack them.
+pub fn Trace.skip(edit self, steps: Int) {
+  if steps > @unpassed() { panic("a step is read before it's passed") }
+  @passed += steps
+  for _ in 0..min(steps, @unpacked.size) { @unpacked.pop_front() }
+  while @landmarks.first() is some(landmark) and landmark.index < @passed {
+    @landmarks.pop_front()
+    @landmarks_read -= 1
+  }
+}
 
 // The next step, and the lines beside it.
 pub fn Trace.neighborhood(edit self) -> Neighborhood {
+  @catch_up()
   next = @line_at(1)
   step = @unpack(0)
   Neighborhood { previous: @writers.previous, step, next, is_per_step: @is_per_step }
 }
 
 // What would have last written each field, if `next` were passed.
-pub fn Trace.writers_after(self, next: Frozen<Step>) -> Writers {
+pub fn Trace.writers_after(edit self, next: Frozen<Step>) -> Writers {
+  @catch_up()
   var writers = @writers
   writers.observe(@machine.value, next)
   writers
@@ -152,14 +174,17 @@ pub fn Trace.ends_within_handler_limit(edit self, start: Int) -> Bool {
 // Takes out the handler that the next step enters, or as much of it as is within reach.
 pub fn Trace.take_handler(edit self) -> Handler {
   size = @handler_size()
-  entry = @unpack(0)
+  @catch_up()
+  (before, entry) = (copy @latest, @unpack(0))
   var trace = @excerpt(min(size else @max_handler, @unpassed()))
-  _ = @pop()
+  @advance()
 
   // A line that shows the state before its step still shows the interrupted code's last write.
   is_before = @machine.state is :before
   saved = if is_before { copy @writers } else { copy trace.writers }
-  while @passed < trace.reached { _ = @pop() }
+  @skip(trace.reached - @passed)
+  @catch_up()
+  @latest = before
 
   if size is none and @has(0) { @lost_in = entry }
   resumed = @line_at(0)
@@ -169,7 +194,7 @@ pub fn Trace.take_handler(edit self) -> Handler {
     @writers.look_past_handler(@machine.value, saved, restored.value)
   }
 
-  around = Surroundings { before: @latest, entry, resumed }
+  around = Surroundings { before, entry, resumed }
   Handler { around, trace, returns: size is not none }
 }
 
@@ -199,6 +224,7 @@ fn Trace.excerpt(self, count: Int) -> Trace {
     tape,
     passed: @passed,
     reached: end,
+    observed: @passed,
     landmarks_read: landmarks.size,
     landmarks,
     writers: @writers,
@@ -244,18 +270,13 @@ fn Trace.landmarks_before(self, index: Int) -> Int {
   low
 }
 
-fn Trace.pop(edit self) -> Frozen<Step> {
-  if @passed == @reached { panic("a step is peeked at before it's passed") }
-  step = @unpack(0)
-  @unpacked.pop_front()
-  if @landmarks.first()?.index == @passed {
-    @landmarks.pop_front()
-    @landmarks_read -= 1
-  }
-
-  @passed += 1
-  @writers.observe(@machine.value, step)
-  step
+// Observes the steps that were skipped. That's put off until it matters, since it costs about as
+// much for a few steps as for thousands.
+fn Trace.catch_up(edit self) {
+  if @observed == @passed { return }
+  @writers.observe_all(@machine.value, @tape, @observed, @passed)
+  @latest = @writers.previous
+  @observed = @passed
 }
 
 // Reads from 1 to `max_steps` more steps, and none past a landmark. Returns false at the log's end.
@@ -268,6 +289,7 @@ fn Trace.read_steps(edit self, max_steps: Int) -> Bool {
 }
 
 fn Trace.load(edit self) -> Bool {
+  @catch_up()
   edit log = @log else return false
   @tape.release_before(@passed)
   log.load(edit @tape, index => @landmarks.push_back(Landmark { index }))

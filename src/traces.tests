@@ -105,7 +105,7 @@ fn expect_same_moves(edit trace: Trace, edit plain: plain_traces.Trace, actions:
         expect trace.peek(steps) == plain.peek(steps)
         if plain.peek(steps) is none { continue }
         for _ in 0..steps { plain.advance() }
-        for _ in 0..steps { trace.advance() }
+        if steps == 1 { trace.advance() } else { trace.skip(steps) }
       }
       :neighborhood => {
         expect trace.peek() == plain.peek()

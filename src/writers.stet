@@ -1,6 +1,8 @@
 // Remembers which step of a log last wrote each field.
 import ./fields { Step }
 import ./maps { Machine }
+import ./selections { Selection }
+import ./tapes { Tape }
 import ./values { Value, differ }
 
 pub data Write {
@@ -54,6 +56,92 @@ pub fn Writers.observe(edit self, machine: Machine, step: Frozen<Step>) {
 
   @previous = step
 }
+
+// Does what observing each of the tape's steps in `from..to` would, and unpacks only a few.
+pub fn Writers.observe_all(edit self, machine: Machine, tape: Tape, from: Int, to: Int) {
+  var first = from
+  while first < to {
+    last = min(tape.stretch_end(first), to) - 1
+    @observe(machine, Frozen.of(tape.step(first)))
+    if last - 1 > first { @observe_within_stretch(machine, tape, first, last - 1) }
+    if last > first { @observe(machine, Frozen.of(tape.step(last))) }
+    first = last + 1
+  }
+}
+
+// Observes the steps after `first`, up to and including `last`, for all fields but the address.
+fn Writers.observe_within_stretch(edit self, machine: Machine, tape: Tape, first: Int, last: Int) {
+  changes = last_changes(tape, first, last)
+  previous = Frozen.of(tape.step(last))
+  lag = Int(machine.state is :before)  // How many steps later a write shows.
+  for at, field in machine.fields {
+    if not field.role.is_state { continue }
+    edit track = @tracks[at]
+    changed = changes[at] else first
+    declared = last_declared(machine, tape, at, changed + 1 - lag, last + 1 - lag)
+    value = previous.values[at]
+    if value.is_known() {
+      if (declared else changes[at].map(index => index - lag)) is some(author) {
+        replaced = tape.value(author + lag - 1, at)
+        track.write = Write { by: Frozen.of(tape.step(author)), replaced }
+      }
+
+      track.value = value
+      track.line = previous.line
+    } else if declared is some(author) {
+      is_first = last_declared(machine, tape, at, first + 1 - lag, author) is none
+      replaced = if is_first { copy track.value } else { Value.unknown }
+      track = Track { write: Write { by: Frozen.of(tape.step(author)), replaced } }
+    }
+  }
+
+  @previous = previous
+}
+
+// For each field that steps write, the last step up to `last` that shows another value than the one
+// before it, which is `first` or later.
+fn last_changes(tape: Tape, first: Int, last: Int) -> List<Int?> {
+  packing = tape.packing.value
+  var changes = List<Int?>.filled(packing.fields.size, none), end = last
+  var unchanged = Selection.of(packing, at => packing.fields[at].role.is_state)
+  (earlier, later) = (tape.rows_from(first), tape.rows_from(first + 1))
+  while unchanged.last_difference(earlier, later, end - first) is some(offset) {
+    end = first + offset
+    for at, slot in packing.slots {
+      if changes[at] is none and tape.packed(end, slot) != tape.packed(end + 1, slot) {
+        changes[at] = end + 1
+        unchanged.set(slot, false)
+      }
+    }
+  }
+
+  changes
+}
+
+// The last step in `from..to` whose kind is declared to write the field.
+fn last_declared(machine: Machine, tape: Tape, field: Int, from: Int, to: Int) -> Int? {
+  if machine.writes.is_empty() { return none }
+  kind = machine.kind else panic("`writes` is refused without a kind")
+  var filter = [false; 1024], is_declared = false
+  for value, written in machine.writes {
+    if not written.has(field) { continue }
+    filter[bucket_of(tape.packing.pack(kind, value) else 0)] = true
+    is_declared = true
+  }
+
+  if not is_declared { return none }
+  slot = tape.packing.slots[kind]
+  for index in reverse from..to {
+    if filter[bucket_of(tape.packed(index, slot))]
+        and machine.writes.get(tape.value(index, kind))?.has(field) == true {
+      return index
+    }
+  }
+
+  none
+}
+
+fn bucket_of(packed: u64) -> Int { Int((packed *% 0x9e37_79b9_7f4a_7c15) >> 54) }
 
 // Forgets a handler's writes to the fields that it put back, since saving and restoring a value
 // doesn't make it wrong. `saved` is from when it began, and `restored` shows the state that it

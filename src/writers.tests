@@ -1,6 +1,9 @@
+import sim
 import system { FakeDisk }
 import ./fields { Side }
 import ./helpers { compare_logs, plain_map }
+import ./maps { State }
+import ./packing { Packing }
 
 with Fs, Disk, FileInfo, FileControl = FakeDisk.new()
 
@@ -61,4 +64,33 @@ test "a handler that fails to restore a value is its writer" {
 test "a shifted handler's own writes are found" {
   emulator = "1 NOP 0, F0 LDA 0, F1 RTI 5, 2 NOP 0, 3 NOP 0"
   expect blamed(interrupts, emulator, "1 NOP 0, 2 NOP 0, F0 LDA 0, F1 RTI 6, 3 NOP 0") == "2/3"
+}
+
+test "observing many steps at once is like observing each" (state: State, count: u8) {
+  rules = "state {state.name}\n{sim.one_of(["", "writes a LDA A_LONG_KIND\nwrites x LDX"])}"
+  machine = maps.parse(plain_map(["a 8", "pc 16 address", "op text kind", "x 16"], rules)).machine
+  var tape = Tape.new(Frozen.of(Packing.new(machine.fields))), plain = Writers.new(machine)
+  var step = Step { line: 0, values: [:number(0), :number(0), :word("NOP"), :number(0)] }
+  for _ in 0..count {
+    step.line += 1 + Int(Sim.below(50) == 0)
+    step.values[1] = :number(u64(step.line))
+    field = sim.one_of([0, 2, 2, 3])
+    if Sim.below(30) == 0 {
+      step.values[field] = :unknown
+    } else if field == 2 {
+      kinds = ["LDA", "LDX", "A_LONG_KIND", "ANOTHER_KIND"]
+      step.values[field] = :word(kinds.get(Sim.below(30)) else "NOP")
+    } else if Sim.below(5) == 0 {
+      step.values[field] = :number(u64(Sim.below(3)))
+    }
+
+    tape.push(step)
+    plain.observe(machine, Frozen.of(step))
+  }
+
+  var writers = Writers.new(machine)
+  middle = Sim.below(tape.end + 1)
+  writers.observe_all(machine, tape, 0, middle)
+  writers.observe_all(machine, tape, middle, tape.end)
+  expect writers == plain
 }
