@@ -9,16 +9,24 @@ import ./backlogs { Backlog, Parked }
 import ./drift { Drift }
 import ./fields { Both, Limit, Pair, Side, Step, differences }
 import ./findings { Divergence, Ending, Finding, Interrupt, Missed, Suspect, Wait }
+import ./histories { History }
 import ./loops
 import ./maps { Machine }
+import ./packing { Packing }
+import ./selections { Selection }
 import ./shifts { Inheritance }
 import ./tallies { Tally }
+import ./tapes { Tape }
 import ./traces { Handler, Trace }
 
 const context_steps = 2
 
 // These bound how far the walk looks, and so how much it keeps in memory.
 pub data Limits { max_loop: Limit = 256, max_shift: Limit = 1000, max_handler: Limit = 100_000 }
+
+// The walk takes whole runs of steps at once where it can. The tests also go one step at a time,
+// which is the plain version, and expect just the same outcome.
+pub type Pace = in_bulk | step_by_step
 
 // What the walk saw on its way.
 pub data Observations {
@@ -46,6 +54,9 @@ pub data Outcome {
 type Walk {
   machine: Machine,
   limits: Limits,
+  pace: Pace,
+  packing: Frozen<Packing>,
+  untimed: Selection,  // The fields that aren't timing.
   seen: Observations,
   backlogs: Both<Backlog>,
   main_steps: Int = 0,                // How many have been compared outside handlers.
@@ -54,9 +65,9 @@ type Walk {
 
 // What the walk remembers of the code that it's in: the main program, or a pair of handlers.
 type Level {
-  handlers: Pair? = none,                // Their first steps.
-  inheritance: Inheritance? = none,      // Only shifted handlers have one.
-  history: Deque<Pair> = Deque(),        // The latest steps that agreed.
+  handlers: Pair? = none,            // Their first steps.
+  inheritance: Inheritance? = none,  // Only shifted handlers have one.
+  history: History,
   waits: Both<Wait?> = Both.same(none),  // What has been folded since the last of them.
   parting: Divergence? = none,           // The first steps since then that didn't agree.
   waiting: Waiting? = none,              // The log that has been folded since those.
@@ -68,16 +79,23 @@ data Waiting { side: Side, from: Frozen<Step>, longest_pass: Int }
 // Ends the walk, from however deep in handlers it is.
 type Stop { finding: Finding }
 
-pub fn compare(machine: Machine, limits: Limits, edit traces: Both<Trace>) -> Outcome {
+pub fn compare(
+  machine: Machine,
+  limits: Limits,
+  edit traces: Both<Trace>,
+  pace: Pace = :in_bulk,
+) -> Outcome {
   seen = Observations {
     tallies: Both.same(Tally.new()),
     unknown_counts: Both.same(List.filled(machine.fields.size, 0)),
   }
 
   backlogs = Both { emulator: Backlog.new(), reference: Backlog.new() }
-  var walk = Walk { machine, limits, seen, backlogs }
+  packing = copy traces.emulator.tape.packing
+  untimed = Selection.of(packing.value, field => not machine.fields[field].role.is_timing)
+  var walk = Walk { machine, limits, pace, packing, untimed, seen, backlogs }
 
-  var finding = walk.run(edit traces, Level {}) catch Stop(stop) { stop.finding }
+  var finding = walk.run(edit traces, walk.new_level()) catch Stop(stop) { stop.finding }
   lost =
     Side.all.filter_map(side => traces.of(side).lost_in.map(entry => Interrupt { side, entry }))
   finding = walk.settle(edit traces, finding)
@@ -96,6 +114,11 @@ pub fn compare(machine: Machine, limits: Limits, edit traces: Both<Trace>) -> Ou
   Outcome { finding, seen: walk.seen, outstanding }
 }
 
+fn Walk.new_level(self) -> Level {
+  // Judging a loop takes up to three passes of it.
+  Level { history: History.new(@packing, @limits.max_loop.saturating_mul(3)) }
+}
+
 fn Walk.run(edit self, edit traces: Both<Trace>, take level: Level) -> Finding {
   loop {
     if @meet_interrupt(edit traces, edit level) { continue }
@@ -108,11 +131,12 @@ fn Walk.run(edit self, edit traces: Both<Trace>, take level: Level) -> Finding {
       }
 
       @seen.drift.measure(@machine, around)
+      level.history.add_pair(traces, pair)
       @pass(edit traces, pair)
-      level.remember(pair, @limits)
+      level.agree()
       if level.handlers is none { @count_main_step() }
     } else if not @wait_for_agreement(edit traces, edit level) {
-      return @conclude(edit traces, level)
+      return @conclude(edit traces, edit level)
     }
   }
 }
@@ -138,23 +162,19 @@ fn Walk.pass(edit self, edit traces: Both<Trace>, pair: Pair) {
   }
 }
 
-fn Level.remember(edit self, take pair: Pair, limits: Limits) {
+fn Level.agree(edit self) {
   @waits = Both.same(none)
   @parting = none
   @waiting = none
-  @history.push_back(pair)
-
-  // Judging a loop takes up to three passes of it.
-  if @history.size.ceil_div(3) > limits.max_loop { @history.pop_front() }
 }
 
 // The next steps don't agree, or a trace has ended. Folds a pass of a waiting loop if there is one.
 fn Walk.wait_for_agreement(edit self, edit traces: Both<Trace>, edit level: Level) -> Bool {
-  if level.parting is none { level.parting = @divergence_here(edit traces, level) }
+  if level.parting is none { level.parting = @divergence_here(edit traces, edit level) }
 
   // If both logs had passes to spare they'd be in different loops, so only one of them may wait.
   sides = Side.all.filter(side => level.waiting?.side != side.other())
-  pass = @shortest_pass(edit traces, sides, level) else return false
+  pass = @shortest_pass(edit traces, sides, edit level.history) else return false
   var waiting = level.waiting
     else Waiting { side: pass.side, from: pass.steps[0], longest_pass: pass.steps.size }
 
@@ -162,7 +182,7 @@ fn Walk.wait_for_agreement(edit self, edit traces: Both<Trace>, edit level: Leve
   if pass.steps.size > waiting.longest_pass and not @is_back_at(waiting, pass.steps[0]) {
     waiting.from = pass.steps[0]
     level.waits.of(pass.side) = none
-    level.parting = @divergence_here(edit traces, level)
+    level.parting = @divergence_here(edit traces, edit level)
   }
 
   waiting.longest_pass = max(waiting.longest_pass, pass.steps.size)
@@ -176,7 +196,7 @@ fn Walk.is_back_at(self, waiting: Waiting, step: Frozen<Step>) -> Bool {
 }
 
 // The traces can't be lined up any further, and this says why.
-fn Walk.conclude(edit self, edit traces: Both<Trace>, level: Level) -> Finding {
+fn Walk.conclude(edit self, edit traces: Both<Trace>, edit level: Level) -> Finding {
   if level.waiting is some(waiting) and level.parting is some(parting) {
     side = waiting.side
 
@@ -192,7 +212,7 @@ fn Walk.conclude(edit self, edit traces: Both<Trace>, level: Level) -> Finding {
     }
   }
 
-  if @divergence_here(edit traces, level) is some(divergence) {
+  if @divergence_here(edit traces, edit level) is some(divergence) {
     @pass(edit traces, divergence.steps)
     return :diverged(divergence)
   }
@@ -212,7 +232,7 @@ fn Walk.conclude(edit self, edit traces: Both<Trace>, level: Level) -> Finding {
 }
 
 // Describes how the traces' next steps differ, without passing them. Returns none if one has ended.
-fn Walk.divergence_here(self, edit traces: Both<Trace>, level: Level) -> Divergence? {
+fn Walk.divergence_here(self, edit traces: Both<Trace>, edit level: Level) -> Divergence? {
   steps = try next_pair(edit traces)
   emulator = traces.emulator.writers_after(steps.emulator)
   reference = traces.reference.writers_after(steps.reference)
@@ -221,7 +241,8 @@ fn Walk.divergence_here(self, edit traces: Both<Trace>, level: Level) -> Diverge
     writes: Both { emulator: emulator.last_write(field), reference: reference.last_write(field) },
   })
 
-  size = min(level.history.size, context_steps)
-  context = List.filled_by(size, at => level.history[level.history.size - size + at])
+  latest = level.history.latest(context_steps)
+  size = min(latest.size, context_steps)
+  context = List.filled_by(size, at => latest[latest.size - size + at])
   Divergence { steps, suspects, context, waits: level.waits, handlers: level.handlers }
 }

@@ -1,6 +1,6 @@
 // Compares logs that are written out in a test.
 import io
-import ./alignment { Limits, Outcome }
+import ./alignment { Limits, Outcome, Pace }
 import ./fields { Both, Limit, Side }
 import ./heads
 import ./logs { Log }
@@ -28,7 +28,8 @@ pub fn trace_of(map: TraceMap, side: Side, text: Str, max_handler: Limit) -> Tra
   Trace.new(map.machine, max_handler, Log.new(reader, map.machine, head))
 }
 
-// The tallies in the result cover the whole of both logs.
+// The tallies in the result cover the whole of both logs. They're compared twice, to check that
+// taking steps in bulk changes nothing.
 pub fn compare_logs(
   map_text: Str,
   emulator: Str,
@@ -36,18 +37,37 @@ pub fn compare_logs(
   limits: Limits = Limits {},
 ) -> Outcome {
   map = maps.parse(map_text)
+  (outcome, reached) = compare_at(:in_bulk, map, emulator, reference, limits)
+  (plain, plain_reached) = compare_at(:step_by_step, map, emulator, reference, limits)
+  expect outcome == plain and reached == plain_reached
+
+  // Maps are equal in any order, but the report follows theirs.
+  expect outcome.seen.drift.kinds.keys() == plain.seen.drift.kinds.keys()
+  expect outcome.seen.drift.skews.keys() == plain.seen.drift.skews.keys()
+  outcome
+}
+
+// Also returns how many steps of each log had been read at the stop.
+fn compare_at(
+  pace: Pace,
+  map: TraceMap,
+  emulator: Str,
+  reference: Str,
+  limits: Limits,
+) -> (Outcome, List<Int>) {
   var traces = Both {
     emulator: trace_of(map, :emulator, emulator, limits.max_handler),
     reference: trace_of(map, :reference, reference, limits.max_handler),
   }
 
-  var outcome = alignment.compare(map.machine, limits, edit traces)
+  var outcome = alignment.compare(map.machine, limits, edit traces, pace)
+  reached = Side.all.map(side => traces.of(side).passed + traces.of(side).unpassed())
   for side in Side.all {
     expect traces.of(side).unreadable() is none
     outcome.seen.tallies.of(side) = traces.of(side).finish(outcome.seen.tallies.of(side)).tally
   }
 
-  outcome
+  (outcome, reached)
 }
 
 // The finding in a few words. Line numbers are the emulator's and then the reference's.

@@ -29,7 +29,7 @@ fn Walk.meet_interrupt(edit self, edit traces: Both<Trace>, edit level: Level) -
   } else if addresses.of(other) is none {
     if traces.of(other).peek() is none { return false }
 
-    if @pass_before_interrupt(edit traces, other, level) is some(pass) {
+    if @pass_before_interrupt(edit traces, other, edit level) is some(pass) {
       @fold(edit traces, pass, edit level)
       return true
     }
@@ -96,9 +96,8 @@ fn Walk.compare_handlers(
     none
   }
 
-  finding = @run(edit traces, Level { handlers: entries, inheritance }) catch Stop(stop) {
-    stop.finding
-  }
+  level = Level { ..@new_level(), handlers: entries, inheritance }
+  finding = @run(edit traces, level) catch Stop(stop) { stop.finding }
 
   if finding is :agreed { return }
 
@@ -173,7 +172,7 @@ fn Walk.settle(edit self, edit traces: Both<Trace>, take finding: Finding) -> Fi
 fn Walk.catch_up(edit self, edit trace: Trace, late: Side) {
   loop {
     match @skip_to_owed_interrupt(edit trace, late) {
-      :found(address) => @take_interrupt(edit trace, late, address, Level {})
+      :found(address) => @take_interrupt(edit trace, late, address, @new_level())
       :overdue(interrupt) => fail Stop { finding: :missed(Missed { interrupt }) }
       :nothing_left => return
     }

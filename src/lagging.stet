@@ -4,10 +4,15 @@
 // parted, so a pass may also be a round of a short main loop that both of them go on to make.
 part of alignment
 
-fn Walk.pass_before_interrupt(self, edit traces: Both<Trace>, late: Side, level: Level) -> Pass? {
+fn Walk.pass_before_interrupt(
+  self,
+  edit traces: Both<Trace>,
+  late: Side,
+  edit level: Level,
+) -> Pass? {
   if @backlogs.of(late).oldest() is not none { return none }
-  steps = try @waiting_pass(edit traces, late, level.history, @limits.max_loop)
-  if @waiting_pass(edit traces, late.other(), level.history, steps.size - 1) is not none {
+  steps = try @waiting_pass(edit traces, late, edit level.history, @limits.max_loop)
+  if @waiting_pass(edit traces, late.other(), edit level.history, steps.size - 1) is not none {
     return none
   }
 
@@ -42,7 +47,7 @@ fn Walk.has_loop_inside(
   self,
   edit traces: Both<Trace>,
   pass: Pass,
-  history: Deque<Pair>,
+  history: History,
   reach: Int,
 ) -> Bool {
   addresses = @route(pass.steps)
@@ -51,11 +56,7 @@ fn Walk.has_loop_inside(
     return shortest < addresses.size
   }
 
-  size = min(history.size, reach)
-  behind = List.filled_by(size, at => {
-    @machine.address_of(history[history.size - size + at].emulator.value)
-  })
-
+  behind = history.route(@machine.address, reach)
   Side.all.any(side => {
     loops.has_shortcut(addresses, copy behind + @route(traces.of(side).upcoming(reach)))
   })

@@ -29,8 +29,8 @@ pub type Trace {
   is_per_step: Bool,
   resumed: Frozen<Step>? = none,  // What follows a handler's trace in its log.
   log: Log?,  // A handler's trace has none, since all its steps are on its tape.
-  tape: Tape,
-  passed: Int,                               // The index of the next step.
+  pub readonly tape: Tape,
+  pub readonly passed: Int,                  // The index of the next step.
   reached: Int,                              // The index of the first that hasn't been read.
   unpacked: Deque<Frozen<Step>?> = Deque(),  // Those that have been peeked at, from the next on.
   landmarks: Deque<Landmark> = Deque(),      // From the next step on.
@@ -90,6 +90,15 @@ pub fn Trace.skip(edit self, steps: Int) {
     @landmarks.pop_front()
     @landmarks_read -= 1
   }
+}
+
+// How many steps from this position on have been loaded, are in one stretch, and neither enter a
+// handler nor return from one. That doesn't read them.
+pub fn Trace.plain_steps(self, at: Int = 0) -> Int {
+  index = @passed + at
+  if index >= @tape.end or @lost_in is not none { return 0 }
+  landmark = @landmarks.get(@landmarks_before(index))?.index else @tape.end
+  min(landmark, @tape.stretch_end(index)) - index
 }
 
 // The next step, and the lines beside it.
@@ -234,7 +243,8 @@ fn Trace.excerpt(self, count: Int) -> Trace {
 // Like `peek`, but it sees one step past the end of a handler.
 fn Trace.line_at(edit self, at: Int) -> Frozen<Step>? { @peek(at) else @resumed }
 
-fn Trace.has(edit self, at: Int) -> Bool {
+// Reads as far as this position. Returns false if the trace ends first.
+pub fn Trace.has(edit self, at: Int) -> Bool {
   if @lost_in is not none { return false }
   while @unpassed() <= at {
     if not @read_steps(at + 1 - @unpassed()) { return false }
@@ -251,7 +261,7 @@ fn Trace.unpack(edit self, at: Int) -> Frozen<Step> {
   step
 }
 
-fn Trace.address(self, at: Int) -> u64 {
+pub fn Trace.address(self, at: Int) -> u64 {
   @tape.packed(@passed + at, @tape.packing.slots[@machine.address])
 }
 

@@ -1,0 +1,60 @@
+// The latest steps that both logs agreed on. Only those that are asked for are unpacked.
+import ./fields { Both, Limit, Pair, Side }
+import ./packing { Packing }
+import ./tapes { Tape }
+import ./traces { Trace }
+
+pub type History {
+  pub readonly tapes: Both<Tape>,  // These may still hold steps that are too old to count.
+  max_size: Limit,
+  unpacked: Deque<Pair> = Deque(),  // The last few.
+}
+
+pub fn History.new(packing: Frozen<Packing>, max_size: Limit) -> History {
+  History { tapes: Both.same(Tape.new(packing)), max_size }
+}
+
+pub fn History.size(self) -> Size { min(@tapes.emulator.size(), @max_size) }
+
+// Adds the traces' next steps, which are `pair`.
+pub fn History.add_pair(edit self, traces: Both<Trace>, take pair: Pair) {
+  @add_rows(traces, 1)
+  @unpacked.push_back(pair)
+  if @unpacked.size > @max_size { @unpacked.pop_front() }
+}
+
+// Adds the traces' next `count` steps.
+pub fn History.add(edit self, traces: Both<Trace>, count: Size) {
+  @add_rows(traces, count)
+  @unpacked.clear()
+}
+
+// At least the last `count` pairs, or all if there are fewer. The oldest is first.
+pub fn History.latest(edit self, count: Int) -> edit Deque<Pair> {
+  while @unpacked.size < min(count, @size()) {
+    index = @tapes.emulator.end - 1 - @unpacked.size
+    @unpacked.push_front(Both {
+      emulator: Frozen.of(@tapes.emulator.step(index)),
+      reference: Frozen.of(@tapes.reference.step(index)),
+    })
+  }
+
+  @unpacked
+}
+
+// The addresses of the last `count` steps, or of all if there are fewer.
+pub fn History.route(self, address: Size, count: Int) -> List<u64> {
+  tape = @tapes.emulator
+  size = min(count, @size())
+  List.filled_by(size, at => tape.packed(tape.end - size + at, tape.packing.slots[address]))
+}
+
+fn History.add_rows(edit self, traces: Both<Trace>, count: Size) {
+  kept = min(count, @max_size)
+  for side in Side.all {
+    edit tape = @tapes.of(side)
+    tape.release_before(max(tape.start, tape.end - (@max_size - kept)))
+    end = traces.of(side).passed + count
+    tape.append(traces.of(side).tape, end - kept, end)
+  }
+}
