@@ -3,10 +3,10 @@
 // Steps are paired off while they agree, and a waiting loop is only looked for where they don't. An
 // interrupt's handler is set aside until the other log takes the same interrupt, and then the two
 // handlers are walked through in the same way.
-part folding, interrupts, lagging
+part agreeing, folding, interrupts, lagging
 
 import ./backlogs { Backlog, Parked }
-import ./drift { Drift }
+import ./drift { Drift, Run, Unsettled }
 import ./fields { Both, Limit, Pair, Side, Step, differences }
 import ./findings { Divergence, Ending, Finding, Interrupt, Missed, Suspect, Wait }
 import ./histories { History }
@@ -16,7 +16,7 @@ import ./packing { Packing }
 import ./selections { Selection }
 import ./shifts { Inheritance }
 import ./tallies { Tally }
-import ./tapes { Tape }
+import ./tapes { Fixed, Tape }
 import ./traces { Handler, Trace }
 
 const context_steps = 2
@@ -57,7 +57,9 @@ type Walk {
   pace: Pace,
   packing: Frozen<Packing>,
   untimed: Selection,  // The fields that aren't timing.
+  compared: Compared,
   seen: Observations,
+  unsettled: Unsettled = Unsettled.new(),
   backlogs: Both<Backlog>,
   main_steps: Int = 0,                // How many have been compared outside handlers.
   wait_sizes: Map<u64, Int> = Map(),  // The shortest pass that was folded, by its lowest address.
@@ -93,7 +95,9 @@ pub fn compare(
   backlogs = Both { emulator: Backlog.new(), reference: Backlog.new() }
   packing = copy traces.emulator.tape.packing
   untimed = Selection.of(packing.value, field => not machine.fields[field].role.is_timing)
-  var walk = Walk { machine, limits, pace, packing, untimed, seen, backlogs }
+  selection = Selection.of(packing.value, _ => true)
+  compared = Compared { selection, fixed: Both { emulator: [], reference: [] }, skews: 0 }
+  var walk = Walk { machine, limits, pace, packing, untimed, compared, seen, backlogs }
 
   var finding = walk.run(edit traces, walk.new_level()) catch Stop(stop) { stop.finding }
   lost =
@@ -111,6 +115,7 @@ pub fn compare(
     walk.seen.tallies.of(side).add(:unmatched, walk.backlogs.of(side).steps)
   }
 
+  walk.seen.drift.settle(machine, walk.packing.value, walk.unsettled)
   Outcome { finding, seen: walk.seen, outstanding }
 }
 
@@ -122,6 +127,7 @@ fn Walk.new_level(self) -> Level {
 fn Walk.run(edit self, edit traces: Both<Trace>, take level: Level) -> Finding {
   loop {
     if @meet_interrupt(edit traces, edit level) { continue }
+    if @pace is :in_bulk and @compare_run(edit traces, edit level) { continue }
 
     if next_pair(edit traces) is some(pair) and @differing(pair, level).is_empty() {
       if level.inheritance is not none { @count_inherited(pair) }

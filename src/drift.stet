@@ -1,6 +1,13 @@
 // Measures how the timing of steps that agree differs between the logs.
-import ./fields { Both, Pair, Step }
+part bulk_drift
+
+import masks
+import cpu/simd512
+import ./census { Census }
+import ./fields { Both, Pair, Side, Step }
 import ./maps { Machine }
+import ./packing { Packing, Slot }
+import ./tapes { Stretch, Tape }
 import ./values { Value, Width, differ, distance }
 
 // A step with the lines on either side of it in its log.

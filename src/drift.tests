@@ -1,5 +1,7 @@
+import sim
 import system { FakeDisk }
 import ./helpers { brief, compare_logs, plain_map }
+import ./maps { State }
 
 with Fs, Disk, FileInfo, FileControl = FakeDisk.new()
 
@@ -59,4 +61,42 @@ test "other timing fields are counted where they differ" {
     "1 A 0 5, 2 A 0 7, 3 A 0 8",
   ).seen.drift.skews
   expect skews.keys() == [3] and skews.get(3)?.steps == 2 and skews.get(3)?.first.emulator.line == 2
+}
+
+type Counter = running | per_step | missing
+
+// `compare_logs` checks that measuring in bulk gives what measuring each step does.
+test "long runs are measured like single steps" (counters: Both<Counter>, state: State, count: u8) {
+  width = sim.one_of([4, 16, 17, 32])
+  var map = plain_map(
+    ["pc 16 address", "op text kind", "cyc {width} cycles", "dot 9 timing"],
+    "state {state.name}",
+  )
+  var logs = Both.same<Text>("")
+  for side in Side.all {
+    if counters.of(side) is :per_step {
+      map = map.replace_first(
+        "log {side.name}\npc = column 1\nop = column 2\ncyc = column 3",
+        "log {side.name}\npc = column 1\nop = column 2\ncyc = column 3 per-step",
+      )
+    }
+
+    var clock = sim.one_of([0, 65_400]), is_named = true
+    for at in 0..=Int(count) {
+      cycles = if Sim.below(10) > 0 { 2 } else { sim.one_of([0, 3, 3, 3, 9, 40_000, 70_000, -5]) }
+      clock = max(clock + cycles, 0)
+      if Sim.below(30) == 0 { is_named = not is_named }
+      shown = match counters.of(side) {
+        :running => "{clock}"
+        :per_step => "{cycles.abs()}"
+        :missing => "?"
+      }
+
+      logs.of(side).add(
+        "{at % 50} {if is_named { "K{at % 7}" } else { "?" }} {shown} {Int(Sim.below(40) == 0)},"
+      )
+    }
+  }
+
+  expect brief(compare_logs(map, logs.emulator, logs.reference)) == "agreed"
 }

@@ -28,6 +28,8 @@ pub fn Stretch.fixed_value(self, field: Int) -> read Value? {
   @fixed.first_where(fixed => fixed.field == field)?.value
 }
 
+pub fn Stretch.has_long_word(self) -> Bool { @fixed.any(fixed => fixed.value.is_known()) }
+
 fn Stretch.line_of(self, index: Int) -> Int { @line + index - @start }
 
 pub fn Tape.new(take packing: Frozen<Packing>, start: Int = 0) -> Tape {

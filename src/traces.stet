@@ -4,7 +4,7 @@
 // A step only counts as read once the comparison asks for it, however far ahead the log has been
 // loaded. So the report never depends on how the log was cut into pieces.
 import ./batches { Unreadable }
-import ./drift { Neighborhood }
+import ./drift { Neighborhood, Run }
 import ./fields { Limit, Step }
 import ./logs { Log, Summary }
 import ./maps { Machine }
@@ -99,6 +99,10 @@ pub fn Trace.plain_steps(self, at: Int = 0) -> Int {
   if index >= @tape.end or @lost_in is not none { return 0 }
   landmark = @landmarks.get(@landmarks_before(index))?.index else @tape.end
   min(landmark, @tape.stretch_end(index)) - index
+}
+
+pub fn Trace.run(self) -> Run {
+  Run { tape: @tape, start: @passed, is_per_step: @is_per_step }
 }
 
 // The next step, and the lines beside it.
@@ -301,7 +305,9 @@ fn Trace.read_steps(edit self, max_steps: Int) -> Bool {
 fn Trace.load(edit self) -> Bool {
   @catch_up()
   edit log = @log else return false
-  @tape.release_before(@passed)
+
+  // A step's cycles may be measured from the line before it.
+  @tape.release_before(max(@passed - 1, @tape.start))
   log.load(edit @tape, index => @landmarks.push_back(Landmark { index }))
 }
 
