@@ -15,12 +15,22 @@ fn Walk.compare_run(edit self, edit traces: Both<Trace>, edit level: Level) -> B
 
   runs = Both { emulator: traces.emulator.run(), reference: traces.reference.run() }
   if not @select_fields(runs) { return false }
-  agreeing = @equal_steps(runs, 0, available)
+  var agreeing = @equal_steps(runs, 0, available), excused = List<Int>()
+
+  // The report shows the first steps that are excused, so those aren't taken in bulk.
+  if level.inheritance is some(inheritance) and @seen.inherited is not none {
+    while agreeing < available and @is_excused(runs, agreeing, inheritance) {
+      excused.push(agreeing)
+      agreeing = @equal_steps(runs, agreeing + 1, available)
+    }
+  }
+
   if agreeing < 2 { return false }
 
   steps = @seen.drift.measure_all(edit @unsettled, @machine, runs, agreeing - 1)
   if steps == 0 { return false }
 
+  if edit @seen.inherited is some(inherited) { inherited.steps += excused.count(at => at < steps) }
   level.history.add(traces, steps)
   level.agree()
   if level.handlers is none { @main_steps += steps }
@@ -74,4 +84,25 @@ fn Walk.equal_steps(self, runs: Both<Run>, from: Int, to: Int) -> Int {
   emulator = runs.emulator.tape.rows_from(runs.emulator.start + from)
   reference = runs.reference.tape.rows_from(runs.reference.start + from)
   from + @compared.selection.first_difference(emulator, reference, to - from)
+}
+
+// Whether the runs only differ here in what their shifted handlers inherited.
+fn Walk.is_excused(self, runs: Both<Run>, at: Int, inheritance: Inheritance) -> Bool {
+  for field, slot in @packing.slots {
+    if not @compared.selection.has(slot)
+        or runs.emulator.packed(at, slot) == runs.reference.packed(at, slot) {
+      continue
+    }
+
+    is_explained = inheritance.explains(@machine.fields, field, source => {
+      Both {
+        emulator: runs.emulator.value(at, source),
+        reference: runs.reference.value(at, source),
+      }
+    })
+
+    if not is_explained { return false }
+  }
+
+  true
 }

@@ -154,7 +154,9 @@ fn next_pair(edit traces: Both<Trace>) -> Pair? {
 fn Walk.differing(self, pair: Pair, level: Level) -> List<Int> {
   found = differences(@machine.fields, pair.emulator.value, pair.reference.value)
   inheritance = level.inheritance else return found
-  found.filter(field => not inheritance.explains(@machine.fields, pair, field))
+  found.filter(field => not inheritance.explains(@machine.fields, field, at => {
+    Both { emulator: pair.emulator.values[at], reference: pair.reference.values[at] }
+  }))
 }
 
 // Moves past two steps that have been compared.

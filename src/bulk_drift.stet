@@ -54,6 +54,8 @@ pub fn Drift.settle(edit self, machine: Machine, packing: Packing, unsettled: Un
 
 pub fn Run.packed(self, at: Int, slot: Slot) -> u64 { @tape.packed(@start + at, slot) }
 
+pub fn Run.value(self, at: Int, field: Int) -> Value { @tape.value(@start + at, field) }
+
 pub fn Run.stretch(self) -> read Stretch { @tape.stretch_at(@start) }
 
 fn Run.has(self, field: Int) -> Bool { @stretch().fixed_value(field) is none }

@@ -21,6 +21,8 @@ pub fn Selection.of(packing: Packing, is_selected: fn(Int) -> Bool) -> Selection
   selection
 }
 
+pub fn Selection.has(self, slot: Slot) -> Bool { slot.size > 0 and @bytes[slot.offset] != 0 }
+
 pub fn Selection.set(edit self, slot: Slot, is_selected: Bool) {
   var start = slot.offset
   while start < @bytes.size {

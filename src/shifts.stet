@@ -1,6 +1,6 @@
 // Two shifted handlers interrupt different steps, so they begin with different values, which they
 // then save and restore. This tells those inherited differences from new ones.
-import ./fields { Both, Field, Pair, Step }
+import ./fields { Both, Field, Step }
 import ./values { Value, differ, distance }
 
 // A handler's first step, and the steps of its log on either side of the handler.
@@ -37,32 +37,38 @@ fn is_same(a: Frozen<Step>?, b: Frozen<Step>?, field: Int) -> Bool {
     and x.values[field] == y.values[field]
 }
 
-// Whether the shift accounts for this field's differing in these two steps of the handlers.
-pub fn Inheritance.explains(self, fields: [Field], steps: Pair, field: Int) -> Bool {
+// Whether the shift accounts for this field's differing in two steps of the handlers. `values_of`
+// gives their values in a field.
+pub fn Inheritance.explains(
+  self,
+  fields: [Field],
+  field: Int,
+  values_of: fn(Int) -> Both<Value>,
+) -> Bool {
   claim if result { fields[field].role is :value | :flags | :stack }
 
   if not fields[field].role.is_state { return false }
-  now = values_of(steps, field)
-  @inherited.any(source => {
-    // Moving any inherited value about may set flags.
-    fields[field].role is :flags
-      or is_copy(now, source.entered)
-      or (fields[source.field].role is :stack and follows_stack(fields, source, steps, now))
-  })
-}
 
-fn values_of(steps: Pair, field: Int) -> Both<Value> {
-  Both { emulator: steps.emulator.values[field], reference: steps.reference.values[field] }
+  // Moving any inherited value about may set flags.
+  if fields[field].role is :flags { return not @inherited.is_empty() }
+
+  now = values_of(field)
+  @inherited.any(source => {
+    is_copy(now, source.entered)
+      or (fields[source.field].role is :stack
+        and now == values_of(source.field)
+        and has_kept_offset(fields, source, now))
+  })
 }
 
 fn is_copy(now: Both<Value>, entered: Both<Value>) -> Bool {
   not differ(now.emulator, entered.emulator) and not differ(now.reference, entered.reference)
 }
 
-// Whether `now` is the two stack pointers, and they've moved by the same amount since the entry.
-fn follows_stack(fields: [Field], stack: Inherited, steps: Pair, now: Both<Value>) -> Bool {
+// Whether the two stack pointers, which are `now`, have moved by the same amount since the entry.
+fn has_kept_offset(fields: [Field], stack: Inherited, now: Both<Value>) -> Bool {
   width = fields[stack.field].width else panic("a stack pointer is a number")
   Both { emulator: :number(a), reference: :number(b) } = stack.entered else return false
   Both { emulator: :number(x), reference: :number(y) } = now else return false
-  now == values_of(steps, stack.field) and distance(a, x, width) == distance(b, y, width)
+  distance(a, x, width) == distance(b, y, width)
 }
