@@ -19,13 +19,24 @@ pub data Layout {
   ignored_prefixes: List<Text> = [],
 }
 
+pub data Span { from: Size, to: Size }
+
+// Where a line has a field. The frame is the token with its label, or its whole column or range.
+pub data Site { frame: Span, token: Span }
+
 // Why a line isn't a step, in words for the user.
 pub data BadLine { message: Text }
+
+const blanks = ascii_set_where(c => c.is_space())
+
+const quotes = ascii_set("\"")
 
 const label_padding = ascii_set(" \t=:\"")
 
 const token_bytes =
   ascii_set_where(c => c.is_letter() or c.is_digit() or c is '$' | '-' | '.' | '?' | '_' | ':')
+
+pub fn Span.of(self, line: [u8]) -> [u8] { line[@from..@to] }
 
 pub fn Layout.has_header(self) -> Bool {
   @sources.any(source => source?.place is some(:heading(_)))
@@ -42,17 +53,17 @@ pub fn Layout.reason_to_skip(self, line: [u8]) -> Reason? {
 // For each byte, whether a line that begins with it may have a reason to be skipped.
 pub fn Layout.first_bytes_of_skipped_lines(self) -> [Bool; 256] {
   var found = [false; 256]
-  for byte in " \t\n\r\u{c}".bytes { found[byte] = true }
+  for byte in 0..256 { found[byte] = u8(byte).is_space() }
   for prefix in @ignored_prefixes { found[prefix[0]] = true }
   found
 }
 
 // Turns each heading into the column that has it.
 pub fn Layout.read_header(edit self, line: [u8]) {
-  headings = columns_of(line, @separator)
+  headings = @cells(line).map(cell => @unquoted(line, cell))
   for edit slot in @sources {
     if edit slot is some(source) and source.place is :heading(name) {
-      column = headings.find_where(heading => heading.equals_no_case_ascii(name))
+      column = headings.find_where(heading => heading.of(line).equals_no_case_ascii(name))
         else fail BadLine { message: "the header has no column called {name}" }
       source.place = :column(column)
     }
@@ -61,12 +72,11 @@ pub fn Layout.read_header(edit self, line: [u8]) {
 
 // Passes `accept` each field's position and value, in order.
 pub fn Layout.read(self, fields: [Field], line: [u8], accept: fn(Int, Reading)) {
-  has_columns = @sources.any(source => source?.place is some(:column(_)))
-  columns = if has_columns { columns_of(line, @separator) } else { List<[u8]>() }
+  cells = if @has_columns() { @cells(line) } else { List<Span>() }
   for at, field in fields {
     var reading = Reading { value: :unknown }
-    if @sources[at] is some(source) {
-      reading = read_token(field, source.notation, token_at(source.place, line, columns))
+    if @sources[at] is some(source) and @site_of(source.place, line, cells) is some(site) {
+      reading = read_token(field, source.notation, site.token.of(line))
     }
 
     if field.role is :address and not reading.value.is_known() {
@@ -88,42 +98,68 @@ fn read_token(field: Field, notation: Notation, token: [u8]) -> Reading {
   }
 }
 
-// The token is empty if the line doesn't have that place.
-fn token_at(place: Place, line: [u8], columns: [[u8]]) -> [u8] {
+// Returns none if the line doesn't have that place.
+pub fn Layout.site_of(self, place: Place, line: [u8], cells: [Span]) -> Site? {
   match place {
-    :column(column) => columns.get(column) else line[..0]
+    :column(column) =>
+      cells.get(column).map(cell => Site { frame: cell, token: @unquoted(line, cell) })
     :heading(_) => panic("the header is read before any step")
-    :after(label) => token_after(label, line)
-    :chars(from, to) => if from < to and from < line.size {
-      line[from..min(to, line.size)].trim()
-    } else {
-      line[..0]
+    :after(label) => site_after(label, line)
+    :chars(from, to) => {
+      if from >= min(to, line.size) { return none }
+      frame = Span { from, to: min(to, line.size) }
+      Site { frame, token: frame.trimmed(line, blanks) }
     }
   }
 }
 
-fn columns_of(line: [u8], separator: u8?) -> List<[u8]> {
-  if separator is some(byte) {
-    return line.split(byte).map(cell => cell.trim().trim_chars("\""))
+// The line's columns, with any blanks and quotes that they have around their tokens.
+pub fn Layout.cells(self, line: [u8]) -> List<Span> {
+  var cells = List<Span>(), from = 0
+  cells.reserve(16)
+  while from <= line.size {
+    var to = from
+    if @separator is some(byte) {
+      while to < line.size and line[to] != byte { to += 1 }
+    } else {
+      while to < line.size and not line[to].is_space() { to += 1 }
+    }
+
+    if to > from or @separator is not none { cells.push(Span { from, to }) }
+    from = to + 1
   }
 
-  line.words().list()
+  cells
 }
 
-fn token_after(label: [u8], line: [u8]) -> [u8] {
+fn Layout.has_columns(self) -> Bool { @sources.any(source => source?.place is some(:column(_))) }
+
+inline fn Layout.unquoted(self, line: [u8], cell: Span) -> Span {
+  if @separator is none { cell } else { cell.trimmed(line, blanks).trimmed(line, quotes) }
+}
+
+inline fn Span.trimmed(self, line: [u8], padding: AsciiSet) -> Span {
+  var from = @from, to = @to
+  while from < to and padding.has(line[from]) { from += 1 }
+  while from < to and padding.has(line[to - 1]) { to -= 1 }
+  Span { from, to }
+}
+
+fn site_after(label: [u8], line: [u8]) -> Site? {
   var from = 0
   while line[from..].find_bytes(label) is some(offset) {
     start = from + offset
     end = start + label.size
     if not is_inside_word(line, start) and not is_inside_word(line, end) {
       token_start = line.skip(end, label_padding)
-      return line[token_start..line.skip(token_start, token_bytes)]
+      token = Span { from: token_start, to: line.skip(token_start, token_bytes) }
+      return Site { frame: Span { from: start, to: token.to }, token }
     }
 
     from = start + 1
   }
 
-  line[..0]
+  none
 }
 
 // This keeps the label P: from matching the end of SP:.
@@ -131,4 +167,4 @@ fn is_inside_word(line: [u8], at: Int) -> Bool {
   0 < at < line.size and is_word_byte(line[at - 1]) and is_word_byte(line[at])
 }
 
-fn is_word_byte(byte: u8) -> Bool { byte.is_letter() or byte.is_digit() or byte == '_' }
+pub fn is_word_byte(byte: u8) -> Bool { byte.is_letter() or byte.is_digit() or byte == '_' }

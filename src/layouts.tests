@@ -44,3 +44,16 @@ test "a line with no address or a bad number isn't a step" {
   expect values_in(layout, "P:24") fails BadLine { message: "the line has no pc" }
   expect values_in(layout, "PC:1 P:2G") fails BadLine { message: "can't read p as hex from \"2G\"" }
 }
+
+test "columns are split and trimmed as the library's functions would" (picks: List<u8>) {
+  line = picks.map(pick => ", \t\r\"a1".bytes[pick % 7])
+  for separator in [none, some(u8(',')), some(u8('\t'))] {
+    layout = Layout { sources: [], separator }
+    plain = match separator {
+      some(byte) => line.split(byte).map(cell => cell.trim().trim_chars("\""))
+      none => line.words().list()
+    }
+
+    expect layout.cells(line).map(cell => layout.unquoted(line, cell).of(line)) == plain
+  }
+}
