@@ -1,0 +1,143 @@
+// Works out from one line which other lines have their tokens in just the same places.
+//
+// Each byte gets a class, and a line of the same size whose bytes are all in their classes has that
+// shape. A byte whose class has only itself is "pinned". Pinning more bytes is always safe, and
+// only means that fewer lines have the shape.
+import ./layouts { Layout, Place, Site, is_word_byte }
+
+// The bytes from `low` to `low + span`, and the first few letters in either case.
+pub data Class { low: u8, span: u8, letters: u8 = 0 }
+
+pub const digits = Class { low: '0', span: 9 }
+pub const hex_digits = Class { low: '0', span: 9, letters: 6 }
+pub const letters = Class { low: 'a', span: 0, letters: 26 }
+const letters_and_digits = Class { low: '0', span: 9, letters: 26 }
+
+// For text that isn't read, such as an operand. These leave out the `:` and `=` of labels.
+const printable = Class { low: ' ', span: 25, letters: 26 }
+const visible = Class { low: '!', span: 24, letters: 26 }
+
+// A field's place in the line, and what each byte of its token may be. Those classes have no blank,
+// quote or colon, unless they're pinned.
+pub data Token { site: Site, classes: List<Class> }
+
+// `is_free` says that no field depends on the byte yet.
+type Draft { line: [u8], classes: List<Class>, is_free: List<Bool> }
+
+pub fn Class.only(byte: u8) -> Class { Class { low: byte, span: 0 } }
+
+pub inline fn letter_number(byte: u8) -> u8 { (byte | 0x20) -% 'a' }
+
+pub fn Class.has(self, byte: u8) -> Bool { byte -% @low <= @span or letter_number(byte) < @letters }
+
+// `line` is a step with its line ending, and `tokens` has one for each field that's found in it.
+pub fn classes_of(layout: Layout, line: [u8], tokens: [Token?]) -> List<Class> {
+  classes = line.map(byte => if printable.has(byte) { printable } else { Class.only(byte) })
+  var draft = Draft { line, classes, is_free: List.filled(line.size, true) }
+  for token in tokens {
+    Token { site, classes: wanted } = token else continue
+    draft.pin(site.frame.from, site.token.from)
+    for offset, class in wanted { draft.claim_byte(site.token.from + offset, class) }
+    draft.pin(site.token.to, site.frame.to)
+  }
+
+  for field, source in layout.sources {
+    draft.keep_place(source?.place else continue, tokens[field]?.site, layout.separator)
+  }
+
+  // The line mustn't turn into a blank or an ignored one.
+  indent = line.size - line.trim_start().size
+  draft.keep_delimiters(' ', indent + 1)
+  for prefix in layout.ignored_prefixes {
+    if draft.may_have(prefix, indent) { draft.pin(indent, indent + prefix.size) }
+  }
+
+  draft.classes
+}
+
+fn Draft.pin(edit self, from: Int, to: Int) {
+  for at in max(from, 0)..min(to, @line.size) {
+    @classes[at] = Class.only(@line[at])
+    @is_free[at] = false
+  }
+}
+
+// Two fields may share a byte, and read it in different ways.
+fn Draft.claim_byte(edit self, at: Int, class: Class) {
+  if not @is_free[at] and @classes[at] != class { return @pin(at, at + 1) }
+  @classes[at] = class
+  @is_free[at] = false
+}
+
+fn Draft.keep_place(edit self, place: Place, site: Site?, separator: u8?) {
+  match place {
+    :column(_) =>
+      @keep_delimiters(separator else ' ', site.map(found => found.frame.to + 1) else @line.size)
+    :after(label) => {
+      if site?.frame is some(frame) {
+        @pin(frame.from - 1, frame.from)
+        @pin(frame.to, frame.to + 1)
+      }
+
+      for at in 0..(site?.frame.from else @line.size) { @rule_out_label(label, at) }
+    }
+    :heading(_) | :chars(_, _) => {}
+  }
+}
+
+// Before `end`, the delimiter can be neither added nor taken away. A space stands for any blank,
+// since the others are always pinned.
+fn Draft.keep_delimiters(edit self, delimiter: u8, end: Int) {
+  for at in 0..min(end, @line.size) {
+    if not @classes[at].has(delimiter) { continue }
+    narrower = [visible, letters_and_digits].first_where(class => {
+      @is_free[at]
+        and class.has(@line[at])
+        and not class.has(delimiter)
+        and @classes[at].low <= class.low
+    })
+
+    if narrower is some(class) { @classes[at] = class } else { @pin(at, at + 1) }
+  }
+}
+
+// The line doesn't have the label here, and this sees to it that no other line of its shape does.
+fn Draft.rule_out_label(edit self, label: [u8], start: Int) {
+  if not @may_have_label(label, start) { return }
+
+  // It's often enough that words stay words, since a label doesn't count inside one.
+  for at in max(start - 1, 0)..min(start + label.size + 1, @line.size) {
+    if not @is_free[at] { continue }
+    if letters_and_digits.has(@line[at]) {
+      @classes[at] = letters_and_digits
+    } else {
+      @pin(at, at + 1)
+    }
+  }
+
+  if @may_have_label(label, start) { @pin(start - 1, start + label.size + 1) }
+}
+
+fn Draft.may_have_label(self, label: [u8], start: Int) -> Bool {
+  @may_have(label, start)
+    and not (is_word_byte(label[0]) and @is_always_word_byte(start - 1))
+    and not (is_word_byte(label[label.size - 1]) and @is_always_word_byte(start + label.size))
+}
+
+fn Draft.may_have(self, text: [u8], start: Int) -> Bool {
+  if start + text.size > @line.size { return false }
+  for offset, byte in text {
+    if not @classes[start + offset].has(byte) { return false }
+  }
+
+  true
+}
+
+fn Draft.is_always_word_byte(self, at: Int) -> Bool {
+  class = @classes.get(at) else return false
+  for offset in 0..=class.span {
+    if not is_word_byte(class.low + offset) { return false }
+  }
+
+  true
+}
