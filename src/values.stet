@@ -67,7 +67,7 @@ pub fn read_number(token: [u8], notation: Notation, width: Width) -> Reading? {
   Reading { value: :number(distance(number, 0, width)), is_cut }
 }
 
-fn without_prefix(token: [u8], notation: Notation) -> [u8] {
+pub fn without_prefix(token: [u8], notation: Notation) -> [u8] {
   if notation is :hex and token.strip_prefix("$") is some(digits) { return digits }
   if token.starts_with_no_case_ascii(notation.prefix) {
     token[notation.prefix.size..]

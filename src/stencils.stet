@@ -1,0 +1,315 @@
+// Reads lines of one shape straight into packed rows, with a few vector instructions for each.
+//
+// A stencil is cut from a line that has been read in the ordinary way. It checks every byte of
+// another line against its class, takes each byte's value in that class, and makes each byte of its
+// output as a weighted sum of two such values.
+import masks
+import cpu/simd512
+import ./layouts { Layout, Site, Span }
+import ./packing { Packing, Slot }
+import ./shapes { Class, Token, letter_number }
+import ./tapes { Fixed }
+import ./values { Notation, Reading, Width }
+
+// A pass reads this many bytes of a line, so a text needs that many to spare after its last line.
+pub const window = 64
+
+// A pass writes this many bytes of a row. The first also gives the clock, in the 8 after them.
+const part_size = 16
+
+// `picks` and `weights` have two items for each byte of the output.
+data Pass {
+  offset: Size,
+  lows: [u8; window] = [0; window],
+  spans: [u8; window] = [0xff; window],
+  letters: [u8; window] = [0; window],
+  picks: [u8; window] = [0; window],
+  weights: [i8; window] = [0; window],
+  bias: [u8; 32] = [0; 32],
+}
+
+// A number that isn't such a sum, and is read from its token afterward.
+data Leftover { field: Size, token: Span, notation: Notation, width: Width }
+
+// What the steps of a stencil have in common. A decimal clock has two digits in each of its bytes.
+pub data Form { fixed: List<Fixed> = [], has_decimal_clock: Bool = false }
+
+pub type Stencil {
+  pub readonly line_size: Size,
+  pub readonly form: Form,
+  parts: List<List<Pass>>,  // For each part of a row. The first has a pass over every window.
+  leftovers: List<Leftover>,
+}
+
+// The output's byte at `target` includes `weight` times what the line's byte at `source` stands
+// for, which in the first line was `value`. The clock's bytes are numbered from -8.
+data Term { source: Size, target: Int, weight: u8, value: u8 }
+
+data Draft {
+  line: [u8],
+  terms: List<Term> = [],
+  leftovers: List<Leftover> = [],
+  form: Form = Form {},
+}
+
+// `line` has its ending, and `readings` is what the layout read from it. Where one of those was cut
+// to its width, the stencil may do the same to other lines without saying so.
+pub fn Stencil.of(layout: Layout, packing: Packing, line: [u8], readings: [Reading]) -> Stencil {
+  cells = layout.cells(line)
+  var draft = Draft { line }, tokens = List<Token?>()
+  for field, reading in readings {
+    is_fixed = packing.pack(field, reading.value) is none
+    if is_fixed { draft.form.fixed.push(Fixed { field, value: reading.value }) }
+    var token: Token? = none
+    if layout.sources[field] is some(source)
+        and layout.site_of(source.place, line, cells) is some(site) {
+      var classes = site.token.of(line).map(byte => Class.only(byte))
+      if not is_fixed {
+        draft.add_field(packing, field, site.token, source.notation, reading.is_cut, edit classes)
+      }
+
+      token = Token { site, classes }
+    }
+
+    tokens.push(token)
+  }
+
+  parts = passes_for(line, shapes.classes_of(layout, line, tokens), draft.terms, packing.row_size)
+  Stencil { line_size: line.size, form: draft.form, parts, leftovers: draft.leftovers }
+}
+
+// Reads the lines in the first `size` bytes of `text` for as long as they fit and there are clocks
+// to fill, and returns how many. It tells `on_cut` the position and field of a number that's cut.
+pub fn Stencil.read(
+  self,
+  packing: Packing,
+  text: [u8],
+  size: Size,
+  edit rows: [u8],
+  edit clocks: [u64],
+  on_cut: fn(Int, Int),
+) -> Size {
+  count = if @parts is [[pass]] {
+    read_short_lines(pass, @line_size, text, size, packing.row_size, edit rows, edit clocks)
+  } else {
+    read_long_lines(@parts, @line_size, text, size, packing.row_size, edit rows, edit clocks)
+  }
+
+  for Leftover { field, token, notation, width } in @leftovers {
+    slot = packing.slots[field]
+    for at in 0..count {
+      some(Reading { value: :number(number), is_cut }) = values.read_number(
+        token.of(text[at * @line_size..]),
+        notation,
+        width,
+      ) else panic("a line that fits has digits where the first line did")
+      if is_cut { on_cut(at, field) }
+      if field == packing.cycles { clocks[at] = number }
+      for place in 0..slot.size {
+        rows[at * packing.row_size + slot.offset + place] = u8.wrap(number >> (8 * place))
+      }
+    }
+  }
+
+  count
+}
+
+// Widens the classes of the token's bytes, which begin pinned, as far as it can still read them.
+fn Draft.add_field(
+  edit self,
+  packing: Packing,
+  field: Size,
+  token: Span,
+  notation: Notation,
+  is_cut: Bool,
+  edit classes: [Class],
+) {
+  offset = packing.slots[field].offset
+  width = packing.fields[field].width else return @add_word(token, offset, edit classes)
+
+  // The positions of the digits in the token, lowest first.
+  text = token.of(@line)
+  is_negative = notation is not :letters and text.starts_with("-")
+  start = text.size - values.without_prefix(text[Int(is_negative)..], notation).size
+  places = List
+    .filled_by(text.size - start, at => text.size - 1 - at)
+    .filter(at => text[at] is not ':' | '_')
+  for at in places { classes[at] = class_of_digit(text[at], notation) }
+
+  is_clock = field == packing.cycles
+  if is_clock and not is_negative and notation is :hex | :decimal and places.size <= 16 {
+    @form.has_decimal_clock = notation is :decimal
+    for rank, at in places { @add_digit(token.from + at, -8, rank, notation, 15) }
+  } else if not is_clock and not is_negative and notation is :hex {
+    for rank, at in places {
+      max_digit = u8((1 << (width - 4 * rank).clamp(0, 4)) - 1)
+      if max_digit > 0 {
+        @add_digit(token.from + at, offset, rank, notation, max_digit)
+      }
+
+      if max_digit == 15 or (max_digit == 0 and is_cut) { continue }
+
+      // A digit that overflows the width for the first time has to be noticed.
+      classes[at] = if text[at] <= '0' + max_digit {
+        Class { low: '0', span: max_digit }
+      } else {
+        Class.only(text[at])
+      }
+    }
+  } else {
+    @leftovers.push(Leftover { field, token, notation, width })
+  }
+}
+
+fn Draft.add_word(edit self, token: Span, offset: Size, edit classes: [Class]) {
+  for at, byte in token.of(@line) {
+    if byte.is_letter() { classes[at] = shapes.letters }
+    if byte.is_digit() { classes[at] = shapes.digits }
+    @terms.push(Term {
+      source: token.from + at,
+      target: offset + at,
+      weight: 1,
+      value: byte.upper_ascii(),
+    })
+  }
+}
+
+fn Draft.add_digit(edit self, source: Size, offset: Int, rank: Int, notation: Notation, mask: u8) {
+  digit = @line[source].to_digit(16) else panic("the line has been read")
+  weight = if rank % 2 == 0 { 1 } else { notation.radix }
+  @terms.push(Term { source, target: offset + rank / 2, weight, value: u8(digit) & mask })
+}
+
+fn class_of_digit(byte: u8, notation: Notation) -> Class {
+  match notation {
+    :hex => shapes.hex_digits
+    :decimal => shapes.digits
+    :binary => Class { low: '0', span: 1 }
+    :letters => Class { low: if byte.is_digit() { '0' } else { '-' }, span: 1, letters: 26 }
+  }
+}
+
+fn passes_for(line: [u8], classes: [Class], terms: [Term], row_size: Size) -> List<List<Pass>> {
+  var blank = List.filled_by(line.size.ceil_div(window), at => Pass { offset: at * window })
+  for at, class in classes {
+    edit pass = blank[at / window]
+    pass.lows[at % window] = class.low
+    pass.spans[at % window] = class.span
+    pass.letters[at % window] = class.letters
+  }
+
+  var parts = List.filled(row_size.ceil_div(part_size), blank)
+  for Term { source, target, weight, value } in terms {
+    (part, place) = if target < 0 {
+      (0, part_size + 8 + target)
+    } else {
+      (target / part_size, target % part_size)
+    }
+
+    edit pass = parts[part][source / window]
+    pick = 2 * place + Int(weight != 1)
+    pass.picks[pick] = u8(source % window)
+    pass.weights[pick] = i8(weight)
+
+    // The bias makes up the difference between a byte's value in its class and what it stands for.
+    class = classes[source]
+    in_class = value_in_class(line[source], class.low, class.letters)
+    pass.bias[place] = pass.bias[place] +% weight *% (value -% in_class)
+  }
+
+  for edit part in parts[1..] { part.retain(pass => pass.weights.any(weight => weight != 0)) }
+  parts
+}
+
+inline fn value_in_class(byte: u8, low: u8, letters: u8) -> u8 {
+  if letter_number(byte) < letters { letter_number(byte) +% 10 } else { byte -% low }
+}
+
+// Also returns a bit for each byte that isn't in its class.
+inline fn Pass.apply(self, text: [u8]) -> ([u8; 32], u64) {
+  require text.size == window
+
+  var in_class = [u8(0); window]
+  var picked = [u8(0); window]
+  var sums = [i16(0); 32]
+  var output = [u8(0); 32]
+  for k in 0..window { in_class[k] = value_in_class(text[k], @lows[k], @letters[k]) }
+  misfits = masks.bitmask_x64(k => {
+    (letter_number(text[k]) >= @letters[k]) & (text[k] -% @lows[k] > @spans[k])
+  })
+
+  for k in 0..window { picked[k] = in_class[Int(@picks[k] & 63)] }
+  for k in 0..32 {
+    // The clamp never applies. With it, the sum is a single instruction.
+    sum = Int(picked[2 * k]) * Int(@weights[2 * k])
+      + Int(picked[2 * k + 1]) * Int(@weights[2 * k + 1])
+    sums[k] = i16(sum.clamp(-32_768, 32_767))
+  }
+
+  for k in 0..32 { output[k] = u8.wrap(sums[k]) +% @bias[k] }
+  (output, misfits)
+}
+
+// Both of these may write a little past the last row.
+simd fn read_short_lines(
+  first: Pass,
+  line_size: Size,
+  text: [u8],
+  size: Size,
+  row_size: Size,
+  edit rows: [u8],
+  edit clocks: [u64],
+) -> Size {
+  simd512.enable()
+  pass = copy first
+  var at: Size = 0, offset: Size = 0
+  for count in 0..clocks.size {
+    if at + line_size > size { return count }
+    (output, misfits) = pass.apply(text[at..][..window])
+    if misfits != 0 { return count }
+    edit row = rows[offset..][..part_size]
+    for k in 0..part_size { row[k] = output[k] }
+    clocks[count] = output.load_le64(part_size)
+    at += line_size
+    offset += row_size
+  }
+
+  clocks.size
+}
+
+simd fn read_long_lines(
+  parts: [List<Pass>],
+  line_size: Size,
+  text: [u8],
+  size: Size,
+  row_size: Size,
+  edit rows: [u8],
+  edit clocks: [u64],
+) -> Size {
+  simd512.enable()
+  for count in 0..clocks.size {
+    at = count * line_size
+    if at + line_size > size { return count }
+    for part, passes in parts {
+      var total = [u8(0); 32]
+      for pass in passes {
+        (output, misfits) = pass.apply(text[at + pass.offset..][..window])
+        if misfits != 0 { return count }
+        for k in 0..32 { total[k] = total[k] +% output[k] }
+      }
+
+      edit row = rows[count * row_size + part * part_size..][..part_size]
+      for k in 0..part_size { row[k] = total[k] }
+      if part == 0 { clocks[count] = total.load_le64(part_size) }
+    }
+  }
+
+  clocks.size
+}
+
+// Turns a clock with two decimal digits in each byte into its number.
+pub inline fn decimal_clock(pairs: u64) -> u64 {
+  fours = (pairs & 0x00ff_00ff_00ff_00ff) + ((pairs >> 8) & 0x00ff_00ff_00ff_00ff) * 100
+  eights = (fours & 0x0000_ffff_0000_ffff) + ((fours >> 16) & 0x0000_ffff_0000_ffff) * 10_000
+  (eights & 0xffff_ffff) + (eights >> 32) * 100_000_000
+}
