@@ -1,13 +1,16 @@
 // Turns a piece of a log, which is some whole lines, into a batch of packed steps.
 import masks
+import cpu/simd512
 import ./fields { Step }
 import ./landmarks { Landmarks }
 import ./layouts { Layout }
 import ./maps { Machine }
 import ./packing { Packing }
+import ./stencil_sets { StencilSet }
+import ./stencils { Form, Stencil }
 import ./tallies { Tally }
 import ./tapes { Tape }
-import ./values { Value }
+import ./values { Reading }
 
 pub data Unreadable { line: Int, message: Text }
 
@@ -22,23 +25,37 @@ pub data Batch {
   is_unfinished: Bool = false,             // Whether the last line has no ending.
 }
 
-pub type Scanner { layout: Layout, landmarks: Landmarks }
+// How many rows are read before their clocks are turned into ticks.
+const max_pending = 512
+
+// The `pending` lines have been read by stencils of one `form`, and aren't in the batch yet.
+pub type Scanner {
+  layout: Layout,
+  landmarks: Landmarks,
+  stencils: StencilSet = StencilSet.new(),
+  latest: Int? = none,  // The stencil that fitted last, which has that form.
+  form: Form = Form {},
+  pending: Size = 0,
+  clocks: List<u64> = List.filled(max_pending, 0),
+  ticks: List<u16> = List.filled(max_pending, 0),
+}
 
 pub fn Scanner.new(machine: Machine, packing: Packing, layout: Layout) -> Scanner {
   Scanner { layout, landmarks: Landmarks.new(machine, packing) }
 }
 
-// Fills an empty batch. The lines after one that can't be read are only counted.
-pub fn Scanner.scan(edit self, text: [u8], edit batch: Batch) {
-  var at = 0
-  while at < text.size and batch.unreadable is none {
-    end = line_end(text, at)
-    @scan_line(text[at..end], edit batch)
-    at = end
+// Fills an empty batch from the first `size` bytes of the text, which has a window to spare. The
+// lines after one that can't be read are only counted. Pieces have to come in the log's order.
+pub fn Scanner.scan(edit self, text: [u8], size: Size, edit batch: Batch) {
+  var at: Size = 0
+  while at < size and batch.unreadable is none {
+    if @latest is some(stencil) { at += @read_with(stencil, text[at..], size - at, edit batch) }
+    if at < size { at += @read_misfit(text[at..], size - at, edit batch) }
   }
 
-  @count(text[at..], edit batch)
-  batch.is_unfinished = not text.is_empty() and not text.ends_with("\n")
+  @flush(edit batch)
+  @count(text[at..size], edit batch)
+  batch.is_unfinished = size > 0 and text[size - 1] != '\n'
   batch.landmarks = @landmarks.find(batch.tape, 0)
 }
 
@@ -58,21 +75,139 @@ pub fn Scanner.count(self, text: [u8], edit batch: Batch) {
   batch.skipped.add(:after_stop, lines - skipped)
 }
 
-fn Scanner.scan_line(edit self, line: [u8], edit batch: Batch) {
+// Reads at least the first line, and returns how many bytes it has read.
+fn Scanner.read_misfit(edit self, text: [u8], size: Size, edit batch: Batch) -> Size {
+  (line_size, outline) = stencil_sets.outline_of(text, size)
+  for rank in 0..@stencils.candidates(outline).size {
+    stencil = @stencils.candidates(outline)[rank]
+    if @stencils.stencils[stencil].form != @form {
+      @flush(edit batch)
+      @form = @stencils.stencils[stencil].form
+    }
+
+    @latest = stencil
+    bytes = @read_with(stencil, text, size, edit batch)
+    if bytes > 0 { return bytes }
+  }
+
+  @flush(edit batch)
+  @read_line(text[..line_size], outline, edit batch)
+  line_size
+}
+
+// Reads lines for as long as they fit the stencil, and returns their size.
+fn Scanner.read_with(edit self, stencil: Int, text: [u8], size: Size, edit batch: Batch) -> Size {
+  var at: Size = 0
+  loop {
+    packing = copy batch.tape.packing
+    edit rows = batch.tape.spare_rows(max_pending)[@pending * packing.row_size..]
+    first_line = batch.lines + @pending + 1
+    count = @stencils.stencils[stencil].read(
+      packing.value,
+      text[at..],
+      size - at,
+      edit rows,
+      edit @clocks[@pending..],
+      (row, field) => {
+        note_cut(edit batch.first_cut_lines, field, first_line + row)
+      },
+    )
+
+    at += count * @stencils.stencils[stencil].line_size
+    @pending += count
+    if @pending < max_pending { return at }
+    @flush(edit batch)
+  }
+}
+
+// Adds the pending lines to the batch.
+fn Scanner.flush(edit self, edit batch: Batch) {
+  if @pending == 0 { return }
+  edit clocks = @clocks[..@pending]
+  cycles = batch.tape.packing.cycles
+  width = cycles.map(
+    field => batch.tape.packing.fields[field].width else panic("a cycle count is a number")
+  ) else 64
+  tick_bits = values.low_bits(0xffff, width)
+  changed_bits = to_ticks(edit clocks, @form.has_decimal_clock, tick_bits, edit @ticks[..@pending])
+
+  var start = 0
+  while start < clocks.size {
+    first = clocks[start]
+    size = if changed_bits & ~tick_bits == 0 {
+      clocks.size
+    } else {
+      clocks[start..].find_where(clock => (clock ^ first) & ~tick_bits != 0)
+        else clocks.size - start
+    }
+
+    kept = values.low_bits(first, width)
+    if kept != first and cycles is some(field) {
+      note_cut(edit batch.first_cut_lines, field, batch.lines + 1)
+    }
+
+    batch.tape.add_rows(batch.lines + 1, @form.fixed, tapes.epoch_of(kept), @ticks[start..][..size])
+    batch.lines += size
+    start += size
+  }
+
+  @stencils.earn(@pending)
+  @pending = 0
+}
+
+// Leaves each clock as a plain number. Returns the bits in which any differs from the first.
+simd fn to_ticks(edit clocks: [u64], is_decimal: Bool, tick_bits: u64, edit ticks: [u16]) -> u64 {
+  require ticks.size == clocks.size
+
+  simd512.enable()
+  var in_any: u64 = 0, in_all = u64.max_value()
+  for at in 0..clocks.size {
+    clock = if is_decimal { stencils.decimal_clock(clocks[at]) } else { clocks[at] }
+    clocks[at] = clock
+    ticks[at] = u16.wrap(clock & tick_bits)
+    in_any |= clock
+    in_all &= clock
+  }
+
+  in_any ^ in_all
+}
+
+// Reads a line in the ordinary way, and may cut a stencil from it.
+fn Scanner.read_line(edit self, line: [u8], outline: u64, edit batch: Batch) {
   batch.lines += 1
   if @layout.reason_to_skip(line) is some(reason) { return batch.skipped.add(reason) }
 
-  var values = List<Value>()
-  values.reserve(@layout.sources.size)
+  var step = Step { line: batch.lines, values: [] }, cut_fields = List<Int>()
+  step.values.reserve(@layout.sources.size)
   @layout.read(batch.tape.packing.fields, line, (field, reading) => {
-    if reading.is_cut { _ = batch.first_cut_lines.get_or_insert(field, batch.lines) }
-    values.push(reading.value)
+    if reading.is_cut {
+      note_cut(edit batch.first_cut_lines, field, step.line)
+      cut_fields.push(field)
+    }
+
+    step.values.push(reading.value)
   }) catch e {
     batch.unreadable = Unreadable { line: batch.lines, message: e.message }
     return
   }
 
-  batch.tape.push(Step { line: batch.lines, values })
+  batch.tape.push(step)
+  @stencils.earn(1)
+  if not line.ends_with("\n") { return }
+  @stencils.offer(outline, () => {
+    @latest = none
+    readings = List.filled_by(step.values.size, field => Reading {
+      value: step.values[field],
+      is_cut: cut_fields.has(field),
+    })
+
+    Stencil.of(@layout, batch.tape.packing.value, line, readings)
+  })
+}
+
+fn note_cut(edit first_cut_lines: Map<Int, Int>, field: Int, line: Int) {
+  edit first = first_cut_lines.get_or_insert(field, line)
+  first = min(first, line)
 }
 
 fn line_end(text: [u8], start: Int) -> Int {

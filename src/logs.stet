@@ -4,6 +4,7 @@ import ./batches { Batch, Scanner, Unreadable }
 import ./heads { Head }
 import ./maps { Machine }
 import ./packing { Packing }
+import ./stencils
 import ./tallies { Reason, Tally }
 import ./tapes { Tape }
 
@@ -98,7 +99,7 @@ fn Log.next_batch(edit self, is_counting: Bool) -> Batch? {
   if is_counting {
     @scanner.count(@reader.buffered()[..size], edit batch)
   } else {
-    @scanner.scan(@reader.buffered()[..size], edit batch)
+    @scanner.scan(concat([@reader.buffered()[..size], [0; stencils.window]]), size, edit batch)
   }
 
   @reader.skip(size)

@@ -56,6 +56,19 @@ pub fn Tape.push(edit self, step: Step) {
   @end += 1
 }
 
+// Room for this many rows after the last, to be filled and then passed to `add_rows`.
+pub fn Tape.spare_rows(edit self, count: Size) -> edit [u8] {
+  @make_room(count)
+  @rows[@offset_of(@end)..]
+}
+
+// Adds a step for each of the first spare rows. They're on consecutive lines, from `line`.
+pub fn Tape.add_rows(edit self, line: Int, fixed: [Fixed], epoch: u64, ticks: [u16]) {
+  @ticks[@size()..][..ticks.size].copy_from(ticks)
+  @continue_with(@end, line, fixed, epoch)
+  @end += ticks.size
+}
+
 // Adds the other tape's steps in `from..to`, with `lines_before` added to their line numbers.
 pub fn Tape.append(edit self, other: Tape, from: Int, to: Int, lines_before: Int = 0) {
   if from == to { return }

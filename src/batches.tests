@@ -1,0 +1,175 @@
+// Scans generated logs, and compares the batch with reading each line in the ordinary way.
+import sim
+import ./fields { Field, Role }
+import ./layouts { Place, Source }
+import ./values { Notation, Value, Width }
+
+type Style = labels | commas | blanks | fixed_places
+
+// How a log writes one field. Without `digits`, a number has as many as it needs.
+data Column { width: Width?, notation: Notation, digits: Digits?, is_upper: Bool }
+type Digits = Int where 1 <= it <= 20
+type Columns = List<Column> where it.size <= 6
+
+data Setup { columns: Columns, clock: Column, style: Style, has_carriage_returns: Bool }
+
+const place_size = 70
+
+fn Setup.all_columns(self) -> List<Column> {
+  address = Column { width: 16, notation: :hex, digits: 4, is_upper: true }
+  [address, Column { ..@clock, width: @clock.width else 32 }] + @columns
+}
+
+fn Setup.machine(self) -> Machine {
+  fields = List.filled_by(@all_columns().size, at => {
+    role = [Role.address, :cycles].get(at) else :value
+    Field { name: "F{at}", width: @all_columns()[at].width, role }
+  })
+
+  Machine {
+    fields,
+    address: 0,
+    kind: none,
+    stack: none,
+    cycles: 1,
+    state: :before,
+    writes: Map(),
+    entries: [],
+    returns: [],
+  }
+}
+
+fn Setup.layout(self) -> Layout {
+  sources = List.filled_by(@all_columns().size, at => {
+    place: Place = match @style {
+      :labels => :after("F{at}")
+      :commas | :blanks => :column(at)
+      :fixed_places => :chars(at * place_size, (at + 1) * place_size)
+    }
+
+    some(Source { place, notation: @all_columns()[at].notation })
+  })
+
+  Layout {
+    sources,
+    separator: if @style is :commas { some(u8(',')) } else { none },
+    ignored_prefixes: ["#", "FF"],
+  }
+}
+
+fn Column.show(self, number: u64) -> Text {
+  if Sim.below(60) == 0 { return sim.one_of(["??", "-1", "1_1", "11111111111"]) }
+  text = if @width is none {
+    "{["ld", "lda", "bbr0", "move.l"][Int(number % 4)]}"
+  } else if @notation is :letters {
+    number.to_radix(2, @digits else 1).replace("1", "N").replace("0", sim.one_of(["n", "."]))
+  } else {
+    @notation.prefix.repeat(Int(@is_upper)) + number.to_radix(Int(@notation.radix), @digits else 1)
+  }
+
+  if @is_upper and @notation is not :letters { text.upper_ascii() } else { text }
+}
+
+fn Setup.log(self, lines: Int) -> List<u8> {
+  var text = List<u8>(), clock = sim.one_of([u64(0), 65_500, 0xffff_ffc0, 9_999_999_999_999_950])
+  for _ in 0..lines {
+    clock += u64(Sim.below(7))
+    var line = ""
+    for at, column in @all_columns() {
+      token = column.show(
+        if at == 1 {
+          clock
+        } else if at == 0 {
+          u64(Sim.below(0x10000))
+        } else {
+          u64(Sim.below(300))
+        }
+      )
+      line.add(match @style {
+        :labels => "F{at}:{token} {sim.one_of(["$10", "$FF", "(F)"])} "
+        :commas => "{token},"
+        :blanks => "{token}  "
+        :fixed_places => token.pad_end(place_size)
+      })
+    }
+
+    var bytes = line.into_bytes()
+    if Sim.below(100) == 0 {
+      bytes[Sim.below(bytes.size)] = sim.one_of(['#', ' ', ',', 'F', '2', 'g', '\n', 0xff])
+    }
+
+    text.extend(bytes)
+    text.extend(if @has_carriage_returns { "\r\n" } else { "\n" })
+  }
+
+  if Sim.below(4) == 0 { text.pop() }
+  text
+}
+
+// What a batch says, with its steps unpacked.
+data Contents {
+  steps: List<Step> = [],
+  lines: Int = 0,
+  skipped: Tally = Tally.new(),
+  unreadable: Unreadable? = none,
+  first_cut_lines: Map<Int, Int> = Map(),
+}
+
+fn plain_scan(fields: [Field], layout: Layout, text: [u8]) -> Contents {
+  var found = Contents {}
+  for line in text.lines() {
+    found.lines += 1
+    if layout.reason_to_skip(line) is some(reason) {
+      found.skipped.add(reason)
+    } else if found.unreadable is not none {
+      found.skipped.add(:after_stop)
+    } else {
+      var values = List<Value>()
+      layout.read(fields, line, (field, reading) => {
+        if reading.is_cut { _ = found.first_cut_lines.get_or_insert(field, found.lines) }
+        values.push(reading.value)
+      }) catch e {
+        found.unreadable = Unreadable { line: found.lines, message: e.message }
+        continue
+      }
+
+      found.steps.push(Step { line: found.lines, values })
+    }
+  }
+
+  found
+}
+
+fn expect_plain_batch(setup: Setup, text: [u8], credit: Int) {
+  (machine, layout) = (setup.machine(), setup.layout())
+  packing = Packing.new(machine.fields, word_size: sim.one_of([3, 8]))
+  var scanner = Scanner.new(machine, packing, layout)
+  var batch = Batch { tape: Tape.new(Frozen.of(packing)) }
+  scanner.stencils.earn(credit)
+  spare = List.filled(stencils.window, sim.one_of([u8('\n'), '1']))
+  scanner.scan(concat([text, spare]), text.size, edit batch)
+
+  Batch { tape, lines, skipped, unreadable, first_cut_lines, .. } = take batch
+  steps = List.filled_by(tape.size(), index => tape.step(index))
+  expect Contents { steps, lines, skipped, unreadable, first_cut_lines }
+    == plain_scan(machine.fields, layout, text)
+}
+
+test "stencils read just what the layout does" (setup: Setup, lines: u8) {
+  expect_plain_batch(setup, setup.log(lines / 4), credit: sim.one_of([0, 10_000, 10_000]))
+}
+
+test "a long run of one shape keeps its clocks" {
+  clock = Column {
+    width: each(8, 17, 64),
+    notation: each(:decimal, :hex),
+    digits: 7,
+    is_upper: false,
+  }
+
+  setup = Setup { columns: [], clock, style: :commas, has_carriage_returns: false }
+  text = List
+    .filled_by(1500, at => "1234,{(131 * at).to_radix(Int(clock.notation.radix), 7)}\n")
+    .join("")
+  expect_plain_batch(setup, text, credit: 0)
+}
