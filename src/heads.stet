@@ -3,6 +3,7 @@
 import io
 import ./fields { Field }
 import ./layouts { Layout }
+import ./pieces
 import ./tallies { Tally }
 
 // The layout has a column in place of each heading.
@@ -15,12 +16,12 @@ const byte_order_mark = "\u{feff}"
 
 // Leaves the reader at the first step. Fails unless there is one, and it can be read.
 pub fn read(edit reader: io.Reader, fields: [Field], take layout: Layout) -> Head {
-  _ = buffer_line(edit reader)
+  _ = pieces.buffer_line(edit reader)
   if reader.buffered().starts_with(byte_order_mark) { reader.skip(byte_order_mark.size) }
 
   var tally = Tally.new()
   loop {
-    size = buffer_line(edit reader)
+    size = pieces.buffer_line(edit reader)
     if size == 0 { fail BadLog { line: none, message: "the log has no steps" } }
     line = reader.buffered()[..size]
     number = tally.total + 1
@@ -40,16 +41,5 @@ pub fn read(edit reader: io.Reader, fields: [Field], take layout: Layout) -> Hea
     }
 
     reader.skip(size)
-  }
-}
-
-// Waits until the reader has a whole line, and for no more, since a pipe may be slow. Returns its
-// size with any ending, which is 0 only at the end of the input.
-pub fn buffer_line(edit reader: io.Reader) -> Size {
-  var searched = 0
-  loop {
-    if reader.buffered()[searched..].find('\n') is some(at) { return searched + at + 1 }
-    searched = reader.buffered().size
-    if reader.fill(searched + 1) == searched { return searched }
   }
 }

@@ -4,12 +4,14 @@ import ./batches { Batch, Scanner, Unreadable }
 import ./heads { Head }
 import ./maps { Machine }
 import ./packing { Packing }
-import ./stencils
+import ./pieces { Input }
 import ./tallies { Reason, Tally }
 import ./tapes { Tape }
 
 pub type Log {
-  reader: io.Reader,
+  input: Input,
+  pieces_read: Size = 0,
+  text: List<u8> = [],
   scanner: Scanner,
   pub readonly packing: Frozen<Packing>,
   pub readonly is_per_step: Bool,  // Whether it gives each step's own cycles.
@@ -31,7 +33,7 @@ pub data Summary {
 pub fn Log.new(take reader: io.Reader, machine: Machine, head: Head) -> Log {
   packing = Packing.new(machine.fields)
   Log {
-    reader,
+    input: :stream(reader),
     scanner: Scanner.new(machine, packing, head.layout),
     packing: Frozen.of(packing),
     is_per_step: head.layout.sources.any(source => source?.is_per_step == true),
@@ -92,16 +94,14 @@ fn Log.count(edit self, batch: Batch) {
 }
 
 fn Log.next_batch(edit self, is_counting: Bool) -> Batch? {
-  first_size = heads.buffer_line(edit @reader)
-  if first_size == 0 { return none }
-  size = (@reader.buffered().find_last('\n') else first_size - 1) + 1
+  span = try @input.read(@pieces_read, edit @text)
+  @pieces_read += 1
   var batch = Batch { tape: Tape.new(@packing) }
   if is_counting {
-    @scanner.count(@reader.buffered()[..size], edit batch)
+    @scanner.count(span.of(@text), edit batch)
   } else {
-    @scanner.scan(concat([@reader.buffered()[..size], [0; stencils.window]]), size, edit batch)
+    @scanner.scan(@text[span.from..], span.to - span.from, edit batch)
   }
 
-  @reader.skip(size)
   batch
 }
