@@ -30,6 +30,7 @@ const max_pending = 512
 
 // The `pending` lines have been read by stencils of one `form`, and aren't in the batch yet.
 pub type Scanner {
+  packing: Frozen<Packing>,
   layout: Layout,
   landmarks: Landmarks,
   stencils: StencilSet = StencilSet.new(),
@@ -40,8 +41,17 @@ pub type Scanner {
   ticks: List<u16> = List.filled(max_pending, 0),
 }
 
-pub fn Scanner.new(machine: Machine, packing: Packing, layout: Layout) -> Scanner {
-  Scanner { layout, landmarks: Landmarks.new(machine, packing) }
+pub fn Scanner.new(machine: Machine, packing: Frozen<Packing>, layout: Layout) -> Scanner {
+  Scanner { packing, layout, landmarks: Landmarks.new(machine, packing.value) }
+}
+
+pub fn Scanner.new_batch(self) -> Batch { Batch { tape: Tape.new(@packing) } }
+
+pub fn Batch.clear(edit self) {
+  @tape.clear()
+  @landmarks.clear()
+  @first_cut_lines.clear()
+  (@lines, @skipped, @unreadable, @is_unfinished) = (0, Tally.new(), none, false)
 }
 
 // Fills an empty batch from the first `size` bytes of the text, which has a window to spare. The
@@ -99,11 +109,10 @@ fn Scanner.read_misfit(edit self, text: [u8], size: Size, edit batch: Batch) -> 
 fn Scanner.read_with(edit self, stencil: Int, text: [u8], size: Size, edit batch: Batch) -> Size {
   var at: Size = 0
   loop {
-    packing = copy batch.tape.packing
-    edit rows = batch.tape.spare_rows(max_pending)[@pending * packing.row_size..]
+    edit rows = batch.tape.spare_rows(max_pending)[@pending * @packing.row_size..]
     first_line = batch.lines + @pending + 1
     count = @stencils.stencils[stencil].read(
-      packing.value,
+      @packing.value,
       text[at..],
       size - at,
       edit rows,
@@ -124,10 +133,9 @@ fn Scanner.read_with(edit self, stencil: Int, text: [u8], size: Size, edit batch
 fn Scanner.flush(edit self, edit batch: Batch) {
   if @pending == 0 { return }
   edit clocks = @clocks[..@pending]
-  cycles = batch.tape.packing.cycles
-  width = cycles.map(
-    field => batch.tape.packing.fields[field].width else panic("a cycle count is a number")
-  ) else 64
+  cycles = @packing.cycles
+  width = cycles.map(field => @packing.fields[field].width else panic("a cycle count is a number"))
+    else 64
   tick_bits = values.low_bits(0xffff, width)
   changed_bits = to_ticks(edit clocks, @form.has_decimal_clock, tick_bits, edit @ticks[..@pending])
 
@@ -179,7 +187,7 @@ fn Scanner.read_line(edit self, line: [u8], outline: u64, edit batch: Batch) {
 
   var step = Step { line: batch.lines, values: [] }, cut_fields = List<Int>()
   step.values.reserve(@layout.sources.size)
-  @layout.read(batch.tape.packing.fields, line, (field, reading) => {
+  @layout.read(@packing.fields, line, (field, reading) => {
     if reading.is_cut {
       note_cut(edit batch.first_cut_lines, field, step.line)
       cut_fields.push(field)
@@ -201,7 +209,7 @@ fn Scanner.read_line(edit self, line: [u8], outline: u64, edit batch: Batch) {
       is_cut: cut_fields.has(field),
     })
 
-    Stencil.of(@layout, batch.tape.packing.value, line, readings)
+    Stencil.of(@layout, @packing.value, line, readings)
   })
 }
 

@@ -143,8 +143,8 @@ fn plain_scan(fields: [Field], layout: Layout, text: [u8]) -> Contents {
 fn expect_plain_batch(setup: Setup, text: [u8], credit: Int) {
   (machine, layout) = (setup.machine(), setup.layout())
   packing = Packing.new(machine.fields, word_size: sim.one_of([3, 8]))
-  var scanner = Scanner.new(machine, packing, layout)
-  var batch = Batch { tape: Tape.new(Frozen.of(packing)) }
+  var scanner = Scanner.new(machine, Frozen.of(packing), layout)
+  var batch = scanner.new_batch()
   scanner.stencils.earn(credit)
   spare = List.filled(stencils.window, sim.one_of([u8('\n'), '1']))
   scanner.scan(concat([text, spare]), text.size, edit batch)

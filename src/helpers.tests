@@ -2,9 +2,9 @@
 import io
 import ./alignment { Limits, Outcome, Pace }
 import ./fields { Both, Limit, Side }
-import ./heads
 import ./logs { Log }
 import ./maps { TraceMap }
+import ./packing { Packing }
 import ./tallies { Reason }
 import ./traces { Trace }
 
@@ -23,9 +23,9 @@ pub fn plain_map(fields: [Str], rules: Str = "") -> Text {
 pub fn trace_of(map: TraceMap, side: Side, text: Str, max_handler: Limit) -> Trace {
   path: Path = "./{side.name}"
   io.save(path, text.replace(",", "\n"), durable: false)
-  var reader = io.reader(path)
-  head = heads.read(edit reader, map.machine.fields, map.layouts.of(side))
-  Trace.new(map.machine, max_handler, Log.new(reader, map.machine, head))
+  opened = logs.open(path, map.machine.fields, map.layouts.of(side), piece_size: 500)
+  packing = Frozen.of(Packing.new(map.machine.fields))
+  Trace.new(map.machine, max_handler, Log.new(side, opened, map.machine, packing))
 }
 
 // The tallies in the result cover the whole of both logs. They're compared twice, to check that

@@ -1,18 +1,19 @@
 // Takes a log's batches in order, and counts the lines that aren't steps.
 import io
 import ./batches { Batch, Scanner, Unreadable }
+import ./feeds
+import ./fields { Field, Side }
 import ./heads { Head }
+import ./layouts { Layout }
 import ./maps { Machine }
 import ./packing { Packing }
-import ./pieces { Input }
+import ./pieces { Input, LogFile }
 import ./tallies { Reason, Tally }
 import ./tapes { Tape }
 
 pub type Log {
-  input: Input,
-  pieces_read: Size = 0,
-  text: List<u8> = [],
-  scanner: Scanner,
+  side: Side,
+  spent: Batch? = none,
   pub readonly packing: Frozen<Packing>,
   pub readonly is_per_step: Bool,  // Whether it gives each step's own cycles.
   lines: Int,
@@ -30,12 +31,65 @@ pub data Summary {
   first_cut_lines: List<Int?>,  // For each field, the first line that overflows its width.
 }
 
-pub fn Log.new(take reader: io.Reader, machine: Machine, head: Head) -> Log {
-  packing = Packing.new(machine.fields)
+// A log that has been read as far as its first step.
+pub data Opened { inputs: List<Input>, head: Head }
+
+// Large enough that handing out a piece costs little, and small enough to stay in a core's cache.
+const usual_piece_size = 128 * 1024
+
+// With no path, it's standard input. A long file is opened once for each of `cores`.
+pub fn open(
+  path: Path?,
+  fields: [Field],
+  layout: Layout,
+  cores: Int = 1,
+  piece_size: Size = usual_piece_size,
+) -> Opened {
+  if path is some(name) and is_long_file(name, piece_size) {
+    file = io.open(name)
+    var reader = file.reader()
+    head = heads.read(edit reader, fields, layout)
+    (start, end) =
+      (reader.position(), reader.size() else return Opened { inputs: [:stream(reader)], head })
+    var files = open_again(name, file, cores - 1)
+    files.push(file)
+    var inputs = List<Input>()
+    for each in take files {
+      inputs.push(:file(LogFile { file: each, start, end, piece_size }))
+    }
+
+    return Opened { inputs, head }
+  }
+
+  var reader = io.reader_or_stdin(path)
+  head = heads.read(edit reader, fields, layout)
+  Opened { inputs: [:stream(reader)], head }
+}
+
+// If the path can't be looked at, opening it will say why.
+fn is_long_file(path: Path, piece_size: Size) -> Bool {
+  stat = (io.stat(path) catch _ { none }) else return false
+  stat.kind is :file and stat.size > piece_size
+}
+
+// These only add speed, so it stops short if the file has been replaced or can't be opened.
+fn open_again(path: Path, file: io.File, count: Int) -> List<io.File> {
+  var files = List<io.File>()
+  for _ in 0..count {
+    again = io.open(path) catch _ { break }
+    if not again.stat().is_same_file(file.stat()) { break }
+    files.push(again)
+  }
+
+  files
+}
+
+pub fn Log.new(side: Side, take opened: Opened, machine: Machine, packing: Frozen<Packing>) -> Log {
+  Opened { inputs, head } = take opened
+  feeds.open(side, inputs, Scanner.new(machine, packing, head.layout))
   Log {
-    input: :stream(reader),
-    scanner: Scanner.new(machine, packing, head.layout),
-    packing: Frozen.of(packing),
+    side,
+    packing,
     is_per_step: head.layout.sources.any(source => source?.is_per_step == true),
     lines: head.tally.total,
     tally: head.tally,
@@ -48,7 +102,7 @@ pub fn Log.new(take reader: io.Reader, machine: Machine, head: Head) -> Log {
 pub fn Log.load(edit self, edit tape: Tape, note: fn(Int)) -> Bool {
   start = tape.end
   while tape.end == start and @last is none {
-    batch = @next_batch(is_counting: false) else break
+    batch = feeds.next_batch(@side, is_counting: false, spent: @spent.take()) else break
     tape.append(batch.tape, 0, batch.tape.end, lines_before: @lines)
     for index in batch.landmarks { note(start + index) }
     for field, line in batch.first_cut_lines {
@@ -56,8 +110,8 @@ pub fn Log.load(edit self, edit tape: Tape, note: fn(Int)) -> Bool {
     }
 
     @last = batch.unreadable.map(bad => Unreadable { ..bad, line: @lines + bad.line })
+    if batch.is_unfinished { @unfinished_line = @lines + batch.lines }
     @count(batch)
-    if batch.is_unfinished { @unfinished_line = @lines }
   }
 
   if tape.end == start { @unreadable = @last }
@@ -71,7 +125,7 @@ pub fn Log.finish(edit self, steps: Tally, first_unread: Int?) -> Summary {
     @tally.add(if @unreadable is none { :after_stop } else { :unreadable })
   }
 
-  while @next_batch(is_counting: true) is some(batch) {
+  while take feeds.next_batch(@side, is_counting: true, spent: @spent.take()) is some(batch) {
     @tally.add(:after_stop, batch.tape.size() + Int(batch.unreadable is not none))
     @count(batch)
   }
@@ -88,20 +142,8 @@ pub fn Log.finish(edit self, steps: Tally, first_unread: Int?) -> Summary {
   Summary { tally, first_cut_lines }
 }
 
-fn Log.count(edit self, batch: Batch) {
+fn Log.count(edit self, take batch: Batch) {
   @lines += batch.lines
   for reason in Reason.all { @tally.add(reason, batch.skipped.count(reason)) }
-}
-
-fn Log.next_batch(edit self, is_counting: Bool) -> Batch? {
-  span = try @input.read(@pieces_read, edit @text)
-  @pieces_read += 1
-  var batch = Batch { tape: Tape.new(@packing) }
-  if is_counting {
-    @scanner.count(span.of(@text), edit batch)
-  } else {
-    @scanner.scan(@text[span.from..], span.to - span.from, edit batch)
-  }
-
-  batch
+  @spent = batch
 }

@@ -6,7 +6,7 @@ import ./layouts { Layout, Source }
 
 with Fs, Disk, FileInfo, FileControl = FakeDisk.new()
 
-fn open(text: Str) -> Log {
+fn log_of(text: Str) -> Log {
   Fs.files["log"] = copy text.bytes
   layout = Layout {
     sources: [Source { place: :heading("pc"), notation: :hex }],
@@ -15,9 +15,12 @@ fn open(text: Str) -> Log {
   }
 
   machine = maps.parse(helpers.plain_map(["pc 8 address"])).machine
-  var reader = io.reader("log")
-  head = heads.read(edit reader, machine.fields, layout)
-  Log.new(reader, machine, head)
+  Log.new(
+    :emulator,
+    open("log", machine.fields, layout),
+    machine,
+    Frozen.of(Packing.new(machine.fields)),
+  )
 }
 
 fn counted(summary: Summary) -> Text {
@@ -34,7 +37,7 @@ fn one_compared(tape: Tape) -> Tally {
 }
 
 test "every line is a step, or is counted under a reason" {
-  var log = open("\u{feff}banner\r\n# note\r\nPC\r\n \r\n110\r\n  # more\r\n11\r\n\r\n12")
+  var log = log_of("\u{feff}banner\r\n# note\r\nPC\r\n \r\n110\r\n  # more\r\n11\r\n\r\n12")
   var tape = Tape.new(log.packing)
   expect log.load(edit tape, _ => {})
   expect tape.step(0) == Step { line: 5, values: [:number(0x10)] }
@@ -49,7 +52,7 @@ test "every line is a step, or is counted under a reason" {
 }
 
 test "the steps end at an unreadable line" {
-  var log = open("\npc\n10\noops\n11\n"), tape = Tape.new(log.packing)
+  var log = log_of("\npc\n10\noops\n11\n"), tape = Tape.new(log.packing)
   expect List.filled_by(3, _ => log.load(edit tape, _ => {})) == [true, false, false]
   expect log.unreadable == Unreadable { line: 4, message: "can't read pc as hex from \"oops\"" }
   expect counted(log.finish(one_compared(tape), first_unread: none))
@@ -57,7 +60,7 @@ test "the steps end at an unreadable line" {
 }
 
 test "what's wrong with a line isn't reported unless the line was asked for" {
-  var log = open("\npc\n10\n111\noops\n"), tape = Tape.new(log.packing)
+  var log = log_of("\npc\n10\n111\noops\n"), tape = Tape.new(log.packing)
   expect log.load(edit tape, _ => {}) and log.unreadable is none
   summary = log.finish(one_compared(tape), first_unread: 4)
   expect counted(summary) == "1 compared, 1 skipped, 1 header, 2 after_stop"
@@ -65,15 +68,15 @@ test "what's wrong with a line isn't reported unless the line was asked for" {
 }
 
 test "a log has to begin with a step that can be read" {
-  expect open(each("", "\u{feff}", "\npc\n# note\n")) fails BadLog { line: none, .. }
-  expect open("\nclock\n10\n") fails BadLog { line: some(2), .. }
-  expect open("\npc\noops\n10\n") fails BadLog { line: some(3), .. }
+  expect log_of(each("", "\u{feff}", "\npc\n# note\n")) fails BadLog { line: none, .. }
+  expect log_of("\nclock\n10\n") fails BadLog { line: some(2), .. }
+  expect log_of("\npc\noops\n10\n") fails BadLog { line: some(3), .. }
 }
 
 test "the rest of a log is counted line by line" (lines: List<u8>) {
   kinds = ["10", "", " \r", "#", "  # note", " 10", "x#", "1".repeat(70)]
   text = lines.map(line => "{kinds[line % 8]}\n").join("")
-  var log = open("\npc\n10\noops\n{text}"), tape = Tape.new(log.packing)
+  var log = log_of("\npc\n10\noops\n{text}"), tape = Tape.new(log.packing)
   expect log.load(edit tape, _ => {})
   tally = log.finish(one_compared(tape), first_unread: none).tally
   expect tally.count(:blank) == lines.count(line => line % 8 is 1 | 2)

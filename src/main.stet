@@ -6,11 +6,12 @@ import io
 import printf
 import system
 import ./alignment { Limits }
+import ./feeds
 import ./fields { Both, Limit, Side }
-import ./findings { Finding }
 import ./heads { BadLog }
-import ./logs { Log }
+import ./logs { Log, Opened }
 import ./maps { TraceMap }
+import ./packing { Packing }
 import ./report
 import ./traces { Trace }
 
@@ -42,13 +43,33 @@ fn read_map(file: cli.File) -> TraceMap {
   maps.parse(text) catch e { fail bad_input(file.text(), e.line, e.message) }
 }
 
-fn open_trace(map: TraceMap, side: Side, file: cli.FileOrDash, limits: Limits) -> Trace {
-  var reader = io.reader_or_stdin(file.path())
-  head = heads.read(edit reader, map.machine.fields, map.layouts.of(side)) catch BadLog(bad) {
+fn open_log(map: TraceMap, side: Side, file: cli.FileOrDash) -> Opened {
+  logs.open(
+    file.path(),
+    map.machine.fields,
+    map.layouts.of(side),
+    feeds.core_count(),
+  ) catch BadLog(bad) {
     fail bad_input(file.text(), bad.line, bad.message)
   }
+}
 
-  Trace.new(map.machine, limits.max_handler, Log.new(reader, map.machine, head))
+fn open_traces(map: TraceMap, options: Options) -> Both<Trace> {
+  emulator = open_log(map, :emulator, options.emulator)
+  reference = open_log(map, :reference, options.reference)
+  (machine, packing) = (map.machine, Frozen.of(Packing.new(map.machine.fields)))
+  Both {
+    emulator: Trace.new(
+      machine,
+      options.max_handler,
+      Log.new(:emulator, emulator, machine, packing),
+    ),
+    reference: Trace.new(
+      machine,
+      options.max_handler,
+      Log.new(:reference, reference, machine, packing),
+    ),
+  }
 }
 
 fn refuse_unreadable(trace: Trace, file: cli.FileOrDash) {
@@ -60,7 +81,8 @@ fn print(text: Str) {
   io.write_stdout(text.split('\n').map(line => printf.replace_control_chars(line)).join("\n"))
 }
 
-fn run(options: Options) -> Finding {
+// Returns the exit code.
+fn run(options: Options) -> u8 {
   if options.emulator.file() is none and options.reference.file() is none {
     fail BadInput { message: "only one log can come from standard input" }
   }
@@ -72,11 +94,7 @@ fn run(options: Options) -> Finding {
     max_handler: options.max_handler,
   }
 
-  var traces = Both {
-    emulator: open_trace(map, :emulator, options.emulator, limits),
-    reference: open_trace(map, :reference, options.reference, limits),
-  }
-
+  var traces = open_traces(map, options)
   outcome = alignment.compare(map.machine, limits, edit traces)
 
   if outcome.finding.rests_on_an_end() {
@@ -99,7 +117,7 @@ fn run(options: Options) -> Finding {
   }
 
   print(report.coverage(map.machine.fields, outcome.seen, summaries))
-  outcome.finding
+  outcome.finding.exit_code()
 }
 
 fn complain(message: Str) -> u8 {
@@ -108,13 +126,11 @@ fn complain(message: Str) -> u8 {
 
 fn main() -> u8 {
   options = cli.read<Options>("tracediff") catch e { return cli.report(e) }
-  finding = run(options) catch failure {
-    return match failure {
+  feeds.with_helpers(() => run(options)) catch failure {
+    match failure {
       BadInput(bad) => complain(bad.message)
       io.Error { reason: :closed, .. } => 141  // As after `| head`, and what SIGPIPE would give.
       io.Error(e) => complain(e.unquoted())
     }
   }
-
-  finding.exit_code()
 }
