@@ -6,11 +6,13 @@ import ./layouts { Layout }
 import ./pieces
 import ./tallies { Tally }
 
-// The layout has a column in place of each heading.
-pub data Head { layout: Layout, tally: Tally }
+// The layout has a column in place of each heading. `word_sizes` are from the first few steps.
+pub data Head { layout: Layout, tally: Tally, word_sizes: Set<Int> }
 
 // There's no line if the fault is in the log as a whole.
 pub data BadLog { line: Int?, message: Text }
+
+const sample_size = 4096
 
 const byte_order_mark = "\u{feff}"
 
@@ -37,9 +39,23 @@ pub fn read(edit reader: io.Reader, fields: [Field], take layout: Layout) -> Hea
         fail BadLog { line: number, message: e.message }
       }
 
-      return Head { layout, tally }
+      return Head { word_sizes: word_sizes(layout, fields, reader.buffered()), layout, tally }
     }
 
     reader.skip(size)
   }
+}
+
+fn word_sizes(layout: Layout, fields: [Field], text: [u8]) -> Set<Int> {
+  var sizes = Set<Int>()
+  for line in text.first_items(sample_size).cut_last('\n').0.lines() {
+    if layout.reason_to_skip(line) is not none { continue }
+    layout.read(fields, line, (_, reading) => {
+      if reading.value is :word(word) { sizes.add(word.size) }
+    }) catch _ {
+      break
+    }  // It's reported if the comparison gets that far.
+  }
+
+  sizes
 }

@@ -5,7 +5,7 @@ import ./tapes { Tape }
 import ./traces { Trace }
 
 pub type History {
-  pub readonly tapes: Both<Tape>,  // These may still hold steps that are too old to count.
+  pub readonly tapes: Both<Tape>,
   max_size: Limit,
   unpacked: Deque<Pair> = Deque(),  // The last few.
 }
@@ -14,7 +14,7 @@ pub fn History.new(packing: Frozen<Packing>, max_size: Limit) -> History {
   History { tapes: Both.same(Tape.new(packing)), max_size }
 }
 
-pub fn History.size(self) -> Size { min(@tapes.emulator.size(), @max_size) }
+pub fn History.size(self) -> Size { @tapes.emulator.size() }
 
 // Adds the traces' next steps, which are `pair`.
 pub fn History.add_pair(edit self, traces: Both<Trace>, take pair: Pair) {
@@ -53,7 +53,7 @@ fn History.add_rows(edit self, traces: Both<Trace>, count: Size) {
   kept = min(count, @max_size)
   for side in Side.all {
     edit tape = @tapes.of(side)
-    tape.release_before(max(tape.start, tape.end - (@max_size - kept)))
+    tape.release_before(tape.end - (@max_size - kept))
     end = traces.of(side).passed + count
     tape.append(traces.of(side).tape, end - kept, end)
   }

@@ -102,8 +102,8 @@ pub fn Log.new(side: Side, take opened: Opened, machine: Machine, packing: Froze
 pub fn Log.load(edit self, edit tape: Tape, note: fn(Int)) -> Bool {
   start = tape.end
   while tape.end == start and @last is none {
-    batch = feeds.next_batch(@side, is_counting: false, spent: @spent.take()) else break
-    tape.append(batch.tape, 0, batch.tape.end, lines_before: @lines)
+    var batch = feeds.next_batch(@side, is_counting: false, spent: @spent.take()) else break
+    tape.absorb(edit batch.tape, lines_before: @lines)
     for index in batch.landmarks { note(start + index) }
     for field, line in batch.first_cut_lines {
       if @first_cut_lines[field] is none { @first_cut_lines[field] = @lines + line }

@@ -11,7 +11,7 @@ import ./fields { Both, Limit, Side }
 import ./heads { BadLog }
 import ./logs { Log, Opened }
 import ./maps { TraceMap }
-import ./packing { Packing }
+import ./packing { Packing, word_size_for }
 import ./report
 import ./traces { Trace }
 
@@ -57,7 +57,8 @@ fn open_log(map: TraceMap, side: Side, file: cli.FileOrDash) -> Opened {
 fn open_traces(map: TraceMap, options: Options) -> Both<Trace> {
   emulator = open_log(map, :emulator, options.emulator)
   reference = open_log(map, :reference, options.reference)
-  (machine, packing) = (map.machine, Frozen.of(Packing.new(map.machine.fields)))
+  word_size = word_size_for(emulator.head.word_sizes.union(reference.head.word_sizes))
+  (machine, packing) = (map.machine, Frozen.of(Packing.new(map.machine.fields, word_size)))
   Both {
     emulator: Trace.new(
       machine,

@@ -27,6 +27,15 @@ pub fn Packing.new(fields: [Field], word_size: SlotSize = 8) -> Packing {
   Packing { fields, slots, cycles: fields.find_where(field => field.role is :cycles), row_size }
 }
 
+// Many machines' mnemonics all have one size, and then rows needn't have room for more. A longer
+// word is still compared, only more slowly.
+pub fn word_size_for(sampled_sizes: Set<Int>) -> SlotSize {
+  if sampled_sizes.keys() is [size] { SlotSize.of(size) else 8 } else { 8 }
+}
+
+expect word_size_for(Set.of([3])) == 3
+expect word_size_for(each(Set.of([2, 4]), Set.of([9]), Set<Int>())) == 8
+
 // Returns none for a value that a row can't hold: an unknown one, or a word that doesn't fit.
 pub fn Packing.pack(self, field: Int, value: Value) -> u64? {
   match value {

@@ -6,6 +6,9 @@ import ./values { Value }
 // How far past the last row or tick a vector may read or write.
 pub const slack = 64
 
+// How many steps a cleared tape leaves room for before its first, for `absorb`.
+const headroom = 512
+
 // A value that rows can't hold. Its slot is zero, so equal values always have equal slots.
 pub data Fixed { field: Size, value: Value }
 
@@ -17,6 +20,7 @@ pub type Tape {
   pub readonly packing: Frozen<Packing>,
   pub readonly start: Int,
   pub readonly end: Int,
+  origin: Int,  // The index that the first row and tick are for, which may be before `start`.
   rows: List<u8> = [],
   ticks: List<u16> = [],
   stretches: List<Stretch> = [],
@@ -33,7 +37,7 @@ pub fn Stretch.has_long_word(self) -> Bool { @fixed.any(fixed => fixed.value.is_
 fn Stretch.line_of(self, index: Int) -> Int { @line + index - @start }
 
 pub fn Tape.new(take packing: Frozen<Packing>, start: Int = 0) -> Tape {
-  Tape { packing, start, end: start }
+  Tape { packing, start, end: start, origin: start }
 }
 
 pub fn Tape.size(self) -> Int { @end - @start }
@@ -51,7 +55,7 @@ pub fn Tape.push(edit self, step: Step) {
     @rows.store_le64(offset + slot.offset, packed else 0)
   }
 
-  @ticks[@size()] = u16.wrap(cycles)
+  @ticks[@end - @origin] = u16.wrap(cycles)
   @continue_with(@end, step.line, fixed, epoch_of(cycles))
   @end += 1
 }
@@ -64,7 +68,7 @@ pub fn Tape.spare_rows(edit self, count: Size) -> edit [u8] {
 
 // Adds a step for each of the first spare rows. They're on consecutive lines, from `line`.
 pub fn Tape.add_rows(edit self, line: Int, fixed: [Fixed], epoch: u64, ticks: [u16]) {
-  @ticks[@size()..][..ticks.size].copy_from(ticks)
+  @ticks[@end - @origin..][..ticks.size].copy_from(ticks)
   @continue_with(@end, line, fixed, epoch)
   @end += ticks.size
 }
@@ -75,7 +79,7 @@ pub fn Tape.append(edit self, other: Tape, from: Int, to: Int, lines_before: Int
   @make_room(to - from)
   rows = other.rows[other.offset_of(from)..other.offset_of(to)]
   @rows[@offset_of(@end)..][..rows.size].copy_from(rows)
-  @ticks[@size()..][..to - from].copy_from(other.ticks_from(from)[..to - from])
+  @ticks[@end - @origin..][..to - from].copy_from(other.ticks_from(from)[..to - from])
   for stretch in other.stretches[other.position_of(from)..] {
     if stretch.start >= to { break }
     first = max(stretch.start, from)
@@ -86,19 +90,37 @@ pub fn Tape.append(edit self, other: Tape, from: Int, to: Int, lines_before: Int
   @end += to - from
 }
 
-// Lets go of the steps before this one, unless moving the rest would cost more than that saves.
+// Like appending all of a tape that was cleared and then filled. If this one has only a few steps,
+// it takes the other's memory in exchange for its own, and the other has to be cleared again.
+pub fn Tape.absorb(edit self, edit other: Tape, lines_before: Int) {
+  kept = @size()
+  if kept > -other.origin or other.end == 0 { return @append(other, 0, other.end, lines_before) }
+
+  other.rows[other.offset_of(-kept)..other.offset_of(0)].copy_from(
+    @rows_from(@start)[..kept * @packing.row_size]
+  )
+  other.ticks[-kept - other.origin..][..kept].copy_from(@ticks_from(@start)[..kept])
+  swap(edit @rows, edit other.rows)
+  swap(edit @ticks, edit other.ticks)
+  @drop_released_stretches()
+  for stretch in other.stretches {
+    @continue_with(@end + stretch.start, lines_before + stretch.line, stretch.fixed, stretch.epoch)
+  }
+
+  @origin = @end + other.origin
+  @end += other.end
+}
+
+// Lets go of the steps before this one.
 pub fn Tape.release_before(edit self, index: Int) {
-  kept = @end - index
-  if index == @start or index - @start < kept { return }
-  @rows.copy_items(@offset_of(index), 0, kept * @packing.row_size)
-  @ticks.copy_items(index - @start, 0, kept)
-  @stretches.remove_range(0, if kept == 0 { @stretches.size } else { @position_of(index) })
-  @start = index
+  require index <= @end
+
+  @start = max(@start, index)
 }
 
 // Empties the tape, and counts from 0 again.
 pub fn Tape.clear(edit self) {
-  (@start, @end) = (0, 0)
+  (@origin, @start, @end) = (-headroom, 0, 0)
   @stretches.clear()
 }
 
@@ -121,7 +143,7 @@ pub fn Tape.packed(self, index: Int, slot: Slot) -> u64 {
 // This and `ticks_from` go on for at least `slack` items past the last step.
 pub fn Tape.rows_from(self, index: Int) -> [u8] { @rows[@offset_of(index)..] }
 
-pub fn Tape.ticks_from(self, index: Int) -> [u16] { @ticks[index - @start..] }
+pub fn Tape.ticks_from(self, index: Int) -> [u16] { @ticks[index - @origin..] }
 
 pub fn Tape.stretch_at(self, index: Int) -> read Stretch { @stretches[@position_of(index)] }
 
@@ -132,11 +154,11 @@ pub fn Tape.stretch_end(self, index: Int) -> Int {
 
 fn Tape.value_in(self, stretch: Stretch, index: Int, field: Int) -> Value {
   if stretch.fixed_value(field) is some(value) { return value }
-  if field == @packing.cycles { return :number(stretch.epoch | u64(@ticks[index - @start])) }
+  if field == @packing.cycles { return :number(stretch.epoch | u64(@ticks[index - @origin])) }
   @packing.unpack(field, @packed(index, @packing.slots[field]))
 }
 
-fn Tape.offset_of(self, index: Int) -> Int { (index - @start) * @packing.row_size }
+fn Tape.offset_of(self, index: Int) -> Int { (index - @origin) * @packing.row_size }
 
 fn Tape.position_of(self, index: Int) -> Int {
   require @start <= index < @end
@@ -145,8 +167,22 @@ fn Tape.position_of(self, index: Int) -> Int {
 }
 
 fn Tape.make_room(edit self, steps: Int) {
+  if @end + steps - @origin + slack <= @ticks.size { return }
+
+  // Moving the steps down is only worth it if they're fewer than those that were released.
+  if @start - max(@origin, 0) > @size() {
+    @rows.copy_items(@offset_of(@start), 0, @size() * @packing.row_size)
+    @ticks.copy_items(@start - @origin, 0, @size())
+    @origin = @start
+    @drop_released_stretches()
+  }
+
   @rows.grow_to(@offset_of(@end + steps) + slack, 0)
-  @ticks.grow_to(@size() + steps + slack, 0)
+  @ticks.grow_to(@end + steps - @origin + slack, 0)
+}
+
+fn Tape.drop_released_stretches(edit self) {
+  @stretches.remove_range(0, if @start == @end { @stretches.size } else { @position_of(@start) })
 }
 
 // Begins a stretch at `start`, unless the last one can just go on.

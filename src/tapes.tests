@@ -73,3 +73,19 @@ test "a stretch goes on until a line is left out, a value is unknown or the epoc
 
   expect List.filled_by(6, index => tape.stretch_end(index)) == [2, 2, 3, 4, 6, 6]
 }
+
+test "a tape that absorbs others has all their steps" (counts: List<u8>) {
+  var tape = Tape.new(packing()), other = Tape.new(packing()), plain = List<Step>()
+  for count in counts.first_items(8) {
+    other.clear()
+    lines_before = plain.last()?.line else 0
+    for step in any_steps(count) {
+      other.push(step)
+      plain.push(Step { ..step, line: lines_before + step.line })
+    }
+
+    if Sim.below(4) == 0 { tape.release_before(Sim.below(tape.end + 1)) }
+    tape.absorb(edit other, lines_before)
+    expect tape.steps() == plain[tape.start..]
+  }
+}

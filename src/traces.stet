@@ -307,7 +307,7 @@ fn Trace.load(edit self) -> Bool {
   edit log = @log else return false
 
   // A step's cycles may be measured from the line before it.
-  @tape.release_before(max(@passed - 1, @tape.start))
+  @tape.release_before(@passed - 1)
   log.load(edit @tape, index => @landmarks.push_back(Landmark { index }))
 }
 
