@@ -66,7 +66,7 @@ pub fn Scanner.scan(edit self, text: [u8], size: Size, edit batch: Batch) {
   @flush(edit batch)
   @count(text[at..size], edit batch)
   batch.is_unfinished = size > 0 and text[size - 1] != '\n'
-  batch.landmarks = @landmarks.find(batch.tape, 0)
+  batch.landmarks = @landmarks.find(batch.tape)
 }
 
 // Counts lines that come after the comparison has stopped.
