@@ -10,7 +10,7 @@ import ./stencil_sets { StencilSet }
 import ./stencils { Form, Stencil }
 import ./tallies { Tally }
 import ./tapes { Tape }
-import ./values { Reading }
+import ./values { Reading, Width }
 
 pub data Unreadable { line: Int, message: Text }
 
@@ -26,7 +26,7 @@ pub data Batch {
 }
 
 // How many rows are read before their clocks are turned into ticks.
-const max_pending = 512
+const max_pending = stencils.max_lines_at_once
 
 // The `pending` lines have been read by stencils of one `form`, and aren't in the batch yet.
 pub type Scanner {
@@ -37,8 +37,8 @@ pub type Scanner {
   latest: Int? = none,  // The stencil that fitted last, which has that form.
   form: Form = Form {},
   pending: Size = 0,
-  clocks: List<u64> = List.filled(max_pending, 0),
-  ticks: List<u16> = List.filled(max_pending, 0),
+  clocks: List<u8> = List.filled(8 * max_pending + 64, 0),
+  ticks: List<u16> = List.filled(max_pending + 8, 0),
 }
 
 pub fn Scanner.new(machine: Machine, packing: Frozen<Packing>, layout: Layout) -> Scanner {
@@ -107,22 +107,23 @@ fn Scanner.read_misfit(edit self, text: [u8], size: Size, edit batch: Batch) -> 
 
 // Reads lines for as long as they fit the stencil, and returns their size.
 fn Scanner.read_with(edit self, stencil: Int, text: [u8], size: Size, edit batch: Batch) -> Size {
+  line_size = @stencils.stencils[stencil].line_size
   var at: Size = 0
   loop {
     edit rows = batch.tape.spare_rows(max_pending)[@pending * @packing.row_size..]
+    edit clocks = @clocks[8 * @pending..]
     first_line = batch.lines + @pending + 1
+    max_lines = min(max_pending - @pending, (size - at) / line_size)
     count = @stencils.stencils[stencil].read(
       @packing.value,
       text[at..],
-      size - at,
+      max_lines,
       edit rows,
-      edit @clocks[@pending..],
-      (row, field) => {
-        note_cut(edit batch.first_cut_lines, field, first_line + row)
-      },
+      edit clocks,
+      (row, field) => note_cut(edit batch.first_cut_lines, field, first_line + row),
     )
 
-    at += count * @stencils.stencils[stencil].line_size
+    at += count * line_size
     @pending += count
     if @pending < max_pending { return at }
     @flush(edit batch)
@@ -132,52 +133,74 @@ fn Scanner.read_with(edit self, stencil: Int, text: [u8], size: Size, edit batch
 // Adds the pending lines to the batch.
 fn Scanner.flush(edit self, edit batch: Batch) {
   if @pending == 0 { return }
-  edit clocks = @clocks[..@pending]
-  cycles = @packing.cycles
-  width = cycles.map(field => @packing.fields[field].width else panic("a cycle count is a number"))
-    else 64
+  var width: Width = 64
+  if @packing.cycles is some(field) {
+    width = @packing.fields[field].width else panic("a cycle count is a number")
+  }
+
   tick_bits = values.low_bits(0xffff, width)
-  changed_bits = to_ticks(edit clocks, @form.has_decimal_clock, tick_bits, edit @ticks[..@pending])
+
+  // Repeating the last clock makes whole blocks of them, with no new bits.
+  last = @clocks.load_le64(8 * (@pending - 1))
+  for at in @pending..@pending.round_up(8) { @clocks.store_le64(8 * at, last) }
+  changed_bits = to_ticks(@clocks, @pending, @form.has_decimal_clock, tick_bits, edit @ticks)
 
   var start = 0
-  while start < clocks.size {
-    first = clocks[start]
-    size = if changed_bits & ~tick_bits == 0 {
-      clocks.size
-    } else {
-      clocks[start..].find_where(clock => (clock ^ first) & ~tick_bits != 0)
-        else clocks.size - start
-    }
+  while start < @pending {
+    first = @clock(start)
+    var end = if changed_bits & ~tick_bits == 0 { @pending } else { start + 1 }
+    while end < @pending and (@clock(end) ^ first) & ~tick_bits == 0 { end += 1 }
 
     kept = values.low_bits(first, width)
-    if kept != first and cycles is some(field) {
+    if kept != first and @packing.cycles is some(field) {
       note_cut(edit batch.first_cut_lines, field, batch.lines + 1)
     }
 
-    batch.tape.add_rows(batch.lines + 1, @form.fixed, tapes.epoch_of(kept), @ticks[start..][..size])
-    batch.lines += size
-    start += size
+    batch.tape.add_rows(batch.lines + 1, @form.fixed, tapes.epoch_of(kept), @ticks[start..end])
+    batch.lines += end - start
+    start = end
   }
 
   @stencils.earn(@pending)
   @pending = 0
 }
 
-// Leaves each clock as a plain number. Returns the bits in which any differs from the first.
-simd fn to_ticks(edit clocks: [u64], is_decimal: Bool, tick_bits: u64, edit ticks: [u16]) -> u64 {
-  require ticks.size == clocks.size
+fn Scanner.clock(self, at: Int) -> u64 {
+  bytes = @clocks.load_le64(8 * at)
+  if @form.has_decimal_clock { stencils.decimal_clock(bytes) } else { bytes }
+}
+
+// Returns the bits that aren't the same in all the clocks.
+simd fn to_ticks(
+  clocks: [u8],
+  count: Size,
+  is_decimal: Bool,
+  tick_bits: u64,
+  edit ticks: [u16],
+) -> u64 {
+  require count <= max_pending, clocks.size >= 8 * max_pending + 64, ticks.size >= max_pending + 8
 
   simd512.enable()
-  var in_any: u64 = 0, in_all = u64.max_value()
-  for at in 0..clocks.size {
-    clock = if is_decimal { stencils.decimal_clock(clocks[at]) } else { clocks[at] }
-    clocks[at] = clock
-    ticks[at] = u16.wrap(clock & tick_bits)
-    in_any |= clock
-    in_all &= clock
+  var in_any = [u64(0); 8], in_all = [u64.max_value(); 8]
+  for at in 0..count by 8 {
+    block = clocks[8 * at..][..64]
+    var numbers = [u64(0); 8]
+    if is_decimal {
+      numbers = stencils.decimal_clocks(block)
+    } else {
+      for k in 0..8 { numbers[k] = block.load_le64(8 * k) }
+    }
+
+    for k in 0..8 {
+      ticks[at + k] = u16.wrap(numbers[k] & tick_bits)
+      in_any[k] |= numbers[k]
+      in_all[k] &= numbers[k]
+    }
   }
 
-  in_any ^ in_all
+  var any: u64 = 0, all = u64.max_value()
+  for k in 0..8 { (any, all) = (any | in_any[k], all & in_all[k]) }
+  any ^ all
 }
 
 // Reads a line in the ordinary way, and may cut a stencil from it.

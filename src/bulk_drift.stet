@@ -3,14 +3,14 @@ part of drift
 
 import hint
 
-const lanes = 32
+const lanes = 64
 
 // The steps of a tape from `start` on. All that are measured, and the one after them, are in one
 // stretch and agree with the other log's. None of them enters a handler.
 pub data Run { tape: read Tape, start: Int, is_per_step: Bool }
 
-// What has been measured in bulk, and isn't in a Drift's totals yet.
-pub type Unsettled { by_kind: Census, by_address: Census }
+// What has been measured in bulk, and isn't in a Drift's totals yet. `drifted` is scratch space.
+pub type Unsettled { by_kind: Census, by_address: Census, drifted: List<Size> = [] }
 
 pub fn Unsettled.new() -> Unsettled {
   Unsettled { by_kind: Census.new(), by_address: Census.new() }
@@ -32,8 +32,9 @@ pub fn Drift.measure_all(
   if machine.cycles is some(field) and is_known_in_both(runs, field) {
     emulator = clock_of(machine, field, runs.emulator) else return 0
     reference = clock_of(machine, field, runs.reference) else return 0
-    steps = measurable_steps(reference, measurable_steps(emulator, steps))
-    @measure_cycles(edit unsettled, machine, runs, Both { emulator, reference }, steps)
+    clocks = Both { emulator, reference }
+    steps = find_drifted(clocks, max_steps, edit unsettled.drifted)
+    @measure_cycles(edit unsettled, machine, runs, clocks, steps)
   }
 
   for field, edit skew in @skews {
@@ -101,16 +102,14 @@ fn Drift.measure_cycles(
     _ = @kinds.get_or_insert(kind_by(machine, packing, field, key), Totals {})
   })
 
-  each_drifted(clocks, steps, at => {
+  (rows, row_size) = (run.tape.rows_from(run.start)[slot.offset..], packing.row_size)
+  for at in unsettled.drifted {
+    key = rows.load_le64(at * row_size) & slot.mask
     cycles = Both { emulator: clocks.emulator.cycles(at), reference: clocks.reference.cycles(at) }
-    edit entry = census.entry(run.packed(at, slot))
-    if entry.drifted == 0 {
-      @keep_first(kind_by(machine, packing, field, entry.key), runs, at, cycles)
+    if census.add_drift(key, Int(cycles.emulator) - Int(cycles.reference)) {
+      @keep_first(kind_by(machine, packing, field, key), runs, at, cycles)
     }
-
-    entry.drifted += 1
-    entry.excess += Int(cycles.emulator) - Int(cycles.reference)
-  })
+  }
 }
 
 fn Drift.keep_first(edit self, kind: Kind, runs: Both<Run>, at: Int, cycles: Both<u16>) {
@@ -147,29 +146,28 @@ inline fn Clock.block(self, at: Int) -> Clock {
   Clock { ..self, starts: @starts[at..][..lanes], ends: @ends[at..][..lanes] }
 }
 
-simd fn measurable_steps(clock: Clock, max_steps: Size) -> Size {
-  simd512.enable()
-  for at in 0..max_steps by lanes {
-    block = clock.block(at)
-    jumps = masks.bitmask_x32(k => {
-      (block.ends[k] < (block.starts[k] & block.mask)) | (block.cycles(k) > block.max_cycles)
-    })
+inline fn Clock.jumps(self, at: Int) -> Bool {
+  (@ends[at] < (@starts[at] & @mask)) | (@cycles(at) > @max_cycles)
+}
 
-    if jumps != 0 { return min(at + masks.first_set_bit(u64(jumps)), max_steps) }
+// Lists the steps whose cycles differ. Returns how many steps come before the first that can't be
+// measured, and only lists those.
+simd fn find_drifted(clocks: Both<Clock>, max_steps: Size, edit drifted: List<Size>) -> Size {
+  simd512.enable()
+  drifted.clear()
+  for at in 0..max_steps by lanes {
+    (emulator, reference) = (clocks.emulator.block(at), clocks.reference.block(at))
+    jumps = masks.bitmask_x64(k => emulator.jumps(k) | reference.jumps(k))
+    var found = masks.bitmask_x64(k => emulator.cycles(k) != reference.cycles(k))
+    size = min(masks.first_set_bit(jumps), max_steps - at)
+    if size < lanes { found &= (u64(1) << size) - 1 }
+    while found != 0 {
+      drifted.push(at + masks.first_set_bit(found))
+      found = masks.clear_first_set_bit(found)
+    }
+
+    if size < lanes { return at + size }
   }
 
   max_steps
-}
-
-simd fn each_drifted(clocks: Both<Clock>, steps: Size, visit: fn(Int)) {
-  simd512.enable()
-  for at in 0..steps by lanes {
-    (emulator, reference) = (clocks.emulator.block(at), clocks.reference.block(at))
-    var drifted = u64(masks.bitmask_x32(k => emulator.cycles(k) != reference.cycles(k)))
-    if steps - at < lanes { drifted &= (u64(1) << (steps - at)) - 1 }
-    while drifted != 0 {
-      visit(at + masks.first_set_bit(drifted))
-      drifted = masks.clear_first_set_bit(drifted)
-    }
-  }
 }

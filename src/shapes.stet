@@ -5,17 +5,18 @@
 // only means that fewer lines have the shape.
 import ./layouts { Layout, Place, Site, is_word_byte }
 
-// The bytes from `low` to `low + span`, and the first few letters in either case.
-pub data Class { low: u8, span: u8, letters: u8 = 0 }
+// `count` bytes from `low` on, wrapping around, and the first few letters in either case.
+pub data Class { low: u8, count: u8, letters: u8 = 0 }
 
-pub const digits = Class { low: '0', span: 9 }
-pub const hex_digits = Class { low: '0', span: 9, letters: 6 }
-pub const letters = Class { low: 'a', span: 0, letters: 26 }
-const letters_and_digits = Class { low: '0', span: 9, letters: 26 }
+pub const digits = Class { low: '0', count: 10 }
+pub const hex_digits = Class { low: '0', count: 10, letters: 6 }
+pub const letters = Class { low: 0, count: 0, letters: 26 }
+pub const anything = Class { low: 'b', count: 255, letters: 26 }
+const letters_and_digits = Class { low: '0', count: 10, letters: 26 }
 
 // For text that isn't read, such as an operand. These leave out the `:` and `=` of labels.
-const printable = Class { low: ' ', span: 25, letters: 26 }
-const visible = Class { low: '!', span: 24, letters: 26 }
+const printable = Class { low: ' ', count: 26, letters: 26 }
+const visible = Class { low: '!', count: 25, letters: 26 }
 
 // A field's place in the line, and what each byte of its token may be. Those classes have no blank,
 // quote or colon, unless they're pinned.
@@ -24,11 +25,11 @@ pub data Token { site: Site, classes: List<Class> }
 // `is_free` says that no field depends on the byte yet.
 type Draft { line: [u8], classes: List<Class>, is_free: List<Bool> }
 
-pub fn Class.only(byte: u8) -> Class { Class { low: byte, span: 0 } }
+pub fn Class.only(byte: u8) -> Class { Class { low: byte, count: 1 } }
 
 pub inline fn letter_number(byte: u8) -> u8 { (byte | 0x20) -% 'a' }
 
-pub fn Class.has(self, byte: u8) -> Bool { byte -% @low <= @span or letter_number(byte) < @letters }
+pub fn Class.has(self, byte: u8) -> Bool { byte -% @low < @count or letter_number(byte) < @letters }
 
 // `line` is a step with its line ending, and `tokens` has one for each field that's found in it.
 pub fn classes_of(layout: Layout, line: [u8], tokens: [Token?]) -> List<Class> {
@@ -135,7 +136,7 @@ fn Draft.may_have(self, text: [u8], start: Int) -> Bool {
 
 fn Draft.is_always_word_byte(self, at: Int) -> Bool {
   class = @classes.get(at) else return false
-  for offset in 0..=class.span {
+  for offset in 0..class.count {
     if not is_word_byte(class.low + offset) { return false }
   }
 

@@ -14,15 +14,17 @@ import ./values { Notation, Reading, Width }
 // A pass reads this many bytes of a line, so a text needs that many to spare after its last line.
 pub const window = 64
 
+pub const max_lines_at_once = 512
+
 // A pass writes this many bytes of a row. The first also gives the clock, in the 8 after them.
 const part_size = 16
 
 // `picks` and `weights` have two items for each byte of the output.
 data Pass {
   offset: Size,
-  lows: [u8; window] = [0; window],
-  spans: [u8; window] = [0xff; window],
-  letters: [u8; window] = [0; window],
+  lows: [u8; window] = [shapes.anything.low; window],
+  counts: [u8; window] = [shapes.anything.count; window],
+  letters: [u8; window] = [shapes.anything.letters; window],
   picks: [u8; window] = [0; window],
   weights: [i8; window] = [0; window],
   bias: [u8; 32] = [0; 32],
@@ -78,21 +80,22 @@ pub fn Stencil.of(layout: Layout, packing: Packing, line: [u8], readings: [Readi
   Stencil { line_size: line.size, form: draft.form, parts, leftovers: draft.leftovers }
 }
 
-// Reads the lines in the first `size` bytes of `text` for as long as they fit and there are clocks
-// to fill, and returns how many. It tells `on_cut` the position and field of a number that's cut.
+// Reads lines for as long as they fit, and returns how many. Each gets a row, and 8 bytes of
+// `clocks`, and it may write a little past the last of those. It tells `on_cut` the position and
+// the field of a number that's cut.
 pub fn Stencil.read(
   self,
   packing: Packing,
   text: [u8],
-  size: Size,
+  max_lines: Size,
   edit rows: [u8],
-  edit clocks: [u64],
+  edit clocks: [u8],
   on_cut: fn(Int, Int),
 ) -> Size {
   count = if @parts is [[pass]] {
-    read_short_lines(pass, @line_size, text, size, packing.row_size, edit rows, edit clocks)
+    read_short_lines(pass, @line_size, text, max_lines, packing.row_size, edit rows, edit clocks)
   } else {
-    read_long_lines(@parts, @line_size, text, size, packing.row_size, edit rows, edit clocks)
+    read_long_lines(@parts, @line_size, text, max_lines, packing.row_size, edit rows, edit clocks)
   }
 
   for Leftover { field, token, notation, width } in @leftovers {
@@ -104,7 +107,7 @@ pub fn Stencil.read(
         width,
       ) else panic("a line that fits has digits where the first line did")
       if is_cut { on_cut(at, field) }
-      if field == packing.cycles { clocks[at] = number }
+      if field == packing.cycles { clocks.store_le64(8 * at, number) }
       for place in 0..slot.size {
         rows[at * packing.row_size + slot.offset + place] = u8.wrap(number >> (8 * place))
       }
@@ -151,7 +154,7 @@ fn Draft.add_field(
 
       // A digit that overflows the width for the first time has to be noticed.
       classes[at] = if text[at] <= '0' + max_digit {
-        Class { low: '0', span: max_digit }
+        Class { low: '0', count: max_digit + 1 }
       } else {
         Class.only(text[at])
       }
@@ -184,8 +187,8 @@ fn class_of_digit(byte: u8, notation: Notation) -> Class {
   match notation {
     :hex => shapes.hex_digits
     :decimal => shapes.digits
-    :binary => Class { low: '0', span: 1 }
-    :letters => Class { low: if byte.is_digit() { '0' } else { '-' }, span: 1, letters: 26 }
+    :binary => Class { low: '0', count: 2 }
+    :letters => Class { low: if byte.is_digit() { '0' } else { '-' }, count: 2, letters: 26 }
   }
 }
 
@@ -194,7 +197,7 @@ fn passes_for(line: [u8], classes: [Class], terms: [Term], row_size: Size) -> Li
   for at, class in classes {
     edit pass = blank[at / window]
     pass.lows[at % window] = class.low
-    pass.spans[at % window] = class.span
+    pass.counts[at % window] = class.count
     pass.letters[at % window] = class.letters
   }
 
@@ -213,7 +216,7 @@ fn passes_for(line: [u8], classes: [Class], terms: [Term], row_size: Size) -> Li
 
     // The bias makes up the difference between a byte's value in its class and what it stands for.
     class = classes[source]
-    in_class = value_in_class(line[source], class.low, class.letters)
+    in_class = value_in_class(line[source], class.low, class.count)
     pass.bias[place] = pass.bias[place] +% weight *% (value -% in_class)
   }
 
@@ -221,8 +224,8 @@ fn passes_for(line: [u8], classes: [Class], terms: [Term], row_size: Size) -> Li
   parts
 }
 
-inline fn value_in_class(byte: u8, low: u8, letters: u8) -> u8 {
-  if letter_number(byte) < letters { letter_number(byte) +% 10 } else { byte -% low }
+inline fn value_in_class(byte: u8, low: u8, count: u8) -> u8 {
+  if byte -% low < count { byte -% low } else { letter_number(byte) +% 10 }
 }
 
 // Also returns a bit for each byte that isn't in its class.
@@ -233,9 +236,9 @@ inline fn Pass.apply(self, text: [u8]) -> ([u8; 32], u64) {
   var picked = [u8(0); window]
   var sums = [i16(0); 32]
   var output = [u8(0); 32]
-  for k in 0..window { in_class[k] = value_in_class(text[k], @lows[k], @letters[k]) }
+  for k in 0..window { in_class[k] = value_in_class(text[k], @lows[k], @counts[k]) }
   misfits = masks.bitmask_x64(k => {
-    (letter_number(text[k]) >= @letters[k]) & (text[k] -% @lows[k] > @spans[k])
+    (text[k] -% @lows[k] >= @counts[k]) & (letter_number(text[k]) >= @letters[k])
   })
 
   for k in 0..window { picked[k] = in_class[Int(@picks[k] & 63)] }
@@ -250,46 +253,45 @@ inline fn Pass.apply(self, text: [u8]) -> ([u8; 32], u64) {
   (output, misfits)
 }
 
-// Both of these may write a little past the last row.
 simd fn read_short_lines(
   first: Pass,
   line_size: Size,
   text: [u8],
-  size: Size,
+  max_lines: Size,
   row_size: Size,
   edit rows: [u8],
-  edit clocks: [u64],
+  edit clocks: [u8],
 ) -> Size {
+  require max_lines <= max_lines_at_once, line_size <= window, row_size <= part_size
+  require max_lines * line_size + window <= text.size
+  require max_lines * row_size + part_size <= rows.size, 8 * max_lines + 8 <= clocks.size
+
   simd512.enable()
   pass = copy first
-  var at: Size = 0, offset: Size = 0
-  for count in 0..clocks.size {
-    if at + line_size > size { return count }
-    (output, misfits) = pass.apply(text[at..][..window])
+  for count in 0..max_lines {
+    (output, misfits) = pass.apply(text[count * line_size..][..window])
     if misfits != 0 { return count }
-    edit row = rows[offset..][..part_size]
+    edit row = rows[count * row_size..][..part_size]
+    edit clock = clocks[8 * count..][..16]
     for k in 0..part_size { row[k] = output[k] }
-    clocks[count] = output.load_le64(part_size)
-    at += line_size
-    offset += row_size
+    for k in 0..16 { clock[k] = output[part_size + k] }
   }
 
-  clocks.size
+  max_lines
 }
 
 simd fn read_long_lines(
   parts: [List<Pass>],
   line_size: Size,
   text: [u8],
-  size: Size,
+  max_lines: Size,
   row_size: Size,
   edit rows: [u8],
-  edit clocks: [u64],
+  edit clocks: [u8],
 ) -> Size {
   simd512.enable()
-  for count in 0..clocks.size {
+  for count in 0..max_lines {
     at = count * line_size
-    if at + line_size > size { return count }
     for part, passes in parts {
       var total = [u8(0); 32]
       for pass in passes {
@@ -300,16 +302,36 @@ simd fn read_long_lines(
 
       edit row = rows[count * row_size + part * part_size..][..part_size]
       for k in 0..part_size { row[k] = total[k] }
-      if part == 0 { clocks[count] = total.load_le64(part_size) }
+      if part == 0 { clocks.store_le64(8 * count, total.load_le64(part_size)) }
     }
   }
 
-  clocks.size
+  max_lines
 }
 
 // Turns a clock with two decimal digits in each byte into its number.
-pub inline fn decimal_clock(pairs: u64) -> u64 {
-  fours = (pairs & 0x00ff_00ff_00ff_00ff) + ((pairs >> 8) & 0x00ff_00ff_00ff_00ff) * 100
-  eights = (fours & 0x0000_ffff_0000_ffff) + ((fours >> 16) & 0x0000_ffff_0000_ffff) * 10_000
-  (eights & 0xffff_ffff) + (eights >> 32) * 100_000_000
+pub fn decimal_clock(pairs: u64) -> u64 {
+  var number: u64 = 0
+  for pair in pairs.be_bytes() { number = 100 * number + u64(pair) }
+  number
+}
+
+// The same for 8 clocks at once.
+pub inline fn decimal_clocks(pairs: [u8]) -> [u64; 8] {
+  require pairs.size == 64
+
+  var fours = [i16(0); 32], eights = [i32(0); 16], numbers = [u64(0); 8]
+  for k in 0..32 {
+    fours[k] = i16(Int(pairs[2 * k]) + 100 * Int(pairs[2 * k + 1]))
+  }
+
+  for k in 0..16 {
+    eights[k] = i32(fours[2 * k]) + 10_000 * i32(fours[2 * k + 1])
+  }
+
+  for k in 0..8 {
+    numbers[k] = u64(u32.wrap(eights[2 * k])) + 100_000_000 * u64(u32.wrap(eights[2 * k + 1]))
+  }
+
+  numbers
 }

@@ -11,17 +11,18 @@ fn read_all(layout_lines: Str, lines: [Str]) -> List<(List<u8>, u64)> {
   stencil = Stencil.of(layout, packing, "{lines[0]}\n", readings)
 
   text = lines.join("\n") + "\n"
-  var rows = List.filled(100, u8(0xee)), clocks = List.filled(lines.size, u64(0))
+  var rows = List.filled(100, u8(0xee)), clocks = List.filled(100, u8(0))
   count = stencil.read(
     packing,
     text + " ".repeat(window),
-    text.size,
+    min(lines.size, text.size / stencil.line_size),
     edit rows,
     edit clocks,
     (_, _) => {},
   )
   List.filled_by(count, at => {
-    clock = if stencil.form.has_decimal_clock { decimal_clock(clocks[at]) } else { clocks[at] }
+    bytes = clocks.load_le64(8 * at)
+    clock = if stencil.form.has_decimal_clock { decimal_clock(bytes) } else { bytes }
     (copy rows[8 * at..][..8], clock)
   })
 }
@@ -62,4 +63,5 @@ test "a decimal clock has the value of its digits" (number: u64) {
   }
 
   expect decimal_clock(pairs) == number % 10_000_000_000_000_000
+  expect decimal_clocks(pairs.le_bytes().repeat(8)) == [decimal_clock(pairs); 8]
 }
