@@ -37,6 +37,10 @@ fn Walk.compare_run(edit self, edit traces: Both<Trace>, edit level: Level) -> B
   for side in Side.all {
     _ = traces.of(side).has(steps)
     traces.of(side).skip(steps)
+
+    // The next step agrees, so its successor is needed. Loading that now lets the next run begin
+    // here.
+    _ = traces.of(side).has(1)
     @seen.tallies.of(side).add(:compared, steps)
     for fixed in @compared.fixed.of(side) { @seen.unknown_counts.of(side)[fixed.field] += steps }
   }

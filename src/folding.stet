@@ -79,7 +79,7 @@ fn Walk.waiting_pass(
 
   edit trace = traces.of(side)
   first = try trace.skip_handlers(0)
-  var size = 0, next: Int? = first
+  var size = 0, next: Int? = first, pass = List<Frozen<Step>>(), unpacked_to = 0
   while size < max_steps {
     at = try next
     if not trace.has(at) { return none }
@@ -97,7 +97,7 @@ fn Walk.waiting_pass(
     }
 
     following.of(side) = if next is some(position) { trace.peek(position) } else { none }
-    pass = trace.upcoming(size)
+    unpacked_to = trace.add_upcoming(edit pass, unpacked_to, size)
     if loops.is_waiting(@machine, history.latest(3 * size), side, pass, following) { return pass }
   }
 

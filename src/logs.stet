@@ -35,7 +35,7 @@ pub data Summary {
 pub data Opened { inputs: List<Input>, head: Head }
 
 // Large enough that handing out a piece costs little, and small enough to stay in a core's cache.
-const usual_piece_size = 128 * 1024
+const usual_piece_size = 256 * 1024
 
 // With no path, it's standard input. A long file is opened once for each of `cores`.
 pub fn open(

@@ -73,12 +73,14 @@ pub fn Trace.peek(edit self, at: Int = 0) -> Frozen<Step>? {
 }
 
 pub fn Trace.advance(edit self) {
-  @catch_up()
   step = @unpack(0)
-  @writers.observe(@machine.value, step)
-  @latest = step
+  if @observed == @passed {
+    @writers.observe(@machine.value, step)
+    @latest = step
+    @observed += 1
+  }
+
   @skip(1)
-  @observed = @passed
 }
 
 // Like calling `advance` for each of these steps, but it doesn't unpack them.
@@ -107,10 +109,15 @@ pub fn Trace.run(self) -> Run {
 
 // The next step, and the lines beside it.
 pub fn Trace.neighborhood(edit self) -> Neighborhood {
-  @catch_up()
   next = @line_at(1)
   step = @unpack(0)
-  Neighborhood { previous: @writers.previous, step, next, is_per_step: @is_per_step }
+  previous: Frozen<Step>? = if @observed == @passed {
+    @writers.previous
+  } else {
+    Frozen.of(@tape.step(@passed - 1))
+  }
+
+  Neighborhood { previous, step, next, is_per_step: @is_per_step }
 }
 
 // What would have last written each field, if `next` were passed.
@@ -149,14 +156,27 @@ pub fn Trace.skip_handlers(edit self, start: Int) -> Int? {
 
 // Up to `count` of the next steps that aren't in handlers.
 pub fn Trace.upcoming(edit self, count: Int) -> List<Frozen<Step>> {
-  var steps = List<Frozen<Step>>(), at = 0
+  var steps = List<Frozen<Step>>()
+  _ = @add_upcoming(edit steps, 0, count)
+  steps
+}
+
+// Adds such steps from the position `start` on, until there are `count`. Returns where to go on
+// from.
+pub fn Trace.add_upcoming(
+  edit self,
+  edit steps: List<Frozen<Step>>,
+  start: Int,
+  count: Int,
+) -> Int {
+  var at = start
   while steps.size < count {
     at = @skip_handlers(at) else break
     steps.push(@peek(at) else break)
     at += 1
   }
 
-  steps
+  at
 }
 
 // How many steps outside handlers come before the nth interrupt from here, if at most `max_steps`.
@@ -313,7 +333,7 @@ fn Trace.load(edit self) -> Bool {
 
 // Matches entries with returns as if they were brackets.
 fn Trace.read_landmark(edit self, index: Int) {
-  step = @unpack(index - @passed)
+  step = Frozen.of(@tape.step(index))
   while @open_handlers.first() is some(oldest) and index - oldest.index >= @max_handler {
     @open_handlers.pop_front()
   }
