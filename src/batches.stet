@@ -72,11 +72,8 @@ pub fn Scanner.scan(edit self, text: [u8], size: Size, edit batch: Batch) {
 // Counts lines that come after the comparison has stopped.
 pub fn Scanner.count(self, text: [u8], edit batch: Batch) {
   if text.is_empty() { return }
-  may_be_skipped = @layout.first_bytes_of_skipped_lines()
-  var lines = 0, skipped = 0
-  each_line_start(text, start => {
-    lines += 1
-    if not may_be_skipped[text[start]] { return }
+  var skipped = 0
+  lines = count_lines(text, @layout.ignored_prefixes.map(prefix => prefix[0]), start => {
     batch.skipped.add(@layout.reason_to_skip(text[start..line_end(text, start)]) else return)
     skipped += 1
   })
@@ -245,20 +242,31 @@ fn line_end(text: [u8], start: Int) -> Int {
   min(start + text[start..].find_or_end('\n') + 1, text.size)
 }
 
-simd fn each_line_start(text: [u8], visit: fn(Int)) {
+// Calls `visit` with the start of each line that begins with a blank or a mark, and maybe others.
+simd fn count_lines(text: [u8], marks: [u8], visit: fn(Int)) -> Int {
+  simd512.enable()
+  (low, high) = (marks.min() else ' ', marks.max() else ' ')
   visit(0)
-  var at: Size = 0
+  var lines = 1, at: Size = 0
   while at + 64 < text.size {
-    var endings = masks.bitmask_x64(k => text[at + k] == '\n')
-    while endings != 0 {
-      visit(at + masks.first_set_bit(endings) + 1)
-      endings = masks.clear_first_set_bit(endings)
+    block = text[at..][..65]
+    endings = masks.bitmask_x64(k => block[k] == '\n')
+    var suspects =
+      endings & masks.bitmask_x64(k => (block[k + 1] <= ' ') | (block[k + 1] -% low <= high -% low))
+    while suspects != 0 {
+      visit(at + masks.first_set_bit(suspects) + 1)
+      suspects = masks.clear_first_set_bit(suspects)
     }
 
+    lines += endings.count_ones()
     at += 64
   }
 
   for start in at + 1..text.size {
-    if text[start - 1] == '\n' { visit(start) }
+    if text[start - 1] != '\n' { continue }
+    visit(start)
+    lines += 1
   }
+
+  lines
 }

@@ -50,14 +50,6 @@ pub fn Layout.reason_to_skip(self, line: [u8]) -> Reason? {
   none
 }
 
-// For each byte, whether a line that begins with it may have a reason to be skipped.
-pub fn Layout.first_bytes_of_skipped_lines(self) -> [Bool; 256] {
-  var found = [false; 256]
-  for byte in 0..256 { found[byte] = u8(byte).is_space() }
-  for prefix in @ignored_prefixes { found[prefix[0]] = true }
-  found
-}
-
 // Turns each heading into the column that has it.
 pub fn Layout.read_header(edit self, line: [u8]) {
   headings = @cells(line).map(cell => @unquoted(line, cell))

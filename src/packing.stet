@@ -49,7 +49,7 @@ pub fn Packing.pack(self, field: Int, value: Value) -> u64? {
   }
 }
 
-pub fn Packing.unpack(self, field: Int, packed: u64) -> Value {
+pub inline fn Packing.unpack(self, field: Int, packed: u64) -> Value {
   if @fields[field].width is not none { return :number(packed) }
   bytes = packed.le_bytes()
   :word(bytes[..packed.bit_width().ceil_div(8)].utf8() else panic("only a word is packed as one"))

@@ -116,6 +116,16 @@ fn Draft.rule_out_label(edit self, label: [u8], start: Int) {
     }
   }
 
+  // Failing that, one byte that isn't the label's will do, and a free one is the least loss.
+  for is_free in [true, false] {
+    for offset, byte in label {
+      at = start + offset
+      if @may_have_label(label, start) and @is_free[at] == is_free and @line[at] != byte {
+        @pin(at, at + 1)
+      }
+    }
+  }
+
   if @may_have_label(label, start) { @pin(start - 1, start + label.size + 1) }
 }
 

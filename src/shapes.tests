@@ -40,6 +40,12 @@ test "an operand that isn't read may change, and a label or a column may not mov
   expect not fits(classes, "8002  TAX $00F1    A:82  P:FF P:80\n")
 }
 
+test "a labelled value that isn't read may change too" {
+  classes =
+    shape_of(layout_of([:column(0), :after("A:"), :after("P:")]), "8002 Y:00 A:82 SP:FF P:80\n")
+  expect fits(classes, "8002 Y:7F A:82 SP:01 P:80\n")
+}
+
 // These are few, so that a changed byte often makes a label, a delimiter or an ignored line.
 const alphabet = "AAP1:, \t\"#_="
 

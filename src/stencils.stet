@@ -30,8 +30,9 @@ data Pass {
   bias: [u8; 32] = [0; 32],
 }
 
-// A number that isn't such a sum, and is read from its token afterward.
-data Leftover { field: Size, token: Span, notation: Notation, width: Width }
+// A number that isn't such a sum, and is read from its token afterward. A short decimal one has
+// nothing but digits, and too few to overflow 64 bits.
+data Leftover { field: Size, token: Span, notation: Notation, width: Width, is_short_decimal: Bool }
 
 // What the steps of a stencil have in common. A decimal clock has two digits in each of its bytes.
 pub data Form { fixed: List<Fixed> = [], has_decimal_clock: Bool = false }
@@ -98,23 +99,36 @@ pub fn Stencil.read(
     read_long_lines(@parts, @line_size, text, max_lines, packing.row_size, edit rows, edit clocks)
   }
 
-  for Leftover { field, token, notation, width } in @leftovers {
-    slot = packing.slots[field]
+  for leftover in @leftovers {
+    slot = packing.slots[leftover.field]
     for at in 0..count {
-      some(Reading { value: :number(number), is_cut }) = values.read_number(
-        token.of(text[at * @line_size..]),
-        notation,
-        width,
-      ) else panic("a line that fits has digits where the first line did")
-      if is_cut { on_cut(at, field) }
-      if field == packing.cycles { clocks.store_le64(8 * at, number) }
-      for place in 0..slot.size {
-        rows[at * packing.row_size + slot.offset + place] = u8.wrap(number >> (8 * place))
+      (number, is_cut) = leftover.read(text[at * @line_size..])
+      if is_cut { on_cut(at, leftover.field) }
+      if leftover.field == packing.cycles { clocks.store_le64(8 * at, number) }
+      for place, edit byte in rows[at * packing.row_size + slot.offset..][..slot.size] {
+        byte = u8.wrap(number >> (8 * place))
       }
     }
   }
 
   count
+}
+
+// Also returns whether the number was cut to its width.
+inline fn Leftover.read(self, line: [u8]) -> (u64, Bool) {
+  if @is_short_decimal {
+    var number: u64 = 0
+    for digit in @token.of(line) { number = 10 * number + u64(digit - '0') }
+    kept = values.low_bits(number, @width)
+    return (kept, kept != number)
+  }
+
+  some(Reading { value: :number(number), is_cut }) = values.read_number(
+    @token.of(line),
+    @notation,
+    @width,
+  ) else panic("a line that fits has digits where the first line did")
+  (number, is_cut)
 }
 
 // Widens the classes of the token's bytes, which begin pinned, as far as it can still read them.
@@ -160,7 +174,8 @@ fn Draft.add_field(
       }
     }
   } else {
-    @leftovers.push(Leftover { field, token, notation, width })
+    is_short_decimal = notation is :decimal and places.size == text.size and text.size < 20
+    @leftovers.push(Leftover { field, token, notation, width, is_short_decimal })
   }
 }
 

@@ -125,15 +125,25 @@ pub fn Tape.clear(edit self) {
 }
 
 pub fn Tape.step(self, index: Int) -> Step {
-  stretch = @stretch_at(index)
-  values = List.filled_by(@packing.slots.size, field => @value_in(stretch, index, field))
+  (stretch, row) = (@stretch_at(index), @rows_from(index))
+  var values = List<Value>()
+  values.reserve(@packing.slots.size)
+  for field, slot in @packing.slots {
+    values.push(@packing.unpack(field, row.load_le64(slot.offset) & slot.mask))
+  }
+
+  if @packing.cycles is some(field) { values[field] = @cycles(stretch, index) }
+  for fixed in stretch.fixed { values[fixed.field] = fixed.value }
   Step { line: stretch.line_of(index), values }
 }
 
 pub fn Tape.line(self, index: Int) -> Int { @stretch_at(index).line_of(index) }
 
 pub fn Tape.value(self, index: Int, field: Int) -> Value {
-  @value_in(@stretch_at(index), index, field)
+  stretch = @stretch_at(index)
+  if stretch.fixed_value(field) is some(value) { return value }
+  if field == @packing.cycles { return @cycles(stretch, index) }
+  @packing.unpack(field, @packed(index, @packing.slots[field]))
 }
 
 pub fn Tape.packed(self, index: Int, slot: Slot) -> u64 {
@@ -152,10 +162,8 @@ pub fn Tape.stretch_end(self, index: Int) -> Int {
   @stretches.get(@position_of(index) + 1)?.start else @end
 }
 
-fn Tape.value_in(self, stretch: Stretch, index: Int, field: Int) -> Value {
-  if stretch.fixed_value(field) is some(value) { return value }
-  if field == @packing.cycles { return :number(stretch.epoch | u64(@ticks[index - @origin])) }
-  @packing.unpack(field, @packed(index, @packing.slots[field]))
+fn Tape.cycles(self, stretch: Stretch, index: Int) -> Value {
+  :number(stretch.epoch | u64(@ticks[index - @origin]))
 }
 
 fn Tape.offset_of(self, index: Int) -> Int { (index - @origin) * @packing.row_size }

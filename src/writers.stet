@@ -1,4 +1,5 @@
 // Remembers which step of a log last wrote each field.
+import hint
 import ./fields { Step }
 import ./maps { Machine }
 import ./selections { Selection }
@@ -131,11 +132,15 @@ fn last_declared(machine: Machine, tape: Tape, field: Int, from: Int, to: Int) -
 
   if not is_declared { return none }
   slot = tape.packing.slots[kind]
-  for index in reverse from..to {
-    if filter[bucket_of(tape.packed(index, slot))]
-        and machine.writes.get(tape.value(index, kind))?.has(field) == true {
-      return index
+  (rows, row_size) = (tape.rows_from(tape.start)[slot.offset..], tape.packing.row_size)
+  var index = to - 1, offset = (index - tape.start) * row_size
+  while index >= from {
+    if filter[bucket_of(rows.load_le64(offset) & slot.mask)] {
+      hint.cold_path()
+      if machine.writes.get(tape.value(index, kind))?.has(field) == true { return index }
     }
+
+    (index, offset) = (index - 1, offset - row_size)
   }
 
   none
