@@ -57,6 +57,10 @@ pub fn Batch.clear(edit self) {
 // Fills an empty batch from the first `size` bytes of the text, which has a window to spare. The
 // lines after one that can't be read are only counted. Pieces have to come in the log's order.
 pub fn Scanner.scan(edit self, text: [u8], size: Size, edit batch: Batch) {
+  if @latest is some(stencil) {
+    batch.tape.reserve(size / @stencils.stencils[stencil].line_size + 2 * max_pending)
+  }
+
   var at: Size = 0
   while at < size and batch.unreadable is none {
     if @latest is some(stencil) { at += @read_with(stencil, text[at..], size - at, edit batch) }

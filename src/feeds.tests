@@ -12,7 +12,7 @@ const lines = 40
 fn open_counting(side: Side) {
   map = maps.parse(plain_map(["pc 16 address"]))
   layout = map.layouts.of(side)
-  opened = logs.open("./{side.name}", map.machine.fields, layout, cores: 3, piece_size: 10)
+  opened = logs.open("./{side.name}", map.machine.fields, layout, cores: 3, max_piece_size: 10)
   packing = Frozen.of(Packing.new(map.machine.fields))
   open(side, take opened.inputs, Scanner.new(map.machine, packing, layout))
 }

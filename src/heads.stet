@@ -7,7 +7,7 @@ import ./pieces
 import ./tallies { Tally }
 
 // The layout has a column in place of each heading. `word_sizes` are from the first few steps.
-pub data Head { layout: Layout, tally: Tally, word_sizes: Set<Int> }
+pub data Head { layout: Layout, tally: Tally, word_sizes: Set<Int>, first_step_size: Size }
 
 // There's no line if the fault is in the log as a whole.
 pub data BadLog { line: Int?, message: Text }
@@ -39,7 +39,12 @@ pub fn read(edit reader: io.Reader, fields: [Field], take layout: Layout) -> Hea
         fail BadLog { line: number, message: e.message }
       }
 
-      return Head { word_sizes: word_sizes(layout, fields, reader.buffered()), layout, tally }
+      return Head {
+        word_sizes: word_sizes(layout, fields, reader.buffered()),
+        layout,
+        tally,
+        first_step_size: size,
+      }
     }
 
     reader.skip(size)

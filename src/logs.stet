@@ -37,20 +37,24 @@ pub data Opened { inputs: List<Input>, head: Head }
 // Large enough that handing out a piece costs little, and small enough to stay in a core's cache.
 const usual_piece_size = 256 * 1024
 
+// Short lines get smaller pieces, or their batches would be huge.
+const lines_in_a_piece = 10_000
+
 // With no path, it's standard input. A long file is opened once for each of `cores`.
 pub fn open(
   path: Path?,
   fields: [Field],
   layout: Layout,
   cores: Int = 1,
-  piece_size: Size = usual_piece_size,
+  max_piece_size: Size = usual_piece_size,
 ) -> Opened {
-  if path is some(name) and is_long_file(name, piece_size) {
+  if path is some(name) and is_long_file(name, max_piece_size) {
     file = io.open(name)
     var reader = file.reader()
     head = heads.read(edit reader, fields, layout)
     (start, end) =
       (reader.position(), reader.size() else return Opened { inputs: [:stream(reader)], head })
+    piece_size = min(max_piece_size, lines_in_a_piece * head.first_step_size)
     var files = open_again(name, file, cores - 1)
     files.push(file)
     var inputs = List<Input>()

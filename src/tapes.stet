@@ -60,6 +60,12 @@ pub fn Tape.push(edit self, step: Step) {
   @end += 1
 }
 
+// Growing by steps would leave the earlier blocks behind, while spare capacity costs nothing.
+pub fn Tape.reserve(edit self, steps: Size) {
+  @rows.reserve(max(@offset_of(@end + steps) + slack - @rows.size, 0))
+  @ticks.reserve(max(@end + steps - @origin + slack - @ticks.size, 0))
+}
+
 // Room for this many rows after the last, to be filled and then passed to `add_rows`.
 pub fn Tape.spare_rows(edit self, count: Size) -> edit [u8] {
   @make_room(count)
