@@ -81,3 +81,40 @@ grep -q '^  ADC ' out
 tr -d , < out > plain
 grep -q "^  $frames matched" plain
 grep -q "^ *$(($(wc -l < emulator)))  *$(($(wc -l < reference)))  in all" plain
+
+# The report is the same however the logs are cut into pieces, and whoever reads them.
+STET_CORES=1 "$PROGRAM" map emulator reference | cmp - out
+STET_CORES=4 "$PROGRAM" map emulator reference | cmp - out
+cat emulator | STET_CORES=4 "$PROGRAM" map - reference | cmp - out
+
+# A finding doesn't wait for a pipe that stays open, though a helper may be waiting to read it.
+mkfifo pipe
+STET_CORES=4 "$PROGRAM" map pipe reference > early &
+program=$!
+exec 3> pipe
+head -n 100000 emulator >&3
+echo '7777  NOP  A:00 X:00 SP:FF CYC:0' >&3
+sed -n '100001,102000p;102000q' emulator >&3
+waited=0
+until grep -q '^Divergence: .* emulator line 100001 and' early; do
+  waited=$((waited + 1))
+  [ "$waited" -lt 600 ]
+  sleep 0.1
+done
+
+exec 3>&-
+code=0
+wait "$program" || code=$?
+[ "$code" = 1 ]
+
+# Nor does an error in the other log.
+{ head -n 100000 reference; echo oops; } > damaged
+STET_CORES=4 timeout 60 "$PROGRAM" map pipe damaged 2> err &
+program=$!
+exec 3> pipe
+head -n 110000 emulator >&3 || true  # The program may have gone by then.
+code=0
+wait "$program" || code=$?
+exec 3>&-
+[ "$code" = 2 ]
+grep -q '^tracediff: damaged:100001: ' err
