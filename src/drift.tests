@@ -49,6 +49,13 @@ test "a shifted interrupt isn't drift, but a slow return or entry is" {
   expect drifts(map, "1 A 0, 2 B 2, F0 RTI 4, 3 C 10", reference) == ["interrupt_entry 1/1 -7"]
 }
 
+test "a slow entry is told from the handler's first step when both logs give each step's cycles" {
+  map = map_with("state after\ninterrupt F0\nreturn op RTI")
+    .replace("column 3", "column 3 per-step")
+  reference = "1 A 2, F0 PHA 9, F1 B 2, F2 C 2, F3 RTI 6, 2 D 2"
+  expect drifts(map, reference.replace("PHA 9", "PHA 10"), reference) == ["interrupt_entry 1/1 1"]
+}
+
 test "a step's kind comes from either log, or else its address stands in" {
   expect drifts(map_with(""), "1 ? 0, 2 ? 3, 3 ? 6", "1 LDA 0, 2 ? 2, 3 ? 4")
     == ["LDA 1/1 1", "at_address(2) 1/1 1"]

@@ -89,7 +89,8 @@ fn map_of(state: State) -> Text {
 test "runs are compared like single steps" (frames: Frames, state: State, damage: Both<Damage?>) {
   logs = Side.all.map(side => log_of(frames, side, damage.of(side)))
   limits = sim.one_of([Limits {}, Limits {}, Limits { max_loop: 2, max_shift: 9, max_handler: 25 }])
-  _ = compare_logs(map_of(state), logs[0], logs[1], limits)
+  map = map_of(state).replace("column 7", sim.one_of(["column 7", "column 7 per-step"]))
+  _ = compare_logs(map, logs[0], logs[1], limits)
 }
 
 test "every step of a long shifted handler that differs in what it inherited is counted" {

@@ -239,14 +239,17 @@ pub fn Trace.finish(edit self, take passed: Tally) -> Summary {
   log.finish(passed, first_unread)
 }
 
-// A trace of just the next `count` steps, in which the first doesn't enter a handler.
+// A trace of just the next `count` steps, in which the first is no interrupt. It's still a
+// landmark, since the cycles for entering it may be its own.
 fn Trace.excerpt(self, count: Int) -> Trace {
   end = @passed + count
   var tape = Tape.new(@tape.packing, @passed), landmarks = Deque<Landmark>()
   tape.append(@tape, @passed, end)
   for landmark in @landmarks {
     if landmark.index >= end { break }
-    if landmark.index > @passed { landmarks.push_back(landmark) }
+    landmarks.push_back(
+      if landmark.index > @passed { landmark } else { Landmark { index: @passed } }
+    )
   }
 
   Trace {
