@@ -23,3 +23,10 @@ test "a log that stops short doesn't agree" {
   expect brief(walk("1, 2", "1, 2, 3")) == "emulator ended before 3"
   expect brief(walk("1, 2", "1")) == "reference ended before 2"
 }
+
+test "words that are too long to pack are still compared" {
+  map = plain_map(["pc 16 address", "op text kind"])
+  log = "1 NOP, 2 A_LONG_KIND, 3 A_LONG_KIND, 4 A_LONG_KIND, 5 NOP"
+  expect brief(compare_logs(map, log, log)) == "agreed"
+  expect brief(compare_logs(map, log, log.replace("KIND", "WORD"))) == "fields [1] at 2/2"
+}

@@ -173,3 +173,28 @@ test "a long run of one shape keeps its clocks" {
     .join("")
   expect_plain_batch(setup, text, credit: 0)
 }
+
+test "a log with more shapes than are kept is still read" {
+  column = Column { width: none, notation: :hex, digits: none, is_upper: false }
+  setup = Setup {
+    columns: [column],
+    clock: Column { ..column, width: 32 },
+    style: :commas,
+    has_carriage_returns: false,
+  }
+
+  (machine, layout) = (setup.machine(), setup.layout())
+  var scanner = Scanner.new(machine, Frozen.of(Packing.new(machine.fields)), layout)
+
+  // Each word is too long for a row, and so needs a stencil of its own.
+  for shape in 0..600 {
+    var batch = scanner.new_batch()
+    scanner.stencils.earn(1000)
+    text = "1,2,long_word_{shape}\n".repeat(2)
+    scanner.scan(text + " ".repeat(stencils.window), text.size, edit batch)
+    expect List.filled_by(batch.tape.size(), index => batch.tape.step(index))
+      == plain_scan(machine.fields, layout, text).steps
+  }
+
+  expect scanner.stencils.stencils.size == 600 - 512
+}

@@ -1,8 +1,6 @@
 // Measures many steps at once, as `Drift.measure` would one at a time.
 part of drift
 
-import hint
-
 const lanes = 64
 
 // The steps of a tape from `start` on. All that are measured, and the one after them, are in one
@@ -113,7 +111,6 @@ fn Drift.measure_cycles(
 }
 
 fn Drift.keep_first(edit self, kind: Kind, runs: Both<Run>, at: Int, cycles: Both<u16>) {
-  hint.no_inline()
   if @kinds[kind].first is not none { return }
   @kinds[kind].first = Sample {
     steps: Both {

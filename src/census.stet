@@ -1,5 +1,4 @@
 // Counts steps by one of their fields, fast enough to do that for every step.
-import hint
 import ./packing { Slot }
 import ./tapes { Tape }
 
@@ -109,7 +108,6 @@ fn count_known(
 ) -> Int {
   require measured.size == keys.size, to + 8 <= rows.size
 
-  hint.no_inline()
   var at: Int = from
   while at < to {
     invariant at >= 0
@@ -117,7 +115,6 @@ fn count_known(
     key = rows.load_le64(at) & mask
     var place = home_of(key, bits)
     if keys[place] != key {
-      hint.cold_path()
       place = place_of(keys, measured, bits, key)
       if measured[place] == 0 { break }
     }

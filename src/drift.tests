@@ -107,3 +107,10 @@ test "long runs are measured like single steps" (counters: Both<Counter>, state:
 
   expect brief(compare_logs(map, logs.emulator, logs.reference)) == "agreed"
 }
+
+test "a run may end just before, at or after the end of a block" {
+  steps = each(64, 65, 66, 129)
+  log = List.filled_by(steps, at => "{at.hex(1)} A {at}").join(",")
+  slow = List.filled_by(steps, at => "{at.hex(1)} A {2 * at % 256}").join(",")
+  expect drifts(map_with(""), slow, log) == ["A {steps - 1}/{steps - 1} {steps - 1}"]
+}

@@ -1,5 +1,4 @@
 // Finds the steps that may enter a handler or return from one, without unpacking any.
-import hint
 import masks
 import cpu/simd512
 import ./maps { Machine, Sign }
@@ -86,7 +85,6 @@ simd fn find_pattern(
     // The carry only reaches a slot's last bit if all those before it are set.
     var matches = ((equal & others) + firsts) & equal & lasts
     while matches != 0 {
-      hint.cold_path()
       index = (at + masks.first_set_bit(matches)) / row_size
       if index < count { found.push(index) }
       matches = masks.clear_first_set_bit(matches)

@@ -1,5 +1,4 @@
 // Remembers which step of a log last wrote each field.
-import hint
 import ./fields { Step }
 import ./maps { Machine }
 import ./selections { Selection }
@@ -136,7 +135,6 @@ fn last_declared(machine: Machine, tape: Tape, field: Int, from: Int, to: Int) -
   var index = to - 1, offset = (index - tape.start) * row_size
   while index >= from {
     if filter[bucket_of(rows.load_le64(offset) & slot.mask)] {
-      hint.cold_path()
       if machine.writes.get(tape.value(index, kind))?.has(field) == true { return index }
     }
 
