@@ -17,6 +17,7 @@
 7. I'm never told that the logs agree when one stopped short or couldn't be read.
 8. Extra passes of a wait are folded in whichever log has them, however short the main loop is.
 9. Up to the first real difference, the work that both logs do between waits is compared, never folded.
+10. The report doesn't depend on the number of cores, or on how far ahead a log has been loaded.
 
 ## Other rules
 - Only the low bits of a number that's wider than its field count, and the report names the first such

@@ -2,7 +2,8 @@
 
 Finds the first difference that matters between an emulator's execution trace and a reference
 trace. It folds waiting loops, realigns around shifted interrupts, and tells timing drift from
-values that really differ. The logs are streamed, at about three million lines a second.
+values that really differ. The logs are streamed, and two of 11 million lines each are compared in
+about a tenth of a second.
 
     stet build -o tracediff
     ./tracediff example/console.map example/emulator.log example/reference.csv
@@ -109,9 +110,25 @@ gives each step's own cycles. A field is unknown if a layout or a line lacks it,
   shows in the loop within `--max-loop` steps, or if only whole rounds of it have been folded so
   far. And rounds after a divergence may be counted as folded.
 
+## Speed
+
+[slow/load.sh](slow/load.sh) writes two logs of 11 million lines, 1 GB in all, and times the program
+on them. On four cores with AVX-512, and with the files in the system's cache, that takes 65 to
+110 ms and 6 MB. About half of the time is the system copying the files. Up to six cores are used,
+and `STET_CORES=1` keeps it to one. The report is the same with any number.
+
+- **Reading.** A *stencil* is cut from one line, and reads others of the same shape into short rows
+  of bytes with a few vector instructions each. Other cores do that for the pieces ahead.
+- **Comparing.** Runs of steps that agree, and the repeats of a waiting loop's pass, are compared on
+  those rows. Wherever there's something to decide, the steps are unpacked and taken one at a time.
+
+So it slows to a few million lines a second if runs are very short: when every few lines there's an
+ignored line, a value that only some lines show, or a word of over 8 bytes. If the words in the first
+4 KB of both logs all have one size, any longer one counts as such a word.
+
 ## What's proved and what's tested
 
-Proved, for every input:
+Proved, for every input, of the rules that decide about single lines and steps:
 - Two steps differ in exactly those fields that aren't timing and are known and unequal in both.
 - A number that's read fits its width, and cutting one to a width keeps exactly its low bits.
 - A pass that's accepted as waiting ends with every logged value as it was when the logs last
@@ -120,8 +137,12 @@ Proved, for every input:
 
 Checked on every run: the counts in the report add up to the number of lines in each log.
 
-Only tested: reading the map and the digits, finding the loops and handlers, telling which log is
-waiting and whether a pass is work, the walk that uses the proved rules, which values a shift
-excuses, the last writer, drift and the report. That includes a toy console and a short polling
-loop, which are both run with generated timing and planted faults, and two logs of two million
-lines.
+Most lines and steps don't go through those rules. That stencils read the same values, that runs are
+compared and measured the same, and that a pass's repeats can be folded with it, is only tested. The
+tests compare each with its plain version on generated logs.
+
+Also only tested: reading the map and the digits, sharing the reading among cores, finding the loops
+and handlers, telling which log is waiting and whether a pass is work, the walk that uses the proved
+rules, which values a shift excuses, the last writer, drift and the report. That includes a toy
+console and a short polling loop, which are both run with generated timing and planted faults, and
+two logs of two million lines.
