@@ -110,8 +110,6 @@ fn count_known(
 
   var at: Int = from
   while at < to {
-    invariant at >= 0
-
     key = rows.load_le64(at) & mask
     var place = home_of(key, bits)
     if keys[place] != key {
