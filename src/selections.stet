@@ -43,6 +43,7 @@ pub fn Selection.set(edit self, slot: Slot, is_selected: Bool) {
 
 // The first of `count` rows that differs, or else `count`. A block has to follow the last of them.
 pub fn Selection.first_difference(self, a: [u8], b: [u8], count: Size) -> Size {
+  if count == 0 { return 0 }
   var end = count * @row_size
   for part, selected in @parts {
     offset = part * block
@@ -55,6 +56,7 @@ pub fn Selection.first_difference(self, a: [u8], b: [u8], count: Size) -> Size {
 
 // Like `first_difference`, from the other end.
 pub fn Selection.last_difference(self, a: [u8], b: [u8], count: Size) -> Size? {
+  if count == 0 { return none }
   var last: Size? = none
   for part, selected in @parts {
     (first, size) = (last else 0, count - (last else 0))

@@ -28,3 +28,10 @@ test "the first and last rows that differ in a selected field are found" (
   expect selection.first_difference(a, b, count) == (rows.first() else Int(count))
   expect selection.last_difference(a, b, count) == rows.last()
 }
+
+test "no rows have no difference, even if a row is longer than the spare block" {
+  packing = Packing.new(List.filled(17, Field { name: "r", width: 64, role: :value }))
+  (selection, spare) = (Selection.of(packing, _ => true), [u8(0); block])
+  expect selection.first_difference(spare, spare, 0) == 0
+  expect selection.last_difference(spare, spare, 0) is none
+}
