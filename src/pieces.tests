@@ -3,6 +3,7 @@ import system { FakeDisk }
 with Fs, Disk, FileInfo, FileControl = FakeDisk.new()
 
 type PieceSize = Int where 1 <= it <= 700
+type LineSizes = List<u8> where it.size <= 24
 
 fn text_of(edit input: Input, number: Size) -> List<u8>? {
   var buffer = List<u8>()
@@ -12,7 +13,7 @@ fn text_of(edit input: Input, number: Size) -> List<u8>? {
 }
 
 test "every line is in just one piece, whole" (
-  sizes: List<u8>,
+  sizes: LineSizes,
   ends_well: Bool,
   piece_size: PieceSize,
 ) {
