@@ -5,7 +5,10 @@
   the logs show no value changing in a wait that has a long pause, a trip round the main loop may be
   the shorter, and then the wrong log is folded. Should a map be able to name its waits?
 - **Rounds in which nothing has to wait.** Such a main loop looks just like a wait, so a round of it
-  may be folded in both logs around a shifted interrupt. Naming the waits would settle that too.
+  may be folded in both logs around a shifted interrupt, against rule 9. Until the other log's round
+  is folded too, one is a round ahead. If that one leaves the loop before the other reaches a wrong
+  value, the divergence is reported where it leaves, and the wrong value itself isn't shown, against
+  rule 1. Naming the waits would settle that too.
 
 ## Rules that must always hold
 1. A value that really differs is never passed over, and I'm shown the first one.

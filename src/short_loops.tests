@@ -102,11 +102,37 @@ fn Setup.looks_like_one_wait(self) -> Bool {
     and @rounds.all(round => Side.all.all(side => @failed_polls(round, side) == 0))
 }
 
+fn Setup.has_shifted_interrupt(self) -> Bool {
+  @rounds.any(round => round.interrupt_at?.emulator != round.interrupt_at?.reference)
+}
+
+// The steps in a `quiet` round whose first poll succeeds.
+const round_size = 6
+
+// Such a loop may have rounds folded (see NOTES.md), but only whole ones, as many in one log as in
+// the other, and only if an interrupt is shifted.
+fn Setup.expect_only_whole_rounds_folded(self, outcome: Outcome) {
+  passes = outcome.seen.folded_passes.get(0x8000) else Both.same(0)
+  expect passes.emulator == passes.reference
+  expect counts(outcome, :folded) == (round_size * passes.emulator, round_size * passes.reference)
+  expect @has_shifted_interrupt() or passes.emulator == 0
+}
+
 // Polls that both logs make may be folded in both, if an interrupt comes among them.
-test "no work is folded, wherever the interrupts fall" (setup: Setup) {
-  outcome = setup.compare(setup.run_both())
+fn Setup.expect_no_work_folded(self) {
+  outcome = @compare(@run_both())
   expect brief(outcome) == "agreed"
-  if not setup.looks_like_one_wait() { expect_only_polls_folded(outcome, setup.style) }
+  expect outcome.seen.interrupts
+    == @rounds.count(round => round.interrupt_at is not none) + Int(@is_in_handler)
+  if @looks_like_one_wait() {
+    @expect_only_whole_rounds_folded(outcome)
+  } else {
+    expect_only_polls_folded(outcome, @style)
+  }
+}
+
+test "no work is folded, wherever the interrupts fall" (setup: Setup) {
+  setup.expect_no_work_folded()
 }
 
 // How many rounds the log has finished before this line.
@@ -114,16 +140,59 @@ fn rounds_before(log: Poller, line: Int) -> Int {
   log.lines[..line - 1].count(step => step.starts_with("800A"))
 }
 
-test "a wrong value is shown beside the right one from its round" (setup: Setup, fault: Fault) {
-  logs = setup.run_both(fault)
-  outcome = setup.compare(logs)
+fn Setup.expect_fault_shown(self, fault: Fault) {
+  logs = @run_both(fault)
+  outcome = @compare(logs)
   steps = outcome.finding.differing_steps() else panic("expected a divergence: {brief(outcome)}")
-  if setup.looks_like_one_wait() { return }
-
-  for side in Side.all {
-    expect rounds_before(logs.of(side), steps.of(side).line) == Int(fault.round) % setup.rounds.size
+  (wrong, right) = (steps.of(fault.side), steps.of(fault.side.other()))
+  round = Int(fault.round) % @rounds.size
+  wrong_round = rounds_before(logs.of(fault.side), wrong.line)
+  right_round = rounds_before(logs.of(fault.side.other()), right.line)
+  shown = (wrong.values[2], right.values[2])
+  if not @looks_like_one_wait() {
+    expect wrong_round == round and right_round == round
+    expect shown == (:number(0x88), :number(0x80)) or shown == (:number(3), :number(1))
+    return
   }
 
-  shown = (steps.of(fault.side).values[2], steps.of(fault.side.other()).values[2])
-  expect shown == (:number(0x88), :number(0x80)) or shown == (:number(3), :number(1))
+  // A round that's folded puts its log a round ahead, unless that's after the logs have parted.
+  passes = outcome.seen.folded_passes.get(0x8000) else Both.same(0)
+  expect -passes.of(fault.side) <= right_round - round <= passes.of(fault.side.other())
+  expect @has_shifted_interrupt() or right_round == round
+  if right_round < @rounds.size {
+    expect wrong_round == round and shown == (:number(3), :number(1))
+  } else {
+    // The right log has no round left to set beside the wrong one, so they part as it leaves.
+    expect wrong_round <= round
+    expect (wrong.values[0], right.values[0]) == (:number(0x8000), :number(0x9000))
+  }
+}
+
+test "a wrong value is shown beside the right one from its round" (setup: Setup, fault: Fault) {
+  setup.expect_fault_shown(fault)
+}
+
+// A drawn setup seldom looks like one wait, so this makes it so.
+fn Setup.with_no_failed_polls(self) -> Setup {
+  rounds = @rounds.map(round => Round { ..round, extra_polls: Both.same(0) })
+  Setup { ..self, rounds, style: :quiet }
+}
+
+test "a main loop that never waits is only folded by whole rounds" (setup: Setup) {
+  setup.with_no_failed_polls().expect_no_work_folded()
+}
+
+test "a wrong value in a main loop that never waits isn't passed over" (
+  setup: Setup,
+  fault: Fault,
+) {
+  setup.with_no_failed_polls().expect_fault_shown(fault)
+}
+
+test "a wrong last round is reported where it begins, if the other log had a round folded" {
+  interrupts: List<Both<Offset>?> = [none, none, Both { emulator: 1, reference: 0 }, none]
+  rounds = interrupts.map(interrupt_at => Round { extra_polls: Both.same(0), interrupt_at })
+  setup = Setup { rounds, style: :quiet, state: :after, is_in_handler: false }
+  outcome = setup.compare(setup.run_both(Fault { side: :reference, round: 3, is_in_status: false }))
+  expect brief(outcome) == "fields [0, 1] at 29/23" and counts(outcome, :folded) == (round_size, 0)
 }
