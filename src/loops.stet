@@ -6,8 +6,98 @@ import ./fields { Both, Field, Pair, Side, Step }
 import ./maps { Machine }
 import ./values { differ }
 
+spec fn is_same_in(field: Int, a: Step, b: Step) -> Bool {
+  0 <= field < min(a.values.size, b.values.size) and a.values[field] == b.values[field]
+}
+
+// The same address, kind and values.
+pub spec fn is_repeat(fields: [Field], a: Step, b: Step) -> Bool {
+  every at in 0..fields.size {
+    if fields[at].role is not :cycles | :timing { is_same_in(at, a, b) }
+  }
+}
+
+spec fn changes_nothing(fields: [Field], a: Step, b: Step) -> Bool {
+  every at in 0..fields.size {
+    if fields[at].role is :value | :flags | :stack { is_same_in(at, a, b) }
+  }
+}
+
+spec fn is_same_place(machine: Machine, a: Step, b: Step) -> Bool {
+  a.values.get(machine.address) == b.values.get(machine.address)
+}
+
+// The pass ends where `start` is, or else what follows it begins it again.
+spec fn is_loop(machine: Machine, start: Step, pass: [Frozen<Step>], next: Frozen<Step>?) -> Bool {
+  pass.size > 0
+    and (is_same_place(machine, pass[pass.size - 1].value, start)
+      or (machine.state is :after
+        and next is some(step)
+        and is_same_place(machine, step.value, pass[0].value)))
+}
+
+spec fn was_just_compared(
+  fields: [Field],
+  history: Deque<Pair>,
+  side: Side,
+  pass: [Frozen<Step>],
+) -> Bool {
+  pass.size <= history.size and every at in 0..pass.size {
+    is_repeat(fields, history[history.size - pass.size + at].of(side).value, pass[at].value)
+  }
+}
+
+// It's a loop that either changes nothing, or is the work that was just compared over again.
+spec fn is_spare(
+  machine: Machine,
+  history: Deque<Pair>,
+  side: Side,
+  pass: [Frozen<Step>],
+  next: Frozen<Step>?,
+) -> Bool {
+  if history.size == 0 { return false }
+  start = history[history.size - 1].of(side).value
+  is_idle = every step in pass { changes_nothing(machine.fields, start, step.value) }
+  is_loop(machine, start, pass, next)
+    and (is_idle or was_just_compared(machine.fields, history, side, pass))
+}
+
+spec fn lacks_nothing(fields: [Field], history: Deque<Pair>, side: Side) -> Bool {
+  every at in 0..history.size {
+    every field in 0..fields.size {
+      if fields[field].role is :value | :flags | :stack {
+        history[at].of(side).values.get(field) is not some(:unknown)
+      }
+    }
+  }
+}
+
+// The logs have gone round together twice, and the other one's value in a field that this one lacks
+// changed the first time. The second time doesn't count, since the wait may have ended in it.
+spec fn counts_unseen(
+  machine: Machine,
+  history: Deque<Pair>,
+  side: Side,
+  pass: [Frozen<Step>],
+  field: Int,
+) -> Bool {
+  if pass.size == 0 or history.size <= 2 * pass.size { return false }
+  first = history[history.size - 1 - 2 * pass.size]
+  second = history[history.size - 1 - pass.size]
+  is_same_place(machine, first.emulator.value, second.emulator.value)
+    and is_same_place(machine, second.emulator.value, history[history.size - 1].emulator.value)
+    and is_same_place(machine, second.of(side).value, pass[pass.size - 1].value)
+    and machine.fields.get(field)?.role is some(:value | :flags | :stack)
+    and second.of(side).values.get(field) is some(:unknown)
+    and first.of(side.other()).values.get(field) is some(earlier)
+    and second.of(side.other()).values.get(field) is some(later)
+    and differ(earlier, later)
+}
+
 // Here an unknown value only equals another unknown, so a line that logs a store isn't idle.
 pub fn is_same_but_for_timing(fields: [Field], a: Step, b: Step) -> Bool {
+  claim result == is_repeat(fields, a, b)
+
   for at, field in fields {
     if not field.role.is_timing and a.values[at] != b.values[at] { return false }
   }
@@ -16,6 +106,8 @@ pub fn is_same_but_for_timing(fields: [Field], a: Step, b: Step) -> Bool {
 }
 
 fn holds_same_state(fields: [Field], a: Step, b: Step) -> Bool {
+  claim result == changes_nothing(fields, a, b)
+
   for at, field in fields {
     if field.role.is_state and a.values[at] != b.values[at] { return false }
   }
@@ -55,6 +147,18 @@ pub fn is_waiting(
     }
   }
 
+  claim if result { is_spare(machine, history, side, pass, following.of(side)) }
+
+  // Every such pass is folded, unless its log lacks a value.
+  claim if is_spare(machine, history, side, pass, following.of(side))
+      and lacks_nothing(machine.fields, history, side) {
+    result
+  }
+
+  claim every field in 0..machine.fields.size {
+    if counts_unseen(machine, history, side, pass, field) { not result }
+  }
+
   if history.is_empty() { return false }
   start = history[history.size - 1].of(side).value
   if not comes_back(machine, start, pass, following.of(side)) { return false }
@@ -83,6 +187,11 @@ fn comes_back(
   pass: [Frozen<Step>],
   following: Frozen<Step>?,
 ) -> Bool {
+  require pass.size > 0
+  claim result
+    == (changes_nothing(machine.fields, start, pass[pass.size - 1].value)
+      and is_loop(machine, start, pass, following))
+
   last = pass[pass.size - 1].value
   if not holds_same_state(machine.fields, start, last) { return false }
   if machine.address_of(last) == machine.address_of(start) { return true }
@@ -99,6 +208,8 @@ fn repeats_history(
   side: Side,
   pass: [Frozen<Step>],
 ) -> Bool {
+  claim result == was_just_compared(fields, history, side, pass)
+
   if pass.size > history.size { return false }
   for at, step in pass {
     earlier = history[history.size - pass.size + at].of(side)
@@ -118,6 +229,11 @@ fn other_log_shows_change(
   pass: [Frozen<Step>],
   other_next: Frozen<Step>?,
 ) -> Bool {
+  claim if lacks_nothing(machine.fields, history, side) { not result }
+  claim every field in 0..machine.fields.size {
+    if counts_unseen(machine, history, side, pass, field) { result }
+  }
+
   size = pass.size
   end = if has_earlier_pass(machine, history, history.size - 1, size) {
     history.size - size
@@ -126,6 +242,10 @@ fn other_log_shows_change(
   }
 
   for at in max(end - size, 0)..end {
+    invariant every field in 0..machine.fields.size {
+      if counts_unseen(machine, history, side, pass, field) { at < end }
+    }
+
     own = history[at].of(side).value
     if not pass.any(step => machine.address_of(step.value) == machine.address_of(own)) { continue }
 
@@ -141,6 +261,10 @@ fn other_log_shows_change(
     earlier = history.get(from)?.of(side.other()) else continue
     later = (history.get(to)?.of(side.other()) else other_next) else continue
     for position, field in machine.fields {
+      invariant every done in 0..position {
+        at < end - 1 or not counts_unseen(machine, history, side, pass, done)
+      }
+
       is_hidden = field.role.is_state and not own.values[position].is_known()
       if is_hidden and differ(earlier.values[position], later.values[position]) { return true }
     }
