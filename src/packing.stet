@@ -14,10 +14,38 @@ pub type Packing {
   pub readonly cycles: Size?,
   pub readonly row_size: Size,
 }
+  claim @slots.size == @fields.size
+  claim are_laid_out(@slots, @row_size)
+  claim every at in 0..@fields.size { @slots[at].suits(@fields[at]) }
+  claim if @cycles is some(at) { @fields.get(at)?.role == :cycles }
+
+// The slots are inside a row and don't overlap, and each mask covers just its slot's bytes.
+pub spec fn are_laid_out(slots: [Slot], row_size: Int) -> Bool {
+  (every slot in slots {
+    slot.offset + slot.size <= row_size and slot.is_masked_exactly()
+  })
+    and every later in 0..slots.size {
+      every at in 0..later { slots[at].offset + slots[at].size <= slots[later].offset }
+    }
+}
+
+pub spec fn Slot.is_masked_exactly(self) -> Bool {
+  @mask == if @size == 0 { 0 } else { u64.max_value() >> (64 - 8 * @size) }
+}
+
+// A slot has room for every bit of its field.
+pub spec fn Slot.suits(self, field: Field) -> Bool {
+  if field.role is :cycles { @size == 0 } else { 8 * @size >= (field.width else 0) }
+}
 
 pub fn Packing.new(fields: [Field], word_size: SlotSize = 8) -> Packing {
+  claim result.fields == fields
+
   var slots = List<Slot>(), row_size = 0
-  for field in fields {
+  for done, field in fields {
+    invariant slots.size == done and are_laid_out(slots, row_size)
+    invariant every at in 0..done { slots[at].suits(fields[at]) }
+
     size = if field.role is :cycles { 0 } else { field.width?.ceil_div(8) else word_size }
     mask = if size == 0 { 0 } else { u64.max_value() >> (64 - 8 * size) }
     slots.push(Slot { offset: row_size, size, mask })
