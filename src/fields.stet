@@ -15,6 +15,15 @@ pub table Role | is_state: Bool | is_timing: Bool | is_unique: Bool | may_be_tex
 // A field with no width holds a word.
 pub data Field { name: Text, width: Width?, role: Role }
 
+// A value that a log could give for this field.
+pub spec fn Field.admits(self, value: Value) -> Bool {
+  match value {
+    :unknown => true
+    :number(number) => @width is some(width) and (width == 64 or number >> width == 0)
+    :word(_) => @width is none and @role is not :cycles
+  }
+}
+
 // One line of a log. It has a value for each field, in the order that the map declares them.
 pub data Step { line: Int, values: List<Value> }
 

@@ -1,4 +1,6 @@
 // Packs a step's values into a short row of bytes, so that many steps can be compared at once.
+part proofs/packing
+
 import ./fields { Field }
 import ./values { Value }
 
@@ -64,8 +66,48 @@ pub fn word_size_for(sampled_sizes: Set<Int>) -> SlotSize {
 expect word_size_for(Set.of([3])) == 3
 expect word_size_for(each(Set.of([2, 4]), Set.of([9]), Set<Int>())) == 8
 
+// The little-endian number in `size` bytes from `at`.
+pub spec fn number_in(bytes: [u8], at: Int, size: Int) -> u64 {
+  opaque
+
+  byte_in(bytes, at, size, 0)
+    | (byte_in(bytes, at, size, 1) <<% 8)
+    | (byte_in(bytes, at, size, 2) <<% 16)
+    | (byte_in(bytes, at, size, 3) <<% 24)
+    | (byte_in(bytes, at, size, 4) <<% 32)
+    | (byte_in(bytes, at, size, 5) <<% 40)
+    | (byte_in(bytes, at, size, 6) <<% 48)
+    | (byte_in(bytes, at, size, 7) <<% 56)
+}
+
+spec fn byte_in(bytes: [u8], at: Int, size: Int, place: Int) -> u64 {
+  if place < size { u64(bytes.get(at + place) else 0) } else { 0 }
+}
+
+// The value that a slot's number stands for.
+pub spec fn meaning(field: Field, packed: u64) -> Value {
+  opaque
+
+  if field.width is not none { return :number(packed) }
+  bytes = packed.le_bytes()
+  if bytes[..(packed.bit_width() + 7) / 8].utf8() is some(word) { :word(word) } else { :unknown }
+}
+
 // Returns none for a value that a row can't hold: an unknown one, or a word that doesn't fit.
 pub fn Packing.pack(self, field: Int, value: Value) -> u64? {
+  require 0 <= field < @fields.size
+  claim if value is :number(number) { result == number }
+
+  // Nothing is lost in packing a value.
+  claim if result is some(packed) and @fields[field].admits(value) {
+    meaning(@fields[field], packed) == value
+      and (@fields[field].role is :cycles or packed & @slots[field].mask == packed)
+  }
+
+  proof if value is :word(word) and word.size <= @slots[field].size and not word.has(0) {
+    word_reads_back(@fields[field], @slots[field], word, word.bytes.load_le64_padded())
+  }
+
   match value {
     :unknown => none
     :number(number) => number
@@ -78,6 +120,9 @@ pub fn Packing.pack(self, field: Int, value: Value) -> u64? {
 }
 
 pub inline fn Packing.unpack(self, field: Int, packed: u64) -> Value {
+  require 0 <= field < @fields.size
+  claim result == meaning(@fields[field], packed)
+
   if @fields[field].width is not none { return :number(packed) }
   bytes = packed.le_bytes()
   :word(bytes[..packed.bit_width().ceil_div(8)].utf8() else panic("only a word is packed as one"))
