@@ -1,7 +1,7 @@
 // Packs a step's values into a short row of bytes, so that many steps can be compared at once.
 part proofs/packing
 
-import ./fields { Field }
+import ./fields { Field, Step }
 import ./values { Value }
 
 pub type SlotSize = Int where 0 <= it <= 8
@@ -19,7 +19,7 @@ pub type Packing {
   claim @slots.size == @fields.size
   claim are_laid_out(@slots, @row_size)
   claim every at in 0..@fields.size { @slots[at].suits(@fields[at]) }
-  claim if @cycles is some(at) { @fields.get(at)?.role == :cycles }
+  claim @cycles == @fields.find_where(field => field.role is :cycles)
 
 // The slots are inside a row and don't overlap, and each mask covers just its slot's bytes.
 pub spec fn are_laid_out(slots: [Slot], row_size: Int) -> Bool {
@@ -91,6 +91,13 @@ pub spec fn meaning(field: Field, packed: u64) -> Value {
   if field.width is not none { return :number(packed) }
   bytes = packed.le_bytes()
   if bytes[..(packed.bit_width() + 7) / 8].utf8() is some(word) { :word(word) } else { :unknown }
+}
+
+// A map has at most one cycle count, and a log gives only values that their fields admit.
+pub spec fn Packing.can_hold(self, step: Step) -> Bool {
+  step.values.size == @fields.size and every at, field in @fields {
+    field.admits(step.values[at]) and (field.role is not :cycles or at == @cycles)
+  }
 }
 
 // Returns none for a value that a row can't hold: an unknown one, or a word that doesn't fit.
