@@ -11,6 +11,7 @@ pub data Parked {
 }
 
 pub type Backlog { parked: Deque<Parked> = Deque(), pub readonly steps: Int = 0 }
+  claim @steps == @parked.items().sum(parked => parked.handler.trace.steps_left())
 
 pub fn Backlog.new() -> Backlog { Backlog {} }
 

@@ -19,12 +19,17 @@ pub type Log {
   lines: Int,
   tally: Tally,
   first_cut_lines: List<Int?>,
-  last: Unreadable? = none,  // The line that ends the steps, once it has been loaded.
+  last: Unreadable? = none,              // The line that ends the steps, once it has been loaded.
+  pub readonly is_at_end: Bool = false,  // Whether every one of its steps has been loaded.
   // The log seems to end at this line. It's only an error if the comparison gets that far.
   pub readonly unreadable: Unreadable? = none,
   // The last line, if it has no line ending, as when an emulator dies while writing it.
   pub readonly unfinished_line: Int? = none,
 }
+  claim @unreadable is none or @last is not none
+
+// It has no more steps to give.
+pub spec fn Log.is_over(self) -> Bool { @is_at_end or @unreadable is not none }
 
 pub data Summary {
   tally: Tally,
@@ -104,9 +109,27 @@ pub fn Log.new(side: Side, take opened: Opened, machine: Machine, packing: Froze
 // Adds more steps to the tape, and gives the landmarks among them to `note`. Returns false at the
 // end of the log, or from an unreadable line on. The caller has to count each step that it's given.
 pub fn Log.load(edit self, edit tape: Tape, note: fn(Int)) -> Bool {
+  claim tape.extends(old tape)
+  claim if succeeds {
+    result == (tape.end > old tape.end) and (result or @is_over())
+  }
+
+  claim if (old self).is_over() { @is_over() and tape.end == old tape.end }
+
+  // It's only at its end once the feed has said so.
+  claim old @is_at_end or not @is_at_end or last feeds.next_batch returned none
+
   start = tape.end
-  while tape.end == start and @last is none {
-    var batch = feeds.next_batch(@side, is_counting: false, spent: @spent.take()) else break
+  while tape.end == start and @last is none and not @is_at_end {
+    invariant tape.extends(old tape)
+    invariant @unreadable == old @unreadable and @is_at_end == old @is_at_end
+    invariant if (old self).is_over() { tape.end == start and @last == old @last }
+
+    var batch = feeds.next_batch(@side, is_counting: false, spent: @spent.take()) else {
+      @is_at_end = true
+      break
+    }
+
     tape.absorb(edit batch.tape, lines_before: @lines)
     for index in batch.landmarks { note(start + index) }
     for field, line in batch.first_cut_lines {

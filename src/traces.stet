@@ -11,6 +11,7 @@ import ./maps { Machine }
 import ./shifts { Surroundings }
 import ./tallies { Tally }
 import ./tapes { Tape }
+import ./values { Value }
 import ./writers { Writers }
 
 // A step that enters a handler is `open` until its return has been read. Then it has the handler's
@@ -42,6 +43,44 @@ pub type Trace {
   // The entry of a handler that was taken though its end is out of reach. Nothing follows that.
   pub readonly lost_in: Frozen<Step>? = none,
 }
+  claim @tape.start <= @passed
+
+  // A step that has been peeked at is the one that's on the tape.
+  claim every at in 0..@unpacked.size {
+    if @unpacked[at] is some(step) { @has_step(at, step.value) }
+  }
+
+  // Looking ahead passes no step, and changes none.
+  claim every method except [advance, skip, take_handler, finish] { @looks_further_than(old self) }
+
+// The values of the step at this position.
+pub spec fn Trace.values_at(self, at: Int) -> [Value] { @tape.values_at(@passed + at) }
+
+pub spec fn Trace.has_step(self, at: Int, step: Step) -> Bool { @tape.has_step(@passed + at, step) }
+
+pub spec fn Trace.steps_left(self) -> Int { @reached - @passed }
+
+pub spec fn Trace.loaded(self) -> Int { @tape.end - @passed }
+
+// Every step has been passed, up to the log's end or a line that can't be read.
+pub spec fn Trace.is_exhausted(self) -> Bool {
+  @loaded() <= 0 and (@log is none or (@log is some(log) and log.is_over()))
+}
+
+pub spec fn Trace.is_over(self) -> Bool { @is_exhausted() or @lost_in is not none }
+
+pub spec fn Trace.looks_further_than(self, earlier: Trace) -> Bool {
+  @is_steps_after(earlier, 0) and (@is_exhausted() or not earlier.is_exhausted())
+}
+
+// It's the earlier trace, with this many steps passed and perhaps more loaded.
+pub spec fn Trace.is_steps_after(self, earlier: Trace, steps: Int) -> Bool {
+  @passed == earlier.passed + steps
+    and @tape.packing == earlier.tape.packing
+    and @lost_in == earlier.lost_in
+    and @tape.end >= earlier.tape.end
+    and @tape.has_steps_of(earlier.tape, @passed, earlier.tape.end, 0, 0)
+}
 
 // An interrupt's steps, taken out of their log so that they can be compared at another time.
 pub data Handler { around: Surroundings, trace: Trace, returns: Bool }
@@ -69,10 +108,15 @@ pub fn Trace.unpassed(self) -> Int { @reached - @passed }
 
 // Position 0 is the next step. Returns none if the trace ends first.
 pub fn Trace.peek(edit self, at: Int = 0) -> Frozen<Step>? {
+  claim if succeeds and result is some(step) { @has_step(at, step.value) and @lost_in is none }
+  claim if succeeds and at == 0 { (result is none) == @is_over() }
+
   if @has(at) { @unpack(at) } else { none }
 }
 
 pub fn Trace.advance(edit self) {
+  claim @is_steps_after(old self, 1)
+
   step = @unpack(0)
   if @observed == @passed {
     @writers.observe(@machine.value, step)
@@ -84,10 +128,17 @@ pub fn Trace.advance(edit self) {
 }
 
 // Like calling `advance` for each of these steps, but it doesn't unpack them.
-pub fn Trace.skip(edit self, steps: Int) {
+pub fn Trace.skip(edit self, steps: Size) {
+  claim @is_steps_after(old self, steps)
+
   if steps > @unpassed() { panic("a step is read before it's passed") }
   @passed += steps
-  for _ in 0..min(steps, @unpacked.size) { @unpacked.pop_front() }
+  for dropped in 0..min(steps, @unpacked.size) {
+    invariant @unpacked.items() == (old @unpacked).items()[dropped..]
+
+    @unpacked.pop_front()
+  }
+
   while @landmarks.first() is some(landmark) and landmark.index < @passed {
     @landmarks.pop_front()
     @landmarks_read -= 1
@@ -97,6 +148,13 @@ pub fn Trace.skip(edit self, steps: Int) {
 // How many steps from this position on have been loaded, are in one stretch, and neither enter a
 // handler nor return from one. That doesn't read them.
 pub fn Trace.plain_steps(self, at: Int = 0) -> Int {
+  claim result <= 0 or at + result <= @loaded()
+  claim every later in at..at + result {
+    every field in 0..@tape.packing.fields.size {
+      @tape.fixed_at(@passed + later, field) == @tape.fixed_at(@passed + at, field)
+    }
+  }
+
   index = @passed + at
   if index >= @tape.end or @lost_in is not none { return 0 }
   landmark = @landmarks.get(@landmarks_before(index))?.index else @tape.end
@@ -272,8 +330,13 @@ fn Trace.line_at(edit self, at: Int) -> Frozen<Step>? { @peek(at) else @resumed 
 
 // Reads as far as this position. Returns false if the trace ends first.
 pub fn Trace.has(edit self, at: Int) -> Bool {
+  claim if succeeds and at == 0 and not result { @is_over() }
+  claim if succeeds and result { @lost_in is none }
+
   if @lost_in is not none { return false }
   while @unpassed() <= at {
+    invariant @looks_further_than(old self)
+
     if not @read_steps(at + 1 - @unpassed()) { return false }
   }
 
@@ -281,6 +344,8 @@ pub fn Trace.has(edit self, at: Int) -> Bool {
 }
 
 fn Trace.unpack(edit self, at: Int) -> Frozen<Step> {
+  claim @has_step(at, result.value)
+
   while @unpacked.size <= at { @unpacked.push_back(none) }
   if @unpacked[at] is some(step) { return step }
   step = Frozen.of(@tape.step(@passed + at))
@@ -318,6 +383,8 @@ fn Trace.catch_up(edit self) {
 
 // Reads from 1 to `max_steps` more steps, and none past a landmark. Returns false at the log's end.
 fn Trace.read_steps(edit self, max_steps: Int) -> Bool {
+  claim if succeeds and not result and @unpassed() <= 0 { @is_exhausted() }
+
   if @reached == @tape.end and not @load() { return false }
   next = @landmarks.get(@landmarks_read)?.index else @tape.end
   @reached += min(max_steps, min(next + 1, @tape.end) - @reached)
