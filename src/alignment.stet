@@ -3,11 +3,11 @@
 // Steps are paired off while they agree, and a waiting loop is only looked for where they don't. An
 // interrupt's handler is set aside until the other log takes the same interrupt, and then the two
 // handlers are walked through in the same way.
-part agreeing, folding, interrupts, lagging
+part agreeing, counting, folding, interrupts, lagging
 
 import ./backlogs { Backlog, Parked }
 import ./drift { Drift, Run, Unsettled }
-import ./fields { Both, Limit, Pair, Side, Step, differences }
+import ./fields { Both, Field, Limit, Pair, Side, Step, differences }
 import ./findings { Divergence, Ending, Finding, Interrupt, Missed, Suspect, Wait }
 import ./histories { History }
 import ./loops
@@ -15,9 +15,10 @@ import ./maps { Machine }
 import ./packing { Packing }
 import ./selections { Selection }
 import ./shifts { Inheritance }
-import ./tallies { Tally }
-import ./tapes { Fixed, Tape }
+import ./tallies { Reason, Tally }
+import ./tapes { Fixed, Tape, fixed_in }
 import ./traces { Handler, Trace }
+import ./values { Value, differ }
 
 const context_steps = 2
 
@@ -64,6 +65,10 @@ type Walk {
   main_steps: Int = 0,                // How many have been compared outside handlers.
   wait_sizes: Map<u64, Int> = Map(),  // The shortest pass that was folded, by its lowest address.
 }
+  claim @packing.fields == @machine.fields
+  claim covers_values(@untimed, @packing.value, [], [])
+  claim @compared.suits(@packing.value)
+  claim every side: Side { @seen.unknown_counts.of(side).size == @machine.fields.size }
 
 // What the walk remembers of the code that it's in: the main program, or a pair of handlers.
 type Level {
@@ -87,6 +92,8 @@ pub fn compare(
   edit traces: Both<Trace>,
   pace: Pace = :in_bulk,
 ) -> Outcome {
+  require traces.emulator.tape.packing.fields == machine.fields
+
   seen = Observations {
     tallies: Both.same(Tally.new()),
     unknown_counts: Both.same(List.filled(machine.fields.size, 0)),
@@ -125,7 +132,11 @@ fn Walk.new_level(self) -> Level {
 }
 
 fn Walk.run(edit self, edit traces: Both<Trace>, take level: Level) -> Finding {
+  require traces.emulator.tape.packing == @packing, traces.reference.tape.packing == @packing
+
   loop {
+    invariant @can_read(traces)
+
     if @meet_interrupt(edit traces, edit level) { continue }
     if @pace is :in_bulk and @compare_run(edit traces, edit level) { continue }
 
@@ -138,7 +149,7 @@ fn Walk.run(edit self, edit traces: Both<Trace>, take level: Level) -> Finding {
 
       @seen.drift.measure(@machine, around)
       level.history.add_pair(traces, pair)
-      @pass(edit traces, pair)
+      @pass_agreeing(edit traces, pair, level)
       level.agree()
       if level.handlers is none { @count_main_step() }
     } else if not @wait_for_agreement(edit traces, edit level) {
@@ -148,26 +159,25 @@ fn Walk.run(edit self, edit traces: Both<Trace>, take level: Level) -> Finding {
 }
 
 fn next_pair(edit traces: Both<Trace>) -> Pair? {
+  claim traces.emulator.looks_further_than(old traces.emulator)
+  claim traces.reference.looks_further_than(old traces.reference)
+  claim if succeeds and result is some(pair) { are_next(traces, pair) }
+
   Both { emulator: try traces.emulator.peek(), reference: try traces.reference.peek() }
 }
 
 fn Walk.differing(self, pair: Pair, level: Level) -> List<Int> {
+  claim every field: Int {
+    result.has(field) == really_differ(
+      @machine.fields, level.inheritance, pair.emulator.values, pair.reference.values, field,
+    )
+  }
+
   found = differences(@machine.fields, pair.emulator.value, pair.reference.value)
   inheritance = level.inheritance else return found
   found.filter(field => not inheritance.explains(@machine.fields, field, at => {
     Both { emulator: pair.emulator.values[at], reference: pair.reference.values[at] }
   }))
-}
-
-// Moves past two steps that have been compared.
-fn Walk.pass(edit self, edit traces: Both<Trace>, pair: Pair) {
-  for side in Side.all {
-    traces.of(side).advance()
-    @seen.tallies.of(side).add(:compared)
-    for at, value in pair.of(side).values {
-      if not value.is_known() { @seen.unknown_counts.of(side)[at] += 1 }
-    }
-  }
 }
 
 fn Level.agree(edit self) {

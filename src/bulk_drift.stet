@@ -26,6 +26,8 @@ pub fn Drift.measure_all(
   runs: Both<Run>,
   max_steps: Size,
 ) -> Size {
+  claim result <= max_steps
+
   var steps = max_steps
   if machine.cycles is some(field) and is_known_in_both(runs, field) {
     emulator = clock_of(machine, field, runs.emulator) else return 0
@@ -150,6 +152,8 @@ inline fn Clock.jumps(self, at: Int) -> Bool {
 // Lists the steps whose cycles differ. Returns how many steps come before the first that can't be
 // measured, and only lists those.
 simd fn find_drifted(clocks: Both<Clock>, max_steps: Size, edit drifted: List<Size>) -> Size {
+  claim result <= max_steps
+
   simd512.enable()
   drifted.clear()
   for at in 0..max_steps by lanes {

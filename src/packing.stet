@@ -88,9 +88,11 @@ spec fn byte_in(bytes: [u8], at: Int, size: Int, place: Int) -> u64 {
 pub spec fn meaning(field: Field, packed: u64) -> Value {
   opaque
 
+  claim result is not :unknown
+
   if field.width is not none { return :number(packed) }
   bytes = packed.le_bytes()
-  if bytes[..(packed.bit_width() + 7) / 8].utf8() is some(word) { :word(word) } else { :unknown }
+  :word(bytes[..(packed.bit_width() + 7) / 8].utf8() else "")
 }
 
 // A map has at most one cycle count, and a log gives only values that their fields admit.

@@ -22,6 +22,10 @@ pub type Selection {
 // Whether it selects the byte at this offset in each row.
 pub spec fn Selection.picks(self, offset: Int) -> Bool { has_byte(@parts, offset) }
 
+pub spec fn Selection.covers(self, slot: Slot) -> Bool {
+  every offset in slot.offset..slot.offset + slot.size { @picks(offset) }
+}
+
 // Whether two rows have the same bytes wherever it selects one.
 pub spec fn Selection.is_same_row(self, a: [u8], b: [u8], row: Int) -> Bool {
   every offset in 0..@row_size {

@@ -3,6 +3,7 @@ part proofs/tapes
 
 import ./fields { Step }
 import ./packing { Packing, Slot, meaning, number_in }
+import ./selections { Selection }
 import ./values { Value }
 
 // How far past the last row or tick a vector may read or write.
@@ -35,6 +36,10 @@ pub type Tape {
 pub spec fn Tape.value_at(self, index: Int, field: Int) -> Value {
   opaque
 
+  claim if 0 <= field < @packing.fields.size {
+    (result is :unknown) == (@fixed_at(index, field) is some(:unknown))
+  }
+
   if not 0 <= field < @packing.fields.size { return :unknown }
   if @fixed_at(index, field) is some(value) { return value }
   if field == @packing.cycles {
@@ -46,8 +51,15 @@ pub spec fn Tape.value_at(self, index: Int, field: Int) -> Value {
 
 pub spec fn Tape.line_at(self, index: Int) -> Int { @header_at(index).line }
 
+pub spec fn Tape.all_fixed_at(self, index: Int) -> [Fixed] { @header_at(index).fixed }
+
 pub spec fn Tape.fixed_at(self, index: Int, field: Int) -> Value? {
-  fixed_in(@header_at(index).fixed, field)
+  fixed_in(@all_fixed_at(index), field)
+}
+
+pub spec fn fixed_in(fixed: [Fixed], field: Int) -> Value? {
+  at = try fixed.find_where(each => each.field == field)
+  fixed[at].value
 }
 
 pub spec fn Tape.packed_at(self, index: Int, slot: Slot) -> u64 {
@@ -306,6 +318,42 @@ pub fn Tape.packed(self, index: Int, slot: Slot) -> u64 {
   }
 
   @rows.load_le64(@offset_of(index) + slot.offset) & slot.mask
+}
+
+// How many of the `count` steps from `start` on have the same selected values as the other tape's
+// from `other_start` on. It only looks at their rows.
+pub fn Tape.count_same(
+  self,
+  start: Int,
+  other: Tape,
+  other_start: Int,
+  selection: Selection,
+  count: Size,
+) -> Size {
+  proved require other.packing == @packing and selection.row_size == @packing.row_size
+  claim result <= count
+  claim every at in 0..result {
+    every field, slot in @packing.slots {
+      if selection.covers(slot)
+          and field != @packing.cycles
+          and @fixed_at(start + at, field) == other.fixed_at(other_start + at, field) {
+        @value_at(start + at, field) == other.value_at(other_start + at, field)
+      }
+    }
+  }
+
+  same = selection.first_difference(@rows_from(start), other.rows_from(other_start), count)
+  prove every at in 0..same {
+    every slot in @packing.slots {
+      if selection.covers(slot) {
+        @packed_at(start + at, slot) == other.packed_at(other_start + at, slot)
+      }
+    }
+  } by {
+    same_rows_have_same_slots(self, start, other, other_start, selection, at, slot)
+  }
+
+  same
 }
 
 // This and `ticks_from` go on for at least `slack` items past the last step.

@@ -150,9 +150,7 @@ pub fn Trace.skip(edit self, steps: Size) {
 pub fn Trace.plain_steps(self, at: Int = 0) -> Int {
   claim result <= 0 or at + result <= @loaded()
   claim every later in at..at + result {
-    every field in 0..@tape.packing.fields.size {
-      @tape.fixed_at(@passed + later, field) == @tape.fixed_at(@passed + at, field)
-    }
+    @tape.all_fixed_at(@passed + later) == @tape.all_fixed_at(@passed + at)
   }
 
   index = @passed + at

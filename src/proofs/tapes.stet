@@ -13,11 +13,6 @@ spec fn header_in(stretches: [Stretch], index: Int) -> Header {
   Header { line: last.line + index - last.start, fixed: last.fixed, epoch: last.epoch }
 }
 
-spec fn fixed_in(fixed: [Fixed], field: Int) -> Value? {
-  at = try fixed.find_where(each => each.field == field)
-  fixed[at].value
-}
-
 spec fn Tape.header_at(self, index: Int) -> Header { header_in(@stretches, index) }
 
 spec fn Tape.row_at(self, index: Int) -> Int { (index - @origin) * @packing.row_size }
@@ -146,4 +141,36 @@ proof fn earlier_steps_are_kept(tape: Tape, earlier: Tape) {
   claim tape.extends(earlier)
 
   copied_steps_are_same(tape, earlier, earlier.start, earlier.end, 0, 0)
+}
+
+proof fn same_rows_have_same_slots(
+  tape: Tape,
+  start: Int,
+  other: Tape,
+  other_start: Int,
+  selection: Selection,
+  at: Int,
+  slot: Slot,
+) {
+  require other.packing == tape.packing, selection.row_size == tape.packing.row_size
+  require 0 <= tape.row_at(start) <= tape.rows.size,
+    0 <= other.row_at(other_start) <= other.rows.size
+  require 0 <= at, slot.offset + slot.size <= selection.row_size
+  require selection.is_same_row(
+    tape.rows[tape.row_at(start)..],
+    other.rows[other.row_at(other_start)..],
+    at,
+  )
+  claim if selection.covers(slot) {
+    tape.packed_at(start + at, slot) == other.packed_at(other_start + at, slot)
+  }
+
+  if not selection.covers(slot) { return }
+  (first, other_first) =
+    (tape.row_at(start + at) + slot.offset, other.row_at(other_start + at) + slot.offset)
+  prove every k in 0..slot.size { tape.rows.get(first + k) == other.rows.get(other_first + k) } by {
+    prove selection.picks(slot.offset + k)
+  }
+
+  packing.same_bytes_same_number(tape.rows, first, other.rows, other_first, slot.size)
 }

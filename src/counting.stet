@@ -1,0 +1,160 @@
+// How the walk moves past steps and counts them. Each function's callers have to prove that the
+// steps deserve the reason that it counts them under.
+part of alignment
+
+// Both steps know the field, it isn't timing, their values differ, and no shift accounts for that.
+spec fn really_differ(
+  fields: [Field],
+  inheritance: Inheritance?,
+  emulator: [Value],
+  reference: [Value],
+  field: Int,
+) -> Bool {
+  0 <= field < fields.size
+    and fields[field].role is not :cycles | :timing
+    and differ(value_in(emulator, field), value_in(reference, field))
+    and not (inheritance is some(shifted) and shifted.accounts_for(fields, field, at => {
+      Both { emulator: value_in(emulator, at), reference: value_in(reference, at) }
+    }))
+}
+
+spec fn value_in(values: [Value], field: Int) -> Value { values.get(field) else :unknown }
+
+spec fn agree(
+  fields: [Field],
+  inheritance: Inheritance?,
+  emulator: [Value],
+  reference: [Value],
+) -> Bool {
+  every field in 0..fields.size {
+    not really_differ(fields, inheritance, emulator, reference, field)
+  }
+}
+
+spec fn Walk.agree_at(self, traces: Both<Trace>, inheritance: Inheritance?, at: Int) -> Bool {
+  at < traces.emulator.loaded()
+    and at < traces.reference.loaded()
+    and agree(
+      @machine.fields,
+      inheritance,
+      traces.emulator.values_at(at),
+      traces.reference.values_at(at),
+    )
+}
+
+spec fn are_next(traces: Both<Trace>, pair: Pair) -> Bool {
+  traces.emulator.has_step(0, pair.emulator.value)
+    and traces.reference.has_step(0, pair.reference.value)
+}
+
+spec fn Walk.can_read(self, traces: Both<Trace>) -> Bool {
+  traces.emulator.tape.packing == @packing and traces.reference.tape.packing == @packing
+}
+
+spec fn have_moved(traces: Both<Trace>, earlier: Both<Trace>, steps: Int) -> Bool {
+  traces.emulator.is_steps_after(earlier.emulator, steps)
+    and traces.reference.is_steps_after(earlier.reference, steps)
+}
+
+// The one reason's count has grown by this many lines, and no other has changed.
+spec fn has_counted(tally: Tally, earlier: Tally, reason: Reason, lines: Int) -> Bool {
+  every each: Reason {
+    tally.count(each) == earlier.count(each) + if each == reason { lines } else { 0 }
+  }
+}
+
+spec fn Observations.has_compared(self, earlier: Observations, steps: Int) -> Bool {
+  has_counted(@tallies.emulator, earlier.tallies.emulator, :compared, steps)
+    and has_counted(@tallies.reference, earlier.tallies.reference, :compared, steps)
+}
+
+// Each field that these values lack has been counted as unknown in this many more steps.
+spec fn has_noted_unknowns(counts: [Int], earlier: [Int], values: [Value], steps: Int) -> Bool {
+  counts.size == earlier.size and every field in 0..counts.size {
+    counts[field] == earlier[field] + if values.get(field) is some(:unknown) { steps } else { 0 }
+  }
+}
+
+fn Walk.pass_agreeing(edit self, edit traces: Both<Trace>, pair: Pair, level: Level) {
+  proved require are_next(traces, pair) and @agree_at(traces, level.inheritance, 0)
+  claim have_moved(traces, old traces, 1) and @seen.has_compared(old @seen, 1)
+
+  @pass(edit traces, pair)
+}
+
+// Moves past two steps that have been compared.
+fn Walk.pass(edit self, edit traces: Both<Trace>, pair: Pair) {
+  claim have_moved(traces, old traces, 1) and @seen.has_compared(old @seen, 1)
+  claim every side: Side {
+    has_noted_unknowns(
+      @seen.unknown_counts.of(side),
+      (old @seen).unknown_counts.of(side),
+      pair.of(side).values,
+      1,
+    )
+  }
+
+  for side in [Side.emulator, :reference] {
+    traces.of(side).advance()
+    @seen.tallies.of(side).add(:compared)
+    note_unknowns(edit @seen.unknown_counts.of(side), pair.of(side).values)
+  }
+}
+
+fn note_unknowns(edit counts: [Int], values: [Value]) {
+  claim has_noted_unknowns(counts, old counts, values, 1)
+
+  for at, value in values {
+    if not value.is_known() { counts[at] += 1 }
+  }
+}
+
+// Moves past a run of steps, which have the fixed values that were last selected for.
+fn Walk.pass_run(edit self, edit traces: Both<Trace>, steps: Size, level: Level) {
+  proved require @can_read(traces)
+  proved require every at in 0..steps { @agree_at(traces, level.inheritance, at) }
+  proved require every side: Side {
+    every at in 0..steps {
+      traces.of(side).tape.all_fixed_at(traces.of(side).passed + at) == @compared.fixed.of(side)
+    }
+  }
+
+  claim @can_read(traces)
+  claim if succeeds {
+    have_moved(traces, old traces, steps) and @seen.has_compared(old @seen, steps)
+  }
+
+  claim if succeeds {
+    every side: Side {
+      every at in 0..steps {
+        has_noted_unknowns(
+          @seen.unknown_counts.of(side),
+          (old @seen).unknown_counts.of(side),
+          (old traces).of(side).values_at(at),
+          steps,
+        )
+      }
+    }
+  }
+
+  for side in [Side.emulator, :reference] {
+    _ = traces.of(side).has(steps)
+    traces.of(side).skip(steps)
+
+    // The next step agrees, so its successor is needed. Loading that now lets the next run begin
+    // here.
+    _ = traces.of(side).has(1)
+    @seen.tallies.of(side).add(:compared, steps)
+    note_fixed(edit @seen.unknown_counts.of(side), @compared.fixed.of(side), steps)
+  }
+}
+
+fn note_fixed(edit counts: [Int], fixed: [Fixed], steps: Size) {
+  claim every field in 0..counts.size {
+    counts[field] == (old counts)[field] + if fixed_in(fixed, field) is none { 0 } else { steps }
+  }
+
+  for field, edit count in counts {
+    if fixed.any(each => each.field == field) { count += steps }
+  }
+}
