@@ -94,6 +94,9 @@ pub fn compare(
 ) -> Outcome {
   require traces.emulator.tape.packing.fields == machine.fields
 
+  // Nothing is folded unless it was judged to be a wait, in that log.
+  claim before Walk.fold(pass: pass) { was_judged(pass.side, pass.steps) }
+
   seen = Observations {
     tallies: Both.same(Tally.new()),
     unknown_counts: Both.same(List.filled(machine.fields.size, 0)),
@@ -159,8 +162,7 @@ fn Walk.run(edit self, edit traces: Both<Trace>, take level: Level) -> Finding {
 }
 
 fn next_pair(edit traces: Both<Trace>) -> Pair? {
-  claim traces.emulator.looks_further_than(old traces.emulator)
-  claim traces.reference.looks_further_than(old traces.reference)
+  claim have_looked_ahead(traces, old traces)
   claim if succeeds and result is some(pair) { are_next(traces, pair) }
 
   Both { emulator: try traces.emulator.peek(), reference: try traces.reference.peek() }
@@ -188,6 +190,9 @@ fn Level.agree(edit self) {
 
 // The next steps don't agree, or a trace has ended. Folds a pass of a waiting loop if there is one.
 fn Walk.wait_for_agreement(edit self, edit traces: Both<Trace>, edit level: Level) -> Bool {
+  proved require @can_read(traces)
+  claim @can_read(traces)
+
   if level.parting is none { level.parting = @divergence_here(edit traces, edit level) }
 
   // If both logs had passes to spare they'd be in different loops, so only one of them may wait.

@@ -56,6 +56,11 @@ spec fn have_moved(traces: Both<Trace>, earlier: Both<Trace>, steps: Int) -> Boo
     and traces.reference.is_steps_after(earlier.reference, steps)
 }
 
+spec fn have_looked_ahead(traces: Both<Trace>, earlier: Both<Trace>) -> Bool {
+  traces.emulator.looks_further_than(earlier.emulator)
+    and traces.reference.looks_further_than(earlier.reference)
+}
+
 // The one reason's count has grown by this many lines, and no other has changed.
 spec fn has_counted(tally: Tally, earlier: Tally, reason: Reason, lines: Int) -> Bool {
   every each: Reason {
@@ -157,4 +162,23 @@ fn note_fixed(edit counts: [Int], fixed: [Fixed], steps: Size) {
   for field, edit count in counts {
     if fixed.any(each => each.field == field) { count += steps }
   }
+}
+
+// The trace's next `count` steps are the pass over and over again, apart from timing.
+spec fn Walk.goes_round(self, trace: Trace, pass: [Frozen<Step>], count: Int) -> Bool {
+  every at in 0..count {
+    pass.size > 0
+      and at < trace.loaded()
+      and loops.is_repeat(@machine.fields, pass[at % pass.size].values, trace.values_at(at))
+  }
+}
+
+fn Walk.pass_folded(edit self, edit trace: Trace, side: Side, steps: Size, pass: [Frozen<Step>]) {
+  proved require @goes_round(trace, pass, steps)
+  claim trace.is_steps_after(old trace, steps)
+  claim has_counted(@seen.tallies.of(side), (old @seen).tallies.of(side), :folded, steps)
+  claim @seen.tallies.of(side.other()) == (old @seen).tallies.of(side.other())
+
+  trace.skip(steps)
+  @seen.tallies.of(side).add(:folded, steps)
 }

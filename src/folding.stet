@@ -4,6 +4,19 @@ part of alignment
 // Steps that the log of `side` goes on with, which could be one more pass of a waiting loop.
 data Pass { side: Side, steps: List<Frozen<Step>> }
 
+spec fn was_judged(side: Side, steps: [Frozen<Step>]) -> Bool {
+  any loops.is_waiting(side: judged_side, pass: judged) returned true {
+    judged_side == side and judged == steps
+  }
+}
+
+// The log was searched for a pass of fewer steps than this, and none was found.
+spec fn has_none_shorter(side: Side, size: Int) -> Bool {
+  any Walk.waiting_pass(side: searched, max_steps: limit) returned found {
+    searched == side and size <= (found?.size else limit + 1)
+  }
+}
+
 // A short main loop comes back to the same values too, so both logs may seem to have a pass. The
 // one with the shorter is the one that's waiting. Of two equal ones, it's the first of `sides`.
 fn Walk.shortest_pass(
@@ -12,8 +25,28 @@ fn Walk.shortest_pass(
   sides: [Side],
   edit history: History,
 ) -> Pass? {
+  claim have_looked_ahead(traces, old traces)
+  claim if succeeds and result is some(pass) {
+    sides.has(pass.side) and was_judged(pass.side, pass.steps)
+  }
+
+  claim if succeeds {
+    every side in sides {
+      has_none_shorter(side, result?.steps.size else @limits.max_loop + 1)
+    }
+  }
+
   var shortest: Pass? = none
-  for side in sides {
+  for done, side in sides {
+    invariant have_looked_ahead(traces, old traces)
+    invariant if shortest is some(pass) {
+      sides.has(pass.side) and was_judged(pass.side, pass.steps)
+    }
+
+    invariant every earlier in sides[..done] {
+      has_none_shorter(earlier, shortest?.steps.size else @limits.max_loop + 1)
+    }
+
     max_steps = if shortest is some(pass) { pass.steps.size - 1 } else { @limits.max_loop }
     if @waiting_pass(edit traces, side, edit history, max_steps) is some(steps) {
       shortest = Pass { side, steps }
@@ -25,16 +58,25 @@ fn Walk.shortest_pass(
 
 // Skips one pass of a waiting loop, and any just like it that come straight after.
 fn Walk.fold(edit self, edit traces: Both<Trace>, take pass: Pass, edit level: Level) {
+  proved require @can_read(traces)
+  claim @can_read(traces)
+
   Pass { side, steps } = take pass
   edit trace = traces.of(side)
-  repeats = if @pace is :in_bulk { @repeats_of(edit trace, steps.size) } else { 0 }
-  trace.skip(repeats * steps.size)
-  @seen.tallies.of(side).add(:folded, repeats * steps.size)
+  repeats = if @pace is :in_bulk { @repeats_of(edit trace, steps) } else { 0 }
+  @pass_folded(edit trace, side, repeats * steps.size, steps)
   last_pass = if repeats == 0 { copy steps } else { trace.upcoming(steps.size) }
-  for _ in steps {
-    while trace.interrupt() is some(address) { @take_interrupt(edit trace, side, address, level) }
-    trace.skip(1)
-    @seen.tallies.of(side).add(:folded)
+  for at in 0..steps.size {
+    invariant trace.tape.packing == @packing
+
+    while trace.interrupt() is some(address) {
+      invariant trace.tape.packing == @packing
+
+      @take_interrupt(edit trace, side, address, level)
+    }
+
+    if not @goes_on_with(edit trace, steps[at..=at]) { panic("a pass is folded as it was judged") }
+    @pass_folded(edit trace, side, 1, steps[at..=at])
   }
 
   passes = repeats + 1
@@ -55,13 +97,59 @@ fn Walk.fold(edit self, edit traces: Both<Trace>, take pass: Pass, edit level: L
 
 // How many more passes follow the next one and would be folded for the same reasons. A pass is
 // judged by its steps and the one after it, and folding it changes nothing else that's looked at.
-fn Walk.repeats_of(self, edit trace: Trace, size: Int) -> Int {
+fn Walk.repeats_of(self, edit trace: Trace, pass: [Frozen<Step>]) -> Size {
+  proved require trace.tape.packing == @packing
+  claim trace.looks_further_than(old trace)
+
+  // The next pass and all those are the same as the one that was judged, apart from timing.
+  claim if succeeds and result > 0 { @goes_round(trace, pass, (result + 1) * pass.size + 1) }
+
+  size = pass.size
+  if trace.plain_steps() <= 2 * size or not @goes_on_with(edit trace, pass) { return 0 }
   count = trace.plain_steps() - size
-  if count <= size { return 0 }
-  (rows, later) = (trace.tape.rows_from(trace.passed), trace.tape.rows_from(trace.passed + size))
-  repeats = max(@untimed.first_difference(rows, later, count) - 1, 0) / size
+  same = trace.tape.count_same(trace.passed, trace.tape, trace.passed + size, @untimed, count)
+  repeats = max(same - 1, 0) / size
+  prove every at in 0..same {
+    loops.is_repeat(@machine.fields, trace.values_at(at), trace.values_at(at + size))
+  }
+
+  proof goes_on_round(self, trace, pass, same + size)
   _ = trace.has((repeats + 1) * size)
   repeats
+}
+
+// Whether the trace's next steps are these, apart from timing.
+fn Walk.goes_on_with(self, edit trace: Trace, steps: [Frozen<Step>]) -> Bool {
+  claim trace.looks_further_than(old trace)
+  claim if succeeds and result { @goes_round(trace, steps, steps.size) }
+
+  for at, expected in steps {
+    invariant trace.looks_further_than(old trace) and at <= max(trace.loaded(), 0)
+    invariant every done in 0..at {
+      loops.is_repeat(@machine.fields, steps[done].values, trace.values_at(done))
+    }
+
+    step = trace.peek(at) else return false
+    if not loops.is_same_but_for_timing(@machine.fields, expected.value, step.value) {
+      return false
+    }
+  }
+
+  true
+}
+
+proof fn goes_on_round(walk: Walk, trace: Trace, pass: [Frozen<Step>], count: Int) {
+  require 0 < pass.size <= count <= trace.loaded(), walk.goes_round(trace, pass, pass.size)
+  require every at in 0..count - pass.size {
+    loops.is_repeat(walk.machine.fields, trace.values_at(at), trace.values_at(at + pass.size))
+  }
+
+  claim walk.goes_round(trace, pass, count)
+  decreases count
+
+  if count == pass.size { return }
+  goes_on_round(walk, trace, pass, count - 1)
+  prove (count - 1 - pass.size) % pass.size == (count - 1) % pass.size
 }
 
 // Interrupts may arrive during the pass, and their handlers aren't part of it.
@@ -72,6 +160,11 @@ fn Walk.waiting_pass(
   edit history: History,
   max_steps: Int,
 ) -> List<Frozen<Step>>? {
+  claim have_looked_ahead(traces, old traces)
+  claim if succeeds and result is some(steps) {
+    steps.size <= max_steps and was_judged(side, steps)
+  }
+
   var following = Both.same<Frozen<Step>?>(none)
   if traces.of(side.other()).skip_handlers(0) is some(at) {
     following.of(side.other()) = traces.of(side.other()).peek(at)
@@ -81,6 +174,8 @@ fn Walk.waiting_pass(
   first = try trace.skip_handlers(0)
   var size = 0, next: Int? = first, pass = List<Frozen<Step>>(), unpacked_to = 0
   while size < max_steps {
+    invariant pass.size <= size
+
     at = try next
     if not trace.has(at) { return none }
     max_skip = if @pace is :in_bulk { min(trace.plain_steps(at), max_steps - size) - 1 } else { 0 }

@@ -4,6 +4,9 @@ part of alignment
 // Moves the walk on if a trace's next step enters a handler. Returns false if that step is to be
 // treated like any other.
 fn Walk.meet_interrupt(edit self, edit traces: Both<Trace>, edit level: Level) -> Bool {
+  proved require @can_read(traces)
+  claim @can_read(traces)
+
   addresses = Both {
     emulator: traces.emulator.interrupt(),
     reference: traces.reference.interrupt(),
@@ -41,6 +44,9 @@ fn Walk.meet_interrupt(edit self, edit traces: Both<Trace>, edit level: Level) -
 
 // Compares the trace's next handler with the other log's, or sets it aside until there is one.
 fn Walk.take_interrupt(edit self, edit trace: Trace, side: Side, address: u64, level: Level) {
+  claim trace.tape.packing == old trace.tape.packing
+  claim @packing == old @packing
+
   handler = trace.take_handler()
   if @backlogs.of(side.other()).remove(address) is some(partner) {
     return @compare_handlers(partner, side.other(), handler, level)

@@ -10,6 +10,11 @@ fn Walk.pass_before_interrupt(
   late: Side,
   edit level: Level,
 ) -> Pass? {
+  claim have_looked_ahead(traces, old traces)
+  claim if succeeds and result is some(found) {
+    found.side == late and was_judged(late, found.steps)
+  }
+
   if @backlogs.of(late).oldest() is not none { return none }
   steps = try @waiting_pass(edit traces, late, edit level.history, @limits.max_loop)
   if @waiting_pass(edit traces, late.other(), edit level.history, steps.size - 1) is not none {
@@ -23,6 +28,8 @@ fn Walk.pass_before_interrupt(
 }
 
 fn Walk.is_work(self, edit traces: Both<Trace>, pass: Pass, level: Level) -> Bool {
+  claim have_looked_ahead(traces, old traces)
+
   reach = max(@limits.max_loop, 2 * pass.steps.size)
   if not @has_loop_inside(edit traces, pass, level.history, reach) { return false }
 
@@ -50,6 +57,8 @@ fn Walk.has_loop_inside(
   history: History,
   reach: Int,
 ) -> Bool {
+  claim have_looked_ahead(traces, old traces)
+
   addresses = @route(pass.steps)
   folded_sizes = addresses.filter_map(address => @wait_sizes.get(address))
   if folded_sizes.min() is some(shortest) and shortest <= addresses.size {

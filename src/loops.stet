@@ -4,14 +4,14 @@
 // the log of `side`.
 import ./fields { Both, Field, Pair, Side, Step }
 import ./maps { Machine }
-import ./values { differ }
+import ./values { Value, differ }
 
-spec fn is_same_in(field: Int, a: Step, b: Step) -> Bool {
-  0 <= field < min(a.values.size, b.values.size) and a.values[field] == b.values[field]
+spec fn is_same_in(field: Int, a: [Value], b: [Value]) -> Bool {
+  0 <= field < min(a.size, b.size) and a[field] == b[field]
 }
 
 // The same address, kind and values.
-pub spec fn is_repeat(fields: [Field], a: Step, b: Step) -> Bool {
+pub spec fn is_repeat(fields: [Field], a: [Value], b: [Value]) -> Bool {
   every at in 0..fields.size {
     if fields[at].role is not :cycles | :timing { is_same_in(at, a, b) }
   }
@@ -19,7 +19,7 @@ pub spec fn is_repeat(fields: [Field], a: Step, b: Step) -> Bool {
 
 spec fn changes_nothing(fields: [Field], a: Step, b: Step) -> Bool {
   every at in 0..fields.size {
-    if fields[at].role is :value | :flags | :stack { is_same_in(at, a, b) }
+    if fields[at].role is :value | :flags | :stack { is_same_in(at, a.values, b.values) }
   }
 }
 
@@ -43,7 +43,7 @@ spec fn was_just_compared(
   pass: [Frozen<Step>],
 ) -> Bool {
   pass.size <= history.size and every at in 0..pass.size {
-    is_repeat(fields, history[history.size - pass.size + at].of(side).value, pass[at].value)
+    is_repeat(fields, history[history.size - pass.size + at].of(side).values, pass[at].values)
   }
 }
 
@@ -96,7 +96,7 @@ spec fn counts_unseen(
 
 // Here an unknown value only equals another unknown, so a line that logs a store isn't idle.
 pub fn is_same_but_for_timing(fields: [Field], a: Step, b: Step) -> Bool {
-  claim result == is_repeat(fields, a, b)
+  claim result == is_repeat(fields, a.values, b.values)
 
   for at, field in fields {
     if not field.role.is_timing and a.values[at] != b.values[at] { return false }

@@ -225,6 +225,8 @@ pub fn Trace.add_upcoming(
   start: Int,
   count: Int,
 ) -> Int {
+  claim steps.size <= max(old steps.size, count)
+
   var at = start
   while steps.size < count {
     at = @skip_handlers(at) else break
@@ -262,6 +264,8 @@ pub fn Trace.ends_within_handler_limit(edit self, start: Int) -> Bool {
 
 // Takes out the handler that the next step enters, or as much of it as is within reach.
 pub fn Trace.take_handler(edit self) -> Handler {
+  claim @tape.packing == old @tape.packing
+
   size = @handler_size()
   @catch_up()
   (before, entry) = (copy @latest, @unpack(0))
