@@ -45,6 +45,7 @@ spec fn Walk.runs_agree_at(self, runs: Both<Run>, inheritance: Inheritance?, at:
 fn Walk.compare_run(edit self, edit traces: Both<Trace>, edit level: Level) -> Bool {
   proved require @can_read(traces)
   claim @can_read(traces)
+  claim if succeeds { @stays_complete(old self) }
 
   var available = min(traces.emulator.plain_steps(), traces.reference.plain_steps())
   if level.handlers is none { available = min(available - 1, @steps_until_missed()) + 1 }

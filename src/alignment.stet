@@ -10,6 +10,7 @@ import ./drift { Drift, Run, Unsettled }
 import ./fields { Both, Field, Limit, Pair, Side, Step, differences }
 import ./findings { Divergence, Ending, Finding, Interrupt, Missed, Suspect, Wait }
 import ./histories { History }
+import ./logs
 import ./loops
 import ./maps { Machine }
 import ./packing { Packing }
@@ -68,6 +69,7 @@ type Walk {
   claim @packing.fields == @machine.fields
   claim covers_values(@untimed, @packing.value, [], [])
   claim @compared.suits(@packing.value)
+  claim @seen.tallies.emulator.count(:compared) == @seen.tallies.reference.count(:compared)
   claim every side: Side { @seen.unknown_counts.of(side).size == @machine.fields.size }
 
 // What the walk remembers of the code that it's in: the main program, or a pair of handlers.
@@ -84,7 +86,7 @@ type Level {
 data Waiting { side: Side, from: Frozen<Step>, longest_pass: Int }
 
 // Ends the walk, from however deep in handlers it is.
-type Stop { finding: Finding }
+type Stop { finding: Finding } where finding is not :agreed
 
 pub fn compare(
   machine: Machine,
@@ -93,6 +95,26 @@ pub fn compare(
   pace: Pace = :in_bulk,
 ) -> Outcome {
   require traces.emulator.tape.packing.fields == machine.fields
+
+  // The logs only agree if every step of both was passed, and was either compared or folded.
+  claim if succeeds and result.finding is :agreed {
+    are_exhausted(traces) and result.seen.is_complete()
+  }
+
+  claim if succeeds {
+    result.seen.tallies.emulator.count(:compared) == result.seen.tallies.reference.count(:compared)
+  }
+
+  // No step is counted anywhere else.
+  claim never uses Tally.add except [
+    Walk.pass_agreeing,
+    Walk.pass_divergence,
+    Walk.pass_run,
+    Walk.pass_folded,
+    Walk.count_after_stop,
+    Walk.count_unmatched,
+    logs.Log.load,
+  ]
 
   // Nothing is folded unless it was judged to be a wait, in that log.
   claim before Walk.fold(pass: pass) { was_judged(pass.side, pass.steps) }
@@ -121,10 +143,7 @@ pub fn compare(
   if not finding.is_serious() and lost.first() is some(first) { finding = :lost(first) }
   if finding is :agreed and outstanding.first() is some(first) { finding = :unanswered(first) }
 
-  for side in Side.all {
-    walk.seen.tallies.of(side).add(:unmatched, walk.backlogs.of(side).steps)
-  }
-
+  walk.count_unmatched()
   walk.seen.drift.settle(machine, walk.packing.value, walk.unsettled)
   Outcome { finding, seen: walk.seen, outstanding }
 }
@@ -136,9 +155,12 @@ fn Walk.new_level(self) -> Level {
 
 fn Walk.run(edit self, edit traces: Both<Trace>, take level: Level) -> Finding {
   require traces.emulator.tape.packing == @packing, traces.reference.tape.packing == @packing
+  claim if succeeds and result is :agreed {
+    traces.emulator.is_over() and traces.reference.is_over() and @stays_complete(old self)
+  }
 
   loop {
-    invariant @can_read(traces)
+    invariant @can_read(traces) and @stays_complete(old self)
 
     if @meet_interrupt(edit traces, edit level) { continue }
     if @pace is :in_bulk and @compare_run(edit traces, edit level) { continue }
@@ -163,7 +185,9 @@ fn Walk.run(edit self, edit traces: Both<Trace>, take level: Level) -> Finding {
 
 fn next_pair(edit traces: Both<Trace>) -> Pair? {
   claim have_looked_ahead(traces, old traces)
-  claim if succeeds and result is some(pair) { are_next(traces, pair) }
+  claim if succeeds {
+    if result is some(pair) { are_next(traces, pair) } else { is_either_over(traces) }
+  }
 
   Both { emulator: try traces.emulator.peek(), reference: try traces.reference.peek() }
 }
@@ -192,6 +216,7 @@ fn Level.agree(edit self) {
 fn Walk.wait_for_agreement(edit self, edit traces: Both<Trace>, edit level: Level) -> Bool {
   proved require @can_read(traces)
   claim @can_read(traces)
+  claim if succeeds { @stays_complete(old self) }
 
   if level.parting is none { level.parting = @divergence_here(edit traces, edit level) }
 
@@ -220,6 +245,10 @@ fn Walk.is_back_at(self, waiting: Waiting, step: Frozen<Step>) -> Bool {
 
 // The traces can't be lined up any further, and this says why.
 fn Walk.conclude(edit self, edit traces: Both<Trace>, edit level: Level) -> Finding {
+  claim if succeeds and result is :agreed {
+    traces.emulator.is_over() and traces.reference.is_over() and @stays_complete(old self)
+  }
+
   if level.waiting is some(waiting) and level.parting is some(parting) {
     side = waiting.side
 
@@ -236,11 +265,11 @@ fn Walk.conclude(edit self, edit traces: Both<Trace>, edit level: Level) -> Find
   }
 
   if @divergence_here(edit traces, edit level) is some(divergence) {
-    @pass(edit traces, divergence.steps)
+    @pass_divergence(edit traces, divergence.steps)
     return :diverged(divergence)
   }
 
-  for side in Side.all {
+  for side in [Side.emulator, :reference] {
     next = traces.of(side.other()).peek() else continue
     wait = level.waits.of(side)
     is_overdue = (wait?.steps else 0) > @limits.max_shift
@@ -256,6 +285,9 @@ fn Walk.conclude(edit self, edit traces: Both<Trace>, edit level: Level) -> Find
 
 // Describes how the traces' next steps differ, without passing them. Returns none if one has ended.
 fn Walk.divergence_here(self, edit traces: Both<Trace>, edit level: Level) -> Divergence? {
+  claim have_looked_ahead(traces, old traces)
+  claim if succeeds and result is some(found) { are_next(traces, found.steps) }
+
   steps = try next_pair(edit traces)
   emulator = traces.emulator.writers_after(steps.emulator)
   reference = traces.reference.writers_after(steps.reference)

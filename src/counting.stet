@@ -61,6 +61,26 @@ spec fn have_looked_ahead(traces: Both<Trace>, earlier: Both<Trace>) -> Bool {
     and traces.reference.looks_further_than(earlier.reference)
 }
 
+spec fn is_either_over(traces: Both<Trace>) -> Bool {
+  traces.emulator.is_over() or traces.reference.is_over()
+}
+
+spec fn are_exhausted(traces: Both<Trace>) -> Bool {
+  traces.emulator.is_exhausted() and traces.reference.is_exhausted()
+}
+
+// Every step that has been counted was compared or folded.
+pub spec fn Observations.is_complete(self) -> Bool {
+  every reason: Reason {
+    reason is :compared | :folded
+      or (@tallies.emulator.count(reason) == 0 and @tallies.reference.count(reason) == 0)
+  }
+}
+
+spec fn Walk.stays_complete(self, earlier: Walk) -> Bool {
+  @seen.is_complete() or not earlier.seen.is_complete()
+}
+
 // The one reason's count has grown by this many lines, and no other has changed.
 spec fn has_counted(tally: Tally, earlier: Tally, reason: Reason, lines: Int) -> Bool {
   every each: Reason {
@@ -82,6 +102,14 @@ spec fn has_noted_unknowns(counts: [Int], earlier: [Int], values: [Value], steps
 
 fn Walk.pass_agreeing(edit self, edit traces: Both<Trace>, pair: Pair, level: Level) {
   proved require are_next(traces, pair) and @agree_at(traces, level.inheritance, 0)
+  claim have_moved(traces, old traces, 1) and @seen.has_compared(old @seen, 1)
+
+  @pass(edit traces, pair)
+}
+
+// The steps that a divergence is reported at have been compared too.
+fn Walk.pass_divergence(edit self, edit traces: Both<Trace>, pair: Pair) {
+  proved require are_next(traces, pair)
   claim have_moved(traces, old traces, 1) and @seen.has_compared(old @seen, 1)
 
   @pass(edit traces, pair)
@@ -142,16 +170,24 @@ fn Walk.pass_run(edit self, edit traces: Both<Trace>, steps: Size, level: Level)
     }
   }
 
-  for side in [Side.emulator, :reference] {
-    _ = traces.of(side).has(steps)
-    traces.of(side).skip(steps)
+  skip_run(edit traces.emulator, steps)
+  skip_run(edit traces.reference, steps)
+  @seen.tallies.emulator.add(:compared, steps)
+  @seen.tallies.reference.add(:compared, steps)
+  note_fixed(edit @seen.unknown_counts.emulator, @compared.fixed.emulator, steps)
+  note_fixed(edit @seen.unknown_counts.reference, @compared.fixed.reference, steps)
+}
 
-    // The next step agrees, so its successor is needed. Loading that now lets the next run begin
-    // here.
-    _ = traces.of(side).has(1)
-    @seen.tallies.of(side).add(:compared, steps)
-    note_fixed(edit @seen.unknown_counts.of(side), @compared.fixed.of(side), steps)
-  }
+fn skip_run(edit trace: Trace, steps: Size) {
+  claim trace.tape.packing == old trace.tape.packing
+  claim if succeeds { trace.is_steps_after(old trace, steps) }
+
+  _ = trace.has(steps)
+  trace.skip(steps)
+
+  // The next step agrees, so its successor is needed. Loading that now lets the next run begin
+  // here.
+  _ = trace.has(1)
 }
 
 fn note_fixed(edit counts: [Int], fixed: [Fixed], steps: Size) {
@@ -181,4 +217,25 @@ fn Walk.pass_folded(edit self, edit trace: Trace, side: Side, steps: Size, pass:
 
   trace.skip(steps)
   @seen.tallies.of(side).add(:folded, steps)
+}
+
+fn Walk.count_after_stop(edit self, side: Side, steps: Int) {
+  claim has_counted(@seen.tallies.of(side), (old @seen).tallies.of(side), :after_stop, steps)
+
+  @seen.tallies.of(side).add(:after_stop, steps)
+}
+
+// Counts the steps of the handlers that are still set aside.
+fn Walk.count_unmatched(edit self) {
+  claim every side: Side {
+    has_counted(
+      @seen.tallies.of(side),
+      (old @seen).tallies.of(side),
+      :unmatched,
+      @backlogs.of(side).steps,
+    )
+  }
+
+  @seen.tallies.emulator.add(:unmatched, @backlogs.emulator.steps)
+  @seen.tallies.reference.add(:unmatched, @backlogs.reference.steps)
 }

@@ -60,6 +60,7 @@ fn Walk.shortest_pass(
 fn Walk.fold(edit self, edit traces: Both<Trace>, take pass: Pass, edit level: Level) {
   proved require @can_read(traces)
   claim @can_read(traces)
+  claim if succeeds { @stays_complete(old self) }
 
   Pass { side, steps } = take pass
   edit trace = traces.of(side)
@@ -67,10 +68,10 @@ fn Walk.fold(edit self, edit traces: Both<Trace>, take pass: Pass, edit level: L
   @pass_folded(edit trace, side, repeats * steps.size, steps)
   last_pass = if repeats == 0 { copy steps } else { trace.upcoming(steps.size) }
   for at in 0..steps.size {
-    invariant trace.tape.packing == @packing
+    invariant trace.tape.packing == @packing and @stays_complete(old self)
 
     while trace.interrupt() is some(address) {
-      invariant trace.tape.packing == @packing
+      invariant trace.tape.packing == @packing and @stays_complete(old self)
 
       @take_interrupt(edit trace, side, address, level)
     }

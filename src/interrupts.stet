@@ -6,6 +6,7 @@ part of alignment
 fn Walk.meet_interrupt(edit self, edit traces: Both<Trace>, edit level: Level) -> Bool {
   proved require @can_read(traces)
   claim @can_read(traces)
+  claim if succeeds { @stays_complete(old self) }
 
   addresses = Both {
     emulator: traces.emulator.interrupt(),
@@ -46,6 +47,7 @@ fn Walk.meet_interrupt(edit self, edit traces: Both<Trace>, edit level: Level) -
 fn Walk.take_interrupt(edit self, edit trace: Trace, side: Side, address: u64, level: Level) {
   claim trace.tape.packing == old trace.tape.packing
   claim @packing == old @packing
+  claim if succeeds { @stays_complete(old self) }
 
   handler = trace.take_handler()
   if @backlogs.of(side.other()).remove(address) is some(partner) {
@@ -79,6 +81,8 @@ fn Walk.compare_handlers(
   take late: Handler,
   outer: Level,
 ) {
+  claim if succeeds { @stays_complete(old self) }
+
   shift = @main_steps - parked.main_steps
   is_shifted = @progress() != parked.progress or outer.inheritance is not none
   handlers = Both.led_by(early, take parked.handler, late)
@@ -107,9 +111,7 @@ fn Walk.compare_handlers(
 
   if finding is :agreed { return }
 
-  for side in Side.all {
-    @seen.tallies.of(side).add(:after_stop, traces.of(side).unpassed())
-  }
+  for side in Side.all { @count_after_stop(side, traces.of(side).unpassed()) }
 
   if finding is :ended(Ending { side, .. }) and returns.of(side) {
     fail Stop { finding: :lost(Interrupt { side: side.other(), entry: entries.of(side.other()) }) }
@@ -155,7 +157,16 @@ fn Walk.oldest_interrupt(self, side: Side) -> Interrupt? {
 // If the walk stopped while one log was still owed an interrupt, that may be the real fault. This
 // reads on to find out, and returns the finding that should be reported.
 fn Walk.settle(edit self, edit traces: Both<Trace>, take finding: Finding) -> Finding {
+  claim if succeeds and result is :agreed { old finding is :agreed }
+  claim if succeeds and result is :agreed and are_exhausted(old traces) {
+    are_exhausted(traces) and @stays_complete(old self)
+  }
+
   for late in Side.all {
+    invariant if finding is :agreed and are_exhausted(old traces) {
+      are_exhausted(traces) and @stays_complete(old self)
+    }
+
     owed = @oldest_interrupt(late.other()) else continue
     if not finding.may_follow_from(owed) { continue }
 
@@ -176,7 +187,11 @@ fn Walk.settle(edit self, edit traces: Both<Trace>, take finding: Finding) -> Fi
 }
 
 fn Walk.catch_up(edit self, edit trace: Trace, late: Side) {
+  claim if (old trace).is_exhausted() { trace.is_exhausted() and @stays_complete(old self) }
+
   loop {
+    invariant if (old trace).is_exhausted() { trace.is_exhausted() and @stays_complete(old self) }
+
     match @skip_to_owed_interrupt(edit trace, late) {
       :found(address) => @take_interrupt(edit trace, late, address, @new_level())
       :overdue(interrupt) => fail Stop { finding: :missed(Missed { interrupt }) }
@@ -189,10 +204,16 @@ type Search = found(u64) | overdue(Interrupt) | nothing_left
 
 // Passes over steps, without comparing them, as far as an interrupt that the other log has taken.
 fn Walk.skip_to_owed_interrupt(edit self, edit trace: Trace, late: Side) -> Search {
+  claim if (old trace).is_exhausted() {
+    trace.is_exhausted() and @stays_complete(old self) and not (succeeds and result is :found(_))
+  }
+
   interrupt = @oldest_interrupt(late.other()) else return :nothing_left
   parked = @backlogs.of(late.other()).oldest() else panic("there's an oldest interrupt")
   waited = @seen.tallies.of(late).count(:folded) - parked.other_folded
   for steps in @main_steps - parked.main_steps..=@limits.max_shift {
+    invariant if (old trace).is_exhausted() { trace.is_exhausted() and @stays_complete(old self) }
+
     // Waiting doesn't make an interrupt late, unless the log ends and it never came.
     if trace.peek() is none {
       return if steps + waited > @limits.max_shift { :overdue(interrupt) } else { :nothing_left }
@@ -200,10 +221,10 @@ fn Walk.skip_to_owed_interrupt(edit self, edit trace: Trace, late: Side) -> Sear
 
     if trace.interrupt() is some(address) {
       if @backlogs.of(late.other()).has(address) { return :found(address) }
-      @seen.tallies.of(late).add(:after_stop, trace.take_handler().trace.unpassed())
+      @count_after_stop(late, trace.take_handler().trace.unpassed())
     } else {
       trace.advance()
-      @seen.tallies.of(late).add(:after_stop)
+      @count_after_stop(late, 1)
     }
   }
 

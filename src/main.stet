@@ -84,6 +84,13 @@ fn print(text: Str) {
 
 // Returns the exit code.
 fn run(options: Options) -> u8 {
+  // It only says that the logs agree if the walk did, and no line stopped either from being read.
+  claim if succeeds and result == 0 {
+    any alignment.compare(traces: traces) returned outcome {
+      outcome.finding is :agreed and traces.emulator.is_at_end() and traces.reference.is_at_end()
+    }
+  }
+
   if options.emulator.file() is none and options.reference.file() is none {
     fail BadInput { message: "only one log can come from standard input" }
   }

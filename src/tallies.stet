@@ -17,7 +17,7 @@ pub type Tally { counts: List<Int>, pub readonly total: Int }
   claim @total == @counts.sum()
 
 pub fn Tally.new() -> Tally {
-  claim result.total == 0
+  claim result.total == 0 and every reason: Reason { result.count(reason) == 0 }
 
   Tally { counts: List.filled(Reason.all.size, 0), total: 0 }
 }

@@ -67,6 +67,12 @@ pub spec fn Trace.is_exhausted(self) -> Bool {
   @loaded() <= 0 and (@log is none or (@log is some(log) and log.is_over()))
 }
 
+// Every step has been passed, and every line could be read.
+pub spec fn Trace.is_at_end(self) -> Bool {
+  @loaded() <= 0
+    and (@log is none or (@log is some(log) and log.is_at_end and log.unreadable is none))
+}
+
 pub spec fn Trace.is_over(self) -> Bool { @is_exhausted() or @lost_in is not none }
 
 pub spec fn Trace.looks_further_than(self, earlier: Trace) -> Bool {
