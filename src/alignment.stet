@@ -199,6 +199,9 @@ fn Walk.differing(self, pair: Pair, level: Level) -> List<Int> {
     )
   }
 
+  claim result.is_empty()
+    == agree(@machine.fields, level.inheritance, pair.emulator.values, pair.reference.values)
+
   found = differences(@machine.fields, pair.emulator.value, pair.reference.value)
   inheritance = level.inheritance else return found
   found.filter(field => not inheritance.explains(@machine.fields, field, at => {
@@ -214,9 +217,11 @@ fn Level.agree(edit self) {
 
 // The next steps don't agree, or a trace has ended. Folds a pass of a waiting loop if there is one.
 fn Walk.wait_for_agreement(edit self, edit traces: Both<Trace>, edit level: Level) -> Bool {
-  proved require @can_read(traces)
-  claim @can_read(traces)
-  claim if succeeds { @stays_complete(old self) }
+  proved require @can_read(traces) and @are_apart(traces, level)
+  claim @can_read(traces) and level.inheritance == old level.inheritance
+  claim if succeeds {
+    @stays_complete(old self) and (result or @are_apart(traces, level))
+  }
 
   if level.parting is none { level.parting = @divergence_here(edit traces, edit level) }
 
@@ -245,6 +250,7 @@ fn Walk.is_back_at(self, waiting: Waiting, step: Frozen<Step>) -> Bool {
 
 // The traces can't be lined up any further, and this says why.
 fn Walk.conclude(edit self, edit traces: Both<Trace>, edit level: Level) -> Finding {
+  proved require @are_apart(traces, level)
   claim if succeeds and result is :agreed {
     traces.emulator.is_over() and traces.reference.is_over() and @stays_complete(old self)
   }
@@ -265,7 +271,7 @@ fn Walk.conclude(edit self, edit traces: Both<Trace>, edit level: Level) -> Find
   }
 
   if @divergence_here(edit traces, edit level) is some(divergence) {
-    @pass_divergence(edit traces, divergence.steps)
+    @pass_divergence(edit traces, divergence.steps, level)
     return :diverged(divergence)
   }
 
@@ -285,8 +291,18 @@ fn Walk.conclude(edit self, edit traces: Both<Trace>, edit level: Level) -> Find
 
 // Describes how the traces' next steps differ, without passing them. Returns none if one has ended.
 fn Walk.divergence_here(self, edit traces: Both<Trace>, edit level: Level) -> Divergence? {
-  claim have_looked_ahead(traces, old traces)
-  claim if succeeds and result is some(found) { are_next(traces, found.steps) }
+  proved require @are_apart(traces, level)
+  claim have_looked_ahead(traces, old traces) and level.inheritance == old level.inheritance
+  claim if succeeds { (result is none) == is_either_over(traces) }
+
+  // Timing and unknown values are never blamed, and every value that really differs is.
+  claim if succeeds and result is some(found) {
+    (emulator, reference) = (found.steps.emulator.values, found.steps.reference.values)
+    are_next(traces, found.steps) and found.suspects.size > 0 and every field: Int {
+      found.suspects.any(suspect => suspect.field == field)
+        == really_differ(@machine.fields, level.inheritance, emulator, reference, field)
+    }
+  }
 
   steps = try next_pair(edit traces)
   emulator = traces.emulator.writers_after(steps.emulator)

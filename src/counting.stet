@@ -65,6 +65,14 @@ spec fn is_either_over(traces: Both<Trace>) -> Bool {
   traces.emulator.is_over() or traces.reference.is_over()
 }
 
+// The next steps really differ, or there aren't two of them.
+spec fn Walk.are_apart(self, traces: Both<Trace>, level: Level) -> Bool {
+  is_either_over(traces)
+    or (traces.emulator.loaded() > 0
+      and traces.reference.loaded() > 0
+      and not @agree_at(traces, level.inheritance, 0))
+}
+
 spec fn are_exhausted(traces: Both<Trace>) -> Bool {
   traces.emulator.is_exhausted() and traces.reference.is_exhausted()
 }
@@ -108,8 +116,8 @@ fn Walk.pass_agreeing(edit self, edit traces: Both<Trace>, pair: Pair, level: Le
 }
 
 // The steps that a divergence is reported at have been compared too.
-fn Walk.pass_divergence(edit self, edit traces: Both<Trace>, pair: Pair) {
-  proved require are_next(traces, pair)
+fn Walk.pass_divergence(edit self, edit traces: Both<Trace>, pair: Pair, level: Level) {
+  proved require are_next(traces, pair) and not @agree_at(traces, level.inheritance, 0)
   claim have_moved(traces, old traces, 1) and @seen.has_compared(old @seen, 1)
 
   @pass(edit traces, pair)

@@ -230,6 +230,8 @@ inline fn Walk.may_come_back(
 
 // Whether the trace has nothing left, or just the start of another pass of the loop that it's in.
 fn Walk.has_run_out(self, edit trace: Trace, wait: Wait?) -> Bool {
+  claim trace.looks_further_than(old trace)
+
   var at = 0
   for expected in wait?.last_pass else [] {
     // A handler with no end in reach may be the one that the log stops in.
