@@ -1,4 +1,5 @@
 // One field's value in one step: how it's read from a log, and when two of them differ.
+part proofs/values
 
 pub type Width = Int where 1 <= it <= 64
 
@@ -41,14 +42,87 @@ fn is_placeholder(token: [u8]) -> Bool { token.all(byte => byte is '-' | '?') }
 
 // Words are compared without regard to case. Returns none if the token isn't UTF-8.
 pub fn read_word(token: [u8]) -> Value? {
+  claim (result is some(:unknown)) == every byte in token { byte is '-' | '?' }
+  claim if result is some(:word(word)) {
+    word.size == token.size and every at in 0..token.size { word[at] == token[at].upper_ascii() }
+  }
+
   if is_placeholder(token) { return :unknown }
   :word((try token.utf8()).upper_ascii())
+}
+
+// What a byte is worth as a digit, or -1 if it isn't one.
+pub spec fn worth(byte: u8, notation: Notation) -> Int {
+  match (notation, byte) {
+    (:letters, 'A'..='Z' | '1') => 1
+    (:letters, 'a'..='z' | '0' | '.' | '-') => 0
+    (:binary, '0'..='1') | (:decimal | :hex, '0'..='9') => byte - '0'
+    (:hex, 'a'..='f') => byte - 'a' + 10
+    (:hex, 'A'..='F') => byte - 'A' + 10
+    else => -1
+  }
+}
+
+pub spec fn is_numeral(digits: [u8], notation: Notation) -> Bool {
+  (every byte in digits { byte is ':' | '_' or worth(byte, notation) >= 0 })
+    and any byte in digits { byte is not ':' | '_' }
+}
+
+// The number that the digits stand for, however large.
+pub spec fn number_of(digits: [u8], notation: Notation) -> Int {
+  claim result >= 0
+
+  last = digits.last() else return 0
+  earlier = number_of(digits[..digits.size - 1], notation)
+  if last is ':' | '_' { earlier } else { earlier * notation.radix + max(worth(last, notation), 0) }
+}
+
+pub spec fn is_negative(token: [u8], notation: Notation) -> Bool {
+  notation is not :letters and token.first() == '-'
+}
+
+// How many bytes come before a token's digits: any minus sign, and then any `$`, `0x` or `0b`.
+pub spec fn lead_size(token: [u8], notation: Notation) -> Int {
+  claim 0 <= result <= token.size
+
+  sign = if is_negative(token, notation) { 1 } else { 0 }
+  sign + match (notation, token.get(sign), token.get(sign + 1)) {
+    (:hex, some('$'), _) => 1
+    (:hex, some('0'), some('x' | 'X')) | (:binary, some('0'), some('b' | 'B')) => 2
+    else => 0
+  }
+}
+
+pub spec fn is_left_blank(token: [u8], notation: Notation) -> Bool {
+  (every byte in token { byte is '-' | '?' })
+    and (notation is not :letters or token.size == 0 or token.has('?'))
+}
+
+// The reading has the number's low bits, in two's complement, and says if the others mattered.
+pub spec fn Reading.is_of(self, magnitude: Int, is_negative: Bool, width: Width) -> Bool {
+  kept = magnitude % (1 << width)
+  @value is :number(number)
+    and if is_negative {
+      number == ((1 << width) - kept) % (1 << width) and @is_cut == (magnitude > 1 << (width - 1))
+    } else {
+      number == kept and @is_cut == (magnitude >= 1 << width)
+    }
 }
 
 // Returns none if the token isn't a number in this notation.
 pub fn read_number(token: [u8], notation: Notation, width: Width) -> Reading? {
   claim if result is some(Reading { value: :number(number), .. }) {
     width == 64 or number >> width == 0
+  }
+
+  spec digits = token[lead_size(token, notation)..]
+  claim if is_left_blank(token, notation) {
+    result == Reading { value: :unknown }
+  } else if result is some(reading) {
+    is_numeral(digits, notation)
+      and reading.is_of(number_of(digits, notation), is_negative(token, notation), width)
+  } else {
+    not is_numeral(digits, notation)
   }
 
   // In letters, a row of dashes means that every bit is clear.
@@ -63,11 +137,14 @@ pub fn read_number(token: [u8], notation: Notation, width: Width) -> Reading? {
 
   magnitude = try read_digits(without_prefix(token[1..], notation), notation, width)
   :number(number) = magnitude.value else return none
+  proof negating_keeps_remainder(number, width)
   is_cut = magnitude.is_cut or number > u64(1) << (width - 1)
   Reading { value: :number(distance(number, 0, width)), is_cut }
 }
 
 pub fn without_prefix(token: [u8], notation: Notation) -> [u8] {
+  claim result == token[if token.first() == '-' { 0 } else { lead_size(token, notation) }..]
+
   if notation is :hex and token.strip_prefix("$") is some(digits) { return digits }
   if token.starts_with_no_case_ascii(notation.prefix) {
     token[notation.prefix.size..]
@@ -78,9 +155,20 @@ pub fn without_prefix(token: [u8], notation: Notation) -> [u8] {
 
 // The sum wraps on purpose: that keeps the low 64 bits exact, however many digits there are.
 fn read_digits(digits: [u8], notation: Notation, width: Width) -> Reading? {
+  claim (result is not none) == is_numeral(digits, notation)
+  claim if result is some(reading) { reading.is_of(number_of(digits, notation), false, width) }
+
   radix = u64(notation.radix)
   var number: u64 = 0, has_digits = false, has_wrapped = false
-  for byte in digits {
+  for at, byte in digits {
+    invariant number == number_of(digits[..at], notation) % (1 << 64)
+    invariant has_wrapped == (number_of(digits[..at], notation) >= 1 << 64)
+    invariant every earlier in digits[..at] {
+      earlier is ':' | '_' or worth(earlier, notation) >= 0
+    }
+
+    invariant has_digits == any earlier in digits[..at] { earlier is not ':' | '_' }
+
     if byte is ':' | '_' { continue }  // As in the banked address 03:8000.
     digit = try digit_of(byte, notation)
     shifted = number *% radix
@@ -91,10 +179,17 @@ fn read_digits(digits: [u8], notation: Notation, width: Width) -> Reading? {
 
   if not has_digits { return none }
   kept = low_bits(number, width)
+  proof {
+    low_bits_are_remainder(number, width)
+    wrapping_keeps_remainder(number_of(digits, notation), width)
+  }
+
   Reading { value: :number(kept), is_cut: has_wrapped or kept != number }
 }
 
 fn digit_of(byte: u8, notation: Notation) -> u64? {
+  claim worth(byte, notation) == if result is some(digit) { Int(digit) } else { -1 }
+
   if notation is not :letters { return u64(try byte.to_digit(Int(notation.radix))) }
   match byte {
     'A'..='Z' | '1' => 1
