@@ -3,10 +3,12 @@
 // A stencil is cut from a line that has been read in the ordinary way. It checks every byte of
 // another line against its class, takes each byte's value in that class, and makes each byte of its
 // output as a weighted sum of two such values.
+part proofs/stencils
+
 import masks
 import cpu/simd512
 import ./layouts { Layout, Site, Span }
-import ./packing { Packing, Slot }
+import ./packing { Packing, Slot, number_in }
 import ./shapes { Class, Token, letter_number }
 import ./tapes { Fixed }
 import ./values { Notation, Reading, Width }
@@ -42,6 +44,21 @@ pub type Stencil {
   pub readonly form: Form,
   parts: List<List<Pass>>,  // For each part of a row. The first has a pass over every window.
   leftovers: List<Leftover>,
+}
+  claim @parts.size > 0 and (@parts[0].first()?.offset else 0) == 0
+
+// Whether the text begins with a line whose bytes are all in their classes.
+pub spec fn Stencil.fits(self, text: [u8]) -> Bool {
+  every pass in @parts[0] { pass.fits(text) }
+}
+
+// The byte at `target` in the row for that line, before any leftovers are read.
+pub spec fn Stencil.byte_for(self, text: [u8], target: Int) -> Int {
+  row_byte(@parts, text, target)
+}
+
+pub spec fn Stencil.is_leftover(self, field: Int) -> Bool {
+  any leftover in @leftovers { leftover.field == field }
 }
 
 // The output's byte at `target` includes `weight` times what the line's byte at `source` stands
@@ -93,33 +110,99 @@ pub fn Stencil.read(
   edit clocks: [u8],
   on_cut: fn(Int, Int),
 ) -> Size {
+  require packing.row_size <= part_size * @parts.size
+  claim every at in 0..result { @fits(rest_of(text, at * @line_size)) }
+  claim every at in 0..result {
+    every field, slot in packing.slots {
+      @is_leftover(field) or every target in slot.offset..slot.offset + slot.size {
+        byte_at(rows, at * packing.row_size + target)
+          == @byte_for(rest_of(text, at * @line_size), target)
+      }
+    }
+  }
+
   count = if @parts is [[pass]] {
     read_short_lines(pass, @line_size, text, max_lines, packing.row_size, edit rows, edit clocks)
   } else {
     read_long_lines(@parts, @line_size, text, max_lines, packing.row_size, edit rows, edit clocks)
   }
 
+  spec summed = rows
   for leftover in @leftovers {
-    slot = packing.slots[leftover.field]
-    for at in 0..count {
-      (number, is_cut) = leftover.read(text[at * @line_size..])
-      if is_cut { on_cut(at, leftover.field) }
-      if leftover.field == packing.cycles { clocks.store_le64(8 * at, number) }
-      for place, edit byte in rows[at * packing.row_size + slot.offset..][..slot.size] {
-        byte = u8.wrap(number >> (8 * place))
-      }
+    invariant every field, slot in packing.slots {
+      @is_leftover(field) or is_slot_kept(rows, summed, packing.row_size, slot, count)
+    }
+
+    spec earlier = rows
+    leftover.read_all(packing, text, @line_size, count, edit rows, edit clocks, on_cut)
+    prove every field, slot in packing.slots {
+      field == leftover.field or is_slot_kept(rows, earlier, packing.row_size, slot, count)
     }
   }
 
   count
 }
 
+inline fn Leftover.read_all(
+  self,
+  packing: Packing,
+  text: [u8],
+  line_size: Size,
+  count: Size,
+  edit rows: [u8],
+  edit clocks: [u8],
+  on_cut: fn(Int, Int),
+) {
+  claim every field, slot in packing.slots {
+    field == @field or is_slot_kept(rows, old rows, packing.row_size, slot, count)
+  }
+
+  slot = packing.slots[@field]
+  for at in 0..count {
+    invariant every field, other in packing.slots {
+      field == @field or is_slot_kept(rows, old rows, packing.row_size, other, count)
+    }
+
+    (number, is_cut) = @read(text[at * line_size..])
+    if is_cut { on_cut(at, @field) }
+    if @field == packing.cycles { clocks.store_le64(8 * at, number) }
+    spec earlier = rows
+    for place, edit byte in rows[at * packing.row_size + slot.offset..][..slot.size] {
+      byte = u8.wrap(number >> (8 * place))
+    }
+
+    prove every field, other in packing.slots {
+      field == @field or is_slot_kept(rows, earlier, packing.row_size, other, count)
+    } by {
+      if field != @field {
+        other_slots_are_kept(rows, earlier, packing.row_size, at, slot, other, count)
+      }
+    }
+  }
+}
+
 // Also returns whether the number was cut to its width.
 inline fn Leftover.read(self, line: [u8]) -> (u64, Bool) {
+  spec token = @token.of(line)
+  spec reading = Reading { value: :number(result.0), is_cut: result.1 }
+  claim if not @is_short_decimal { values.read_number(token, @notation, @width) == reading }
+  claim if @is_short_decimal and every byte in token { byte is '0'..='9' } {
+    reading.is_of(values.number_of(token, :decimal), false, @width)
+  }
+
   if @is_short_decimal {
     var number: u64 = 0
-    for digit in @token.of(line) { number = 10 * number + u64(digit - '0') }
+    digits = @token.of(line)
+    for at, digit in digits {
+      invariant if every byte in digits { byte is '0'..='9' } {
+        number == values.number_of(digits[..at], :decimal)
+      }
+
+      number = 10 * number + u64(digit - '0')
+    }
+
     kept = values.low_bits(number, @width)
+    proof values.low_bits_are_remainder(number, @width)
     return (kept, kept != number)
   }
 
@@ -246,6 +329,11 @@ inline fn value_in_class(byte: u8, low: u8, count: u8) -> u8 {
 // Also returns a bit for each byte that isn't in its class.
 inline fn Pass.apply(self, text: [u8]) -> ([u8; 32], u64) {
   require text.size == window
+  claim if result.1 == 0 {
+    every k in 0..window { @class_at(k).has(text[k]) }
+  }
+
+  claim every k in 0..32 { result.0[k] == @sum_for(text, 0, k) % 256 }
 
   var in_class = [u8(0); window]
   var picked = [u8(0); window]
@@ -258,6 +346,8 @@ inline fn Pass.apply(self, text: [u8]) -> ([u8; 32], u64) {
 
   for k in 0..window { picked[k] = in_class[Int(@picks[k] & 63)] }
   for k in 0..32 {
+    invariant every done in 0..k { sums[done] == @products_for(text, 0, done) }
+
     // The clamp never applies. With it, the sum is a single instruction.
     sum = Int(picked[2 * k]) * Int(@weights[2 * k])
       + Int(picked[2 * k + 1]) * Int(@weights[2 * k + 1])
@@ -280,16 +370,28 @@ simd fn read_short_lines(
   require max_lines <= max_lines_at_once, line_size <= window, row_size <= part_size
   require max_lines * line_size + window <= text.size
   require max_lines * row_size + part_size <= rows.size, 8 * max_lines + 8 <= clocks.size
+  proved require first.offset == 0
+  claim have_been_read([[first]], text, line_size, rows, row_size, result)
 
   simd512.enable()
   pass = copy first
   for count in 0..max_lines {
+    invariant have_been_read([[first]], text, line_size, rows, row_size, count)
+
     (output, misfits) = pass.apply(text[count * line_size..][..window])
     if misfits != 0 { return count }
+    proof window_is_read(
+      pass,
+      rest_of(text, count * line_size),
+      text[count * line_size..][..window],
+    )
+    spec earlier = rows
     edit row = rows[count * row_size..][..part_size]
     edit clock = clocks[8 * count..][..16]
     for k in 0..part_size { row[k] = output[k] }
     for k in 0..16 { clock[k] = output[part_size + k] }
+    proof earlier_rows_are_kept([[first]], text, line_size, rows, earlier, row_size, count)
+    prove every k in 0..row_size { byte_at(rows, count * row_size + k) == output[k] }
   }
 
   max_lines
@@ -304,19 +406,37 @@ simd fn read_long_lines(
   edit rows: [u8],
   edit clocks: [u8],
 ) -> Size {
+  proved require parts.size > 0 and row_size <= part_size * parts.size
+  claim have_been_read(parts, text, line_size, rows, row_size, result)
+
   simd512.enable()
   for count in 0..max_lines {
+    invariant have_been_read(parts, text, line_size, rows, row_size, count)
+
     at = count * line_size
+    spec line = rest_of(text, at)
     for part, passes in parts {
+      invariant have_been_read(parts, text, line_size, rows, row_size, count)
+      invariant part == 0 or every pass in parts[0] { pass.fits(line) }
+      invariant every target in 0..part * part_size {
+        byte_at(rows, count * row_size + target) == row_byte(parts, line, target)
+      }
+
       var total = [u8(0); 32]
-      for pass in passes {
+      for done, pass in passes {
+        invariant every earlier in passes[..done] { earlier.fits(line) }
+        invariant every k in 0..32 { total[k] == total_for(passes[..done], line, k) % 256 }
+
         (output, misfits) = pass.apply(text[at + pass.offset..][..window])
         if misfits != 0 { return count }
+        proof window_is_read(pass, line, text[at + pass.offset..][..window])
         for k in 0..32 { total[k] = total[k] +% output[k] }
       }
 
+      spec earlier = rows
       edit row = rows[count * row_size + part * part_size..][..part_size]
       for k in 0..part_size { row[k] = total[k] }
+      proof earlier_rows_are_kept(parts, text, line_size, rows, earlier, row_size, count)
       if part == 0 { clocks.store_le64(8 * count, total.load_le64(part_size)) }
     }
   }
