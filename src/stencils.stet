@@ -61,22 +61,25 @@ pub spec fn Stencil.is_leftover(self, field: Int) -> Bool {
   any leftover in @leftovers { leftover.field == field }
 }
 
-// The output's byte at `target` includes `weight` times what the line's byte at `source` stands
-// for, which in the first line was `value`. The clock's bytes are numbered from -8.
-data Term { source: Size, target: Int, weight: u8, value: u8 }
+// A byte of the output includes `weight` times what the line's byte at `source` stands for, which
+// in the first line was `value`.
+data Term { source: Size, weight: Weight, value: u8 }
 
-data Draft {
-  line: [u8],
-  terms: List<Term> = [],
-  leftovers: List<Leftover> = [],
-  form: Form = Form {},
-}
+type Weight = u8 where 1 <= it <= 16
+
+// `terms` has room for two for each byte of the output: first the clock's, and then the row's.
+data Draft { line: [u8], terms: List<Term?>, leftovers: List<Leftover> = [], form: Form = Form {} }
+
+const clock_terms = 16
 
 // `line` has its ending, and `readings` is what the layout read from it. Where one of those was cut
 // to its width, the stencil may do the same to other lines without saying so.
 pub fn Stencil.of(layout: Layout, packing: Packing, line: [u8], readings: [Reading]) -> Stencil {
+  require packing.row_size > 0
+
   cells = layout.cells(line)
-  var draft = Draft { line }, tokens = List<Token?>()
+  var draft = Draft { line, terms: List.filled(clock_terms + 2 * packing.row_size, none) }
+  var tokens = List<Token?>()
   for field, reading in readings {
     is_fixed = packing.pack(field, reading.value) is none
     if is_fixed { draft.form.fixed.push(Fixed { field, value: reading.value }) }
@@ -94,7 +97,11 @@ pub fn Stencil.of(layout: Layout, packing: Packing, line: [u8], readings: [Readi
     tokens.push(token)
   }
 
-  parts = passes_for(line, shapes.classes_of(layout, line, tokens), draft.terms, packing.row_size)
+  classes = shapes.classes_of(layout, line, tokens)
+  parts = List.filled_by(
+    packing.row_size.ceil_div(part_size),
+    part => passes_for(part, line, classes, draft.terms),
+  )
   Stencil { line_size: line.size, form: draft.form, parts, leftovers: draft.leftovers }
 }
 
@@ -224,37 +231,25 @@ fn Draft.add_field(
   is_cut: Bool,
   edit classes: [Class],
 ) {
-  offset = packing.slots[field].offset
-  width = packing.fields[field].width else return @add_word(token, offset, edit classes)
-
-  // The positions of the digits in the token, lowest first.
+  slot = packing.slots[field]
+  edit terms = @terms[clock_terms + 2 * slot.offset..][..2 * slot.size]
   text = token.of(@line)
+  width =
+    packing.fields[field].width else return add_word(text, token.from, edit terms, edit classes)
+
   is_negative = notation is not :letters and text.starts_with("-")
-  start = text.size - values.without_prefix(text[Int(is_negative)..], notation).size
-  places = List
-    .filled_by(text.size - start, at => text.size - 1 - at)
-    .filter(at => text[at] is not ':' | '_')
-  for at in places { classes[at] = class_of_digit(text[at], notation) }
-
+  places =
+    digit_places(text, text.size - values.without_prefix(text[Int(is_negative)..], notation).size)
   is_clock = field == packing.cycles
-  if is_clock and not is_negative and notation is :hex | :decimal and places.size <= 16 {
+  if not is_clock and not is_negative and notation is :hex {
+    return add_hex(text, token.from, places, width, is_cut, edit terms, edit classes)
+  }
+
+  for at in places { classes[at] = class_of_digit(text[at], notation) }
+  if is_clock and not is_negative and notation is :hex | :decimal and places.size <= clock_terms {
     @form.has_decimal_clock = notation is :decimal
-    for rank, at in places { @add_digit(token.from + at, -8, rank, notation, 15) }
-  } else if not is_clock and not is_negative and notation is :hex {
     for rank, at in places {
-      max_digit = u8((1 << (width - 4 * rank).clamp(0, 4)) - 1)
-      if max_digit > 0 {
-        @add_digit(token.from + at, offset, rank, notation, max_digit)
-      }
-
-      if max_digit == 15 or (max_digit == 0 and is_cut) { continue }
-
-      // A digit that overflows the width for the first time has to be noticed.
-      classes[at] = if text[at] <= '0' + max_digit {
-        Class { low: '0', count: max_digit + 1 }
-      } else {
-        Class.only(text[at])
-      }
+      @terms[rank] = digit_term(text[at], token.from + at, rank, notation, 15)
     }
   } else {
     is_short_decimal = notation is :decimal and places.size == text.size and text.size < 20
@@ -262,23 +257,60 @@ fn Draft.add_field(
   }
 }
 
-fn Draft.add_word(edit self, token: Span, offset: Size, edit classes: [Class]) {
-  for at, byte in token.of(@line) {
+// The positions of the digits from `start` on, lowest first.
+fn digit_places(text: [u8], start: Size) -> List<Int> {
+  var places = List<Int>()
+  for at in reverse start..text.size {
+    if text[at] is not ':' | '_' { places.push(at) }
+  }
+
+  places
+}
+
+// `from` is where the line has the token, here and in `add_hex`.
+fn add_word(text: [u8], from: Size, edit terms: [Term?], edit classes: [Class]) {
+  for at, byte in text {
     if byte.is_letter() { classes[at] = shapes.letters }
     if byte.is_digit() { classes[at] = shapes.digits }
-    @terms.push(Term {
-      source: token.from + at,
-      target: offset + at,
-      weight: 1,
-      value: byte.upper_ascii(),
-    })
+    terms[2 * at] = Term { source: from + at, weight: 1, value: byte.upper_ascii() }
   }
 }
 
-fn Draft.add_digit(edit self, source: Size, offset: Int, rank: Int, notation: Notation, mask: u8) {
-  digit = @line[source].to_digit(16) else panic("the line has been read")
-  weight = if rank % 2 == 0 { 1 } else { notation.radix }
-  @terms.push(Term { source, target: offset + rank / 2, weight, value: u8(digit) & mask })
+fn add_hex(
+  text: [u8],
+  from: Size,
+  places: [Int],
+  width: Width,
+  is_cut: Bool,
+  edit terms: [Term?],
+  edit classes: [Class],
+) {
+  for rank, at in places {
+    max_digit = max_digit_for(width - 4 * rank)
+    term = digit_term(text[at], from + at, rank, :hex, max_digit)
+    if max_digit > 0 { terms[rank] = term }
+
+    // A digit that overflows the width for the first time has to be noticed.
+    if max_digit == 15 or (max_digit == 0 and is_cut) {
+      classes[at] = shapes.hex_digits
+    } else if text[at] <= '0' + max_digit {
+      classes[at] = Class { low: '0', count: max_digit + 1 }
+    }
+  }
+}
+
+// The largest hex digit that fits in this many bits.
+table max_digit_for(bits: Int) -> u8 {
+  ..=0 => 0
+  1    => 1
+  2    => 3
+  3    => 7
+  else => 15
+}
+
+fn digit_term(byte: u8, source: Size, rank: Int, notation: Notation, mask: u8) -> Term {
+  digit = byte.to_digit(16) else panic("the line has been read")
+  Term { source, weight: if rank % 2 == 0 { 1 } else { notation.radix }, value: u8(digit) & mask }
 }
 
 fn class_of_digit(byte: u8, notation: Notation) -> Class {
@@ -290,36 +322,95 @@ fn class_of_digit(byte: u8, notation: Notation) -> Class {
   }
 }
 
-fn passes_for(line: [u8], classes: [Class], terms: [Term], row_size: Size) -> List<List<Pass>> {
-  var blank = List.filled_by(line.size.ceil_div(window), at => Pass { offset: at * window })
-  for at, class in classes {
-    edit pass = blank[at / window]
-    pass.lows[at % window] = class.low
-    pass.counts[at % window] = class.count
-    pass.letters[at % window] = class.letters
+// The passes that make one part of a row. The first part's also check every byte of the line.
+fn passes_for(part: Size, line: [u8], classes: [Class], terms: [Term?]) -> List<Pass> {
+  require classes.size == line.size
+  claim (result.first()?.offset else 0) == 0 or part > 0
+  claim part > 0 or every other: List<u8> { checks_classes(result, classes, other, line.size) }
+  claim every other: List<u8> {
+    adds_terms(result, part, line, classes, terms, other, line.size)
   }
 
-  var parts = List.filled(row_size.ceil_div(part_size), blank)
-  for Term { source, target, weight, value } in terms {
-    (part, place) = if target < 0 {
-      (0, part_size + 8 + target)
-    } else {
-      (target / part_size, target % part_size)
+  var passes = List<Pass>()
+  for number in 0..line.size.ceil_div(window) {
+    invariant part > 0 or (passes.size == number and (passes.first()?.offset else 0) == 0)
+    invariant part > 0
+      or every other: List<u8> { checks_classes(passes, classes, other, number * window) }
+    invariant every other: List<u8> {
+      adds_terms(passes, part, line, classes, terms, other, number * window)
     }
 
-    edit pass = parts[part][source / window]
-    pick = 2 * place + Int(weight != 1)
-    pass.picks[pick] = u8(source % window)
-    pass.weights[pick] = i8(weight)
+    pass = Pass.of(number * window, part, line, classes, terms)
+    is_needed = part == 0 or pass.weights.any(weight => weight != 0)
+    prove every other: List<u8> {
+      adds_terms(
+        if is_needed { passes + [pass] } else { passes },
+        part,
+        line,
+        classes,
+        terms,
+        other,
+        (number + 1) * window,
+      )
+    } by {
+      pass_adds_its_terms(passes, pass, is_needed, part, line, classes, terms, other)
+    }
 
-    // The bias makes up the difference between a byte's value in its class and what it stands for.
-    class = classes[source]
-    in_class = value_in_class(line[source], class.low, class.count)
-    pass.bias[place] = pass.bias[place] +% weight *% (value -% in_class)
+    if is_needed { passes.push(pass) }
   }
 
-  for edit part in parts[1..] { part.retain(pass => pass.weights.any(weight => weight != 0)) }
-  parts
+  passes
+}
+
+fn Pass.of(offset: Size, part: Size, line: [u8], classes: [Class], terms: [Term?]) -> Pass {
+  require classes.size == line.size
+  claim result.offset == offset and result.has_classes(classes)
+  claim every place in 0..part_size { result.has_terms(place, part, line, classes, terms) }
+
+  var pass = Pass { offset }
+  for k in 0..min(window, line.size - offset) {
+    invariant pass.offset == offset
+    invariant every done in 0..k { pass.class_at(done) == classes[offset + done] }
+
+    Class { low, count, letters } = classes[offset + k]
+    (pass.lows[k], pass.counts[k], pass.letters[k]) = (low, count, letters)
+  }
+
+  for place in 0..part_size + if part == 0 { clock_terms / 2 } else { 0 } {
+    invariant pass.offset == offset and pass.has_classes(classes)
+    invariant every done in 0..min(place, part_size) {
+      pass.has_terms(done, part, line, classes, terms)
+    }
+
+    first = if place < part_size {
+      clock_terms + 2 * (part * part_size + place)
+    } else {
+      2 * (place - part_size)
+    }
+
+    low = pick_for(terms.get(first) else none, offset, line, classes)
+    high = pick_for(terms.get(first + 1) else none, offset, line, classes)
+    (pass.picks[2 * place], pass.weights[2 * place]) = (low.position, low.weight)
+    (pass.picks[2 * place + 1], pass.weights[2 * place + 1]) = (high.position, high.weight)
+    pass.bias[place] = low.bias +% high.bias
+  }
+
+  pass
+}
+
+// What a term asks of the pass over one window, which is nothing if its byte is in another.
+data Pick { position: u8 = 0, weight: i8 = 0, bias: u8 = 0 }
+
+fn pick_for(wanted: Term?, offset: Size, line: [u8], classes: [Class]) -> Pick {
+  require classes.size == line.size
+  claim result.is_for(wanted, offset, line, classes)
+
+  Term { source, weight, value } = wanted else return Pick {}
+  if not offset <= source < min(offset + window, line.size) { return Pick {} }
+
+  // The bias makes up the difference between a byte's value in its class and what it stands for.
+  in_class = value_in_class(line[source], classes[source].low, classes[source].count)
+  Pick { position: u8(source - offset), weight: i8(weight), bias: weight *% (value -% in_class) }
 }
 
 inline fn value_in_class(byte: u8, low: u8, count: u8) -> u8 {
