@@ -24,6 +24,40 @@ pub data Token { site: Site, classes: List<Class> }
 
 // `is_free` says that no field depends on the byte yet.
 type Draft { line: [u8], classes: List<Class>, is_free: List<Bool> }
+  claim @classes.size == @line.size and @is_free.size == @line.size
+
+  // Once a field depends on a byte, its class can only be pinned.
+  claim every method {
+    @line == old @line
+      and every at in 0..@line.size { (old @is_free)[at] or @is_settled(at, (old @classes)[at]) }
+  }
+
+// A field depends on the byte, which either has this class or is pinned.
+spec fn Draft.is_settled(self, at: Int, class: Class) -> Bool {
+  @is_free.get(at) == false and is_kept(@line, @classes, at, class)
+}
+
+spec fn is_kept(line: [u8], classes: [Class], at: Int, class: Class) -> Bool {
+  0 <= at < min(line.size, classes.size)
+    and (classes[at] == class or classes[at] == Class { low: line[at], count: 1 })
+}
+
+// Each of the token's bytes either has the class that it wants or is pinned.
+pub spec fn Token.is_kept_in(self, line: [u8], classes: [Class]) -> Bool {
+  every offset in 0..@classes.size {
+    is_kept(line, classes, @site.token.from + offset, @classes[offset])
+  }
+}
+
+spec fn Draft.has_settled(self, tokens: [Token?]) -> Bool {
+  every found in tokens {
+    if found is some(token) {
+      every offset in 0..token.classes.size {
+        @is_settled(token.site.token.from + offset, token.classes[offset])
+      }
+    }
+  }
+}
 
 pub fn Class.only(byte: u8) -> Class { Class { low: byte, count: 1 } }
 
@@ -33,16 +67,33 @@ pub fn Class.has(self, byte: u8) -> Bool { byte -% @low < @count or letter_numbe
 
 // `line` is a step with its line ending, and `tokens` has one for each field that's found in it.
 pub fn classes_of(layout: Layout, line: [u8], tokens: [Token?]) -> List<Class> {
+  claim result.size == line.size
+  claim every found in tokens {
+    if found is some(token) { token.is_kept_in(line, result) }
+  }
+
   classes = line.map(byte => if printable.has(byte) { printable } else { Class.only(byte) })
   var draft = Draft { line, classes, is_free: List.filled(line.size, true) }
-  for token in tokens {
+  for done, token in tokens {
+    invariant draft.line == line and draft.has_settled(tokens[..done])
+
     Token { site, classes: wanted } = token else continue
     draft.pin(site.frame.from, site.token.from)
-    for offset, class in wanted { draft.claim_byte(site.token.from + offset, class) }
+    for offset, class in wanted {
+      invariant draft.line == line and draft.has_settled(tokens[..done])
+      invariant every earlier in 0..offset {
+        draft.is_settled(site.token.from + earlier, wanted[earlier])
+      }
+
+      draft.claim_byte(site.token.from + offset, class)
+    }
+
     draft.pin(site.token.to, site.frame.to)
   }
 
   for field, source in layout.sources {
+    invariant draft.line == line and draft.has_settled(tokens)
+
     draft.keep_place(source?.place else continue, tokens[field]?.site, layout.separator)
   }
 
@@ -50,6 +101,8 @@ pub fn classes_of(layout: Layout, line: [u8], tokens: [Token?]) -> List<Class> {
   indent = line.size - line.trim_start().size
   draft.keep_delimiters(' ', indent + 1)
   for prefix in layout.ignored_prefixes {
+    invariant draft.line == line and draft.has_settled(tokens)
+
     if draft.may_have(prefix, indent) { draft.pin(indent, indent + prefix.size) }
   }
 
@@ -65,6 +118,8 @@ fn Draft.pin(edit self, from: Int, to: Int) {
 
 // Two fields may share a byte, and read it in different ways.
 fn Draft.claim_byte(edit self, at: Int, class: Class) {
+  claim @is_settled(at, class)
+
   if not @is_free[at] and @classes[at] != class { return @pin(at, at + 1) }
   @classes[at] = class
   @is_free[at] = false

@@ -3,7 +3,7 @@
 // A stencil is cut from a line that has been read in the ordinary way. It checks every byte of
 // another line against its class, takes each byte's value in that class, and makes each byte of its
 // output as a weighted sum of two such values.
-part proofs/stencils
+part proofs/stencils, proofs/drafts
 
 import masks
 import cpu/simd512
@@ -61,6 +61,57 @@ pub spec fn Stencil.is_leftover(self, field: Int) -> Bool {
   any leftover in @leftovers { leftover.field == field }
 }
 
+// The row for the `other` line, which fits, has the value of its token for this field. That leaves
+// out the clock, and a leftover is read afterward. `first` is the line that the stencil was cut
+// from.
+spec fn Stencil.reads(
+  self,
+  packing: Packing,
+  field: Int,
+  span: Span,
+  notation: Notation,
+  first: [u8],
+  other: [u8],
+) -> Bool {
+  if not (0 <= field < packing.fields.size
+      and span.from <= span.to <= min(first.size, other.size)) {
+    return false
+  }
+
+  (token, slot) = (other[span.from..span.to], packing.slots[field])
+  if is_fixed(@form, field) { return token == first[span.from..span.to] }
+  if @is_leftover(field) { return are_for(@leftovers, packing, field, span, notation) }
+  width = packing.fields[field].width
+    else return token.size <= slot.size and every place in 0..slot.size {
+      @byte_for(other, slot.offset + place) == byte_at(token, place).upper_ascii()
+    }
+
+  digits = token[values.lead_size(token, :hex)..]
+  field == packing.cycles
+    or (notation is :hex
+      and not values.is_negative(token, :hex)
+      and values.is_numeral(digits, :hex)
+      and every place in 0..slot.size {
+        @byte_for(other, slot.offset + place)
+          == ((values.number_of(digits, :hex) % (1 << width)) >> (8 * place)) % 256
+      })
+}
+
+spec fn Stencil.reads_all(
+  self,
+  layout: Layout,
+  packing: Packing,
+  sites: [Site?],
+  first: [u8],
+  other: [u8],
+) -> Bool {
+  other.size < first.size or not @fits(other) or every field in 0..packing.fields.size {
+    if sites.get(field) is some(some(site)) and layout.sources.get(field) is some(some(source)) {
+      @reads(packing, field, site.token, source.notation, first, other)
+    }
+  }
+}
+
 // A byte of the output includes `weight` times what the line's byte at `source` stands for, which
 // in the first line was `value`.
 data Term { source: Size, weight: Weight, value: u8 }
@@ -75,17 +126,35 @@ const clock_terms = 16
 // `line` has its ending, and `readings` is what the layout read from it. Where one of those was cut
 // to its width, the stencil may do the same to other lines without saying so.
 pub fn Stencil.of(layout: Layout, packing: Packing, line: [u8], readings: [Reading]) -> Stencil {
-  require packing.row_size > 0
-
   cells = layout.cells(line)
+  sites = layout.sources.map(source => layout.site_of(try source?.place, line, cells))
+  Stencil.for_sites(layout, packing, line, readings, sites)
+}
+
+// `sites` says where the line has each field.
+fn Stencil.for_sites(
+  layout: Layout,
+  packing: Packing,
+  line: [u8],
+  readings: [Reading],
+  sites: [Site?],
+) -> Stencil {
+  require packing.row_size > 0, readings.size == packing.fields.size
+
+  // For every line that fits, each field gets the value of the token that's in the same place.
+  claim every other: List<u8> { result.reads_all(layout, packing, sites, line, other) }
+
   var draft = Draft { line, terms: List.filled(clock_terms + 2 * packing.row_size, none) }
   var tokens = List<Token?>()
   for field, reading in readings {
+    invariant draft.line == line and tokens.size == field and draft.is_blank_from(packing, field)
+    invariant draft.has_fields(layout, packing, sites, tokens)
+
+    spec earlier = draft
     is_fixed = packing.pack(field, reading.value) is none
     if is_fixed { draft.form.fixed.push(Fixed { field, value: reading.value }) }
     var token: Token? = none
-    if layout.sources[field] is some(source)
-        and layout.site_of(source.place, line, cells) is some(site) {
+    if layout.sources[field] is some(source) and sites[field] is some(site) {
       var classes = site.token.of(line).map(byte => Class.only(byte))
       if not is_fixed {
         draft.add_field(packing, field, site.token, source.notation, reading.is_cut, edit classes)
@@ -94,15 +163,22 @@ pub fn Stencil.of(layout: Layout, packing: Packing, line: [u8], readings: [Readi
       token = Token { site, classes }
     }
 
+    proof earlier_fields_are_kept(draft, earlier, layout, packing, sites, tokens)
     tokens.push(token)
   }
 
   classes = shapes.classes_of(layout, line, tokens)
-  parts = List.filled_by(
-    packing.row_size.ceil_div(part_size),
-    part => passes_for(part, line, classes, draft.terms),
-  )
-  Stencil { line_size: line.size, form: draft.form, parts, leftovers: draft.leftovers }
+  parts = List.filled_by(packing.row_size.ceil_div(part_size), part => {
+    passes_for(part, line, classes, draft.terms)
+  })
+
+  spec drafted = draft
+  stencil = Stencil { line_size: line.size, form: draft.form, parts, leftovers: draft.leftovers }
+  prove every other: List<u8> { stencil.reads_all(layout, packing, sites, line, other) } by {
+    fields_are_read(stencil, drafted, layout, packing, sites, tokens, classes, other)
+  }
+
+  stencil
 }
 
 // Reads lines for as long as they fit, and returns how many. Each gets a row, and 8 bytes of
@@ -231,6 +307,14 @@ fn Draft.add_field(
   is_cut: Bool,
   edit classes: [Class],
 ) {
+  proved require field < packing.fields.size and not is_fixed(@form, field)
+  proved require every leftover in @leftovers { leftover.field < field }
+  proved require are_blank(@slot_terms(packing, field)) and are_pinned(classes, @text_of(token))
+  claim @line == old @line
+    and @form.fixed == old @form.fixed
+    and @only_adds(old self, packing, field)
+  claim @has_field(packing, field, token, notation, classes)
+
   slot = packing.slots[field]
   edit terms = @terms[clock_terms + 2 * slot.offset..][..2 * slot.size]
   text = token.of(@line)
@@ -259,8 +343,13 @@ fn Draft.add_field(
 
 // The positions of the digits from `start` on, lowest first.
 fn digit_places(text: [u8], start: Size) -> List<Int> {
+  require start <= text.size
+  claim result == places_of(text, start, text.size)
+
   var places = List<Int>()
   for at in reverse start..text.size {
+    invariant places + places_of(text, start, at) == places_of(text, start, text.size)
+
     if text[at] is not ':' | '_' { places.push(at) }
   }
 
@@ -269,7 +358,12 @@ fn digit_places(text: [u8], start: Size) -> List<Int> {
 
 // `from` is where the line has the token, here and in `add_hex`.
 fn add_word(text: [u8], from: Size, edit terms: [Term?], edit classes: [Class]) {
+  proved require are_blank(terms) and are_pinned(classes, text)
+  claim terms.size == old terms.size and is_word(text, from, terms, classes, text.size)
+
   for at, byte in text {
+    invariant is_word(text, from, terms, classes, at)
+
     if byte.is_letter() { classes[at] = shapes.letters }
     if byte.is_digit() { classes[at] = shapes.digits }
     terms[2 * at] = Term { source: from + at, weight: 1, value: byte.upper_ascii() }
@@ -285,7 +379,16 @@ fn add_hex(
   edit terms: [Term?],
   edit classes: [Class],
 ) {
+  require places.size > 0
+  spec start = values.lead_size(text, :hex)
+  proved require are_blank(terms)
+    and are_pinned(classes, text)
+    and places == places_of(text, start, text.size)
+  claim terms.size == old terms.size and is_hex(text, from, width, terms, classes, places.size)
+
   for rank, at in places {
+    invariant is_hex(text, from, width, terms, classes, rank)
+
     max_digit = max_digit_for(width - 4 * rank)
     term = digit_term(text[at], from + at, rank, :hex, max_digit)
     if max_digit > 0 { terms[rank] = term }
@@ -309,6 +412,9 @@ table max_digit_for(bits: Int) -> u8 {
 }
 
 fn digit_term(byte: u8, source: Size, rank: Int, notation: Notation, mask: u8) -> Term {
+  claim values.worth(byte, :hex) >= 0 and result.value == u8.wrap(values.worth(byte, :hex)) & mask
+  claim result.source == source and result.weight == if rank % 2 == 0 { 1 } else { notation.radix }
+
   digit = byte.to_digit(16) else panic("the line has been read")
   Term { source, weight: if rank % 2 == 0 { 1 } else { notation.radix }, value: u8(digit) & mask }
 }
