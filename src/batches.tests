@@ -115,6 +115,16 @@ data Contents {
   first_cut_lines: Map<Int, Int> = Map(),
 }
 
+fn Batch.contents(self) -> Contents {
+  Contents {
+    steps: List.filled_by(@tape.size(), index => @tape.step(index)),
+    lines: @lines,
+    skipped: @skipped,
+    unreadable: @unreadable,
+    first_cut_lines: @first_cut_lines,
+  }
+}
+
 fn plain_scan(fields: [Field], layout: Layout, text: [u8]) -> Contents {
   var found = Contents {}
   for line in text.lines() {
@@ -148,11 +158,7 @@ fn expect_plain_batch(setup: Setup, text: [u8], credit: Int) {
   scanner.stencils.earn(credit)
   spare = List.filled(stencils.window, sim.one_of([u8('\n'), '1']))
   scanner.scan(concat([text, spare]), text.size, edit batch)
-
-  Batch { tape, lines, skipped, unreadable, first_cut_lines, .. } = take batch
-  steps = List.filled_by(tape.size(), index => tape.step(index))
-  expect Contents { steps, lines, skipped, unreadable, first_cut_lines }
-    == plain_scan(machine.fields, layout, text)
+  expect batch.contents() == plain_scan(machine.fields, layout, text)
 }
 
 test "stencils read just what the layout does" (setup: Setup, lines: u8) {
@@ -197,4 +203,38 @@ test "a log with more shapes than are kept is still read" {
   }
 
   expect scanner.stencils.stencils.size == 600 - 512
+}
+
+// Each byte's effect on a stencil's output is independent of the others', so this covers what the
+// proofs leave out for these shapes: where tokens are, the clock, and which numbers are cut.
+test "a line with any one byte changed is read just as the layout reads it" {
+  (style, line) = each(
+    (Style.labels, "F0:C0a2 F1:65530 ($1) F2:1fF F3:Ld2 F4:nV-b\n"),
+    (:commas, "$80:02, 199,\"0x0e1\",é_a,1.0N\r\n"),
+    (:blanks, " 1FE00 131071 2ff -- ????\n"),
+  )
+
+  hex = Column { width: 9, notation: :hex, digits: none, is_upper: false }
+  setup = Setup {
+    columns: [hex, Column { ..hex, width: none }, Column { ..hex, width: 3, notation: :letters }],
+    clock: Column { ..hex, width: 17, notation: :decimal },
+    style,
+    has_carriage_returns: false,
+  }
+
+  (machine, layout) = (setup.machine(), setup.layout())
+  packing = Frozen.of(Packing.new(machine.fields))
+  for at in 0..line.size {
+    for byte in 0..256 {
+      var text = concat([line, line])
+      text[line.size + at] = u8(byte)
+
+      // A scanner only says once that a field is cut, so each text gets a new one.
+      var scanner = Scanner.new(machine, packing, layout)
+      var batch = scanner.new_batch()
+      scanner.scan(concat([text, " ".repeat(stencils.window)]), text.size, edit batch)
+      expect batch.contents() == plain_scan(machine.fields, layout, text)
+      expect scanner.stencils.stencils[0].line_size == line.size
+    }
+  }
 }
