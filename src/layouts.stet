@@ -44,6 +44,12 @@ pub fn Layout.has_header(self) -> Bool {
 
 // Returns none if the line should be a step or the header.
 pub fn Layout.reason_to_skip(self, line: [u8]) -> Reason? {
+  claim (result is some(:blank)) == every byte in line { byte.is_space() }
+  claim (result is some(:ignored))
+    == (result is not some(:blank)
+      and any prefix in @ignored_prefixes { line.trim_start().starts_with(prefix) })
+  claim result is none | some(:blank | :ignored)
+
   text = line.trim_start()
   if text.is_empty() { return :blank }
   if @ignored_prefixes.any(prefix => text.starts_with(prefix)) { return :ignored }

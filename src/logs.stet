@@ -148,6 +148,13 @@ pub fn Log.load(edit self, edit tape: Tape, note: fn(Int)) -> Bool {
 // Reads the rest of the log, only to count it. `steps` says what became of the steps before that,
 // and `first_unread` is the line of the first that was loaded and never asked for.
 pub fn Log.finish(edit self, steps: Tally, first_unread: Int?) -> Summary {
+  // The walk's counts reach the report under the same reasons.
+  claim if succeeds {
+    every reason: Reason {
+      result.tally.count(reason) == @tally.count(reason) + steps.count(reason)
+    }
+  }
+
   if @last is not none {
     @tally.add(if @unreadable is none { :after_stop } else { :unreadable })
   }
@@ -158,7 +165,14 @@ pub fn Log.finish(edit self, steps: Tally, first_unread: Int?) -> Summary {
   }
 
   var tally = @tally
-  for reason in Reason.all { tally.add(reason, steps.count(reason)) }
+  for done, reason in Reason.all {
+    invariant every each: Reason {
+      tally.count(each) == @tally.count(each) + if Int(each) < done { steps.count(each) } else { 0 }
+    }
+
+    tally.add(reason, steps.count(reason))
+  }
+
   if tally.total != @lines { panic("every line is counted exactly once") }
 
   unread = first_unread else if @unreadable is none { @last?.line } else { none }
