@@ -37,15 +37,8 @@ fn Walk.shortest_pass(
   }
 
   var shortest: Pass? = none
-  for done, side in sides {
+  for side in sides {
     invariant have_looked_ahead(traces, old traces)
-    invariant if shortest is some(pass) {
-      sides.has(pass.side) and was_judged(pass.side, pass.steps)
-    }
-
-    invariant every earlier in sides[..done] {
-      has_none_shorter(earlier, shortest?.steps.size else @limits.max_loop + 1)
-    }
 
     max_steps = if shortest is some(pass) { pass.steps.size - 1 } else { @limits.max_loop }
     if @waiting_pass(edit traces, side, edit history, max_steps) is some(steps) {
@@ -126,9 +119,6 @@ fn Walk.goes_on_with(self, edit trace: Trace, steps: [Frozen<Step>]) -> Bool {
 
   for at, expected in steps {
     invariant trace.looks_further_than(old trace) and at <= max(trace.loaded(), 0)
-    invariant every done in 0..at {
-      loops.is_repeat(@machine.fields, steps[done].values, trace.values_at(done))
-    }
 
     step = trace.peek(at) else return false
     if not loops.is_same_but_for_timing(@machine.fields, expected.value, step.value) {
@@ -150,7 +140,6 @@ proof fn goes_on_round(walk: Walk, trace: Trace, pass: [Frozen<Step>], count: In
 
   if count == pass.size { return }
   goes_on_round(walk, trace, pass, count - 1)
-  prove (count - 1 - pass.size) % pass.size == (count - 1) % pass.size
 }
 
 // Interrupts may arrive during the pass, and their handlers aren't part of it.
@@ -175,8 +164,6 @@ fn Walk.waiting_pass(
   first = try trace.skip_handlers(0)
   var size = 0, next: Int? = first, pass = List<Frozen<Step>>(), unpacked_to = 0
   while size < max_steps {
-    invariant pass.size <= size
-
     at = try next
     if not trace.has(at) { return none }
     max_skip = if @pace is :in_bulk { min(trace.plain_steps(at), max_steps - size) - 1 } else { 0 }

@@ -163,10 +163,6 @@ fn Walk.settle(edit self, edit traces: Both<Trace>, take finding: Finding) -> Fi
   }
 
   for late in Side.all {
-    invariant if finding is :agreed and are_exhausted(old traces) {
-      are_exhausted(traces) and @stays_complete(old self)
-    }
-
     owed = @oldest_interrupt(late.other()) else continue
     if not finding.may_follow_from(owed) { continue }
 
@@ -190,8 +186,6 @@ fn Walk.catch_up(edit self, edit trace: Trace, late: Side) {
   claim if (old trace).is_exhausted() { trace.is_exhausted() and @stays_complete(old self) }
 
   loop {
-    invariant if (old trace).is_exhausted() { trace.is_exhausted() and @stays_complete(old self) }
-
     match @skip_to_owed_interrupt(edit trace, late) {
       :found(address) => @take_interrupt(edit trace, late, address, @new_level())
       :overdue(interrupt) => fail Stop { finding: :missed(Missed { interrupt }) }
@@ -212,8 +206,6 @@ fn Walk.skip_to_owed_interrupt(edit self, edit trace: Trace, late: Side) -> Sear
   parked = @backlogs.of(late.other()).oldest() else panic("there's an oldest interrupt")
   waited = @seen.tallies.of(late).count(:folded) - parked.other_folded
   for steps in @main_steps - parked.main_steps..=@limits.max_shift {
-    invariant if (old trace).is_exhausted() { trace.is_exhausted() and @stays_complete(old self) }
-
     // Waiting doesn't make an interrupt late, unless the log ends and it never came.
     if trace.peek() is none {
       return if steps + waited > @limits.max_shift { :overdue(interrupt) } else { :nothing_left }

@@ -121,10 +121,6 @@ pub fn Log.load(edit self, edit tape: Tape, note: fn(Int)) -> Bool {
 
   start = tape.end
   while tape.end == start and @last is none and not @is_at_end {
-    invariant tape.extends(old tape)
-    invariant @unreadable == old @unreadable and @is_at_end == old @is_at_end
-    invariant if (old self).is_over() { tape.end == start and @last == old @last }
-
     var batch = feeds.next_batch(@side, is_counting: false, spent: @spent.take()) else {
       @is_at_end = true
       break

@@ -44,10 +44,7 @@ pub fn Packing.new(fields: [Field], word_size: SlotSize = 8) -> Packing {
   claim result.fields == fields
 
   var slots = List<Slot>(), row_size = 0
-  for done, field in fields {
-    invariant slots.size == done and are_laid_out(slots, row_size)
-    invariant every at in 0..done { slots[at].suits(fields[at]) }
-
+  for field in fields {
     size = if field.role is :cycles { 0 } else { field.width?.ceil_div(8) else word_size }
     mask = if size == 0 { 0 } else { u64.max_value() >> (64 - 8 * size) }
     slots.push(Slot { offset: row_size, size, mask })

@@ -110,6 +110,8 @@ pub fn Selection.first_difference(self, a: [u8], b: [u8], count: Size) -> Size {
   spec var rows: Int = count
   for part, selected in @parts {
     invariant 0 <= rows <= count and end == rows * @row_size
+
+    // Those rows are the same in the parts so far, and the next one, if any, is known to differ.
     invariant every row in 0..rows { is_same_before(self, a, b, row, part * block) }
     invariant rows == count or not @is_same_row(a, b, rows)
 
@@ -148,6 +150,7 @@ simd fn first_byte(a: [u8], b: [u8], size: Size, selected: u64, step: Size) -> S
   while at + 4 * step <= size and differing_in_four(a[at..], b[at..], step) & selected == 0 {
     invariant at % step == 0 and is_same_up_to(a, b, selected, step, at)
 
+    // None of the four blocks has a selected byte that differs.
     proof {
       block_is_searched(a, b, selected, step, at, step)
       block_is_searched(a, b, selected, step, at + step, step)
@@ -159,12 +162,7 @@ simd fn first_byte(a: [u8], b: [u8], size: Size, selected: u64, step: Size) -> S
   }
 
   while at < size {
-    invariant at % step == 0 and is_same_up_to(a, b, selected, step, at)
-
     found = differing(a[at..][..block], b[at..][..block]) & selected
-    prove every k in 0..block {
-      has_bit(found, k) == (has_bit(selected, k) and not is_same_byte(a, b, at + k))
-    }
 
     proof block_is_searched(
       a,

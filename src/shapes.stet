@@ -92,8 +92,6 @@ pub fn classes_of(layout: Layout, line: [u8], tokens: [Token?]) -> List<Class> {
   }
 
   for field, source in layout.sources {
-    invariant draft.line == line and draft.has_settled(tokens)
-
     draft.keep_place(source?.place else continue, tokens[field]?.site, layout.separator)
   }
 

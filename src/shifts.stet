@@ -33,10 +33,6 @@ pub fn Inheritance.of(fields: [Field], around: Both<Surroundings>) -> Inheritanc
 
   var inherited = List<Inherited>()
   for at, field in fields {
-    invariant every source: Inherited {
-      inherited.has(source) == (source.field < at and is_inherited(fields, around, source))
-    }
-
     entered = Both {
       emulator: around.emulator.entry.values[at],
       reference: around.reference.entry.values[at],

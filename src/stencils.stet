@@ -148,9 +148,10 @@ fn Stencil.for_sites(
   var tokens = List<Token?>()
   for field, reading in readings {
     invariant draft.line == line and tokens.size == field and draft.is_blank_from(packing, field)
+
+    // Each field so far has its terms and classes, and later ones leave those alone.
     invariant draft.has_fields(layout, packing, sites, tokens)
 
-    spec earlier = draft
     is_fixed = packing.pack(field, reading.value) is none
     if is_fixed { draft.form.fixed.push(Fixed { field, value: reading.value }) }
     var token: Token? = none
@@ -163,7 +164,6 @@ fn Stencil.for_sites(
       token = Token { site, classes }
     }
 
-    proof earlier_fields_are_kept(draft, earlier, layout, packing, sites, tokens)
     tokens.push(token)
   }
 
@@ -210,17 +210,8 @@ pub fn Stencil.read(
     read_long_lines(@parts, @line_size, text, max_lines, packing.row_size, edit rows, edit clocks)
   }
 
-  spec summed = rows
   for leftover in @leftovers {
-    invariant every field, slot in packing.slots {
-      @is_leftover(field) or is_slot_kept(rows, summed, packing.row_size, slot, count)
-    }
-
-    spec earlier = rows
     leftover.read_all(packing, text, @line_size, count, edit rows, edit clocks, on_cut)
-    prove every field, slot in packing.slots {
-      field == leftover.field or is_slot_kept(rows, earlier, packing.row_size, slot, count)
-    }
   }
 
   count
@@ -242,24 +233,11 @@ inline fn Leftover.read_all(
 
   slot = packing.slots[@field]
   for at in 0..count {
-    invariant every field, other in packing.slots {
-      field == @field or is_slot_kept(rows, old rows, packing.row_size, other, count)
-    }
-
     (number, is_cut) = @read(text[at * line_size..])
     if is_cut { on_cut(at, @field) }
     if @field == packing.cycles { clocks.store_le64(8 * at, number) }
-    spec earlier = rows
     for place, edit byte in rows[at * packing.row_size + slot.offset..][..slot.size] {
       byte = u8.wrap(number >> (8 * place))
-    }
-
-    prove every field, other in packing.slots {
-      field == @field or is_slot_kept(rows, earlier, packing.row_size, other, count)
-    } by {
-      if field != @field {
-        other_slots_are_kept(rows, earlier, packing.row_size, at, slot, other, count)
-      }
     }
   }
 }
@@ -348,8 +326,6 @@ fn digit_places(text: [u8], start: Size) -> List<Int> {
 
   var places = List<Int>()
   for at in reverse start..text.size {
-    invariant places + places_of(text, start, at) == places_of(text, start, text.size)
-
     if text[at] is not ':' | '_' { places.push(at) }
   }
 
@@ -362,8 +338,6 @@ fn add_word(text: [u8], from: Size, edit terms: [Term?], edit classes: [Class]) 
   claim terms.size == old terms.size and is_word(text, from, terms, classes, text.size)
 
   for at, byte in text {
-    invariant is_word(text, from, terms, classes, at)
-
     if byte.is_letter() { classes[at] = shapes.letters }
     if byte.is_digit() { classes[at] = shapes.digits }
     terms[2 * at] = Term { source: from + at, weight: 1, value: byte.upper_ascii() }
@@ -442,9 +416,6 @@ fn passes_for(part: Size, line: [u8], classes: [Class], terms: [Term?]) -> List<
     invariant part > 0 or (passes.size == number and (passes.first()?.offset else 0) == 0)
     invariant part > 0
       or every other: List<u8> { checks_classes(passes, classes, other, number * window) }
-    invariant every other: List<u8> {
-      adds_terms(passes, part, line, classes, terms, other, number * window)
-    }
 
     pass = Pass.of(number * window, part, line, classes, terms)
     is_needed = part == 0 or pass.weights.any(weight => weight != 0)
@@ -475,15 +446,11 @@ fn Pass.of(offset: Size, part: Size, line: [u8], classes: [Class], terms: [Term?
 
   var pass = Pass { offset }
   for k in 0..min(window, line.size - offset) {
-    invariant pass.offset == offset
-    invariant every done in 0..k { pass.class_at(done) == classes[offset + done] }
-
     Class { low, count, letters } = classes[offset + k]
     (pass.lows[k], pass.counts[k], pass.letters[k]) = (low, count, letters)
   }
 
   for place in 0..part_size + if part == 0 { clock_terms / 2 } else { 0 } {
-    invariant pass.offset == offset and pass.has_classes(classes)
     invariant every done in 0..min(place, part_size) {
       pass.has_terms(done, part, line, classes, terms)
     }
@@ -543,8 +510,6 @@ inline fn Pass.apply(self, text: [u8]) -> ([u8; 32], u64) {
 
   for k in 0..window { picked[k] = in_class[Int(@picks[k] & 63)] }
   for k in 0..32 {
-    invariant every done in 0..k { sums[done] == @products_for(text, 0, done) }
-
     // The clamp never applies. With it, the sum is a single instruction.
     sum = Int(picked[2 * k]) * Int(@weights[2 * k])
       + Int(picked[2 * k + 1]) * Int(@weights[2 * k + 1])
@@ -608,12 +573,9 @@ simd fn read_long_lines(
 
   simd512.enable()
   for count in 0..max_lines {
-    invariant have_been_read(parts, text, line_size, rows, row_size, count)
-
     at = count * line_size
     spec line = rest_of(text, at)
     for part, passes in parts {
-      invariant have_been_read(parts, text, line_size, rows, row_size, count)
       invariant part == 0 or every pass in parts[0] { pass.fits(line) }
       invariant every target in 0..part * part_size {
         byte_at(rows, count * row_size + target) == row_byte(parts, line, target)
@@ -630,10 +592,8 @@ simd fn read_long_lines(
         for k in 0..32 { total[k] = total[k] +% output[k] }
       }
 
-      spec earlier = rows
       edit row = rows[count * row_size + part * part_size..][..part_size]
       for k in 0..part_size { row[k] = total[k] }
-      proof earlier_rows_are_kept(parts, text, line_size, rows, earlier, row_size, count)
       if part == 0 { clocks.store_le64(8 * count, total.load_le64(part_size)) }
     }
   }

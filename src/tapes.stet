@@ -129,8 +129,6 @@ pub fn Tape.push(edit self, step: Step) {
   var fixed = List<Fixed>(), cycles: u64 = 0
   offset = @offset_of(@end)
   for field, slot in @packing.slots {
-    invariant @rows.size == roomy.rows.size
-    invariant every at in 0..offset { @rows.get(at) == roomy.rows.get(at) }
     invariant if @packing.can_hold(step) {
       every done in 0..field {
         is_stored(@packing.value, done, step.values[done], @rows, offset, fixed, cycles)
@@ -189,7 +187,6 @@ pub fn Tape.add_rows(edit self, line: Int, fixed: [Fixed], epoch: u64, ticks: [u
   @ticks[@end - @origin..][..ticks.size].copy_from(ticks)
   continue_with(edit @stretches, @end, line, fixed, epoch)
   @end += ticks.size
-  proof earlier_steps_are_kept(self, old self)
 }
 
 // Adds the other tape's steps in `from..to`, with `lines_before` added to their line numbers.
@@ -312,10 +309,6 @@ pub fn Tape.value(self, index: Int, field: Int) -> Value {
 
 pub fn Tape.packed(self, index: Int, slot: Slot) -> u64 {
   claim if slot.is_masked_exactly() { result == @packed_at(index, slot) }
-
-  proof if slot.is_masked_exactly() and 0 <= @row_at(index) + slot.offset <= @rows.size - 8 {
-    packing.load_gives_number(@rows, @row_at(index) + slot.offset, slot)
-  }
 
   @rows.load_le64(@offset_of(index) + slot.offset) & slot.mask
 }
@@ -446,10 +439,6 @@ fn continue_as(
   }
 
   for at in position..others.size {
-    invariant are_in_order(
-      stretches,
-      start + (others.get(at)?.start else to).clamp(from, to) - from,
-    )
     invariant if at == position {
       stretches == old stretches
     } else {

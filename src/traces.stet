@@ -343,8 +343,6 @@ pub fn Trace.has(edit self, at: Int) -> Bool {
 
   if @lost_in is not none { return false }
   while @unpassed() <= at {
-    invariant @looks_further_than(old self)
-
     if not @read_steps(at + 1 - @unpassed()) { return false }
   }
 

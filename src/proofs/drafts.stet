@@ -211,19 +211,6 @@ spec fn Draft.has_fields(
   }
 }
 
-proof fn earlier_fields_are_kept(
-  draft: Draft,
-  earlier: Draft,
-  layout: Layout,
-  packing: Packing,
-  sites: [Site?],
-  tokens: [Token?],
-) {
-  require draft.only_adds(earlier, packing, tokens.size),
-    earlier.has_fields(layout, packing, sites, tokens)
-  claim draft.has_fields(layout, packing, sites, tokens)
-}
-
 proof fn fields_are_read(
   stencil: Stencil,
   draft: Draft,
@@ -384,12 +371,10 @@ proof fn number_has_digit(text: [u8], start: Int, end: Int, rank: Int) {
 
   if end == start { return }
   number = values.number_of(text[start..end], :hex)
-  prove text[start..end][..end - start - 1] == text[start..end - 1]
   if text[end - 1] is ':' | '_' {
     number_has_digit(text, start, end - 1, rank)
   } else if rank > 0 {
     number_has_digit(text, start, end - 1, rank - 1)
-    prove number / 16 == values.number_of(text[start..end - 1], :hex)
     prove number / (16 * 16.power(rank - 1)) == number / 16 / 16.power(rank - 1)
   }
 }
@@ -413,7 +398,7 @@ proof fn word_has_digit(number: Int, word: u64, rank: Int) {
   claim number / 16.power(rank) % 16 == (word >> (4 * rank)) & 15
 
   prove 16.power(rank) == 1 << (4 * rank) by { cases rank }
-  prove number / (1 << (4 * rank)) % 16 == (word >> (4 * rank)) & 15 by { cases rank }
+  prove number / (1 << (4 * rank)) % 16 == (word >> (4 * rank)) & 15
 }
 
 proof fn cut_word_has_digits(word: u64, width: Width, place: Int) {

@@ -6,7 +6,6 @@ pub proof fn load_gives_number(bytes: [u8], at: Int, slot: Slot) {
   claim bytes.load_le64(at) & slot.mask == number_in(bytes, at, slot.size)
 
   loaded_word_has_bytes(bytes, at)
-  number_has_bytes(bytes, at, slot, bytes.load_le64(at))
 }
 
 pub proof fn number_has_bytes(bytes: [u8], at: Int, slot: Slot, word: u64) {
@@ -17,15 +16,11 @@ pub proof fn number_has_bytes(bytes: [u8], at: Int, slot: Slot, word: u64) {
   prove every k in 0..8 {
     byte_in(bytes, at, slot.size, k) == if k < slot.size { u64(byte_of(word, k)) } else { 0 }
   }
-
-  prove number_in(bytes, at, slot.size) == word & slot.mask by { cases slot.size }
 }
 
 pub proof fn same_bytes_same_number(a: [u8], a_at: Int, b: [u8], b_at: Int, size: Int) {
   require every k in 0..size { (a.get(a_at + k) else 0) == (b.get(b_at + k) else 0) }
   claim number_in(a, a_at, size) == number_in(b, b_at, size)
-
-  prove every k in 0..8 { byte_in(a, a_at, size, k) == byte_in(b, b_at, size, k) }
 }
 
 proof fn word_reads_back(field: Field, slot: Slot, word: Text, packed: u64) {
@@ -35,8 +30,6 @@ proof fn word_reads_back(field: Field, slot: Slot, word: Text, packed: u64) {
   claim if field.width is none { meaning(field, packed) == :word(word) }
 
   size = word.size
-  prove size == 8 or packed >> (8 * size) == 0 by { cases size }
-  prove size == 0 or u8.wrap(packed >> (8 * (size - 1))) != 0
-  prove (packed.bit_width() + 7) / 8 == size by { cases size }
+  prove size == 8 or packed >> (8 * size) == 0
   prove packed.le_bytes()[..size] == word.bytes
 }

@@ -88,10 +88,6 @@ proof fn sets_in_each_row(
 proof fn part_fits_a_step(selection: Selection, part: Int) {
   require 0 <= part < selection.parts.size
   claim fits_a_step(selection.parts[part], selection.block_rows * selection.row_size)
-
-  prove every k in 0..block {
-    has_bit(selection.parts[part], k) == has_byte(selection.parts, part * block + k)
-  }
 }
 
 proof fn block_is_searched(a: [u8], b: [u8], selected: u64, step: Int, at: Int, size: Int) {
@@ -102,8 +98,6 @@ proof fn block_is_searched(a: [u8], b: [u8], selected: u64, step: Int, at: Int, 
 
   claim is_same_up_to(a, b, selected, step, at + size)
   claim (at + size) % step == if size == step { 0 } else { size }
-
-  prove every i in at..at + size { i % step == i - at } by { is_at(step, at / step, i - at) }
 }
 
 proof fn part_is_searched(
@@ -140,16 +134,10 @@ proof fn part_is_searched(
     } by {
       is_at(size, row, offset - start)
       bit_is_for_offset(selection, part, row * size + offset - start)
-      prove row * size + offset - start < found
-      prove is_same_byte(a[start..], b[start..], row * size + offset - start)
     }
   }
 
-  if found != rows * size {
-    bit_is_for_offset(selection, part, found)
-    prove selection.picks(start + found % size)
-    prove not is_same_byte(a, b, found / size * size + (start + found % size))
-  }
+  if found != rows * size { bit_is_for_offset(selection, part, found) }
 }
 
 // The bit that a search of one part uses for a byte is the one for that byte's place in its row.
@@ -163,14 +151,5 @@ proof fn bit_is_for_offset(selection: Selection, part: Int, at: Int) {
 
   step = selection.block_rows * size
   k = at % step
-  prove k % size == at % size by {
-    prove at == (at / step * selection.block_rows + k / size) * size + k % size
-    is_at(size, at / step * selection.block_rows + k / size, k % size)
-  }
-
-  prove if k < block {
-    has_bit(selection.parts[part], k) == has_byte(selection.parts, part * block + k)
-  }
-
-  if size <= block { prove part == 0 and k < block } else { prove step == size }
+  prove k % size == at % size
 }

@@ -92,31 +92,6 @@ proof fn earlier_rows_are_kept(
   require have_been_read(parts, text, line_size, earlier, row_size, count)
   require every at in 0..count * row_size { byte_at(rows, at) == byte_at(earlier, at) }
   claim have_been_read(parts, text, line_size, rows, row_size, count)
-
-  prove every at in 0..count { (at + 1) * row_size <= count * row_size }
-}
-
-proof fn other_slots_are_kept(
-  rows: [u8],
-  earlier: [u8],
-  row_size: Size,
-  row: Int,
-  slot: Slot,
-  other: Slot,
-  count: Int,
-) {
-  require slot.offset + slot.size <= row_size, other.offset + other.size <= row_size
-  require slot.offset + slot.size <= other.offset or other.offset + other.size <= slot.offset
-  require rows.size == earlier.size,
-    every at in 0..rows.size {
-      0 <= at - (row * row_size + slot.offset) < slot.size or rows[at] == earlier[at]
-    }
-
-  claim is_slot_kept(rows, earlier, row_size, other, count)
-
-  prove every at in 0..count {
-    at == row or (at + 1) * row_size <= row * row_size or (row + 1) * row_size <= at * row_size
-  }
 }
 
 // What a term adds to its byte of the output for the `other` line, if its source is before `end`.
@@ -233,17 +208,8 @@ proof fn pick_adds_its_share(
   ) % 256 == share_of(wanted, line, classes, other, pass.offset + window) % 256
 
   if wanted is some(term) and pass.offset <= term.source < min(pass.offset + window, line.size) {
-    Class { low, count, .. } = classes[term.source]
     prove pass.class_at(term.source - pass.offset) == classes[term.source]
-    now = value_in_class(byte_at(other, term.source), low, count)
-    prove product == now * term.weight
-    bias_makes_up(term.weight, term.value, value_in_class(line[term.source], low, count), now)
   }
-}
-
-proof fn bias_makes_up(weight: u8, value: u8, first: u8, now: u8) {
-  claim (now * weight + weight *% (value -% first)) % 256
-    == weight * (value +% (now -% first)) % 256 by bits
 }
 
 proof fn pass_adds_its_terms(

@@ -85,8 +85,6 @@ proof fn header_is_at_position(stretches: [Stretch], index: Int, position: Int) 
     fixed: stretches[position].fixed,
     epoch: stretches[position].epoch,
   }
-
-  later_stretches_are_ignored(stretches, position + 1, index)
 }
 
 proof fn copied_steps_are_same(
@@ -110,19 +108,11 @@ proof fn copied_steps_are_same(
 
   claim tape.has_steps_of(other, from, to, shift, lines_before)
 
-  size = tape.packing.row_size
   prove every index in from..to {
     every slot in tape.packing.slots {
       tape.packed_at(index, slot) == other.packed_at(index + shift, slot)
     }
   } by {
-    mul_monotonic(index - from + 1, to - from, size)
-    start = (index - from) * size + slot.offset
-    prove every k in 0..slot.size {
-      (tape.rows.get(tape.row_at(from) + (start + k)) else 0)
-        == (other.rows.get(other.row_at(from + shift) + (start + k)) else 0)
-    }
-
     (at, other_at) = (tape.row_at(index) + slot.offset, other.row_at(index + shift) + slot.offset)
     packing.same_bytes_same_number(tape.rows, at, other.rows, other_at, slot.size)
   }
@@ -171,6 +161,4 @@ proof fn same_rows_have_same_slots(
   prove every k in 0..slot.size { tape.rows.get(first + k) == other.rows.get(other_first + k) } by {
     prove selection.picks(slot.offset + k)
   }
-
-  packing.same_bytes_same_number(tape.rows, first, other.rows, other_first, slot.size)
 }

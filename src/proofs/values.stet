@@ -7,7 +7,7 @@ pub proof fn low_bits_are_remainder(number: u64, width: Width) {
 
 pub proof fn wrapping_keeps_remainder(number: Int, width: Width) {
   require number >= 0
-  claim number % (1 << 64) % (1 << width) == number % (1 << width) by { cases width }
+  claim number % (1 << 64) % (1 << width) == number % (1 << width)
 }
 
 proof fn negating_keeps_remainder(number: u64, width: Width) {
