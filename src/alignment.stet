@@ -81,6 +81,8 @@ type Level {
   parting: Divergence? = none,           // The first steps since then that didn't agree.
   waiting: Waiting? = none,              // The log that has been folded since those.
 }
+  // Outside handlers, a shift excuses nothing.
+  claim @inheritance is none or @handlers is not none
 
 // `from` is the step that it went on with where the logs parted, apart from any handler.
 data Waiting { side: Side, from: Frozen<Step>, longest_pass: Int }
@@ -96,9 +98,9 @@ pub fn compare(
 ) -> Outcome {
   require traces.emulator.tape.packing.fields == machine.fields
 
-  // The logs only agree if every step of both was passed, and was either compared or folded.
+  // The logs only agree if every step of both was passed, and either agreed or was folded.
   claim if succeeds and result.finding is :agreed {
-    are_exhausted(traces) and result.seen.is_complete()
+    are_exhausted(traces) and result.seen.is_complete() and Walk.pass_divergence never called
   }
 
   claim if succeeds {
@@ -149,6 +151,8 @@ pub fn compare(
 }
 
 fn Walk.new_level(self) -> Level {
+  claim result.handlers is none and result.inheritance is none
+
   // Judging a loop takes up to three passes of it.
   Level { history: History.new(@packing, @limits.max_loop.saturating_mul(3)) }
 }

@@ -1,5 +1,5 @@
 // How the walk moves past steps and counts them. Each function's callers have to prove that the
-// steps deserve the reason that it counts them under.
+// steps deserve the reason that it counts them under, if that's `compared` or `folded`.
 part of alignment
 
 // Both steps know the field, it isn't timing, their values differ, and no shift accounts for that.
@@ -85,8 +85,9 @@ pub spec fn Observations.is_complete(self) -> Bool {
   }
 }
 
+// Since `earlier`, each step that was counted has either agreed or been folded.
 spec fn Walk.stays_complete(self, earlier: Walk) -> Bool {
-  @seen.is_complete() or not earlier.seen.is_complete()
+  (@seen.is_complete() or not earlier.seen.is_complete()) and Walk.pass_divergence never called
 }
 
 // The one reason's count has grown by this many lines, and no other has changed.

@@ -183,9 +183,14 @@ fn Walk.settle(edit self, edit traces: Both<Trace>, take finding: Finding) -> Fi
 }
 
 fn Walk.catch_up(edit self, edit trace: Trace, late: Side) {
-  claim if (old trace).is_exhausted() { trace.is_exhausted() and @stays_complete(old self) }
+  claim if (old trace).is_exhausted() { trace.is_exhausted() }
+  claim if (old trace).is_exhausted() and (succeeds or fails Stop { .. }) {
+    @stays_complete(old self)
+  }
 
   loop {
+    invariant if (old trace).is_exhausted() { trace.is_exhausted() and @stays_complete(old self) }
+
     match @skip_to_owed_interrupt(edit trace, late) {
       :found(address) => @take_interrupt(edit trace, late, address, @new_level())
       :overdue(interrupt) => fail Stop { finding: :missed(Missed { interrupt }) }
