@@ -108,7 +108,9 @@ gives each step's own cycles. A field is unknown if a layout or a line lacks it,
   than a pass of a wait that changes no logged value, which can cause a false divergence. Around a
   shifted interrupt, a round may be folded if the interrupt would otherwise be too late, if no wait
   shows in the loop within `--max-loop` steps, or if only whole rounds of it have been folded so
-  far. And rounds after a divergence may be counted as folded.
+  far. If the log that's then a round ahead leaves the loop first, the divergence is reported there,
+  and not at a wrong value that the other goes on to show. And rounds after a divergence may be
+  counted as folded.
 
 ## Speed
 
@@ -126,23 +128,59 @@ So it slows to a few million lines a second if runs are very short: when every f
 ignored line, a value that only some lines show, or a word of over 8 bytes. If the words in the first
 4 KB of both logs all have one size, any longer one counts as such a word.
 
+Searching for a wait can be slower still. If every round of a short main loop has a wait of another
+length, a million lines can take several seconds. And if a loop counts in a field that its log lacks,
+the search takes time that grows with the square of `--max-loop`: seconds, when that's 100,000.
+
 ## What's proved and what's tested
 
-Proved, for every input, of the rules that decide about single lines and steps:
-- Two steps differ in exactly those fields that aren't timing and are known and unequal in both.
-- A number that's read fits its width, and cutting one to a width keeps exactly its low bits.
-- A pass that's accepted as waiting ends with every logged value as it was when the logs last
-  agreed, and holds no value that wasn't in a step that agreed.
-- A shift never excuses a different address or kind.
+The proofs are about calls that return, so they don't rule out a crash or a hang.
 
-Checked on every run: the counts in the report add up to the number of lines in each log.
+**Proved, for every input, of the comparison.** It starts from the steps as they've been loaded.
+- Each pair that's counted as compared has no field that really differs, whether it's taken singly
+  or in a run. The only exception is a pair that's passed as a divergence. A field really differs if
+  it isn't timing, is known and unequal in both steps, and isn't excused by a shift. Each field
+  that's unknown in such a step is counted as unknown.
+- Where a divergence is found, the fields that are blamed are just those that really differ in its
+  two steps, and there's at least one.
+- Exit code 0 is only given if both logs were loaded to their ends with no unreadable line, no pair
+  differed, and the walk counted no step as anything but compared or folded.
+- Both logs have the same number of compared steps.
+- Each step that's folded is the same, apart from timing, as a step of a pass that was judged to be
+  a wait in that log. That includes the repeats that are folded in bulk.
+- A pass is only judged to be a wait if it's a loop, ends with every logged value as it was in the
+  last step that agreed, and either changes no value or repeats the addresses, kinds and values that
+  were just compared. Every such pass is accepted, if its log lacks no value in the latest steps that
+  agreed. None is if both logs have gone round it twice, and the other showed a value that this one
+  lacks changing the first time. Where the search finds a pass in both logs, it gives the shorter.
+- A shift excuses nothing outside handlers, or in handlers that began with the same values, and never
+  an address or a kind. Otherwise it excuses exactly: flags, copies of a pair of values that the
+  handlers inherited, and copies of stack pointers that are as far apart as they were on entry.
 
-Most lines and steps don't go through those rules. That stencils read the same values, that runs are
-compared and measured the same, and that a pass's repeats can be folded with it, is only tested. The
-tests compare each with its plain version on generated logs.
+**Proved of reading and packing:**
+- A token is read as the low bits of the number that it spells, in each notation, and is said to be
+  cut exactly if other bits mattered. Just the tokens that spell none are refused or unknown.
+- For any line that fits it, a stencil puts the same low bits of a hex number, or a word in upper case,
+  in the field's slot. That goes by where the token was in the line that it was cut from, and leaves
+  out the cycle count.
+- A step that's packed is unpacked as it was, if its values suit their fields. Moving or copying
+  rows changes no step, and the vector search finds the first row that differs.
 
-Also only tested: reading the map and the digits, sharing the reading among cores, finding the loops
-and handlers, telling which log is waiting and whether a pass is work, the walk that uses the proved
-rules, which values a shift excuses, the last writer, drift and the report. That includes a toy
-console and a short polling loop, which are both run with generated timing and planted faults, and
-two logs of two million lines.
+**Checked on every run:** the counts in the report add up to the number of lines in each log, and
+the steps that are folded around a handler are those of the pass that was judged.
+
+**Only tested:**
+- Getting from a file to loaded steps: the map, finding tokens in a line, that they're in the same
+  places in every line that fits a stencil, a stencil's cycle counts, its notice of cut numbers, storing
+  the numbers that it doesn't read as hex, handing its rows to a batch, and sharing the reading among
+  cores. The tests compare these with plain versions, on generated logs and on every one-byte change
+  to a few lines.
+- That the search for a wait offers every pass to be judged, beside the right earlier steps, and
+  whether a pass before an interrupt is work. So rules 8 and 9 in [NOTES.md](NOTES.md) are only
+  tested, and so is that timing alone never makes the logs part.
+- Finding handlers and pairing them, whether they're shifted, and when an interrupt is too late.
+- That the lines which aren't compared or folded are each counted under the right reason.
+- The last writer, drift and the report.
+
+Those tests include a toy console and a short polling loop, which are both run with generated timing
+and planted faults, two logs of two million lines, and a `--max-loop` larger than the logs.
