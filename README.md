@@ -160,9 +160,9 @@ The proofs are about calls that return, so they don't rule out a crash or a hang
 **Proved of reading and packing:**
 - A token is read as the low bits of the number that it spells, in each notation, and is said to be
   cut exactly if other bits mattered. Just the tokens that spell none are refused or unknown.
-- For any line that fits it, a stencil puts the same low bits of a hex number, or a word in upper case,
-  in the field's slot. That goes by where the token was in the line that it was cut from, and leaves
-  out the cycle count.
+- For any line that fits it, a stencil puts the same low bits of a hex number, or a word in upper
+  case, in the field's slot. That goes by where the token was in the line that it was cut from, and
+  leaves out the cycle count.
 - A step that's packed is unpacked as it was, if its values suit their fields. Moving or copying
   rows changes no step, and the vector search finds the first row that differs.
 
@@ -171,10 +171,10 @@ the steps that are folded around a handler are those of the pass that was judged
 
 **Only tested:**
 - Getting from a file to loaded steps: the map, finding tokens in a line, that they're in the same
-  places in every line that fits a stencil, a stencil's cycle counts, its notice of cut numbers, storing
-  the numbers that it doesn't read as hex, handing its rows to a batch, and sharing the reading among
-  cores. The tests compare these with plain versions, on generated logs and on every one-byte change
-  to a few lines.
+  places in every line that fits a stencil, a stencil's cycle counts, its notice of cut numbers,
+  storing the numbers that it doesn't read as hex, handing its rows to a batch, and sharing the
+  reading among cores. The tests compare these with plain versions, on generated logs and on every
+  one-byte change to a few lines.
 - That the search for a wait offers every pass to be judged, beside the right earlier steps, and
   whether a pass before an interrupt is work. So rules 8 and 9 in [NOTES.md](NOTES.md) are only
   tested, and so is that timing alone never makes the logs part.

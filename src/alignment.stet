@@ -169,7 +169,7 @@ fn Walk.run(edit self, edit traces: Both<Trace>, take level: Level) -> Finding {
     if @meet_interrupt(edit traces, edit level) { continue }
     if @pace is :in_bulk and @compare_run(edit traces, edit level) { continue }
 
-    if next_pair(edit traces) is some(pair) and @differing(pair, level).is_empty() {
+    if @agreeing_pair(edit traces, level) is some(pair) {
       if level.inheritance is not none { @count_inherited(pair) }
       around = Both {
         emulator: traces.emulator.neighborhood(),
@@ -185,6 +185,19 @@ fn Walk.run(edit self, edit traces: Both<Trace>, take level: Level) -> Finding {
       return @conclude(edit traces, edit level)
     }
   }
+}
+
+// The traces' next steps, unless they differ or a trace has ended.
+fn Walk.agreeing_pair(self, edit traces: Both<Trace>, level: Level) -> Pair? {
+  claim have_looked_ahead(traces, old traces)
+  claim if succeeds and result is some(pair) {
+    are_next(traces, pair) and @agree_at(traces, level.inheritance, 0)
+  }
+
+  claim if succeeds and result is none { @are_apart(traces, level) }
+
+  pair = try next_pair(edit traces)
+  if @differing(pair, level).is_empty() { pair } else { none }
 }
 
 fn next_pair(edit traces: Both<Trace>) -> Pair? {
@@ -231,7 +244,12 @@ fn Walk.wait_for_agreement(edit self, edit traces: Both<Trace>, edit level: Leve
 
   // If both logs had passes to spare they'd be in different loops, so only one of them may wait.
   sides = Side.all.filter(side => level.waiting?.side != side.other())
-  pass = @shortest_pass(edit traces, sides, edit level.history) else return false
+  spec before = traces
+  found = @shortest_pass(edit traces, sides, edit level.history)
+
+  // Searching has only looked ahead.
+  proof stay_apart(self, traces, before, level)
+  pass = found else return false
   var waiting = level.waiting
     else Waiting { side: pass.side, from: pass.steps[0], longest_pass: pass.steps.size }
 
@@ -259,24 +277,36 @@ fn Walk.conclude(edit self, edit traces: Both<Trace>, edit level: Level) -> Find
     traces.emulator.is_over() and traces.reference.is_over() and @stays_complete(old self)
   }
 
-  if level.waiting is some(waiting) and level.parting is some(parting) {
-    side = waiting.side
+  spec before = traces
+  if @fruitless_wait(edit traces, level) is some(divergence) { return :diverged(divergence) }
 
-    // A wait that leads nowhere doesn't explain the steps where the logs parted.
-    has_run_out = @has_run_out(edit traces.of(side), level.waits.of(side))
-    is_no_nearer = traces.of(side).peek() is some(next) and @is_back_at(waiting, next)
-    if has_run_out or is_no_nearer {
-      return :diverged(Divergence {
-        ..parting,
-        waits: level.waits,
-        ran_out: if has_run_out { side } else { none },
-      })
-    }
-  }
+  // That has only looked ahead.
+  proof stay_apart(self, traces, before, level)
 
   if @divergence_here(edit traces, edit level) is some(divergence) {
     @pass_divergence(edit traces, divergence.steps, level)
     return :diverged(divergence)
+  }
+
+  @ending(edit traces, level)
+}
+
+// A wait that leads nowhere doesn't explain the steps where the logs parted, so this returns those.
+fn Walk.fruitless_wait(self, edit traces: Both<Trace>, level: Level) -> Divergence? {
+  claim have_looked_ahead(traces, old traces)
+
+  (waiting, parting) = (try level.waiting, try level.parting)
+  side = waiting.side
+  has_run_out = @has_run_out(edit traces.of(side), level.waits.of(side))
+  is_no_nearer = traces.of(side).peek() is some(next) and @is_back_at(waiting, next)
+  if not has_run_out and not is_no_nearer { return none }
+  Divergence { ..parting, waits: level.waits, ran_out: if has_run_out { side } else { none } }
+}
+
+// At least one trace has ended.
+fn Walk.ending(self, edit traces: Both<Trace>, level: Level) -> Finding {
+  claim if succeeds and result is :agreed {
+    traces.emulator.is_over() and traces.reference.is_over()
   }
 
   for side in [Side.emulator, :reference] {
@@ -297,7 +327,9 @@ fn Walk.conclude(edit self, edit traces: Both<Trace>, edit level: Level) -> Find
 fn Walk.divergence_here(self, edit traces: Both<Trace>, edit level: Level) -> Divergence? {
   proved require @are_apart(traces, level)
   claim have_looked_ahead(traces, old traces) and level.inheritance == old level.inheritance
-  claim if succeeds { (result is none) == is_either_over(traces) }
+  claim if succeeds {
+    @are_apart(traces, level) and (result is none) == is_either_over(traces)
+  }
 
   // Timing and unknown values are never blamed, and every value that really differs is.
   claim if succeeds and result is some(found) {

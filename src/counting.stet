@@ -73,6 +73,11 @@ spec fn Walk.are_apart(self, traces: Both<Trace>, level: Level) -> Bool {
       and not @agree_at(traces, level.inheritance, 0))
 }
 
+proof fn stay_apart(walk: Walk, traces: Both<Trace>, earlier: Both<Trace>, level: Level) {
+  require have_looked_ahead(traces, earlier) and walk.are_apart(earlier, level)
+  claim walk.are_apart(traces, level)
+}
+
 spec fn are_exhausted(traces: Both<Trace>) -> Bool {
   traces.emulator.is_exhausted() and traces.reference.is_exhausted()
 }
