@@ -38,8 +38,6 @@ fn Walk.shortest_pass(
 
   var shortest: Pass? = none
   for side in sides {
-    invariant have_looked_ahead(traces, old traces)
-
     max_steps = if shortest is some(pass) { pass.steps.size - 1 } else { @limits.max_loop }
     if @waiting_pass(edit traces, side, edit history, max_steps) is some(steps) {
       shortest = Pass { side, steps }
@@ -118,8 +116,6 @@ fn Walk.goes_on_with(self, edit trace: Trace, steps: [Frozen<Step>]) -> Bool {
   claim if succeeds and result { @goes_round(trace, steps, steps.size) }
 
   for at, expected in steps {
-    invariant trace.looks_further_than(old trace) and at <= max(trace.loaded(), 0)
-
     step = trace.peek(at) else return false
     if not loops.is_same_but_for_timing(@machine.fields, expected.value, step.value) {
       return false

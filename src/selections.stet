@@ -111,8 +111,10 @@ pub fn Selection.first_difference(self, a: [u8], b: [u8], count: Size) -> Size {
   for part, selected in @parts {
     invariant 0 <= rows <= count and end == rows * @row_size
 
-    // Those rows are the same in the parts so far, and the next one, if any, is known to differ.
+    // Those rows are the same in the parts so far.
     invariant every row in 0..rows { is_same_before(self, a, b, row, part * block) }
+
+    // The next one, if any, is known to differ.
     invariant rows == count or not @is_same_row(a, b, rows)
 
     offset = part * block
@@ -148,6 +150,7 @@ simd fn first_byte(a: [u8], b: [u8], size: Size, selected: u64, step: Size) -> S
   simd512.enable()
   var at: Size = 0
   while at + 4 * step <= size and differing_in_four(a[at..], b[at..], step) & selected == 0 {
+    // No selected byte differs in the blocks so far.
     invariant at % step == 0 and is_same_up_to(a, b, selected, step, at)
 
     // None of the four blocks has a selected byte that differs.

@@ -149,15 +149,6 @@ pub fn Tape.push(edit self, step: Step) {
       each = @packing.slots[done]
       number_in(@rows, offset + each.offset, each.size)
         == number_in(before.0, offset + each.offset, each.size)
-    } by {
-      each = @packing.slots[done]
-      packing.same_bytes_same_number(
-        @rows,
-        offset + each.offset,
-        before.0,
-        offset + each.offset,
-        each.size,
-      )
     }
   }
 

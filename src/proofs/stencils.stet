@@ -206,10 +206,6 @@ proof fn pick_adds_its_share(
     share_of(wanted, line, classes, other, pass.offset) + product
       + bias_for(wanted, pass.offset, line, classes)
   ) % 256 == share_of(wanted, line, classes, other, pass.offset + window) % 256
-
-  if wanted is some(term) and pass.offset <= term.source < min(pass.offset + window, line.size) {
-    prove pass.class_at(term.source - pass.offset) == classes[term.source]
-  }
 }
 
 proof fn pass_adds_its_terms(
