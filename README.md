@@ -147,7 +147,8 @@ The proofs are about calls that return, so they don't rule out a crash or a hang
   differed, and the walk counted no step as anything but compared or folded.
 - Both logs have the same number of compared steps.
 - Each step that's folded is the same, apart from timing, as a step of a pass that was judged to be
-  a wait in that log. That includes the repeats that are folded in bulk.
+  a wait in that log. That's proved outright of the repeats that are folded in bulk. For the last
+  pass of each fold, which may have handlers in it, it's checked on every run.
 - A pass is only judged to be a wait if it's a loop, ends with every logged value as it was in the
   last step that agreed, and either changes no value or repeats the addresses, kinds and values that
   were just compared. Every such pass is accepted, if its log lacks no value in the latest steps that
@@ -155,7 +156,8 @@ The proofs are about calls that return, so they don't rule out a crash or a hang
   lacks changing the first time. Where the search finds a pass in both logs, it gives the shorter.
 - A shift excuses nothing outside handlers, or in handlers that began with the same values, and never
   an address or a kind. Otherwise it excuses exactly: flags, copies of a pair of values that the
-  handlers inherited, and copies of stack pointers that are as far apart as they were on entry.
+  handlers inherited, and copies of stack pointers that are as far apart as they were on entry. An
+  inherited value that a log lacks may have been anything.
 
 **Proved of reading and packing:**
 - A token is read as the low bits of the number that it spells, in each notation, and is said to be
@@ -166,8 +168,7 @@ The proofs are about calls that return, so they don't rule out a crash or a hang
 - A step that's packed is unpacked as it was, if its values suit their fields. Moving or copying
   rows changes no step, and the vector search finds the first row that differs.
 
-**Checked on every run:** the counts in the report add up to the number of lines in each log, and
-the steps that are folded around a handler are those of the pass that was judged.
+**Checked on every run:** the counts in the report add up to the number of lines in each log.
 
 **Only tested:**
 - Getting from a file to loaded steps: the map, finding tokens in a line, that they're in the same

@@ -120,6 +120,11 @@ pub fn compare(
 
   // Nothing is folded unless it was judged to be a wait, in that log.
   claim before Walk.fold(pass: pass) { was_judged(pass.side, pass.steps) }
+  claim before Walk.pass_folded(side: side, pass: steps) {
+    any loops.is_waiting(side: judged_side, pass: judged) returned true {
+      judged_side == side and every step in steps { judged.has(step) }
+    }
+  }
 
   seen = Observations {
     tallies: Both.same(Tally.new()),
