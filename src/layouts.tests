@@ -34,6 +34,12 @@ test "a header names the columns" {
   expect values_in(layout, "24,, C000") == [:number(0xc000), :number(0x24)]
 }
 
+test "a register and a flag may have headings that differ only in case" {
+  var layout = layout_of(:heading("C"), :heading("c"))
+  layout.read_header("C c")
+  expect values_in(layout, "24 1") == [:number(0x24), :number(1)]
+}
+
 test "a value that a line lacks is unknown" {
   layout = layout_of(:column(0), each(Place.column(2), :after("P:"), :chars(20, 22)))
   expect values_in(layout, "C000 SP:FD") == [:number(0xc000), :unknown]
