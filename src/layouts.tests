@@ -40,6 +40,16 @@ test "a register and a flag may have headings that differ only in case" {
   expect values_in(layout, "24 1") == [:number(0x24), :number(1)]
 }
 
+test "a heading that the header spells just so is that column" (picks: List<u8>) {
+  names = Set.of(picks.map(pick => ["c", "C", "pc", "Pc", "PC", "cy"][pick % 6])).keys()
+  var layout = Layout {
+    sources: names.map(name => some(Source { place: :heading(name), notation: :hex })),
+  }
+
+  layout.read_header(names.join(" "))
+  for at, source in layout.sources { expect source?.place == :column(at) }
+}
+
 test "a value that a line lacks is unknown" {
   layout = layout_of(:column(0), each(Place.column(2), :after("P:"), :chars(20, 22)))
   expect values_in(layout, "C000 SP:FD") == [:number(0xc000), :unknown]
