@@ -68,7 +68,7 @@ writes addresses and values in hex.
 | Layout line | Meaning |
 |-|-|
 | `NAME = column 3` | Columns and characters count from 1. |
-| `NAME = heading PC` | The column with that name, in the first line that isn't skipped or ignored. |
+| `NAME = heading PC` | The column with that name, in the first line that isn't skipped or ignored. Case only matters if it tells two columns apart. |
 | `NAME = after A:` | The value that follows a label. |
 | `NAME = chars 17-19` | A fixed position, in bytes. |
 | `separator ,` | What parts the columns: one character, or `tab`. By default, blanks do. |

@@ -56,12 +56,13 @@ pub fn Layout.reason_to_skip(self, line: [u8]) -> Reason? {
   none
 }
 
-// Turns each heading into the column that has it.
+// Turns each heading into the column that has it. Case only matters if it tells two columns apart.
 pub fn Layout.read_header(edit self, line: [u8]) {
   headings = @cells(line).map(cell => @unquoted(line, cell))
   for edit slot in @sources {
     if edit slot is some(source) and source.place is :heading(name) {
-      column = headings.find_where(heading => heading.of(line).equals_no_case_ascii(name))
+      column = headings.find_where(heading => heading.of(line) == name.bytes)
+        else headings.find_where(heading => heading.of(line).equals_no_case_ascii(name))
         else fail BadLine { message: "the header has no column called {name}" }
       source.place = :column(column)
     }
