@@ -50,6 +50,11 @@ test "a heading that the header spells just so is that column" (picks: List<u8>)
   for at, source in layout.sources { expect source?.place == :column(at) }
 }
 
+test "a column in quotes may have the separator in it" {
+  layout = Layout { ..layout_of(:column(0), :column(2)), separator: ',' }
+  expect values_in(layout, `C000,"LD A,B",24`) == [:number(0xc000), :number(0x24)]
+}
+
 test "a value that a line lacks is unknown" {
   layout = layout_of(:column(0), each(Place.column(2), :after("P:"), :chars(20, 22)))
   expect values_in(layout, "C000 SP:FD") == [:number(0xc000), :unknown]
