@@ -78,3 +78,17 @@ test "columns are split and trimmed as the library's functions would" (picks: Li
     expect layout.cells(line).map(cell => layout.unquoted(line, cell).of(line)) == plain
   }
 }
+
+test "columns that are written as CSV are read back" (columns: List<List<u8>>, is_padded: Bool) {
+  separator = each(u8(','), u8('\t'))
+  written = ([[]] + columns).map(picks => {
+    text = picks.map(pick => [",", "\t", " ", "\"", "a"][pick % 5]).join("")
+    needs_quotes = text.has(separator) or text.has('"')
+    cell = if needs_quotes { "\"{text.replace("\"", "\"\"")}\"" } else { text }
+    if is_padded { " {cell} " } else { cell }
+  })
+
+  line = written.join("{Char(separator)}")
+  layout = Layout { sources: [], separator }
+  expect layout.cells(line).map(cell => cell.of(line).utf8_lossy()) == written
+}
