@@ -36,7 +36,7 @@
   comes first, that's reported, and the line is mentioned if it was reached.
 - A log with no steps is an error.
 - A negative number is read in two's complement. `$`, `0x` and `0b` may begin a number, and `:` and
-  `_` may part its digits. A column can't contain its separator, even in quotes.
+  `_` may part its digits.
 - In `letters`, dashes are clear bits, so only `?` marks an unknown value.
 - A cycle counter that moves by half its range or more is taken to have been reset, and that step
   isn't measured.

@@ -71,7 +71,7 @@ writes addresses and values in hex.
 | `NAME = heading PC` | The column with that name, in the first line that isn't skipped or ignored. Case only matters if it tells two columns apart. |
 | `NAME = after A:` | The value that follows a label. |
 | `NAME = chars 17-19` | A fixed position, in bytes. |
-| `separator ,` | What parts the columns: one character, or `tab`. By default, blanks do. |
+| `separator ,` | What parts the columns: one character, or `tab`, unless it's in a column's double quotes. By default, blanks do. |
 | `skip 2` | Passes over the first lines. Use it to start further on, too. |
 | `ignore #` | Passes over lines that begin with this. |
 

@@ -119,6 +119,7 @@ pub fn Layout.cells(self, line: [u8]) -> List<Span> {
   while from <= line.size {
     var to = from
     if @separator is some(byte) {
+      to = end_of_quotes(line, from, byte)
       while to < line.size and line[to] != byte { to += 1 }
     } else {
       while to < line.size and not line[to].is_space() { to += 1 }
@@ -129,6 +130,18 @@ pub fn Layout.cells(self, line: [u8]) -> List<Span> {
   }
 
   cells
+}
+
+// Where the quoted text ends, if the column at `from` begins with any. A doubled quote is part of
+// it, and a quote that's never closed is a byte like any other.
+fn end_of_quotes(line: [u8], from: Size, separator: u8) -> Size {
+  var at = from
+  while at < line.size and line[at] != separator and line[at].is_space() { at += 1 }
+  while separator != '"' and line.get(at) == '"' and line[at + 1..].find('"') is some(size) {
+    at += size + 2
+  }
+
+  at
 }
 
 fn Layout.has_columns(self) -> Bool { @sources.any(source => source?.place is some(:column(_))) }

@@ -66,12 +66,28 @@ test "a line with no address or a bad number isn't a step" {
   expect values_in(layout, "PC:1 P:2G") fails BadLine { message: "can't read p as hex from \"2G\"" }
 }
 
+// Splits at every separator, and then joins up the parts that a column's quotes hold together.
+fn split_outside_quotes(line: [u8], separator: u8) -> List<List<u8>> {
+  var cells = List<List<u8>>(), quotes_left = line.count(byte => byte == '"'), is_open = false
+  for part in line.split(separator) {
+    cell = if is_open { concat([cells.pop() else [], [separator], part]) } else { copy part }
+    quotes_left -= part.count(byte => byte == '"')
+    pieces = cell.trim_start().split('"').list()
+    is_open = quotes_left > 0
+      and pieces.size % 2 == 0
+      and pieces.chunks(2).all(outside_and_inside => outside_and_inside[0].is_empty())
+    cells.push(cell)
+  }
+
+  cells
+}
+
 test "columns are split and trimmed as the library's functions would" (picks: List<u8>) {
   line = picks.map(pick => ", \t\r\"a1".bytes[pick % 7])
   for separator in [none, some(u8(',')), some(u8('\t'))] {
     layout = Layout { sources: [], separator }
     plain = match separator {
-      some(byte) => line.split(byte).map(cell => cell.trim().trim_chars("\""))
+      some(byte) => split_outside_quotes(line, byte).map(cell => cell.trim().trim_chars("\""))
       none => line.words().list()
     }
 

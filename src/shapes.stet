@@ -125,8 +125,11 @@ fn Draft.claim_byte(edit self, at: Int, class: Class) {
 
 fn Draft.keep_place(edit self, place: Place, site: Site?, separator: u8?) {
   match place {
-    :column(_) =>
-      @keep_delimiters(separator else ' ', site.map(found => found.frame.to + 1) else @line.size)
+    :column(_) => {
+      end = site.map(found => found.frame.to + 1) else @line.size
+      @keep_delimiters(separator else ' ', end)
+      if separator is not none { @keep_quotes(end) }
+    }
     :after(label) => {
       if site?.frame is some(frame) {
         @pin(frame.from - 1, frame.from)
@@ -153,6 +156,12 @@ fn Draft.keep_delimiters(edit self, delimiter: u8, end: Int) {
 
     if narrower is some(class) { @classes[at] = class } else { @pin(at, at + 1) }
   }
+}
+
+// A quote before `end` may be closed anywhere in the line. The blanks before it matter too, and
+// they stay as they are because no class without a quote has both a blank and something else.
+fn Draft.keep_quotes(edit self, end: Int) {
+  @keep_delimiters('"', if @line.first_items(end).has('"') { @line.size } else { end })
 }
 
 // The line doesn't have the label here, and this sees to it that no other line of its shape does.
