@@ -8,6 +8,11 @@ test "a number is the same in every notation" {
   expect read_number(each("NvUbdIzC", "N.U..I-C"), :letters, 8) == exact(0xa5)
 }
 
+test "an underscore among letters is a clear bit" {
+  expect read_number("Z_H_", :letters, 4) == exact(0b1010)
+  expect read_number("__HC", :letters, 4) == exact(0b0011)
+}
+
 test "bits above the width are dropped, and that's noticed" {
   expect read_number("01FD", :hex, 8) == cut(0xfd)
   expect read_number("-128", :decimal, 8) == exact(0x80)
