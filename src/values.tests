@@ -30,6 +30,12 @@ test "any number reads back at any width" (number: u64, width: Width) {
   expect read_number(number.to_radix(2), :binary, width) == expected
 }
 
+test "each letter keeps its place, however clear bits are written" (number: u8) {
+  clear = each("z", "0", ".", "-", "_")
+  token = number.to_radix(2, 8).replace("1", "Z").replace("0", clear)
+  expect read_number(token, :letters, 8) == exact(number)
+}
+
 test "a placeholder is unknown" {
   expect read_number(each("", "--", "??"), :hex, 8) == Reading { value: :unknown }
   expect read_number(each("", "????"), :letters, 4) == Reading { value: :unknown }
