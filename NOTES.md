@@ -37,7 +37,7 @@
 - A log with no steps is an error.
 - A negative number is read in two's complement. `$`, `0x` and `0b` may begin a number, and `:` and
   `_` may part its digits.
-- In `letters`, dashes are clear bits, so only `?` marks an unknown value.
+- In `letters`, dots, dashes and underscores are clear bits, so only `?` marks an unknown value.
 - A cycle counter that moves by half its range or more is taken to have been reset, and that step
   isn't measured.
 - The cycles for entering a handler can't be told from those of the step that shares their interval,

@@ -55,7 +55,7 @@ pub fn read_word(token: [u8]) -> Value? {
 pub spec fn worth(byte: u8, notation: Notation) -> Int {
   match (notation, byte) {
     (:letters, 'A'..='Z' | '1') => 1
-    (:letters, 'a'..='z' | '0' | '.' | '-') => 0
+    (:letters, 'a'..='z' | '0' | '.' | '-' | '_') => 0
     (:binary, '0'..='1') | (:decimal | :hex, '0'..='9') => byte - '0'
     (:hex, 'a'..='f') => byte - 'a' + 10
     (:hex, 'A'..='F') => byte - 'A' + 10
@@ -63,9 +63,14 @@ pub spec fn worth(byte: u8, notation: Notation) -> Int {
   }
 }
 
+// Whether a byte only parts the digits. In letters, an underscore is a clear bit.
+pub spec fn is_divider(byte: u8, notation: Notation) -> Bool {
+  byte is ':' | '_' and worth(byte, notation) < 0
+}
+
 pub spec fn is_numeral(digits: [u8], notation: Notation) -> Bool {
-  (every byte in digits { byte is ':' | '_' or worth(byte, notation) >= 0 })
-    and any byte in digits { byte is not ':' | '_' }
+  (every byte in digits { is_divider(byte, notation) or worth(byte, notation) >= 0 })
+    and any byte in digits { not is_divider(byte, notation) }
 }
 
 // The number that the digits stand for, however large.
@@ -74,7 +79,11 @@ pub spec fn number_of(digits: [u8], notation: Notation) -> Int {
 
   last = digits.last() else return 0
   earlier = number_of(digits[..digits.size - 1], notation)
-  if last is ':' | '_' { earlier } else { earlier * notation.radix + max(worth(last, notation), 0) }
+  if is_divider(last, notation) {
+    earlier
+  } else {
+    earlier * notation.radix + max(worth(last, notation), 0)
+  }
 }
 
 pub spec fn is_negative(token: [u8], notation: Notation) -> Bool {
@@ -164,12 +173,13 @@ fn read_digits(digits: [u8], notation: Notation, width: Width) -> Reading? {
     invariant number == number_of(digits[..at], notation) % (1 << 64)
     invariant has_wrapped == (number_of(digits[..at], notation) >= 1 << 64)
     invariant every earlier in digits[..at] {
-      earlier is ':' | '_' or worth(earlier, notation) >= 0
+      is_divider(earlier, notation) or worth(earlier, notation) >= 0
     }
 
-    invariant has_digits == any earlier in digits[..at] { earlier is not ':' | '_' }
+    invariant has_digits == any earlier in digits[..at] { not is_divider(earlier, notation) }
 
-    if byte is ':' | '_' { continue }  // As in the banked address 03:8000.
+    // As in the banked address 03:8000.
+    if byte == ':' or (byte == '_' and notation is not :letters) { continue }
     digit = try digit_of(byte, notation)
     shifted = number *% radix
     if number.mul_high(radix) != 0 or shifted +% digit < shifted { has_wrapped = true }
@@ -193,7 +203,7 @@ fn digit_of(byte: u8, notation: Notation) -> u64? {
   if notation is not :letters { return u64(try byte.to_digit(Int(notation.radix))) }
   match byte {
     'A'..='Z' | '1' => 1
-    'a'..='z' | '0' | '.' | '-' => 0
+    'a'..='z' | '0' | '.' | '-' | '_' => 0
     else => none
   }
 }
