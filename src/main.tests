@@ -349,6 +349,14 @@ test "a last line that may be cut off is pointed out" with scenarios {
   })
 }
 
+test "a log whose lines end in a carriage return alone is refused" with scenarios {
+  with_tool(() => {
+    write_file("ref", "acc,y,address,mnemonic\n0,0,8000,lda\n")
+    expect run_with("8000 LDA A:00\r8002 ADC A:05\r")
+      == trouble("-:1: lines have to end with a line feed, and not a carriage return alone")
+  })
+}
+
 test "a log can't send control characters to the terminal" with scenarios {
   with_tool(() => { expect not run_with("7FFF \u{1b}[2J\n").stdout.has(0x1b) })
 }
