@@ -73,6 +73,19 @@ test "a log has to begin with a step that can be read" {
   expect log_of("\npc\noops\n10\n") fails BadLog { line: some(3), .. }
 }
 
+test "however a log's lines end, it gives all its steps or is refused" (more: u8) {
+  (ending, is_last_ended) = (each("\n", "\r\n", "\r\r\n", "\n\r", "\r"), each(false, true))
+  steps = List.filled(1 + Int(more), "10").join(ending) + if is_last_ended { ending } else { "" }
+  var log = log_of("banner\npc\n{steps}") catch BadLog(_) {
+    expect ending == "\r"
+    return
+  }
+
+  var tape = Tape.new(log.packing)
+  while log.load(edit tape, _ => {}) {}
+  expect tape.size() == 1 + Int(more)
+}
+
 test "the rest of a log is counted line by line" (lines: List<u8>) {
   kinds = ["10", "", " \r", "#", "  # note", " 10", "x#", "1".repeat(70)]
   text = lines.map(line => "{kinds[line % 8]}\n").join("")
