@@ -34,7 +34,7 @@
   note if a whole pass was folded.
 - A line that can't be read is an error if the finding depends on what follows it. If a divergence
   comes first, that's reported, and the line is mentioned if it was reached.
-- A log with no steps is an error.
+- A log with no steps is an error, and so is one whose first step has a carriage return inside it.
 - A negative number is read in two's complement. `$`, `0x` and `0b` may begin a number, and `:` and
   `_` may part its digits.
 - In `letters`, dots, dashes and underscores are clear bits, so only `?` marks an unknown value.

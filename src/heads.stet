@@ -34,6 +34,10 @@ pub fn read(edit reader: io.Reader, fields: [Field], take layout: Layout) -> Hea
     } else if layout.has_header() {
       layout.read_header(line) catch e { fail BadLog { line: number, message: e.message } }
       tally.add(:header)
+    } else if line.trim().has('\r') {
+      // The whole log would pass for this one step.
+      message = "lines have to end with a line feed, and not a carriage return alone"
+      fail BadLog { line: number, message }
     } else {
       layout.read(fields, line, (_, _) => {}) catch e {
         fail BadLog { line: number, message: e.message }
