@@ -75,6 +75,11 @@ test "an interrupt needs a return that both logs show" {
     == "0: `log reference` must say where op is"
 }
 
+test "a comment after a list of kinds isn't taken for more of them" {
+  expect mistake("9 timing", "9 timing\nwrites a LDA # but not CMP")
+    == "6: a comment needs a line of its own"
+}
+
 test "both logs need an address" {
   expect mistake("16 address", "16") == "0: no field has the role `address`"
   expect mistake("pc = heading PC", "") == "0: `log reference` must say where pc is"
