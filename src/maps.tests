@@ -80,6 +80,18 @@ test "a comment after a list of kinds isn't taken for more of them" {
     == "6: a comment needs a line of its own"
 }
 
+test "no line of a map takes a comment for more of its words" {
+  rules = "field op text kind\ninterrupt F0\nreturn op RTI\nwrites a LDA\nstate after"
+  layout = "pc = column 1\nop = after # hex\nseparator #\nskip 1"
+  text = "field pc 16 address\nfield a 8\n{rules}\nlog emulator\n{layout}\nlog reference\n{layout}"
+  _ = parse(text)
+
+  var lines = text.lines().map(line => "{line}")
+  at = each(0..lines.size)
+  lines[at].add(each(" # a note", " #a note"))
+  expect parse(lines.join("\n")) fails BadMap { .. }
+}
+
 test "both logs need an address" {
   expect mistake("16 address", "16") == "0: no field has the role `address`"
   expect mistake("pc = heading PC", "") == "0: `log reference` must say where pc is"
