@@ -79,6 +79,10 @@ fn Draft.read_line(edit self, words: [Str]) {
 }
 
 fn Draft.read_machine_line(edit self, words: [Str]) {
+  if words.any(word => word.starts_with("#")) {
+    fail Mistake { message: "a comment needs a line of its own" }
+  }
+
   match words {
     ["field", name, width] => @declare(name, width, "value")
     ["field", name, width, role] => @declare(name, width, role)
