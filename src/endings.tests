@@ -1,8 +1,10 @@
 // What the walk concludes when it can't see all of a log.
 import system { FakeDisk }
 import ./alignment { Limits, Outcome }
+import ./fields { Both, Side }
 import ./helpers { brief, compare_logs, plain_map }
-import ./poller { Poller }
+import ./maps { State }
+import ./poller { Poller, Style }
 
 with Fs, Disk, FileInfo, FileControl = FakeDisk.new()
 
@@ -17,4 +19,26 @@ fn walk(emulator: Str, reference: Str, rules: Str = "", limits: Limits = Limits 
 test "a log that stops after two rounds of a main loop doesn't agree with one that does more" {
   (short, long) = (Poller {}.after([1, 1]), Poller {}.after([1, 1, 1, 1, 1]))
   expect brief(walk(short.log(), long.log())) == "emulator ended before 15"
+}
+
+type Few = Int where 0 <= it <= 3
+type Rounds = List<Few> where 1 <= it.size <= 4
+
+test "a log that's cut short only agrees if the other changes no value after that" (
+  rounds: Rounds,
+  style: Style,
+  state: State,
+  side: Side,
+) {
+  lines = Poller { style, state }.after(rounds).lines
+  values = lines.map(line => "{line.words().get(2) else ""}")
+  for kept in 1..lines.size {
+    logs = Both.led_by(side, lines[..kept].join(","), lines.join(","))
+    finding = walk(logs.emulator, logs.reference, "state {state.name}").finding
+    if finding is :agreed {
+      expect values[kept..].all(value => value == values[kept - 1])
+    } else {
+      expect finding is :ended(ending) and ending.side == side
+    }
+  }
 }
