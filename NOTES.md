@@ -32,6 +32,9 @@
   divergence.
 - A log that ends in a wait which the other left has diverged where the logs parted. The report has a
   note if a whole pass was folded.
+- If one log ends and the other goes on round a loop to its own end, they only agree if that loop
+  changes no value, or is waiting for an interrupt that the first has taken. Otherwise the first has
+  stopped short.
 - A line that can't be read is an error if the finding depends on what follows it. If a divergence
   comes first, that's reported, and the line is mentioned if it was reached.
 - A log with no steps is an error, and so is one whose first step has a carriage return inside it.

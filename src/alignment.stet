@@ -80,12 +80,16 @@ type Level {
   waits: Both<Wait?> = Both.same(none),  // What has been folded since the last of them.
   parting: Divergence? = none,           // The first steps since then that didn't agree.
   waiting: Waiting? = none,              // The log that has been folded since those.
+  overrun: Overrun? = none,
 }
   // Outside handlers, a shift excuses nothing.
   claim @inheritance is none or @handlers is not none
 
 // `from` is the step that it went on with where the logs parted, apart from any handler.
 data Waiting { side: Side, from: Frozen<Step>, longest_pass: Int }
+
+// One log has ended, and passes of the other have been folded since.
+data Overrun { ending: Ending, may_be_work: Bool = false }
 
 // Ends the walk, from however deep in handlers it is.
 type Stop { finding: Finding } where finding is not :agreed
@@ -267,8 +271,22 @@ fn Walk.wait_for_agreement(edit self, edit traces: Both<Trace>, edit level: Leve
 
   waiting.longest_pass = max(waiting.longest_pass, pass.steps.size)
   level.waiting = waiting
+  if traces.of(pass.side.other()).peek() is none { level.overrun = @overrun_after(pass, level) }
   @fold(edit traces, pass, edit level)
   true
+}
+
+// The other log has ended, so no later step can show that the pass was a wait. If it changes a
+// value it may be a round of work, unless it's on the way to an interrupt that that log has taken.
+fn Walk.overrun_after(self, pass: Pass, level: Level) -> Overrun {
+  ended = pass.side.other()
+  var overrun = level.overrun else Overrun {
+    ending: Ending { side: ended, next: pass.steps[0], wait: level.waits.of(ended) },
+  }
+
+  is_idle = loops.is_idle(@machine.fields, pass.steps[0].value, pass.steps)
+  if not is_idle and @backlogs.of(ended).count() == 0 { overrun.may_be_work = true }
+  overrun
 }
 
 fn Walk.is_back_at(self, waiting: Waiting, step: Frozen<Step>) -> Bool {
@@ -325,6 +343,7 @@ fn Walk.ending(self, edit traces: Both<Trace>, level: Level) -> Finding {
     return :ended(Ending { side, next, wait })
   }
 
+  if level.overrun is some(Overrun { ending, may_be_work: true }) { return :ended(ending) }
   :agreed
 }
 

@@ -57,9 +57,9 @@ spec fn is_spare(
 ) -> Bool {
   if history.size == 0 { return false }
   start = history[history.size - 1].of(side).value
-  is_idle = every step in pass { changes_nothing(machine.fields, start, step.value) }
+  is_still = every step in pass { changes_nothing(machine.fields, start, step.value) }
   is_loop(machine, start, pass, next)
-    and (is_idle or was_just_compared(machine.fields, history, side, pass))
+    and (is_still or was_just_compared(machine.fields, history, side, pass))
 }
 
 spec fn lacks_nothing(fields: [Field], history: Deque<Pair>, side: Side) -> Bool {
@@ -115,6 +115,12 @@ fn holds_same_state(fields: [Field], a: Step, b: Step) -> Bool {
   true
 }
 
+pub fn is_idle(fields: [Field], start: Step, pass: [Frozen<Step>]) -> Bool {
+  claim result == every step in pass { changes_nothing(fields, start, step.value) }
+
+  pass.all(step => holds_same_state(fields, start, step.value))
+}
+
 // `following` is the step that each log goes on with, if the pass is folded.
 pub fn is_waiting(
   machine: Machine,
@@ -164,8 +170,11 @@ pub fn is_waiting(
   if not comes_back(machine, start, pass, following.of(side)) { return false }
 
   // Coming back isn't enough, since a wrong path could do real work and then restore the registers.
-  is_idle = pass.all(step => holds_same_state(machine.fields, start, step.value))
-  if not is_idle and not repeats_history(machine.fields, history, side, pass) { return false }
+  if not is_idle(machine.fields, start, pass)
+      and not repeats_history(machine.fields, history, side, pass) {
+    return false
+  }
+
   not other_log_shows_change(machine, history, side, pass, following.of(side.other()))
 }
 
