@@ -42,3 +42,10 @@ test "a log that's cut short only agrees if the other changes no value after tha
     }
   }
 }
+
+// A frame of a program that idles in its main loop, and does all its work in a handler.
+const frame = "1 JMP 0, 1 JMP 0, F000 INC 0, F001 RTI 0, "
+
+test "a log that stops in an idle loop hasn't missed the interrupts that the other goes on to" {
+  expect brief(walk(frame.repeat(2) + "1 JMP 0", frame.repeat(1100))) == "emulator ended before 10"
+}
