@@ -49,3 +49,25 @@ const frame = "1 JMP 0, 1 JMP 0, F000 INC 0, F001 RTI 0, "
 test "a log that stops in an idle loop hasn't missed the interrupts that the other goes on to" {
   expect brief(walk(frame.repeat(2) + "1 JMP 0", frame.repeat(1100))) == "emulator ended before 10"
 }
+
+type Tight = Int where 1 <= it <= 12
+
+// Each frame goes round the idle loop that many more times before its interrupt.
+fn idle_log(frames: Rounds) -> List<Text> {
+  log = frames.map(passes => "1 JMP 0, ".repeat(passes) + frame).join("")
+  "{log}1 JMP 0".split(',').map(line => "{line}")
+}
+
+test "a log never diverges from the start of itself, whatever the limits" (
+  frames: Rounds,
+  max_shift: Tight,
+  max_handler: Tight,
+  side: Side,
+) {
+  lines = idle_log(frames)
+  for kept in 1..=lines.size {
+    logs = Both.led_by(side, lines[..kept].join(","), lines.join(","))
+    outcome = walk(logs.emulator, logs.reference, limits: Limits { max_shift, max_handler })
+    expect not outcome.finding.is_serious()
+  }
+}
