@@ -47,7 +47,8 @@ test "a log that's cut short only agrees if the other changes no value after tha
 const frame = "1 JMP 0, 1 JMP 0, F000 INC 0, F001 RTI 0, "
 
 test "a log that stops in an idle loop hasn't missed the interrupts that the other goes on to" {
-  expect brief(walk(frame.repeat(2) + "1 JMP 0", frame.repeat(1100))) == "emulator ended before 10"
+  outcome = walk(frame.repeat(2) + "1 JMP 0", frame.repeat(1100))
+  expect brief(outcome) == "emulator ended before 10" and outcome.outstanding.is_empty()
 }
 
 type Tight = Int where 1 <= it <= 12

@@ -51,6 +51,10 @@ pub fn Finding.differing_steps(self) -> Pair? {
 
 // An interrupt that's taken after the logs part can't be why they did.
 pub fn Finding.may_follow_from(self, interrupt: Interrupt) -> Bool {
+  if self is :ended(ending) and ending.side != interrupt.side {
+    return interrupt.entry.line < ending.next.line
+  }
+
   steps = @differing_steps() else return true
   interrupt.entry.line < steps.of(interrupt.side).line
 }

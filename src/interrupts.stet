@@ -64,6 +64,7 @@ fn Walk.take_interrupt(edit self, edit trace: Trace, side: Side, address: u64, l
       fail Stop { finding: :diverged(Divergence { ..parting, waits: level.waits }) }
     }
 
+    if level.overrun is some(overrun) { fail Stop { finding: :ended(overrun.ending) } }
     fail Stop { finding: :missed(Missed { interrupt, wait: level.waits.of(side) }) }
   }
 }
