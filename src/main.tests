@@ -127,6 +127,14 @@ test "an interrupt is shifted, missed or left open" with scenarios {
   })
 }
 
+test "a line that can't be read in a long wait isn't taken for a missed interrupt" with scenarios {
+  with_tool(() => {
+    write_file("ref", "acc,y,address,mnemonic\n0,0,8000,jmp\n0,0,F000,rti\n0,0,8002,brk\n")
+    expect run_with("8000\n".repeat(2000) + "oops\nF000 RTI\n8002\n")
+      == trouble("-:2001: can't read pc as hex from \"oops\"")
+  })
+}
+
 test "drift is reported, and isn't a divergence" with scenarios {
   expected = """
     No divergence: the logs agree to their ends.
