@@ -135,6 +135,29 @@ test "a line that can't be read in a long wait isn't taken for a missed interrup
   })
 }
 
+type Passes = Int where 1 <= it <= 5
+
+// Both logs idle for a drawn time before each of two interrupts.
+test "a stray line is an error wherever it is, if only the timing differs" (
+  passes: Both<(Passes, Passes)>,
+  side: Side,
+  position: u8,
+) with scenarios {
+  with_tool(() => {
+    write_file("map", helpers.plain_map(["pc 16 address"], "interrupt F0\nreturn pc FF"))
+    for each_side in Side.all {
+      (first, second) = passes.of(each_side)
+      log = "{"1 ".repeat(first)}F0 FF {"1 ".repeat(second)}F0 FF 1 2"
+      var lines = log.words().list()
+      if each_side == side { lines.insert(Int(position) % (lines.size + 1), "oops") }
+      write_file(each_side.name, lines.join("\n") + "\n")
+    }
+
+    result = run_command("map emulator reference --max-shift 1")
+    expect result.exit_code == 2 and result.stderr.starts_with("tracediff: {side.name}:")
+  })
+}
+
 test "drift is reported, and isn't a divergence" with scenarios {
   expected = """
     No divergence: the logs agree to their ends.
