@@ -337,7 +337,8 @@ fn Walk.ending(self, edit traces: Both<Trace>, level: Level) -> Finding {
     wait = level.waits.of(side)
     is_overdue = (wait?.steps else 0) > @limits.max_shift
     if is_overdue and traces.of(side.other()).interrupt() is not none {
-      return :missed(Missed { interrupt: Interrupt { side: side.other(), entry: next }, wait })
+      interrupt = Interrupt { side: side.other(), entry: next }
+      return :missed(Missed { interrupt, wait, has_run_out: true })
     }
 
     return :ended(Ending { side, next, wait })

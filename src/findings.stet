@@ -25,7 +25,12 @@ pub data Suspect { field: Int, writes: Both<Write?> }
 pub data Interrupt { side: Side, entry: Frozen<Step> }
 
 // An interrupt that the other log didn't take in time, and any divergence that it led to.
-pub data Missed { interrupt: Interrupt, wait: Wait? = none, divergence: Divergence? = none }
+pub data Missed {
+  interrupt: Interrupt,
+  wait: Wait? = none,
+  divergence: Divergence? = none,
+  has_run_out: Bool = false,  // Whether it's only missed because the other log ends in its wait.
+}
 
 // The log of `side` has no more steps, and the other goes on with `next`.
 pub data Ending { side: Side, next: Frozen<Step>, wait: Wait? }
@@ -63,7 +68,7 @@ pub fn Finding.may_follow_from(self, interrupt: Interrupt) -> Bool {
 pub fn Finding.rests_on_an_end(self) -> Bool {
   match self {
     :diverged(divergence) => divergence.ran_out is not none
-    :missed(_) => false
+    :missed(missed) => missed.has_run_out
     :agreed | :ended(_) | :unanswered(_) | :lost(_) => true
   }
 }

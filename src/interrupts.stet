@@ -214,7 +214,8 @@ fn Walk.skip_to_owed_interrupt(edit self, edit trace: Trace, late: Side) -> Sear
   for steps in @main_steps - parked.main_steps..=@limits.max_shift {
     // Waiting doesn't make an interrupt late, unless the log ends and it never came.
     if trace.peek() is none {
-      return if steps + waited > @limits.max_shift { :overdue(interrupt) } else { :nothing_left }
+      is_overdue = trace.unreadable() is none and steps + waited > @limits.max_shift
+      return if is_overdue { :overdue(interrupt) } else { :nothing_left }
     }
 
     if trace.interrupt() is some(address) {
