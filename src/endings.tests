@@ -72,3 +72,19 @@ test "a log never diverges from the start of itself, whatever the limits" (
     expect not outcome.finding.is_serious()
   }
 }
+
+// The handler waits at F001 for that many passes. It comes before the step at 2 if it `is_early`.
+fn waiting_handler_log(passes: Int, is_early: Bool) -> Text {
+  handler = "F000 NOP 0, {"F001 BPL 0, ".repeat(passes)}F002 RTI 0"
+  if is_early {
+    "1 NOP 0, {handler}, 2 NOP 0, 3 NOP 0"
+  } else {
+    "1 NOP 0, 2 NOP 0, {handler}, 3 NOP 0"
+  }
+}
+
+test "a wait that takes a shifted handler over its limit isn't a divergence" {
+  (slow, quick) = (waiting_handler_log(20, true), waiting_handler_log(1, false))
+  expect brief(walk(slow, quick, limits: Limits { max_handler: 10 }))
+    == "no return from the emulator's 2"
+}
