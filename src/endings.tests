@@ -88,3 +88,23 @@ test "a wait that takes a shifted handler over its limit isn't a divergence" {
   expect brief(walk(slow, quick, limits: Limits { max_handler: 10 }))
     == "no return from the emulator's 2"
 }
+
+// If it `is_nested`, the handler's wait ends with another interrupt.
+test "a low limit on handlers leaves the comparison incomplete, and never makes a divergence" (
+  passes: Both<Tight>,
+  is_early: Both<Bool>,
+  is_nested: Bool,
+  max_handler: Tight,
+) {
+  logs = Side.all.map(side => {
+    log = waiting_handler_log(passes.of(side), is_early.of(side))
+    if is_nested {
+      log.replace("F002 RTI 0", "F000 NOP 0, F002 RTI 0, F002 RTI 0")
+    } else {
+      log
+    }
+  })
+
+  outcome = walk(logs[0], logs[1], limits: Limits { max_handler, max_shift: 2 })
+  expect outcome.finding is :agreed | :lost(_)
+}
