@@ -32,6 +32,8 @@
   divergence.
 - A log that ends in a wait which the other left has diverged where the logs parted. The report has a
   note if a whole pass was folded.
+- If a shifted handler is still in such a wait after `--max-handler` steps, the comparison is
+  incomplete, and the report says that it may be stuck.
 - If one log ends and the other goes on round a loop to its own end, they only agree if that loop
   changes no value, or is waiting for an interrupt that the first has taken. Otherwise the first has
   stopped short.

@@ -151,7 +151,11 @@ pub fn compare(
     .filter(interrupt => finding.may_follow_from(interrupt))
 
   // A trace that's lost in a handler only seems to have ended.
-  if not finding.is_serious() and lost.first() is some(first) { finding = :lost(first) }
+  wait = finding.endless_wait()
+  if lost.first_where(each => not finding.is_serious() or each.side == wait?.side) is some(first) {
+    finding = :lost(first, wait)
+  }
+
   if finding is :agreed and outstanding.first() is some(first) { finding = :unanswered(first) }
 
   walk.count_unmatched()

@@ -85,8 +85,9 @@ fn waiting_handler_log(passes: Int, is_early: Bool) -> Text {
 
 test "a wait that takes a shifted handler over its limit isn't a divergence" {
   (slow, quick) = (waiting_handler_log(20, true), waiting_handler_log(1, false))
-  expect brief(walk(slow, quick, limits: Limits { max_handler: 10 }))
-    == "no return from the emulator's 2"
+  outcome = walk(slow, quick, limits: Limits { max_handler: 10 })
+  expect brief(outcome) == "no return from the emulator's 2"
+  expect outcome.finding is :lost(_, some(wait)) and wait.first.line == 4
 }
 
 // If it `is_nested`, the handler's wait ends with another interrupt.
@@ -106,5 +107,5 @@ test "a low limit on handlers leaves the comparison incomplete, and never makes 
   })
 
   outcome = walk(logs[0], logs[1], limits: Limits { max_handler, max_shift: 2 })
-  expect outcome.finding is :agreed | :lost(_)
+  expect outcome.finding is :agreed | :lost(_, _)
 }

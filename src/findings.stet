@@ -7,8 +7,8 @@ pub type Finding =
   | diverged(Divergence)
   | missed(Missed)
   | ended(Ending)
-  | unanswered(Interrupt)  // Both logs ended before the other one took it.
-  | lost(Interrupt)        // Its handler's return couldn't be found.
+  | unanswered(Interrupt)   // Both logs ended before the other one took it.
+  | lost(Interrupt, Wait?)  // Its handler's return couldn't be found, and it may be stuck.
 
 pub data Divergence {
   steps: Pair,
@@ -50,7 +50,7 @@ pub fn Finding.differing_steps(self) -> Pair? {
   match self {
     :diverged(divergence) => divergence.steps
     :missed(missed) => missed.divergence?.steps
-    :agreed | :ended(_) | :unanswered(_) | :lost(_) => none
+    :agreed | :ended(_) | :unanswered(_) | :lost(_, _) => none
   }
 }
 
@@ -65,11 +65,14 @@ pub fn Finding.may_follow_from(self, interrupt: Interrupt) -> Bool {
 }
 
 // Whether it might be different if a log had gone on.
-pub fn Finding.rests_on_an_end(self) -> Bool {
+pub fn Finding.rests_on_an_end(self) -> Bool { not @is_serious() or @endless_wait() is not none }
+
+// The wait that a log ended in, if that's what makes this a divergence.
+pub fn Finding.endless_wait(self) -> Wait? {
   match self {
-    :diverged(divergence) => divergence.ran_out is not none
-    :missed(missed) => missed.has_run_out
-    :agreed | :ended(_) | :unanswered(_) | :lost(_) => true
+    :diverged(divergence) => divergence.waits.of(try divergence.ran_out)
+    :missed(missed) => if missed.has_run_out { missed.wait } else { none }
+    :agreed | :ended(_) | :unanswered(_) | :lost(_, _) => none
   }
 }
 
@@ -77,6 +80,6 @@ pub fn Finding.exit_code(self) -> u8 {
   match self {
     :agreed => 0
     :diverged(_) | :missed(_) => 1
-    :ended(_) | :unanswered(_) | :lost(_) => 3
+    :ended(_) | :unanswered(_) | :lost(_, _) => 3
   }
 }

@@ -77,7 +77,7 @@ pub fn brief(outcome: Outcome) -> Text {
     :diverged(found) => "fields {found.suspects.map(suspect => suspect.field)} at {found.steps.emulator.line}/{found.steps.reference.line}"
     :missed(missed) => "only the {missed.interrupt.side.name} took {missed.interrupt.entry.line}"
     :unanswered(taken) => "the logs ended after the {taken.side.name} took {taken.entry.line}"
-    :lost(taken) => "no return from the {taken.side.name}'s {taken.entry.line}"
+    :lost(taken, _) => "no return from the {taken.side.name}'s {taken.entry.line}"
     :ended(ending) => "{ending.side.name} ended before {ending.next.line}"
   }
 }

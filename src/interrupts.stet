@@ -115,7 +115,8 @@ fn Walk.compare_handlers(
   for side in Side.all { @count_after_stop(side, traces.of(side).unpassed()) }
 
   if finding is :ended(Ending { side, .. }) and returns.of(side) {
-    fail Stop { finding: :lost(Interrupt { side: side.other(), entry: entries.of(side.other()) }) }
+    interrupt = Interrupt { side: side.other(), entry: entries.of(side.other()) }
+    fail Stop { finding: :lost(interrupt, none) }
   }
 
   fail Stop { finding }

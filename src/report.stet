@@ -18,7 +18,7 @@ pub fn finding(machine: Machine, outcome: Outcome) -> Text {
     :agreed => "No divergence: the logs agree to their ends.\n"
     :missed(details) => missed(machine, details)
     :unanswered(interrupt) => unanswered(machine, interrupt)
-    :lost(interrupt) => lost(machine, interrupt)
+    :lost(interrupt, wait) => lost(machine, interrupt) + stuck(machine, wait)
     :diverged(divergence) => "Divergence: {diverged(machine, divergence)}"
     :ended(ending) => ended(machine, ending)
   }
@@ -38,10 +38,13 @@ fn missed(machine: Machine, details: Missed) -> Text {
   text.add(
     "and the {details.interrupt.side.other().name} doesn't take it in time (see --max-shift).\n"
   )
-  if details.wait is some(wait) { text.add("\nIt may be stuck: {waited(machine, wait)}.\n") }
-
+  text.add(stuck(machine, details.wait))
   if details.divergence is some(later) { text.add("\nAfter that, {diverged(machine, later)}") }
   text
+}
+
+fn stuck(machine: Machine, wait: Wait?) -> Text {
+  if wait is some(found) { "\nIt may be stuck: {waited(machine, found)}.\n" } else { "" }
 }
 
 fn unanswered(machine: Machine, interrupt: Interrupt) -> Text {
