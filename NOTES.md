@@ -60,6 +60,7 @@
 - A handler that reaches its own first step again has been interrupted again, unless a `stack` field
   has the value that it had on entry.
 - A handler that never returns is compared like any other code, if both logs enter it together.
+- So is one that's inside 32 others, and then the logs have to enter it together.
 - Outside handlers, a shift excuses nothing. If a shifted handler leaves a register changed, or reads
   memory that the steps in between changed, that's a divergence.
 - A handler that saves and restores a value isn't named as its writer.

@@ -14,6 +14,10 @@ import ./tapes { Tape }
 import ./values { Value }
 import ./writers { Writers }
 
+// A handler is taken out with a copy of all that's inside it, and compared by a recursive call. So
+// any that are nested deeper than this are compared like other code.
+const max_depth = 32
+
 // A step that enters a handler is `open` until its return has been read. Then it has the handler's
 // size, which includes any handlers that interrupt that one.
 type Mark = plain | open | returns(Size)
@@ -28,6 +32,7 @@ pub type Trace {
   machine: Frozen<Machine>,
   max_handler: Limit,
   is_per_step: Bool,
+  depth: Int = 0,  // How many handlers its steps are inside.
   resumed: Frozen<Step>? = none,  // What follows a handler's trace in its log.
   log: Log?,  // A handler's trace has none, since all its steps are on its tape.
   pub readonly tape: Tape,
@@ -313,15 +318,15 @@ fn Trace.excerpt(self, count: Int) -> Trace {
   tape.append(@tape, @passed, end)
   for landmark in @landmarks {
     if landmark.index >= end { break }
-    landmarks.push_back(
-      if landmark.index > @passed { landmark } else { Landmark { index: @passed } }
-    )
+    is_inner = landmark.index > @passed and @depth + 1 < max_depth
+    landmarks.push_back(if is_inner { landmark } else { Landmark { index: landmark.index } })
   }
 
   Trace {
     machine: @machine,
     max_handler: @max_handler,
     is_per_step: @is_per_step,
+    depth: @depth + 1,
     log: none,
     tape,
     passed: @passed,

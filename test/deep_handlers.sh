@@ -45,3 +45,7 @@ expect_agreement 'nests with waits'
 nests 150 2500 'F0\nE0\n' 'FF\nFF\n' '1\n' '3\n4\n' > emulator
 nests 150 2500 'F0\nE0\n' 'FF\nFF\n' '1\n3\n' '4\n' > reference
 expect_agreement 'shifted nests'
+
+# This is as deep as --max-handler allows.
+nests 1 50000 'F0\n' 'FF\n' | tee emulator > reference
+expect_agreement 'the deepest nest'
