@@ -1,12 +1,14 @@
 import system { FakeDisk }
 import ./alignment { Outcome }
 import ./helpers { brief, compare_logs, plain_map }
+import ./maps { State }
 
 with Fs, Disk, FileInfo, FileControl = FakeDisk.new()
 
-fn walk(emulator: Str, reference: Str) -> Outcome {
+fn walk(emulator: Str, reference: Str, state: State = :before) -> Outcome {
   fields = ["pc 16 address", "a 8", "x 8", "p 8 flags", "sp 8 stack"]
-  compare_logs(plain_map(fields, "interrupt F0\nreturn pc FF"), emulator, reference)
+  rules = "state {state.name}\ninterrupt F0\nreturn pc FF"
+  compare_logs(plain_map(fields, rules), emulator, reference)
 }
 
 // Steps 2 and 3 change x and push. The handler saves x through a, loads 7, and restores it all.
@@ -57,4 +59,15 @@ test "the stack tells a loop at a handler's first step from another interrupt" {
 
   nested = walk("1, {spin}F0 0 0 0 3, FF, FF, 2, 3", "1, 2, {spin}F0 0 0 0 3, FF, FF, 3")
   expect brief(nested) == "agreed" and nested.seen.interrupts == 2
+}
+
+test "flags are inherited though the first step sets them, if lines show the state after" {
+  emulator = "1 0 0 2, F0 0 0 4, FF 0 0 2, 2 0 0 0, 3 0 0 0"
+  expect brief(walk(emulator, "1 0 0 2, 2 0 0 0, F0 0 0 4, FF 0 0 0, 3 0 0 0", :after)) == "agreed"
+}
+
+test "what the first step loads isn't inherited, if lines show the state after" {
+  emulator = "1 0 0 0, F0 55 0 0, FF 0 0 0, 2 1 0 0, 3 0 0 0"
+  reference = "1 0 0 0, 2 1 0 0, 3 0 0 0, F0 66 0 0, FF 0 0 0, 4 0 0 0"
+  expect brief(walk("{emulator}, 4 0 0 0", reference, :after)) == "fields [1] at 2/4"
 }
