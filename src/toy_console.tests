@@ -16,7 +16,11 @@ data Timing { polls: Polls, interrupt_at: Offset }
 data Round { timing: Both<Timing>, has_interrupt: Bool }
 type Rounds = List<Round> where 1 <= it.size <= 8
 
-data Setup { rounds: Rounds, state: State, is_add_slow: Bool, lacks_x: Side? }
+// How the handler keeps `a` for the code that it interrupts. If it doesn't push it, its very first
+// step loads a new value, and its return or the step before brings back the old one.
+type Saving = pushes | return_restores | swaps_banks
+
+data Setup { rounds: Rounds, state: State, is_add_slow: Bool, lacks_x: Side?, saving: Saving }
 
 type Fault = wrong_sum | wrong_count_in_handler | wrong_jump
 
@@ -61,17 +65,24 @@ fn Toy.run_handler(edit self) {
   @now.sp -= 3
   @now.cycles = @now.cycles +% 7
 
-  @execute(90, "PHA", 3, (edit r) => { r.sp -= 1 })
-  @execute(91, "TXA", 2, (edit r) => r.load(r.x))
+  if @setup.saving is :pushes {
+    @execute(90, "PHA", 3, (edit r) => { r.sp -= 1 })
+    @execute(91, "TXA", 2, (edit r) => r.load(r.x))
+  }
+
   count = 100 + @interrupts + if @strikes(:wrong_count_in_handler) { 50 } else { 0 }
-  @execute(92, "LDA", 4, (edit r) => r.load(count))
-  @execute(93, "PLA", 4, (edit r) => {
-    r.load(saved.a)
-    r.sp += 1
-  })
+  @execute(if @setup.saving is :pushes { 92 } else { 90 }, "LDA", 4, (edit r) => r.load(count))
+  match @setup.saving {
+    :pushes => @execute(93, "PLA", 4, (edit r) => {
+      r.load(saved.a)
+      r.sp += 1
+    })
+    :swaps_banks => @execute(93, "EXX", 2, (edit r) => { r.a = saved.a })
+    :return_restores => {}
+  }
 
   @execute(94, "RTI", 6, (edit r) => {
-    r.p = saved.p
+    (r.a, r.p) = (saved.a, saved.p)
     r.sp += 3
   })
 }
