@@ -150,7 +150,8 @@ pub fn Trace.take_handler(edit self) -> Handler {
     @writers.look_past_handler(@machine.value, saved, restored.value)
   }
 
-  around = Surroundings { before: @latest, entry, resumed }
+  start = if is_before { copy entry } else { saved.previous else entry }
+  around = Surroundings { before: @latest, start, entry, resumed }
   Handler { around, trace, returns: size is not none }
 }
 

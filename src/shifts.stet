@@ -4,22 +4,49 @@ import ./fields { Both, Field, Step }
 import ./values { Value, Width, differ, distance }
 
 // A handler's first step, and the steps of its log on either side of the handler.
-pub data Surroundings { before: Frozen<Step>?, entry: Frozen<Step>, resumed: Frozen<Step>? }
+pub data Surroundings {
+  before: Frozen<Step>?,
+  // The line that shows the values that the handler began with. If lines show the state after their
+  // steps, that's the one before the entry, which has what its own step wrote.
+  start: Frozen<Step>,
+  entry: Frozen<Step>,
+  resumed: Frozen<Step>?,
+}
+
+fn Surroundings.began_with(self, field: Int) -> Value {
+  claim result == @first_value(field)
+
+  if @start.values[field].is_known() { @start.values[field] } else { @entry.values[field] }
+}
+
+spec fn Surroundings.first_value(self, field: Int) -> Value? {
+  if @start.values.get(field) is some(:unknown) {
+    @entry.values.get(field)
+  } else {
+    @start.values.get(field)
+  }
+}
 
 // A field that the two handlers may have begun with different values in.
 data Inherited { field: Int, entered: Both<Value> }
 
 pub type Inheritance { inherited: List<Inherited> }
 
-// The two handlers began with these values in this field, and may pass them on.
+// The two handlers began with different values in this field, and may pass those on. Entering them
+// changes the flags and the stack, so there the values on their first lines count too.
 spec fn is_inherited(fields: [Field], around: Both<Surroundings>, source: Inherited) -> Bool {
   at = source.field
+  Both { emulator, reference } = around
+  are_first = emulator.first_value(at) == source.entered.emulator
+    and reference.first_value(at) == source.entered.reference
+  are_on_entry = emulator.entry.values.get(at) == source.entered.emulator
+    and reference.entry.values.get(at) == source.entered.reference
   fields.get(at)?.role is some(:value | :flags | :stack)
-    and around.emulator.entry.values.get(at) == source.entered.emulator
-    and around.reference.entry.values.get(at) == source.entered.reference
+    and (are_first or (are_on_entry and fields.get(at)?.role is some(:flags | :stack)))
+    and emulator.first_value(at) != reference.first_value(at)
     and source.entered.emulator != source.entered.reference
-    and not (shows_same(around.emulator.before, around.reference.before, at)
-      and shows_same(around.emulator.resumed, around.reference.resumed, at))
+    and not (shows_same(emulator.before, reference.before, at)
+      and shows_same(emulator.resumed, reference.resumed, at))
 }
 
 spec fn shows_same(a: Frozen<Step>?, b: Frozen<Step>?, field: Int) -> Bool {
@@ -32,16 +59,20 @@ pub fn Inheritance.of(fields: [Field], around: Both<Surroundings>) -> Inheritanc
   }
 
   var inherited = List<Inherited>()
+  Both { emulator, reference } = around
   for at, field in fields {
-    entered = Both {
-      emulator: around.emulator.entry.values[at],
-      reference: around.reference.entry.values[at],
-    }
+    began = Both { emulator: emulator.began_with(at), reference: reference.began_with(at) }
 
     // If the interrupted code had the same value in both logs, entering the handler is at fault.
-    was_same = is_same(around.emulator.before, around.reference.before, at)
-      and is_same(around.emulator.resumed, around.reference.resumed, at)
-    if field.role.is_state and entered.emulator != entered.reference and not was_same {
+    was_same = is_same(emulator.before, reference.before, at)
+      and is_same(emulator.resumed, reference.resumed, at)
+    if not field.role.is_state or began.emulator == began.reference or was_same { continue }
+    inherited.push(Inherited { field: at, entered: began })
+
+    entered = Both { emulator: emulator.entry.values[at], reference: reference.entry.values[at] }
+    if field.role is :flags | :stack
+        and entered != began
+        and entered.emulator != entered.reference {
       inherited.push(Inherited { field: at, entered })
     }
   }
