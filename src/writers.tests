@@ -56,6 +56,19 @@ test "a handler that saves and restores a value isn't its writer" {
   expect blamed("state after\n{interrupts}", after, "0 NOP 0, 1 LDA 5, 2 ADC 6") == "2/3"
 }
 
+test "a return isn't the writer of the flags that entering its handler changed" {
+  map = plain_map(["pc 16 address", "op text kind", "p 8 flags"], interrupts)
+  log = "1 SEC 0, 2 NOP 1, F0 NOP 5, F1 RTI 5, 3 CLC 1, 4 NOP"
+  finding = compare_logs(map, "{log} 1", "{log} 0").finding
+  expect finding is :diverged(found) and found.suspects[0].writes.emulator?.by.line == 1
+}
+
+test "a return that's declared to write a value isn't its writer if it only restores it" {
+  emulator = "1 ADC 0, 2 NOP 8, F0 LDA 8, F1 RTI 1, 3 STA 8, 4 NOP 8"
+  reference = "1 ADC 0, 2 NOP 8, F0 LDA 8, F1 RTI 1, 3 STA 8, 4 NOP 9"
+  expect blamed("writes a RTI\n{interrupts}", emulator, reference) == "1/5"
+}
+
 test "a handler that fails to restore a value is its writer" {
   emulator = "1 LDA 0, F0 PHA 8, F1 LDA 8, F2 PLA 1, F3 RTI 7, 2 STA 7"
   expect blamed(interrupts, emulator, "1 LDA 0, 2 STA 8") == "4/1"
