@@ -69,6 +69,51 @@ test "a return that's declared to write a value isn't its writer if it only rest
   expect blamed("writes a RTI\n{interrupts}", emulator, reference) == "1/5"
 }
 
+type Kept = value | flags | stack
+type Bit = Int where 0 <= it <= 1
+
+// A step loads the value if it has one.
+type Loads = List<Bit?> where 1 <= it.size <= 8
+
+test "a handler that puts a value back doesn't change which step last wrote it" (
+  loads: Loads,
+  position: u8,
+  role: Kept,
+  state: State,
+  is_declared: Bool,
+) {
+  var lines: List<Text> = ["0 NOP 0"], values: List<Int> = [0]
+  for at, load in loads {
+    values.push(load else values[at])
+    op = if load is none { "NOP" } else { "LOAD" }
+    lines.push("{at + 1} {op} {values[at + Int(state is :after)]}")
+  }
+
+  // Entering a handler changes the flags and the stack, which hides what the step before did.
+  at = Int(position) % values.size
+  entered = values[at] + if role is :value { 0 } else { 4 }
+  if state is :before and entered != values[at] and at > 0 and values[at] != values[at - 1] {
+    return
+  }
+
+  last = values[values.size - 1]
+  plain = "{lines.join(",")}, 20 NOP {last}, 21 NOP"
+  lines.insert(
+    at + 1,
+    "F0 LOAD {entered}, F1 NOP 7, F2 RTI {if state is :before { 7 } else { values[at] }}",
+  )
+  interrupted = "{lines.join(",")}, 20 NOP {last}, 21 NOP"
+
+  rules = "state {state.name}\n{interrupts}\n{if is_declared { "writes v LOAD RTI" } else { "" }}"
+  map = plain_map(["pc 16 address", "op text kind", "v 8 {role.name}"], rules)
+  writers = [plain, interrupted].map(log => {
+    :diverged(found) = compare_logs(map, "{log} {last}", "{log} 9").finding else panic("9 is new")
+    found.suspects[0].writes.emulator.map(write => (write.by.values[0], write.replaced))
+  })
+
+  expect writers[0] == writers[1]
+}
+
 test "a handler that fails to restore a value is its writer" {
   emulator = "1 LDA 0, F0 PHA 8, F1 LDA 8, F2 PLA 1, F3 RTI 7, 2 STA 7"
   expect blamed(interrupts, emulator, "1 LDA 0, 2 STA 8") == "4/1"
