@@ -63,5 +63,6 @@
 - So is one that's inside 32 others, and then the logs have to enter it together.
 - Outside handlers, a shift excuses nothing. If a shifted handler leaves a register changed, or reads
   memory that the steps in between changed, that's a divergence.
-- A handler that saves and restores a value isn't named as its writer.
+- A handler that saves and restores a value isn't named as its writer. But if lines show the state
+  before, its return is named for flags or a stack pointer that the step just before it changed too.
 - The finding is printed at once. The rest of both logs is then read, only to count its lines.

@@ -132,11 +132,6 @@ pub fn Trace.take_handler(edit self) -> Handler {
     writers: @writers,
   }
 
-  trace.ahead.push_back(@pop())
-
-  // A line that shows the state before its step still shows the interrupted code's last write.
-  is_before = @machine.state is :before
-  saved = if is_before { copy @writers } else { copy trace.writers }
   while trace.ahead.size < (size else @max_handler) and not @ahead.is_empty() {
     trace.ahead.push_back(@pop())
   }
@@ -146,11 +141,12 @@ pub fn Trace.take_handler(edit self) -> Handler {
   if size is none and @has(0) { @lost_in = entry }
   resumed = @line_at(0)
   trace.resumed = resumed
+  is_before = @machine.state is :before
   if (if is_before { resumed } else { trace.ahead.last()?.step }) is some(restored) {
-    @writers.look_past_handler(@machine.value, saved, restored.value)
+    @writers.look_past_handler(@machine.value, trace.writers, entry.value, restored)
   }
 
-  start = if is_before { copy entry } else { saved.previous else entry }
+  start = if is_before { copy entry } else { trace.writers.previous else entry }
   around = Surroundings { before: @latest, start, entry, resumed }
   Handler { around, trace, returns: size is not none }
 }

@@ -281,11 +281,6 @@ pub fn Trace.take_handler(edit self) -> Handler {
   @catch_up()
   (before, entry) = (copy @latest, @unpack(0))
   var trace = @excerpt(min(size else @max_handler, @unpassed()))
-  @advance()
-
-  // A line that shows the state before its step still shows the interrupted code's last write.
-  is_before = @machine.state is :before
-  saved = if is_before { copy @writers } else { copy trace.writers }
   @skip(trace.reached - @passed)
   @catch_up()
   @latest = before
@@ -293,12 +288,13 @@ pub fn Trace.take_handler(edit self) -> Handler {
   if size is none and @has(0) { @lost_in = entry }
   resumed = @line_at(0)
   trace.resumed = resumed
+  is_before = @machine.state is :before
   last: Frozen<Step>? = if is_before { copy resumed } else { copy @writers.previous }
   if last is some(restored) {
-    @writers.look_past_handler(@machine.value, saved, restored.value)
+    @writers.look_past_handler(@machine.value, trace.writers, entry.value, restored)
   }
 
-  start = if is_before { copy entry } else { saved.previous else entry }
+  start = if is_before { copy entry } else { trace.writers.previous else entry }
   around = Surroundings { before, start, entry, resumed }
   Handler { around, trace, returns: size is not none }
 }

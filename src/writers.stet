@@ -38,6 +38,7 @@ pub fn Writers.observe(edit self, machine: Machine, step: Frozen<Step>) {
   for at, field in machine.fields {
     if not field.role.is_state { continue }
     edit track = @tracks[at]
+    if track.line == step.line { continue }  // `look_past_handler` has dealt with it.
     value = step.values[at]
     if author is some(by) {
       if declared.has(at) {
@@ -147,14 +148,31 @@ fn last_declared(machine: Machine, tape: Tape, field: Int, from: Int, to: Int) -
 fn bucket_of(packed: u64) -> Int { Int((packed *% 0x9e37_79b9_7f4a_7c15) >> 54) }
 
 // Forgets a handler's writes to the fields that it put back, since saving and restoring a value
-// doesn't make it wrong. `saved` is from when it began, and `restored` shows the state that it
+// doesn't make it wrong. `saved` is from before its `entry`, and `restored` shows the state that it
 // left.
-pub fn Writers.look_past_handler(edit self, machine: Machine, saved: Writers, restored: Step) {
+pub fn Writers.look_past_handler(
+  edit self,
+  machine: Machine,
+  saved: Writers,
+  entry: Step,
+  restored: Frozen<Step>,
+) {
+  // A line that shows the state before its step still shows the interrupted code's last write.
+  is_before = machine.state is :before
+  var unbroken = saved
+  if is_before { unbroken.observe(machine, restored) }
+
   for at, field in machine.fields {
-    track = saved.tracks[at]
-    if field.role.is_state and track.value.is_known() and track.value == restored.values[at] {
-      @tracks[at].value = track.value
-      @tracks[at].write = track.write
+    (earlier, value) = (saved.tracks[at].value, restored.values[at])
+    if not field.role.is_state or not value.is_known() { continue }
+
+    // The entry's line has the flags and the stack as entering left them, so the line before
+    // counts.
+    is_on_entry = is_before and entry.values[at].is_known()
+    is_put_back = (is_on_entry and value == entry.values[at])
+      or (value == earlier and (not is_on_entry or field.role is :flags | :stack))
+    if is_put_back {
+      @tracks[at] = Track { ..unbroken.tracks[at], line: restored.line }
     }
   }
 }
