@@ -71,3 +71,10 @@ test "what the first step loads isn't inherited, if lines show the state after" 
   reference = "1 0 0 0, 2 1 0 0, 3 0 0 0, F0 66 0 0, FF 0 0 0, 4 0 0 0"
   expect brief(walk("{emulator}, 4 0 0 0", reference, :after)) == "fields [1] at 2/4"
 }
+
+test "an interrupt is still shifted after a handler that jumped back to the main program" {
+  start = "1 0 0 0 9, F0 0 0 0 6, F2 0 0 0 6, 1 0 0 0 9, 2 0 0 0 9"
+  handler = "F0 0 0 0 6, FF 0 0 0 6"
+  outcome = walk("{start}, {handler}, 3 0 0 0 9, 4", "{start}, 3 0 0 0 9, {handler}, 4")
+  expect brief(outcome) == "agreed"
+}
