@@ -13,7 +13,9 @@ type Offset = Int where 0 <= it <= 18
 
 // One trip round the main program: how often the status isn't ready, and when an interrupt comes.
 data Timing { polls: Polls, interrupt_at: Offset }
-data Round { timing: Both<Timing>, has_interrupt: Bool }
+
+// If it `restarts`, both logs first enter a handler that resets the stack and never returns.
+data Round { timing: Both<Timing>, has_interrupt: Bool, restarts: Bool }
 type Rounds = List<Round> where 1 <= it.size <= 8
 
 // How the handler keeps `a` for the code that it interrupts. If it doesn't push it, its very first
@@ -87,6 +89,19 @@ fn Toy.run_handler(edit self) {
   })
 }
 
+fn Toy.restart(edit self) {
+  @execute(8, "NOP", 2, (edit _) => {})
+  @now.sp -= 3
+  if @setup.saving is :pushes {
+    @execute(90, "PHA", 3, (edit r) => { r.sp -= 1 })
+  } else {
+    @execute(90, "LDA", 4, (edit r) => r.load(0))
+  }
+
+  @execute(95, "TXS", 2, (edit r) => { r.sp = 0xff })
+  @execute(96, "JMP", 3, (edit _) => {})
+}
+
 // This comes before each step of the main program.
 fn Toy.poll_interrupt(edit self) {
   steps = @until_interrupt else return
@@ -99,6 +114,7 @@ fn Toy.step(edit self, pc: Int, op: Str, cycles: u16, effect: fn(edit Registers)
 }
 
 fn Toy.run_round(edit self, round: Round) {
+  if round.restarts { @restart() }
   timing = round.timing.of(@side)
   if round.has_interrupt { @until_interrupt = timing.interrupt_at }
 
