@@ -58,7 +58,7 @@
 - Interrupts with the same address are paired in order. Steps of a folded wait don't make one late,
   unless the log ends without it.
 - A handler that reaches its own first step again has been interrupted again, unless a `stack` field
-  has the value that it had on entry.
+  has the value that it had on entry, and the line before doesn't show an interrupt's push.
 - A handler that never returns is compared like any other code, if both logs enter it together.
 - So is one that's inside 32 others, and then the logs have to enter it together.
 - Outside handlers, a shift excuses nothing. If a shifted handler leaves a register changed, or reads

@@ -4,6 +4,7 @@ import ./drift { Neighborhood }
 import ./fields { Limit, Step }
 import ./maps { Machine }
 import ./shifts { Surroundings }
+import ./values { Value, differ }
 import ./writers { Writers }
 
 // A step that enters a handler is `open` until its return has been read. Then it has the handler's
@@ -11,7 +12,7 @@ import ./writers { Writers }
 type Mark = plain | open | returns(Size)
 
 // `index` is how many steps come before it in the log.
-type OpenHandler { index: Int, entry: Frozen<Step> }
+type OpenHandler { index: Int, entry: Frozen<Step>, stack_before: Value }
 
 type Marked { step: Frozen<Step>, mark: Mark }
 
@@ -23,6 +24,7 @@ pub type Trace {
   ahead: Deque<Marked> = Deque(),
   passed: Int = 0,
   open_handlers: Deque<OpenHandler> = Deque(),  // Outermost first.
+  stack_before: Value = :unknown,  // In the last step that was read, outside any that returned.
   latest: Frozen<Step>? = none,  // The last step that was passed, apart from those of handlers.
   writers: Writers,
   // The entry of a handler that was taken though its end is out of reach. Nothing follows that.
@@ -178,26 +180,35 @@ fn Trace.read_step(edit self) -> Bool {
     @open_handlers.pop_front()
   }
 
-  is_entry = @machine.is_entry(step.value) and not @loops_to_entry(step.value)
-  if is_entry { @open_handlers.push_back(OpenHandler { index, entry: step }) }
+  is_entry = @machine.is_entry(step.value) and not @loops_to_entry(step.value, @stack_before)
+  if is_entry {
+    @open_handlers.push_back(OpenHandler { index, entry: step, stack_before: @stack_before })
+  }
+
   @ahead.push_back(Marked { step, mark: if is_entry { :open } else { :plain } })
 
-  if @machine.is_return(step.value)
-      and @open_handlers.pop_back() is some(OpenHandler { index: start, .. })
-      and start >= @passed {
-    @ahead[start - @passed].mark = :returns(index - start + 1)
+  if @machine.stack is some(field) { @stack_before = step.values[field] }
+  if @machine.is_return(step.value) and @open_handlers.pop_back() is some(handler) {
+    start = handler.index
+    if start >= @passed { @ahead[start - @passed].mark = :returns(index - start + 1) }
+    @stack_before = handler.stack_before
   }
 
   true
 }
 
 // An interrupt pushes something, so a return to the handler's first step with the same stack is a
-// jump.
-fn Trace.loops_to_entry(self, step: Step) -> Bool {
-  stack = @machine.stack else return false
+// jump. But the handler may have been left for good, and then the step before had another stack.
+fn Trace.loops_to_entry(self, step: Step, stack_before: Value) -> Bool {
+  field = @machine.stack else return false
   innermost = @open_handlers.last() else return false
-  entry = innermost.entry.value
+  (entry, stack) = (innermost.entry.value, step.values[field])
+
+  // If lines show the state after their steps, the first may have pushed something itself.
+  has_pushed = differ(stack_before, stack)
+    and (@machine.state is :before or stack_before == innermost.stack_before)
   @machine.address_of(entry) == @machine.address_of(step)
-    and step.values[stack].is_known()
-    and step.values[stack] == entry.values[stack]
+    and stack.is_known()
+    and stack == entry.values[field]
+    and not has_pushed
 }

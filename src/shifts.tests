@@ -78,3 +78,15 @@ test "an interrupt is still shifted after a handler that jumped back to the main
   outcome = walk("{start}, {handler}, 3 0 0 0 9, 4", "{start}, 3 0 0 0 9, {handler}, 4")
   expect brief(outcome) == "agreed"
 }
+
+test "a loop at a handler's first step is still a jump if it pushes, or is interrupted" {
+  (state, pass) = each(
+    (State.before, "F0 0 0 0 6, F1 0 0 0 6, F0 0 0 0 3, FF 0 0 0 3, "),
+    (:after, "F0 0 0 0 5, F1 0 0 0 6, "),
+  )
+
+  (step, handler) = ("2 0 0 0 9", "{pass.repeat(2)}FF")
+  outcome = walk("1 0 0 0 9, {handler}, {step}, 3", "1 0 0 0 9, {step}, {handler}, 3", state)
+  expect brief(outcome) == "agreed"
+  expect outcome.seen.interrupts == if state is :before { 3 } else { 1 }
+}

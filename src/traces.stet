@@ -11,7 +11,7 @@ import ./maps { Machine }
 import ./shifts { Surroundings }
 import ./tallies { Tally }
 import ./tapes { Tape }
-import ./values { Value }
+import ./values { Value, differ }
 import ./writers { Writers }
 
 // A handler is taken out with a copy of all that's inside it, and compared by a recursive call. So
@@ -23,7 +23,7 @@ const max_depth = 32
 type Mark = plain | open | returns(Size)
 
 // An `index` is how many steps come before it in the log.
-type OpenHandler { index: Int, entry: Frozen<Step> }
+type OpenHandler { index: Int, entry: Frozen<Step>, stack_before: Value }
 
 // A step that may enter a handler or return from one. It's `plain` until it has been read.
 type Landmark { index: Int, mark: Mark = :plain }
@@ -42,6 +42,7 @@ pub type Trace {
   landmarks: Deque<Landmark> = Deque(),      // From the next step on.
   landmarks_read: Int = 0,
   open_handlers: Deque<OpenHandler> = Deque(),  // Outermost first.
+  closed: (Int, OpenHandler)? = none,  // The last that returned, and the index after its end.
   latest: Frozen<Step>? = none,  // The last step that was passed, apart from those of handlers.
   writers: Writers,
   observed: Int,  // `latest` and `writers` only cover the steps before this one. See `catch_up`.
@@ -416,26 +417,40 @@ fn Trace.read_landmark(edit self, index: Int) {
     @open_handlers.pop_front()
   }
 
-  if @machine.is_entry(step.value) and not @loops_to_entry(step.value) {
-    @open_handlers.push_back(OpenHandler { index, entry: step })
+  stack_before = @stack_before(index)
+  if @machine.is_entry(step.value) and not @loops_to_entry(step.value, stack_before) {
+    @open_handlers.push_back(OpenHandler { index, entry: step, stack_before })
     @landmarks[@landmarks_read].mark = :open
   }
 
   @landmarks_read += 1
-  if @machine.is_return(step.value)
-      and @open_handlers.pop_back() is some(OpenHandler { index: start, .. })
-      and start >= @passed {
-    @landmarks[@landmarks_before(start)].mark = :returns(index - start + 1)
+  if not @machine.is_return(step.value) { return }
+  handler = @open_handlers.pop_back() else return
+  if handler.index >= @passed {
+    @landmarks[@landmarks_before(handler.index)].mark = :returns(index - handler.index + 1)
   }
+
+  @closed = (index + 1, handler)
+}
+
+// The stack pointer on the line before this step, looking past any handler that has just returned.
+fn Trace.stack_before(self, index: Int) -> Value {
+  if @closed is some((end, handler)) and end == index { return handler.stack_before }
+  if index > 0 and @machine.stack is some(field) { @tape.value(index - 1, field) } else { :unknown }
 }
 
 // An interrupt pushes something, so a return to the handler's first step with the same stack is a
-// jump.
-fn Trace.loops_to_entry(self, step: Step) -> Bool {
-  stack = @machine.stack else return false
+// jump. But the handler may have been left for good, and then the step before had another stack.
+fn Trace.loops_to_entry(self, step: Step, stack_before: Value) -> Bool {
+  field = @machine.stack else return false
   innermost = @open_handlers.last() else return false
-  entry = innermost.entry.value
+  (entry, stack) = (innermost.entry.value, step.values[field])
+
+  // If lines show the state after their steps, the first may have pushed something itself.
+  has_pushed = differ(stack_before, stack)
+    and (@machine.state is :before or stack_before == innermost.stack_before)
   @machine.address_of(entry) == @machine.address_of(step)
-    and step.values[stack].is_known()
-    and step.values[stack] == entry.values[stack]
+    and stack.is_known()
+    and stack == entry.values[field]
+    and not has_pushed
 }
