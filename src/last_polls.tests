@@ -1,6 +1,7 @@
 // Waits in which the comparison can't see the value that ends them.
 import system { FakeDisk }
 import ./alignment { Outcome }
+import ./fields { Both, Side }
 import ./helpers { brief, compare_logs, counts, plain_map }
 import ./maps { State }
 
@@ -21,4 +22,133 @@ test "a shifted handler may wait longer for a flag, though its flags are excused
   emulator = "1 0 0, F0 0 4, {failed}, {last}, 2 0 0, 3 0 2"
   reference = "1 0 0, 2 0 0, F0 0 6, {failed}, {failed}, {last}, 3 0 2"
   expect brief(walk(emulator, reference)) == "agreed"
+}
+
+// A poll only sets the flags, or loads `a` too, or does that and then sets them in a later step.
+// In `left_in_the_middle`, a jump back follows the branch that isn't taken.
+table Style          | pass_size: Int {
+  tests              | 2
+  loads              | 2
+  compares           | 3
+  left_in_the_middle | 3
+}
+
+// Why the logs can't be seen to part at the poll. It's the log that waits less that lacks a field.
+type Blindness = lacks_a | lacks_flags | is_in_shifted_handler
+
+type Polls = Int where 1 <= it <= 4
+
+// `interrupt_at` counts back from the wait's end, to where a second interrupt comes in each log.
+data Setup {
+  style: Style,
+  state: State,
+  blindness: Blindness,
+  failed_polls: Both<Polls>,
+  interrupt_at: Both<Polls>?,
+}
+
+data Cpu { setup: Setup, side: Side, a: Int = 9, p: Int = 0, lines: List<Text> = [] }
+
+fn Setup.blind_side(self) -> Side {
+  if @failed_polls.emulator < @failed_polls.reference { :emulator } else { :reference }
+}
+
+fn Cpu.step(edit self, pc: Str, a: Int? = none, p: Int? = none) {
+  before = (@a, @p)
+  (@a, @p) = (a else @a, p else @p)
+  shown = if @setup.state is :before { before } else { (@a, @p) }
+  lacks = if @side == @setup.blind_side() { some(@setup.blindness) } else { none }
+  shown_a = if lacks == :lacks_a { "?" } else { "{shown.0}" }
+  shown_p = if lacks == :lacks_flags { "?" } else { "{shown.1}" }
+  @lines.push("{pc} {shown_a} {shown_p}")
+}
+
+fn Cpu.poll(edit self, is_ready: Bool) {
+  (a, p) = if is_ready { (80, 80) } else { (0, 2) }
+  match @setup.style {
+    :tests | :left_in_the_middle => @step("10", p: p)
+    :loads => @step("10", a, p)
+    :compares => {
+      @step("10", a, 1)
+      @step("11", p: p)
+    }
+  }
+
+  @step("12")
+  if @setup.style is :left_in_the_middle and not is_ready { @step("13") }
+}
+
+// After the wait it loads `byte`.
+fn Setup.log(self, side: Side, byte: Int = 5) -> Text {
+  var cpu = Cpu { setup: self, side }
+  is_in_handler = @blindness is :is_in_shifted_handler
+  is_early = is_in_handler and side is :emulator
+  cpu.step("1")
+  if not is_early { cpu.step("2", p: 8) }
+  saved = (cpu.a, cpu.p)
+  if is_in_handler { cpu.step("F0") }
+
+  for _ in 0..@failed_polls.of(side) { cpu.poll(false) }
+  cpu.poll(true)
+  end = cpu.lines.size
+  cpu.step("20", byte, 0)
+  if is_in_handler { cpu.step("FF", saved.0, saved.1) }
+  if is_early { cpu.step("2", p: 8) }
+  cpu.step("3")
+
+  if @interrupt_at is some(distances) {
+    at = end + 1 - distances.of(side)
+    values = cpu.lines[at - Int(@state is :after)].cut(' ').1 else panic("a line has values")
+    cpu.lines.insert(at, "E0 {values}, FF {values}")
+  }
+
+  cpu.lines.join(",")
+}
+
+test "a longer wait is folded, whatever hides the poll that ends the shorter" (setup: Setup) {
+  outcome = walk(setup.log(:emulator), setup.log(:reference), setup.state)
+  expect brief(outcome) == "agreed"
+
+  (emulator, reference) = counts(outcome, :folded)
+  extra_polls = setup.failed_polls.emulator - setup.failed_polls.reference
+  expect emulator - reference == setup.style.pass_size * extra_polls
+}
+
+test "a wrong value after such a wait is still found" (setup: Setup, side: Side) {
+  if setup.blindness is :lacks_a { return }
+  logs = Both.led_by(side, setup.log(side, byte: 6), setup.log(side.other()))
+  steps = walk(logs.emulator, logs.reference, setup.state).finding.differing_steps()
+  expect steps?.of(side).values[1] == :number(6) and steps?.of(side.other()).values[1] == :number(5)
+}
+
+// A pass is `size` steps, of which the one at `position` counts down in `a`.
+fn countdown(passes: Int, size: Int, position: Int, state: State, is_shown: Bool) -> Text {
+  var a = 9, lines = List<Text>()
+  for step in -1..=passes * size {
+    before = a
+    is_inside = 0 <= step < passes * size
+    if is_inside and step % size == position { a -= 1 }
+    pc = if is_inside { 10 + step % size } else if step < 0 { 1 } else { 20 }
+    lines.push(
+      "{pc} {if not is_shown { "?" } else { "{if state is :before { before } else { a }}" }} 0"
+    )
+  }
+
+  lines.join(",")
+}
+
+test "a loop that counts is never folded, whichever log lacks the counter" (
+  passes: Both<Polls>,
+  size: Polls,
+  position: u8,
+  state: State,
+  blind: Side,
+) {
+  logs = Side.all.map(side => {
+    countdown(passes.of(side), size, Int(position) % size, state, is_shown: side != blind)
+  })
+
+  outcome = walk(logs[0], logs[1], state)
+  expect outcome.finding.is_serious() == (passes.emulator != passes.reference)
+  expect counts(outcome, :folded) == (0, 0)
 }
