@@ -3,7 +3,7 @@
 // Steps are paired off while they agree, and a waiting loop is only looked for where they don't. An
 // interrupt's handler is set aside until the other log takes the same interrupt, and then the two
 // handlers are walked through in the same way.
-part agreeing, counting, folding, interrupts, lagging
+part agreeing, counting, folding, interrupts, lagging, last_polls
 
 import ./backlogs { Backlog, Parked }
 import ./drift { Drift, Run, Unsettled }
@@ -117,6 +117,7 @@ pub fn compare(
     Walk.pass_divergence,
     Walk.pass_run,
     Walk.pass_folded,
+    Walk.pass_in_exchange,
     Walk.count_after_stop,
     Walk.count_unmatched,
     logs.Log.load,
@@ -124,6 +125,8 @@ pub fn compare(
 
   // Nothing is folded unless it was judged to be a wait, in that log.
   claim before Walk.fold(pass: pass) { was_judged(pass.side, pass.steps) }
+  claim before Walk.fold_last_pass(last: last) { was_judged(last.wait.side, last.wait.steps) }
+  claim never uses Walk.pass_in_exchange except [Walk.fold_last_pass]
   claim before Walk.pass_folded(side: side, pass: steps) {
     any loops.is_waiting(side: judged_side, pass: judged) returned true {
       judged_side == side and every step in steps { judged.has(step) }
@@ -259,6 +262,11 @@ fn Walk.wait_for_agreement(edit self, edit traces: Both<Trace>, edit level: Leve
   sides = Side.all.filter(side => level.waiting?.side != side.other())
   spec before = traces
   found = @shortest_pass(edit traces, sides, edit level.history)
+  max_steps = if found is some(pass) { pass.steps.size - 1 } else { @limits.max_loop }
+  if @shortest_last_pass(edit traces, sides, edit level, max_steps) is some(last) {
+    @fold_last_pass(edit traces, last, edit level)
+    return true
+  }
 
   // Searching has only looked ahead.
   proof stay_apart(self, traces, before, level)

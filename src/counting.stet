@@ -233,6 +233,28 @@ fn Walk.pass_folded(edit self, edit trace: Trace, side: Side, steps: Size, pass:
   @seen.tallies.of(side).add(:folded, steps)
 }
 
+// The trace's next step takes the place of one that was compared with `partner`, and it's that one
+// that now counts as folded.
+fn Walk.pass_in_exchange(
+  edit self,
+  edit trace: Trace,
+  side: Side,
+  partner: Frozen<Step>,
+  level: Level,
+) {
+  proved require trace.loaded() > 0 and match side {
+    :emulator => agree(@machine.fields, level.inheritance, trace.values_at(0), partner.values)
+    :reference => agree(@machine.fields, level.inheritance, partner.values, trace.values_at(0))
+  }
+
+  claim trace.is_steps_after(old trace, 1)
+  claim has_counted(@seen.tallies.of(side), (old @seen).tallies.of(side), :folded, 1)
+  claim @seen.tallies.of(side.other()) == (old @seen).tallies.of(side.other())
+
+  trace.skip(1)
+  @seen.tallies.of(side).add(:folded)
+}
+
 fn Walk.count_after_stop(edit self, side: Side, steps: Int) {
   claim has_counted(@seen.tallies.of(side), (old @seen).tallies.of(side), :after_stop, steps)
 

@@ -61,17 +61,43 @@ fn Walk.fold(edit self, edit traces: Both<Trace>, take pass: Pass, edit level: L
   for at in 0..steps.size {
     invariant trace.tape.packing == @packing and @stays_complete(old self)
 
-    while trace.interrupt() is some(address) {
-      invariant trace.tape.packing == @packing and @stays_complete(old self)
-
-      @take_interrupt(edit trace, side, address, level)
-    }
-
-    if not @goes_on_with(edit trace, steps[at..=at]) { panic("a pass is folded as it was judged") }
-    @pass_folded(edit trace, side, 1, steps[at..=at])
+    @fold_step(edit trace, side, steps[at..=at], level)
   }
 
-  passes = repeats + 1
+  @note_passes(side, steps, repeats + 1, last_pass, edit level)
+}
+
+// Skips the next step outside handlers, which is the one in `judged`.
+fn Walk.fold_step(edit self, edit trace: Trace, side: Side, judged: [Frozen<Step>], level: Level) {
+  proved require judged.size == 1
+  claim trace.tape.packing == old trace.tape.packing and @packing == old @packing
+  claim if succeeds { @stays_complete(old self) }
+
+  @take_interrupts(edit trace, side, level)
+  if not @goes_on_with(edit trace, judged) { panic("a pass is folded as it was judged") }
+  @pass_folded(edit trace, side, 1, judged)
+}
+
+fn Walk.take_interrupts(edit self, edit trace: Trace, side: Side, level: Level) {
+  claim trace.tape.packing == old trace.tape.packing and @packing == old @packing
+  claim if succeeds { @stays_complete(old self) }
+
+  while trace.interrupt() is some(address) {
+    invariant trace.tape.packing == old trace.tape.packing and @stays_complete(old self)
+
+    @take_interrupt(edit trace, side, address, level)
+  }
+}
+
+// Records passes that have been folded, for the report and for judging later ones.
+fn Walk.note_passes(
+  edit self,
+  side: Side,
+  steps: [Frozen<Step>],
+  passes: Int,
+  take last_pass: List<Frozen<Step>>,
+  edit level: Level,
+) {
   address = @route(steps).min() else panic("a pass has steps")
   @seen.folded_passes.get_or_insert(address, Both.same(0)).of(side) += passes
   edit shortest = @wait_sizes.get_or_insert(address, steps.size)

@@ -108,6 +108,11 @@ fn Walk.would_agree(
   other: Frozen<Step>,
   level: Level,
 ) -> Bool {
+  claim result == match side {
+    :emulator => agree(@machine.fields, level.inheritance, step.values, other.values)
+    :reference => agree(@machine.fields, level.inheritance, other.values, step.values)
+  }
+
   @differing(Both.led_by(side, step, other), level).is_empty()
 }
 

@@ -249,6 +249,20 @@ pub fn Trace.add_upcoming(
   at
 }
 
+// How many steps outside handlers there are up to and including the next at this address, if at
+// most `max_steps`.
+pub fn Trace.steps_through(edit self, address: u64, max_steps: Int) -> Int? {
+  var at = 0
+  for steps in 0..max_steps {
+    at = try @skip_handlers(at)
+    if not @has(at) { return none }
+    if @address(at) == address { return steps + 1 }
+    at += 1
+  }
+
+  none
+}
+
 // How many steps outside handlers come before the nth interrupt from here, if at most `max_steps`.
 pub fn Trace.steps_to_interrupt(edit self, nth: Int, max_steps: Int) -> Int? {
   var steps = 0, interrupts = 0, at = 0
