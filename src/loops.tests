@@ -57,6 +57,12 @@ test "a wait for a field that its log lacks is folded, if the other log shows an
   expect brief(outcome) == "agreed" and counts(outcome, :folded) == (6, 0)
 }
 
+test "a wait that loads a field which its log lacks is folded, if a later pass leaves it alone" {
+  reference = "0 9 9, 1 0 0, 2 0 0, 1 0 0, 2 0 0, 1 80 80, 2 80 80"
+  outcome = walk("0 9, " + "1 0, 2 0, ".repeat(3) + "1 80, 2 80", reference, "state after")
+  expect brief(outcome) == "agreed" and counts(outcome, :folded) == (2, 0)
+}
+
 test "a wrong path isn't folded just because it restores the registers" {
   expect brief(walk("1 0 0, 8 0 0, 9 5 0, 1 0 0, 2 0 0", "1 0 0, 2 0 0")) == "fields [0] at 2/2"
 }
