@@ -33,7 +33,7 @@ table Style          | pass_size: Int {
   left_in_the_middle | 3
 }
 
-// Why the logs can't be seen to part at the poll. It's the log that waits less that lacks a field.
+// What the comparison can't see.
 type Blindness = lacks_a | lacks_flags | is_in_shifted_handler
 
 type Polls = Int where 1 <= it <= 4
@@ -43,21 +43,27 @@ data Setup {
   style: Style,
   state: State,
   blindness: Blindness,
+  blind_side: Side,  // The log that lacks the field.
   failed_polls: Both<Polls>,
   interrupt_at: Both<Polls>?,
 }
 
 data Cpu { setup: Setup, side: Side, a: Int = 9, p: Int = 0, lines: List<Text> = [] }
 
-fn Setup.blind_side(self) -> Side {
-  if @failed_polls.emulator < @failed_polls.reference { :emulator } else { :reference }
+// If the log that shows the field only has one poll that fails, that may as well be a pass of a
+// loop that counts in it. So the other can't be folded (see README.md).
+fn Setup.may_be_counting(self) -> Bool {
+  (blind, sighted) = (@failed_polls.of(@blind_side), @failed_polls.of(@blind_side.other()))
+  is_changed =
+    @blindness is :lacks_flags or (@blindness is :lacks_a and @style is :loads | :compares)
+  is_changed and sighted == 1 and blind > 1
 }
 
 fn Cpu.step(edit self, pc: Str, a: Int? = none, p: Int? = none) {
   before = (@a, @p)
   (@a, @p) = (a else @a, p else @p)
   shown = if @setup.state is :before { before } else { (@a, @p) }
-  lacks = if @side == @setup.blind_side() { some(@setup.blindness) } else { none }
+  lacks = if @side == @setup.blind_side { some(@setup.blindness) } else { none }
   shown_a = if lacks == :lacks_a { "?" } else { "{shown.0}" }
   shown_p = if lacks == :lacks_flags { "?" } else { "{shown.1}" }
   @lines.push("{pc} {shown_a} {shown_p}")
@@ -107,6 +113,11 @@ fn Setup.log(self, side: Side, byte: Int = 5) -> Text {
 
 test "a longer wait is folded, whatever hides the poll that ends the shorter" (setup: Setup) {
   outcome = walk(setup.log(:emulator), setup.log(:reference), setup.state)
+  if setup.may_be_counting() {
+    expect outcome.finding.is_serious()
+    return
+  }
+
   expect brief(outcome) == "agreed"
 
   (emulator, reference) = counts(outcome, :folded)
@@ -115,7 +126,7 @@ test "a longer wait is folded, whatever hides the poll that ends the shorter" (s
 }
 
 test "a wrong value after such a wait is still found" (setup: Setup, side: Side) {
-  if setup.blindness is :lacks_a { return }
+  if setup.blindness is :lacks_a or setup.may_be_counting() { return }
   logs = Both.led_by(side, setup.log(side, byte: 6), setup.log(side.other()))
   steps = walk(logs.emulator, logs.reference, setup.state).finding.differing_steps()
   expect steps?.of(side).values[1] == :number(6) and steps?.of(side.other()).values[1] == :number(5)
