@@ -25,7 +25,11 @@
 ## Other rules
 - Only the low bits of a number that's wider than its field count, and the report names the first such
   line of each field.
-- A loop in a log that lacks a field is folded unless the other log shows the field changing in it.
+- A loop in a log that lacks a field is folded unless the other log shows the field changing in it. A
+  change doesn't count if the next pass keeps the new value, or if it's from the first pass of a loop
+  that has been folded in the other log.
+- If the value that ends a wait is unknown or excused, the longer wait's last poll is set beside the
+  other's, and the poll that had been is folded in its place.
 - The values that shifted handlers inherit, save and restore count as timing, and the report says in how
   many steps they differed.
 - If the first pass of a loop changes a register, and the other log never makes that pass, that's a

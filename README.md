@@ -97,7 +97,8 @@ gives each step's own cycles. A field is unknown if a layout or a line lacks it,
 - **Bits above a field's width are dropped,** so `01FD` equals `FD` at 8 bits. A register that an
   emulator forgot to wrap isn't a divergence, but the report names the first such line of each field.
 - **A loop in a log that lacks a field is folded,** unless the other log shows that field changing in
-  it. So a loop that counts in that field may pass for a wait.
+  it, and no pass that leaves it alone. So a loop that counts in that field may pass for a wait. And a
+  wait is a divergence if the other log has only one poll that fails, and that changes the field.
 - **What shifted handlers inherit is excused.** A real fault in their flags, or one that looks like a
   copy of an inherited value, only shows once it has another effect.
 - **A wait that only one log enters is a divergence** if its first pass changes a register, even
@@ -153,7 +154,8 @@ The proofs are about calls that return, so they don't rule out a crash or a hang
   last step that agreed, and either changes no value or repeats the addresses, kinds and values that
   were just compared. Every such pass is accepted, if its log lacks no value in the latest steps that
   agreed. None is if both logs have gone round it twice, and the other showed a value that this one
-  lacks changing the first time. Where the search finds a pass in both logs, it gives the shorter.
+  lacks changing both times, unless that loop has been folded in the other log before. Where the
+  search finds a pass in both logs, it gives the shorter.
 - A shift excuses nothing outside handlers, or in handlers that began with the same values, and never
   an address or a kind. Otherwise it excuses exactly: flags, copies of a pair of values that the
   handlers inherited, and copies of stack pointers that are as far apart as they were on entry. An

@@ -65,6 +65,7 @@ type Walk {
   backlogs: Both<Backlog>,
   main_steps: Int = 0,                // How many have been compared outside handlers.
   wait_sizes: Map<u64, Int> = Map(),  // The shortest pass that was folded, by its lowest address.
+  folded_loops: Set<loops.Folded> = Set(),
 }
   claim @packing.fields == @machine.fields
   claim covers_values(@untimed, @packing.value, [], [])
@@ -169,8 +170,8 @@ pub fn compare(
 fn Walk.new_level(self) -> Level {
   claim result.handlers is none and result.inheritance is none
 
-  // Judging a loop takes up to three passes of it.
-  Level { history: History.new(@packing, @limits.max_loop.saturating_mul(3)) }
+  // A last pass is judged from up to a pass further back.
+  Level { history: History.new(@packing, @limits.max_loop.saturating_mul(loops.passes_judged + 1)) }
 }
 
 fn Walk.run(edit self, edit traces: Both<Trace>, take level: Level) -> Finding {

@@ -98,7 +98,9 @@ fn Walk.note_passes(
   take last_pass: List<Frozen<Step>>,
   edit level: Level,
 ) {
-  address = @route(steps).min() else panic("a pass has steps")
+  folded = loops.Folded.of(@machine, side, steps)
+  @folded_loops.add(folded)
+  address = folded.address
   @seen.folded_passes.get_or_insert(address, Both.same(0)).of(side) += passes
   edit shortest = @wait_sizes.get_or_insert(address, steps.size)
   shortest = min(shortest, steps.size)
@@ -203,7 +205,16 @@ fn Walk.waiting_pass(
 
     following.of(side) = if next is some(position) { trace.peek(position) } else { none }
     unpacked_to = trace.add_upcoming(edit pass, unpacked_to, size)
-    if loops.is_waiting(@machine, history.latest(3 * size), side, pass, following) { return pass }
+    if loops.is_waiting(
+      @machine,
+      history.latest(loops.passes_judged * size),
+      side,
+      pass,
+      following,
+      @folded_loops,
+    ) {
+      return pass
+    }
   }
 
   none

@@ -50,19 +50,16 @@ fn Walk.last_pass(
   leaves_loop = places[1] != places[0] and places[1] == places[2]
   if not leaves_loop and not @would_agree(side, next, other_next, level) { return none }
 
-  var history = copy level.history.latest(4 * size)
+  var history = copy level.history.latest((loops.passes_judged + 1) * size)
   overlap = @overlap(side, steps[..size], history, level)
   if overlap == 0 { return none }
 
-  var wait = copy steps[..size - overlap], partners = List<Frozen<Step>>()
-  for _ in 0..overlap {
-    pair = history.pop_back() else panic("the overlap is in the history")
-    wait.insert(0, pair.of(side))
-    partners.insert(0, pair.of(side.other()))
-  }
-
+  paired = List.filled_by(overlap, at => history[history.size - overlap + at])
+  for _ in paired { history.pop_back() }
+  wait = paired.map(pair => copy pair.of(side)) + steps[..size - overlap]
+  partners = paired.map(pair => copy pair.of(side.other()))
   following = Both.led_by(side, some(steps[size - overlap]), some(partners[0]))
-  if not loops.is_waiting(@machine, history, side, wait, following) { return none }
+  if not loops.is_waiting(@machine, history, side, wait, following, @folded_loops) { return none }
   LastPass { wait: Pass { side, steps: wait }, partners }
 }
 

@@ -6,6 +6,17 @@ import ./fields { Both, Field, Pair, Side, Step }
 import ./maps { Machine }
 import ./values { Value, differ }
 
+// How many passes of the history can bear on whether one is a wait.
+pub const passes_judged = 4
+
+// A loop that has had a pass folded in one log. Its address is the lowest in it.
+pub data Folded { side: Side, address: u64, size: Int }
+
+pub fn Folded.of(machine: Machine, side: Side, pass: [Frozen<Step>]) -> Folded {
+  address = pass.map(step => machine.address_of(step.value)).min() else panic("a pass has steps")
+  Folded { side, address, size: pass.size }
+}
+
 spec fn is_same_in(field: Int, a: [Value], b: [Value]) -> Bool {
   0 <= field < min(a.size, b.size) and a[field] == b[field]
 }
@@ -73,7 +84,7 @@ spec fn lacks_nothing(fields: [Field], history: Deque<Pair>, side: Side) -> Bool
 }
 
 // The logs have gone round together twice, and the other one's value in a field that this one lacks
-// changed the first time. The second time doesn't count, since the wait may have ended in it.
+// changed both times. A wait may change it once as it begins, or once as it ends.
 spec fn counts_unseen(
   machine: Machine,
   history: Deque<Pair>,
@@ -92,6 +103,7 @@ spec fn counts_unseen(
     and first.of(side.other()).values.get(field) is some(earlier)
     and second.of(side.other()).values.get(field) is some(later)
     and differ(earlier, later)
+    and history[history.size - 1].of(side.other()).values.get(field) != later
 }
 
 // Here an unknown value only equals another unknown, so a line that logs a store isn't idle.
@@ -128,6 +140,7 @@ pub fn is_waiting(
   side: Side,
   pass: [Frozen<Step>],
   following: Both<Frozen<Step>?>,
+  folded: Set<Folded>,
 ) -> Bool {
   require pass.size > 0
 
@@ -162,7 +175,9 @@ pub fn is_waiting(
   }
 
   claim every field in 0..machine.fields.size {
-    if counts_unseen(machine, history, side, pass, field) { not result }
+    if counts_unseen(machine, history, side, pass, field) {
+      not result or folded.has(Folded.of(machine, side.other(), pass))
+    }
   }
 
   if history.is_empty() { return false }
@@ -175,7 +190,15 @@ pub fn is_waiting(
     return false
   }
 
-  not other_log_shows_change(machine, history, side, pass, following.of(side.other()))
+  is_known_wait = folded.has(Folded.of(machine, side.other(), pass))
+  not other_log_shows_change(
+    machine,
+    history,
+    side,
+    pass,
+    following.of(side.other()),
+    is_known_wait,
+  )
 }
 
 // Whether the route returns to one of a pass's addresses in fewer steps than the pass takes.
@@ -231,16 +254,21 @@ fn repeats_history(
 // A loop that counts in a field that this log lacks looks idle, but the other log gives it away.
 // This judges by the last pass before the one in which the other log left the loop, if there is
 // one, since the value that's waited for changes in that.
+//
+// A wait's first pass overwrites what was there before. So a change doesn't count if the next pass
+// keeps the new value. Nor does one from the first pass if the loop `is_known_wait`, from having
+// been folded in the other log.
 fn other_log_shows_change(
   machine: Machine,
   history: Deque<Pair>,
   side: Side,
   pass: [Frozen<Step>],
   other_next: Frozen<Step>?,
+  is_known_wait: Bool,
 ) -> Bool {
   claim if lacks_nothing(machine.fields, history, side) { not result }
   claim every field in 0..machine.fields.size {
-    if counts_unseen(machine, history, side, pass, field) { result }
+    if counts_unseen(machine, history, side, pass, field) { result or is_known_wait }
   }
 
   size = pass.size
@@ -252,7 +280,7 @@ fn other_log_shows_change(
 
   for at in max(end - size, 0)..end {
     invariant every field in 0..machine.fields.size {
-      if counts_unseen(machine, history, side, pass, field) { at < end }
+      if counts_unseen(machine, history, side, pass, field) { at < end or is_known_wait }
     }
 
     own = history[at].of(side).value
@@ -268,14 +296,21 @@ fn other_log_shows_change(
     }
 
     earlier = history.get(from)?.of(side.other()) else continue
+    if is_known_wait and not has_earlier_pass(machine, history, from, size) { continue }
     later = (history.get(to)?.of(side.other()) else other_next) else continue
+    has_next_pass = to + size < history.size and has_earlier_pass(machine, history, to + size, size)
     for position, field in machine.fields {
       invariant every done in 0..position {
-        at < end - 1 or not counts_unseen(machine, history, side, pass, done)
+        is_known_wait or at < end - 1 or not counts_unseen(machine, history, side, pass, done)
+      }
+
+      value = later.values[position]
+      if has_next_pass and history[to + size].of(side.other()).values[position] == value {
+        continue
       }
 
       is_hidden = field.role.is_state and not own.values[position].is_known()
-      if is_hidden and differ(earlier.values[position], later.values[position]) { return true }
+      if is_hidden and differ(earlier.values[position], value) { return true }
     }
   }
 

@@ -63,6 +63,13 @@ test "a wait that loads a field which its log lacks is folded, if a later pass l
   expect brief(outcome) == "agreed" and counts(outcome, :folded) == (2, 0)
 }
 
+test "a loop that was once a wait isn't folded when it counts in a field that its log lacks" {
+  counting = List.filled_by(9, x => "1 0 {x}, 2 0 {x}, ").join("")
+  reference = "0 0 0, " + "1 0 0, 2 0 0, ".repeat(3) + "3 0 0, {counting}3 0 8"
+  emulator = "0 0, " + "1 0, 2 0, ".repeat(2) + "3 0, " + "1 0, 2 0, ".repeat(10) + "3 0"
+  expect brief(walk(emulator, reference)) == "fields [0] at 25/27"
+}
+
 test "a wrong path isn't folded just because it restores the registers" {
   expect brief(walk("1 0 0, 8 0 0, 9 5 0, 1 0 0, 2 0 0", "1 0 0, 2 0 0")) == "fields [0] at 2/2"
 }
