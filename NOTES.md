@@ -9,6 +9,17 @@
   is folded too, one is a round ahead. If that one leaves the loop before the other reaches a wrong
   value, the divergence is reported where it leaves, and the wrong value itself isn't shown, against
   rule 1. Naming the waits would settle that too.
+- **One failed poll, in a field that the other log lacks.** If that poll changes the field, it looks like
+  a pass of a loop that counts, so the other log's longer wait is a divergence, against rules 2 and 5.
+  Rarely, folding a log's polls up to an interrupt has the same effect. Folding anyway would risk rule
+  3. Naming the waits would settle this as well.
+- **A shifted handler's copies of a missing register.** They can't be checked, so a wrong value there is
+  excused if the other log's equals that register, as 0 often does, against rule 1. Should such a step
+  be a divergence, at the risk of rule 2?
+- **Shifted handlers that don't restore a register.** The steps between the two interrupts then differ,
+  and that's a divergence, though timing is the cause. Should those steps be excused?
+- **Flags that are blank when clear, and labels with no value.** Both are misread (see the README's
+  limits), since neither can be told from padding. Should a layout be able to declare them?
 
 ## Rules that must always hold
 1. A value that really differs is never passed over, and I'm shown the first one.

@@ -100,7 +100,12 @@ gives each step's own cycles. A field is unknown if a layout or a line lacks it,
   it, and no pass that leaves it alone. So a loop that counts in that field may pass for a wait. And a
   wait is a divergence if the other log has only one poll that fails, and that changes the field.
 - **What shifted handlers inherit is excused.** A real fault in their flags, or one that looks like a
-  copy of an inherited value, only shows once it has another effect.
+  copy of an inherited value, only shows once it has another effect. If one log lacks a register, any
+  value looks like a copy where the other log's equals what it has in that register.
+- **In `letters`, every bit needs a character.** Blanks at either end aren't read, so a log that leaves
+  clear flags blank or out is misread.
+- **After a label, blanks, `=`, `:` and quotes are passed over.** So in `A: B:01` the next label is read
+  as the value. A value that begins with another mark, as in `A=#10`, is unknown unless the label has it.
 - **A wait that only one log enters is a divergence** if its first pass changes a register, even
   though the cause may be timing alone.
 - **A log that ends in a wait which the other left is a divergence,** though it may only have been
@@ -145,11 +150,14 @@ The proofs are about calls that return, so they don't rule out a crash or a hang
 - Where a divergence is found, the fields that are blamed are just those that really differ in its
   two steps, and there's at least one.
 - Exit code 0 is only given if both logs were loaded to their ends with no unreadable line, no pair
-  differed, and the walk counted no step as anything but compared or folded.
+  differed, and the walk counted no step as anything but compared or folded. That a log which stops
+  short isn't made to agree by folding the rest of the other is only tested.
 - Both logs have the same number of compared steps.
 - Each step that's folded is the same, apart from timing, as a step of a pass that was judged to be
   a wait in that log. That's proved outright of the repeats that are folded in bulk. For the last
-  pass of each fold, which may have handlers in it, it's checked on every run.
+  pass of each fold, which may have handlers in it, it's checked on every run. The exception is the
+  end of a wait's last pass, when that's paired afresh. It's counted in place of the judged steps, and
+  it's checked on every run to agree with the other log's steps that were picked for it.
 - A pass is only judged to be a wait if it's a loop, ends with every logged value as it was in the
   last step that agreed, and either changes no value or repeats the addresses, kinds and values that
   were just compared. Every such pass is accepted, if its log lacks no value in the latest steps that
@@ -159,7 +167,8 @@ The proofs are about calls that return, so they don't rule out a crash or a hang
 - A shift excuses nothing outside handlers, or in handlers that began with the same values, and never
   an address or a kind. Otherwise it excuses exactly: flags, copies of a pair of values that the
   handlers inherited, and copies of stack pointers that are as far apart as they were on entry. An
-  inherited value that a log lacks may have been anything.
+  inherited value that a log lacks may have been anything. Finding the line that shows what a handler
+  began with is only tested.
 
 **Proved of reading and packing:**
 - A token is read as the low bits of the number that it spells, in each notation, and is said to be
@@ -181,9 +190,11 @@ The proofs are about calls that return, so they don't rule out a crash or a hang
 - That the search for a wait offers every pass to be judged, beside the right earlier steps, and
   whether a pass before an interrupt is work. So rules 8 and 9 in [NOTES.md](NOTES.md) are only
   tested, and so is that timing alone never makes the logs part.
+- Picking the steps to pair afresh at the end of a wait.
 - Finding handlers and pairing them, whether they're shifted, and when an interrupt is too late.
 - That the lines which aren't compared or folded are each counted under the right reason.
 - The last writer, drift and the report.
 
 Those tests include a toy console and a short polling loop, which are both run with generated timing
-and planted faults, two logs of two million lines, and a `--max-loop` larger than the logs.
+and planted faults, waits whose polls can't be compared, logs that are cut off at each line, two logs
+of two million lines, deep nests of handlers, and a `--max-loop` larger than the logs.
