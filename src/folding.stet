@@ -82,11 +82,7 @@ fn Walk.take_interrupts(edit self, edit trace: Trace, side: Side, level: Level) 
   claim trace.tape.packing == old trace.tape.packing and @packing == old @packing
   claim if succeeds { @stays_complete(old self) }
 
-  while trace.interrupt() is some(address) {
-    invariant trace.tape.packing == old trace.tape.packing and @stays_complete(old self)
-
-    @take_interrupt(edit trace, side, address, level)
-  }
+  while trace.interrupt() is some(address) { @take_interrupt(edit trace, side, address, level) }
 }
 
 // Records passes that have been folded, for the report and for judging later ones.
