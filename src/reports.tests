@@ -1,0 +1,127 @@
+// Runs the real main on small logs that the owner wrote, and expects the whole report.
+import server/scenarios { CommandResult, run_command, write_file }
+import ./main
+
+fn expect_result(map: Str, emulator: [Str], reference: [Str], expected: CommandResult) {
+  scenarios.run(main.main, autostart: false, files: [("console.map", map)], () => {
+    write_file("emulator.log", emulator.join("\n") + "\n")
+    write_file("reference.log", reference.join("\n") + "\n")
+    expect run_command("console.map emulator.log reference.log") == expected
+  })
+}
+
+test "flags that are blank when clear differ if other ones are set" with scenarios {
+  map = """
+    field pc 16 address
+    field op text kind
+    field a 8
+    field f 4 flags
+    log emulator
+    pc = column 1
+    op = column 2
+    f = chars 11-14 letters
+    a = after A:
+    log reference
+    pc = column 1
+    op = column 2
+    f = chars 11-14 letters
+    a = after A:
+    """
+  emulator = ["0100 XOR [Z   ] A:00", "0101 SUB [Z   ] A:00", "0102 NOP [Z   ] A:00"]
+  reference = ["0100 XOR [Z   ] A:00", "0101 SUB [Z   ] A:00", "0102 NOP [   C] A:00"]
+  stdout = """
+    Divergence: f differs at emulator line 3 and reference line 3.
+
+                 line  pc    op   a   f
+      emulator      1  0100  XOR  00  8
+      reference     1  0100  XOR  00  8
+      emulator      2  0101  SUB  00  8
+      reference     2  0101  SUB  00  8
+    > emulator      3  0102  NOP  00  8
+    > reference     3  0102  NOP  00  1
+                                      ^
+
+    Last write of f
+      emulator   none seen          8 since it was first logged
+      reference  line 2 (0101 SUB)  8 -> 1
+
+    Lines
+      emulator  reference
+             3          3  compared
+             3          3  in all
+
+    """
+  expect_result(map, emulator, reference, CommandResult { exit_code: 1, stdout })
+}
+
+test "a line may end inside its range of flags, or before it" with scenarios {
+  map = """
+    field pc 16 address
+    field op text kind
+    field a 8
+    field f 4 flags
+    log emulator
+    pc = column 1
+    op = column 2
+    a = after A:
+    f = chars 15-18 letters
+    log reference
+    pc = column 1
+    op = column 2
+    a = after A:
+    f = after F:
+    """
+  emulator = [
+    "0100 XOR A:01     ",
+    "0101 AND A:00 Z",
+    "0102 SCF A:00 Z H ",
+    "0103 SUB A:00    C",
+    "0104 NOP A:FF",
+  ]
+  reference = [
+    "0100 XOR A:01 F:0",
+    "0101 AND A:00 F:8",
+    "0102 SCF A:00 F:A",
+    "0103 SUB A:00 F:1",
+    "0104 NOP A:FF F:7",
+  ]
+  stdout = """
+    No divergence: the logs agree to their ends.
+
+    Not compared
+      f is unknown in 1 step of the emulator's log
+
+    Lines
+      emulator  reference
+             5          5  compared
+             5          5  in all
+
+    """
+  expect_result(map, emulator, reference, CommandResult { exit_code: 0, stdout })
+}
+
+test "too few letters make a line unreadable" with scenarios {
+  map = """
+    field pc 16 address
+    field op text kind
+    field f 4 flags
+    log emulator
+    pc = column 1
+    op = column 2
+    f = after F: letters
+    log reference
+    pc = column 1
+    op = column 2
+    f = after F: letters
+    """
+  emulator = [
+    "0100 XOR F:ZNHC",
+    "0101 SUB F:Z",
+  ]
+  reference = [
+    "0100 XOR F:ZNHC",
+    "0101 SUB F:---C",
+  ]
+  stderr = "tracediff: emulator.log:2: can't read f as letters from \"Z\"\n"
+  expect_result(map, emulator, reference, CommandResult { exit_code: 2, stderr })
+}
