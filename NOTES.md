@@ -18,8 +18,8 @@
   be a divergence, at the risk of rule 2?
 - **Shifted handlers that don't restore a register.** The steps between the two interrupts then differ,
   and that's a divergence, though timing is the cause. Should those steps be excused?
-- **Flags that are blank when clear, and labels with no value.** Both are misread (see the README's
-  limits), since neither can be told from padding. Should a layout be able to declare them?
+- **Labels with no value.** They're misread (see the README's limits), since they can't be told from
+  padding. Should a layout be able to declare them?
 
 ## Rules that must always hold
 1. A value that really differs is never passed over, and I'm shown the first one.
@@ -32,6 +32,7 @@
 8. Extra passes of a wait are folded in whichever log has them, however short the main loop is.
 9. Up to the first real difference, the work that both logs do between waits is compared, never folded.
 10. The report doesn't depend on the number of cores, or on how far ahead a log has been loaded.
+11. A flag is read at its own bit, or its line is refused, wherever the map leaves no doubt of its place.
 
 ## Other rules
 - Only the low bits of a number that's wider than its field count, and the report names the first such
@@ -57,7 +58,8 @@
 - A log with no steps is an error, and so is one whose first step has a carriage return inside it.
 - A negative number is read in two's complement. `$`, `0x` and `0b` may begin a number, and `:` and
   `_` may part its digits.
-- In `letters`, dots, dashes and underscores are clear bits, so only `?` marks an unknown value.
+- In `letters`, dots, dashes and underscores are clear bits, so only `?` marks an unknown value. A `:`
+  spells no bit, and question marks beside a letter make the line unreadable.
 - A cycle counter that moves by half its range or more is taken to have been reset, and that step
   isn't measured.
 - The cycles for entering a handler can't be told from those of the step that shares their interval,

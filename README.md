@@ -79,6 +79,10 @@ After a place, `hex`, `decimal`, `binary` or `letters` (as in `nvUbdIzc`) says h
 the number. Cycles and timing are decimal by default, and the rest hex. Add `per-step` if a log
 gives each step's own cycles. A field is unknown if a layout or a line lacks it, or shows `--` or `??`.
 
+If a `chars` range in `letters` has just as many characters as its field has bits, each blank in it is
+a clear bit, and so is each character that's missing because the line ends inside it. Any other value
+in `letters` that spells too few bits makes its line unreadable, unless it's empty, and so unknown.
+
 ## How the logs are lined up
 
 - **Waiting loops.** Where the logs part, one may go round a loop more often. A pass is folded if it
@@ -102,8 +106,9 @@ gives each step's own cycles. A field is unknown if a layout or a line lacks it,
 - **What shifted handlers inherit is excused.** A real fault in their flags, or one that looks like a
   copy of an inherited value, only shows once it has another effect. If one log lacks a register, any
   value looks like a copy where the other log's equals what it has in that register.
-- **In `letters`, every bit needs a character.** Blanks at either end aren't read, so a log that leaves
-  clear flags blank or out is misread.
+- **Flags that are blank when clear need a `chars` range of just their width.** Anywhere else such a
+  line is refused, or its flags are unknown if all are blank, and a blank column shifts those after it.
+  A log that leaves clear flags out, and so moves the others, is misread in such a range.
 - **After a label, blanks, `=`, `:` and quotes are passed over.** So in `A: B:01` the next label is read
   as the value. A value that begins with another mark, as in `A=#10`, is unknown unless the label has it.
 - **A wait that only one log enters is a divergence** if its first pass changes a register, even
@@ -172,7 +177,10 @@ The proofs are about calls that return, so they don't rule out a crash or a hang
 
 **Proved of reading and packing:**
 - A token is read as the low bits of the number that it spells, in each notation, and is said to be
-  cut exactly if other bits mattered. Just the tokens that spell none are refused or unknown.
+  cut exactly if other bits mattered. Just the tokens that spell none, or too few letters, are refused
+  or unknown.
+- In a range with one character for each bit, each flag is read at its own bit, and the rest are clear.
+  Telling such a range from others, and finding it in a line, are only tested.
 - For any line that fits it, a stencil puts the same low bits of a hex number, or a word in upper
   case, in the field's slot. That goes by where the token was in the line that it was cut from, and
   leaves out the cycle count.

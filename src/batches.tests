@@ -62,7 +62,8 @@ fn Column.show(self, number: u64) -> Text {
   text = if @width is none {
     "{["ld", "lda", "bbr0", "move.l"][Int(number % 4)]}"
   } else if @notation is :letters {
-    number.to_radix(2, @digits else 1).replace("1", "N").replace("0", sim.one_of(["n", "."]))
+    bits = number.to_radix(2, max(@digits else 1, @width else 1))
+    bits.replace("1", "N").replace("0", sim.one_of(["n", "."]))
   } else {
     @notation.prefix.repeat(Int(@is_upper)) + number.to_radix(Int(@notation.radix), @digits else 1)
   }
@@ -222,7 +223,19 @@ test "a line with any one byte changed is read just as the layout reads it" {
     has_carriage_returns: false,
   }
 
-  (machine, layout) = (setup.machine(), setup.layout())
+  expect_plain_after_any_change(setup.machine(), setup.layout(), line)
+}
+
+test "so is a line with a range of flags, whether it has blanks there or ends there" {
+  map = maps.parse(
+    "field pc 16 address\nfield f 4 flags\nlog reference\npc = column 1\n"
+      + "log emulator\npc = column 1\nf = chars 6-9 letters"
+  )
+  line = each("0100 Z h.]\n", "0100      \n", "0100  N\r\n", "0100 ? - \n", "0100 \r\n")
+  expect_plain_after_any_change(map.machine, map.layouts.emulator, line)
+}
+
+fn expect_plain_after_any_change(machine: Machine, layout: Layout, line: Str) {
   packing = Frozen.of(Packing.new(machine.fields))
   for at in 0..line.size {
     for byte in 0..256 {

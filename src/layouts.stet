@@ -9,6 +9,7 @@ pub type Place =
   | heading(Text)  // The column that the log's header gives this name.
   | after(Text)
   | chars(from: Size, to: Size)
+  | bits(from: Size, to: Size)  // A range of letters that has just one character for each bit.
 
 pub data Source { place: Place, notation: Notation, is_per_step: Bool = false }
 
@@ -28,6 +29,8 @@ pub data Site { frame: Span, token: Span }
 pub data BadLine { message: Text }
 
 const blanks = ascii_set_where(c => c.is_space())
+
+const line_endings = ascii_set("\r\n")
 
 const quotes = ascii_set("\"")
 
@@ -75,7 +78,7 @@ pub fn Layout.read(self, fields: [Field], line: [u8], accept: fn(Int, Reading)) 
   for at, field in fields {
     var reading = Reading { value: :unknown }
     if @sources[at] is some(source) and @site_of(source.place, line, cells) is some(site) {
-      reading = read_token(field, source.notation, site.token.of(line))
+      reading = read_token(field, source, site.token.of(line))
     }
 
     if field.role is :address and not reading.value.is_known() {
@@ -86,14 +89,20 @@ pub fn Layout.read(self, fields: [Field], line: [u8], accept: fn(Int, Reading)) 
   }
 }
 
-fn read_token(field: Field, notation: Notation, token: [u8]) -> Reading {
+fn read_token(field: Field, source: Source, token: [u8]) -> Reading {
   width = field.width else {
     word = values.read_word(token) else fail BadLine { message: "{field.name} isn't UTF-8" }
     return Reading { value: word }
   }
 
-  values.read_number(token, notation, width) else fail BadLine {
-    message: "can't read {field.name} as {notation.name} from \"{token.utf8_lossy().first_bytes(40)}\"",
+  reading = if source.place is :bits(_, _) {
+    values.read_bits(token, width)
+  } else {
+    values.read_number(token, source.notation, width)
+  }
+
+  reading else fail BadLine {
+    message: "can't read {field.name} as {source.notation.name} from \"{token.utf8_lossy().first_bytes(40)}\"",
   }
 }
 
@@ -108,6 +117,11 @@ pub fn Layout.site_of(self, place: Place, line: [u8], cells: [Span]) -> Site? {
       if from >= min(to, line.size) { return none }
       frame = Span { from, to: min(to, line.size) }
       Site { frame, token: frame.trimmed(line, blanks) }
+    }
+    :bits(from, to) => {
+      frame = Span { from, to: min(to, line.trim_end_chars(line_endings).size) }
+      if from >= frame.to { return none }
+      Site { frame, token: frame }
     }
   }
 }

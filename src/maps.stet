@@ -205,6 +205,10 @@ fn parse_source(field: Field, take place: Place, options: [Str]) -> Source {
     }
   }
 
+  if source.place is :chars(from, to) and source.notation is :letters and field.width == to - from {
+    source.place = :bits(from, to)
+  }
+
   source
 }
 

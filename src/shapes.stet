@@ -138,7 +138,7 @@ fn Draft.keep_place(edit self, place: Place, site: Site?, separator: u8?) {
 
       for at in 0..(site?.frame.from else @line.size) { @rule_out_label(label, at) }
     }
-    :heading(_) | :chars(_, _) => {}
+    :heading(_) | :chars(_, _) | :bits(_, _) => {}
   }
 }
 

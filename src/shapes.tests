@@ -51,9 +51,10 @@ const alphabet = "AAP1:, \t\"#_="
 
 fn any_place() -> Place {
   from = Sim.below(12)
-  match Sim.below(3) {
+  match Sim.below(4) {
     0 => :column(from % 4)
     1 => :after(sim.one_of(["A", "A:", "P1", "#", "1,"]))
+    2 => :bits(from, from + 1 + Sim.below(5))
     else => :chars(from, from + 1 + Sim.below(5))
   }
 }

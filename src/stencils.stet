@@ -7,7 +7,7 @@ part proofs/stencils, proofs/drafts
 
 import masks
 import cpu/simd512
-import ./layouts { Layout, Site, Span }
+import ./layouts { Layout, Site, Source, Span }
 import ./packing { Packing, Slot, number_in }
 import ./shapes { Class, Token, letter_number }
 import ./tapes { Fixed }
@@ -32,9 +32,12 @@ data Pass {
   bias: [u8; 32] = [0; 32],
 }
 
-// A number that isn't such a sum, and is read from its token afterward. A short decimal one has
-// nothing but digits, and too few to overflow 64 bits.
-data Leftover { field: Size, token: Span, notation: Notation, width: Width, is_short_decimal: Bool }
+// A number that isn't such a sum, and is read from its token afterward.
+data Leftover { field: Size, token: Span, notation: Notation, width: Width, spelling: Spelling }
+
+// A short decimal has nothing but digits, and too few to overflow 64 bits. Bits are from a range
+// that has one character for each.
+type Spelling = short_decimal | bits | other
 
 // What the steps of a stencil have in common. A decimal clock has two digits in each of its bytes.
 pub data Form { fixed: List<Fixed> = [], has_decimal_clock: Bool = false }
@@ -158,7 +161,7 @@ fn Stencil.for_sites(
     if layout.sources[field] is some(source) and sites[field] is some(site) {
       var classes = site.token.of(line).map(byte => Class.only(byte))
       if not is_fixed {
-        draft.add_field(packing, field, site.token, source.notation, reading.is_cut, edit classes)
+        draft.add_field(packing, field, site.token, source, reading.is_cut, edit classes)
       }
 
       token = Token { site, classes }
@@ -246,12 +249,13 @@ inline fn Leftover.read_all(
 inline fn Leftover.read(self, line: [u8]) -> (u64, Bool) {
   spec token = @token.of(line)
   spec reading = Reading { value: :number(result.0), is_cut: result.1 }
-  claim if not @is_short_decimal { values.read_number(token, @notation, @width) == reading }
-  claim if @is_short_decimal and every byte in token { byte is '0'..='9' } {
+  claim if @spelling is :other { values.read_number(token, @notation, @width) == reading }
+  claim if @spelling is :bits { values.read_bits(token, @width) == reading }
+  claim if @spelling is :short_decimal and every byte in token { byte is '0'..='9' } {
     reading.is_of(values.number_of(token, :decimal), false, @width)
   }
 
-  if @is_short_decimal {
+  if @spelling is :short_decimal {
     var number: u64 = 0
     digits = @token.of(line)
     for at, digit in digits {
@@ -267,11 +271,14 @@ inline fn Leftover.read(self, line: [u8]) -> (u64, Bool) {
     return (kept, kept != number)
   }
 
-  some(Reading { value: :number(number), is_cut }) = values.read_number(
-    @token.of(line),
-    @notation,
-    @width,
-  ) else panic("a line that fits has digits where the first line did")
+  found = if @spelling is :bits {
+    values.read_bits(@token.of(line), @width)
+  } else {
+    values.read_number(@token.of(line), @notation, @width)
+  }
+
+  some(Reading { value: :number(number), is_cut }) =
+    found else panic("a line that fits has digits where the first line did")
   (number, is_cut)
 }
 
@@ -281,7 +288,7 @@ fn Draft.add_field(
   packing: Packing,
   field: Size,
   token: Span,
-  notation: Notation,
+  source: Source,
   is_cut: Bool,
   edit classes: [Class],
 ) {
@@ -291,8 +298,9 @@ fn Draft.add_field(
   claim @line == old @line
     and @form.fixed == old @form.fixed
     and @only_adds(old self, packing, field)
-  claim @has_field(packing, field, token, notation, classes)
+  claim @has_field(packing, field, token, source.notation, classes)
 
+  notation = source.notation
   slot = packing.slots[field]
   edit terms = @terms[clock_terms + 2 * slot.offset..][..2 * slot.size]
   text = token.of(@line)
@@ -314,8 +322,15 @@ fn Draft.add_field(
       @terms[rank] = digit_term(text[at], token.from + at, rank, notation, 15)
     }
   } else {
-    is_short_decimal = notation is :decimal and places.size == text.size and text.size < 20
-    @leftovers.push(Leftover { field, token, notation, width, is_short_decimal })
+    spelling: Spelling = if source.place is :bits(_, _) {
+      :bits
+    } else if notation is :decimal and places.size == text.size and text.size < 20 {
+      :short_decimal
+    } else {
+      :other
+    }
+
+    @leftovers.push(Leftover { field, token, notation, width, spelling })
   }
 }
 
@@ -398,6 +413,7 @@ fn class_of_digit(byte: u8, notation: Notation) -> Class {
     :hex => shapes.hex_digits
     :decimal => shapes.digits
     :binary => Class { low: '0', count: 2 }
+    :letters if byte.is_space() => Class.only(byte)
     :letters => Class { low: if byte.is_digit() { '0' } else { '-' }, count: 2, letters: 26 }
   }
 }

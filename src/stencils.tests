@@ -51,7 +51,7 @@ test "reading stops at a line of another shape, and at the first number that's t
 
 test "other notations are read from their tokens" {
   layout = "pc = column 1 decimal\na = column 2 letters\ncyc = column 3 binary"
-  expect read_all(layout, ["-002 nvUb 0b10", "-256 N.-B 0b11"])
+  expect read_all(layout, ["-002 .....nvUb 0b10", "-256 .....N.-B 0b11"])
     == [([0xfe, 0xff, 0, 0, 0, 0, 2, 0], 2), ([0, 0xff, 0, 0, 0, 0, 9, 0], 3)]
 }
 

@@ -107,6 +107,11 @@ pub spec fn is_left_blank(token: [u8], notation: Notation) -> Bool {
     and (notation is not :letters or token.size == 0 or token.has('?'))
 }
 
+// With fewer letters than bits, there's no telling which bits they are.
+pub spec fn lacks_letters(token: [u8], notation: Notation, width: Width) -> Bool {
+  notation is :letters and token.count(byte => byte != ':') < width
+}
+
 // The reading has the number's low bits, in two's complement, and says if the others mattered.
 pub spec fn Reading.is_of(self, magnitude: Int, is_negative: Bool, width: Width) -> Bool {
   kept = magnitude % (1 << width)
@@ -129,13 +134,15 @@ pub fn read_number(token: [u8], notation: Notation, width: Width) -> Reading? {
     result == Reading { value: :unknown }
   } else if result is some(reading) {
     is_numeral(digits, notation)
+      and not lacks_letters(token, notation, width)
       and reading.is_of(number_of(digits, notation), is_negative(token, notation), width)
   } else {
-    not is_numeral(digits, notation)
+    not is_numeral(digits, notation) or lacks_letters(token, notation, width)
   }
 
   // In letters, a row of dashes means that every bit is clear.
   if notation is :letters and not token.is_empty() and not token.has('?') {
+    if token.count(byte => byte != ':') < width { return none }
     return read_digits(token, notation, width)
   }
 
@@ -149,6 +156,37 @@ pub fn read_number(token: [u8], notation: Notation, width: Width) -> Reading? {
   proof negating_keeps_remainder(number, width)
   is_cut = magnitude.is_cut or number > u64(1) << (width - 1)
   Reading { value: :number(distance(number, 0, width)), is_cut }
+}
+
+// Reads letters from a range that has one character for each bit, highest first. A blank is a clear
+// bit, and so is each that's missing from the end. Returns none if one is anything but a bit.
+pub fn read_bits(range: [u8], width: Width) -> Reading? {
+  require range.size <= width
+
+  // Each flag is read at its own bit.
+  claim if result is some(Reading { value: :number(number), is_cut }) {
+    not is_cut and every bit in 0..64 {
+      (((number >> bit) & 1) == 1) == (range.get(width - 1 - bit) is some('A'..='Z' | '1'))
+    }
+  }
+
+  claim (result?.value is some(:number(_)))
+    == every byte in range { byte.is_space() or worth(byte, :letters) >= 0 }
+  claim (result?.value is some(:unknown))
+    == (range.has('?') and every byte in range { byte.is_space() or byte is '-' | '?' })
+
+  var number: u64 = 0
+  for at, byte in range {
+    if byte.is_space() { continue }
+    digit = digit_of(byte, :letters) else {
+      is_unknown = range.all(each => each.is_space() or each is '-' | '?')
+      return if is_unknown { Reading { value: :unknown } } else { none }
+    }
+
+    number |= digit << (width - 1 - at)
+  }
+
+  Reading { value: :number(number) }
 }
 
 pub fn without_prefix(token: [u8], notation: Notation) -> [u8] {

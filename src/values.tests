@@ -13,6 +13,19 @@ test "an underscore among letters is a clear bit" {
   expect read_number("__HC", :letters, 4) == exact(0b0011)
 }
 
+test "too few letters are refused, and a divider isn't one" {
+  expect read_number(each("Z", "---", "Z:HC"), :letters, 4) is none
+  expect read_number("ZN:HC", :letters, 4) == exact(0b1111)
+  expect read_number("?", :letters, 4) == Reading { value: :unknown }
+}
+
+test "in a range of bits, blanks are clear and question marks are unknown" {
+  expect read_bits(each("Z H ", "Z H", "Z\tH-"), 4) == exact(0b1010)
+  expect read_bits(each(" ", "    "), 4) == exact(0)
+  expect read_bits(each("????", " ?", "?- ?"), 4) == Reading { value: :unknown }
+  expect read_bits(each("Z?  ", "Z:HC", "Z]"), 4) is none
+}
+
 test "bits above the width are dropped, and that's noticed" {
   expect read_number("01FD", :hex, 8) == cut(0xfd)
   expect read_number("-128", :decimal, 8) == exact(0x80)
