@@ -125,3 +125,45 @@ test "too few letters make a line unreadable" with scenarios {
   stderr = "tracediff: emulator.log:2: can't read f as letters from \"Z\"\n"
   expect_result(map, emulator, reference, CommandResult { exit_code: 2, stderr })
 }
+
+test "a label with no value is unknown, and doesn't take the next label for one" with scenarios {
+  map = """
+    field pc 16 address
+    field op text kind
+    field a 8
+    field b 8
+    log emulator
+    pc = column 1
+    op = column 2
+    a = after A:
+    b = after B:
+    log reference
+    pc = column 1
+    op = column 2
+    a = after A:
+    b = after B:
+    """
+  emulator = [
+    "0100 NOP A:05 B:01",
+    "0101 NOP A: B:01",
+    "0102 NOP A: 5 B: 1",
+  ]
+  reference = [
+    "0100 NOP A:05 B:01",
+    "0101 NOP A:05 B:01",
+    "0102 NOP A:05 B:01",
+  ]
+  stdout = """
+    No divergence: the logs agree to their ends.
+
+    Not compared
+      a is unknown in 1 step of the emulator's log
+
+    Lines
+      emulator  reference
+             3          3  compared
+             3          3  in all
+
+    """
+  expect_result(map, emulator, reference, CommandResult { exit_code: 0, stdout })
+}
