@@ -18,8 +18,6 @@
   be a divergence, at the risk of rule 2?
 - **Shifted handlers that don't restore a register.** The steps between the two interrupts then differ,
   and that's a divergence, though timing is the cause. Should those steps be excused?
-- **Labels with no value.** They're misread (see the README's limits), since they can't be told from
-  padding. Should a layout be able to declare them?
 
 ## Rules that must always hold
 1. A value that really differs is never passed over, and I'm shown the first one.
@@ -60,6 +58,8 @@
   `_` may part its digits.
 - In `letters`, dots, dashes and underscores are clear bits, so only `?` marks an unknown value. A `:`
   spells no bit, and question marks beside a letter make the line unreadable.
+- A label has no value if another follows its padding, and there's a blank anywhere in that, as in
+  `A: "B":`. Its own label again is read as a value.
 - A cycle counter that moves by half its range or more is taken to have been reset, and that step
   isn't measured.
 - The cycles for entering a handler can't be told from those of the step that shares their interval,

@@ -69,7 +69,7 @@ writes addresses and values in hex.
 |-|-|
 | `NAME = column 3` | Columns and characters count from 1. |
 | `NAME = heading PC` | The column with that name, in the first line that isn't skipped or ignored. Case only matters if it tells two columns apart. |
-| `NAME = after A:` | The value that follows a label. |
+| `NAME = after A:` | The value that follows a label. It's unknown if blanks and then another label of this layout follow. |
 | `NAME = chars 17-19` | A fixed position, in bytes. |
 | `separator ,` | What parts the columns: one character, or `tab`, unless it's in a column's double quotes. By default, blanks do. |
 | `skip 2` | Passes over the first lines. Use it to start further on, too. |
@@ -110,7 +110,9 @@ in `letters` that spells too few bits makes its line unreadable, unless it's emp
   line is refused, or its flags are unknown if all are blank, and a blank column shifts those after it.
   A log that leaves clear flags out, and so moves the others, is misread in such a range.
 - **After a label, blanks, `=`, `:` and quotes are passed over.** So in `A: B:01` the next label is read
-  as the value. A value that begins with another mark, as in `A=#10`, is unknown unless the label has it.
+  as the value if the layout doesn't have it, and in `A:B:01` even if it does. A value that's spelled
+  just like another label, after a blank, is unknown. So is one that begins with another mark, as in
+  `A=#10`, unless the label has it.
 - **A wait that only one log enters is a divergence** if its first pass changes a register, even
   though the cause may be timing alone.
 - **A log that ends in a wait which the other left is a divergence,** though it may only have been

@@ -235,6 +235,15 @@ test "so is a line with a range of flags, whether it has blanks there or ends th
   expect_plain_after_any_change(map.machine, map.layouts.emulator, line)
 }
 
+test "so is a line in which a value may become a label, or a label a value" {
+  map = maps.parse(
+    "field pc 16 address\nfield a 8\nfield b 8\nlog reference\npc = column 1\n"
+      + "log emulator\npc = column 1\na = after A:\nb = after {each("B", "B:")}"
+  )
+  line = each("10 A: B:01\n", "10 B:2 A: B:01\n", "10 B:2 A: 1:01\n", "10 B:2 A: B1\n")
+  expect_plain_after_any_change(map.machine, map.layouts.emulator, line)
+}
+
 fn expect_plain_after_any_change(machine: Machine, layout: Layout, line: Str) {
   packing = Frozen.of(Packing.new(machine.fields))
   for at in 0..line.size {

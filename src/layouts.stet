@@ -112,7 +112,7 @@ pub fn Layout.site_of(self, place: Place, line: [u8], cells: [Span]) -> Site? {
     :column(column) =>
       cells.get(column).map(cell => Site { frame: cell, token: @unquoted(line, cell) })
     :heading(_) => panic("the header is read before any step")
-    :after(label) => site_after(label, line)
+    :after(label) => @site_after(label, line)
     :chars(from, to) => {
       if from >= min(to, line.size) { return none }
       frame = Span { from, to: min(to, line.size) }
@@ -171,14 +171,19 @@ inline fn Span.trimmed(self, line: [u8], padding: AsciiSet) -> Span {
   Span { from, to }
 }
 
-fn site_after(label: [u8], line: [u8]) -> Site? {
+// The token is empty if another label stands where the value would.
+fn Layout.site_after(self, label: [u8], line: [u8]) -> Site? {
   var from = 0
   while line[from..].find_bytes(label) is some(offset) {
     start = from + offset
     end = start + label.size
-    if not is_inside_word(line, start) and not is_inside_word(line, end) {
+    if has_label(line, label, start) {
       token_start = line.skip(end, label_padding)
-      token = Span { from: token_start, to: line.skip(token_start, token_bytes) }
+      var token = Span { from: token_start, to: line.skip(token_start, token_bytes) }
+      @each_rival(label, line, Span { from: end, to: token_start }, (rival, at) => {
+        if has_label(line, rival, at) { token.to = token_start }
+      })
+
       return Site { frame: Span { from: start, to: token.to }, token }
     }
 
@@ -186,6 +191,23 @@ fn site_after(label: [u8], line: [u8]) -> Site? {
   }
 
   none
+}
+
+// Visits each of the other labels, at each position where it would leave this one with no value.
+// That's anywhere after a blank in the label's `padding`, since a label may begin with a quote.
+pub fn Layout.each_rival(self, label: [u8], line: [u8], padding: Span, visit: fn([u8], Int)) {
+  blank = padding.of(line).find_in(blanks) else return
+  for source in @sources {
+    if source?.place is some(:after(rival)) and rival.bytes != label {
+      for at in padding.from + blank + 1..=padding.to { visit(rival, at) }
+    }
+  }
+}
+
+fn has_label(line: [u8], label: [u8], at: Int) -> Bool {
+  line[at..].starts_with(label)
+    and not is_inside_word(line, at)
+    and not is_inside_word(line, at + label.size)
 }
 
 // This keeps the label P: from matching the end of SP:.

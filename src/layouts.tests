@@ -60,6 +60,15 @@ test "a value that a line lacks is unknown" {
   expect values_in(layout, "C000 SP:FD") == [:number(0xc000), :unknown]
 }
 
+test "only another label of the layout, after a blank, leaves a label with no value" {
+  layout = layout_of(:after("C"), :after("A"))
+  expect values_in(layout, each("A C 1", "C 1 A: C", "A = C = 1")) == [:number(1), :unknown]
+  expect values_in(layout, "C 1 A:C") == [:number(1), :number(0xc)]
+  expect values_in(layout, "C 1 A C0") == [:number(1), :number(0xc0)]
+  expect values_in(layout, "C 1 A A") == [:number(1), :number(0xa)]
+  expect values_in(layout, "C A 1") fails BadLine { message: "the line has no pc" }
+}
+
 test "a line with no address or a bad number isn't a step" {
   layout = layout_of(:after("PC:"), :after("P:"))
   expect values_in(layout, "P:24") fails BadLine { message: "the line has no pc" }

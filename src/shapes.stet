@@ -3,7 +3,7 @@
 // Each byte gets a class, and a line of the same size whose bytes are all in their classes has that
 // shape. A byte whose class has only itself is "pinned". Pinning more bytes is always safe, and
 // only means that fewer lines have the shape.
-import ./layouts { Layout, Place, Site, is_word_byte }
+import ./layouts { Layout, Place, Site, Span, is_word_byte }
 
 // `count` bytes from `low` on, wrapping around, and the first few letters in either case.
 pub data Class { low: u8, count: u8, letters: u8 = 0 }
@@ -92,7 +92,7 @@ pub fn classes_of(layout: Layout, line: [u8], tokens: [Token?]) -> List<Class> {
   }
 
   for field, source in layout.sources {
-    draft.keep_place(source?.place else continue, tokens[field]?.site, layout.separator)
+    draft.keep_place(layout, source?.place else continue, tokens[field]?.site)
   }
 
   // The line mustn't turn into a blank or an ignored one.
@@ -123,20 +123,22 @@ fn Draft.claim_byte(edit self, at: Int, class: Class) {
   @is_free[at] = false
 }
 
-fn Draft.keep_place(edit self, place: Place, site: Site?, separator: u8?) {
+fn Draft.keep_place(edit self, layout: Layout, place: Place, site: Site?) {
   match place {
     :column(_) => {
       end = site.map(found => found.frame.to + 1) else @line.size
-      @keep_delimiters(separator else ' ', end)
-      if separator is not none { @keep_quotes(end) }
+      @keep_delimiters(layout.separator else ' ', end)
+      if layout.separator is not none { @keep_quotes(end) }
     }
     :after(label) => {
-      if site?.frame is some(frame) {
+      if site is some(Site { frame, token }) {
         @pin(frame.from - 1, frame.from)
         @pin(frame.to, frame.to + 1)
+        padding = Span { from: frame.from + label.size, to: token.from }
+        layout.each_rival(label, copy @line, padding, (rival, at) => @settle_label(rival, at))
       }
 
-      for at in 0..(site?.frame.from else @line.size) { @rule_out_label(label, at) }
+      for at in 0..(site?.frame.from else @line.size) { @settle_label(label, at) }
     }
     :heading(_) | :chars(_, _) | :bits(_, _) => {}
   }
@@ -164,8 +166,8 @@ fn Draft.keep_quotes(edit self, end: Int) {
   @keep_delimiters('"', if @line.first_items(end).has('"') { @line.size } else { end })
 }
 
-// The line doesn't have the label here, and this sees to it that no other line of its shape does.
-fn Draft.rule_out_label(edit self, label: [u8], start: Int) {
+// Sees to it that other lines of the shape have the label here just if this one does.
+fn Draft.settle_label(edit self, label: [u8], start: Int) {
   if not @may_have_label(label, start) { return }
 
   // It's often enough that words stay words, since a label doesn't count inside one.
@@ -188,7 +190,11 @@ fn Draft.rule_out_label(edit self, label: [u8], start: Int) {
     }
   }
 
-  if @may_have_label(label, start) { @pin(start - 1, start + label.size + 1) }
+  // What's beside a label only matters if it could make a word with it.
+  if @may_have_label(label, start) {
+    (first, last) = (label[0], label[label.size - 1])
+    @pin(start - Int(is_word_byte(first)), start + label.size + Int(is_word_byte(last)))
+  }
 }
 
 fn Draft.may_have_label(self, label: [u8], start: Int) -> Bool {

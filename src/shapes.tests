@@ -46,6 +46,11 @@ test "a labelled value that isn't read may change too" {
   expect fits(classes, "8002 Y:7F A:82 SP:01 P:80\n")
 }
 
+test "the value of a label that follows an empty one may change" {
+  classes = shape_of(layout_of([:column(0), :after("A:"), :after("B:")]), "8002 A: B:80\n")
+  expect fits(classes, "8004 A: B:7F\n")
+}
+
 // These are few, so that a changed byte often makes a label, a delimiter or an ignored line.
 const alphabet = "AAP1:, \t\"#_="
 
