@@ -163,3 +163,21 @@ test "a loop that counts is never folded, whichever log lacks the counter" (
   expect outcome.finding.is_serious() == (passes.emulator != passes.reference)
   expect counts(outcome, :folded) == (0, 0)
 }
+
+// Each handler polls until it's loaded its last value. The emulator's log lacks y, which is 0.
+fn walk_polls(emulator: [Int], reference: [Int]) -> Outcome {
+  handlers = [emulator, reference].map(loads => {
+    "F0 5 Y, {loads.map(a => "F1 {a} Y, F2 {a} Y, ").join("")}FF 5 Y"
+  })
+
+  compare_logs(
+    plain_map(["pc 16 address", "a 8", "y 8"], "state after\ninterrupt F0\nreturn pc FF"),
+    "1 5, {handlers[0].replace("Y", "")}, 2 5, 3 5",
+    "1 5 0, 2 5 0, {handlers[1].replace("Y", "0")}, 3 5 0",
+  )
+}
+
+test "a last poll that's paired afresh may load a value that can't be checked" {
+  outcome = walk_polls([0, 0, 0, 7], [0, 0])
+  expect outcome.finding.exit_code() == 3 and counts(outcome, :folded) == (4, 0)
+}

@@ -167,3 +167,144 @@ test "a label with no value is unknown, and doesn't take the next label for one"
     """
   expect_result(map, emulator, reference, CommandResult { exit_code: 0, stdout })
 }
+
+test "logs don't agree if a shifted handler's value can only be a copy of an unknown one"
+    with scenarios {
+  map = """
+    field pc 16 address
+    field op text kind
+    field a 8
+    field y 8
+    interrupt F000
+    return op RTI
+    log emulator
+    pc = column 1
+    op = column 2
+    a = after A:
+    log reference
+    pc = column 1
+    op = column 2
+    a = after A:
+    y = after Y:
+    """
+  emulator = [
+    "8000 NOP A:11",
+    "F000 PHA A:11",
+    "F001 LDA A:11",
+    "F003 STA A:7F",
+    "F006 PLA A:7F",
+    "F007 RTI A:11",
+    "8001 NOP A:11",
+    "8002 NOP A:11",
+    "8003 NOP A:11",
+  ]
+  reference = [
+    "8000 NOP A:11 Y:00",
+    "8001 NOP A:11 Y:00",
+    "F000 PHA A:11 Y:00",
+    "F001 LDA A:11 Y:00",
+    "F003 STA A:00 Y:00",
+    "F006 PLA A:00 Y:00",
+    "F007 RTI A:11 Y:00",
+    "8002 NOP A:11 Y:00",
+    "8003 NOP A:11 Y:00",
+  ]
+  stdout = """
+    Incomplete: some values in shifted handlers couldn't be checked.
+
+    Interrupts
+      1 matched: the emulator took 1 early and 0 late
+      the largest shift is 1 step, at emulator line 2 and reference line 3
+
+    Not compared
+      y is unknown in every step of the emulator's log
+      2 steps in shifted handlers differed in what may be copies of unknown values,
+        first at emulator line 4 and reference line 5
+
+    Lines
+      emulator  reference
+             9          9  compared
+             9          9  in all
+
+    """
+  expect_result(map, emulator, reference, CommandResult { exit_code: 3, stdout })
+}
+
+test "the comparison goes on after such a value, and a later divergence stands" with scenarios {
+  map = """
+    field pc 16 address
+    field op text kind
+    field a 8
+    field x 8
+    field y 8
+    interrupt F000
+    return op RTI
+    log emulator
+    pc = column 1
+    op = column 2
+    a = after A:
+    x = after X:
+    log reference
+    pc = column 1
+    op = column 2
+    a = after A:
+    x = after X:
+    y = after Y:
+    """
+  emulator = [
+    "8000 NOP A:11 X:02",
+    "F000 PHA A:11 X:02",
+    "F001 LDA A:11 X:02",
+    "F003 STA A:7F X:02",
+    "F006 PLA A:7F X:02",
+    "F007 RTI A:11 X:02",
+    "8001 INX A:11 X:02",
+    "8002 ADC A:11 X:03",
+    "8004 STA A:21 X:03",
+  ]
+  reference = [
+    "8000 NOP A:11 X:02 Y:00",
+    "8001 INX A:11 X:02 Y:00",
+    "F000 PHA A:11 X:03 Y:00",
+    "F001 LDA A:11 X:03 Y:00",
+    "F003 STA A:00 X:03 Y:00",
+    "F006 PLA A:00 X:03 Y:00",
+    "F007 RTI A:11 X:03 Y:00",
+    "8002 ADC A:11 X:03 Y:00",
+    "8004 STA A:22 X:03 Y:00",
+  ]
+  stdout = """
+    Divergence: a differs at emulator line 9 and reference line 9.
+
+                 line  pc    op   a   x   y
+      emulator      7  8001  INX  11  02  ?
+      reference     2  8001  INX  11  02  00
+      emulator      8  8002  ADC  11  03  ?
+      reference     8  8002  ADC  11  03  00
+    > emulator      9  8004  STA  21  03  ?
+    > reference     9  8004  STA  22  03  00
+                                  ^^
+
+    Last write of a
+      emulator   line 8 (8002 ADC)  11 -> 21
+      reference  line 8 (8002 ADC)  11 -> 22
+
+    Interrupts
+      1 matched: the emulator took 1 early and 0 late
+      the largest shift is 1 step, at emulator line 2 and reference line 3
+      3 steps in shifted handlers differed only in inherited values,
+        first at emulator line 2 and reference line 3
+
+    Not compared
+      y is unknown in every step of the emulator's log
+      2 steps in shifted handlers differed in what may be copies of unknown values,
+        first at emulator line 4 and reference line 5
+
+    Lines
+      emulator  reference
+             9          9  compared
+             9          9  in all
+
+    """
+  expect_result(map, emulator, reference, CommandResult { exit_code: 1, stdout })
+}
