@@ -13,9 +13,6 @@
   a pass of a loop that counts, so the other log's longer wait is a divergence, against rules 2 and 5.
   Rarely, folding a log's polls up to an interrupt has the same effect. Folding anyway would risk rule
   3. Naming the waits would settle this as well.
-- **A shifted handler's copies of a missing register.** They can't be checked, so a wrong value there is
-  excused if the other log's equals that register, as 0 often does, against rule 1. Should such a step
-  be a divergence, at the risk of rule 2?
 - **Shifted handlers that don't restore a register.** The steps between the two interrupts then differ,
   and that's a divergence, though timing is the cause. Should those steps be excused?
 
@@ -31,6 +28,7 @@
 9. Up to the first real difference, the work that both logs do between waits is compared, never folded.
 10. The report doesn't depend on the number of cores, or on how far ahead a log has been loaded.
 11. A flag is read at its own bit, or its line is refused, wherever the map leaves no doubt of its place.
+12. I'm never told that the logs agree if a value that differs was passed over as a copy of an unknown one.
 
 ## Other rules
 - Only the low bits of a number that's wider than its field count, and the report names the first such
@@ -39,7 +37,9 @@
   change doesn't count if the next pass keeps the new value, or if it's from the first pass of a loop
   that has been folded in the other log.
 - If the value that ends a wait is unknown or excused, the longer wait's last poll is set beside the
-  other's, and the poll that had been is folded in its place.
+  other's, and the poll that had been is folded in its place. The new pair may be unchecked, and the old
+  one no longer is.
+- Flags that differ never make a step unchecked, and the step that diverges isn't counted as unchecked.
 - The values that shifted handlers inherit, save and restore count as timing, and the report says in how
   many steps they differed.
 - If the first pass of a loop changes a register, and the other log never makes that pass, that's a

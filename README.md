@@ -39,7 +39,7 @@ Either log may be a pipe, or `-` for standard input.
 | 0 | The logs agree to their ends, apart from timing. |
 | 1 | A value differs, or only one log takes an interrupt. |
 | 2 | An argument, the map or a log couldn't be used. |
-| 3 | No value differs, but the comparison is incomplete, as when one log ends first. |
+| 3 | The comparison is incomplete, as when one log ends first or a value couldn't be checked. |
 
 ## The map
 
@@ -93,7 +93,9 @@ in `letters` that spells too few bits makes its line unreadable, unless it's emp
 - **Interrupts.** A handler is set aside until the other log enters the same one, at most
   `--max-shift` compared steps later (1,000), and then the two are compared. It may have up to
   `--max-handler` steps (100,000). Shifted handlers begin with different values, so copies of those,
-  the offset between their stacks and their flags may differ. The report counts such steps.
+  the offset between their stacks and their flags may differ. The report counts such steps. If a
+  value differs and can only be a copy of one that a log lacks, its step is *unchecked*. Those are
+  counted under "Not compared", and logs that would otherwise agree get exit code 3.
 - **Drift.** A step's cycles are compared when both logs go on to the same place.
 
 ## Limits
@@ -104,8 +106,10 @@ in `letters` that spells too few bits makes its line unreadable, unless it's emp
   it, and no pass that leaves it alone. So a loop that counts in that field may pass for a wait. And a
   wait is a divergence if the other log has only one poll that fails, and that changes the field.
 - **What shifted handlers inherit is excused.** A real fault in their flags, or one that looks like a
-  copy of an inherited value, only shows once it has another effect. If one log lacks a register, any
-  value looks like a copy where the other log's equals what it has in that register.
+  copy of an inherited value, only shows once it has another effect.
+- **An unchecked step may be right or wrong.** If one log lacks a register, any value looks like a copy
+  where the other log's equals what it has in that register. So a handler that only saves that register
+  gives exit code 3, and a wrong value there isn't reported as the first divergence.
 - **Flags that are blank when clear need a `chars` range of just their width.** Anywhere else such a
   line is refused, or its flags are unknown if all are blank, and a blank column shifts those after it.
   A log that leaves clear flags out, and so moves the others, is misread in such a range.
@@ -159,6 +163,9 @@ The proofs are about calls that return, so they don't rule out a crash or a hang
 - Exit code 0 is only given if both logs were loaded to their ends with no unreadable line, no pair
   differed, and the walk counted no step as anything but compared or folded. That a log which stops
   short isn't made to agree by folding the rest of the other is only tested.
+- No unchecked step is passed until one is on record, and exit code 0 is only given if none is left on
+  record. One is only taken off where a wait's last poll is paired afresh. That just the right ones are
+  taken off there, and how many steps the report gives, are only tested.
 - Both logs have the same number of compared steps.
 - Each step that's folded is the same, apart from timing, as a step of a pass that was judged to be
   a wait in that log. That's proved outright of the repeats that are folded in bulk. For the last
@@ -174,7 +181,8 @@ The proofs are about calls that return, so they don't rule out a crash or a hang
 - A shift excuses nothing outside handlers, or in handlers that began with the same values, and never
   an address or a kind. Otherwise it excuses exactly: flags, copies of a pair of values that the
   handlers inherited, and copies of stack pointers that are as far apart as they were on entry. An
-  inherited value that a log lacks may have been anything. Finding the line that shows what a handler
+  inherited value that a log lacks may have been anything, and a value is unchecked just if its excuse
+  needs that. Finding the line that shows what a handler
   began with is only tested.
 
 **Proved of reading and packing:**

@@ -41,6 +41,15 @@ spec fn Walk.runs_agree_at(self, runs: Both<Run>, inheritance: Inheritance?, at:
   )
 }
 
+spec fn Walk.is_unchecked_at(self, runs: Both<Run>, inheritance: Inheritance?, at: Int) -> Bool {
+  is_unchecked(
+    @machine.fields,
+    inheritance,
+    runs.emulator.tape.values_at(runs.emulator.start + at),
+    runs.reference.tape.values_at(runs.reference.start + at),
+  )
+}
+
 // Returns false if there's no run here.
 fn Walk.compare_run(edit self, edit traces: Both<Trace>, edit level: Level) -> Bool {
   proved require @can_read(traces)
@@ -53,15 +62,18 @@ fn Walk.compare_run(edit self, edit traces: Both<Trace>, edit level: Level) -> B
 
   runs = Both { emulator: traces.emulator.run(), reference: traces.reference.run() }
   if not @select_fields(runs) { return false }
-  var agreeing = @equal_steps(runs, 0, available), excused = List<Int>()
+  var agreeing = @equal_steps(runs, 0, available), excused = List<(Int, Excuse)>()
 
-  // The report shows the first steps that are excused, so those aren't taken in bulk.
-  if level.inheritance is some(inheritance) and @seen.inherited is not none {
-    while agreeing < available and @is_excused(runs, agreeing, inheritance) {
+  if level.inheritance is some(inheritance) {
+    while agreeing < available and @excuse_at(runs, agreeing, inheritance) is some(excuse) {
       invariant 0 <= agreeing <= available
       invariant every at in 0..agreeing { @runs_agree_at(runs, level.inheritance, at) }
+      invariant @seen.unchecked is not none
+        or every at in 0..agreeing { not @is_unchecked_at(runs, level.inheritance, at) }
 
-      excused.push(agreeing)
+      // The report shows the first steps that have each excuse, so those aren't taken in bulk.
+      if @seen.excused(excuse) is none { break }
+      excused.push((agreeing, excuse))
       agreeing = @equal_steps(runs, agreeing + 1, available)
     }
   }
@@ -71,7 +83,10 @@ fn Walk.compare_run(edit self, edit traces: Both<Trace>, edit level: Level) -> B
   steps = @seen.drift.measure_all(edit @unsettled, @machine, runs, agreeing - 1)
   if steps == 0 { return false }
 
-  if edit @seen.inherited is some(inherited) { inherited.steps += excused.count(at => at < steps) }
+  for (at, excuse) in excused {
+    if at < steps and edit @seen.excused(excuse) is some(counted) { counted.steps += 1 }
+  }
+
   level.history.add(traces, steps)
   level.agree()
   if level.handlers is none { @main_steps += steps }
@@ -130,32 +145,81 @@ fn Walk.equal_steps(self, runs: Both<Run>, from: Int, to: Int) -> Int {
   from + emulator.tape.count_same(first, reference.tape, other, @compared.selection, to - from)
 }
 
-// Whether the runs only differ here in what their shifted handlers inherited.
-fn Walk.is_excused(self, runs: Both<Run>, at: Int, inheritance: Inheritance) -> Bool {
+// The runs differ here, and this says how their handlers' shift accounts for that, if it does.
+fn Walk.excuse_at(self, runs: Both<Run>, at: Int, inheritance: Inheritance) -> Excuse? {
   proved require 0 <= at and @has_selected(runs, at + 1)
-  claim if result { @runs_agree_at(runs, inheritance, at) }
+  claim if result is not none { @runs_agree_at(runs, inheritance, at) }
+  claim if result is some(:inherited) { not @is_unchecked_at(runs, inheritance, at) }
 
   spec emulator = runs.emulator.tape.values_at(runs.emulator.start + at)
   spec reference = runs.reference.tape.values_at(runs.reference.start + at)
-  for field, slot in @packing.slots {
+  var found = Excuse.inherited
+  for field in 0..@machine.fields.size {
     invariant every done in 0..field {
       not really_differ(@machine.fields, inheritance, emulator, reference, done)
     }
 
-    if not @compared.selection.has(slot)
-        or runs.emulator.packed(at, slot) == runs.reference.packed(at, slot) {
-      continue
+    invariant found is :unchecked or every done in 0..field {
+      not is_unchecked_in(@machine.fields, inheritance, emulator, reference, done)
     }
 
-    is_explained = inheritance.explains(@machine.fields, field, source => {
-      Both {
-        emulator: runs.emulator.value(at, source),
-        reference: runs.reference.value(at, source),
-      }
-    })
-
-    if not is_explained { return false }
+    if not @differs_in(runs, at, field) { continue }
+    if (try @excuse_in(runs, at, field, inheritance)) is :unchecked { found = :unchecked }
   }
 
-  true
+  found
+}
+
+spec fn value_of(run: Run, at: Int, field: Int) -> Value {
+  value_in(run.tape.values_at(run.start + at), field)
+}
+
+inline fn Walk.differs_in(self, runs: Both<Run>, at: Int, field: Size) -> Bool {
+  proved require 0 <= at and @has_selected(runs, at + 1)
+  claim if not result and @machine.fields[field].role is not :cycles | :timing {
+    not differ(value_of(runs.emulator, at, field), value_of(runs.reference, at, field))
+  }
+
+  slot = @packing.slots[field]
+  prove value_of(runs.emulator, at, field)
+    == runs.emulator.tape.value_at(runs.emulator.start + at, field)
+  prove value_of(runs.reference, at, field)
+    == runs.reference.tape.value_at(runs.reference.start + at, field)
+  prove runs.emulator.tape.fixed_at(runs.emulator.start + at, field)
+    == fixed_in(@compared.fixed.emulator, field)
+  prove runs.reference.tape.fixed_at(runs.reference.start + at, field)
+    == fixed_in(@compared.fixed.reference, field)
+  prove fixed_in(@compared.fixed.emulator, field) is none | some(:unknown)
+  prove fixed_in(@compared.fixed.reference, field) is none | some(:unknown)
+  prove slot.is_masked_exactly()
+  prove if slot.size == 0 {
+    runs.emulator.tape.packed_at(runs.emulator.start + at, slot)
+      == runs.reference.tape.packed_at(runs.reference.start + at, slot)
+  }
+
+  @compared.selection.has(slot)
+    and runs.emulator.packed(at, slot) != runs.reference.packed(at, slot)
+}
+
+fn Walk.excuse_in(
+  self,
+  runs: Both<Run>,
+  at: Int,
+  field: Size,
+  inheritance: Inheritance,
+) -> Excuse? {
+  proved require 0 <= at and @has_selected(runs, at + 1)
+  spec emulator = runs.emulator.tape.values_at(runs.emulator.start + at)
+  spec reference = runs.reference.tape.values_at(runs.reference.start + at)
+  claim if result is not none {
+    not really_differ(@machine.fields, inheritance, emulator, reference, field)
+  }
+
+  claim if result is some(:inherited) {
+    not is_unchecked_in(@machine.fields, inheritance, emulator, reference, field)
+  }
+
+  inheritance.excuse(@machine.fields, field, source => {
+    Both { emulator: runs.emulator.value(at, source), reference: runs.reference.value(at, source) }
+  })
 }

@@ -15,7 +15,7 @@ import ./loops
 import ./maps { Machine }
 import ./packing { Packing }
 import ./selections { Selection }
-import ./shifts { Inheritance }
+import ./shifts { Excuse, Inheritance }
 import ./tallies { Reason, Tally }
 import ./tapes { Fixed, Tape, fixed_in }
 import ./traces { Handler, Trace }
@@ -39,11 +39,17 @@ pub data Observations {
   early_interrupts: Both<Int> = Both.same(0),
   largest_shift: Shift? = none,
   inherited: Excused? = none,
+  unchecked: Excused? = none,
   drift: Drift = Drift.new(),
 }
 
-// The steps of shifted handlers that differed, but only in what they inherited.
+// Steps of shifted handlers that differed, and had the same excuse. A step is unchecked if any of
+// its values is.
 pub data Excused { steps: Int, first: Pair }
+
+fn Observations.excused(self, excuse: Excuse) -> edit Excused? {
+  if excuse is :inherited { @inherited } else { @unchecked }
+}
 
 pub data Shift { steps: Int, entries: Pair }
 
@@ -82,6 +88,7 @@ type Level {
   parting: Divergence? = none,           // The first steps since then that didn't agree.
   waiting: Waiting? = none,              // The log that has been folded since those.
   overrun: Overrun? = none,
+  unpaired_to: Int = 0,  // Where the history ended, when steps in it were last paired afresh.
 }
   // Outside handlers, a shift excuses nothing.
   claim @inheritance is none or @handlers is not none
@@ -108,6 +115,12 @@ pub fn compare(
     are_exhausted(traces) and result.seen.is_complete() and Walk.pass_divergence never called
   }
 
+  // Nor do they if a step was counted as unchecked, unless one has since been paired afresh.
+  claim if succeeds and result.finding is :agreed {
+    result.seen.unchecked is none
+      and (Walk.count_excused(excuse: :unchecked) never called or Walk.uncount_unchecked called)
+  }
+
   claim if succeeds {
     result.seen.tallies.emulator.count(:compared) == result.seen.tallies.reference.count(:compared)
   }
@@ -128,11 +141,7 @@ pub fn compare(
   claim before Walk.fold(pass: pass) { was_judged(pass.side, pass.steps) }
   claim before Walk.fold_last_pass(last: last) { was_judged(last.wait.side, last.wait.steps) }
   claim never uses Walk.pass_in_exchange except [Walk.fold_last_pass]
-  claim before Walk.pass_folded(side: side, pass: steps) {
-    any loops.is_waiting(side: judged_side, pass: judged) returned true {
-      judged_side == side and every step in steps { judged.has(step) }
-    }
-  }
+  claim before Walk.pass_folded(side: side, pass: steps) { were_judged(side, steps) }
 
   seen = Observations {
     tallies: Both.same(Tally.new()),
@@ -161,6 +170,7 @@ pub fn compare(
   }
 
   if finding is :agreed and outstanding.first() is some(first) { finding = :unanswered(first) }
+  if finding is :agreed and walk.seen.unchecked is not none { finding = :unchecked }
 
   walk.count_unmatched()
   walk.seen.drift.settle(machine, walk.packing.value, walk.unsettled)
@@ -187,7 +197,8 @@ fn Walk.run(edit self, edit traces: Both<Trace>, take level: Level) -> Finding {
     if @pace is :in_bulk and @compare_run(edit traces, edit level) { continue }
 
     if @agreeing_pair(edit traces, level) is some(pair) {
-      if level.inheritance is not none { @count_inherited(pair) }
+      if @excuse_for(pair, level) is some(excuse) { @count_excused(pair, excuse) }
+      prove @stays_complete(old self)
       around = Both {
         emulator: traces.emulator.neighborhood(),
         reference: traces.reference.neighborhood(),
@@ -238,9 +249,28 @@ fn Walk.differing(self, pair: Pair, level: Level) -> List<Int> {
 
   found = differences(@machine.fields, pair.emulator.value, pair.reference.value)
   inheritance = level.inheritance else return found
-  found.filter(field => not inheritance.explains(@machine.fields, field, at => {
-    Both { emulator: pair.emulator.values[at], reference: pair.reference.values[at] }
-  }))
+  found.filter(
+    field => inheritance.excuse(@machine.fields, field, at => values_in(pair, at)) is none
+  )
+}
+
+// Why two steps agree though they differ. Returns none if they don't differ.
+fn Walk.excuse_for(self, pair: Pair, level: Level) -> Excuse? {
+  claim (result is some(:unchecked))
+    == is_unchecked(@machine.fields, level.inheritance, pair.emulator.values, pair.reference.values)
+
+  inheritance = level.inheritance else return none
+  found = differences(@machine.fields, pair.emulator.value, pair.reference.value)
+  if found.is_empty() { return none }
+  has_unchecked = found.any(field => {
+    inheritance.excuse(@machine.fields, field, at => values_in(pair, at)) is some(:unchecked)
+  })
+
+  if has_unchecked { :unchecked } else { :inherited }
+}
+
+fn values_in(pair: Pair, field: Int) -> Both<Value> {
+  Both { emulator: pair.emulator.values[field], reference: pair.reference.values[field] }
 }
 
 fn Level.agree(edit self) {

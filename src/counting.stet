@@ -18,6 +18,39 @@ spec fn really_differ(
     }))
 }
 
+// A value differs, and is excused only as a possible copy of one that a log lacks.
+spec fn is_unchecked(
+  fields: [Field],
+  inheritance: Inheritance?,
+  emulator: [Value],
+  reference: [Value],
+) -> Bool {
+  inheritance is some(shifted)
+    and any field in 0..fields.size { is_unchecked_in(fields, shifted, emulator, reference, field) }
+}
+
+spec fn is_unchecked_in(
+  fields: [Field],
+  shifted: Inheritance,
+  emulator: [Value],
+  reference: [Value],
+  field: Int,
+) -> Bool {
+  differ(value_in(emulator, field), value_in(reference, field))
+    and shifted.accounts_for(fields, field, at => {
+      Both { emulator: value_in(emulator, at), reference: value_in(reference, at) }
+    })
+    and not shifted.vouches_for(fields, field, at => {
+      Both { emulator: value_in(emulator, at), reference: value_in(reference, at) }
+    })
+}
+
+// If these steps are unchecked, the walk has such a step on record.
+spec fn Walk.has_noted(self, level: Level, emulator: [Value], reference: [Value]) -> Bool {
+  @seen.unchecked is not none
+    or not is_unchecked(@machine.fields, level.inheritance, emulator, reference)
+}
+
 spec fn value_in(values: [Value], field: Int) -> Value { values.get(field) else :unknown }
 
 spec fn agree(
@@ -90,9 +123,14 @@ pub spec fn Observations.is_complete(self) -> Bool {
   }
 }
 
-// Since `earlier`, each step that was counted has either agreed or been folded.
+// Since `earlier`, each step that was counted has either agreed or been folded. And an unchecked
+// one is still on record, unless one has been taken back.
 spec fn Walk.stays_complete(self, earlier: Walk) -> Bool {
-  (@seen.is_complete() or not earlier.seen.is_complete()) and Walk.pass_divergence never called
+  (@seen.is_complete() or not earlier.seen.is_complete())
+    and Walk.pass_divergence never called
+    and (@seen.unchecked is not none
+      or (earlier.seen.unchecked is none and Walk.count_excused(excuse: :unchecked) never called)
+      or Walk.uncount_unchecked called)
 }
 
 // The one reason's count has grown by this many lines, and no other has changed.
@@ -116,6 +154,7 @@ spec fn has_noted_unknowns(counts: [Int], earlier: [Int], values: [Value], steps
 
 fn Walk.pass_agreeing(edit self, edit traces: Both<Trace>, pair: Pair, level: Level) {
   proved require are_next(traces, pair) and @agree_at(traces, level.inheritance, 0)
+  proved require @has_noted(level, pair.emulator.values, pair.reference.values)
   claim have_moved(traces, old traces, 1) and @seen.has_compared(old @seen, 1)
 
   @pass(edit traces, pair)
@@ -160,6 +199,10 @@ fn note_unknowns(edit counts: [Int], values: [Value]) {
 fn Walk.pass_run(edit self, edit traces: Both<Trace>, steps: Size, level: Level) {
   proved require @can_read(traces)
   proved require every at in 0..steps { @agree_at(traces, level.inheritance, at) }
+  proved require every at in 0..steps {
+    @has_noted(level, traces.emulator.values_at(at), traces.reference.values_at(at))
+  }
+
   proved require every side: Side {
     every at in 0..steps {
       traces.of(side).tape.all_fixed_at(traces.of(side).passed + at) == @compared.fixed.of(side)
@@ -245,6 +288,11 @@ fn Walk.pass_in_exchange(
   proved require trace.loaded() > 0 and match side {
     :emulator => agree(@machine.fields, level.inheritance, trace.values_at(0), partner.values)
     :reference => agree(@machine.fields, level.inheritance, partner.values, trace.values_at(0))
+  }
+
+  proved require match side {
+    :emulator => @has_noted(level, trace.values_at(0), partner.values)
+    :reference => @has_noted(level, partner.values, trace.values_at(0))
   }
 
   claim trace.is_steps_after(old trace, 1)

@@ -4,6 +4,7 @@ import ./writers { Write }
 
 pub type Finding =
   | agreed
+  | unchecked  // They would agree, but for values that may be copies of ones that a log lacks.
   | diverged(Divergence)
   | missed(Missed)
   | ended(Ending)
@@ -50,7 +51,7 @@ pub fn Finding.differing_steps(self) -> Pair? {
   match self {
     :diverged(divergence) => divergence.steps
     :missed(missed) => missed.divergence?.steps
-    :agreed | :ended(_) | :unanswered(_) | :lost(_, _) => none
+    :agreed | :unchecked | :ended(_) | :unanswered(_) | :lost(_, _) => none
   }
 }
 
@@ -72,7 +73,7 @@ pub fn Finding.endless_wait(self) -> Wait? {
   match self {
     :diverged(divergence) => divergence.waits.of(try divergence.ran_out)
     :missed(missed) => if missed.has_run_out { missed.wait } else { none }
-    :agreed | :ended(_) | :unanswered(_) | :lost(_, _) => none
+    :agreed | :unchecked | :ended(_) | :unanswered(_) | :lost(_, _) => none
   }
 }
 
@@ -80,6 +81,6 @@ pub fn Finding.exit_code(self) -> u8 {
   match self {
     :agreed => 0
     :diverged(_) | :missed(_) => 1
-    :ended(_) | :unanswered(_) | :lost(_, _) => 3
+    :unchecked | :ended(_) | :unanswered(_) | :lost(_, _) => 3
   }
 }

@@ -10,6 +10,18 @@ spec fn was_judged(side: Side, steps: [Frozen<Step>]) -> Bool {
   }
 }
 
+// These steps are all from one pass that was judged to be a wait.
+spec fn were_judged(side: Side, steps: [Frozen<Step>]) -> Bool {
+  any loops.is_waiting(side: judged_side, pass: judged) returned true {
+    judged_side == side and every step in steps { judged.has(step) }
+  }
+}
+
+// They're from this pass, or else from one that was judged meanwhile, in a handler.
+spec fn Pass.covers(self, side: Side, steps: [Frozen<Step>]) -> Bool {
+  (side == @side and every step in steps { @steps.has(step) }) or were_judged(side, steps)
+}
+
 // The log was searched for a pass of fewer steps than this, and none was found.
 spec fn has_none_shorter(side: Side, size: Int) -> Bool {
   any Walk.waiting_pass(side: searched, max_steps: limit) returned found {
@@ -52,6 +64,7 @@ fn Walk.fold(edit self, edit traces: Both<Trace>, take pass: Pass, edit level: L
   proved require @can_read(traces)
   claim @can_read(traces)
   claim if succeeds { @stays_complete(old self) }
+  claim before Walk.pass_folded(side: each, pass: folded) { (old pass).covers(each, folded) }
 
   Pass { side, steps } = take pass
   edit trace = traces.of(side)
@@ -72,6 +85,9 @@ fn Walk.fold_step(edit self, edit trace: Trace, side: Side, judged: [Frozen<Step
   proved require judged.size == 1
   claim trace.tape.packing == old trace.tape.packing and @packing == old @packing
   claim if succeeds { @stays_complete(old self) }
+  claim before Walk.pass_folded(side: each, pass: folded) {
+    (each == side and folded == judged) or were_judged(each, folded)
+  }
 
   @take_interrupts(edit trace, side, level)
   if not @goes_on_with(edit trace, judged) { panic("a pass is folded as it was judged") }
@@ -81,6 +97,7 @@ fn Walk.fold_step(edit self, edit trace: Trace, side: Side, judged: [Frozen<Step
 fn Walk.take_interrupts(edit self, edit trace: Trace, side: Side, level: Level) {
   claim trace.tape.packing == old trace.tape.packing and @packing == old @packing
   claim if succeeds { @stays_complete(old self) }
+  claim before Walk.pass_folded(side: each, pass: folded) { were_judged(each, folded) }
 
   while trace.interrupt() is some(address) { @take_interrupt(edit trace, side, address, level) }
 }

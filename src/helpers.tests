@@ -74,6 +74,7 @@ fn compare_at(
 pub fn brief(outcome: Outcome) -> Text {
   match outcome.finding {
     :agreed => "agreed"
+    :unchecked => "unchecked"
     :diverged(found) => "fields {found.suspects.map(suspect => suspect.field)} at {found.steps.emulator.line}/{found.steps.reference.line}"
     :missed(missed) => "only the {missed.interrupt.side.name} took {missed.interrupt.entry.line}"
     :unanswered(taken) => "the logs ended after the {taken.side.name} took {taken.entry.line}"

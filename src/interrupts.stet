@@ -122,12 +122,19 @@ fn Walk.compare_handlers(
   fail Stop { finding }
 }
 
-fn Walk.count_inherited(edit self, pair: Pair) {
-  if differences(@machine.fields, pair.emulator.value, pair.reference.value).is_empty() { return }
-  @seen.inherited = Excused {
-    steps: (@seen.inherited?.steps else 0) + 1,
-    first: @seen.inherited?.first else pair,
+fn Walk.count_excused(edit self, pair: Pair, excuse: Excuse) {
+  earlier = @seen.excused(excuse)
+  counted = Excused { steps: (earlier?.steps else 0) + 1, first: earlier?.first else pair }
+  match excuse {
+    :inherited => @seen.inherited = counted
+    :unchecked => @seen.unchecked = counted
   }
+}
+
+fn Walk.uncount_unchecked(edit self) {
+  edit unchecked = @seen.unchecked else panic("a step is counted before it's taken back")
+  unchecked.steps -= 1
+  if unchecked.steps == 0 { @seen.unchecked = none }
 }
 
 // This grows whenever either log moves on to another step of the code that it's in.

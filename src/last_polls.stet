@@ -88,8 +88,10 @@ fn Walk.fold_last_pass(edit self, edit traces: Both<Trace>, last: LastPass, edit
   proved require @can_read(traces)
   claim @can_read(traces)
   claim if succeeds { @stays_complete(old self) }
+  claim before Walk.pass_folded(side: each, pass: folded) { last.wait.covers(each, folded) }
 
   Pass { side, steps } = last.wait
+  @unpair(last, edit level)
   edit trace = traces.of(side)
   for at in last.partners.size..steps.size {
     invariant trace.tape.packing == @packing and @stays_complete(old self)
@@ -106,8 +108,23 @@ fn Walk.fold_last_pass(edit self, edit traces: Both<Trace>, last: LastPass, edit
       panic("a last pass ends as it was judged to")
     }
 
+    pair = Both.led_by(side, step, copy partner)
+    if @excuse_for(pair, level) is some(:unchecked) { @count_excused(pair, :unchecked) }
     @pass_in_exchange(edit trace, side, partner, level)
   }
 
   @note_passes(side, steps, 1, steps, edit level)
+}
+
+// The steps that had been paired are to be folded, so they no longer count as unchecked. The
+// history still has any that were folded like that before, and those mustn't be taken back twice.
+fn Walk.unpair(edit self, last: LastPass, edit level: Level) {
+  end = level.history.tapes.emulator.end
+  for at, partner in last.partners {
+    pair = Both.led_by(last.wait.side, copy last.wait.steps[at], copy partner)
+    is_paired = end - last.partners.size + at >= level.unpaired_to
+    if is_paired and @excuse_for(pair, level) is some(:unchecked) { @uncount_unchecked() }
+  }
+
+  level.unpaired_to = end
 }

@@ -181,3 +181,11 @@ test "a last poll that's paired afresh may load a value that can't be checked" {
   outcome = walk_polls([0, 0, 0, 7], [0, 0])
   expect outcome.finding.exit_code() == 3 and counts(outcome, :folded) == (4, 0)
 }
+
+test "a poll that's folded after all isn't unchecked, though it was first paired as such" {
+  expect brief(walk_polls([7, 7, 7, 0], [7, 0])) == "agreed"
+  expect brief(walk_polls([0, 7], [0, 0, 0, 7])) == "agreed"
+
+  // Here the polls that fail are unchecked too, and so are the two that end the waits.
+  expect walk_polls([7, 7, 7, 6], [0, 0]).seen.unchecked?.steps == 4
+}

@@ -1,6 +1,6 @@
 // Puts the outcome of a comparison into words.
 import unicode
-import ./alignment { Observations, Outcome }
+import ./alignment { Excused, Observations, Outcome }
 import ./drift { Drift, Kind }
 import ./fields { Both, Field, Pair, Side, Step }
 import ./findings { Divergence, Ending, Finding, Interrupt, Missed, Suspect, Wait }
@@ -16,6 +16,7 @@ const max_rows = 10
 pub fn finding(machine: Machine, outcome: Outcome) -> Text {
   var text = match outcome.finding {
     :agreed => "No divergence: the logs agree to their ends.\n"
+    :unchecked => "Incomplete: some values in shifted handlers couldn't be checked.\n"
     :missed(details) => missed(machine, details)
     :unanswered(interrupt) => unanswered(machine, interrupt)
     :lost(interrupt, wait) => lost(machine, interrupt) + stuck(machine, wait)
@@ -259,7 +260,7 @@ fn shortened_table(
   text
 }
 
-// Says what wasn't compared: fields, bits and lines.
+// Says what wasn't compared: fields, bits, values and lines.
 pub fn coverage(fields: [Field], seen: Observations, summaries: Both<Summary>) -> Text {
   var gaps = List<Text>()
   for at, field in fields {
@@ -282,6 +283,13 @@ pub fn coverage(fields: [Field], seen: Observations, summaries: Both<Summary>) -
         )
       }
     }
+  }
+
+  if seen.unchecked is some(Excused { steps, first }) {
+    gaps.push(
+      "{steps.with_noun("step")} in shifted handlers differed in what may be copies of unknown values,"
+    )
+    gaps.push("  first at {lines_of(first)}")
   }
 
   section("Not compared", gaps.join("\n")) + section("Lines", tally_table(summaries))

@@ -101,12 +101,38 @@ pub spec fn Inheritance.accounts_for(
     some(:flags) => @inherited.size > 0
     some(:value | :stack) => any source in @inherited {
       could_be(values_of(field), source.entered)
-        or (fields.get(source.field) is some(Field { role: :stack, width: some(width), .. })
-          and values_of(field) == values_of(source.field)
-          and are_as_far_apart(values_of(field), source.entered, width))
+        or has_stack_offset(fields, field, values_of, source)
     }
     else => false
   }
+}
+
+// It accounts for them without supposing anything of a value that a log lacks. Flags never need
+// that.
+pub spec fn Inheritance.vouches_for(
+  self,
+  fields: [Field],
+  field: Int,
+  values_of: fn(Int) -> Both<Value>,
+) -> Bool {
+  match fields.get(field)?.role {
+    some(:flags) => @inherited.size > 0
+    some(:value | :stack) => any source in @inherited {
+      values_of(field) == source.entered or has_stack_offset(fields, field, values_of, source)
+    }
+    else => false
+  }
+}
+
+spec fn has_stack_offset(
+  fields: [Field],
+  field: Int,
+  values_of: fn(Int) -> Both<Value>,
+  source: Inherited,
+) -> Bool {
+  fields.get(source.field) is some(Field { role: :stack, width: some(width), .. })
+    and values_of(field) == values_of(source.field)
+    and are_as_far_apart(values_of(field), source.entered, width)
 }
 
 spec fn could_be(now: Both<Value>, entered: Both<Value>) -> Bool {
@@ -119,22 +145,26 @@ spec fn are_as_far_apart(now: Both<Value>, entered: Both<Value>, width: Width) -
     and distance(x, y, width) == distance(a, b, width)
 }
 
-// Whether the shift accounts for this field's differing in two steps of the handlers. `values_of`
-// gives their values in a field.
-pub fn Inheritance.explains(
+// A value is `unchecked` if it can only be a copy of one that a log lacks.
+pub type Excuse = inherited | unchecked
+
+// How the shift accounts for this field's differing in two steps of the handlers, if it does.
+// `values_of` gives their values in a field.
+pub fn Inheritance.excuse(
   self,
   fields: [Field],
   field: Int,
   values_of: fn(Int) -> Both<Value>,
-) -> Bool {
-  claim if result { fields[field].role is :value | :flags | :stack }
-  claim result == @accounts_for(fields, field, values_of)
+) -> Excuse? {
+  claim if result is not none { fields[field].role is :value | :flags | :stack }
+  claim (result is not none) == @accounts_for(fields, field, values_of)
+  claim (result is some(:inherited)) == @vouches_for(fields, field, values_of)
 
   // Handlers that began alike are excused nothing.
-  claim if @inherited.is_empty() { not result }
+  claim if @inherited.is_empty() { result is none }
 
   // Nor is a register whose values are new, unless they're just what the stack pointers hold.
-  claim if result and fields[field].role is :value {
+  claim if result is not none and fields[field].role is :value {
     any source in @inherited {
       could_be(values_of(field), source.entered)
         or (fields.get(source.field)?.role == :stack
@@ -142,21 +172,26 @@ pub fn Inheritance.explains(
     }
   }
 
-  if not fields[field].role.is_state { return false }
+  if not fields[field].role.is_state { return none }
 
   // Moving any inherited value about may set flags.
-  if fields[field].role is :flags { return not @inherited.is_empty() }
+  if fields[field].role is :flags {
+    return if @inherited.is_empty() { none } else { :inherited }
+  }
 
   now = values_of(field)
-  @inherited.any(source => {
-    is_copy(now, source.entered)
+  is_vouched = @inherited.any(source => {
+    now == source.entered
       or (fields[source.field].role is :stack
         and now == values_of(source.field)
         and has_kept_offset(fields, source, now))
   })
+
+  if is_vouched { return :inherited }
+  if @inherited.any(source => may_be_copy(now, source.entered)) { :unchecked } else { none }
 }
 
-fn is_copy(now: Both<Value>, entered: Both<Value>) -> Bool {
+fn may_be_copy(now: Both<Value>, entered: Both<Value>) -> Bool {
   not differ(now.emulator, entered.emulator) and not differ(now.reference, entered.reference)
 }
 

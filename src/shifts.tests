@@ -46,9 +46,9 @@ test "nothing is inherited by handlers that both logs enter together" {
   expect brief(walk("1 0, F0 5, FF 5, 2 5", "1 0, F0 6, FF 6, 2 6")) == "fields [1] at 2/2"
 }
 
-test "a copy of a field that one log lacks may be inherited" {
+test "a copy of a field that one log lacks is unchecked" {
   emulator = "1 0, F0 0, F1 3, FF 0, 2 0, 3 0"
-  expect brief(walk(emulator, "1 0 3, 2 0 3, F0 0 4, F1 4 4, FF 0 4, 3 0 4")) == "agreed"
+  expect brief(walk(emulator, "1 0 3, 2 0 3, F0 0 4, F1 4 4, FF 0 4, 3 0 4")) == "unchecked"
   expect brief(walk(emulator, "1 0 3, 2 0 3, F0 0 4, F1 5 4, FF 0 4, 3 0 4")) == "fields [1] at 3/4"
 }
 

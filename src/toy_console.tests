@@ -35,7 +35,8 @@ type Toy {
   lines: List<Text> = [],
   until_interrupt: Int? = none,
   interrupts: u8 = 0,
-  fault: Fault? = none,  // It strikes once, at the next chance.
+  interrupted: List<Registers> = [],  // As they were before each handler.
+  fault: Fault? = none,               // It strikes once, at the next chance.
   faulty_line: Int? = none,
 }
 
@@ -64,6 +65,7 @@ fn Toy.run_handler(edit self) {
   saved = @now
   @until_interrupt = none
   @interrupts += 1
+  @interrupted.push(saved)
   @now.sp -= 3
   @now.cycles = @now.cycles +% 7
 
@@ -146,8 +148,8 @@ fn Toy.run_round(edit self, round: Round) {
   if @until_interrupt is not none { @run_handler() }
 }
 
-// Returns the outcome, and the emulator's line for the step that went wrong.
-fn play(setup: Setup, fault: Fault?, faulty_round: Int) -> (Outcome, Int?) {
+// Returns the outcome, and the consoles as they ended.
+fn play(setup: Setup, fault: Fault?, faulty_round: Int) -> (Outcome, Both<Toy>) {
   var toys = Both {
     emulator: Toy { setup, side: :emulator },
     reference: Toy { setup, side: :reference },
@@ -173,12 +175,28 @@ fn play(setup: Setup, fault: Fault?, faulty_round: Int) -> (Outcome, Int?) {
   ]
   map = plain_map(fields, "state {setup.state.name}\ninterrupt 90\nreturn op RTI")
   outcome = compare_logs(map, toys.emulator.lines.join(","), toys.reference.lines.join(","))
-  (outcome, toys.emulator.faulty_line)
+  (outcome, toys)
+}
+
+// TXA can't be checked if a log lacks x, and it copies a pair of values that no other register had.
+fn expect_no_divergence(outcome: Outcome, toys: Both<Toy>) {
+  setup = toys.emulator.setup
+  var unchecked = 0
+  for at, emulator in toys.emulator.interrupted {
+    reference = toys.reference.interrupted[at]
+    is_known = emulator.x == reference.x
+      or (emulator.x, reference.x) == (emulator.a, reference.a)
+      or (emulator.x, reference.x) == (emulator.p, reference.p)
+    if setup.saving is :pushes and setup.lacks_x is not none and not is_known { unchecked += 1 }
+  }
+
+  expect brief(outcome) == if unchecked == 0 { "agreed" } else { "unchecked" }
+  expect (outcome.seen.unchecked?.steps else 0) == unchecked
 }
 
 test "timing alone is never a divergence, and just the extra polls are folded" (setup: Setup) {
-  (outcome, _) = play(setup, none, 0)
-  expect brief(outcome) == "agreed"
+  (outcome, toys) = play(setup, none, 0)
+  expect_no_divergence(outcome, toys)
   expect outcome.seen.interrupts == setup.rounds.count(round => round.has_interrupt)
 
   (emulator, reference) = counts(outcome, :folded)
@@ -195,9 +213,9 @@ test "timing alone is never a divergence, and just the extra polls are folded" (
 }
 
 test "a planted fault is found, and its step is blamed" (setup: Setup, fault: Fault, round: u8) {
-  (outcome, faulty_line) = play(setup, fault, Int(round) % setup.rounds.size)
-  line = faulty_line else {
-    expect brief(outcome) == "agreed"  // No interrupt came, so the handler's fault never struck.
+  (outcome, toys) = play(setup, fault, Int(round) % setup.rounds.size)
+  line = toys.emulator.faulty_line else {
+    expect_no_divergence(outcome, toys)  // No interrupt came, so the handler's fault never struck.
     return
   }
 

@@ -76,4 +76,12 @@ test "logs only agree if every value that differs is a copy of known ones" (setu
   verdicts = setup.moves.map(move => setup.verdict(move))
   expected = if verdicts.has(:wrong) { 1 } else if verdicts.has(:unchecked) { 3 } else { 0 }
   expect outcome.finding.exit_code() == expected
+
+  // The handlers' first and last steps differ in what they inherited too.
+  compared = verdicts[..verdicts.find(:wrong) else verdicts.size]
+  (inherited, unchecked) = (outcome.seen.inherited, outcome.seen.unchecked)
+  expect (unchecked?.steps else 0) == compared.count(verdict => verdict is :unchecked)
+  expect unchecked?.first.of(setup.early).line == compared.find(:unchecked).map(at => at + 3)
+  expect inherited?.steps
+    == compared.count(verdict => verdict is :inherited) + if expected == 1 { 1 } else { 2 }
 }
