@@ -308,3 +308,94 @@ test "the comparison goes on after such a value, and a later divergence stands" 
     """
   expect_result(map, emulator, reference, CommandResult { exit_code: 1, stdout })
 }
+
+test "a loop that was once a wait isn't folded if the other log shows it count three times"
+    with scenarios {
+  map = """
+    field pc 16 address
+    field op text kind
+    field x 8
+    state before
+    log emulator
+    pc = column 1
+    op = column 2
+    log reference
+    pc = column 1
+    op = column 2
+    x = column 3
+    """
+  emulator = [
+    "9000 JSR",
+    "8000 ADX",
+    "8002 BNE",
+    "8000 ADX",
+    "8002 BNE",
+    "8004 LDX",
+    "8006 RTS",
+    "9010 JSR",
+    "8000 ADX",
+    "8002 BNE",
+    "8000 ADX",
+    "8002 BNE",
+    "8000 ADX",
+    "8002 BNE",
+    "8000 ADX",
+    "8002 BNE",
+    "8004 LDX",
+    "8006 RTS",
+  ]
+  reference = [
+    "9000 JSR 00",
+    "8000 ADX 00",
+    "8002 BNE 00",
+    "8000 ADX 00",
+    "8002 BNE 00",
+    "8000 ADX 00",
+    "8002 BNE 00",
+    "8000 ADX 00",
+    "8002 BNE 00",
+    "8004 LDX 00",
+    "8006 RTS 00",
+    "9010 JSR 00",
+    "8000 ADX 00",
+    "8002 BNE 01",
+    "8000 ADX 01",
+    "8002 BNE 02",
+    "8000 ADX 02",
+    "8002 BNE 03",
+    "8004 LDX 03",
+    "8006 RTS 00",
+  ]
+  stdout = """
+    Divergence: pc, op differ at emulator line 15 and reference line 19.
+
+                 line  pc    op   x
+      emulator     13  8000  ADX  ?
+      reference    17  8000  ADX  02
+      emulator     14  8002  BNE  ?
+      reference    18  8002  BNE  03
+    > emulator     15  8000  ADX  ?
+    > reference    19  8004  LDX  03
+                       ^^^^  ^^^
+
+    Last write of pc
+      emulator   line 14 (8002 BNE)  8002 -> 8000
+      reference  line 18 (8002 BNE)  8002 -> 8004
+
+    Extra passes of waiting loops
+      loop at  emulator  reference
+      8000            0          2
+
+    Not compared
+      x is unknown in every step of the emulator's log
+
+    Lines
+      emulator  reference
+            15         15  compared
+             0          4  folded, as extra passes of a waiting loop
+             3          1  after the comparison stopped
+            18         20  in all
+
+    """
+  expect_result(map, emulator, reference, CommandResult { exit_code: 1, stdout })
+}
