@@ -1,0 +1,116 @@
+// Runs a loop that counts in x, which one log lacks. It may have run before, as a wait.
+import system { FakeDisk }
+import ./alignment { Outcome }
+import ./fields { Both, Side }
+import ./helpers { brief, compare_logs, plain_map }
+import ./maps { State }
+
+with Fs, Disk, FileInfo, FileControl = FakeDisk.new()
+
+type Steps = Int where 1 <= it <= 4
+type Passes = Int where 3 <= it <= 6
+type Extra = Int where 0 <= it <= 8
+
+// The earlier run changed nothing. If the log that has x went round more often, that was folded.
+type Past = never_ran | ran_alike | was_folded
+
+// The step that counts may just load the count, which the next one clears. It may also set a flag
+// on the last pass, which only the log that lacks x has.
+type Style = increments | loads | sets_flag
+
+// `counter` and `exit` pick steps of the pass. The loop is left after the second of those, and
+// `gap` steps come before it.
+data Shape { size: Steps, counter: u8, exit: u8, style: Style, gap: Steps }
+
+data Setup { shape: Shape, past: Past, state: State, blind: Side }
+
+data Cpu { setup: Setup, side: Side, x: Int = 0, p: Int = 0, lines: List<Text> = [] }
+
+fn Shape.last_step(self) -> Int { Int(@exit) % @size }
+
+// It comes before the exit, so that every pass counts.
+fn Shape.counting_step(self) -> Int { Int(@counter) % (@last_step() + 1) }
+
+fn Cpu.step(edit self, pc: Int, x: Int? = none, p: Int? = none) {
+  before = (@x, @p)
+  (@x, @p) = (x else @x, p else @p)
+  shown = if @setup.state is :before { before } else { (@x, @p) }
+  is_blind = @side == @setup.blind
+  @lines.push(if is_blind { "{pc} ? {shown.1}" } else { "{pc} {shown.0} ?" })
+}
+
+// There's a pass for each of the values that x is given.
+fn Cpu.run_loop(edit self, values: [Int]) {
+  shape = @setup.shape
+  for at in 0..shape.gap { @step(1 + at, x: 0, p: 0) }
+  for pass, value in values {
+    is_last = pass == values.size - 1
+    for at in 0..if is_last { shape.last_step() + 1 } else { shape.size } {
+      if at == shape.counting_step() {
+        @step(10 + at, x: value, p: Int(is_last and value > 0 and shape.style is :sets_flag))
+      } else {
+        @step(10 + at, x: if shape.style is :loads { 0 } else { none })
+      }
+    }
+  }
+
+  @step(20)
+}
+
+// An interrupt comes that many steps after the loop begins to count, or else once it has been left.
+fn Setup.log(self, side: Side, values: [Int], interrupt_at: u8?) -> Text {
+  var cpu = Cpu { setup: self, side }
+  if @past is not :never_ran {
+    cpu.run_loop(List.filled(if @past is :was_folded and side != @blind { 4 } else { 3 }, 0))
+  }
+
+  start = cpu.lines.size + @shape.gap
+  cpu.run_loop(values)
+  if interrupt_at is some(steps) {
+    at = min(start + Int(steps), cpu.lines.size - 1)
+    shown = cpu.lines[at - Int(@state is :after)].cut(' ').1 else panic("a line has values")
+    cpu.lines.insert(at, "F0 {shown}, FF {shown}")
+  }
+
+  cpu.lines.join(",")
+}
+
+// The log that has x shows these values, and the other goes round `extra` more times.
+fn Setup.compare(self, values: [Int], extra: Int, interrupt_at: Both<u8>? = none) -> Outcome {
+  sighted = @blind.other()
+  logs = Both.led_by(
+    @blind,
+    @log(@blind, count_to(values.size + extra), interrupt_at?.of(@blind)),
+    @log(sighted, values, interrupt_at?.of(sighted)),
+  )
+
+  rules = "state {@state.name}\ninterrupt F0\nreturn pc FF"
+  map = plain_map(["pc 16 address", "x 8", "p 8 flags"], rules)
+  compare_logs(map, logs.emulator, logs.reference)
+}
+
+fn count_to(passes: Int) -> List<Int> { List.filled_by(passes, at => at + 1) }
+
+fn Setup.folded_unseen(self, outcome: Outcome) -> Int {
+  outcome.seen.tallies.of(@blind).count(:folded)
+}
+
+test "a loop that the other log shows counting three times is never folded" (
+  setup: Setup,
+  passes: Passes,
+  extra: Extra,
+  interrupt_at: Both<u8>?,
+) {
+  outcome = setup.compare(count_to(passes), extra, interrupt_at)
+  expect setup.folded_unseen(outcome) == 0
+  expect if extra == 0 { brief(outcome) == "agreed" } else { outcome.finding.is_serious() }
+}
+
+test "a loop that was once a wait is still folded if only two passes take a new value" (
+  drawn: Setup,
+  extra: Extra,
+) {
+  setup = Setup { ..drawn, past: :was_folded }
+  outcome = setup.compare(each([1, 2][..], [1, 1, 2][..], [1, 2, 2][..]), extra)
+  expect brief(outcome) == "agreed" and setup.folded_unseen(outcome) == extra * setup.shape.size
+}
