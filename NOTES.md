@@ -29,6 +29,7 @@
 10. The report doesn't depend on the number of cores, or on how far ahead a log has been loaded.
 11. A flag is read at its own bit, or its line is refused, wherever the map leaves no doubt of its place.
 12. I'm never told that the logs agree if a value that differs was passed over as a copy of an unknown one.
+13. A loop that the other log plainly shows counting is never folded.
 
 ## Other rules
 - Only the low bits of a number that's wider than its field count, and the report names the first such
@@ -36,6 +37,9 @@
 - A loop in a log that lacks a field is folded unless the other log shows the field changing in it. A
   change doesn't count if the next pass keeps the new value, or if it's from the first pass of a loop
   that has been folded in the other log.
+- If the other log shows that field taking a new value in each of three passes running, the loop is
+  judged as if it had never been a wait. While those passes are under way or have only just ended, it
+  isn't folded at all. A value is new if a step changes the field, and not to what it did a pass earlier.
 - If the value that ends a wait is unknown or excused, the longer wait's last poll is set beside the
   other's, and the poll that had been is folded in its place. The new pair may be unchecked, and the old
   one no longer is.

@@ -102,9 +102,11 @@ in `letters` that spells too few bits makes its line unreadable, unless it's emp
 
 - **Bits above a field's width are dropped,** so `01FD` equals `FD` at 8 bits. A register that an
   emulator forgot to wrap isn't a divergence, but the report names the first such line of each field.
-- **A loop in a log that lacks a field is folded,** unless the other log shows that field changing in
-  it, and no pass that leaves it alone. So a loop that counts in that field may pass for a wait. And a
-  wait is a divergence if the other log has only one poll that fails, and that changes the field.
+- **A loop that counts in a field that its log lacks may pass for a wait,** unless the other log shows
+  the field taking a new value in each of three passes running. Fewer are often enough, but not if the
+  loop has been folded in the other log before. Nor is counting that the other log has stopped doing.
+- **One failed poll can look like counting.** A wait in a log that lacks a field is a divergence if the
+  other log has only one poll that fails, and that changes the field.
 - **What shifted handlers inherit is excused.** A real fault in their flags, or one that looks like a
   copy of an inherited value, only shows once it has another effect.
 - **An unchecked step may be right or wrong.** If one log lacks a register, any value looks like a copy
@@ -176,8 +178,11 @@ The proofs are about calls that return, so they don't rule out a crash or a hang
   last step that agreed, and either changes no value or repeats the addresses, kinds and values that
   were just compared. Every such pass is accepted, if its log lacks no value in the latest steps that
   agreed. None is if both logs have gone round it twice, and the other showed a value that this one
-  lacks changing both times, unless that loop has been folded in the other log before. Where the
-  search finds a pass in both logs, it gives the shorter.
+  lacks changing both times, unless that loop has been folded in the other log before. Even
+  then, none is if they've just gone round three times, and the same step gave it a new value each time.
+  Other ways of counting, such as in passes that are still ahead, are only tested, and so is a pass that
+  goes round a shorter loop several times. Where the search
+  finds a pass in both logs, it gives the shorter.
 - A shift excuses nothing outside handlers, or in handlers that began with the same values, and never
   an address or a kind. Otherwise it excuses exactly: flags, copies of a pair of values that the
   handlers inherited, and copies of stack pointers that are as far apart as they were on entry. An
@@ -214,5 +219,5 @@ The proofs are about calls that return, so they don't rule out a crash or a hang
 - The last writer, drift and the report.
 
 Those tests include a toy console and a short polling loop, which are both run with generated timing
-and planted faults, waits whose polls can't be compared, logs that are cut off at each line, two logs
+and planted faults, waits whose polls can't be compared, loops that count unseen, logs that are cut off at each line, two logs
 of two million lines, deep nests of handlers, and a `--max-loop` larger than the logs.

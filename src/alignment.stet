@@ -9,6 +9,7 @@ import ./backlogs { Backlog, Parked }
 import ./drift { Drift, Run, Unsettled }
 import ./fields { Both, Field, Limit, Pair, Side, Step, differences }
 import ./findings { Divergence, Ending, Finding, Interrupt, Missed, Suspect, Wait }
+import ./hidden_counts
 import ./histories { History }
 import ./logs
 import ./loops

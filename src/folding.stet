@@ -192,15 +192,10 @@ fn Walk.waiting_pass(
     steps.size <= max_steps and was_judged(side, steps)
   }
 
-  var following = Both.same<Frozen<Step>?>(none)
-  if traces.of(side.other()).skip_handlers(0) is some(at) {
-    following.of(side.other()) = traces.of(side.other()).peek(at)
-  }
-
-  edit trace = traces.of(side)
-  first = try trace.skip_handlers(0)
+  first = try traces.of(side).skip_handlers(0)
   var size = 0, next: Int? = first, pass = List<Frozen<Step>>(), unpacked_to = 0
   while size < max_steps {
+    edit trace = traces.of(side)
     at = try next
     if not trace.has(at) { return none }
     max_skip = if @pace is :in_bulk { min(trace.plain_steps(at), max_steps - size) - 1 } else { 0 }
@@ -216,14 +211,19 @@ fn Walk.waiting_pass(
       continue
     }
 
-    following.of(side) = if next is some(position) { trace.peek(position) } else { none }
+    following = if next is some(position) { trace.peek(position) } else { none }
     unpacked_to = trace.add_upcoming(edit pass, unpacked_to, size)
+    if not loops.adds_nothing(@machine, history.latest(size), side, pass, following) { continue }
+
+    // Few passes get this far, so it's only now that more of the logs is unpacked.
+    ahead = @steps_beside(edit traces.of(side.other()), pass, [])
     if loops.is_waiting(
       @machine,
       history.latest(loops.passes_judged * size),
       side,
       pass,
       following,
+      ahead,
       @folded_loops,
     ) {
       return pass
@@ -231,6 +231,31 @@ fn Walk.waiting_pass(
   }
 
   none
+}
+
+// The other log's next steps, after `first`. One is enough, unless the pass lacks a value. Then
+// they go on while that log keeps to the loop, as far as it takes to show that it counts.
+fn Walk.steps_beside(
+  self,
+  edit other: Trace,
+  pass: [Frozen<Step>],
+  first: [Frozen<Step>],
+) -> List<Frozen<Step>> {
+  claim other.looks_further_than(old other)
+
+  var steps = copy first
+  var at = other.add_upcoming(edit steps, 0, first.size + 1)
+  if not hidden_counts.lacks_a_value(@machine.fields, pass) { return steps }
+  for done in first.size..hidden_counts.counting_passes * pass.size {
+    step = steps.get(done) else break
+    if @machine.address_of(step.value) != @machine.address_of(pass[done % pass.size].value) {
+      break
+    }
+
+    at = other.add_upcoming(edit steps, at, done + 2)
+  }
+
+  steps
 }
 
 // Rules out most passes without unpacking them, as `loops.comes_back` would. The pass is from the

@@ -8,6 +8,10 @@ import ./maps { State }
 with Fs, Disk, FileInfo, FileControl = FakeDisk.new()
 
 type Steps = Int where 1 <= it <= 4
+
+// The way back to the loop is longer than a pass, or else it would be taken for the wait
+// (NOTES.md).
+type Gap = Int where 4 <= it <= 8
 type Passes = Int where 3 <= it <= 6
 type Extra = Int where 0 <= it <= 8
 
@@ -20,7 +24,7 @@ type Style = increments | loads | sets_flag
 
 // `counter` and `exit` pick steps of the pass. The loop is left after the second of those, and
 // `gap` steps come before it.
-data Shape { size: Steps, counter: u8, exit: u8, style: Style, gap: Steps }
+data Shape { size: Steps, counter: u8, exit: u8, style: Style, gap: Gap }
 
 data Setup { shape: Shape, past: Past, state: State, blind: Side }
 
@@ -42,7 +46,7 @@ fn Cpu.step(edit self, pc: Int, x: Int? = none, p: Int? = none) {
 // There's a pass for each of the values that x is given.
 fn Cpu.run_loop(edit self, values: [Int]) {
   shape = @setup.shape
-  for at in 0..shape.gap { @step(1 + at, x: 0, p: 0) }
+  for at in 0..shape.gap { @step(100 + at, x: 0, p: 0) }
   for pass, value in values {
     is_last = pass == values.size - 1
     for at in 0..if is_last { shape.last_step() + 1 } else { shape.size } {
@@ -113,4 +117,37 @@ test "a loop that was once a wait is still folded if only two passes take a new 
   setup = Setup { ..drawn, past: :was_folded }
   outcome = setup.compare(each([1, 2][..], [1, 1, 2][..], [1, 2, 2][..]), extra)
   expect brief(outcome) == "agreed" and setup.folded_unseen(outcome) == extra * setup.shape.size
+}
+
+test "a loop that has counted three times and then stopped is judged as if it was never a wait" (
+  setup: Setup,
+  extra: Extra,
+) {
+  values = each([1, 2, 3, 3][..], [0, 1, 2, 3, 3][..], [1, 2, 3, 3, 3][..])
+  folded = [Past.was_folded, :ran_alike].map(past => {
+    setup.folded_unseen(Setup { ..setup, past }.compare(values, extra))
+  })
+
+  expect folded[0] == folded[1]
+}
+
+test "a log may show its count only in the lines that change it" {
+  (wait, gap) = ("1, 2, ", "3, 4, 5, ")
+  outcome = compare_logs(
+    plain_map(["pc 16 address", "x 8"], "state after"),
+    "{gap}{wait.repeat(2)}{gap}{wait.repeat(4)}6",
+    "{gap}{wait.repeat(3)}{gap}1 1, 2, 1 2, 2, 1 3, 2, 6",
+  )
+  expect brief(outcome) == "fields [0] at 17/19"
+}
+
+test "the passes of a long loop begin at its top, wherever it's left" {
+  (gap, pass) = ("4 0, 5 0, 6 0, 7 0, 8 0, ", "1 0, 2 0, ")
+  earlier = "{gap}{pass.repeat(2)}1 0, 3 0, {gap}"
+  outcome = compare_logs(
+    plain_map(["pc 16 address", "x 8"], "state after"),
+    "{earlier}{pass.repeat(10)}1 0, 3 0".replace(" 0", ""),
+    "{earlier}{"1 3, 2 3, ".repeat(4)}1 3, 2 4, 1 1, 2 1, 1 3, 3 3",
+  )
+  expect brief(outcome) == "fields [0] at 30/30"
 }

@@ -58,8 +58,19 @@ fn Walk.last_pass(
   for _ in paired { history.pop_back() }
   wait = paired.map(pair => copy pair.of(side)) + steps[..size - overlap]
   partners = paired.map(pair => copy pair.of(side.other()))
-  following = Both.led_by(side, some(steps[size - overlap]), some(partners[0]))
-  if not loops.is_waiting(@machine, history, side, wait, following, @folded_loops) { return none }
+  ahead = @steps_beside(edit traces.of(side.other()), wait, partners)
+  if not loops.is_waiting(
+    @machine,
+    history,
+    side,
+    wait,
+    steps[size - overlap],
+    ahead,
+    @folded_loops,
+  ) {
+    return none
+  }
+
   LastPass { wait: Pass { side, steps: wait }, partners }
 }
 

@@ -2,12 +2,13 @@
 //
 // `history` is the latest steps that both logs agreed on, and `pass` comes straight after them in
 // the log of `side`.
-import ./fields { Both, Field, Pair, Side, Step }
+import ./fields { Field, Pair, Side, Step }
+import ./hidden_counts { counts_thrice, is_counting }
 import ./maps { Machine }
 import ./values { Value, differ }
 
 // How many passes of the history can bear on whether one is a wait.
-pub const passes_judged = 4
+pub const passes_judged = hidden_counts.passes_recalled
 
 // A loop that has had a pass folded in one log. Its address is the lowest in it.
 pub data Folded { side: Side, address: u64, size: Int }
@@ -133,13 +134,14 @@ pub fn is_idle(fields: [Field], start: Step, pass: [Frozen<Step>]) -> Bool {
   pass.all(step => holds_same_state(fields, start, step.value))
 }
 
-// `following` is the step that each log goes on with, if the pass is folded.
+// `next` follows the pass in its log, and the other log goes on with `ahead`.
 pub fn is_waiting(
   machine: Machine,
   history: Deque<Pair>,
   side: Side,
   pass: [Frozen<Step>],
-  following: Both<Frozen<Step>?>,
+  next: Frozen<Step>?,
+  ahead: [Frozen<Step>],
   folded: Set<Folded>,
 ) -> Bool {
   require pass.size > 0
@@ -166,12 +168,19 @@ pub fn is_waiting(
     }
   }
 
-  claim if result { is_spare(machine, history, side, pass, following.of(side)) }
+  claim if result { is_spare(machine, history, side, pass, next) }
 
   // Every such pass is folded, unless its log lacks a value.
-  claim if is_spare(machine, history, side, pass, following.of(side))
+  claim if is_spare(machine, history, side, pass, next)
       and lacks_nothing(machine.fields, history, side) {
     result
+  }
+
+  // A loop that counts unseen isn't folded. Twice is only enough if it has never been a wait.
+  claim every field in 0..machine.fields.size {
+    every first in 0..history.size {
+      if counts_thrice(machine, history, side, pass, ahead, field, first) { not result }
+    }
   }
 
   claim every field in 0..machine.fields.size {
@@ -180,25 +189,29 @@ pub fn is_waiting(
     }
   }
 
+  if not adds_nothing(machine, history, side, pass, next) { return false }
+  is_known_wait = folded.has(Folded.of(machine, side.other(), pass))
+    and not is_counting(machine, history, side, pass, ahead, :recent)
+  not other_log_shows_change(machine, history, side, pass, ahead.first(), is_known_wait)
+    and not is_counting(machine, history, side, pass, ahead, :current)
+}
+
+// Whether the pass is a wait as far as its own log shows. That only takes one pass of the history.
+pub fn adds_nothing(
+  machine: Machine,
+  history: Deque<Pair>,
+  side: Side,
+  pass: [Frozen<Step>],
+  next: Frozen<Step>?,
+) -> Bool {
+  require pass.size > 0
+
   if history.is_empty() { return false }
   start = history[history.size - 1].of(side).value
-  if not comes_back(machine, start, pass, following.of(side)) { return false }
+  if not comes_back(machine, start, pass, next) { return false }
 
   // Coming back isn't enough, since a wrong path could do real work and then restore the registers.
-  if not is_idle(machine.fields, start, pass)
-      and not repeats_history(machine.fields, history, side, pass) {
-    return false
-  }
-
-  is_known_wait = folded.has(Folded.of(machine, side.other(), pass))
-  not other_log_shows_change(
-    machine,
-    history,
-    side,
-    pass,
-    following.of(side.other()),
-    is_known_wait,
-  )
+  is_idle(machine.fields, start, pass) or repeats_history(machine.fields, history, side, pass)
 }
 
 // Whether the route returns to one of a pass's addresses in fewer steps than the pass takes.
@@ -257,7 +270,7 @@ fn repeats_history(
 //
 // A wait's first pass overwrites what was there before. So a change doesn't count if the next pass
 // keeps the new value. Nor does one from the first pass if the loop `is_known_wait`, from having
-// been folded in the other log.
+// been folded in the other log and not having counted since.
 fn other_log_shows_change(
   machine: Machine,
   history: Deque<Pair>,
