@@ -323,6 +323,14 @@ fn Walk.wait_for_agreement(edit self, edit traces: Both<Trace>, edit level: Leve
 // The other log has ended, so no later step can show that the pass was a wait. If it changes a
 // value it may be a round of work, unless it's on the way to an interrupt that that log has taken.
 fn Walk.overrun_after(self, pass: Pass, level: Level) -> Overrun {
+  // Only an interrupt that's still owed excuses a pass that changes a value, and a later pass never
+  // makes up for an earlier one.
+  claim result.may_be_work
+    or (level.overrun?.may_be_work != true
+      and (@backlogs.of(pass.side.other()).count() > 0 or every step in pass.steps {
+        loops.changes_nothing(@machine.fields, pass.steps[0].value, step.value)
+      }))
+
   ended = pass.side.other()
   var overrun = level.overrun else Overrun {
     ending: Ending { side: ended, next: pass.steps[0], wait: level.waits.of(ended) },

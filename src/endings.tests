@@ -43,6 +43,25 @@ test "a log that's cut short only agrees if the other changes no value after tha
   }
 }
 
+// Both logs take the interrupts together, so neither is left waiting for one.
+test "so does one that's cut short after any interrupts" (
+  rounds: Rounds,
+  interrupts_due: List<Tight>,
+  style: Style,
+  state: State,
+  side: Side,
+) {
+  due = interrupts_due.first_items(3).map(steps => Int(steps))
+  lines = Poller { style, state, interrupts_due: due }.after(rounds).lines
+  values = lines.map(line => "{line.words().get(2) else ""}")
+  for kept in 1..lines.size {
+    logs = Both.led_by(side, lines[..kept].join(","), lines.join(","))
+    finding = walk(logs.emulator, logs.reference, "state {state.name}").finding
+    is_still = values[kept..].all(value => value == values[kept - 1])
+    expect finding.exit_code() == 3 or (finding is :agreed and is_still)
+  }
+}
+
 // A frame of a program that idles in its main loop, and does all its work in a handler.
 const frame = "1 JMP 0, 1 JMP 0, F000 INC 0, F001 RTI 0, "
 

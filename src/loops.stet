@@ -29,7 +29,7 @@ pub spec fn is_repeat(fields: [Field], a: [Value], b: [Value]) -> Bool {
   }
 }
 
-spec fn changes_nothing(fields: [Field], a: Step, b: Step) -> Bool {
+pub spec fn changes_nothing(fields: [Field], a: Step, b: Step) -> Bool {
   every at in 0..fields.size {
     if fields[at].role is :value | :flags | :stack { is_same_in(at, a.values, b.values) }
   }
