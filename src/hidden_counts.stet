@@ -80,15 +80,17 @@ spec fn is_new(
 }
 
 pub fn lacks_a_value(fields: [Field], pass: [Frozen<Step>]) -> Bool {
-  for field in 0..fields.size {
-    if is_lacking(fields, pass, field) { return true }
+  for step in pass {
+    for field in 0..fields.size {
+      if is_lacking(fields, step.value, field) { return true }
+    }
   }
 
   false
 }
 
-fn is_lacking(fields: [Field], pass: [Frozen<Step>], field: Int) -> Bool {
-  fields[field].role.is_state and pass.any(step => not step.values[field].is_known())
+fn is_lacking(fields: [Field], step: Step, field: Int) -> Bool {
+  fields[field].role.is_state and not step.values[field].is_known()
 }
 
 // `pass` follows the history in the log of `side`, and `ahead` follows it in the other.
@@ -120,7 +122,7 @@ pub fn is_counting(
       }
     }
 
-    if not is_lacking(machine.fields, pass, field) { continue }
+    if not pass.any(step => is_lacking(machine.fields, step.value, field)) { continue }
 
     laps = Laps.of(machine, history, side, ahead, one_round(machine, pass))
     if laps.counts(machine, field, reach) { return true }

@@ -189,10 +189,10 @@ pub fn is_waiting(
     }
   }
 
-  if not adds_nothing(machine, history, side, pass, next) { return false }
   is_known_wait = folded.has(Folded.of(machine, side.other(), pass))
     and not is_counting(machine, history, side, pass, ahead, :recent)
   not other_log_shows_change(machine, history, side, pass, ahead.first(), is_known_wait)
+    and adds_nothing(machine, history, side, pass, next)
     and not is_counting(machine, history, side, pass, ahead, :current)
 }
 
