@@ -1,20 +1,7 @@
 # Notes
 
 ## Open questions about the spec
-- **A wait whose pass is longer than the main loop's.** The shorter pass is taken to be the wait. If
-  the logs show no value changing in a wait that has a long pause, a trip round the main loop may be
-  the shorter, and then the wrong log is folded. Should a map be able to name its waits?
-- **Rounds in which nothing has to wait.** Such a main loop looks just like a wait, so a round of it
-  may be folded in both logs around a shifted interrupt, against rule 9. Until the other log's round
-  is folded too, one is a round ahead. If that one leaves the loop before the other reaches a wrong
-  value, the divergence is reported where it leaves, and the wrong value itself isn't shown, against
-  rule 1. Naming the waits would settle that too.
-- **One failed poll, in a field that the other log lacks.** If that poll changes the field, it looks like
-  a pass of a loop that counts, so the other log's longer wait is a divergence, against rules 2 and 5.
-  Rarely, folding a log's polls up to an interrupt has the same effect. Folding anyway would risk rule
-  3. Naming the waits would settle this as well.
-- **Shifted handlers that don't restore a register.** The steps between the two interrupts then differ,
-  and that's a divergence, though timing is the cause. Should those steps be excused?
+None.
 
 ## Rules that must always hold
 1. A value that really differs is never passed over, and I'm shown the first one.
@@ -32,6 +19,16 @@
 13. A loop that the other log plainly shows counting is never folded.
 
 ## Other rules
+The owner has kept the first four as they are, though each makes an exception to the rules above.
+- Where both logs have a pass, the shorter is the wait. That holds even if it's a trip round the main
+  loop, and the other is a wait with a long pause (rules 2 and 8).
+- A main loop in which nothing has to wait may have a round folded in both logs, around a shifted
+  interrupt. If the log that's then a round ahead leaves the loop before the other reaches a wrong value,
+  the divergence is reported where it leaves (rules 1 and 9).
+- If a log has only one poll that fails, and that changes a field which the other log lacks, the other's
+  longer wait is a divergence. Rarely, so it is after polls were folded up to an interrupt (rules 2 and 5).
+- If a shifted handler doesn't restore a register, the steps between the two interrupts differ, and
+  that's a divergence (rule 2).
 - Only the low bits of a number that's wider than its field count, and the report names the first such
   line of each field.
 - A loop in a log that lacks a field is folded unless the other log shows the field changing in it. A
@@ -82,8 +79,8 @@
   has the value that it had on entry, and the line before doesn't show an interrupt's push.
 - A handler that never returns is compared like any other code, if both logs enter it together.
 - So is one that's inside 32 others, and then the logs have to enter it together.
-- Outside handlers, a shift excuses nothing. If a shifted handler leaves a register changed, or reads
-  memory that the steps in between changed, that's a divergence.
+- Outside handlers, a shift excuses nothing. If a shifted handler reads memory that the steps in between
+  changed, that's a divergence.
 - A handler that saves and restores a value isn't named as its writer. But if lines show the state
   before, its return is named for flags or a stack pointer that the step just before it changed too.
 - The finding is printed at once. The rest of both logs is then read, only to count its lines.

@@ -103,10 +103,14 @@ in `letters` that spells too few bits makes its line unreadable, unless it's emp
 - **Bits above a field's width are dropped,** so `01FD` equals `FD` at 8 bits. A register that an
   emulator forgot to wrap isn't a divergence, but the report names the first such line of each field.
 - **A loop that counts in a field that its log lacks may pass for a wait,** unless the other log shows
-  the field taking a new value in each of three passes running. Fewer are often enough, but not if the
-  loop has been folded in the other log before. Nor is counting that the other log has stopped doing.
+  the field taking a new value in each of three passes running. One or two are often enough, but not if
+  the loop has been folded in the other log before. And if the other log has stopped counting and gone
+  round without a new value, the loop is a wait again.
 - **One failed poll can look like counting.** A wait in a log that lacks a field is a divergence if the
-  other log has only one poll that fails, and that changes the field.
+  other log has only one poll that fails, and that changes the field. Rarely, folding the other log's
+  polls up to an interrupt has the same effect.
+- **A shifted handler that doesn't restore a register causes a divergence,** in the steps between the
+  two interrupts, though the cause is timing alone.
 - **What shifted handlers inherit is excused.** A real fault in their flags, or one that looks like a
   copy of an inherited value, only shows once it has another effect.
 - **An unchecked step may be right or wrong.** If one log lacks a register, any value looks like a copy
@@ -126,10 +130,10 @@ in `letters` that spells too few bits makes its line unreadable, unless it's emp
 - **A main loop can pass for a wait** if its rounds repeat exactly. That happens if it's shorter
   than a pass of a wait that changes no logged value, which can cause a false divergence. Around a
   shifted interrupt, a round may be folded if the interrupt would otherwise be too late, if no wait
-  shows in the loop within `--max-loop` steps, or if only whole rounds of it have been folded so
-  far. If the log that's then a round ahead leaves the loop first, the divergence is reported there,
-  and not at a wrong value that the other goes on to show. And rounds after a divergence may be
-  counted as folded.
+  shows in the loop within `--max-loop` steps, as when nothing has to wait, or if only whole rounds of
+  it have been folded so far. If the log that's then a round ahead leaves the loop first, the divergence
+  is reported there, and not at a wrong value that the other goes on to show. And rounds after a
+  divergence may be counted as folded.
 
 ## Speed
 
@@ -163,8 +167,9 @@ The proofs are about calls that return, so they don't rule out a crash or a hang
 - Where a divergence is found, the fields that are blamed are just those that really differ in its
   two steps, and there's at least one.
 - Exit code 0 is only given if both logs were loaded to their ends with no unreadable line, no pair
-  differed, and the walk counted no step as anything but compared or folded. That a log which stops
-  short isn't made to agree by folding the rest of the other is only tested.
+  differed, and the walk counted no step as anything but compared or folded. A pass that changes a value
+  after the other log has ended is marked as possible work, unless an interrupt is still owed. That every
+  such pass is looked at, and so that a log which stops short never agrees, is only tested.
 - No unchecked step is passed until one is on record, and exit code 0 is only given if none is left on
   record. One is only taken off where a wait's last poll is paired afresh. That just the right ones are
   taken off there, and how many steps the report gives, are only tested.
@@ -178,17 +183,17 @@ The proofs are about calls that return, so they don't rule out a crash or a hang
   last step that agreed, and either changes no value or repeats the addresses, kinds and values that
   were just compared. Every such pass is accepted, if its log lacks no value in the latest steps that
   agreed. None is if both logs have gone round it twice, and the other showed a value that this one
-  lacks changing both times, unless that loop has been folded in the other log before. Even
-  then, none is if they've just gone round three times, and the same step gave it a new value each time.
-  Other ways of counting, such as in passes that are still ahead, are only tested, and so is a pass that
-  goes round a shorter loop several times. Where the search
-  finds a pass in both logs, it gives the shorter.
+  lacks changing both times, unless that loop has been folded in the other log before. Where the
+  search finds a pass in both logs, it gives the shorter.
+- Whatever has been folded before, a pass isn't judged to be a wait if both logs have just gone round it
+  three times, and each time the other showed the same step changing a value that this one lacks, to
+  something that wasn't there a pass earlier. Other ways of counting, such as in passes that are still
+  ahead, are only tested. So is a pass that goes round a shorter loop several times.
 - A shift excuses nothing outside handlers, or in handlers that began with the same values, and never
   an address or a kind. Otherwise it excuses exactly: flags, copies of a pair of values that the
   handlers inherited, and copies of stack pointers that are as far apart as they were on entry. An
   inherited value that a log lacks may have been anything, and a value is unchecked just if its excuse
-  needs that. Finding the line that shows what a handler
-  began with is only tested.
+  needs that. Finding the line that shows what a handler began with is only tested.
 
 **Proved of reading and packing:**
 - A token is read as the low bits of the number that it spells, in each notation, and is said to be
@@ -219,5 +224,6 @@ The proofs are about calls that return, so they don't rule out a crash or a hang
 - The last writer, drift and the report.
 
 Those tests include a toy console and a short polling loop, which are both run with generated timing
-and planted faults, waits whose polls can't be compared, loops that count unseen, logs that are cut off at each line, two logs
-of two million lines, deep nests of handlers, and a `--max-loop` larger than the logs.
+and planted faults, waits whose polls can't be compared, loops that count unseen, logs that are cut off
+at each line, two logs of two million lines, deep nests of handlers, and a `--max-loop` larger than the
+logs.
