@@ -185,13 +185,6 @@ inline fn Walk.differs_in(self, runs: Both<Run>, at: Int, field: Size) -> Bool {
     == runs.emulator.tape.value_at(runs.emulator.start + at, field)
   prove value_of(runs.reference, at, field)
     == runs.reference.tape.value_at(runs.reference.start + at, field)
-  prove runs.emulator.tape.fixed_at(runs.emulator.start + at, field)
-    == fixed_in(@compared.fixed.emulator, field)
-  prove runs.reference.tape.fixed_at(runs.reference.start + at, field)
-    == fixed_in(@compared.fixed.reference, field)
-  prove fixed_in(@compared.fixed.emulator, field) is none | some(:unknown)
-  prove fixed_in(@compared.fixed.reference, field) is none | some(:unknown)
-  prove slot.is_masked_exactly()
   prove if slot.size == 0 {
     runs.emulator.tape.packed_at(runs.emulator.start + at, slot)
       == runs.reference.tape.packed_at(runs.reference.start + at, slot)

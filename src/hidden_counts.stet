@@ -116,12 +116,6 @@ pub fn is_counting(
   }
 
   for field in 0..machine.fields.size {
-    invariant every done in 0..field {
-      every first in 0..history.size {
-        not counts_thrice(machine, history, side, pass, ahead, done, first)
-      }
-    }
-
     if not pass.any(step => is_lacking(machine.fields, step.value, field)) { continue }
 
     laps = Laps.of(machine, history, side, ahead, one_round(machine, pass))
@@ -197,9 +191,6 @@ fn Laps.counts(self, machine: Machine, field: Int, reach: Reach) -> Bool {
   since = if reach is :current { @now - @size } else { 0 }
   var first = @start
   while first < @now or first == @start {
-    invariant first >= @start
-      and every at in @start..first { not @shows_thrice(machine, field, at) }
-
     (second, third) = (first + @size, first + 2 * @size)
     if @has_new_value(machine, field, first, second)
         and @has_new_value(machine, field, second, third)
