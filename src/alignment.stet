@@ -117,6 +117,7 @@ pub fn compare(
   }
 
   // Nor do they if a step was counted as unchecked, unless one has since been paired afresh.
+  claim never uses Walk.uncount_unchecked except [Walk.fold_last_pass]
   claim if succeeds and result.finding is :agreed {
     result.seen.unchecked is none
       and (Walk.count_excused(excuse: :unchecked) never called or Walk.uncount_unchecked called)
