@@ -6,7 +6,7 @@ None.
 ## Rules that must always hold
 1. A value that really differs is never passed over, and I'm shown the first one.
 2. Timing alone is never called a divergence: not a longer wait, a shifted interrupt or a cycle count.
-3. A loop is folded only when it changes nothing except declared timing fields.
+3. A loop is folded only when it changes nothing except declared timing fields and timed values.
 4. Every line of both logs is either compared or counted under a stated reason.
 5. A field that a log lacks is unknown. It never counts as a difference, and I'm told it wasn't compared.
 6. Values are compared exactly at their declared widths, however each log writes them.
@@ -16,7 +16,11 @@ None.
 10. The report doesn't depend on the number of cores, or on how far ahead a log has been loaded.
 11. A flag is read at its own bit, or its line is refused, wherever the map leaves no doubt of its place.
 12. I'm never told that the logs agree if a value that differs was passed over as a copy of an unknown one.
-13. A loop that the other log plainly shows counting is never folded.
+13. A loop that the other log plainly shows counting is never folded, unless the count is timed.
+14. Only a step that I marked can begin a difference that's passed over as timed, and I'm told of every field
+    in which one was.
+15. A wait that changes only timed values is folded like any other.
+16. A map with no `timed` line gives the same answers as it did before there were any, as fast.
 
 ## Other rules
 The owner has kept the first four as they are, though each makes an exception to the rules above.
@@ -84,3 +88,14 @@ The owner has kept the first four as they are, though each makes an exception to
 - A handler that saves and restores a value isn't named as its writer. But if lines show the state
   before, its return is named for flags or a stack pointer that the step just before it changed too.
 - The finding is printed at once. The rest of both logs is then read, only to count its lines.
+- A marked step whose field is unknown begins nothing and ends nothing. If lines lack a timed field, a
+  change is judged from the last value that was shown.
+- In judging a wait, what's timed in the pass is left out. The rest of it has to be as it was earlier,
+  even if it was timed then.
+- If one log has ended, the other's loop changes a value if a step that isn't marked ends a timed one.
+- A handler has put a timed value back if it's the one that it began with, bit by bit in numeric `flags`.
+  Those may also be as they were before entering changed them, unless the step before wrote them.
+- Handlers that are entered together inherit only the timed values that differ, and what an outer one has
+  inherited. What a marked step writes inside a handler counts as timed, and not as inherited.
+- The note on a timed field goes by the diverging step if the field differs as timed there, and otherwise
+  by the one above. It's also given for a timed value that a handler inherited.
