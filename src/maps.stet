@@ -1,6 +1,7 @@
 // The map file, which declares the fields and says where each log has them.
 import ./fields { Both, Field, Role, Side, Step }
 import ./layouts { Layout, Place, Source }
+import ./signs { Signs }
 import ./values { Notation, Value, Width }
 
 // Whether a line shows the values from before its step or after it.
@@ -17,9 +18,13 @@ pub data Machine {
   writes: Map<Value, List<Int>>,  // The fields that each kind of step is declared to write.
   entries: List<u64>,             // The addresses where interrupt handlers begin.
   returns: List<Sign>,            // A step that has any of these is the last of its handler.
+  marks: List<Mark> = [],
 }
 
 pub data Sign { field: Size, value: Value }
+
+// A step that has any of the signs writes a timed value in the field.
+pub data Mark { field: Size, signs: Signs }
 
 pub data TraceMap { machine: Machine, layouts: Both<Layout> }
 
@@ -35,6 +40,7 @@ type Draft {
   writes: Map<Value, List<Int>> = Map(),
   entries: List<u64> = [],
   returns: List<Sign> = [],
+  marks: List<Mark> = [],
   layouts: Both<Layout>,
   section: Side? = none,
 }
@@ -54,6 +60,10 @@ pub fn Machine.fields_written_by(self, step: Step) -> [Int] {
   if @writes.is_empty() { return [] }
   kind = @kind else panic("`writes` is refused without a kind")
   @writes.get(step.values[kind]) else []
+}
+
+pub fn Machine.is_marked(self, step: Step, field: Int) -> Bool {
+  @marks.any(mark => mark.field == field and mark.signs.are_on(step))
 }
 
 pub fn parse(text: Str) -> TraceMap {
@@ -91,9 +101,11 @@ fn Draft.read_machine_line(edit self, words: [Str]) {
     ["writes", name, _, ..] => @declare_writes(name, words[2..])
     ["interrupt", _, ..] => @declare_entries(words[1..])
     ["return", name, _, ..] => @declare_returns(name, words[2..])
+    ["timed", name, "when", other, _, ..] => @declare_marks(name, other, words[4..])
     else => fail Mistake {
       message: "expected `field NAME WIDTH [ROLE]`, `state before|after`, `writes FIELD KIND...`, "
-        + "`interrupt ADDRESS...`, `return FIELD VALUE...` or `log emulator|reference`",
+        + "`interrupt ADDRESS...`, `return FIELD VALUE...`, `timed FIELD when OTHER VALUE...` "
+        + "or `log emulator|reference`",
     }
   }
 }
@@ -123,6 +135,18 @@ fn Draft.declare_returns(edit self, name: Str, words: [Str]) {
   for word in words {
     @returns.push(Sign { field, value: parse_value(@fields[field], word) })
   }
+}
+
+fn Draft.declare_marks(edit self, name: Str, other_name: Str, words: [Str]) {
+  field = position_of(@fields, name)
+  if @fields[field].role is not :value | :flags {
+    fail Mistake { message: "only a `value` or `flags` field can be timed, and {name} isn't one" }
+  }
+
+  other = position_of(@fields, other_name)
+  at = @marks.find_where(mark => mark.field == field and mark.signs.field == other) else @marks.size
+  if at == @marks.size { @marks.push(Mark { field, signs: Signs.new(other) }) }
+  for word in words { @marks[at].signs.add(parse_value(@fields[other], word)) }
 }
 
 fn Draft.field_with(self, role: Role) -> Field {
@@ -248,6 +272,7 @@ fn Draft.finish(self) -> TraceMap {
     else fail Mistake { message: "no field has the role `address`" }
   @require_in_both_logs(address)
   for sign in @returns { @require_in_both_logs(sign.field) }
+  for mark in @marks { @require_in_both_logs(mark.signs.field) }
   if @entries.is_empty() != @returns.is_empty() {
     fail Mistake { message: "`interrupt` and `return` are needed together" }
   }
@@ -263,6 +288,7 @@ fn Draft.finish(self) -> TraceMap {
     writes: @writes,
     entries: @entries,
     returns: @returns,
+    marks: @marks,
   }
 
   TraceMap { machine, layouts: @layouts }

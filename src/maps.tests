@@ -1,3 +1,5 @@
+import ./helpers
+
 const sample = """
   # A comment.
   field pc 16 address
@@ -73,6 +75,39 @@ test "an interrupt needs a return that both logs show" {
     == "0: `interrupt` and `return` are needed together"
   expect mistake("9 timing", "9 timing\ninterrupt F0\nreturn op RTI")
     == "0: `log reference` must say where op is"
+}
+
+test "`timed` marks each step that has one of its values, and may be repeated" {
+  rules = "timed a when pc 8000 8A10\ntimed a when op lda\ntimed p when pc 9\ntimed a when pc $7"
+  machine = parse(
+    helpers.plain_map(["pc 16 address", "op text kind", "a 8", "p text flags"], rules)
+  ).machine
+  steps = [(0x8000, "NOP"), (0x8a10, "NOP"), (1, "LDA"), (7, "NOP"), (9, "NOP"), (1, "NOP")].map(
+    ((pc, op)) => Step { line: 1, values: [:number(u64(pc)), :word(op), :unknown, :unknown] }
+  )
+  expect steps.map(step => machine.is_marked(step, 2)) == [true, true, true, true, false, false]
+  expect steps.map(step => machine.is_marked(step, 3)) == [false, false, false, false, true, false]
+}
+
+fn timed_mistake(line: Str) -> Text {
+  mistake("9 timing", "9 timing\nfield sp 8 stack\nfield cyc 8 cycles\n{line}")
+}
+
+test "only a value or flags can be timed" {
+  name = each("pc", "op", "dot", "sp", "cyc")
+  expect timed_mistake("timed {name} when pc 1")
+    == "8: only a `value` or `flags` field can be timed, and {name} isn't one"
+}
+
+test "`timed` needs values of a field that both logs show, and comes before the layouts" {
+  expect timed_mistake("timed a when pc 1") == "accepted"
+  expect timed_mistake(each("timed b when pc 1", "timed a when b 1")) == "8: no field is called b"
+  expect timed_mistake("timed a when pc 1 10000") == "8: pc can't be 10000"
+  expect timed_mistake("timed a when op LDA") == "0: `log reference` must say where op is"
+  expect timed_mistake("timed a when op LDA # x") == "8: a comment needs a line of its own"
+  expect timed_mistake(each("timed a", "timed a when pc", "timed a if pc 1", "timed a pc 1 2"))
+    .starts_with("8: expected `field NAME")
+  expect mistake("skip 2", "timed a when pc 1").starts_with("8: expected `NAME = PLACE`")
 }
 
 test "a comment after a list of kinds isn't taken for more of them" {
