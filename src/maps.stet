@@ -146,7 +146,9 @@ fn Draft.declare_marks(edit self, name: Str, other_name: Str, words: [Str]) {
   other = position_of(@fields, other_name)
   at = @marks.find_where(mark => mark.field == field and mark.signs.field == other) else @marks.size
   if at == @marks.size { @marks.push(Mark { field, signs: Signs.new(other) }) }
-  for word in words { @marks[at].signs.add(parse_value(@fields[other], word)) }
+  for word in words {
+    @marks[at].signs.add(@fields, parse_value(@fields[other], word))
+  }
 }
 
 fn Draft.field_with(self, role: Role) -> Field {

@@ -2,6 +2,7 @@
 import ./fields { Step }
 import ./maps { Machine }
 import ./selections { Selection }
+import ./signs { bucket_of }
 import ./tapes { Tape }
 import ./values { Value, differ }
 
@@ -41,7 +42,7 @@ pub fn Writers.observe(edit self, machine: Machine, step: Frozen<Step>) {
     if track.line == step.line { continue }  // `look_past_handler` has dealt with it.
     value = step.values[at]
     if author is some(by) {
-      if declared.has(at) {
+      if declared.has(at) or machine.is_marked(by.value, at) {
         track = Track { write: Write { by, replaced: track.value } }
       } else if differ(track.value, value) {
         uncertain_since: Int? = if @previous?.line == track.line { none } else { track.line }
@@ -119,8 +120,19 @@ fn last_changes(tape: Tape, first: Int, last: Int) -> List<Int?> {
   changes
 }
 
-// The last step in `from..to` whose kind is declared to write the field.
+// The last step in `from..to` that's marked for the field, or whose kind is declared to write it.
 fn last_declared(machine: Machine, tape: Tape, field: Int, from: Int, to: Int) -> Int? {
+  var last = last_of_kind(machine, tape, field, from, to)
+  for mark in machine.marks {
+    if mark.field == field {
+      last = mark.signs.last_in(tape, last else from, to) else last
+    }
+  }
+
+  last
+}
+
+fn last_of_kind(machine: Machine, tape: Tape, field: Int, from: Int, to: Int) -> Int? {
   if machine.writes.is_empty() { return none }
   kind = machine.kind else panic("`writes` is refused without a kind")
   var filter = [false; 1024], is_declared = false
@@ -144,8 +156,6 @@ fn last_declared(machine: Machine, tape: Tape, field: Int, from: Int, to: Int) -
 
   none
 }
-
-fn bucket_of(packed: u64) -> Int { Int((packed *% 0x9e37_79b9_7f4a_7c15) >> 54) }
 
 // Forgets a handler's writes to the fields that it put back, since saving and restoring a value
 // doesn't make it wrong. `saved` is from before its `entry`, and `restored` shows the state that it

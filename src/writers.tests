@@ -33,6 +33,12 @@ test "a write that leaves the value as it was only shows if the map declares it"
   expect blamed("writes a lda adc", emulator, reference) == "3/3"
 }
 
+test "a marked step writes its field, even if it doesn't change it" {
+  (emulator, reference) =
+    ("1 LDA 0, 2 NOP 5, 3 LDA 5, 4 ADC 5, 5 STA 5", "1 LDA 0, 2 NOP 5, 3 LDA 5, 4 ADC 5, 5 STA 6")
+  expect blamed("timed a when pc 3", emulator, reference) == "3/4"
+}
+
 test "the step before wrote an address" {
   expect blamed(each("", "state after"), "1 CMP 0, 2 BEQ 0, 3 NOP 0", "1 CMP 0, 2 BEQ 0, 9 NOP 0")
     == "2/2"
@@ -125,7 +131,10 @@ test "a shifted handler's own writes are found" {
 }
 
 test "observing many steps at once is like observing each" (state: State, count: u8) {
-  rules = "state {state.name}\n{sim.one_of(["", "writes a LDA A_LONG_KIND\nwrites x LDX"])}"
+  writes = sim.one_of(["", "writes a LDA A_LONG_KIND\nwrites x LDX"])
+  marks =
+    sim.one_of(["", "timed a when op LDX ANOTHER_KIND\ntimed a when pc 7 30\ntimed x when a 2"])
+  rules = "state {state.name}\n{writes}\n{marks}"
   machine = maps.parse(plain_map(["a 8", "pc 16 address", "op text kind", "x 16"], rules)).machine
   var tape = Tape.new(Frozen.of(Packing.new(machine.fields))), plain = Writers.new(machine)
   var step = Step { line: 0, values: [:number(0), :number(0), :word("NOP"), :number(0)] }
