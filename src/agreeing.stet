@@ -124,9 +124,10 @@ fn Walk.select_fields(edit self, runs: Both<Run>) -> Bool {
 
   // A run stops where a timing field first differs, since the report shows those two steps.
   selection = Selection.of(@packing.value, field => {
+    Field { role, is_derived, .. } = @packing.fields[field]
     emulator.fixed_value(field) is none
       and reference.fixed_value(field) is none
-      and not (@packing.fields[field].role.is_timing and skews.has(field))
+      and not (role.is_timing and (is_derived or skews.has(field)))
   })
 
   fixed = Both { emulator: emulator.fixed, reference: reference.fixed }

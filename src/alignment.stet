@@ -153,7 +153,10 @@ pub fn compare(
   backlogs = Both { emulator: Backlog.new(), reference: Backlog.new() }
   packing = copy traces.emulator.tape.packing
   untimed = Selection.of(packing.value, field => not machine.fields[field].role.is_timing)
-  selection = Selection.of(packing.value, _ => true)
+  selection = Selection.of(packing.value, field => {
+    not (machine.fields[field].role.is_timing and machine.fields[field].is_derived)
+  })
+
   compared = Compared { selection, fixed: Both { emulator: [], reference: [] }, skews: 0 }
   var walk = Walk { machine, limits, pace, packing, untimed, compared, seen, backlogs }
 

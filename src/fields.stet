@@ -13,7 +13,13 @@ pub table Role | is_state: Bool | is_timing: Bool | is_unique: Bool | may_be_tex
 }
 
 // A field with no width holds a word.
-pub data Field { name: Text, width: Width?, role: Role }
+pub data Field {
+  name: Text,
+  width: Width?,
+  role: Role,
+  timed_at: Size? = none,    // If steps are marked for it, where its two derived fields begin.
+  is_derived: Bool = false,  // It's in neither the map nor the logs. See timed.stet.
+}
 
 // A value that a log could give for this field.
 pub spec fn Field.admits(self, value: Value) -> Bool {
@@ -24,7 +30,8 @@ pub spec fn Field.admits(self, value: Value) -> Bool {
   }
 }
 
-// One line of a log. It has a value for each field, in the order that the map declares them.
+// One line of a log. It has a value for each field, in the order that the map declares them, and
+// then for any derived ones.
 pub data Step { line: Int, values: List<Value> }
 
 // A number of steps that the user allows for something.

@@ -23,7 +23,7 @@ pub fn plain_map(fields: [Str], rules: Str = "") -> Text {
 pub fn trace_of(map: TraceMap, side: Side, text: Str, max_handler: Limit) -> Trace {
   path: Path = "./{side.name}"
   io.save(path, text.replace(",", "\n"), durable: false)
-  opened = logs.open(path, map.machine.fields, map.layouts.of(side), max_piece_size: 500)
+  opened = logs.open(path, map.machine.declared(), map.layouts.of(side), max_piece_size: 500)
   packing = Frozen.of(Packing.new(map.machine.fields))
   Trace.new(map.machine, max_handler, Log.new(side, opened, map.machine, packing))
 }

@@ -10,10 +10,12 @@ import ./packing { Packing }
 import ./pieces { Input, LogFile }
 import ./tallies { Reason, Tally }
 import ./tapes { Tape }
+import ./tracking { Tracker }
 
 pub type Log {
   side: Side,
   spent: Batch? = none,
+  tracker: Tracker?,
   pub readonly packing: Frozen<Packing>,
   pub readonly is_per_step: Bool,  // Whether it gives each step's own cycles.
   lines: Int,
@@ -95,9 +97,11 @@ fn open_again(path: Path, file: io.File, count: Int) -> List<io.File> {
 
 pub fn Log.new(side: Side, take opened: Opened, machine: Machine, packing: Frozen<Packing>) -> Log {
   Opened { inputs, head } = take opened
-  feeds.open(side, inputs, Scanner.new(machine, packing, head.layout))
+  declared = Frozen.of(Packing.new(machine.declared(), packing.word_size))
+  feeds.open(side, inputs, Scanner.new(machine, declared, head.layout))
   Log {
     side,
+    tracker: Tracker.of(machine),
     packing,
     is_per_step: head.layout.sources.any(source => source?.is_per_step == true),
     lines: head.tally.total,
@@ -126,7 +130,12 @@ pub fn Log.load(edit self, edit tape: Tape, note: fn(Int)) -> Bool {
       break
     }
 
-    tape.absorb(edit batch.tape, lines_before: @lines)
+    if edit @tracker is some(tracker) {
+      tracker.add(edit tape, batch.tape, lines_before: @lines)
+    } else {
+      tape.absorb(edit batch.tape, lines_before: @lines)
+    }
+
     for index in batch.landmarks { note(start + index) }
     for field, line in batch.first_cut_lines {
       if @first_cut_lines[field] is none { @first_cut_lines[field] = @lines + line }

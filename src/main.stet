@@ -46,7 +46,7 @@ fn read_map(file: cli.File) -> TraceMap {
 fn open_log(map: TraceMap, side: Side, file: cli.FileOrDash) -> Opened {
   logs.open(
     file.path(),
-    map.machine.fields,
+    map.machine.declared(),
     map.layouts.of(side),
     feeds.core_count(),
   ) catch BadLog(bad) {
@@ -124,7 +124,7 @@ fn run(options: Options) -> u8 {
     reference: traces.reference.finish(outcome.seen.tallies.reference),
   }
 
-  print(report.coverage(map.machine.fields, outcome.seen, summaries))
+  print(report.coverage(map.machine.declared(), outcome.seen, summaries))
   outcome.finding.exit_code()
 }
 

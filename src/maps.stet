@@ -45,6 +45,9 @@ type Draft {
   section: Side? = none,
 }
 
+// The fields that the logs may have. The derived ones come after them.
+pub fn Machine.declared(self) -> [Field] { @fields[..@fields.count(field => not field.is_derived)] }
+
 pub fn Machine.address_of(self, step: Step) -> u64 {
   :number(address) = step.values[@address] else panic("a line with no address isn't a step")
   address
@@ -281,7 +284,7 @@ fn Draft.finish(self) -> TraceMap {
 
   kind = @fields.find_where(field => field.role is :kind)
   machine = Machine {
-    fields: @fields,
+    fields: @with_derived_fields(),
     address,
     kind,
     stack: @fields.find_where(field => field.role is :stack),
@@ -294,6 +297,20 @@ fn Draft.finish(self) -> TraceMap {
   }
 
   TraceMap { machine, layouts: @layouts }
+}
+
+// As timing, they're never a difference themselves.
+fn Draft.with_derived_fields(self) -> List<Field> {
+  var fields = @fields
+  for at, field in @fields {
+    if not @marks.any(mark => mark.field == at) { continue }
+    fields[at].timed_at = fields.size
+    for name in ["timed bits of {field.name}", "origin of {field.name}"] {
+      fields.push(Field { name, width: 64, role: :timing, is_derived: true })
+    }
+  }
+
+  fields
 }
 
 fn Draft.require_in_both_logs(self, at: Int) {

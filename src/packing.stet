@@ -15,6 +15,7 @@ pub type Packing {
   pub readonly slots: List<Slot>,
   pub readonly cycles: Size?,
   pub readonly row_size: Size,
+  pub readonly word_size: SlotSize,
 }
   claim @slots.size == @fields.size
   claim are_laid_out(@slots, @row_size)
@@ -51,7 +52,8 @@ pub fn Packing.new(fields: [Field], word_size: SlotSize = 8) -> Packing {
     row_size += size
   }
 
-  Packing { fields, slots, cycles: fields.find_where(field => field.role is :cycles), row_size }
+  cycles = fields.find_where(field => field.role is :cycles)
+  Packing { fields, slots, cycles, row_size, word_size }
 }
 
 // Many machines' mnemonics all have one size, and then rows needn't have room for more. A longer

@@ -70,7 +70,7 @@ fn diverged(machine: Machine, divergence: Divergence) -> Text {
     text.add("That's in the interrupt that begins at {lines_of(entries)}.\n")
   }
 
-  text.add("\n{step_table(machine.fields, divergence)}")
+  text.add("\n{step_table(machine.declared(), divergence)}")
   for suspect in divergence.suspects { text.add(last_writes(machine, divergence.steps, suspect)) }
   for side in Side.all {
     wait = divergence.waits.of(side) else continue

@@ -138,6 +138,7 @@ test "observing many steps at once is like observing each" (state: State, count:
   machine = maps.parse(plain_map(["a 8", "pc 16 address", "op text kind", "x 16"], rules)).machine
   var tape = Tape.new(Frozen.of(Packing.new(machine.fields))), plain = Writers.new(machine)
   var step = Step { line: 0, values: [:number(0), :number(0), :word("NOP"), :number(0)] }
+  step.values.grow_to(machine.fields.size, :number(0))
   for _ in 0..count {
     step.line += 1 + Int(Sim.below(50) == 0)
     step.values[1] = :number(u64(step.line))

@@ -1,0 +1,116 @@
+import sim
+import system { FakeDisk }
+import ./helpers { plain_map, trace_of }
+
+with Fs, Disk, FileInfo, FileControl = FakeDisk.new()
+
+// The timed bits of `v` in each line, as far as the lowest 8, and where they were written.
+fn timed_in(declaration: Str, rules: Str, log: Str) -> List<(u64, Int)?> {
+  fields = ["pc 16 address", "op text kind", "v {declaration}", "cyc 8 cycles"]
+  map = maps.parse(plain_map(fields.map(field => field[..]), rules))
+  var trace = trace_of(map, :emulator, log, max_handler: 100), found = List<(u64, Int)?>()
+  while trace.peek(found.size) is some(step) {
+    bits = timed.bits_in(map.machine.fields, step.value, 2) & 0xff
+    origin = timed.origin_in(map.machine.fields, step.value, 2)
+    found.push(if bits == 0 { none } else { (bits, origin) })
+  }
+
+  found
+}
+
+fn shown(declaration: Str, rules: Str, log: Str) -> Text {
+  timed_in(declaration, "timed v when op LDA\n{rules}", log)
+    .map(line => if line is some((bits, origin)) { "{bits.hex(2)}@{origin}" } else { "-" })
+    .join(" ")
+}
+
+test "what a marked step writes is timed until another step changes it" {
+  log = "1 NOP 5, 2 LDA 5, 3 NOP 5, 4 LDA 5, 5 NOP 5, 6 NOP 4, 7 NOP 5"
+  declaration = each("8", "text", "text flags")
+  expect shown(declaration, "", log) == "- - ff@2 ff@2 ff@4 - -"
+  expect shown(declaration, "state after", log) == "- ff@2 ff@2 ff@4 ff@4 - -"
+}
+
+test "in numeric flags, only the bits that change stop being timed" {
+  log = "1 LDA 80, 2 SEC 81, 3 CLC 80, 4 ORA 00, 5 PLP 00"
+  expect shown("8 flags", "state after\nwrites v PLP", log) == "ff@1 fe@1 fe@1 7e@1 -"
+}
+
+test "a step that's declared to write a value ends its being timed, unless it's marked" {
+  expect shown("8", "state after\nwrites v LDA AND", "1 LDA 5, 2 NOP 5, 3 AND 5") == "ff@1 ff@1 -"
+}
+
+test "nothing becomes timed where the field is unknown" {
+  expect shown("8", "state after", "1 NOP 5, 2 LDA ?, 3 NOP 5, 4 NOP 6") == "- - - -"
+  expect shown("8", "", "1 LDA 5, 2 NOP ?, 3 NOP 6") == "- - -"
+  expect shown("8", "state after", "1 LDA 5, 2 NOP ?, 3 NOP 5, 4 NOP ?, 5 NOP 6")
+    == "ff@1 ff@1 ff@1 ff@1 -"
+}
+
+table Holder | declaration: Str {
+  number     | "8"
+  flags      | "8 flags"
+  word       | "text"
+}
+
+data Line { number: Int, pc: Int, op: Text, value: Int?, cycles: Int }
+
+fn Line.is_marked(self) -> Bool {
+  @pc == 3 or @op == "LDA" or @op == "A_LONG_LOAD" or @cycles == 9
+}
+
+// Works out one bit of one line from the ticket's words, looking back from it.
+fn is_timed(lines: [Line], at: Int, bit: Int, holder: Holder, state: State) -> Bool {
+  var shown: Int? = none
+  for line in reverse 0..=at {
+    author = lines.get(line - Int(state is :before)) else return false
+    if lines[line].value is some(value) {
+      part = if holder is :flags { (value >> bit) & 1 } else { value }
+      if (shown else part) != part { return false }
+      if author.is_marked() { return true }
+      shown = part
+    }
+
+    if author.op == "AND" and not author.is_marked() { return false }
+  }
+
+  false
+}
+
+fn any_lines(count: Int) -> List<Line> {
+  var number = 0, value = 0
+  List.filled_by(count, _ => {
+    number += 1 + Int(Sim.below(40) == 0)
+    if Sim.below(5) == 0 { value = Sim.below(4) }
+    op = ["LDA", "LDA", "AND", "A_LONG_LOAD", "A_LONG_KIND"].get(Sim.below(40)) else "NOP"
+    known: Int? = if Sim.below(20) == 0 { none } else { value }
+    Line { number, pc: Sim.below(30), op, value: known, cycles: Sim.below(50) }
+  })
+}
+
+test "each line has the timed bits that looking back from it gives" (
+  holder: Holder,
+  state: State,
+  size: u8,
+) {
+  lines = any_lines(1 + Int(size))
+  var text = List<Text>.filled(lines[lines.size - 1].number, "")
+  spellings = ["0", "1", "2", if holder is :word { "A_LONG_VALUE" } else { "3" }]
+  for line in lines {
+    value = if line.value is some(known) { spellings[known] } else { "?" }
+    text[line.number - 1] = "{line.pc} {line.op} {value} {line.cycles}"
+  }
+
+  marks = "timed v when pc 3\ntimed v when op LDA A_LONG_LOAD\ntimed v when cyc 9"
+  found = timed_in(holder.declaration, "state {state.name}\nwrites v AND\n{marks}", text.join(","))
+  expect found.size == lines.size
+  for at, line in found {
+    for bit in 0..3 {
+      expect (((line?.0 else 0) >> bit) & 1 == 1) == is_timed(lines, at, bit, holder, state)
+    }
+
+    if line is some((_, origin)) {
+      expect origin == lines[..at + Int(state is :after)].last_where(it => it.is_marked())?.number
+    }
+  }
+}
