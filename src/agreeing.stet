@@ -62,7 +62,7 @@ fn Walk.compare_run(edit self, edit traces: Both<Trace>, edit level: Level) -> B
 
   runs = Both { emulator: traces.emulator.run(), reference: traces.reference.run() }
   if not @select_fields(runs) { return false }
-  var agreeing = @equal_steps(runs, 0, available), excused = List<(Int, Excuse)>()
+  var agreeing = @agreeing_steps(runs, 0, available), excused = List<(Int, Excuse)>()
 
   if level.inheritance is some(inheritance) {
     while agreeing < available and @excuse_at(runs, agreeing, inheritance) is some(excuse) {
@@ -74,7 +74,7 @@ fn Walk.compare_run(edit self, edit traces: Both<Trace>, edit level: Level) -> B
       // The report shows the first steps that have each excuse, so those aren't taken in bulk.
       if @seen.excused(excuse) is none { break }
       excused.push((agreeing, excuse))
-      agreeing = @equal_steps(runs, agreeing + 1, available)
+      agreeing = @agreeing_steps(runs, agreeing + 1, available)
     }
   }
 
@@ -87,6 +87,7 @@ fn Walk.compare_run(edit self, edit traces: Both<Trace>, edit level: Level) -> B
     if at < steps and edit @seen.excused(excuse) is some(counted) { counted.steps += 1 }
   }
 
+  @count_timed_in(runs, steps)
   level.history.add(traces, steps)
   level.agree()
   if level.handlers is none { @main_steps += steps }
@@ -164,7 +165,7 @@ fn Walk.excuse_at(self, runs: Both<Run>, at: Int, inheritance: Inheritance) -> E
       not is_unchecked_in(@machine.fields, inheritance, emulator, reference, done)
     }
 
-    if not @differs_in(runs, at, field) { continue }
+    if not @differs_in(runs, at, field) or @is_timed_in(runs, at, field) { continue }
     if (try @excuse_in(runs, at, field, inheritance)) is :unchecked { found = :unchecked }
   }
 
@@ -213,7 +214,9 @@ fn Walk.excuse_in(
     not is_unchecked_in(@machine.fields, inheritance, emulator, reference, field)
   }
 
-  inheritance.excuse(@machine.fields, field, source => {
-    Both { emulator: runs.emulator.value(at, source), reference: runs.reference.value(at, source) }
-  })
+  inheritance.excuse(@machine.fields, field, source => values_in_runs(runs, at, source))
+}
+
+fn values_in_runs(runs: Both<Run>, at: Int, field: Int) -> Both<Value> {
+  Both { emulator: runs.emulator.value(at, field), reference: runs.reference.value(at, field) }
 }

@@ -3,7 +3,7 @@
 // Steps are paired off while they agree, and a waiting loop is only looked for where they don't. An
 // interrupt's handler is set aside until the other log takes the same interrupt, and then the two
 // handlers are walked through in the same way.
-part agreeing, counting, folding, interrupts, lagging, last_polls
+part agreeing, counting, folding, interrupts, lagging, last_polls, passing_over
 
 import ./backlogs { Backlog, Parked }
 import ./drift { Drift, Run, Unsettled }
@@ -19,6 +19,7 @@ import ./selections { Selection }
 import ./shifts { Excuse, Inheritance }
 import ./tallies { Reason, Tally }
 import ./tapes { Fixed, Tape, fixed_in }
+import ./timed
 import ./traces { Handler, Trace }
 import ./values { Value, differ }
 
@@ -41,11 +42,11 @@ pub data Observations {
   largest_shift: Shift? = none,
   inherited: Excused? = none,
   unchecked: Excused? = none,
+  timed: Map<Int, Excused> = Map(),  // By field.
   drift: Drift = Drift.new(),
 }
 
-// Steps of shifted handlers that differed, and had the same excuse. A step is unchecked if any of
-// its values is.
+// Steps that differed, and had the same excuse. A step is unchecked if any of its values is.
 pub data Excused { steps: Int, first: Pair }
 
 fn Observations.excused(self, excuse: Excuse) -> edit Excused? {
@@ -65,7 +66,8 @@ type Walk {
   limits: Limits,
   pace: Pace,
   packing: Frozen<Packing>,
-  untimed: Selection,  // The fields that aren't timing.
+  untimed: Selection,        // The fields that aren't timing.
+  timed_fields: List<Size>,  // Those that steps are marked for.
   compared: Compared,
   seen: Observations,
   unsettled: Unsettled = Unsettled.new(),
@@ -158,7 +160,18 @@ pub fn compare(
   })
 
   compared = Compared { selection, fixed: Both { emulator: [], reference: [] }, skews: 0 }
-  var walk = Walk { machine, limits, pace, packing, untimed, compared, seen, backlogs }
+  timed_fields = machine.timed_fields()
+  var walk = Walk {
+    machine,
+    limits,
+    pace,
+    packing,
+    untimed,
+    timed_fields,
+    compared,
+    seen,
+    backlogs,
+  }
 
   var finding = walk.run(edit traces, walk.new_level()) catch Stop(stop) { stop.finding }
   lost =
@@ -203,6 +216,7 @@ fn Walk.run(edit self, edit traces: Both<Trace>, take level: Level) -> Finding {
 
     if @agreeing_pair(edit traces, level) is some(pair) {
       if @excuse_for(pair, level) is some(excuse) { @count_excused(pair, excuse) }
+      @count_timed(pair)
       prove @stays_complete(old self)
       around = Both {
         emulator: traces.emulator.neighborhood(),
@@ -252,7 +266,7 @@ fn Walk.differing(self, pair: Pair, level: Level) -> List<Int> {
   claim result.is_empty()
     == agree(@machine.fields, level.inheritance, pair.emulator.values, pair.reference.values)
 
-  found = differences(@machine.fields, pair.emulator.value, pair.reference.value)
+  found = @untimed_differences(pair)
   inheritance = level.inheritance else return found
   found.filter(
     field => inheritance.excuse(@machine.fields, field, at => values_in(pair, at)) is none
@@ -265,7 +279,7 @@ fn Walk.excuse_for(self, pair: Pair, level: Level) -> Excuse? {
     == is_unchecked(@machine.fields, level.inheritance, pair.emulator.values, pair.reference.values)
 
   inheritance = level.inheritance else return none
-  found = differences(@machine.fields, pair.emulator.value, pair.reference.value)
+  found = @untimed_differences(pair)
   if found.is_empty() { return none }
   has_unchecked = found.any(field => {
     inheritance.excuse(@machine.fields, field, at => values_in(pair, at)) is some(:unchecked)

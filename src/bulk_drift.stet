@@ -57,6 +57,8 @@ pub fn Run.packed(self, at: Int, slot: Slot) -> u64 { @tape.packed(@start + at, 
 
 pub fn Run.value(self, at: Int, field: Int) -> Value { @tape.value(@start + at, field) }
 
+pub fn Run.step(self, at: Int) -> Frozen<Step> { Frozen.of(@tape.step(@start + at)) }
+
 pub fn Run.stretch(self) -> read Stretch { @tape.stretch_at(@start) }
 
 fn Run.has(self, field: Int) -> Bool { @stretch().fixed_value(field) is none }
@@ -115,10 +117,7 @@ fn Drift.measure_cycles(
 fn Drift.keep_first(edit self, kind: Kind, runs: Both<Run>, at: Int, cycles: Both<u16>) {
   if @kinds[kind].first is not none { return }
   @kinds[kind].first = Sample {
-    steps: Both {
-      emulator: Frozen.of(runs.emulator.tape.step(runs.emulator.start + at)),
-      reference: Frozen.of(runs.reference.tape.step(runs.reference.start + at)),
-    },
+    steps: Both { emulator: runs.emulator.step(at), reference: runs.reference.step(at) },
     cycles: Both { emulator: u64(cycles.emulator), reference: u64(cycles.reference) },
   }
 }

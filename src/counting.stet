@@ -2,7 +2,8 @@
 // steps deserve the reason that it counts them under, if that's `compared` or `folded`.
 part of alignment
 
-// Both steps know the field, it isn't timing, their values differ, and no shift accounts for that.
+// Both steps know the field, it isn't timing, their values differ where they aren't timed in both,
+// and no shift accounts for that.
 spec fn really_differ(
   fields: [Field],
   inheritance: Inheritance?,
@@ -13,9 +14,19 @@ spec fn really_differ(
   0 <= field < fields.size
     and fields[field].role is not :cycles | :timing
     and differ(value_in(emulator, field), value_in(reference, field))
+    and not is_timed(fields, emulator, reference, field)
     and not (inheritance is some(shifted) and shifted.accounts_for(fields, field, at => {
       Both { emulator: value_in(emulator, at), reference: value_in(reference, at) }
     }))
+}
+
+// The values are the same, apart from bits that are timed in both steps.
+spec fn is_timed(fields: [Field], emulator: [Value], reference: [Value], field: Int) -> Bool {
+  timed.is_alike(
+    timed.bits_of(fields, emulator, field) & timed.bits_of(fields, reference, field),
+    value_in(emulator, field),
+    value_in(reference, field),
+  )
 }
 
 // A value differs, and is excused only as a possible copy of one that a log lacks.
@@ -37,6 +48,7 @@ spec fn is_unchecked_in(
   field: Int,
 ) -> Bool {
   differ(value_in(emulator, field), value_in(reference, field))
+    and not is_timed(fields, emulator, reference, field)
     and shifted.accounts_for(fields, field, at => {
       Both { emulator: value_in(emulator, at), reference: value_in(reference, at) }
     })

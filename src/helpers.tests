@@ -1,6 +1,6 @@
 // Compares logs that are written out in a test.
 import io
-import ./alignment { Limits, Outcome, Pace }
+import ./alignment { Excused, Limits, Outcome, Pace }
 import ./fields { Both, Limit, Side }
 import ./logs { Log }
 import ./maps { TraceMap }
@@ -85,4 +85,15 @@ pub fn brief(outcome: Outcome) -> Text {
 
 pub fn counts(outcome: Outcome, reason: Reason) -> (Int, Int) {
   (outcome.seen.tallies.emulator.count(reason), outcome.seen.tallies.reference.count(reason))
+}
+
+// For each field that was passed over as timed, the number of steps and the lines of the first.
+pub fn timed_counts(outcome: Outcome) -> Text {
+  fields = outcome.seen.timed.keys().sorted()
+  lines = fields.map(field => {
+    Excused { steps, first } = outcome.seen.timed[field]
+    "field {field} in {steps} from {first.emulator.line}/{first.reference.line}"
+  })
+
+  lines.join(", ")
 }

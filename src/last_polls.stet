@@ -121,20 +121,24 @@ fn Walk.fold_last_pass(edit self, edit traces: Both<Trace>, last: LastPass, edit
 
     pair = Both.led_by(side, step, copy partner)
     if @excuse_for(pair, level) is some(:unchecked) { @count_excused(pair, :unchecked) }
+    @count_timed(pair)
     @pass_in_exchange(edit trace, side, partner, level)
   }
 
   @note_passes(side, steps, 1, steps, edit level)
 }
 
-// The steps that had been paired are to be folded, so they no longer count as unchecked. The
-// history still has any that were folded like that before, and those mustn't be taken back twice.
+// The steps that had been paired are to be folded, so they no longer count as unchecked or
+// timed. The history still has any that were folded like that before, and those mustn't be taken
+// back twice.
 fn Walk.unpair(edit self, last: LastPass, edit level: Level) {
   end = level.history.tapes.emulator.end
   for at, partner in last.partners {
     pair = Both.led_by(last.wait.side, copy last.wait.steps[at], copy partner)
     is_paired = end - last.partners.size + at >= level.unpaired_to
-    if is_paired and @excuse_for(pair, level) is some(:unchecked) { @uncount_unchecked() }
+    if not is_paired { continue }
+    if @excuse_for(pair, level) is some(:unchecked) { @uncount_unchecked() }
+    @count_timed(pair, -1)
   }
 
   level.unpaired_to = end

@@ -48,6 +48,15 @@ type Draft {
 // The fields that the logs may have. The derived ones come after them.
 pub fn Machine.declared(self) -> [Field] { @fields[..@fields.count(field => not field.is_derived)] }
 
+pub fn Machine.timed_fields(self) -> List<Size> {
+  var found = List<Size>()
+  for at, field in @fields {
+    if field.timed_at is not none { found.push(at) }
+  }
+
+  found
+}
+
 pub fn Machine.address_of(self, step: Step) -> u64 {
   :number(address) = step.values[@address] else panic("a line with no address isn't a step")
   address

@@ -168,6 +168,7 @@ pub fn damage(found: Finding, side: Side, trace: Trace) -> Text {
 pub fn timing(machine: Machine, seen: Observations) -> Text {
   section("Cycle drift", drift_table(machine, seen.drift))
     + section("Other timing", skew_list(machine.fields, seen.drift))
+    + section("Timed values", timed_list(machine.fields, seen.timed))
     + section("Extra passes of waiting loops", loop_table(machine, seen.folded_passes))
     + section("Interrupts", interrupt_summary(seen))
 }
@@ -209,11 +210,18 @@ fn kind_name(machine: Machine, kind: Kind) -> Text {
 }
 
 fn skew_list(fields: [Field], drift: Drift) -> Text {
-  lines = drift.skews.map((at, skew) => {
-    "{fields[at].name} differs in {skew.steps.with_noun("step")}, first at {lines_of(skew.first)}"
-  })
+  drift.skews.map((at, skew) => differs_in(fields[at], skew.steps, skew.first)).join("\n")
+}
 
-  lines.join("\n")
+fn timed_list(fields: [Field], timed: Map<Int, Excused>) -> Text {
+  timed.keys()
+    .sorted()
+    .map(at => differs_in(fields[at], timed[at].steps, timed[at].first))
+    .join("\n")
+}
+
+fn differs_in(field: Field, steps: Int, first: Pair) -> Text {
+  "{field.name} differs in {steps.with_noun("step")}, first at {lines_of(first)}"
 }
 
 fn interrupt_summary(seen: Observations) -> Text {

@@ -2,14 +2,35 @@
 //
 // A step carries this in two derived fields for each field that can be timed. They have the bits
 // that are timed, and the line of the marked step that last wrote it. See tracking.stet.
-import ./fields { Field, Step }
+import ./fields { Both, Field, Step }
+import ./values { Value, differ }
 
 // Anything but numeric flags is either timed in all of these or not at all.
 pub const all_bits = u64.max_value()
 
+pub spec fn bits_of(fields: [Field], values: [Value], field: Int) -> u64 {
+  if fields.get(field)?.timed_at is some(at) and values.get(at) is some(:number(bits)) {
+    bits
+  } else {
+    0
+  }
+}
+
+pub spec fn is_alike(left_out: u64, a: Value, b: Value) -> Bool {
+  a == b
+    or left_out == u64.max_value()
+    or (a is :number(x) and b is :number(y) and x | left_out == y | left_out)
+}
+
 pub fn bits_in(fields: [Field], step: Step, field: Int) -> u64 {
+  claim result == bits_of(fields, step.values, field)
+
   at = fields[field].timed_at else return 0
-  if step.values[at] is :number(bits) { bits } else { 0 }
+  as_bits(step.values[at])
+}
+
+fn as_bits(value: Value) -> u64 {
+  if value is :number(bits) { bits } else { 0 }
 }
 
 // The line of the marked step that last wrote a value which is timed.
@@ -17,4 +38,28 @@ pub fn origin_in(fields: [Field], step: Step, field: Int) -> Int {
   at = fields[field].timed_at else panic("only a marked field is timed")
   :number(line) = step.values[at + 1] else panic("a derived field is a number")
   Int(line)
+}
+
+// Here an unknown value only equals another unknown, unless every bit is left out.
+pub fn is_same_but_for(bits: u64, a: Value, b: Value) -> Bool {
+  claim result == is_alike(bits, a, b)
+
+  if a is :number(x) and b is :number(y) {
+    (x ^ y) & ~bits == 0
+  } else {
+    bits == all_bits or a == b
+  }
+}
+
+// Whether the field differs in two steps, but only where it's timed in both. `values_of` gives
+// their values in a field.
+pub inline fn explains(fields: [Field], field: Int, values_of: fn(Int) -> Both<Value>) -> Bool {
+  at = fields[field].timed_at else return false
+  (now, bits) = (values_of(field), values_of(at))
+  differ(now.emulator, now.reference)
+    and is_same_but_for(
+      as_bits(bits.emulator) & as_bits(bits.reference),
+      now.emulator,
+      now.reference,
+    )
 }

@@ -27,12 +27,12 @@ pub type Tracker {
 
 // Returns none if nothing is marked.
 pub fn Tracker.of(machine: Machine) -> Tracker? {
-  rules = List.filled_by(machine.fields.size, field => Rule.of(machine, field)).filter_map(it => it)
+  rules = machine.timed_fields().map(field => Rule.of(machine, field))
   if rules.is_empty() { return none }
   Tracker { state: machine.state, tracks: rules.map(_ => Track {}), rules }
 }
 
-fn Rule.of(machine: Machine, field: Size) -> Rule? {
+fn Rule.of(machine: Machine, field: Size) -> Rule {
   Field { timed_at, role, width, .. } = machine.fields[field]
   var writes = machine.kind.map(kind => Signs.new(kind))
   for kind, written in machine.writes {
@@ -41,7 +41,7 @@ fn Rule.of(machine: Machine, field: Size) -> Rule? {
 
   Rule {
     field,
-    timed_at: try timed_at,
+    timed_at: timed_at else panic("a timed field has derived ones"),
     is_bitwise: role is :flags and width is not none,
     marks: machine.marks.filter(mark => mark.field == field).map(mark => mark.signs),
     writes,

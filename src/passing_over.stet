@@ -1,0 +1,67 @@
+// How the walk passes over differences that are timed in both logs, and counts them.
+part of alignment
+
+// The fields whose values differ, apart from those that are passed over as timed.
+fn Walk.untimed_differences(self, pair: Pair) -> List<Int> {
+  var found = differences(@machine.fields, pair.emulator.value, pair.reference.value)
+  found.retain(field => not timed.explains(@machine.fields, field, at => values_in(pair, at)))
+  found
+}
+
+// Counts two steps that agree. With a `change` of -1, it takes that back.
+fn Walk.count_timed(edit self, pair: Pair, change: Int = 1) {
+  for field in @timed_fields {
+    if not timed.explains(@machine.fields, field, at => values_in(pair, at)) { continue }
+    edit counted = @seen.timed.get_or_insert(field, Excused { steps: 0, first: pair })
+    counted.steps += change
+    if counted.steps == 0 { _ = @seen.timed.swap_remove(field) }
+  }
+}
+
+// Counts the first steps of two runs, which agree.
+fn Walk.count_timed_in(edit self, runs: Both<Run>, steps: Size) {
+  for field in @timed_fields {
+    var count = 0, first: Int? = none
+    for at in 0..steps {
+      if not @differs_in(runs, at, field) { continue }
+      if not @is_timed_in(runs, at, field) { continue }
+      count += 1
+      first = first else at
+    }
+
+    at = first else continue
+    edit counted = @seen.timed.get_or_insert_by(field, () => Excused {
+      steps: 0,
+      first: Both { emulator: runs.emulator.step(at), reference: runs.reference.step(at) },
+    })
+
+    counted.steps += count
+  }
+}
+
+// The first position in `from..to` where the runs differ other than as timed, or else `to`.
+fn Walk.agreeing_steps(self, runs: Both<Run>, from: Int, to: Int) -> Int {
+  proved require 0 <= from and @has_selected(runs, to)
+  claim from <= result <= to
+  claim every at in from..result { @runs_agree_at(runs, none, at) }
+
+  var end = @equal_steps(runs, from, to)
+  if @timed_fields.is_empty() { return end }
+  while end < to and @differs_only_as_timed(runs, end) { end = @equal_steps(runs, end + 1, to) }
+  end
+}
+
+fn Walk.differs_only_as_timed(self, runs: Both<Run>, at: Int) -> Bool {
+  proved require 0 <= at and @has_selected(runs, at + 1)
+  claim if result { @runs_agree_at(runs, none, at) }
+
+  for field in 0..@machine.fields.size {
+    if @differs_in(runs, at, field) and not @is_timed_in(runs, at, field) { return false }
+  }
+
+  true
+}
+
+inline fn Walk.is_timed_in(self, runs: Both<Run>, at: Int, field: Size) -> Bool {
+  timed.explains(@machine.fields, field, source => values_in_runs(runs, at, source))
+}
