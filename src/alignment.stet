@@ -66,7 +66,7 @@ type Walk {
   limits: Limits,
   pace: Pace,
   packing: Frozen<Packing>,
-  untimed: Selection,        // The fields that aren't timing.
+  untimed: Selection,        // The fields that aren't timing, and which of their bits are timed.
   timed_fields: List<Size>,  // Those that steps are marked for.
   compared: Compared,
   seen: Observations,
@@ -154,7 +154,10 @@ pub fn compare(
 
   backlogs = Both { emulator: Backlog.new(), reference: Backlog.new() }
   packing = copy traces.emulator.tape.packing
-  untimed = Selection.of(packing.value, field => not machine.fields[field].role.is_timing)
+  untimed = Selection.of(packing.value, field => {
+    not machine.fields[field].role.is_timing or machine.fields.any(each => each.timed_at == field)
+  })
+
   selection = Selection.of(packing.value, field => {
     not (machine.fields[field].role.is_timing and machine.fields[field].is_derived)
   })
@@ -355,12 +358,19 @@ fn Walk.overrun_after(self, pass: Pass, level: Level) -> Overrun {
   }
 
   is_idle = loops.is_idle(@machine.fields, pass.steps[0].value, pass.steps)
+    and not @ends_timed_value(pass, level.history)
   if not is_idle and @backlogs.of(ended).count() == 0 { overrun.may_be_work = true }
   overrun
 }
 
+fn Walk.ends_timed_value(self, pass: Pass, history: History) -> Bool {
+  if @timed_fields.is_empty() { return false }
+  tape = history.tapes.of(pass.side)
+  loops.ends_timed_value(@machine.fields, tape.step(tape.end - 1), pass.steps)
+}
+
 fn Walk.is_back_at(self, waiting: Waiting, step: Frozen<Step>) -> Bool {
-  loops.is_same_but_for_timing(@machine.fields, step.value, waiting.from.value)
+  loops.is_same_but_for_timing(@machine.fields, waiting.from.value, step.value)
 }
 
 // The traces can't be lined up any further, and this says why.

@@ -280,7 +280,7 @@ inline fn Walk.may_come_back(
   for at, field in @machine.fields {
     is_same = trace.tape.packed(trace.passed + last, slots[at])
       == history.packed(history.end - 1, slots[at])
-    if field.role.is_state and not is_same { return false }
+    if field.role.is_state and not is_same and field.timed_at is none { return false }
   }
 
   true

@@ -87,7 +87,7 @@ fn Walk.overlap(
   for back in 1..=min(pass.size, history.size) {
     (step, pair) = (pass[pass.size - back], history[history.size - back])
     if not @would_agree(side, step, pair.of(side.other()), level) { break }
-    if not loops.is_same_but_for_timing(@machine.fields, step.value, pair.of(side).value) {
+    if not loops.is_same_but_for_timing(@machine.fields, pair.of(side).value, step.value) {
       overlap = back
     }
   }

@@ -5,6 +5,7 @@
 import ./fields { Field, Pair, Side, Step }
 import ./hidden_counts { counts_thrice, is_counting }
 import ./maps { Machine }
+import ./timed
 import ./values { Value, differ }
 
 // How many passes of the history can bear on whether one is a wait.
@@ -18,20 +19,20 @@ pub fn Folded.of(machine: Machine, side: Side, pass: [Frozen<Step>]) -> Folded {
   Folded { side, address, size: pass.size }
 }
 
-spec fn is_same_in(field: Int, a: [Value], b: [Value]) -> Bool {
-  0 <= field < min(a.size, b.size) and a[field] == b[field]
+spec fn is_same_in(fields: [Field], field: Int, a: [Value], b: [Value]) -> Bool {
+  0 <= field < a.size and timed.is_kept(fields, field, a[field], b)
 }
 
-// The same address, kind and values.
+// The same address, kind and values, apart from what's timed in `b`.
 pub spec fn is_repeat(fields: [Field], a: [Value], b: [Value]) -> Bool {
   every at in 0..fields.size {
-    if fields[at].role is not :cycles | :timing { is_same_in(at, a, b) }
+    if fields[at].role is not :cycles | :timing { is_same_in(fields, at, a, b) }
   }
 }
 
 pub spec fn changes_nothing(fields: [Field], a: Step, b: Step) -> Bool {
   every at in 0..fields.size {
-    if fields[at].role is :value | :flags | :stack { is_same_in(at, a.values, b.values) }
+    if fields[at].role is :value | :flags | :stack { is_same_in(fields, at, a.values, b.values) }
   }
 }
 
@@ -108,11 +109,14 @@ spec fn counts_unseen(
 }
 
 // Here an unknown value only equals another unknown, so a line that logs a store isn't idle.
-pub fn is_same_but_for_timing(fields: [Field], a: Step, b: Step) -> Bool {
-  claim result == is_repeat(fields, a.values, b.values)
+// What's timed in the later step counts as timing.
+pub fn is_same_but_for_timing(fields: [Field], earlier: Step, later: Step) -> Bool {
+  claim result == is_repeat(fields, earlier.values, later.values)
 
   for at, field in fields {
-    if not field.role.is_timing and a.values[at] != b.values[at] { return false }
+    if not field.role.is_timing and not timed.keeps(fields, at, earlier.values[at], later) {
+      return false
+    }
   }
 
   true
@@ -122,7 +126,7 @@ fn holds_same_state(fields: [Field], a: Step, b: Step) -> Bool {
   claim result == changes_nothing(fields, a, b)
 
   for at, field in fields {
-    if field.role.is_state and a.values[at] != b.values[at] { return false }
+    if field.role.is_state and not timed.keeps(fields, at, a.values[at], b) { return false }
   }
 
   true
@@ -132,6 +136,20 @@ pub fn is_idle(fields: [Field], start: Step, pass: [Frozen<Step>]) -> Bool {
   claim result == every step in pass { changes_nothing(fields, start, step.value) }
 
   pass.all(step => holds_same_state(fields, start, step.value))
+}
+
+// Whether a step that isn't marked writes over a timed value. `start` comes before the pass.
+pub fn ends_timed_value(fields: [Field], start: Step, pass: [Frozen<Step>]) -> Bool {
+  for at, step in pass {
+    previous = if at == 0 { start } else { pass[at - 1].value }
+    for field in 0..fields.size {
+      if timed.bits_in(fields, previous, field) & ~timed.bits_in(fields, step.value, field) != 0 {
+        return true
+      }
+    }
+  }
+
+  false
 }
 
 // `next` follows the pass in its log, and the other log goes on with `ahead`.
@@ -146,23 +164,30 @@ pub fn is_waiting(
 ) -> Bool {
   require pass.size > 0
 
-  // The pass ends with every value as it was when the logs last agreed.
+  // The pass ends with every value that isn't timed as it was when the logs last agreed.
   claim if result {
     history.size > 0 and every at, field in machine.fields {
       if field.role is :value | :flags | :stack {
-        pass[pass.size - 1].values[at] == history[history.size - 1].of(side).values[at]
+        start = history[history.size - 1].of(side).values[at]
+        timed.is_kept(machine.fields, at, start, pass[pass.size - 1].values)
       }
     }
   }
 
-  // Folding hides no value: each was also in the last step that agreed, or in that a pass earlier.
+  // Folding hides no value that isn't timed: each was also in the last step that agreed, or in that
+  // a pass earlier.
   claim if result {
     every index, step in pass {
       every at, field in machine.fields {
         if field.role is :value | :flags | :stack {
-          step.values[at] == history[history.size - 1].of(side).values[at]
+          is_same_in(machine.fields, at, history[history.size - 1].of(side).values, step.values)
             or (pass.size <= history.size
-              and step.values[at] == history[history.size - pass.size + index].of(side).values[at])
+              and is_same_in(
+                machine.fields,
+                at,
+                history[history.size - pass.size + index].of(side).values,
+                step.values,
+              ))
         }
       }
     }

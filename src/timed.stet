@@ -22,6 +22,10 @@ pub spec fn is_alike(left_out: u64, a: Value, b: Value) -> Bool {
     or (a is :number(x) and b is :number(y) and x | left_out == y | left_out)
 }
 
+pub spec fn is_kept(fields: [Field], field: Int, earlier: Value, later: [Value]) -> Bool {
+  later.get(field) is some(value) and is_alike(bits_of(fields, later, field), earlier, value)
+}
+
 pub fn bits_in(fields: [Field], step: Step, field: Int) -> u64 {
   claim result == bits_of(fields, step.values, field)
 
@@ -62,4 +66,14 @@ pub inline fn explains(fields: [Field], field: Int, values_of: fn(Int) -> Both<V
       now.emulator,
       now.reference,
     )
+}
+
+// Whether a later step of the same log has this value in the field, apart from what's timed in it.
+// What isn't has to be as it was, even if it was timed then, since another step may have changed
+// it.
+pub inline fn keeps(fields: [Field], field: Int, earlier: Value, later: Step) -> Bool {
+  claim result == is_kept(fields, field, earlier, later.values)
+
+  earlier == later.values[field]
+    or is_same_but_for(bits_in(fields, later, field), earlier, later.values[field])
 }

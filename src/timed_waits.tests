@@ -1,0 +1,89 @@
+// Waits that read or count timed values.
+import system { FakeDisk }
+import ./alignment { Outcome }
+import ./helpers { brief, compare_logs, counts, plain_map, timed_counts }
+
+with Fs, Disk, FileInfo, FileControl = FakeDisk.new()
+
+fn walk(marks: Str, emulator: Str, reference: Str) -> Outcome {
+  compare_logs(plain_map(["pc 16 address", "a 8", "x 8", "p 8 flags"], marks), emulator, reference)
+}
+
+// The finding, and how many steps of each log were folded.
+fn folding(marks: Str, emulator: Str, reference: Str) -> Text {
+  outcome = walk(marks, emulator, reference)
+  (own, other) = counts(outcome, :folded)
+  "{brief(outcome)}, folding {own}/{other}"
+}
+
+const reads = "timed a when pc 2"
+
+test "a wait is folded though each pass reads a new value" {
+  short = "1 0, 2 0, 3 8E, 2 8E, 3 90, 4 90"
+  long = "1 0, 2 0, 3 8B, 2 8B, 3 8C, 2 8C, 3 8D, 2 8D, 3 8E, 2 8E, 3 90, 4 90"
+  expect folding(reads, short, long) == "agreed, folding 0/6"
+  expect folding(reads, long, short) == "agreed, folding 6/0"
+  expect folding("", long, short) == "fields [1] at 3/3, folding 0/0"
+}
+
+test "a wait is folded though the other log's first poll succeeded" {
+  expect folding(reads, "1 7, 2 7, 3 80, 4 80", "1 7, 2 7, 3 0, 2 0, 3 1, 2 1, 3 80, 4 80")
+    == "agreed, folding 0/4"
+
+  // Each pass begins by loading 1, to write to the device.
+  marks = "timed a when pc 3"
+  expect folding(marks, "1 7, 2 7, 3 1, 4 80, 5 80", "1 7, 2 7, 3 1, 4 0, 2 0, 3 1, 4 80, 5 80")
+    == "agreed, folding 0/3"
+}
+
+test "a wait that only one log enters is folded, and what it leaves is only timed there" {
+  marks = "state after\ntimed x when pc 3"
+  (short, long) = ("1 0 0, 2 0 0, 4 0", "1 0 0, 2 0 0, 3 0 1, 2 0 1, 3 0 2, 2 0 2, 4 0")
+  expect folding(marks, "{short} 9", "{long} 9") == "agreed, folding 0/4"
+  expect folding(marks, "{short} 0", "{long} 2") == "fields [2] at 3/7, folding 0/4"
+}
+
+test "a loop isn't folded if it changes anything else" {
+  expect folding(reads, "2 0 0, 3 80 0, 4 80 0", "2 0 0, 3 0 0, 2 0 1, 3 80 1, 4 80 1")
+    == "fields [0, 2] at 3/3, folding 0/0"
+}
+
+test "a loop isn't folded if it counts in the same field between its timed values" {
+  marks = "state after\n{reads}"
+  expect folding(marks, "1 1, 2 80, 3 80, 4 80", "1 1, 2 0, 3 0, 1 2, 2 80, 3 80, 4 80")
+    == "fields [0, 1] at 4/4, folding 0/0"
+}
+
+test "a loop isn't folded if another step changes a flag for good" {
+  marks = "state after\ntimed p when pc 1"
+  expect folding(marks, "1 0 0 0, 2 0 0 0, 4 0 0 0", "1 0 0 0, 2 0 0 0, 3 0 0 1, 2 0 0 1, 4 0 0 1")
+    == "fields [0, 3] at 3/3, folding 0/0"
+}
+
+test "a value that's only shown where it's read may be timed" {
+  marks = "state after\n{reads}"
+  expect folding(marks, "1 ?, 2 80, 3 ?, 4 ?", "1 ?, 2 0, 3 ?, 2 1, 3 ?, 2 80, 3 ?, 4 ?")
+    == "agreed, folding 0/4"
+}
+
+test "a log may end in a wait that changes only timed values, but not in a loop that changes others" {
+  expect brief(walk(reads, "2 0, 3 5", "2 0, 3 1, 2 1, 3 2, 2 2, 3 3")) == "agreed"
+
+  // This round loads 0 after the timed value, wherever the shorter log ends in it.
+  rounds = [
+    "1 0", "2 0", "3 5", "4 0", "2 0", "3 6", "4 0", "2 0", "3 7", "4 0", "2 0", "3 8", "4 0",
+  ]
+  size = each(4..7)
+  expect brief(walk(reads, rounds[..size].join(","), rounds[..size + 6].join(",")))
+    == "emulator ended before {size + 1}"
+}
+
+test "a last poll that's paired afresh is counted in place of the one that's folded" {
+  // The poll loads a, which the emulator's log lacks. Before it, x is read from a timer.
+  marks = "state after\ntimed x when pc 3"
+  emulator = "1 ? 0, 2 ? 0, 3 ? 4, 4 ? 4, 2 ? 4, 3 ? 5, 4 ? 5, 5 ? 0"
+  start = "1 0 0, 2 0 0, 3 0 4, 4 0 4, 2 0 4"
+  outcome = walk(marks, emulator, "{start}, 3 0 6, 4 0 6, 2 80 6, 3 80 5, 4 80 5, 5 80 0")
+  expect brief(outcome) == "agreed" and counts(outcome, :folded) == (0, 3)
+  expect timed_counts(outcome) == "field 2 in 1 from 5/8"
+}
