@@ -6,6 +6,7 @@ part proofs/hidden_counts
 
 import ./fields { Field, Pair, Side, Step }
 import ./maps { Machine }
+import ./timed
 import ./values { Value, differ }
 
 pub const counting_passes = 3
@@ -51,9 +52,9 @@ pub spec fn counts_thrice(
       history[at].of(side.other()).values.get(machine.address)
         == pass[(at - history.size).floor_mod(size)].values.get(machine.address)
     })
-    and is_new(history, side, ahead, field, shown, size)
-    and is_new(history, side, ahead, field, shown + size, size)
-    and is_new(history, side, ahead, field, shown + 2 * size, size)
+    and is_new(machine.fields, history, side, ahead, field, shown, size)
+    and is_new(machine.fields, history, side, ahead, field, shown + size, size)
+    and is_new(machine.fields, history, side, ahead, field, shown + 2 * size, size)
 }
 
 spec fn is_one_round(machine: Machine, pass: [Frozen<Step>]) -> Bool {
@@ -65,7 +66,9 @@ spec fn is_one_round(machine: Machine, pass: [Frozen<Step>]) -> Bool {
 }
 
 // The line's value differs from that on the line before, and isn't what was there a pass earlier.
+// What's timed in it counts for neither.
 spec fn is_new(
+  fields: [Field],
   history: Deque<Pair>,
   side: Side,
   ahead: [Frozen<Step>],
@@ -73,10 +76,29 @@ spec fn is_new(
   at: Int,
   size: Int,
 ) -> Bool {
-  line_at(history, side, ahead, at)?.values.get(field) is some(value)
-    and line_at(history, side, ahead, at - 1)?.values.get(field) is some(previous)
+  is_new_beside(
+    fields,
+    field,
+    line_at(history, side, ahead, at),
+    line_at(history, side, ahead, at - 1),
+    line_at(history, side, ahead, at - size),
+  )
+}
+
+spec fn is_new_beside(
+  fields: [Field],
+  field: Int,
+  line: Frozen<Step>?,
+  before: Frozen<Step>?,
+  pass_earlier: Frozen<Step>?,
+) -> Bool {
+  line is some(step)
+    and step.values.get(field) is some(value)
+    and before?.values.get(field) is some(previous)
     and differ(previous, value)
-    and line_at(history, side, ahead, at - size)?.values.get(field) != value
+    and not timed.is_kept(fields, field, previous, step.values)
+    and not (pass_earlier?.values.get(field) is some(earlier)
+      and timed.is_kept(fields, field, earlier, step.values))
 }
 
 pub fn lacks_a_value(fields: [Field], pass: [Frozen<Step>]) -> Bool {
@@ -204,7 +226,8 @@ fn Laps.counts(self, machine: Machine, field: Int, reach: Reach) -> Bool {
   false
 }
 
-// Whether a step in `from..to` changes the field, and not to what it did a pass earlier.
+// Whether a step in `from..to` changes the field, and not to what it did a pass earlier or to a
+// timed value.
 fn Laps.has_new_value(self, machine: Machine, field: Int, from: Size, to: Int) -> Bool {
   claim every at in from..min(to, @end) {
     if @shows_new(machine, field, at) { result }
@@ -212,9 +235,11 @@ fn Laps.has_new_value(self, machine: Machine, field: Int, from: Size, to: Int) -
 
   for at in from..min(to, @end) {
     line = at + Int(machine.state is :before)  // The one that shows what the step wrote.
-    value = @steps.get(line)?.values[field] else return false
-    is_repeat = at - @size >= @start and @steps[line - @size].values[field] == value
-    if value.is_known() and not is_repeat and @last_known(field, line) != value { return true }
+    step = @steps.get(line)?.value else return false
+    is_repeat = at - @size >= @start
+      and timed.keeps(machine.fields, field, @steps[line - @size].values[field], step)
+    if not step.values[field].is_known() or is_repeat { continue }
+    if not timed.keeps(machine.fields, field, @last_known(field, line), step) { return true }
   }
 
   false

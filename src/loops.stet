@@ -86,7 +86,8 @@ spec fn lacks_nothing(fields: [Field], history: Deque<Pair>, side: Side) -> Bool
 }
 
 // The logs have gone round together twice, and the other one's value in a field that this one lacks
-// changed both times. A wait may change it once as it begins, or once as it ends.
+// changed both times, in what isn't timed. A wait may change it once as it begins, or once as it
+// ends.
 spec fn counts_unseen(
   machine: Machine,
   history: Deque<Pair>,
@@ -97,15 +98,20 @@ spec fn counts_unseen(
   if pass.size == 0 or history.size <= 2 * pass.size { return false }
   first = history[history.size - 1 - 2 * pass.size]
   second = history[history.size - 1 - pass.size]
+  (middle, last) =
+    (second.of(side.other()).values, history[history.size - 1].of(side.other()).values)
+  left_out =
+    timed.bits_of(machine.fields, middle, field) | timed.bits_of(machine.fields, last, field)
   is_same_place(machine, first.emulator.value, second.emulator.value)
     and is_same_place(machine, second.emulator.value, history[history.size - 1].emulator.value)
     and is_same_place(machine, second.of(side).value, pass[pass.size - 1].value)
     and machine.fields.get(field)?.role is some(:value | :flags | :stack)
     and second.of(side).values.get(field) is some(:unknown)
     and first.of(side.other()).values.get(field) is some(earlier)
-    and second.of(side.other()).values.get(field) is some(later)
+    and middle.get(field) is some(later)
     and differ(earlier, later)
-    and history[history.size - 1].of(side.other()).values.get(field) != later
+    and not timed.is_kept(machine.fields, field, earlier, middle)
+    and not (last.get(field) is some(latest) and timed.is_alike(left_out, later, latest))
 }
 
 // Here an unknown value only equals another unknown, so a line that logs a store isn't idle.
@@ -291,7 +297,7 @@ fn repeats_history(
 
 // A loop that counts in a field that this log lacks looks idle, but the other log gives it away.
 // This judges by the last pass before the one in which the other log left the loop, if there is
-// one, since the value that's waited for changes in that.
+// one, since the value that's waited for changes in that. What's timed there is no change.
 //
 // A wait's first pass overwrites what was there before. So a change doesn't count if the next pass
 // keeps the new value. Nor does one from the first pass if the loop `is_known_wait`, from having
@@ -342,13 +348,20 @@ fn other_log_shows_change(
         is_known_wait or at < end - 1 or not counts_unseen(machine, history, side, pass, done)
       }
 
-      value = later.values[position]
-      if has_next_pass and history[to + size].of(side.other()).values[position] == value {
+      is_hidden = field.role.is_state and not own.values[position].is_known()
+      if not is_hidden
+          or not timed.changes(machine.fields, position, earlier.values[position], later.value) {
         continue
       }
 
-      is_hidden = field.role.is_state and not own.values[position].is_known()
-      if is_hidden and differ(earlier.values[position], value) { return true }
+      if not has_next_pass { return true }
+
+      next = history[to + size].of(side.other()).value
+      left_out = timed.bits_in(machine.fields, later.value, position)
+        | timed.bits_in(machine.fields, next, position)
+      if not timed.is_same_but_for(left_out, later.values[position], next.values[position]) {
+        return true
+      }
     }
   }
 

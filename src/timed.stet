@@ -77,3 +77,8 @@ pub inline fn keeps(fields: [Field], field: Int, earlier: Value, later: Step) ->
   earlier == later.values[field]
     or is_same_but_for(bits_in(fields, later, field), earlier, later.values[field])
 }
+
+// Both values are known, and the later isn't kept.
+pub inline fn changes(fields: [Field], field: Int, earlier: Value, later: Step) -> Bool {
+  differ(earlier, later.values[field]) and not keeps(fields, field, earlier, later)
+}

@@ -1,6 +1,7 @@
 // Waits that read or count timed values.
 import system { FakeDisk }
 import ./alignment { Outcome }
+import ./maps { State }
 import ./helpers { brief, compare_logs, counts, plain_map, timed_counts }
 
 with Fs, Disk, FileInfo, FileControl = FakeDisk.new()
@@ -58,6 +59,40 @@ test "a loop isn't folded if another step changes a flag for good" {
   marks = "state after\ntimed p when pc 1"
   expect folding(marks, "1 0 0 0, 2 0 0 0, 4 0 0 0", "1 0 0 0, 2 0 0 0, 3 0 0 1, 2 0 0 1, 4 0 0 1")
     == "fields [0, 3] at 3/3, folding 0/0"
+}
+
+// Each pass counts in x, at the address 2, and in the flags.
+fn counting(passes: Int, state: State, shows: Bool, flag_step: Int = 2) -> Text {
+  var lines = List<Text>(), x = 0, p = 0
+  for pc in [1] + List.filled(passes, [2, 3, 4]).flat_map(pass => pass[..]) + [5] {
+    before = "{x} {p}"
+    x += Int(pc == 2)
+    p += Int(pc == flag_step)
+    lines.push(
+      "{pc} 0 {if not shows { "? ?" } else if state is :before { before } else { "{x} {p}" }}"
+    )
+  }
+
+  lines.join(",")
+}
+
+test "a timed count is no work, though only the other log has its field" {
+  (state, passes) = (each(State.all), each(1..6))
+  (blind, sighted) =
+    (counting(passes + 2, state, shows: false), counting(passes, state, shows: true))
+  marks = "state {state.name}\ntimed x when pc 2\ntimed p when pc 2"
+  expect folding(marks, blind, sighted) == "agreed, folding 6/0"
+  expect folding(marks, sighted, blind) == "agreed, folding 0/6"
+  expect folding(marks, counting(1, state, shows: false), counting(passes + 1, state, shows: true))
+    == "agreed, folding 0/{3 * passes}"
+}
+
+test "a count that isn't timed still gives such a loop away" {
+  (state, passes) = (each(State.all), each(3..6))
+  (marks, flag_step) = each(("timed p when pc 2", 2), ("timed x when pc 2\ntimed p when pc 2", 3))
+  sighted = counting(passes, state, shows: true, flag_step: flag_step)
+  expect folding("state {state.name}\n{marks}", counting(passes + 2, state, shows: false), sighted)
+    == "fields [0] at {3 * passes + 2}/{3 * passes + 2}, folding 0/0"
 }
 
 test "a value that's only shown where it's read may be timed" {

@@ -19,10 +19,13 @@ spec fn Laps.is_cut_from(
 
 spec fn Laps.shows_new(self, machine: Machine, field: Int, at: Int) -> Bool {
   line = at + if machine.state is :before { 1 } else { 0 }
-  @steps.get(line)?.values.get(field) is some(value)
-    and @steps.get(line - 1)?.values.get(field) is some(previous)
-    and differ(previous, value)
-    and @steps.get(line - @size)?.values.get(field) != value
+  is_new_beside(
+    machine.fields,
+    field,
+    @steps.get(line),
+    @steps.get(line - 1),
+    @steps.get(line - @size),
+  )
 }
 
 spec fn Laps.shows_thrice(self, machine: Machine, field: Int, at: Int) -> Bool {
