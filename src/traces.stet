@@ -4,6 +4,7 @@
 // A step only counts as read once the comparison asks for it, however far ahead the log has been
 // loaded. So the report never depends on how the log was cut into pieces.
 import ./batches { Unreadable }
+import ./brackets { Brackets }
 import ./drift { Neighborhood, Run }
 import ./fields { Limit, Step }
 import ./logs { Log, Summary }
@@ -22,10 +23,8 @@ const max_depth = 32
 // size, which includes any handlers that interrupt that one.
 type Mark = plain | open | returns(Size)
 
-// An `index` is how many steps come before it in the log.
-type OpenHandler { index: Int, entry: Frozen<Step>, stack_before: Value }
-
 // A step that may enter a handler or return from one. It's `plain` until it has been read.
+// An `index` is how many steps come before it in the log.
 type Landmark { index: Int, mark: Mark = :plain }
 
 pub type Trace {
@@ -41,8 +40,7 @@ pub type Trace {
   unpacked: Deque<Frozen<Step>?> = Deque(),  // Those that have been peeked at, from the next on.
   landmarks: Deque<Landmark> = Deque(),      // From the next step on.
   landmarks_read: Int = 0,
-  open_handlers: Deque<OpenHandler> = Deque(),  // Outermost first.
-  closed: (Int, OpenHandler)? = none,  // The last that returned, and the index after its end.
+  brackets: Brackets,
   latest: Frozen<Step>? = none,  // The last step that was passed, apart from those of handlers.
   writers: Writers,
   observed: Int,  // `latest` and `writers` only cover the steps before this one. See `catch_up`.
@@ -107,6 +105,7 @@ pub fn Trace.new(machine: Machine, max_handler: Limit, take log: Log) -> Trace {
     passed: 0,
     reached: 0,
     observed: 0,
+    brackets: Brackets.new(max_handler),
     writers: Writers.new(machine),
   }
 }
@@ -346,6 +345,7 @@ fn Trace.excerpt(self, count: Int) -> Trace {
     observed: @passed,
     landmarks_read: landmarks.size,
     landmarks,
+    brackets: Brackets.new(@max_handler),
     writers: @writers,
   }
 }
@@ -424,47 +424,17 @@ fn Trace.load(edit self) -> Bool {
   log.load(edit @tape, index => @landmarks.push_back(Landmark { index }))
 }
 
-// Matches entries with returns as if they were brackets.
 fn Trace.read_landmark(edit self, index: Int) {
-  step = Frozen.of(@tape.step(index))
-  while @open_handlers.first() is some(oldest) and index - oldest.index >= @max_handler {
-    @open_handlers.pop_front()
+  previous_stack: Value = if index > 0 and @machine.stack is some(field) {
+    @tape.value(index - 1, field)
+  } else {
+    :unknown
   }
 
-  stack_before = @stack_before(index)
-  if @machine.is_entry(step.value) and not @loops_to_entry(step.value, stack_before) {
-    @open_handlers.push_back(OpenHandler { index, entry: step, stack_before })
-    @landmarks[@landmarks_read].mark = :open
-  }
-
+  bracket = @brackets.read(@machine.value, index, Frozen.of(@tape.step(index)), previous_stack)
+  if bracket.enters { @landmarks[@landmarks_read].mark = :open }
   @landmarks_read += 1
-  if not @machine.is_return(step.value) { return }
-  handler = @open_handlers.pop_back() else return
-  if handler.index >= @passed {
-    @landmarks[@landmarks_before(handler.index)].mark = :returns(index - handler.index + 1)
+  if bracket.closes is some(entry) and entry >= @passed {
+    @landmarks[@landmarks_before(entry)].mark = :returns(index - entry + 1)
   }
-
-  @closed = (index + 1, handler)
-}
-
-// The stack pointer on the line before this step, looking past any handler that has just returned.
-fn Trace.stack_before(self, index: Int) -> Value {
-  if @closed is some((end, handler)) and end == index { return handler.stack_before }
-  if index > 0 and @machine.stack is some(field) { @tape.value(index - 1, field) } else { :unknown }
-}
-
-// An interrupt pushes something, so a return to the handler's first step with the same stack is a
-// jump. But the handler may have been left for good, and then the step before had another stack.
-fn Trace.loops_to_entry(self, step: Step, stack_before: Value) -> Bool {
-  field = @machine.stack else return false
-  innermost = @open_handlers.last() else return false
-  (entry, stack) = (innermost.entry.value, step.values[field])
-
-  // If lines show the state after their steps, the first may have pushed something itself.
-  has_pushed = differ(stack_before, stack)
-    and (@machine.state is :before or stack_before == innermost.stack_before)
-  @machine.address_of(entry) == @machine.address_of(step)
-    and stack.is_known()
-    and stack == entry.values[field]
-    and not has_pushed
 }
