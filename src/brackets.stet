@@ -17,6 +17,9 @@ pub data Bracket { enters: Bool, closes: Int? }
 
 pub fn Brackets.new(max_handler: Limit) -> Brackets { Brackets { max_handler } }
 
+// How many handlers may still return.
+pub fn Brackets.depth(self) -> Int { @open.size }
+
 // It has to be given each step that may enter a handler or return from one, in order.
 // `previous_stack` is the stack pointer on the line before.
 pub fn Brackets.read(

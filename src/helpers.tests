@@ -25,7 +25,7 @@ pub fn trace_of(map: TraceMap, side: Side, text: Str, max_handler: Limit) -> Tra
   io.save(path, text.replace(",", "\n"), durable: false)
   opened = logs.open(path, map.machine.declared(), map.layouts.of(side), max_piece_size: 500)
   packing = Frozen.of(Packing.new(map.machine.fields))
-  Trace.new(map.machine, max_handler, Log.new(side, opened, map.machine, packing))
+  Trace.new(map.machine, max_handler, Log.new(side, opened, map.machine, packing, max_handler))
 }
 
 // The tallies in the result cover the whole of both logs. They're compared twice, to check that

@@ -2,7 +2,7 @@
 import io
 import ./batches { Batch, Scanner, Unreadable }
 import ./feeds
-import ./fields { Field, Side }
+import ./fields { Field, Limit, Side }
 import ./heads { Head }
 import ./layouts { Layout }
 import ./maps { Machine }
@@ -95,13 +95,19 @@ fn open_again(path: Path, file: io.File, count: Int) -> List<io.File> {
   files
 }
 
-pub fn Log.new(side: Side, take opened: Opened, machine: Machine, packing: Frozen<Packing>) -> Log {
+pub fn Log.new(
+  side: Side,
+  take opened: Opened,
+  machine: Machine,
+  packing: Frozen<Packing>,
+  max_handler: Limit,
+) -> Log {
   Opened { inputs, head } = take opened
   declared = Frozen.of(Packing.new(machine.declared(), packing.word_size))
   feeds.open(side, inputs, Scanner.new(machine, declared, head.layout))
   Log {
     side,
-    tracker: Tracker.of(machine),
+    tracker: Tracker.of(machine, max_handler),
     packing,
     is_per_step: head.layout.sources.any(source => source?.is_per_step == true),
     lines: head.tally.total,
@@ -131,7 +137,7 @@ pub fn Log.load(edit self, edit tape: Tape, note: fn(Int)) -> Bool {
     }
 
     if edit @tracker is some(tracker) {
-      tracker.add(edit tape, batch.tape, lines_before: @lines)
+      tracker.add(edit tape, batch, lines_before: @lines)
     } else {
       tape.absorb(edit batch.tape, lines_before: @lines)
     }

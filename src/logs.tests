@@ -20,6 +20,7 @@ fn log_of(text: Str) -> Log {
     open("log", machine.fields, layout),
     machine,
     Frozen.of(Packing.new(machine.fields)),
+    max_handler: 1,
   )
 }
 

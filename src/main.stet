@@ -63,12 +63,12 @@ fn open_traces(map: TraceMap, options: Options) -> Both<Trace> {
     emulator: Trace.new(
       machine,
       options.max_handler,
-      Log.new(:emulator, emulator, machine, packing),
+      Log.new(:emulator, emulator, machine, packing, options.max_handler),
     ),
     reference: Trace.new(
       machine,
       options.max_handler,
-      Log.new(:reference, reference, machine, packing),
+      Log.new(:reference, reference, machine, packing, options.max_handler),
     ),
   }
 }

@@ -1,6 +1,8 @@
 // Follows which of a log's values are timed, and adds that to its steps as they're loaded.
-import ./fields { Field, Step }
-import ./maps { Machine, State }
+import ./batches { Batch }
+import ./brackets { Bracket, Brackets }
+import ./fields { Field, Limit, Step }
+import ./maps { Machine }
 import ./packing { Slot }
 import ./signs { Signs }
 import ./tapes { Tape }
@@ -16,20 +18,27 @@ type Rule { field: Size, timed_at: Size, is_bitwise: Bool, marks: List<Signs>, w
 // The latest value that the log showed, its timed bits, and the line of the last marked step.
 data Track { value: Value = :unknown, bits: u64 = 0, origin: Int = 0 }
 
+// What a handler may put back, with a track for each rule. If lines show the state before, its
+// first has the flags as entering left them, so those may also go back to how they were `earlier`.
+data Saved { began: List<Track>, earlier: List<Track> }
+
 pub type Tracker {
-  state: State,
+  machine: Machine,
   rules: List<Rule>,
   tracks: List<Track>,  // One for each rule.
-  previous: Step? = none,
-  effects: List<Effect> = [],  // This and the next are scratch space.
+  previous: Frozen<Step>? = none,
+  brackets: Brackets,
+  saved: Deque<Saved> = Deque(),  // For each handler that may still return.
+  returned: Saved? = none,        // The next line will show what this handler left.
+  effects: List<Effect> = [],     // This and the next are scratch space.
   spare: Tape? = none,
 }
 
 // Returns none if nothing is marked.
-pub fn Tracker.of(machine: Machine) -> Tracker? {
+pub fn Tracker.of(machine: Machine, max_handler: Limit) -> Tracker? {
   rules = machine.timed_fields().map(field => Rule.of(machine, field))
   if rules.is_empty() { return none }
-  Tracker { state: machine.state, tracks: rules.map(_ => Track {}), rules }
+  Tracker { machine, tracks: rules.map(_ => Track {}), rules, brackets: Brackets.new(max_handler) }
 }
 
 fn Rule.of(machine: Machine, field: Size) -> Rule {
@@ -48,39 +57,54 @@ fn Rule.of(machine: Machine, field: Size) -> Rule {
   }
 }
 
-// Adds the log's next steps to the tape. They're in `batch`, whose rows lack the derived fields.
-pub fn Tracker.add(edit self, edit tape: Tape, batch: Tape, lines_before: Int) {
+// Adds the log's next steps to the tape. The batch's rows lack the derived fields.
+pub fn Tracker.add(edit self, edit tape: Tape, batch: Batch, lines_before: Int) {
   claim tape.extends(old tape)
 
-  var tracked = @spare.take() else Tape.new(tape.packing)
+  var tracked = @spare.take() else Tape.new(tape.packing), landmarks = 0
   tracked.clear()
-  while tracked.end < batch.end {
-    @add_run(edit tracked, batch, batch.stretch_end(tracked.end), lines_before)
+  while tracked.end < batch.tape.end {
+    first = tracked.end
+    step = Frozen.of(step_at(batch.tape, first, lines_before))
+    landmark = batch.landmarks.get(landmarks) else batch.tape.end
+    if first == landmark {
+      landmarks += 1
+      @observe(step, @read_bracket(tape.end + first, step))
+    } else {
+      @observe(step, Bracket { enters: false, closes: none })
+    }
+
+    end = if first == landmark { first + 1 } else { min(batch.tape.stretch_end(first), landmark) }
+    @add_run(edit tracked, batch.tape, end, lines_before)
   }
 
   tape.absorb(edit tracked, lines_before)
   @spare = tracked
 }
 
-// Adds the batch's steps up to `end`, which are all in one stretch. Only two are unpacked.
+fn step_at(batch: Tape, index: Int, lines_before: Int) -> Step {
+  var step = batch.step(index)
+  step.line += lines_before
+  step
+}
+
+// Adds the batch's steps up to `end`, which are all in one stretch. The first has been observed,
+// and the others neither enter a handler nor show what one left.
 fn Tracker.add_run(edit self, edit tracked: Tape, batch: Tape, end: Int, lines_before: Int) {
   (first, packing) = (tracked.end, copy tracked.packing)
   edit rows = tracked.spare_rows(end - first)
   widen(batch.rows_from(first), batch.packing.row_size, edit rows, packing.row_size, end - first)
 
+  author = first + Int(@machine.state is :after)  // Of the second line.
   line = batch.line(first)
-  @observe(Step { ..batch.step(first), line: lines_before + line })
   for at, rule in @rules {
-    rule.find_effects(batch, first + Int(@state is :after), end - first - 1, edit @effects)
+    rule.find_effects(batch, author, end - first - 1, edit @effects)
     edit derived = rows[packing.slots[rule.timed_at].offset..]
-    first_author = lines_before + line + Int(@state is :after)
-    @tracks[at].follow(rule, batch, first, @effects, first_author, edit derived, packing.row_size)
+    author_line = lines_before + line + author - first
+    @tracks[at].follow(rule, batch, first, @effects, author_line, edit derived, packing.row_size)
   }
 
-  if end - 1 > first {
-    @previous = Step { ..batch.step(end - 1), line: lines_before + batch.line(end - 1) }
-  }
-
+  if end - 1 > first { @previous = Frozen.of(step_at(batch, end - 1, lines_before)) }
   stretch = batch.stretch_at(first)
   tracked.add_rows(line, stretch.fixed, stretch.epoch, batch.ticks_from(first)[..end - first])
 }
@@ -94,19 +118,80 @@ fn widen(rows: [u8], row_size: Size, edit wide_rows: [u8], wide_size: Size, coun
   }
 }
 
-fn Tracker.observe(edit self, take step: Step) {
-  author: read Step? = if @state is :after { step } else { @previous }
+fn Tracker.read_bracket(edit self, index: Int, step: Frozen<Step>) -> Bracket {
+  var stack = Value.unknown
+  if @machine.stack is some(field) and @previous is some(previous) {
+    stack = previous.values[field]
+  }
+
+  @brackets.read(@machine, index, step, stack)
+}
+
+fn Tracker.observe(edit self, step: Frozen<Step>, bracket: Bracket) {
+  is_before = @machine.state is :before
+  if bracket.enters and not is_before { @saved.push_back(Saved { began: @tracks, earlier: [] }) }
+  earlier: List<Track>? = if bracket.enters and is_before { @earlier_flags() } else { none }
+
+  @pass_line(step)
+  if @returned.take() is some(saved) { @restore(saved, step.value) }
+  if take earlier is some(flags) { @saved.push_back(Saved { began: @tracks, earlier: flags }) }
+
+  if bracket.closes is not none {
+    saved = @saved.pop_back() else panic("a handler is entered before it returns")
+    if is_before { @returned = saved } else { @restore(saved, step.value) }
+  }
+
+  while @saved.size > @brackets.depth() { @saved.pop_front() }
+}
+
+fn Tracker.pass_line(edit self, step: Frozen<Step>) {
+  author: Frozen<Step>? = if @machine.state is :after { step } else { @previous }
   for at, rule in @rules {
     edit track = @tracks[at]
     value = step.values[rule.field]
     if author is some(by) {
-      track.pass(rule.effect_of(by), by.line, value.is_known(), rule.changed(track.value, value))
+      track.pass(
+        rule.effect_of(by.value),
+        by.line,
+        value.is_known(),
+        rule.changed(track.value, value),
+      )
     }
 
     if value.is_known() { track.value = value }
   }
 
   @previous = step
+}
+
+// The next line enters a handler. This gives the flags before it, unless the last step wrote them.
+fn Tracker.earlier_flags(self) -> List<Track> {
+  if @returned is some(saved) { return saved.earlier }
+  List.filled_by(@rules.size, at => {
+    is_kept = @machine.fields[@rules[at].field].role is :flags
+      and @previous is some(step)
+      and @rules[at].effect_of(step.value) is :unsaid
+    if is_kept { @tracks[at] } else { Track {} }
+  })
+}
+
+// The step shows what a handler left.
+fn Tracker.restore(edit self, saved: Saved, step: Step) {
+  for tracks in [saved.began[..], saved.earlier[..]] {
+    for at, track in tracks {
+      @tracks[at].restore(@rules[at], track, step.values[@rules[at].field])
+    }
+  }
+}
+
+fn Track.restore(edit self, rule: Rule, saved: Track, shown: Value) {
+  // The next line that shows the field will tell.
+  if not shown.is_known() and @bits == 0 and saved.bits != 0 { self = saved }
+
+  changed = rule.changed(saved.value, @value)
+  if saved.bits & ~changed == 0 { return }
+  if changed == 0 or @bits == 0 { @origin = saved.origin }
+  @bits |= saved.bits & ~changed
 }
 
 // Takes in a line that shows what the step on the line `author` did.

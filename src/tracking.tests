@@ -1,5 +1,6 @@
 import sim
 import system { FakeDisk }
+import ./maps { State }
 import ./helpers { plain_map, trace_of }
 
 with Fs, Disk, FileInfo, FileControl = FakeDisk.new()
@@ -45,6 +46,54 @@ test "nothing becomes timed where the field is unknown" {
   expect shown("8", "", "1 LDA 5, 2 NOP ?, 3 NOP 6") == "- - -"
   expect shown("8", "state after", "1 LDA 5, 2 NOP ?, 3 NOP 5, 4 NOP ?, 5 NOP 6")
     == "ff@1 ff@1 ff@1 ff@1 -"
+}
+
+const interrupts = "interrupt F0\nreturn op RTI"
+
+test "a value that a handler leaves alone or puts back is still timed" {
+  log = "1 LDA 0, 2 NOP 5, F0 NOP 5, F1 NOP 1, F2 RTI 5, 3 NOP 5"
+  expect shown("8", interrupts, log) == "- ff@1 ff@1 - - ff@1"
+  expect shown("8", "state after\n{interrupts}", "1 LDA 5, F0 NOP 1, F1 RTI 5, 2 NOP 5")
+    == "ff@1 - ff@1 ff@1"
+  expect shown("8", interrupts, log.replace("3 NOP 5", "3 NOP 1")) == "- ff@1 ff@1 - - -"
+}
+
+test "so it is if the interrupt came straight after the marked step" {
+  expect shown("8", interrupts, "1 LDA 0, F0 NOP 5, F1 RTI 1, 2 NOP 5") == "- ff@1 - ff@1"
+
+  // The handler goes back to what the marked step replaced.
+  expect shown("8", interrupts, "1 LDA 0, 2 LDA 4, F0 NOP 5, F1 RTI 4, 3 NOP 4")
+    == "- ff@1 ff@2 - -"
+}
+
+test "a value that's put back was written before the handler, whatever that read" {
+  expect shown("8", interrupts, "1 LDA 0, F0 LDA 5, F1 RTI 6, 2 NOP 5") == "- ff@1 ff@2 ff@1"
+  expect shown("8", interrupts, "1 LDA 0, F0 LDA 5, F1 RTI 6, 2 NOP 6") == "- ff@1 ff@2 ff@2"
+}
+
+test "flags are put back bit by bit, and entering the handler may change them" {
+  expect shown("8 flags", interrupts, "1 LDA 0, F0 NOP 84, F1 RTI 06, 2 NOP 81")
+    == "- ff@1 7d@1 fa@1"
+  log = "1 LDA 0, 2 NOP 80, F0 RTI 04, F0 RTI 04, 3 NOP 80"
+  expect shown("8 flags", interrupts, log) == "- ff@1 7b@1 7b@1 ff@1"
+  expect shown("text flags", interrupts, log) == "- ff@1 - - ff@1"
+}
+
+test "a handler may put back a value that the line after it lacks" {
+  log = "1 LDA 0, F0 NOP 5, F1 NOP 1, F2 RTI ?, 2 NOP ?, 3 NOP"
+  expect shown("8", interrupts, "{log} 5").ends_with(" ff@1")
+  expect shown("8", interrupts, "{log} 1").ends_with(" -")
+}
+
+test "each of several handlers puts back what it began with" {
+  log = "1 LDA 5, F0 LDA 6, F0 NOP 1, F2 RTI 6, F1 NOP 2, F2 RTI 5, F0 NOP 3, F2 RTI 5"
+  expect shown("8", "state after\n{interrupts}", log) == "ff@1 ff@2 - ff@2 - ff@1 - ff@1"
+}
+
+test "a handler that's over the limit puts nothing back" {
+  (steps, last) = each((98, " ff@1"), (99, " -"))
+  log = "1 LDA 0, F0 NOP 5, {"F1 NOP 1, ".repeat(steps)}F2 RTI 1, 2 NOP 5"
+  expect shown("8", interrupts, log).ends_with(last)
 }
 
 table Holder | declaration: Str {
