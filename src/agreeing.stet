@@ -62,10 +62,10 @@ fn Walk.compare_run(edit self, edit traces: Both<Trace>, edit level: Level) -> B
 
   runs = Both { emulator: traces.emulator.run(), reference: traces.reference.run() }
   if not @select_fields(runs) { return false }
-  var agreeing = @agreeing_steps(runs, 0, available), excused = List<(Int, Excuse)>()
+  var agreeing = @agreeing_steps(runs, 0, available, level), excused = List<(Int, Excuse)>()
 
   if level.inheritance is some(inheritance) {
-    while agreeing < available and @excuse_at(runs, agreeing, inheritance) is some(excuse) {
+    while agreeing < available and @excuse_at(runs, agreeing, level, inheritance) is some(excuse) {
       invariant 0 <= agreeing <= available
       invariant every at in 0..agreeing { @runs_agree_at(runs, level.inheritance, at) }
       invariant @seen.unchecked is not none
@@ -74,7 +74,7 @@ fn Walk.compare_run(edit self, edit traces: Both<Trace>, edit level: Level) -> B
       // The report shows the first steps that have each excuse, so those aren't taken in bulk.
       if @seen.excused(excuse) is none { break }
       excused.push((agreeing, excuse))
-      agreeing = @agreeing_steps(runs, agreeing + 1, available)
+      agreeing = @agreeing_steps(runs, agreeing + 1, available, level)
     }
   }
 
@@ -87,7 +87,7 @@ fn Walk.compare_run(edit self, edit traces: Both<Trace>, edit level: Level) -> B
     if at < steps and edit @seen.excused(excuse) is some(counted) { counted.steps += 1 }
   }
 
-  @count_timed_in(runs, steps)
+  @count_timed_in(runs, steps, level)
   level.history.add(traces, steps)
   level.agree()
   if level.handlers is none { @main_steps += steps }
@@ -148,7 +148,13 @@ fn Walk.equal_steps(self, runs: Both<Run>, from: Int, to: Int) -> Int {
 }
 
 // The runs differ here, and this says how their handlers' shift accounts for that, if it does.
-fn Walk.excuse_at(self, runs: Both<Run>, at: Int, inheritance: Inheritance) -> Excuse? {
+fn Walk.excuse_at(
+  self,
+  runs: Both<Run>,
+  at: Int,
+  level: Level,
+  inheritance: Inheritance,
+) -> Excuse? {
   proved require 0 <= at and @has_selected(runs, at + 1)
   claim if result is not none { @runs_agree_at(runs, inheritance, at) }
   claim if result is some(:inherited) { not @is_unchecked_at(runs, inheritance, at) }
@@ -165,7 +171,7 @@ fn Walk.excuse_at(self, runs: Both<Run>, at: Int, inheritance: Inheritance) -> E
       not is_unchecked_in(@machine.fields, inheritance, emulator, reference, done)
     }
 
-    if not @differs_in(runs, at, field) or @is_timed_in(runs, at, field) { continue }
+    if not @differs_in(runs, at, field) or @is_timed_in(runs, at, field, level) { continue }
     if (try @excuse_in(runs, at, field, inheritance)) is :unchecked { found = :unchecked }
   }
 

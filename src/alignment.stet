@@ -85,7 +85,7 @@ type Walk {
 // What the walk remembers of the code that it's in: the main program, or a pair of handlers.
 type Level {
   handlers: Pair? = none,            // Their first steps.
-  inheritance: Inheritance? = none,  // Only shifted handlers have one.
+  inheritance: Inheritance? = none,  // Only if they're shifted, or begin with timed differences.
   history: History,
   waits: Both<Wait?> = Both.same(none),  // What has been folded since the last of them.
   parting: Divergence? = none,           // The first steps since then that didn't agree.
@@ -219,7 +219,7 @@ fn Walk.run(edit self, edit traces: Both<Trace>, take level: Level) -> Finding {
 
     if @agreeing_pair(edit traces, level) is some(pair) {
       if @excuse_for(pair, level) is some(excuse) { @count_excused(pair, excuse) }
-      @count_timed(pair)
+      @count_timed(pair, level)
       prove @stays_complete(old self)
       around = Both {
         emulator: traces.emulator.neighborhood(),
@@ -269,7 +269,7 @@ fn Walk.differing(self, pair: Pair, level: Level) -> List<Int> {
   claim result.is_empty()
     == agree(@machine.fields, level.inheritance, pair.emulator.values, pair.reference.values)
 
-  found = @untimed_differences(pair)
+  found = @untimed_differences(pair, level)
   inheritance = level.inheritance else return found
   found.filter(
     field => inheritance.excuse(@machine.fields, field, at => values_in(pair, at)) is none
@@ -282,7 +282,7 @@ fn Walk.excuse_for(self, pair: Pair, level: Level) -> Excuse? {
     == is_unchecked(@machine.fields, level.inheritance, pair.emulator.values, pair.reference.values)
 
   inheritance = level.inheritance else return none
-  found = @untimed_differences(pair)
+  found = @untimed_differences(pair, level)
   if found.is_empty() { return none }
   has_unchecked = found.any(field => {
     inheritance.excuse(@machine.fields, field, at => values_in(pair, at)) is some(:unchecked)

@@ -85,7 +85,7 @@ fn Walk.compare_handlers(
   claim if succeeds { @stays_complete(old self) }
 
   shift = @main_steps - parked.main_steps
-  is_shifted = @progress() != parked.progress or outer.inheritance is not none
+  is_shifted = @progress() != parked.progress or outer.inheritance?.is_shifted == true
   handlers = Both.led_by(early, take parked.handler, late)
   around = Both { emulator: handlers.emulator.around, reference: handlers.reference.around }
   entries = Both { emulator: around.emulator.entry, reference: around.reference.entry }
@@ -103,8 +103,10 @@ fn Walk.compare_handlers(
 
   inheritance: Inheritance? = if is_shifted {
     Inheritance.of(@machine.fields, around)
-  } else {
+  } else if @timed_fields.is_empty() {
     none
+  } else {
+    Inheritance.unshifted(@machine.fields, around, outer.inheritance)
   }
 
   level = Level { ..@new_level(), handlers: entries, inheritance }

@@ -121,7 +121,7 @@ fn Walk.fold_last_pass(edit self, edit traces: Both<Trace>, last: LastPass, edit
 
     pair = Both.led_by(side, step, copy partner)
     if @excuse_for(pair, level) is some(:unchecked) { @count_excused(pair, :unchecked) }
-    @count_timed(pair)
+    @count_timed(pair, level)
     @pass_in_exchange(edit trace, side, partner, level)
   }
 
@@ -138,7 +138,7 @@ fn Walk.unpair(edit self, last: LastPass, edit level: Level) {
     is_paired = end - last.partners.size + at >= level.unpaired_to
     if not is_paired { continue }
     if @excuse_for(pair, level) is some(:unchecked) { @uncount_unchecked() }
-    @count_timed(pair, -1)
+    @count_timed(pair, level, -1)
   }
 
   level.unpaired_to = end

@@ -1,17 +1,35 @@
 // How the walk passes over differences that are timed in both logs, and counts them.
 part of alignment
 
+// Whether a difference in this field is passed over as timed. One that the handlers began with is
+// left to their inheritance. `values_of` gives the two steps' values in a field.
+inline fn Level.passes_as_timed(
+  self,
+  fields: [Field],
+  field: Int,
+  values_of: fn(Int) -> Both<Value>,
+) -> Bool {
+  if not timed.explains(fields, field, values_of) { return false }
+  (some(inheritance), some(entries)) = (@inheritance, @handlers) else return true
+  origins = timed.origins(fields, field, values_of)
+  origins.emulator >= entries.emulator.line
+    or origins.reference >= entries.reference.line
+    or inheritance.excuse(fields, field, values_of) is not some(:inherited)
+}
+
 // The fields whose values differ, apart from those that are passed over as timed.
-fn Walk.untimed_differences(self, pair: Pair) -> List<Int> {
+fn Walk.untimed_differences(self, pair: Pair, level: Level) -> List<Int> {
   var found = differences(@machine.fields, pair.emulator.value, pair.reference.value)
-  found.retain(field => not timed.explains(@machine.fields, field, at => values_in(pair, at)))
+  found.retain(
+    field => not level.passes_as_timed(@machine.fields, field, at => values_in(pair, at))
+  )
   found
 }
 
 // Counts two steps that agree. With a `change` of -1, it takes that back.
-fn Walk.count_timed(edit self, pair: Pair, change: Int = 1) {
+fn Walk.count_timed(edit self, pair: Pair, level: Level, change: Int = 1) {
   for field in @timed_fields {
-    if not timed.explains(@machine.fields, field, at => values_in(pair, at)) { continue }
+    if not level.passes_as_timed(@machine.fields, field, at => values_in(pair, at)) { continue }
     edit counted = @seen.timed.get_or_insert(field, Excused { steps: 0, first: pair })
     counted.steps += change
     if counted.steps == 0 { _ = @seen.timed.swap_remove(field) }
@@ -19,12 +37,12 @@ fn Walk.count_timed(edit self, pair: Pair, change: Int = 1) {
 }
 
 // Counts the first steps of two runs, which agree.
-fn Walk.count_timed_in(edit self, runs: Both<Run>, steps: Size) {
+fn Walk.count_timed_in(edit self, runs: Both<Run>, steps: Size, level: Level) {
   for field in @timed_fields {
     var count = 0, first: Int? = none
     for at in 0..steps {
       if not @differs_in(runs, at, field) { continue }
-      if not @is_timed_in(runs, at, field) { continue }
+      if not @is_timed_in(runs, at, field, level) { continue }
       count += 1
       first = first else at
     }
@@ -40,28 +58,31 @@ fn Walk.count_timed_in(edit self, runs: Both<Run>, steps: Size) {
 }
 
 // The first position in `from..to` where the runs differ other than as timed, or else `to`.
-fn Walk.agreeing_steps(self, runs: Both<Run>, from: Int, to: Int) -> Int {
+fn Walk.agreeing_steps(self, runs: Both<Run>, from: Int, to: Int, level: Level) -> Int {
   proved require 0 <= from and @has_selected(runs, to)
   claim from <= result <= to
   claim every at in from..result { @runs_agree_at(runs, none, at) }
 
   var end = @equal_steps(runs, from, to)
   if @timed_fields.is_empty() { return end }
-  while end < to and @differs_only_as_timed(runs, end) { end = @equal_steps(runs, end + 1, to) }
+  while end < to and @differs_only_as_timed(runs, end, level) {
+    end = @equal_steps(runs, end + 1, to)
+  }
+
   end
 }
 
-fn Walk.differs_only_as_timed(self, runs: Both<Run>, at: Int) -> Bool {
+fn Walk.differs_only_as_timed(self, runs: Both<Run>, at: Int, level: Level) -> Bool {
   proved require 0 <= at and @has_selected(runs, at + 1)
   claim if result { @runs_agree_at(runs, none, at) }
 
   for field in 0..@machine.fields.size {
-    if @differs_in(runs, at, field) and not @is_timed_in(runs, at, field) { return false }
+    if @differs_in(runs, at, field) and not @is_timed_in(runs, at, field, level) { return false }
   }
 
   true
 }
 
-inline fn Walk.is_timed_in(self, runs: Both<Run>, at: Int, field: Size) -> Bool {
-  timed.explains(@machine.fields, field, source => values_in_runs(runs, at, source))
+inline fn Walk.is_timed_in(self, runs: Both<Run>, at: Int, field: Size, level: Level) -> Bool {
+  level.passes_as_timed(@machine.fields, field, source => values_in_runs(runs, at, source))
 }

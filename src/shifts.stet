@@ -1,6 +1,8 @@
 // Two shifted handlers interrupt different steps, so they begin with different values, which they
-// then save and restore. This tells those inherited differences from new ones.
+// then save and restore. So do any two that begin with timed values which differ. This tells those
+// inherited differences from new ones.
 import ./fields { Both, Field, Step }
+import ./timed
 import ./values { Value, Width, differ, distance }
 
 // A handler's first step, and the steps of its log on either side of the handler.
@@ -30,7 +32,7 @@ spec fn Surroundings.first_value(self, field: Int) -> Value? {
 // A field that the two handlers may have begun with different values in.
 data Inherited { field: Int, entered: Both<Value> }
 
-pub type Inheritance { inherited: List<Inherited> }
+pub type Inheritance { inherited: List<Inherited>, pub readonly is_shifted: Bool }
 
 // The two handlers began with different values in this field, and may pass those on. Entering them
 // changes the flags and the stack, so there the values on their first lines count too.
@@ -45,8 +47,27 @@ spec fn is_inherited(fields: [Field], around: Both<Surroundings>, source: Inheri
     and (are_first or (are_on_entry and fields.get(at)?.role is some(:flags | :stack)))
     and emulator.first_value(at) != reference.first_value(at)
     and source.entered.emulator != source.entered.reference
-    and not (shows_same(emulator.before, reference.before, at)
-      and shows_same(emulator.resumed, reference.resumed, at))
+    and (begin_timed_apart(fields, around, at)
+      or not (shows_same(emulator.before, reference.before, at)
+        and shows_same(emulator.resumed, reference.resumed, at)))
+}
+
+// The two handlers begin with values that differ, but only where they're timed in both.
+fn begin_timed_apart(fields: [Field], around: Both<Surroundings>, field: Int) -> Bool {
+  Both { emulator, reference } = around
+  (a, b) = (emulator.began_with(field), reference.began_with(field))
+  bits = emulator.timed_bits(fields, field) & reference.timed_bits(fields, field)
+  differ(a, b) and timed.is_same_but_for(bits, a, b)
+}
+
+// Of the value that it began with. If only the entry shows that, it has to have been timed before.
+fn Surroundings.timed_bits(self, fields: [Field], field: Int) -> u64 {
+  bits = timed.bits_in(fields, @start.value, field)
+  if @start.values[field].is_known() {
+    bits
+  } else {
+    bits & timed.bits_in(fields, @entry.value, field)
+  }
 }
 
 spec fn shows_same(a: Frozen<Step>?, b: Frozen<Step>?, field: Int) -> Bool {
@@ -66,6 +87,7 @@ pub fn Inheritance.of(fields: [Field], around: Both<Surroundings>) -> Inheritanc
     // If the interrupted code had the same value in both logs, entering the handler is at fault.
     was_same = is_same(emulator.before, reference.before, at)
       and is_same(emulator.resumed, reference.resumed, at)
+      and not begin_timed_apart(fields, around, at)
     if not field.role.is_state or began.emulator == began.reference or was_same { continue }
     inherited.push(Inherited { field: at, entered: began })
 
@@ -77,7 +99,37 @@ pub fn Inheritance.of(fields: [Field], around: Both<Surroundings>) -> Inheritanc
     }
   }
 
-  Inheritance { inherited }
+  Inheritance { inherited, is_shifted: true }
+}
+
+// Handlers that the logs enter together only inherit timed values, or what one that they interrupt
+// has inherited. Returns none if there's nothing.
+pub fn Inheritance.unshifted(
+  fields: [Field],
+  around: Both<Surroundings>,
+  outer: Inheritance?,
+) -> Inheritance? {
+  claim if outer is none {
+    (result is not none) == any at in 0..fields.size {
+      fields[at].role is :value | :flags | :stack and begin_timed_apart(fields, around, at)
+    }
+  }
+
+  claim if outer is none and result is some(found) {
+    every source in found.inherited { begin_timed_apart(fields, around, source.field) }
+  }
+
+  inherited = Inheritance.of(fields, around).inherited.filter(source => {
+    excuse = outer?.excuse(fields, source.field, at => Both {
+      emulator: around.emulator.began_with(at),
+      reference: around.reference.began_with(at),
+    })
+
+    differ(source.entered.emulator, source.entered.reference)
+      and (begin_timed_apart(fields, around, source.field) or excuse == :inherited)
+  })
+
+  if inherited.is_empty() { none } else { Inheritance { inherited, is_shifted: false } }
 }
 
 fn is_same(a: Frozen<Step>?, b: Frozen<Step>?, field: Int) -> Bool {

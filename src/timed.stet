@@ -37,11 +37,12 @@ fn as_bits(value: Value) -> u64 {
   if value is :number(bits) { bits } else { 0 }
 }
 
-// The line of the marked step that last wrote a value which is timed.
-pub fn origin_in(fields: [Field], step: Step, field: Int) -> Int {
+// The lines of the marked steps that last wrote the field, as of a step of each log.
+pub inline fn origins(fields: [Field], field: Int, values_of: fn(Int) -> Both<Value>) -> Both<Int> {
   at = fields[field].timed_at else panic("only a marked field is timed")
-  :number(line) = step.values[at + 1] else panic("a derived field is a number")
-  Int(line)
+  Both { emulator: :number(emulator), reference: :number(reference) } =
+    values_of(at + 1) else panic("a derived field is a number")
+  Both { emulator: Int(emulator), reference: Int(reference) }
 }
 
 // Here an unknown value only equals another unknown, unless every bit is left out.

@@ -1,5 +1,6 @@
 import sim
 import system { FakeDisk }
+import ./fields { Both }
 import ./maps { State }
 import ./helpers { plain_map, trace_of }
 
@@ -12,7 +13,7 @@ fn timed_in(declaration: Str, rules: Str, log: Str) -> List<(u64, Int)?> {
   var trace = trace_of(map, :emulator, log, max_handler: 100), found = List<(u64, Int)?>()
   while trace.peek(found.size) is some(step) {
     bits = timed.bits_in(map.machine.fields, step.value, 2) & 0xff
-    origin = timed.origin_in(map.machine.fields, step.value, 2)
+    origin = timed.origins(map.machine.fields, 2, at => Both.same(step.values[at])).emulator
     found.push(if bits == 0 { none } else { (bits, origin) })
   }
 
