@@ -8,7 +8,7 @@ part agreeing, counting, folding, interrupts, lagging, last_polls, passing_over
 import ./backlogs { Backlog, Parked }
 import ./drift { Drift, Run, Unsettled }
 import ./fields { Both, Field, Limit, Pair, Side, Step, differences }
-import ./findings { Divergence, Ending, Finding, Interrupt, Missed, Suspect, Wait }
+import ./findings { Divergence, Ending, Finding, Interrupt, Lead, Missed, Suspect, Wait }
 import ./hidden_counts
 import ./histories { History }
 import ./logs
@@ -456,5 +456,8 @@ fn Walk.divergence_here(self, edit traces: Both<Trace>, edit level: Level) -> Di
   latest = level.history.latest(context_steps)
   size = min(latest.size, context_steps)
   context = List.filled_by(size, at => latest[latest.size - size + at])
-  Divergence { steps, suspects, context, waits: level.waits, handlers: level.handlers }
+  leads = @timed_fields.filter_map(
+    field => @lead_in(steps, field) else @lead_in(try context.last(), field)
+  )
+  Divergence { steps, suspects, leads, context, waits: level.waits, handlers: level.handlers }
 }

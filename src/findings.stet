@@ -14,6 +14,7 @@ pub type Finding =
 pub data Divergence {
   steps: Pair,
   suspects: List<Suspect>,
+  leads: List<Lead>,
   context: List<Pair>,  // The last few steps that agreed.
   waits: Both<Wait?>,
   handlers: Pair?,        // The first steps of the handlers that it's in.
@@ -22,6 +23,9 @@ pub data Divergence {
 
 // A field that differs, and what last wrote it in each log.
 pub data Suspect { field: Int, writes: Both<Write?> }
+
+// A field that differs as timed at a divergence, and the lines of the marked steps that wrote it.
+pub data Lead { field: Int, origins: Both<Int> }
 
 pub data Interrupt { side: Side, entry: Frozen<Step> }
 
@@ -52,6 +56,14 @@ pub fn Finding.differing_steps(self) -> Pair? {
     :diverged(divergence) => divergence.steps
     :missed(missed) => missed.divergence?.steps
     :agreed | :unchecked | :ended(_) | :unanswered(_) | :lost(_, _) => none
+  }
+}
+
+pub fn Finding.leads(self) -> [Lead] {
+  match self {
+    :diverged(divergence) => divergence.leads
+    :missed(Missed { divergence: some(divergence), .. }) => divergence.leads
+    :missed(_) | :agreed | :unchecked | :ended(_) | :unanswered(_) | :lost(_, _) => []
   }
 }
 

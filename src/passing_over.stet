@@ -86,3 +86,14 @@ fn Walk.differs_only_as_timed(self, runs: Both<Run>, at: Int, level: Level) -> B
 inline fn Walk.is_timed_in(self, runs: Both<Run>, at: Int, field: Size, level: Level) -> Bool {
   level.passes_as_timed(@machine.fields, field, source => values_in_runs(runs, at, source))
 }
+
+// Some of its flags may really differ too.
+fn Walk.lead_in(self, pair: Pair, field: Int) -> Lead? {
+  fields = @machine.fields
+  now = values_in(pair, field)
+  bits = timed.bits_in(fields, pair.emulator.value, field)
+    & timed.bits_in(fields, pair.reference.value, field)
+  if bits == 0 or not differ(now.emulator, now.reference) { return none }
+  if timed.is_same_but_for(~bits, now.emulator, now.reference) { return none }
+  Lead { field, origins: timed.origins(fields, field, at => values_in(pair, at)) }
+}

@@ -52,3 +52,24 @@ test "words are passed over, however long" {
   outcome = compare_logs(map, log, log.replace(one, other))
   expect brief(outcome) == "agreed" and timed_counts(outcome) == "field 1 in 4 from 2/2"
 }
+
+// The fields that the finding has notes on, with the lines that wrote them.
+fn leads(emulator: Str, reference: Str) -> List<(Int, Int, Int)> {
+  marks = "state after\ntimed p when pc 8 9\ntimed a when pc 8"
+  outcome = compare_logs(
+    plain_map(["pc 16 address", "a 8", "x 8", "p 8 flags"], marks),
+    emulator,
+    reference,
+  )
+  outcome.finding.leads().map(lead => (lead.field, lead.origins.emulator, lead.origins.reference))
+}
+
+test "a note is given for each field that differs as timed in the diverging step or the one above" {
+  expect leads("8 5 0 1, 9 5 1 1", ", 8 7 0 2, 9 7 2 2") == [(1, 1, 2), (3, 2, 3)]
+  expect leads("8 5 0 0, 8 6 1 0", "8 7 0 0, 8 6 2 0") == [(1, 1, 1)]
+  expect leads("8 5 0 0, 2 6 0 0, 3 6 1 0", "8 7 0 0, 2 6 0 0, 3 6 2 0") == []
+}
+
+test "there's no note on flags that only differ where they aren't timed" {
+  expect leads("9 0 0 80, 2 0 0 81", "9 0 0 80, 2 0 0 80") == []
+}

@@ -31,6 +31,11 @@ pub fn finding(machine: Machine, outcome: Outcome) -> Text {
     }
   }
 
+  for lead in outcome.finding.leads() {
+    text.add("\nThis may be the cause: {machine.fields[lead.field].name} is timed and differs,\n")
+    text.add("as written at {both_lines(lead.origins)}.\n")
+  }
+
   text
 }
 
@@ -327,7 +332,11 @@ fn section(title: Str, body: Str) -> Text {
 }
 
 fn lines_of(pair: Pair) -> Text {
-  "emulator line {pair.emulator.line} and reference line {pair.reference.line}"
+  both_lines(Both { emulator: pair.emulator.line, reference: pair.reference.line })
+}
+
+fn both_lines(lines: Both<Int>) -> Text {
+  "emulator line {lines.emulator} and reference line {lines.reference}"
 }
 
 // As in "line 12 (C004 LDA)".
