@@ -364,9 +364,8 @@ fn Walk.overrun_after(self, pass: Pass, level: Level) -> Overrun {
 }
 
 fn Walk.ends_timed_value(self, pass: Pass, history: History) -> Bool {
-  if @timed_fields.is_empty() { return false }
-  tape = history.tapes.of(pass.side)
-  loops.ends_timed_value(@machine.fields, tape.step(tape.end - 1), pass.steps)
+  not @timed_fields.is_empty()
+    and loops.ends_timed_value(@machine.fields, history.last_step(pass.side), pass.steps)
 }
 
 fn Walk.is_back_at(self, waiting: Waiting, step: Frozen<Step>) -> Bool {

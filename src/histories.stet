@@ -1,5 +1,5 @@
 // The latest steps that both logs agreed on. Only those that are asked for are unpacked.
-import ./fields { Both, Limit, Pair, Side }
+import ./fields { Both, Limit, Pair, Side, Step }
 import ./packing { Packing }
 import ./tapes { Tape }
 import ./traces { Trace }
@@ -41,6 +41,8 @@ pub fn History.latest(edit self, count: Int) -> edit Deque<Pair> {
 
   @unpacked
 }
+
+pub fn History.last_step(self, side: Side) -> Step { @tapes.of(side).step(@tapes.of(side).end - 1) }
 
 // The addresses of the last `count` steps, or of all if there are fewer.
 pub fn History.route(self, address: Size, count: Int) -> List<u64> {

@@ -21,10 +21,29 @@ fn Walk.pass_before_interrupt(
     return none
   }
 
-  // A wait is judged once, on its first pass.
-  is_under_way = level.waits.of(late)?.last_pass.size == steps.size
   pass = Pass { side: late, steps }
+  if @has_new_timed_value(pass, level.history) { return none }
+
+  // A wait is judged once, on its first pass.
+  is_under_way = level.waits.of(late)?.last_pass.size == pass.steps.size
   if is_under_way or not @is_work(edit traces, pass, level) { pass } else { none }
+}
+
+// Whether the pass has a timed value in place of one that isn't, as a wait's first pass does. The
+// other log wouldn't have that timed, so after folding the pass the two could really differ.
+fn Walk.has_new_timed_value(self, pass: Pass, history: History) -> Bool {
+  if @timed_fields.is_empty() { return false }
+  start = history.last_step(pass.side)
+  @decisive_steps(pass, history).any(step => @timed_fields.any(field => {
+    timed.keeps(@machine.fields, field, start.values[field], step.value)
+      and not timed.keeps(@machine.fields, field, step.values[field], start)
+  }))
+}
+
+// Once both logs have gone round the loop, it only matters what a pass ends with.
+fn Walk.decisive_steps(self, pass: Pass, history: History) -> [Frozen<Step>] {
+  has_gone_round = history.route(@machine.address, pass.steps.size) == @route(pass.steps)
+  if has_gone_round { pass.steps.last_items(1) } else { pass.steps }
 }
 
 fn Walk.is_work(self, edit traces: Both<Trace>, pass: Pass, level: Level) -> Bool {

@@ -74,3 +74,9 @@ test "a timed value outlasts a shifted handler" {
   expect walk(emulator, "8 0, 2 7, 3 7, F0 7, F1 7, FF 1, 4 7, 5 0")
     == "agreed, 2 inherited: field 1 in 3 from 5/2"
 }
+
+test "a wait's first pass isn't folded for an interrupt that only the other log has taken so far" {
+  emulator = "1 0, F0 0, FF 0, 8 1, 2 1, 8 2, 2 2, 3 0"
+  reference = "1 0, 8 4, 2 4, F0 4, FF 4, 8 5, 2 5, 3 0"
+  expect walk(emulator, reference, "after") == "agreed, 2 inherited: field 1 in 4 from 4/2"
+}
