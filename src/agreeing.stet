@@ -220,9 +220,22 @@ fn Walk.excuse_in(
     not is_unchecked_in(@machine.fields, inheritance, emulator, reference, field)
   }
 
-  inheritance.excuse(@machine.fields, field, source => values_in_runs(runs, at, source))
+  inheritance.excuse(@machine.fields, field, source => @values_in_runs(runs, at, source))
 }
 
-fn values_in_runs(runs: Both<Run>, at: Int, field: Int) -> Both<Value> {
-  Both { emulator: runs.emulator.value(at, field), reference: runs.reference.value(at, field) }
+inline fn Walk.values_in_runs(self, runs: Both<Run>, at: Int, field: Int) -> Both<Value> {
+  proved require 0 <= at and @has_selected(runs, at + 1)
+
+  Both {
+    emulator: runs.emulator.tape.value_given(
+      @compared.fixed.emulator,
+      runs.emulator.start + at,
+      field,
+    ),
+    reference: runs.reference.tape.value_given(
+      @compared.fixed.reference,
+      runs.reference.start + at,
+      field,
+    ),
+  }
 }

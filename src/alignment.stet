@@ -67,6 +67,7 @@ type Walk {
   pace: Pace,
   packing: Frozen<Packing>,
   untimed: Selection,        // The fields that aren't timing, and which of their bits are timed.
+  steady: Selection,         // The same, without the fields that can be timed.
   timed_fields: List<Size>,  // Those that steps are marked for.
   compared: Compared,
   seen: Observations,
@@ -78,6 +79,7 @@ type Walk {
 }
   claim @packing.fields == @machine.fields
   claim covers_values(@untimed, @packing.value, [], [])
+  claim covers_steady_values(@steady, @packing.value)
   claim @compared.suits(@packing.value)
   claim @seen.tallies.emulator.count(:compared) == @seen.tallies.reference.count(:compared)
   claim every side: Side { @seen.unknown_counts.of(side).size == @machine.fields.size }
@@ -158,6 +160,11 @@ pub fn compare(
     not machine.fields[field].role.is_timing or machine.fields.any(each => each.timed_at == field)
   })
 
+  steady = Selection.of(packing.value, field => {
+    (not machine.fields[field].role.is_timing and machine.fields[field].timed_at is none)
+      or machine.fields.any(each => each.timed_at == field)
+  })
+
   selection = Selection.of(packing.value, field => {
     not (machine.fields[field].role.is_timing and machine.fields[field].is_derived)
   })
@@ -170,6 +177,7 @@ pub fn compare(
     pace,
     packing,
     untimed,
+    steady,
     timed_fields,
     compared,
     seen,
@@ -337,8 +345,26 @@ fn Walk.wait_for_agreement(edit self, edit traces: Both<Trace>, edit level: Leve
   waiting.longest_pass = max(waiting.longest_pass, pass.steps.size)
   level.waiting = waiting
   if traces.of(pass.side.other()).peek() is none { level.overrun = @overrun_after(pass, level) }
-  @fold(edit traces, pass, edit level)
+  repeats = @repeats_when_apart(edit traces, pass, level)
+  @fold(edit traces, pass, repeats, edit level)
   true
+}
+
+// A timed value may happen to be one that the other log has, though it's not timed there. That
+// matters if nothing else keeps the logs apart, or if a shorter wait may end inside the pass.
+fn Walk.repeats_when_apart(self, edit traces: Both<Trace>, pass: Pass, level: Level) -> Repeats {
+  claim have_looked_ahead(traces, old traces)
+
+  if @timed_fields.is_empty() { return :exact }
+  other = traces.of(pass.side.other()).peek() else return :with_any_timed_values
+  first = pass.steps[0]
+  stays_apart = @differing(Both.led_by(pass.side, first, other), level).any(field => {
+    not timed.keeps(@machine.fields, field, other.values[field], first.value)
+  })
+
+  branch = level.history.route(@machine.address, 1)[0]
+  has_inner_branch = @route(pass.steps[..pass.steps.size - 1]).has(branch)
+  if stays_apart and not has_inner_branch { :with_any_timed_values } else { :exact }
 }
 
 // The other log has ended, so no later step can show that the pass was a wait. If it changes a

@@ -55,8 +55,6 @@ pub fn Drift.settle(edit self, machine: Machine, packing: Packing, unsettled: Un
 
 pub fn Run.packed(self, at: Int, slot: Slot) -> u64 { @tape.packed(@start + at, slot) }
 
-pub fn Run.value(self, at: Int, field: Int) -> Value { @tape.value(@start + at, field) }
-
 pub fn Run.step(self, at: Int) -> Frozen<Step> { Frozen.of(@tape.step(@start + at)) }
 
 pub fn Run.stretch(self) -> read Stretch { @tape.stretch_at(@start) }

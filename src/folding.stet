@@ -4,6 +4,18 @@ part of alignment
 // Steps that the log of `side` goes on with, which could be one more pass of a waiting loop.
 data Pass { side: Side, steps: List<Frozen<Step>> }
 
+// Which later passes would surely be folded just as this one is. All have the same bits timed.
+type Repeats = exact | with_any_timed_values
+
+// It has each field that isn't timing, or else says which of its bits are timed.
+spec fn covers_steady_values(selection: Selection, packing: Packing) -> Bool {
+  selection.row_size == packing.row_size and every at, field in packing.fields {
+    if field.role is not :cycles | :timing and field.timed_at is none {
+      selection.covers(packing.slots[at])
+    }
+  }
+}
+
 spec fn was_judged(side: Side, steps: [Frozen<Step>]) -> Bool {
   any loops.is_waiting(side: judged_side, pass: judged) returned true {
     judged_side == side and judged == steps
@@ -60,7 +72,13 @@ fn Walk.shortest_pass(
 }
 
 // Skips one pass of a waiting loop, and any just like it that come straight after.
-fn Walk.fold(edit self, edit traces: Both<Trace>, take pass: Pass, edit level: Level) {
+fn Walk.fold(
+  edit self,
+  edit traces: Both<Trace>,
+  take pass: Pass,
+  kind: Repeats,
+  edit level: Level,
+) {
   proved require @can_read(traces)
   claim @can_read(traces)
   claim if succeeds { @stays_complete(old self) }
@@ -68,7 +86,7 @@ fn Walk.fold(edit self, edit traces: Both<Trace>, take pass: Pass, edit level: L
 
   Pass { side, steps } = take pass
   edit trace = traces.of(side)
-  repeats = if @pace is :in_bulk { @repeats_of(edit trace, steps) } else { 0 }
+  repeats = if @pace is :in_bulk { @repeats_of(edit trace, steps, kind) } else { 0 }
   @pass_folded(edit trace, side, repeats * steps.size, steps)
   last_pass = if repeats == 0 { copy steps } else { trace.upcoming(steps.size) }
   for at in 0..steps.size {
@@ -130,7 +148,7 @@ fn Walk.note_passes(
 
 // How many more passes follow the next one and would be folded for the same reasons. A pass is
 // judged by its steps and the one after it, and folding it changes nothing else that's looked at.
-fn Walk.repeats_of(self, edit trace: Trace, pass: [Frozen<Step>]) -> Size {
+fn Walk.repeats_of(self, edit trace: Trace, pass: [Frozen<Step>], kind: Repeats) -> Size {
   proved require trace.tape.packing == @packing
   claim trace.looks_further_than(old trace)
 
@@ -140,7 +158,12 @@ fn Walk.repeats_of(self, edit trace: Trace, pass: [Frozen<Step>]) -> Size {
   size = pass.size
   if trace.plain_steps() <= 2 * size or not @goes_on_with(edit trace, pass) { return 0 }
   count = trace.plain_steps() - size
-  same = trace.tape.count_same(trace.passed, trace.tape, trace.passed + size, @untimed, count)
+  selection = if kind is :exact { @untimed } else { @steady }
+  var same = trace.tape.count_same(trace.passed, trace.tape, trace.passed + size, selection, count)
+  if kind is :with_any_timed_values {
+    for field in @timed_fields { same = @count_kept(trace, size, field, same) }
+  }
+
   repeats = max(same - 1, 0) / size
   prove every at in 0..same {
     loops.is_repeat(@machine.fields, trace.values_at(at), trace.values_at(at + size))
@@ -149,6 +172,23 @@ fn Walk.repeats_of(self, edit trace: Trace, pass: [Frozen<Step>]) -> Size {
   proof goes_on_round(self, trace, pass, same + size)
   _ = trace.has((repeats + 1) * size)
   repeats
+}
+
+// How many of the trace's next `count` steps have the same value in the field as the step `size`
+// later, apart from what's timed in that.
+fn Walk.count_kept(self, trace: Trace, size: Size, field: Size, count: Size) -> Size {
+  claim result <= count
+
+  timed_at = @machine.fields[field].timed_at else panic("only a marked field is timed")
+  (tape, fixed) = (trace.tape, trace.tape.stretch_at(trace.passed).fixed)
+  for at in 0..count {
+    (earlier, later) = (trace.passed + at, trace.passed + at + size)
+    bits = timed.as_bits(tape.value_given(fixed, later, timed_at))
+    (a, b) = (tape.value_given(fixed, earlier, field), tape.value_given(fixed, later, field))
+    if not timed.is_same_but_for(bits, a, b) { return at }
+  }
+
+  count
 }
 
 // Whether the trace's next steps are these, apart from timing.

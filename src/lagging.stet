@@ -40,6 +40,17 @@ fn Walk.has_new_timed_value(self, pass: Pass, history: History) -> Bool {
   }))
 }
 
+// Where a bit is newly timed, it's only by its value that the pass could be folded.
+fn Walk.repeats_before_interrupt(self, pass: Pass, history: History) -> Repeats {
+  if @timed_fields.is_empty() { return :exact }
+  start = history.last_step(pass.side)
+  has_new_bits = @decisive_steps(pass, history).any(step => {
+    timed.has_more_bits(@machine.fields, step.value, than: start)
+  })
+
+  if has_new_bits { :exact } else { :with_any_timed_values }
+}
+
 // Once both logs have gone round the loop, it only matters what a pass ends with.
 fn Walk.decisive_steps(self, pass: Pass, history: History) -> [Frozen<Step>] {
   has_gone_round = history.route(@machine.address, pass.steps.size) == @route(pass.steps)

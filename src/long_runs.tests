@@ -91,6 +91,9 @@ test "runs are compared like single steps" (frames: Frames, state: State, damage
   limits = sim.one_of([Limits {}, Limits {}, Limits { max_loop: 2, max_shift: 9, max_handler: 25 }])
   map = map_of(state).replace("column 7", sim.one_of(["column 7", "column 7 per-step"]))
   _ = compare_logs(map, logs[0], logs[1], limits)
+
+  marks = "timed a when pc 103 200 902\ntimed x when op A_LONG_KIND\ntimed p when op ADD\n"
+  _ = compare_logs(map.replace("log emulator", "{marks}log emulator"), logs[0], logs[1], limits)
 }
 
 test "every step of a long shifted handler that differs in what it inherited is counted" {

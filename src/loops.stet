@@ -148,11 +148,7 @@ pub fn is_idle(fields: [Field], start: Step, pass: [Frozen<Step>]) -> Bool {
 pub fn ends_timed_value(fields: [Field], start: Step, pass: [Frozen<Step>]) -> Bool {
   for at, step in pass {
     previous = if at == 0 { start } else { pass[at - 1].value }
-    for field in 0..fields.size {
-      if timed.bits_in(fields, previous, field) & ~timed.bits_in(fields, step.value, field) != 0 {
-        return true
-      }
-    }
+    if timed.has_more_bits(fields, previous, than: step.value) { return true }
   }
 
   false

@@ -36,13 +36,13 @@ fn Walk.count_timed(edit self, pair: Pair, level: Level, change: Int = 1) {
   }
 }
 
-// Counts the first steps of two runs, which agree.
+// Counts the first steps of two runs. They agree, so what differs is either timed or inherited.
 fn Walk.count_timed_in(edit self, runs: Both<Run>, steps: Size, level: Level) {
   for field in @timed_fields {
     var count = 0, first: Int? = none
     for at in 0..steps {
       if not @differs_in(runs, at, field) { continue }
-      if not @is_timed_in(runs, at, field, level) { continue }
+      if level.inheritance is not none and not @is_timed_in(runs, at, field, level) { continue }
       count += 1
       first = first else at
     }
@@ -84,7 +84,7 @@ fn Walk.differs_only_as_timed(self, runs: Both<Run>, at: Int, level: Level) -> B
 }
 
 inline fn Walk.is_timed_in(self, runs: Both<Run>, at: Int, field: Size, level: Level) -> Bool {
-  level.passes_as_timed(@machine.fields, field, source => values_in_runs(runs, at, source))
+  level.passes_as_timed(@machine.fields, field, source => @values_in_runs(runs, at, source))
 }
 
 // Some of its flags may really differ too.

@@ -33,7 +33,7 @@ pub fn bits_in(fields: [Field], step: Step, field: Int) -> u64 {
   as_bits(step.values[at])
 }
 
-fn as_bits(value: Value) -> u64 {
+pub inline fn as_bits(value: Value) -> u64 {
   if value is :number(bits) { bits } else { 0 }
 }
 
@@ -46,7 +46,7 @@ pub inline fn origins(fields: [Field], field: Int, values_of: fn(Int) -> Both<Va
 }
 
 // Here an unknown value only equals another unknown, unless every bit is left out.
-pub fn is_same_but_for(bits: u64, a: Value, b: Value) -> Bool {
+pub inline fn is_same_but_for(bits: u64, a: Value, b: Value) -> Bool {
   claim result == is_alike(bits, a, b)
 
   if a is :number(x) and b is :number(y) {
@@ -82,4 +82,13 @@ pub inline fn keeps(fields: [Field], field: Int, earlier: Value, later: Step) ->
 // Both values are known, and the later isn't kept.
 pub inline fn changes(fields: [Field], field: Int, earlier: Value, later: Step) -> Bool {
   differ(earlier, later.values[field]) and not keeps(fields, field, earlier, later)
+}
+
+// Whether anything is timed in the step and not in the other.
+pub fn has_more_bits(fields: [Field], step: Step, than: Step) -> Bool {
+  for field in 0..fields.size {
+    if bits_in(fields, step, field) & ~bits_in(fields, than, field) != 0 { return true }
+  }
+
+  false
 }

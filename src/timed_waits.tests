@@ -1,4 +1,5 @@
 // Waits that read or count timed values.
+import sim
 import system { FakeDisk }
 import ./alignment { Outcome }
 import ./maps { State }
@@ -121,4 +122,44 @@ test "a last poll that's paired afresh is counted in place of the one that's fol
   outcome = walk(marks, emulator, "{start}, 3 0 6, 4 0 6, 2 80 6, 3 80 5, 4 80 5, 5 80 0")
   expect brief(outcome) == "agreed" and counts(outcome, :folded) == (0, 3)
   expect timed_counts(outcome) == "field 2 in 1 from 5/8"
+}
+
+test "a timed value is paired as soon as it agrees, even with one that isn't timed" {
+  // The emulator's step at 3 changes what it read. The reference's leaves it as it is.
+  marks = "state after\n{reads}"
+  passes = List.filled_by(9, at => "3 {at}, 4 {at}, 2 {at + 1}").join(",")
+  emulator = "2 F, 3 5, 4 5, 2 6, 3 6"
+  expect folding(marks, emulator, "2 0, {passes}, 3 9").ends_with("folding 0/24")
+}
+
+// Goes round a loop whose steps each read a value, load a constant or do nothing. The values are so
+// few that they often happen to be the same.
+fn any_rounds(route: [Int], state: State) -> Text {
+  var lines: List<Text> = ["9 0 0 0"], a = 0, p = 0
+  for _ in 0..Sim.below(14) {
+    for pc in route {
+      if Sim.below(40) == 0 { lines.push("F0 {a} 0 {p}, FF {a} 0 {p}") }
+      before = "{a} 0 {p}"
+      match pc {
+        1 => a = Sim.below(3)
+        2 => p = Sim.below(4)
+        3 => a = Int(Sim.below(12) == 0)
+        4 => p = (p & 2) | Int(Sim.below(12) == 0)
+        else => {}
+      }
+
+      lines.push("{pc} {if state is :before { before } else { "{a} 0 {p}" }}")
+    }
+  }
+
+  lines.join(",") + sim.one_of(["", ", A 0 0 0, B 0 0 0"])
+}
+
+// `compare_logs` checks that.
+test "timed passes are folded in bulk just as they are one at a time" (state: State) {
+  route = List.filled_by(1 + Sim.below(5), _ => 1 + Sim.below(6))
+  rules = "state {state.name}\ninterrupt F0\nreturn pc FF\ntimed a when pc 1\ntimed p when pc 2"
+  for _ in 0..20 {
+    _ = walk(rules, any_rounds(route, state), any_rounds(route, state))
+  }
 }
