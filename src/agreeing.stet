@@ -224,7 +224,10 @@ fn Walk.excuse_in(
 }
 
 inline fn Walk.values_in_runs(self, runs: Both<Run>, at: Int, field: Int) -> Both<Value> {
-  proved require 0 <= at and @has_selected(runs, at + 1)
+  claim if 0 <= at and @has_selected(runs, at + 1) {
+    result.emulator == value_of(runs.emulator, at, field)
+      and result.reference == value_of(runs.reference, at, field)
+  }
 
   Both {
     emulator: runs.emulator.tape.value_given(

@@ -80,6 +80,8 @@ type Walk {
   claim @packing.fields == @machine.fields
   claim covers_values(@untimed, @packing.value, [], [])
   claim covers_steady_values(@steady, @packing.value)
+  claim covers_timed_bits(@untimed, @packing.value) and covers_timed_bits(@steady, @packing.value)
+  claim every at, field in @machine.fields { field.timed_at is none or @timed_fields.has(at) }
   claim @compared.suits(@packing.value)
   claim @seen.tallies.emulator.count(:compared) == @seen.tallies.reference.count(:compared)
   claim every side: Side { @seen.unknown_counts.of(side).size == @machine.fields.size }
@@ -114,6 +116,9 @@ pub fn compare(
   pace: Pace = :in_bulk,
 ) -> Outcome {
   require traces.emulator.tape.packing.fields == machine.fields
+  require machine.fields.all(field => {
+    field.timed_at is not some(at) or machine.fields.get(at)?.role == :timing
+  })
 
   // The logs only agree if every step of both was passed, and either agreed or was folded.
   claim if succeeds and result.finding is :agreed {

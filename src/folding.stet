@@ -7,12 +7,27 @@ data Pass { side: Side, steps: List<Frozen<Step>> }
 // Which later passes would surely be folded just as this one is. All have the same bits timed.
 type Repeats = exact | with_any_timed_values
 
-// It has each field that isn't timing, or else says which of its bits are timed.
+// It has each field that isn't timing and can't be timed.
 spec fn covers_steady_values(selection: Selection, packing: Packing) -> Bool {
   selection.row_size == packing.row_size and every at, field in packing.fields {
     if field.role is not :cycles | :timing and field.timed_at is none {
       selection.covers(packing.slots[at])
     }
+  }
+}
+
+spec fn covers_timed_bits(selection: Selection, packing: Packing) -> Bool {
+  every field in packing.fields {
+    if field.timed_at is some(at) {
+      at < packing.slots.size and at != packing.cycles and selection.covers(packing.slots[at])
+    }
+  }
+}
+
+// The later step repeats the earlier, and has the same bits timed.
+spec fn is_twin(fields: [Field], earlier: [Value], later: [Value]) -> Bool {
+  loops.is_repeat(fields, earlier, later) and every field in 0..fields.size {
+    timed.bits_of(fields, earlier, field) == timed.bits_of(fields, later, field)
   }
 }
 
@@ -161,12 +176,20 @@ fn Walk.repeats_of(self, edit trace: Trace, pass: [Frozen<Step>], kind: Repeats)
   selection = if kind is :exact { @untimed } else { @steady }
   var same = trace.tape.count_same(trace.passed, trace.tape, trace.passed + size, selection, count)
   if kind is :with_any_timed_values {
-    for field in @timed_fields { same = @count_kept(trace, size, field, same) }
+    spec selected = same
+    for done, field in @timed_fields {
+      invariant 0 <= same <= selected
+      invariant every earlier in @timed_fields[..done] {
+        every at in 0..same { @is_kept_at(trace, at, size, earlier) }
+      }
+
+      same = @count_kept(trace, size, field, same)
+    }
   }
 
   repeats = max(same - 1, 0) / size
   prove every at in 0..same {
-    loops.is_repeat(@machine.fields, trace.values_at(at), trace.values_at(at + size))
+    is_twin(@machine.fields, trace.values_at(at), trace.values_at(at + size))
   }
 
   proof goes_on_round(self, trace, pass, same + size)
@@ -174,10 +197,25 @@ fn Walk.repeats_of(self, edit trace: Trace, pass: [Frozen<Step>], kind: Repeats)
   repeats
 }
 
+spec fn Walk.is_kept_at(self, trace: Trace, at: Int, size: Int, field: Int) -> Bool {
+  timed.is_kept(
+    @machine.fields,
+    field,
+    value_in(trace.values_at(at), field),
+    trace.values_at(at + size),
+  )
+}
+
 // How many of the trace's next `count` steps have the same value in the field as the step `size`
 // later, apart from what's timed in that.
 fn Walk.count_kept(self, trace: Trace, size: Size, field: Size, count: Size) -> Size {
+  proved require trace.tape.packing == @packing
+  proved require every at in 0..count + size {
+    trace.tape.all_fixed_at(trace.passed + at) == trace.tape.all_fixed_at(trace.passed)
+  }
+
   claim result <= count
+  claim every at in 0..result { @is_kept_at(trace, at, size, field) }
 
   timed_at = @machine.fields[field].timed_at else panic("only a marked field is timed")
   (tape, fixed) = (trace.tape, trace.tape.stretch_at(trace.passed).fixed)
@@ -209,7 +247,7 @@ fn Walk.goes_on_with(self, edit trace: Trace, steps: [Frozen<Step>]) -> Bool {
 proof fn goes_on_round(walk: Walk, trace: Trace, pass: [Frozen<Step>], count: Int) {
   require 0 < pass.size <= count <= trace.loaded(), walk.goes_round(trace, pass, pass.size)
   require every at in 0..count - pass.size {
-    loops.is_repeat(walk.machine.fields, trace.values_at(at), trace.values_at(at + pass.size))
+    is_twin(walk.machine.fields, trace.values_at(at), trace.values_at(at + pass.size))
   }
 
   claim walk.goes_round(trace, pass, count)

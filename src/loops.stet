@@ -85,6 +85,14 @@ spec fn lacks_nothing(fields: [Field], history: Deque<Pair>, side: Side) -> Bool
   }
 }
 
+spec fn lacks_a_timed_value(fields: [Field], pass: [Frozen<Step>]) -> Bool {
+  any step in pass {
+    any field in 0..fields.size {
+      step.values.get(field) is some(:unknown) and timed.bits_of(fields, step.values, field) != 0
+    }
+  }
+}
+
 // The logs have gone round together twice, and the other one's value in a field that this one lacks
 // changed both times, in what isn't timed. A wait may change it once as it begins, or once as it
 // ends.
@@ -199,7 +207,8 @@ pub fn is_waiting(
 
   // Every such pass is folded, unless its log lacks a value.
   claim if is_spare(machine, history, side, pass, next)
-      and lacks_nothing(machine.fields, history, side) {
+      and lacks_nothing(machine.fields, history, side)
+      and not lacks_a_timed_value(machine.fields, pass) {
     result
   }
 

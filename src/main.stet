@@ -103,6 +103,8 @@ fn run(options: Options) -> u8 {
   }
 
   var traces = open_traces(map, options)
+
+  // allow(slow-guard): it's only called once.
   outcome = alignment.compare(map.machine, limits, edit traces)
 
   if outcome.finding.rests_on_an_end() {

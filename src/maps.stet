@@ -49,6 +49,8 @@ type Draft {
 pub fn Machine.declared(self) -> [Field] { @fields[..@fields.count(field => not field.is_derived)] }
 
 pub fn Machine.timed_fields(self) -> List<Size> {
+  claim every at, field in @fields { field.timed_at is none or result.has(at) }
+
   var found = List<Size>()
   for at, field in @fields {
     if field.timed_at is not none { found.push(at) }

@@ -9,6 +9,11 @@ inline fn Level.passes_as_timed(
   field: Int,
   values_of: fn(Int) -> Both<Value>,
 ) -> Bool {
+  claim if result { timed.differs_as_timed(fields, field, values_of) }
+  claim if not result and timed.differs_as_timed(fields, field, values_of) {
+    @inheritance is some(inheritance) and inheritance.vouches_for(fields, field, values_of)
+  }
+
   if not timed.explains(fields, field, values_of) { return false }
   (some(inheritance), some(entries)) = (@inheritance, @handlers) else return true
   origins = timed.origins(fields, field, values_of)
@@ -19,6 +24,27 @@ inline fn Level.passes_as_timed(
 
 // The fields whose values differ, apart from those that are passed over as timed.
 fn Walk.untimed_differences(self, pair: Pair, level: Level) -> List<Int> {
+  spec fields = @machine.fields
+  spec emulator = pair.emulator.values
+  spec reference = pair.reference.values
+  claim emulator.size == fields.size and reference.size == fields.size
+  claim every field in result {
+    0 <= field < fields.size
+      and fields[field].role is not :cycles | :timing
+      and differ(emulator[field], reference[field])
+      and (not is_timed(fields, emulator, reference, field)
+        or (level.inheritance is some(inheritance)
+          and inheritance.vouches_for(fields, field, at => {
+            Both { emulator: value_in(emulator, at), reference: value_in(reference, at) }
+          })))
+  }
+
+  claim every field in 0..fields.size {
+    if fields[field].role is not :cycles | :timing and differ(emulator[field], reference[field]) {
+      result.has(field) or is_timed(fields, emulator, reference, field)
+    }
+  }
+
   var found = differences(@machine.fields, pair.emulator.value, pair.reference.value)
   found.retain(
     field => not level.passes_as_timed(@machine.fields, field, at => values_in(pair, at))
@@ -38,6 +64,8 @@ fn Walk.count_timed(edit self, pair: Pair, level: Level, change: Int = 1) {
 
 // Counts the first steps of two runs. They agree, so what differs is either timed or inherited.
 fn Walk.count_timed_in(edit self, runs: Both<Run>, steps: Size, level: Level) {
+  proved require @has_selected(runs, steps)
+
   for field in @timed_fields {
     var count = 0, first: Int? = none
     for at in 0..steps {
@@ -84,6 +112,16 @@ fn Walk.differs_only_as_timed(self, runs: Both<Run>, at: Int, level: Level) -> B
 }
 
 inline fn Walk.is_timed_in(self, runs: Both<Run>, at: Int, field: Size, level: Level) -> Bool {
+  proved require 0 <= at and @has_selected(runs, at + 1)
+  claim if result {
+    is_timed(
+      @machine.fields,
+      runs.emulator.tape.values_at(runs.emulator.start + at),
+      runs.reference.tape.values_at(runs.reference.start + at),
+      field,
+    )
+  }
+
   level.passes_as_timed(@machine.fields, field, source => @values_in_runs(runs, at, source))
 }
 

@@ -109,14 +109,12 @@ pub fn Inheritance.unshifted(
   around: Both<Surroundings>,
   outer: Inheritance?,
 ) -> Inheritance? {
-  claim if outer is none {
-    (result is not none) == any at in 0..fields.size {
-      fields[at].role is :value | :flags | :stack and begin_timed_apart(fields, around, at)
+  claim if result is some(found) {
+    every source in found.inherited {
+      is_inherited(fields, around, source)
+        and differ(source.entered.emulator, source.entered.reference)
+        and (outer is not none or begin_timed_apart(fields, around, source.field))
     }
-  }
-
-  claim if outer is none and result is some(found) {
-    every source in found.inherited { begin_timed_apart(fields, around, source.field) }
   }
 
   inherited = Inheritance.of(fields, around).inherited.filter(source => {

@@ -301,8 +301,7 @@ pub fn Tape.value(self, index: Int, field: Int) -> Value {
 // Like `value`, but quicker for a caller that has the step's fixed values at hand.
 pub inline fn Tape.value_given(self, fixed: [Fixed], index: Int, field: Int) -> Value {
   require 0 <= field < @packing.fields.size
-  proved require fixed == @all_fixed_at(index)
-  claim result == @value_at(index, field)
+  claim if fixed == @all_fixed_at(index) { result == @value_at(index, field) }
 
   if field == @packing.cycles or fixed.any(each => each.field == field) {
     return @value(index, field)

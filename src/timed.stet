@@ -26,6 +26,17 @@ pub spec fn is_kept(fields: [Field], field: Int, earlier: Value, later: [Value])
   later.get(field) is some(value) and is_alike(bits_of(fields, later, field), earlier, value)
 }
 
+pub spec fn differs_as_timed(
+  fields: [Field],
+  field: Int,
+  values_of: fn(Int) -> Both<Value>,
+) -> Bool {
+  fields.get(field)?.timed_at is some(at)
+    and values_of(at) is Both { emulator: :number(a), reference: :number(b) }
+    and differ(values_of(field).emulator, values_of(field).reference)
+    and is_alike(a & b, values_of(field).emulator, values_of(field).reference)
+}
+
 pub fn bits_in(fields: [Field], step: Step, field: Int) -> u64 {
   claim result == bits_of(fields, step.values, field)
 
@@ -59,6 +70,8 @@ pub inline fn is_same_but_for(bits: u64, a: Value, b: Value) -> Bool {
 // Whether the field differs in two steps, but only where it's timed in both. `values_of` gives
 // their values in a field.
 pub inline fn explains(fields: [Field], field: Int, values_of: fn(Int) -> Both<Value>) -> Bool {
+  claim result == differs_as_timed(fields, field, values_of)
+
   at = fields[field].timed_at else return false
   (now, bits) = (values_of(field), values_of(at))
   differ(now.emulator, now.reference)
