@@ -136,6 +136,9 @@ pub fn compare(
     result.seen.tallies.emulator.count(:compared) == result.seen.tallies.reference.count(:compared)
   }
 
+  // A timed difference is only taken off the record where a wait's last poll is paired afresh.
+  claim never uses Walk.uncount_timed except [Walk.fold_last_pass]
+
   // No step is counted anywhere else.
   claim never uses Tally.add except [
     Walk.pass_agreeing,

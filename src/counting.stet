@@ -63,6 +63,17 @@ spec fn Walk.has_noted(self, level: Level, emulator: [Value], reference: [Value]
     or not is_unchecked(@machine.fields, level.inheritance, emulator, reference)
 }
 
+// Each field in which these steps differ is on record as timed, unless they're in handlers that
+// inherit values.
+spec fn Walk.has_told(self, level: Level, emulator: [Value], reference: [Value]) -> Bool {
+  level.inheritance is not none or every at, field in @machine.fields {
+    if field.role is not :cycles | :timing
+        and differ(value_in(emulator, at), value_in(reference, at)) {
+      field.timed_at is not none and @seen.timed.has(at)
+    }
+  }
+}
+
 spec fn value_in(values: [Value], field: Int) -> Value { values.get(field) else :unknown }
 
 spec fn agree(
@@ -167,6 +178,7 @@ spec fn has_noted_unknowns(counts: [Int], earlier: [Int], values: [Value], steps
 fn Walk.pass_agreeing(edit self, edit traces: Both<Trace>, pair: Pair, level: Level) {
   proved require are_next(traces, pair) and @agree_at(traces, level.inheritance, 0)
   proved require @has_noted(level, pair.emulator.values, pair.reference.values)
+  proved require @has_told(level, pair.emulator.values, pair.reference.values)
   claim have_moved(traces, old traces, 1) and @seen.has_compared(old @seen, 1)
 
   @pass(edit traces, pair)
@@ -213,6 +225,10 @@ fn Walk.pass_run(edit self, edit traces: Both<Trace>, steps: Size, level: Level)
   proved require every at in 0..steps { @agree_at(traces, level.inheritance, at) }
   proved require every at in 0..steps {
     @has_noted(level, traces.emulator.values_at(at), traces.reference.values_at(at))
+  }
+
+  proved require every at in 0..steps {
+    @has_told(level, traces.emulator.values_at(at), traces.reference.values_at(at))
   }
 
   proved require every side: Side {
@@ -305,6 +321,11 @@ fn Walk.pass_in_exchange(
   proved require match side {
     :emulator => @has_noted(level, trace.values_at(0), partner.values)
     :reference => @has_noted(level, partner.values, trace.values_at(0))
+  }
+
+  proved require match side {
+    :emulator => @has_told(level, trace.values_at(0), partner.values)
+    :reference => @has_told(level, partner.values, trace.values_at(0))
   }
 
   claim trace.is_steps_after(old trace, 1)

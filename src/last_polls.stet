@@ -138,7 +138,7 @@ fn Walk.unpair(edit self, last: LastPass, edit level: Level) {
     is_paired = end - last.partners.size + at >= level.unpaired_to
     if not is_paired { continue }
     if @excuse_for(pair, level) is some(:unchecked) { @uncount_unchecked() }
-    @count_timed(pair, level, -1)
+    @uncount_timed(pair, level)
   }
 
   level.unpaired_to = end

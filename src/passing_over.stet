@@ -52,12 +52,36 @@ fn Walk.untimed_differences(self, pair: Pair, level: Level) -> List<Int> {
   found
 }
 
-// Counts two steps that agree. With a `change` of -1, it takes that back.
-fn Walk.count_timed(edit self, pair: Pair, level: Level, change: Int = 1) {
-  for field in @timed_fields {
-    if not level.passes_as_timed(@machine.fields, field, at => values_in(pair, at)) { continue }
-    edit counted = @seen.timed.get_or_insert(field, Excused { steps: 0, first: pair })
-    counted.steps += change
+fn Walk.timed_differences(self, pair: Pair, level: Level) -> List<Size> {
+  claim if level.inheritance is none
+      and agree(@machine.fields, none, pair.emulator.values, pair.reference.values) {
+    every at, field in @machine.fields {
+      if field.role is not :cycles | :timing
+          and differ(value_in(pair.emulator.values, at), value_in(pair.reference.values, at)) {
+        field.timed_at is not none and result.has(at)
+      }
+    }
+  }
+
+  @timed_fields.filter(
+    field => level.passes_as_timed(@machine.fields, field, at => values_in(pair, at))
+  )
+}
+
+fn Walk.count_timed(edit self, pair: Pair, level: Level) {
+  claim if agree(@machine.fields, level.inheritance, pair.emulator.values, pair.reference.values) {
+    @has_told(level, pair.emulator.values, pair.reference.values)
+  }
+
+  for field in @timed_differences(pair, level) {
+    @seen.timed.get_or_insert(field, Excused { steps: 0, first: pair }).steps += 1
+  }
+}
+
+fn Walk.uncount_timed(edit self, pair: Pair, level: Level) {
+  for field in @timed_differences(pair, level) {
+    edit counted = @seen.timed.get(field) else panic("a step is counted before it's taken back")
+    counted.steps -= 1
     if counted.steps == 0 { _ = @seen.timed.swap_remove(field) }
   }
 }
@@ -65,23 +89,52 @@ fn Walk.count_timed(edit self, pair: Pair, level: Level, change: Int = 1) {
 // Counts the first steps of two runs. They agree, so what differs is either timed or inherited.
 fn Walk.count_timed_in(edit self, runs: Both<Run>, steps: Size, level: Level) {
   proved require @has_selected(runs, steps)
+  claim every at in 0..steps {
+    if @runs_agree_at(runs, level.inheritance, at) {
+      @has_told(
+        level,
+        runs.emulator.tape.values_at(runs.emulator.start + at),
+        runs.reference.tape.values_at(runs.reference.start + at),
+      )
+    }
+  }
 
-  for field in @timed_fields {
-    var count = 0, first: Int? = none
-    for at in 0..steps {
-      if not @differs_in(runs, at, field) { continue }
-      if level.inheritance is not none and not @is_timed_in(runs, at, field, level) { continue }
-      count += 1
-      first = first else at
+  for done, field in @timed_fields {
+    invariant level.inheritance is not none or every earlier in @timed_fields[..done] {
+      @seen.timed.has(earlier) or @is_same_in_runs(runs, steps, earlier)
     }
 
-    at = first else continue
-    edit counted = @seen.timed.get_or_insert_by(field, () => Excused {
-      steps: 0,
-      first: Both { emulator: runs.emulator.step(at), reference: runs.reference.step(at) },
-    })
+    found = @timed_steps(runs, steps, field, level) else continue
+    @seen.timed.get_or_insert(field, Excused { steps: 0, first: found.first }).steps += found.steps
+  }
+}
 
-    counted.steps += count
+spec fn Walk.is_same_in_runs(self, runs: Both<Run>, steps: Int, field: Int) -> Bool {
+  @machine.fields.get(field)?.role is none | some(:cycles | :timing) or every at in 0..steps {
+    not differ(value_of(runs.emulator, at, field), value_of(runs.reference, at, field))
+  }
+}
+
+fn Walk.timed_steps(self, runs: Both<Run>, steps: Size, field: Size, level: Level) -> Excused? {
+  proved require @has_selected(runs, steps)
+  claim result is not none or level.inheritance is not none or @is_same_in_runs(runs, steps, field)
+
+  var count = 0, first: Int? = none
+  for at in 0..steps {
+    invariant first is not none
+      or level.inheritance is not none
+      or @is_same_in_runs(runs, at, field)
+
+    if not @differs_in(runs, at, field) { continue }
+    if level.inheritance is not none and not @is_timed_in(runs, at, field, level) { continue }
+    count += 1
+    first = first else at
+  }
+
+  at = try first
+  Excused {
+    steps: count,
+    first: Both { emulator: runs.emulator.step(at), reference: runs.reference.step(at) },
   }
 }
 

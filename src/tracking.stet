@@ -185,6 +185,13 @@ fn Tracker.restore(edit self, saved: Saved, step: Step) {
 }
 
 fn Track.restore(edit self, rule: Rule, saved: Track, shown: Value) {
+  // A handler only gives back bits that were timed before it, and that have their old value.
+  claim if shown.is_known() { @value == old @value }
+  claim @bits & ~(old @bits) & ~saved.bits == 0
+  claim if @bits != old @bits and @value is :number(now) and saved.value is :number(then) {
+    (now ^ then) & @bits & ~(old @bits) == 0
+  }
+
   // The next line that shows the field will tell.
   if not shown.is_known() and @bits == 0 and saved.bits != 0 { self = saved }
 

@@ -2,14 +2,18 @@ import sim
 import system { FakeDisk }
 import ./fields { Both }
 import ./maps { State }
-import ./helpers { plain_map, trace_of }
+import ./helpers { brief, compare_logs, plain_map, trace_of }
 
 with Fs, Disk, FileInfo, FileControl = FakeDisk.new()
 
+fn map_of(declaration: Str, rules: Str) -> Text {
+  fields = ["pc 16 address", "op text kind", "v {declaration}", "cyc 8 cycles"]
+  plain_map(fields.map(field => field[..]), rules)
+}
+
 // The timed bits of `v` in each line, as far as the lowest 8, and where they were written.
 fn timed_in(declaration: Str, rules: Str, log: Str) -> List<(u64, Int)?> {
-  fields = ["pc 16 address", "op text kind", "v {declaration}", "cyc 8 cycles"]
-  map = maps.parse(plain_map(fields.map(field => field[..]), rules))
+  map = maps.parse(map_of(declaration, rules))
   var trace = trace_of(map, :emulator, log, max_handler: 100), found = List<(u64, Int)?>()
   while trace.peek(found.size) is some(step) {
     bits = timed.bits_in(map.machine.fields, step.value, 2) & 0xff
@@ -138,12 +142,7 @@ fn any_lines(count: Int) -> List<Line> {
   })
 }
 
-test "each line has the timed bits that looking back from it gives" (
-  holder: Holder,
-  state: State,
-  size: u8,
-) {
-  lines = any_lines(1 + Int(size))
+fn log_of(lines: [Line], holder: Holder) -> Text {
   var text = List<Text>.filled(lines[lines.size - 1].number, "")
   spellings = ["0", "1", "2", if holder is :word { "A_LONG_VALUE" } else { "3" }]
   for line in lines {
@@ -151,8 +150,21 @@ test "each line has the timed bits that looking back from it gives" (
     text[line.number - 1] = "{line.pc} {line.op} {value} {line.cycles}"
   }
 
+  text.join(",")
+}
+
+fn drawn_rules(state: State) -> Text {
   marks = "timed v when pc 3\ntimed v when op LDA A_LONG_LOAD\ntimed v when cyc 9"
-  found = timed_in(holder.declaration, "state {state.name}\nwrites v AND\n{marks}", text.join(","))
+  "state {state.name}\nwrites v AND\n{marks}"
+}
+
+test "each line has the timed bits that looking back from it gives" (
+  holder: Holder,
+  state: State,
+  size: u8,
+) {
+  lines = any_lines(1 + Int(size))
+  found = timed_in(holder.declaration, drawn_rules(state), log_of(lines, holder))
   expect found.size == lines.size
   for at, line in found {
     for bit in 0..3 {
@@ -163,4 +175,42 @@ test "each line has the timed bits that looking back from it gives" (
       expect origin == lines[..at + Int(state is :after)].last_where(it => it.is_marked())?.number
     }
   }
+}
+
+test "a difference is passed over just where looking back finds it timed in both logs" (
+  holder: Holder,
+  state: State,
+  size: u8,
+) {
+  // No address comes twice, so nothing can be folded. Most differences begin at a marked step.
+  var emulator = any_lines(1 + Int(size) / 4)
+  for at, edit line in emulator { line.pc = at }
+  var reference = copy emulator, offset = 0
+  for at, edit line in reference {
+    author = emulator.get(at - Int(state is :before))
+    if author?.is_marked() == true or Sim.below(30) == 0 { offset = Sim.below(4) }
+    if Sim.below(4) == 0 and line.value != emulator.get(at - 1)?.value { offset = 0 }
+    line.value = line.value.map(value => value ^ offset)
+  }
+
+  var passed = 0, expected: Text = "agreed"
+  for at, line in emulator {
+    (some(own), some(other)) = (line.value, reference[at].value) else continue
+    is_passed = [0, 1].all(bit => {
+      ((own ^ other) >> bit) & 1 == 0
+        or (is_timed(emulator, at, bit, holder, state)
+          and is_timed(reference, at, bit, holder, state))
+    })
+
+    if not is_passed {
+      expected = "fields [2] at {line.number}/{line.number}"
+      break
+    }
+
+    passed += Int(own != other)
+  }
+
+  map = map_of(holder.declaration, drawn_rules(state))
+  outcome = compare_logs(map, log_of(emulator, holder), log_of(reference, holder))
+  expect brief(outcome) == expected and (outcome.seen.timed.get(2)?.steps else 0) == passed
 }
