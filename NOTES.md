@@ -94,6 +94,8 @@ The owner has kept the first four as they are, though each makes an exception to
   even if it was timed then.
 - While one log is entering a handler, the other's pass isn't folded if it puts a timed value in place of
   one that wasn't, as a wait's first pass does. Once both have gone round, only its last step counts.
+- If the logs part at a value inside a timed wait, and folding only takes one of them out of the loop, the
+  divergence is where they parted.
 - If one log has ended, the other's loop changes a value if a step that isn't marked ends a timed one.
 - A handler has put a timed value back if it's the one that it began with, bit by bit in numeric `flags`.
   Those may also be as they were before entering changed them, unless the step before wrote them.

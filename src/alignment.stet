@@ -435,8 +435,26 @@ fn Walk.fruitless_wait(self, edit traces: Both<Trace>, level: Level) -> Divergen
   side = waiting.side
   has_run_out = @has_run_out(edit traces.of(side), level.waits.of(side))
   is_no_nearer = traces.of(side).peek() is some(next) and @is_back_at(waiting, next)
-  if not has_run_out and not is_no_nearer { return none }
+  if not has_run_out and not is_no_nearer and not @has_overshot(edit traces, waiting, level) {
+    return none
+  }
+
   Divergence { ..parting, waits: level.waits, ran_out: if has_run_out { side } else { none } }
+}
+
+// The poll that ends a timed wait is folded like the others. So a log can be folded right out of a
+// loop that the other is still in, when it's a value that keeps them apart.
+fn Walk.has_overshot(self, edit traces: Both<Trace>, waiting: Waiting, level: Level) -> Bool {
+  claim have_looked_ahead(traces, old traces)
+
+  wait = level.waits.of(waiting.side) else return false
+  if not wait.last_pass.any(step => @machine.marks.any(mark => mark.signs.are_on(step.value))) {
+    return false
+  }
+
+  next = next_pair(edit traces) else return false
+  places = @route([waiting.from, next.of(waiting.side.other()), next.of(waiting.side)])
+  places[0] == places[1] and places[0] != places[2]
 }
 
 // At least one trace has ended.

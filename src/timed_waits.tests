@@ -163,3 +163,25 @@ test "timed passes are folded in bulk just as they are one at a time" (state: St
     _ = walk(rules, any_rounds(route, state), any_rounds(route, state))
   }
 }
+
+// Its first `polls - 1` polls fail. From the step `fault` on, x is 1.
+fn scanline_wait(polls: Int, state: State, fault: Int = Int.max_value()) -> Text {
+  var lines = List<Text>(), a = 0, x = 0
+  for at, pc in [1] + List.filled(polls, [2, 3, 4]).flat_map(pass => pass[..]) + [5, 6] {
+    before = "{a} {x}"
+    if pc == 2 { a = polls + at }
+    if at == fault { x = 1 }
+    lines.push("{pc} {if state is :before { before } else { "{a} {x}" }} 0")
+  }
+
+  lines.join(",")
+}
+
+test "a fault inside a timed wait is shown where it is, and not where the other log leaves" {
+  (state, fault, polls) = (each(State.all), each(1..9), each(3, 4, 9))
+  (faulty, sound) = (scanline_wait(4, state, fault), scanline_wait(polls, state))
+  line = fault + 1 + Int(state is :before)
+  marks = "state {state.name}\n{reads}"
+  expect brief(walk(marks, faulty, sound)) == "fields [2] at {line}/{line}"
+  expect brief(walk(marks, sound, faulty)) == "fields [2] at {line}/{line}"
+}
