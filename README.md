@@ -54,6 +54,7 @@ writes addresses and values in hex.
 | `interrupt ADDRESS...` | Where handlers begin. |
 | `return FIELD VALUE...` | What marks a handler's last step, as in `return op RTI`. |
 | `writes FIELD KIND...` | Kinds of step that write the field. Without this, a write only shows if it changes the value. |
+| `timed FIELD when OTHER VALUE...` | Marks steps whose write to a `value` or `flags` field depends on timing. Both logs must have OTHER. See [Timed values](#timed-values). |
 | `log emulator`, `log reference` | Begins that log's layout. |
 
 | Role | Meaning |
@@ -83,6 +84,38 @@ If a `chars` range in `letters` has just as many characters as its field has bit
 a clear bit, and so is each character that's missing because the line ends inside it. Any other value
 in `letters` that spells too few bits makes its line unreadable, unless it's empty, and so unknown.
 
+## Timed values
+
+A game may wait for a scanline by reading its number, which differs between the logs for no fault of
+the emulator's:
+
+    8001  LDA $4006
+    8004  CMP #$90
+    8006  BNE $8001
+
+Mark each step for the fields that it writes such a value to. Here the load writes `a` and the flags,
+and the comparison writes the flags:
+
+    timed a when pc 8001
+    timed p when pc 8001 8004
+
+The wait is then folded, and the report says what was passed over. That doesn't change the exit code.
+
+    Timed values
+      a differs in 5 steps, first at emulator line 3 and reference line 3
+      p differs in 1 step, first at emulator line 7 and reference line 7
+
+- **What's timed.** A marked step writes its field, even if it doesn't change it. Unless the field is
+  unknown there, the value is timed until a step that isn't marked for that field changes it, or is
+  declared by `writes` to write it. In numeric `flags`, a change only ends this for the bits that changed.
+  Copies, and values worked out from it, aren't timed unless you mark those steps too.
+- **Comparing.** A difference is only passed over where it's timed in both logs. If a field differs as
+  timed at a divergence, or in the step above it, a note names the marked steps that wrote it.
+- **Waits.** Timed values count as timing, even if only one log has the field. If a poll may succeed at
+  once, mark the poll.
+- **Interrupts.** A value that a handler leaves alone or puts back stays timed. Handlers inherit timed
+  values that differ, as shifted ones do, and their steps are counted under "Interrupts".
+
 ## How the logs are lined up
 
 - **Waiting loops.** Where the logs part, one may go round a loop more often. A pass is folded if it
@@ -100,6 +133,15 @@ in `letters` that spells too few bits makes its line unreadable, unless it's emp
 
 ## Limits
 
+- **A wrong value that a marked step writes goes unseen until it has another effect.** So mark as few
+  steps as you can. A step that's marked for the flags makes all of them timed, even those that it leaves
+  alone. And a write that doesn't change a timed value only ends it if `writes` declares it.
+- **A poll that isn't marked can be hidden by timed flags,** if it happens to leave them as it found them.
+  Rarely, that causes a divergence around an interrupt, so mark the poll too.
+- **If lines show the state before, an interrupt straight after a marked step** hides what that wrote to
+  the flags that entering the handler changes. Those aren't timed afterward, nor are any in `text` flags.
+- **An interrupt that comes as a timed wait begins isn't waited for.** Both logs' passes are then
+  compared, and count toward `--max-shift`.
 - **Bits above a field's width are dropped,** so `01FD` equals `FD` at 8 bits. A register that an
   emulator forgot to wrap isn't a divergence, but the report names the first such line of each field.
 - **A loop that counts in a field that its log lacks may pass for a wait,** unless the other log shows
@@ -123,8 +165,8 @@ in `letters` that spells too few bits makes its line unreadable, unless it's emp
   as the value if the layout doesn't have it, and in `A:B:01` even if it does. A value that's spelled
   just like another label, after a blank, is unknown. So is one that begins with another mark, as in
   `A=#10`, unless the label has it.
-- **A wait that only one log enters is a divergence** if its first pass changes a register, even
-  though the cause may be timing alone.
+- **A wait that only one log enters is a divergence** if its first pass changes a register that
+  isn't timed, even though the cause may be timing alone.
 - **A log that ends in a wait which the other left is a divergence,** though it may only have been
   cut short.
 - **A main loop can pass for a wait** if its rounds repeat exactly. That happens if it's shorter
@@ -155,15 +197,23 @@ Searching for a wait can be slower still. If every round of a short main loop ha
 length, a million lines can take several seconds. And if a loop counts in a field that its log lacks,
 the search takes time that grows with the square of `--max-loop`: seconds, when that's 100,000.
 
+With `timed` lines, two logs of ten million lines that mostly wait on timed values take one or two seconds
+(see [test/timed_waits.sh](test/timed_waits.sh)), or about four if the waits are only a few dozen lines
+long. If the bits that are timed change from pass to pass, folding slows to two million lines a second.
+
 ## What's proved and what's tested
 
 The proofs are about calls that return, so they don't rule out a crash or a hang.
 
-**Proved, for every input, of the comparison.** It starts from the steps as they've been loaded.
+**Proved, for every input, of the comparison.** It starts from the steps as they've been loaded,
+which say what's timed in them. In what follows, the timed values of a pass count as timing.
 - Each pair that's counted as compared has no field that really differs, whether it's taken singly
   or in a run. The only exception is a pair that's passed as a divergence. A field really differs if
-  it isn't timing, is known and unequal in both steps, and isn't excused by a shift. Each field
-  that's unknown in such a step is counted as unknown.
+  it isn't timing, is known in both steps, is unequal where it isn't timed in both, and isn't excused
+  as inherited. Each field that's unknown in such a step is counted as unknown.
+- Outside handlers that inherit values, no pair that differs as timed is passed until each such field is
+  on record. One is only taken off where a wait's last poll is paired afresh. The counts, the first steps
+  and the record inside those handlers are only tested.
 - Where a divergence is found, the fields that are blamed are just those that really differ in its
   two steps, and there's at least one.
 - Exit code 0 is only given if both logs were loaded to their ends with no unreadable line, no pair
@@ -179,21 +229,23 @@ The proofs are about calls that return, so they don't rule out a crash or a hang
   pass of each fold, which may have handlers in it, it's checked on every run. The exception is the
   end of a wait's last pass, when that's paired afresh. It's counted in place of the judged steps, and
   it's checked on every run to agree with the other log's steps that were picked for it.
-- A pass is only judged to be a wait if it's a loop, ends with every logged value as it was in the
+- A pass is only judged to be a wait if it's a loop, ends with every other logged value as it was in the
   last step that agreed, and either changes no value or repeats the addresses, kinds and values that
   were just compared. Every such pass is accepted, if its log lacks no value in the latest steps that
-  agreed. None is if both logs have gone round it twice, and the other showed a value that this one
-  lacks changing both times, unless that loop has been folded in the other log before. Where the
-  search finds a pass in both logs, it gives the shorter.
+  agreed, and no timed one in the pass. None is if both logs have gone round it twice, and the other
+  showed a value that this one lacks changing both times, in what isn't timed, unless that loop has been
+  folded in the other log before. Where the search finds a pass in both logs, it gives the shorter.
 - Whatever has been folded before, a pass isn't judged to be a wait if both logs have just gone round it
   three times, and each time the other showed the same step changing a value that this one lacks, to
-  something that wasn't there a pass earlier. Other ways of counting, such as in passes that are still
-  ahead, are only tested. So is a pass that goes round a shorter loop several times.
+  something that isn't timed and wasn't there a pass earlier. Other ways of counting, such as in passes
+  that are still ahead, are only tested. So is a pass that goes round a shorter loop several times.
 - A shift excuses nothing outside handlers, or in handlers that began with the same values, and never
   an address or a kind. Otherwise it excuses exactly: flags, copies of a pair of values that the
   handlers inherited, and copies of stack pointers that are as far apart as they were on entry. An
   inherited value that a log lacks may have been anything, and a value is unchecked just if its excuse
   needs that. Finding the line that shows what a handler began with is only tested.
+- Handlers that aren't shifted only inherit values that they begin with, and that differ. Unless they're
+  inside one that inherits, those are timed. That they inherit all such values is only tested.
 
 **Proved of reading and packing:**
 - A token is read as the low bits of the number that it spells, in each notation, and is said to be
@@ -218,12 +270,16 @@ The proofs are about calls that return, so they don't rule out a crash or a hang
 - That the search for a wait offers every pass to be judged, beside the right earlier steps, and
   whether a pass before an interrupt is work. So rules 8 and 9 in [NOTES.md](NOTES.md) are only
   tested, and so is that timing alone never makes the logs part.
+- Following what's timed through a log. It's proved of a single step that only a marked one makes bits
+  timed, and of a return that it only gives back bits that were timed and have their old value. Finding
+  the marked steps and the changes is tested against a plain version, and handlers by examples.
+- That a wait which changes only timed values is found and folded, and the notes on timed values.
 - Picking the steps to pair afresh at the end of a wait.
 - Finding handlers and pairing them, whether they're shifted, and when an interrupt is too late.
 - That the lines which aren't compared or folded are each counted under the right reason.
 - The last writer, drift and the report.
 
-Those tests include a toy console and a short polling loop, which are both run with generated timing
-and planted faults, waits whose polls can't be compared, loops that count unseen, logs that are cut off
-at each line, two logs of two million lines, deep nests of handlers, and a `--max-loop` larger than the
-logs.
+Those tests include a toy console, one with timed waits and a short polling loop, which are all run with
+generated timing and planted faults, waits whose polls can't be compared, loops that count unseen, logs
+that are cut off at each line, logs of two and ten million lines, deep nests of handlers, and a
+`--max-loop` larger than the logs.
