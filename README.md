@@ -140,8 +140,8 @@ The wait is then folded, and the report says what was passed over. That doesn't 
   Rarely, that causes a divergence around an interrupt, so mark the poll too.
 - **If lines show the state before, an interrupt straight after a marked step** hides what that wrote to
   the flags that entering the handler changes. Those aren't timed afterward, nor are any in `text` flags.
-- **An interrupt that comes as a timed wait begins isn't waited for.** Both logs' passes are then
-  compared, and count toward `--max-shift`.
+- **An interrupt that comes before a wait's first timed value isn't waited for.** The passes that both
+  logs go on to make are then compared, and count toward `--max-shift`.
 - **Bits above a field's width are dropped,** so `01FD` equals `FD` at 8 bits. A register that an
   emulator forgot to wrap isn't a divergence, but the report names the first such line of each field.
 - **A loop that counts in a field that its log lacks may pass for a wait,** unless the other log shows

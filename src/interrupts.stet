@@ -34,7 +34,7 @@ fn Walk.meet_interrupt(edit self, edit traces: Both<Trace>, edit level: Level) -
     if traces.of(other).peek() is none { return false }
 
     if @pass_before_interrupt(edit traces, other, edit level) is some(pass) {
-      @fold(edit traces, pass, @repeats_before_interrupt(pass, level.history), edit level)
+      @fold(edit traces, pass, @repeats_before_interrupt(pass, level), edit level)
       return true
     }
   }

@@ -22,7 +22,7 @@ fn Walk.pass_before_interrupt(
   }
 
   pass = Pass { side: late, steps }
-  if @has_new_timed_value(pass, level.history) { return none }
+  if @has_new_timed_value(pass, level) { return none }
 
   // A wait is judged once, on its first pass.
   is_under_way = level.waits.of(late)?.last_pass.size == pass.steps.size
@@ -31,30 +31,34 @@ fn Walk.pass_before_interrupt(
 
 // Whether the pass has a timed value in place of one that isn't, as a wait's first pass does. The
 // other log wouldn't have that timed, so after folding the pass the two could really differ.
-fn Walk.has_new_timed_value(self, pass: Pass, history: History) -> Bool {
+fn Walk.has_new_timed_value(self, pass: Pass, level: Level) -> Bool {
   if @timed_fields.is_empty() { return false }
-  start = history.last_step(pass.side)
-  @decisive_steps(pass, history).any(step => @timed_fields.any(field => {
-    timed.keeps(@machine.fields, field, start.values[field], step.value)
-      and not timed.keeps(@machine.fields, field, step.values[field], start)
+  (base, steps) = @base_and_decisive_steps(pass, level)
+  steps.any(step => @timed_fields.any(field => {
+    not timed.keeps(@machine.fields, field, base.values[field], step.value)
+      or not timed.keeps(@machine.fields, field, step.values[field], base)
   }))
 }
 
 // Where a bit is newly timed, it's only by its value that the pass could be folded.
-fn Walk.repeats_before_interrupt(self, pass: Pass, history: History) -> Repeats {
+fn Walk.repeats_before_interrupt(self, pass: Pass, level: Level) -> Repeats {
   if @timed_fields.is_empty() { return :exact }
-  start = history.last_step(pass.side)
-  has_new_bits = @decisive_steps(pass, history).any(step => {
-    timed.has_more_bits(@machine.fields, step.value, than: start)
-  })
-
+  (base, steps) = @base_and_decisive_steps(pass, level)
+  has_new_bits = steps.any(step => timed.has_more_bits(@machine.fields, step.value, than: base))
   if has_new_bits { :exact } else { :with_any_timed_values }
 }
 
-// Once both logs have gone round the loop, it only matters what a pass ends with.
-fn Walk.decisive_steps(self, pass: Pass, history: History) -> [Frozen<Step>] {
-  has_gone_round = history.route(@machine.address, pass.steps.size) == @route(pass.steps)
-  if has_gone_round { pass.steps.last_items(1) } else { pass.steps }
+// A line from this log with values that both have reached, and the steps to set beside it. Once
+// both logs have gone round the loop, it only matters what a pass ends with.
+fn Walk.base_and_decisive_steps(self, pass: Pass, level: Level) -> (Step, [Frozen<Step>]) {
+  agreed = level.history.last_step(pass.side)
+  if level.history.route(@machine.address, pass.steps.size) == @route(pass.steps) {
+    return (agreed, pass.steps.last_items(1))
+  }
+
+  // If lines show the state before, it's the next that has what the last agreed step wrote.
+  next = level.waits.of(pass.side)?.first else pass.steps[0]
+  (if @machine.state is :before { copy next.value } else { agreed }, pass.steps)
 }
 
 fn Walk.is_work(self, edit traces: Both<Trace>, pass: Pass, level: Level) -> Bool {
