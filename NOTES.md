@@ -1,7 +1,10 @@
 # Notes
 
 ## Open questions about the spec
-None.
+- Should a loop that changes only omitted bits be folded? The ticket for `omit` only speaks of differences
+  between the logs, so rules 3 and 13 stand. It isn't folded, and an extra pass of it is a divergence.
+- Should `return` and `timed ... when` look past omitted bits? They match a line's whole value, as before,
+  since otherwise steps that weren't marked would be timed (rule 14). A map can list each log's value.
 
 ## Rules that must always hold
 1. A value that really differs is never passed over, and I'm shown the first one.
@@ -9,7 +12,8 @@ None.
 3. A loop is folded only when it changes nothing except declared timing fields and timed values.
 4. Every line of both logs is either compared or counted under a stated reason.
 5. A field that a log lacks is unknown. It never counts as a difference, and I'm told it wasn't compared.
-6. Values are compared exactly at their declared widths, however each log writes them.
+6. Values are compared exactly at their declared widths, however each log writes them. Every bit that I
+   didn't omit is compared.
 7. I'm never told that the logs agree when one stopped short or couldn't be read.
 8. Extra passes of a wait are folded in whichever log has them, however short the main loop is.
 9. Up to the first real difference, the work that both logs do between waits is compared, never folded.
@@ -21,6 +25,10 @@ None.
     in which one was.
 15. A wait that changes only timed values is folded like any other.
 16. A map with no `timed` line gives the same answers as it did before there were any, as fast.
+17. A difference between the logs in omitted bits is never a divergence, and isn't counted as timed,
+    inherited or unchecked.
+18. I'm always told which bits were omitted.
+19. A map with no `omit` line gives the same answers as it did before there were any, as fast.
 
 ## Other rules
 The owner has kept the first four as they are, though each makes an exception to the rules above.
@@ -103,3 +111,9 @@ The owner has kept the first four as they are, though each makes an exception to
   inherited. What a marked step writes inside a handler counts as timed, and not as inherited.
 - The note on a timed field goes by the diverging step if the field differs as timed there, and otherwise
   by the one above. It's also given for a timed value that a handler inherited.
+- A step that changes only omitted bits of a timed value ends their being timed, and not the other bits'.
+- A copy of an inherited value may have the source's omitted bits as its own log showed them, or in both
+  logs as one of them did. Bits that are omitted from the copy's own field may be anything.
+- Handlers that begin apart only in omitted bits inherit nothing by that, unless timing accounts for it
+  (rule 2). It does if a `value` field is timed in both logs, or if the interrupted code has those bits
+  different, though the logs had them the same from just before one interrupt up to the other.
