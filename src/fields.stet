@@ -17,6 +17,7 @@ pub data Field {
   name: Text,
   width: Width?,
   role: Role,
+  omitted: u64 = 0,          // The bits that aren't compared. Steps still have them.
   timed_at: Size? = none,    // If steps are marked for it, where its two derived fields begin.
   is_derived: Bool = false,  // It's in neither the map nor the logs. See timed.stet.
 }

@@ -116,10 +116,11 @@ fn Draft.read_machine_line(edit self, words: [Str]) {
     ["interrupt", _, ..] => @declare_entries(words[1..])
     ["return", name, _, ..] => @declare_returns(name, words[2..])
     ["timed", name, "when", other, _, ..] => @declare_marks(name, other, words[4..])
+    ["omit", name, bits] => @omit(name, bits)
     else => fail Mistake {
       message: "expected `field NAME WIDTH [ROLE]`, `state before|after`, `writes FIELD KIND...`, "
-        + "`interrupt ADDRESS...`, `return FIELD VALUE...`, `timed FIELD when OTHER VALUE...` "
-        + "or `log emulator|reference`",
+        + "`interrupt ADDRESS...`, `return FIELD VALUE...`, `timed FIELD when OTHER VALUE...`, "
+        + "`omit FIELD BITS` or `log emulator|reference`",
     }
   }
 }
@@ -163,6 +164,22 @@ fn Draft.declare_marks(edit self, name: Str, other_name: Str, words: [Str]) {
   for word in words {
     @marks[at].signs.add(@fields, parse_value(@fields[other], word))
   }
+}
+
+fn Draft.omit(edit self, name: Str, word: Str) {
+  at = position_of(@fields, name)
+  edit field = @fields[at]
+  (:value | :flags, some(width)) = (field.role, field.width) else fail Mistake {
+    message: "only a numeric `value` or `flags` field can have bits omitted, and {name} isn't one",
+  }
+
+  :number(bits) = parse_value(field, word) else panic("a field with a width holds a number")
+  if bits == 0 { fail Mistake { message: "{word} has no bits to omit" } }
+  if values.low_bits(~(field.omitted | bits), width) == 0 {
+    fail Mistake { message: "that leaves {name} with no bit to compare" }
+  }
+
+  field.omitted |= bits
 }
 
 fn Draft.field_with(self, role: Role) -> Field {

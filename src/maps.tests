@@ -110,6 +110,39 @@ test "`timed` needs values of a field that both logs show, and comes before the 
   expect mistake("skip 2", "timed a when pc 1").starts_with("8: expected `NAME = PLACE`")
 }
 
+fn omitted_by(width: Int, lines: Str) -> u64 {
+  parse(helpers.plain_map(["pc 16 address", "v {width}"], lines)).machine.fields[1].omitted
+}
+
+test "several `omit` lines for one field add up" {
+  expect omitted_by(8, "") == 0
+  expect omitted_by(8, each("omit v 30", "omit v $30", "omit v 10\nomit v 0x20")) == 0x30
+  expect omitted_by(9, "omit v 100\nomit v 103") == 0x103
+  expect omitted_by(64, "omit v FFFFFFFFFFFFFFFE") == u64.max_value() - 1
+}
+
+fn omit_mistake(line: Str) -> Text {
+  mistake("9 timing", "9 timing\nfield sp 8 stack\nfield cyc 8 cycles\nfield w text flags\n{line}")
+}
+
+test "only a numeric value or flags can have bits omitted" {
+  name = each("pc", "op", "dot", "sp", "cyc", "w")
+  expect omit_mistake("omit {name} 1")
+    == "9: only a numeric `value` or `flags` field can have bits omitted, and {name} isn't one"
+}
+
+test "`omit` needs bits that fit the field and leave some, and comes before the layouts" {
+  expect omit_mistake("omit a FE") == "accepted"
+  expect omit_mistake("omit b 1") == "9: no field is called b"
+  expect omit_mistake("omit a 1\nomit a 00") == "10: 00 has no bits to omit"
+  bits = each("101", "10000000000000001", "G", "??")
+  expect omit_mistake("omit a {bits}") == "9: a can't be {bits}"
+  expect omit_mistake("omit a F0\nomit a 1F") == "10: that leaves a with no bit to compare"
+  expect omitted_by(64, "omit v FFFFFFFFFFFFFFFF") fails BadMap { line: some(3), .. }
+  expect omit_mistake(each("omit a", "omit a 1 2")).starts_with("9: expected `field NAME")
+  expect mistake("skip 2", "omit a 1").starts_with("8: expected `NAME = PLACE`")
+}
+
 test "a comment after a list of kinds isn't taken for more of them" {
   expect mistake("9 timing", "9 timing\nwrites a LDA # but not CMP")
     == "6: a comment needs a line of its own"
