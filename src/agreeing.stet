@@ -185,7 +185,10 @@ spec fn value_of(run: Run, at: Int, field: Int) -> Value {
 inline fn Walk.differs_in(self, runs: Both<Run>, at: Int, field: Size) -> Bool {
   proved require 0 <= at and @has_selected(runs, at + 1)
   claim if not result and @machine.fields[field].role is not :cycles | :timing {
-    not differ(value_of(runs.emulator, at, field), value_of(runs.reference, at, field))
+    not @machine.fields[field].tells_apart(
+      value_of(runs.emulator, at, field),
+      value_of(runs.reference, at, field),
+    )
   }
 
   slot = @packing.slots[field]
@@ -199,7 +202,9 @@ inline fn Walk.differs_in(self, runs: Both<Run>, at: Int, field: Size) -> Bool {
   }
 
   @compared.selection.has(slot)
-    and runs.emulator.packed(at, slot) != runs.reference.packed(at, slot)
+    and (runs.emulator.packed(at, slot) ^ runs.reference.packed(at, slot))
+        & ~@machine.fields[field].omitted
+      != 0
 }
 
 fn Walk.excuse_in(

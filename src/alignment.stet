@@ -69,6 +69,7 @@ type Walk {
   untimed: Selection,        // The fields that aren't timing, and which of their bits are timed.
   steady: Selection,         // The same, without the fields that can be timed.
   timed_fields: List<Size>,  // Those that steps are marked for.
+  omits_bits: Bool,
   compared: Compared,
   seen: Observations,
   unsettled: Unsettled = Unsettled.new(),
@@ -187,6 +188,7 @@ pub fn compare(
     untimed,
     steady,
     timed_fields,
+    omits_bits: machine.fields.any(field => field.omitted != 0),
     compared,
     seen,
     backlogs,

@@ -2,8 +2,8 @@
 // steps deserve the reason that it counts them under, if that's `compared` or `folded`.
 part of alignment
 
-// Both steps know the field, it isn't timing, their values differ where they aren't timed in both,
-// and no shift accounts for that.
+// Both steps know the field, it isn't timing, their values differ where they're neither omitted
+// nor timed in both, and no shift accounts for that.
 spec fn really_differ(
   fields: [Field],
   inheritance: Inheritance?,
@@ -13,17 +13,18 @@ spec fn really_differ(
 ) -> Bool {
   0 <= field < fields.size
     and fields[field].role is not :cycles | :timing
-    and differ(value_in(emulator, field), value_in(reference, field))
+    and fields[field].tells_apart(value_in(emulator, field), value_in(reference, field))
     and not is_timed(fields, emulator, reference, field)
     and not (inheritance is some(shifted) and shifted.accounts_for(fields, field, at => {
       Both { emulator: value_in(emulator, at), reference: value_in(reference, at) }
     }))
 }
 
-// The values are the same, apart from bits that are timed in both steps.
+// The values are the same, apart from bits that are omitted, or timed in both steps.
 spec fn is_timed(fields: [Field], emulator: [Value], reference: [Value], field: Int) -> Bool {
   timed.is_alike(
-    timed.bits_of(fields, emulator, field) & timed.bits_of(fields, reference, field),
+    (timed.bits_of(fields, emulator, field) & timed.bits_of(fields, reference, field))
+      | (fields.get(field)?.omitted else 0),
     value_in(emulator, field),
     value_in(reference, field),
   )
@@ -47,7 +48,8 @@ spec fn is_unchecked_in(
   reference: [Value],
   field: Int,
 ) -> Bool {
-  differ(value_in(emulator, field), value_in(reference, field))
+  0 <= field < fields.size
+    and fields[field].tells_apart(value_in(emulator, field), value_in(reference, field))
     and not is_timed(fields, emulator, reference, field)
     and shifted.accounts_for(fields, field, at => {
       Both { emulator: value_in(emulator, at), reference: value_in(reference, at) }
@@ -68,7 +70,7 @@ spec fn Walk.has_noted(self, level: Level, emulator: [Value], reference: [Value]
 spec fn Walk.has_told(self, level: Level, emulator: [Value], reference: [Value]) -> Bool {
   level.inheritance is not none or every at, field in @machine.fields {
     if field.role is not :cycles | :timing
-        and differ(value_in(emulator, at), value_in(reference, at)) {
+        and field.tells_apart(value_in(emulator, at), value_in(reference, at)) {
       field.timed_at is not none and @seen.timed.has(at)
     }
   }

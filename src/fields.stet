@@ -1,5 +1,5 @@
 // The fields that a map declares, and the steps that hold their values.
-import ./values { Value, Width, differ }
+import ./values { Value, Width, differ_but_for }
 
 // A field that `is_state` holds something that steps write, such as a register.
 pub table Role | is_state: Bool | is_timing: Bool | is_unique: Bool | may_be_text: Bool {
@@ -30,6 +30,9 @@ pub spec fn Field.admits(self, value: Value) -> Bool {
     :word(_) => @width is none and @role is not :cycles
   }
 }
+
+// Whether two of its values differ in what's compared.
+pub inline fn Field.tells_apart(self, a: Value, b: Value) -> Bool { differ_but_for(@omitted, a, b) }
 
 // One line of a log. It has a value for each field, in the order that the map declares them, and
 // then for any derived ones.
@@ -68,14 +71,15 @@ pub fn differences(fields: [Field], a: Step, b: Step) -> List<Int> {
   require a.values.size == fields.size, b.values.size == fields.size
   claim every at in 0..fields.size {
     result.has(at)
-      == (fields[at].role is not :cycles | :timing and differ(a.values[at], b.values[at]))
+      == (fields[at].role is not :cycles | :timing
+        and fields[at].tells_apart(a.values[at], b.values[at]))
   }
 
   claim every at in result { 0 <= at < fields.size }
 
   var found = List<Int>()
   for at, field in fields {
-    if not field.role.is_timing and differ(a.values[at], b.values[at]) { found.push(at) }
+    if not field.role.is_timing and field.tells_apart(a.values[at], b.values[at]) { found.push(at) }
   }
 
   found

@@ -1,8 +1,10 @@
 // Compares logs that are written out in a test.
 import io
+import server/scenarios { CommandResult, run_command, write_file }
 import ./alignment { Excused, Limits, Outcome, Pace }
 import ./fields { Both, Limit, Side }
 import ./logs { Log }
+import ./main
 import ./maps { TraceMap }
 import ./packing { Packing }
 import ./tallies { Reason }
@@ -96,4 +98,13 @@ pub fn timed_counts(outcome: Outcome) -> Text {
   })
 
   lines.join(", ")
+}
+
+// Runs the real main. In the logs, a comma and a blank end each line.
+pub fn expect_result(map: Str, emulator: Str, reference: Str, expected: CommandResult) {
+  scenarios.run(main.main, autostart: false, files: [("console.map", map)], () => {
+    write_file("emulator.log", emulator.replace(", ", "\n") + "\n")
+    write_file("reference.log", reference.replace(", ", "\n") + "\n")
+    expect run_command("console.map emulator.log reference.log") == expected
+  })
 }

@@ -31,7 +31,7 @@ fn Walk.untimed_differences(self, pair: Pair, level: Level) -> List<Int> {
   claim every field in result {
     0 <= field < fields.size
       and fields[field].role is not :cycles | :timing
-      and differ(emulator[field], reference[field])
+      and fields[field].tells_apart(emulator[field], reference[field])
       and (not is_timed(fields, emulator, reference, field)
         or (level.inheritance is some(inheritance)
           and inheritance.vouches_for(fields, field, at => {
@@ -40,7 +40,8 @@ fn Walk.untimed_differences(self, pair: Pair, level: Level) -> List<Int> {
   }
 
   claim every field in 0..fields.size {
-    if fields[field].role is not :cycles | :timing and differ(emulator[field], reference[field]) {
+    if fields[field].role is not :cycles | :timing
+        and fields[field].tells_apart(emulator[field], reference[field]) {
       result.has(field) or is_timed(fields, emulator, reference, field)
     }
   }
@@ -57,7 +58,10 @@ fn Walk.timed_differences(self, pair: Pair, level: Level) -> List<Size> {
       and agree(@machine.fields, none, pair.emulator.values, pair.reference.values) {
     every at, field in @machine.fields {
       if field.role is not :cycles | :timing
-          and differ(value_in(pair.emulator.values, at), value_in(pair.reference.values, at)) {
+          and field.tells_apart(
+            value_in(pair.emulator.values, at),
+            value_in(pair.reference.values, at),
+          ) {
         field.timed_at is not none and result.has(at)
       }
     }
@@ -111,7 +115,10 @@ fn Walk.count_timed_in(edit self, runs: Both<Run>, steps: Size, level: Level) {
 
 spec fn Walk.is_same_in_runs(self, runs: Both<Run>, steps: Int, field: Int) -> Bool {
   @machine.fields.get(field)?.role is none | some(:cycles | :timing) or every at in 0..steps {
-    not differ(value_of(runs.emulator, at, field), value_of(runs.reference, at, field))
+    not @machine.fields[field].tells_apart(
+      value_of(runs.emulator, at, field),
+      value_of(runs.reference, at, field),
+    )
   }
 }
 
@@ -138,14 +145,15 @@ fn Walk.timed_steps(self, runs: Both<Run>, steps: Size, field: Size, level: Leve
   }
 }
 
-// The first position in `from..to` where the runs differ other than as timed, or else `to`.
+// The first position in `from..to` where the runs differ other than as timed or in omitted bits, or
+// else `to`.
 fn Walk.agreeing_steps(self, runs: Both<Run>, from: Int, to: Int, level: Level) -> Int {
   proved require 0 <= from and @has_selected(runs, to)
   claim from <= result <= to
   claim every at in from..result { @runs_agree_at(runs, none, at) }
 
   var end = @equal_steps(runs, from, to)
-  if @timed_fields.is_empty() { return end }
+  if @timed_fields.is_empty() and not @omits_bits { return end }
   while end < to and @differs_only_as_timed(runs, end, level) {
     end = @equal_steps(runs, end + 1, to)
   }

@@ -277,6 +277,10 @@ fn shortened_table(
 pub fn coverage(fields: [Field], seen: Observations, summaries: Both<Summary>) -> Text {
   var gaps = List<Text>()
   for at, field in fields {
+    if field.omitted != 0 {
+      gaps.push("{field.name} has the bits in {in_hex(field, field.omitted)} omitted by the map")
+    }
+
     for side in Side.all {
       summary = summaries.of(side)
       unknown = seen.unknown_counts.of(side)[at]
@@ -349,15 +353,17 @@ fn describe(machine: Machine, step: Step) -> Text {
   "line {step.line} ({text})"
 }
 
-// Timing is shown in decimal, and other numbers in hex.
+// Timing is shown in decimal, and other numbers in hex, with their omitted bits clear.
 fn show(field: Field, value: Value) -> Text {
   match value {
     :unknown => "?"
     :word(word) => word
     :number(number) if field.role.is_timing => "{number}"
-    :number(number) => {
-      width = field.width else panic("only a field with a width holds a number")
-      number.hex(width.ceil_div(4)).upper_ascii()
-    }
+    :number(number) => in_hex(field, number & ~field.omitted)
   }
+}
+
+fn in_hex(field: Field, number: u64) -> Text {
+  width = field.width else panic("only a field with a width holds a number")
+  number.hex(width.ceil_div(4)).upper_ascii()
 }

@@ -1,16 +1,6 @@
 // Runs the real main on the owner's cases of timed values, and expects the whole report.
-import server/scenarios { CommandResult, run_command, write_file }
-import ./helpers { plain_map }
-import ./main
-
-// In the logs, a comma and a blank end each line.
-fn expect_result(map: Str, emulator: Str, reference: Str, expected: CommandResult) {
-  scenarios.run(main.main, autostart: false, files: [("console.map", map)], () => {
-    write_file("emulator.log", emulator.replace(", ", "\n") + "\n")
-    write_file("reference.log", reference.replace(", ", "\n") + "\n")
-    expect run_command("console.map emulator.log reference.log") == expected
-  })
-}
+import server/scenarios { CommandResult }
+import ./helpers { expect_result, plain_map }
 
 test "a wait for a scanline is folded, and its values are counted as timed" with scenarios {
   map = plain_map(

@@ -26,6 +26,19 @@ pub fn differ(a: Value, b: Value) -> Bool {
   a.is_known() and b.is_known() and a != b
 }
 
+// Like `differ`, but it leaves some bits of a number out.
+pub inline fn differ_but_for(left_out: u64, a: Value, b: Value) -> Bool {
+  claim if a is :number(x) and b is :number(y) {
+    result == any bit in 0..64 {
+      (left_out >> bit) & 1 == 0 and (x >> bit) & 1 != (y >> bit) & 1
+    }
+  } else {
+    result == differ(a, b)
+  }
+
+  if a is :number(x) and b is :number(y) { (x ^ y) & ~left_out != 0 } else { differ(a, b) }
+}
+
 pub fn low_bits(number: u64, width: Width) -> u64 {
   claim every bit in 0..64 {
     ((result >> bit) & 1) == if bit < width { (number >> bit) & 1 } else { 0 }
