@@ -114,3 +114,35 @@ test "a mistake in an `omit` line is reported at that line" with scenarios {
   refusal = CommandResult { exit_code: 2, stderr: "tracediff: console.map:{message}\n" }
   expect_result(map_with(rules), "8000 NOP 00 00", "8000 NOP 00 00", refusal)
 }
+
+test "a step that changes only omitted bits isn't the last write" with scenarios {
+  map = map_with("state after\nomit p 30")
+  emulator = "8000 NOP 00 24, 8001 SEC 00 25, 8002 PLP 00 35, 8003 CLC 00 35"
+  reference = "8000 NOP 00 04, 8001 SEC 00 05, 8002 PLP 00 05, 8003 CLC 00 04"
+  stdout = """
+    Divergence: p differs at emulator line 4 and reference line 4.
+
+                 line  pc    op   a   p
+      emulator      2  8001  SEC  00  05
+      reference     2  8001  SEC  00  05
+      emulator      3  8002  PLP  00  05
+      reference     3  8002  PLP  00  05
+    > emulator      4  8003  CLC  00  05
+    > reference     4  8003  CLC  00  04
+                                      ^^
+
+    Last write of p
+      emulator   line 2 (8001 SEC)  04 -> 05
+      reference  line 4 (8003 CLC)  05 -> 04
+
+    Not compared
+      p has the bits in 30 omitted by the map
+
+    Lines
+      emulator  reference
+             4          4  compared
+             4          4  in all
+
+    """
+  expect_result(map, emulator, reference, CommandResult { exit_code: 1, stdout })
+}

@@ -4,7 +4,7 @@ import ./maps { Machine }
 import ./selections { Selection }
 import ./signs { bucket_of }
 import ./tapes { Tape }
-import ./values { Value, differ }
+import ./values { Value }
 
 pub data Write {
   by: Frozen<Step>,
@@ -44,7 +44,7 @@ pub fn Writers.observe(edit self, machine: Machine, step: Frozen<Step>) {
     if author is some(by) {
       if declared.has(at) or machine.is_marked(by.value, at) {
         track = Track { write: Write { by, replaced: track.value } }
-      } else if differ(track.value, value) {
+      } else if field.tells_apart(track.value, value) {
         uncertain_since: Int? = if @previous?.line == track.line { none } else { track.line }
         track.write = Write { by, replaced: track.value, uncertain_since }
       }
@@ -101,7 +101,7 @@ fn Writers.observe_within_stretch(edit self, machine: Machine, tape: Tape, first
 }
 
 // For each field that steps write, the last step up to `last` that shows another value than the one
-// before it, which is `first` or later.
+// before it, which is `first` or later. A change in omitted bits doesn't count.
 fn last_changes(tape: Tape, first: Int, last: Int) -> List<Int?> {
   packing = tape.packing.value
   var changes = List<Int?>.filled(packing.fields.size, none), end = last
@@ -110,7 +110,8 @@ fn last_changes(tape: Tape, first: Int, last: Int) -> List<Int?> {
   while unchanged.last_difference(earlier, later, end - first) is some(offset) {
     end = first + offset
     for at, slot in packing.slots {
-      if changes[at] is none and tape.packed(end, slot) != tape.packed(end + 1, slot) {
+      if changes[at] is not none { continue }
+      if (tape.packed(end, slot) ^ tape.packed(end + 1, slot)) & ~packing.fields[at].omitted != 0 {
         changes[at] = end + 1
         unchanged.set(slot, false)
       }
@@ -179,8 +180,10 @@ pub fn Writers.look_past_handler(
     // The entry's line has the flags and the stack as entering left them, so the line before
     // counts.
     is_on_entry = is_before and entry.values[at].is_known()
-    is_put_back = (is_on_entry and value == entry.values[at])
-      or (value == earlier and (not is_on_entry or field.role is :flags | :stack))
+    is_put_back = (is_on_entry and not field.tells_apart(value, entry.values[at]))
+      or (earlier.is_known()
+        and not field.tells_apart(value, earlier)
+        and (not is_on_entry or field.role is :flags | :stack))
     if is_put_back {
       @tracks[at] = Track { ..unbroken.tracks[at], line: restored.line }
     }

@@ -39,6 +39,15 @@ test "a marked step writes its field, even if it doesn't change it" {
   expect blamed("timed a when pc 3", emulator, reference) == "3/4"
 }
 
+test "a step that changes only omitted bits isn't the writer, unless it's declared or marked" {
+  (emulator, reference) =
+    ("1 LDA 0, 2 ORA 5, 3 NOP 85, 4 STA 85", "1 LDA 0, 2 ORA 5, 3 NOP 5, 4 STA 6")
+  expect blamed("omit a 80", emulator, reference) == "1/3"
+  expect blamed("omit a 80\n{each("writes a ORA", "timed a when pc 2")}", emulator, reference)
+    == "2/3"
+  expect blamed("omit a 80", "1 ORA 0, 2 NOP 80", "1 ORA 0, 2 NOP 1") == "none/1"
+}
+
 test "the step before wrote an address" {
   expect blamed(each("", "state after"), "1 CMP 0, 2 BEQ 0, 3 NOP 0", "1 CMP 0, 2 BEQ 0, 9 NOP 0")
     == "2/2"
@@ -125,6 +134,15 @@ test "a handler that fails to restore a value is its writer" {
   expect blamed(interrupts, emulator, "1 LDA 0, 2 STA 8") == "4/1"
 }
 
+test "nor is one that restores all but its omitted bits" {
+  rules = "omit a 80\n{interrupts}"
+  emulator = "1 ADC 0, F0 PHA 8, F1 LDA 8, F2 PLA 1, F3 RTI 88, 2 STA 88"
+  expect blamed(rules, emulator, "1 ADC 0, 2 STA 9") == "1/1"
+
+  after = "0 NOP 0, 1 LDA 5, F0 PHA 5, F1 LDA 1, F2 PLA 85, F3 RTI 85, 2 ADC 85"
+  expect blamed("state after\n{rules}", after, "0 NOP 0, 1 LDA 5, 2 ADC 6") == "2/3"
+}
+
 test "a shifted handler's own writes are found" {
   emulator = "1 NOP 0, F0 LDA 0, F1 RTI 5, 2 NOP 0, 3 NOP 0"
   expect blamed(interrupts, emulator, "1 NOP 0, 2 NOP 0, F0 LDA 0, F1 RTI 6, 3 NOP 0") == "2/3"
@@ -134,7 +152,8 @@ test "observing many steps at once is like observing each" (state: State, count:
   writes = sim.one_of(["", "writes a LDA A_LONG_KIND\nwrites x LDX"])
   marks =
     sim.one_of(["", "timed a when op LDX ANOTHER_KIND\ntimed a when pc 7 30\ntimed x when a 2"])
-  rules = "state {state.name}\n{writes}\n{marks}"
+  omitted = sim.one_of(["", "omit a 1\nomit x 2"])
+  rules = "state {state.name}\n{writes}\n{marks}\n{omitted}"
   machine = maps.parse(plain_map(["a 8", "pc 16 address", "op text kind", "x 16"], rules)).machine
   var tape = Tape.new(Frozen.of(Packing.new(machine.fields))), plain = Writers.new(machine)
   var step = Step { line: 0, values: [:number(0), :number(0), :word("NOP"), :number(0)] }
