@@ -21,7 +21,7 @@ import ./tallies { Reason, Tally }
 import ./tapes { Fixed, Tape, fixed_in }
 import ./timed
 import ./traces { Handler, Trace }
-import ./values { Value, differ }
+import ./values { Value, differ, differ_but_for }
 
 const context_steps = 2
 
@@ -369,7 +369,8 @@ fn Walk.repeats_when_apart(self, edit traces: Both<Trace>, pass: Pass, level: Le
   other = traces.of(pass.side.other()).peek() else return :with_any_timed_values
   first = pass.steps[0]
   stays_apart = @differing(Both.led_by(pass.side, first, other), level).any(field => {
-    not timed.keeps(@machine.fields, field, other.values[field], first.value)
+    left_out = timed.bits_in(@machine.fields, first.value, field) | @machine.fields[field].omitted
+    not timed.is_same_but_for(left_out, other.values[field], first.values[field])
   })
 
   branch = level.history.route(@machine.address, 1)[0]

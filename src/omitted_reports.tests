@@ -146,3 +146,25 @@ test "a step that changes only omitted bits isn't the last write" with scenarios
     """
   expect_result(map, emulator, reference, CommandResult { exit_code: 1, stdout })
 }
+
+test "a difference in omitted bits isn't counted as timed" with scenarios {
+  map = map_with("state after\ntimed p when op BIT\nomit p 30")
+  emulator = "8000 NOP 00 20, 8001 BIT 00 60, 8004 BIT 00 A0, 8007 LDA 01 20"
+  reference = "8000 NOP 00 00, 8001 BIT 00 40, 8004 BIT 00 00, 8007 LDA 01 00"
+  stdout = """
+    No divergence: the logs agree to their ends.
+
+    Timed values
+      p differs in 1 step, first at emulator line 3 and reference line 3
+
+    Not compared
+      p has the bits in 30 omitted by the map
+
+    Lines
+      emulator  reference
+             4          4  compared
+             4          4  in all
+
+    """
+  expect_result(map, emulator, reference, CommandResult { exit_code: 0, stdout })
+}

@@ -192,7 +192,7 @@ fn Walk.lead_in(self, pair: Pair, field: Int) -> Lead? {
   now = values_in(pair, field)
   bits = timed.bits_in(fields, pair.emulator.value, field)
     & timed.bits_in(fields, pair.reference.value, field)
-  if bits == 0 or not differ(now.emulator, now.reference) { return none }
-  if timed.is_same_but_for(~bits, now.emulator, now.reference) { return none }
+  left_out = ~bits | fields[field].omitted
+  if bits == 0 or not differ_but_for(left_out, now.emulator, now.reference) { return none }
   Lead { field, origins: timed.origins(fields, field, at => values_in(pair, at)) }
 }

@@ -33,8 +33,12 @@ pub spec fn differs_as_timed(
 ) -> Bool {
   fields.get(field)?.timed_at is some(at)
     and values_of(at) is Both { emulator: :number(a), reference: :number(b) }
-    and differ(values_of(field).emulator, values_of(field).reference)
-    and is_alike(a & b, values_of(field).emulator, values_of(field).reference)
+    and fields[field].tells_apart(values_of(field).emulator, values_of(field).reference)
+    and is_alike(
+      (a & b) | fields[field].omitted,
+      values_of(field).emulator,
+      values_of(field).reference,
+    )
 }
 
 pub fn bits_in(fields: [Field], step: Step, field: Int) -> u64 {
@@ -67,16 +71,16 @@ pub inline fn is_same_but_for(bits: u64, a: Value, b: Value) -> Bool {
   }
 }
 
-// Whether the field differs in two steps, but only where it's timed in both. `values_of` gives
-// their values in a field.
+// Whether the field differs in two steps, but only where it's timed in both. Omitted bits don't
+// count. `values_of` gives their values in a field.
 pub inline fn explains(fields: [Field], field: Int, values_of: fn(Int) -> Both<Value>) -> Bool {
   claim result == differs_as_timed(fields, field, values_of)
 
   at = fields[field].timed_at else return false
   (now, bits) = (values_of(field), values_of(at))
-  differ(now.emulator, now.reference)
+  fields[field].tells_apart(now.emulator, now.reference)
     and is_same_but_for(
-      as_bits(bits.emulator) & as_bits(bits.reference),
+      (as_bits(bits.emulator) & as_bits(bits.reference)) | fields[field].omitted,
       now.emulator,
       now.reference,
     )

@@ -13,7 +13,14 @@ import ./values { Value, differ }
 type Effect = marked | declared | unsaid
 
 // A field that can be timed, and the steps that are marked for it or declared to write it.
-type Rule { field: Size, timed_at: Size, is_bitwise: Bool, marks: List<Signs>, writes: Signs? }
+type Rule {
+  field: Size,
+  timed_at: Size,
+  is_bitwise: Bool,
+  omitted: u64,
+  marks: List<Signs>,
+  writes: Signs?,
+}
 
 // The latest value that the log showed, its timed bits, and the line of the last marked step.
 data Track { value: Value = :unknown, bits: u64 = 0, origin: Int = 0 }
@@ -42,7 +49,7 @@ pub fn Tracker.of(machine: Machine, max_handler: Limit) -> Tracker? {
 }
 
 fn Rule.of(machine: Machine, field: Size) -> Rule {
-  Field { timed_at, role, width, .. } = machine.fields[field]
+  Field { timed_at, role, width, omitted, .. } = machine.fields[field]
   var writes = machine.kind.map(kind => Signs.new(kind))
   for kind, written in machine.writes {
     if written.has(field) and edit writes is some(signs) { signs.add(machine.fields, kind) }
@@ -52,6 +59,7 @@ fn Rule.of(machine: Machine, field: Size) -> Rule {
     field,
     timed_at: timed_at else panic("a timed field has derived ones"),
     is_bitwise: role is :flags and width is not none,
+    omitted,
     marks: machine.marks.filter(mark => mark.field == field).map(mark => mark.signs),
     writes,
   }
@@ -197,7 +205,7 @@ fn Track.restore(edit self, rule: Rule, saved: Track, shown: Value) {
 
   changed = rule.changed(saved.value, @value)
   if saved.bits & ~changed == 0 { return }
-  if changed == 0 or @bits == 0 { @origin = saved.origin }
+  if changed & ~rule.omitted == 0 or @bits == 0 { @origin = saved.origin }
   @bits |= saved.bits & ~changed
 }
 
@@ -276,5 +284,5 @@ fn Rule.changed(self, from: Value, to: Value) -> u64 {
 }
 
 inline fn Rule.widened(self, changed: u64) -> u64 {
-  if @is_bitwise or changed == 0 { changed } else { all_bits }
+  if @is_bitwise or changed & ~@omitted == 0 { changed } else { all_bits }
 }

@@ -42,6 +42,13 @@ test "in numeric flags, only the bits that change stop being timed" {
   expect shown("8 flags", "state after\nwrites v PLP", log) == "ff@1 fe@1 fe@1 7e@1 -"
 }
 
+test "a change in omitted bits alone only ends their own being timed" {
+  log = "1 LDA 05, 2 ORA 15, 3 NOP 15, 4 ORA 17"
+  expect shown("8", "state after\nomit v 30", log) == "ff@1 ef@1 ef@1 -"
+  expect shown("8", "state after\nomit v 30\nwrites v ORA", log) == "ff@1 - - -"
+  expect shown("8", "state after\nomit v 30", "1 LDA 05, 2 NOP ?, 3 ORA 15") == "ff@1 ff@1 ef@1"
+}
+
 test "a step that's declared to write a value ends its being timed, unless it's marked" {
   expect shown("8", "state after\nwrites v LDA AND", "1 LDA 5, 2 NOP 5, 3 AND 5") == "ff@1 ff@1 -"
 }
@@ -74,6 +81,16 @@ test "so it is if the interrupt came straight after the marked step" {
 test "a value that's put back was written before the handler, whatever that read" {
   expect shown("8", interrupts, "1 LDA 0, F0 LDA 5, F1 RTI 6, 2 NOP 5") == "- ff@1 ff@2 ff@1"
   expect shown("8", interrupts, "1 LDA 0, F0 LDA 5, F1 RTI 6, 2 NOP 6") == "- ff@1 ff@2 ff@2"
+}
+
+test "a handler needn't put back a value's omitted bits" {
+  log = "1 LDA 0, F0 LDA 5, F1 RTI 15, 2 NOP 15"
+  expect shown("8", "omit v 30\n{interrupts}", log) == "- ff@1 ff@2 ff@1"
+  expect shown(
+    "8",
+    "omit v 30\n{interrupts}",
+    log.replace("F0 LDA 5, F1 RTI 15", "F0 NOP 5, F1 RTI 1"),
+  ) == "- ff@1 - ef@1"
 }
 
 test "flags are put back bit by bit, and entering the handler may change them" {
