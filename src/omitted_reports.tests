@@ -168,3 +168,28 @@ test "a difference in omitted bits isn't counted as timed" with scenarios {
     """
   expect_result(map, emulator, reference, CommandResult { exit_code: 0, stdout })
 }
+
+test "omitted bits aren't counted as inherited" with scenarios {
+  map = map_with("interrupt F000\nreturn op RTI\nomit p 30")
+  emulator =
+    "8000 NOP 00 20, F000 NOP 00 34, F001 RTI 00 34, 8001 NOP 00 20, 8002 NOP 00 20, 8003 NOP 00 20"
+  reference =
+    "8000 NOP 00 00, 8001 NOP 00 00, 8002 NOP 00 00, F000 NOP 00 04, F001 RTI 00 04, 8003 NOP 00 00"
+  stdout = """
+    No divergence: the logs agree to their ends.
+
+    Interrupts
+      1 matched: the emulator took 1 early and 0 late
+      the largest shift is 2 steps, at emulator line 2 and reference line 4
+
+    Not compared
+      p has the bits in 30 omitted by the map
+
+    Lines
+      emulator  reference
+             6          6  compared
+             6          6  in all
+
+    """
+  expect_result(map, emulator, reference, CommandResult { exit_code: 0, stdout })
+}

@@ -1,9 +1,9 @@
 // Two shifted handlers interrupt different steps, so they begin with different values, which they
 // then save and restore. So do any two that begin with timed values which differ. This tells those
 // inherited differences from new ones.
-import ./fields { Both, Field, Step }
+import ./fields { Both, Field, Side, Step }
 import ./timed
-import ./values { Value, Width, differ, distance }
+import ./values { Value, Width, differ, differ_but_for, distance }
 
 // A handler's first step, and the steps of its log on either side of the handler.
 pub data Surroundings {
@@ -38,6 +38,7 @@ pub type Inheritance { inherited: List<Inherited>, pub readonly is_shifted: Bool
 // changes the flags and the stack, so there the values on their first lines count too.
 spec fn is_inherited(fields: [Field], around: Both<Surroundings>, source: Inherited) -> Bool {
   at = source.field
+  left_out = fields.get(at)?.omitted else 0
   Both { emulator, reference } = around
   are_first = emulator.first_value(at) == source.entered.emulator
     and reference.first_value(at) == source.entered.reference
@@ -45,11 +46,13 @@ spec fn is_inherited(fields: [Field], around: Both<Surroundings>, source: Inheri
     and reference.entry.values.get(at) == source.entered.reference
   fields.get(at)?.role is some(:value | :flags | :stack)
     and (are_first or (are_on_entry and fields.get(at)?.role is some(:flags | :stack)))
-    and emulator.first_value(at) != reference.first_value(at)
-    and source.entered.emulator != source.entered.reference
+    and emulator.first_value(at) is some(a)
+    and reference.first_value(at) is some(b)
+    and not timed.is_alike(left_out, a, b)
+    and not timed.is_alike(left_out, source.entered.emulator, source.entered.reference)
     and (begin_timed_apart(fields, around, at)
-      or not (shows_same(emulator.before, reference.before, at)
-        and shows_same(emulator.resumed, reference.resumed, at)))
+      or not (shows_same(emulator.before, reference.before, at, left_out)
+        and shows_same(emulator.resumed, reference.resumed, at, left_out)))
 }
 
 // The two handlers begin with values that differ, but only where they're timed in both.
@@ -57,7 +60,7 @@ fn begin_timed_apart(fields: [Field], around: Both<Surroundings>, field: Int) ->
   Both { emulator, reference } = around
   (a, b) = (emulator.began_with(field), reference.began_with(field))
   bits = emulator.timed_bits(fields, field) & reference.timed_bits(fields, field)
-  differ(a, b) and timed.is_same_but_for(bits, a, b)
+  fields[field].tells_apart(a, b) and timed.is_same_but_for(bits | fields[field].omitted, a, b)
 }
 
 // Of the value that it began with. If only the entry shows that, it has to have been timed before.
@@ -70,8 +73,12 @@ fn Surroundings.timed_bits(self, fields: [Field], field: Int) -> u64 {
   }
 }
 
-spec fn shows_same(a: Frozen<Step>?, b: Frozen<Step>?, field: Int) -> Bool {
-  a?.values.get(field) is some(value) and value is not :unknown and b?.values.get(field) == value
+spec fn shows_same(a: Frozen<Step>?, b: Frozen<Step>?, field: Int, left_out: u64) -> Bool {
+  a?.values.get(field) is some(x)
+    and b?.values.get(field) is some(y)
+    and x is not :unknown
+    and y is not :unknown
+    and not differ_but_for(left_out, x, y)
 }
 
 pub fn Inheritance.of(fields: [Field], around: Both<Surroundings>) -> Inheritance {
@@ -85,16 +92,16 @@ pub fn Inheritance.of(fields: [Field], around: Both<Surroundings>) -> Inheritanc
     began = Both { emulator: emulator.began_with(at), reference: reference.began_with(at) }
 
     // If the interrupted code had the same value in both logs, entering the handler is at fault.
-    was_same = is_same(emulator.before, reference.before, at)
-      and is_same(emulator.resumed, reference.resumed, at)
-      and not begin_timed_apart(fields, around, at)
-    if not field.role.is_state or began.emulator == began.reference or was_same { continue }
+    left_out = field.omitted
+    was_same = interrupt_same(around, at, left_out) and not begin_timed_apart(fields, around, at)
+    is_alike = timed.is_same_but_for(left_out, began.emulator, began.reference)
+    if not field.role.is_state or is_alike or was_same { continue }
     inherited.push(Inherited { field: at, entered: began })
 
     entered = Both { emulator: emulator.entry.values[at], reference: reference.entry.values[at] }
     if field.role is :flags | :stack
         and entered != began
-        and entered.emulator != entered.reference {
+        and not timed.is_same_but_for(left_out, entered.emulator, entered.reference) {
       inherited.push(Inherited { field: at, entered })
     }
   }
@@ -130,13 +137,20 @@ pub fn Inheritance.unshifted(
   if inherited.is_empty() { none } else { Inheritance { inherited, is_shifted: false } }
 }
 
-fn is_same(a: Frozen<Step>?, b: Frozen<Step>?, field: Int) -> Bool {
-  claim result == shows_same(a, b, field)
+// The code that the handlers interrupt shows the same value in both logs, before them and after.
+fn interrupt_same(around: Both<Surroundings>, field: Int, left_out: u64) -> Bool {
+  is_same(around.emulator.before, around.reference.before, field, left_out)
+    and is_same(around.emulator.resumed, around.reference.resumed, field, left_out)
+}
+
+fn is_same(a: Frozen<Step>?, b: Frozen<Step>?, field: Int, left_out: u64) -> Bool {
+  claim result == shows_same(a, b, field, left_out)
 
   a is some(x)
     and b is some(y)
     and x.values[field].is_known()
-    and x.values[field] == y.values[field]
+    and y.values[field].is_known()
+    and not differ_but_for(left_out, x.values[field], y.values[field])
 }
 
 // A shift accounts for flags, for copies of an inherited pair of values, and for copies of stack
@@ -150,7 +164,7 @@ pub spec fn Inheritance.accounts_for(
   match fields.get(field)?.role {
     some(:flags) => @inherited.size > 0
     some(:value | :stack) => any source in @inherited {
-      could_be(values_of(field), source.entered)
+      could_be_copy(fields, field, values_of(field), source)
         or has_stack_offset(fields, field, values_of, source)
     }
     else => false
@@ -168,7 +182,11 @@ pub spec fn Inheritance.vouches_for(
   match fields.get(field)?.role {
     some(:flags) => @inherited.size > 0
     some(:value | :stack) => any source in @inherited {
-      values_of(field) == source.entered or has_stack_offset(fields, field, values_of, source)
+      values_of(field) == source.entered
+        or (could_be_copy(fields, field, values_of(field), source)
+          and has_no_unknown(values_of(field))
+          and has_no_unknown(source.entered))
+        or has_stack_offset(fields, field, values_of, source)
     }
     else => false
   }
@@ -181,12 +199,31 @@ spec fn has_stack_offset(
   source: Inherited,
 ) -> Bool {
   fields.get(source.field) is some(Field { role: :stack, width: some(width), .. })
-    and values_of(field) == values_of(source.field)
-    and are_as_far_apart(values_of(field), source.entered, width)
+    and has_no_unknown(values_of(field))
+    and could_be(omitted_in(fields, field), values_of(field), values_of(source.field))
+    and are_as_far_apart(values_of(source.field), source.entered, width)
 }
 
-spec fn could_be(now: Both<Value>, entered: Both<Value>) -> Bool {
-  not differ(now.emulator, entered.emulator) and not differ(now.reference, entered.reference)
+spec fn omitted_in(fields: [Field], field: Int) -> u64 { fields.get(field)?.omitted else 0 }
+
+spec fn has_no_unknown(pair: Both<Value>) -> Bool {
+  pair.emulator is not :unknown and pair.reference is not :unknown
+}
+
+spec fn could_be(left_out: u64, now: Both<Value>, entered: Both<Value>) -> Bool {
+  not differ_but_for(left_out, now.emulator, entered.emulator)
+    and not differ_but_for(left_out, now.reference, entered.reference)
+}
+
+// The source's omitted bits are as each log showed them, or else in both logs as one of them did.
+spec fn could_be_copy(fields: [Field], field: Int, now: Both<Value>, source: Inherited) -> Bool {
+  (own, its) = (omitted_in(fields, field), omitted_in(fields, source.field))
+  could_be(own, now, source.entered)
+    or (could_be(own | its, now, source.entered)
+      and not differ_but_for(own | ~its, now.emulator, now.reference)
+      and any side: Side {
+        not differ_but_for(own, now.of(side), source.entered.of(side))
+      })
 }
 
 spec fn are_as_far_apart(now: Both<Value>, entered: Both<Value>, width: Width) -> Bool {
@@ -216,9 +253,15 @@ pub fn Inheritance.excuse(
   // Nor is a register whose values are new, unless they're just what the stack pointers hold.
   claim if result is not none and fields[field].role is :value {
     any source in @inherited {
-      could_be(values_of(field), source.entered)
+      could_be(
+        fields[field].omitted | omitted_in(fields, source.field),
+        values_of(field),
+        source.entered,
+      )
         or (fields.get(source.field)?.role == :stack
-          and values_of(field) == values_of(source.field))
+          and has_no_unknown(values_of(field))
+          and has_no_unknown(values_of(source.field))
+          and could_be(fields[field].omitted, values_of(field), values_of(source.field)))
     }
   }
 
@@ -232,17 +275,48 @@ pub fn Inheritance.excuse(
   now = values_of(field)
   is_vouched = @inherited.any(source => {
     now == source.entered
+      or (are_known(now) and are_known(source.entered) and may_be_copy(fields, field, now, source))
       or (fields[source.field].role is :stack
-        and now == values_of(source.field)
-        and has_kept_offset(fields, source, now))
+        and is_stack_copy(fields, field, now, values_of(source.field), source))
   })
 
   if is_vouched { return :inherited }
-  if @inherited.any(source => may_be_copy(now, source.entered)) { :unchecked } else { none }
+  if @inherited.any(source => may_be_copy(fields, field, now, source)) { :unchecked } else { none }
 }
 
-fn may_be_copy(now: Both<Value>, entered: Both<Value>) -> Bool {
-  not differ(now.emulator, entered.emulator) and not differ(now.reference, entered.reference)
+inline fn are_known(pair: Both<Value>) -> Bool {
+  pair.emulator.is_known() and pair.reference.is_known()
+}
+
+inline fn may_match(left_out: u64, a: Both<Value>, b: Both<Value>) -> Bool {
+  not differ_but_for(left_out, a.emulator, b.emulator)
+    and not differ_but_for(left_out, a.reference, b.reference)
+}
+
+// A log may show the source's omitted bits as clear though they aren't, and then its copy has them
+// like the other log's.
+inline fn may_be_copy(fields: [Field], field: Int, now: Both<Value>, source: Inherited) -> Bool {
+  claim result == could_be_copy(fields, field, now, source)
+
+  (own, its, entered) = (fields[field].omitted, fields[source.field].omitted, source.entered)
+  if not may_match(own | its, now, entered) { return false }
+  is_emulators = not differ_but_for(own, now.emulator, entered.emulator)
+  is_references = not differ_but_for(own, now.reference, entered.reference)
+  (is_emulators and is_references)
+    or ((is_emulators or is_references)
+      and not differ_but_for(own | ~its, now.emulator, now.reference))
+}
+
+inline fn is_stack_copy(
+  fields: [Field],
+  field: Int,
+  now: Both<Value>,
+  stacks: Both<Value>,
+  source: Inherited,
+) -> Bool {
+  are_known(now)
+    and may_match(fields[field].omitted, now, stacks)
+    and has_kept_offset(fields, source, stacks)
 }
 
 // Whether the two stack pointers, which are `now`, have moved by the same amount since the entry.
