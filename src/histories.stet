@@ -3,6 +3,7 @@ import ./fields { Both, Limit, Pair, Side, Step }
 import ./packing { Packing }
 import ./tapes { Tape }
 import ./traces { Trace }
+import ./values { differ }
 
 pub type History {
   pub readonly tapes: Both<Tape>,
@@ -49,6 +50,19 @@ pub fn History.route(self, address: Size, count: Int) -> List<u64> {
   tape = @tapes.emulator
   size = min(count, @size())
   List.filled_by(size, at => tape.packed(tape.end - size + at, tape.packing.slots[address]))
+}
+
+// Whether the logs have these bits of a number the same in the last `count` steps, where both show
+// it.
+pub fn History.has_same_bits(self, field: Size, bits: u64, count: Int) -> Bool {
+  Both { emulator, reference } = @tapes
+  slot = emulator.packing.slots[field]
+  for index in reverse emulator.end - min(count, @size())..emulator.end {
+    if (emulator.packed(index, slot) ^ reference.packed(index, slot)) & bits == 0 { continue }
+    if differ(emulator.value(index, field), reference.value(index, field)) { return false }
+  }
+
+  true
 }
 
 fn History.add_rows(edit self, traces: Both<Trace>, count: Size) {

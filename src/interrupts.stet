@@ -101,12 +101,13 @@ fn Walk.compare_handlers(
     reference: take handlers.reference.trace,
   }
 
+  in_step = @fields_in_step(outer, shift + 1)
   inheritance: Inheritance? = if is_shifted {
-    Inheritance.of(@machine.fields, around)
+    Inheritance.of(@machine.fields, around, in_step)
   } else if @timed_fields.is_empty() {
     none
   } else {
-    Inheritance.unshifted(@machine.fields, around, outer.inheritance)
+    Inheritance.unshifted(@machine.fields, around, in_step, outer.inheritance)
   }
 
   level = Level { ..@new_level(), handlers: entries, inheritance }
@@ -122,6 +123,20 @@ fn Walk.compare_handlers(
   }
 
   fail Stop { finding }
+}
+
+// The fields whose omitted bits were the same in the level's latest `steps`, unless it inherited
+// them.
+fn Walk.fields_in_step(self, level: Level, steps: Int) -> List<Int> {
+  var found = List<Int>()
+  for at, field in @machine.fields {
+    if field.omitted == 0 { continue }
+    if level.inheritance?.has(at) == true or level.history.has_same_bits(at, field.omitted, steps) {
+      found.push(at)
+    }
+  }
+
+  found
 }
 
 fn Walk.count_excused(edit self, pair: Pair, excuse: Excuse) {

@@ -78,3 +78,40 @@ test "a difference in omitted bits is never unchecked" {
   expect walk("omit a 3", emulator.replace("COPY", "7"), reference) == "agreed, 0 inherited"
   expect walk("omit a 3", emulator.replace("COPY", "8"), reference) == "unchecked, 0 inherited"
 }
+
+test "what the shift changed in omitted bits may be copied, and may set flags" {
+  values = ("0 0 0", "0 1 0")
+  expect walk_shifted("omit x F", values, ("0 0 2", "1 1 0")) == "agreed, 1 inherited"
+  expect walk_shifted("omit x F", values, ("0 0 0", "0 1 0")) == "agreed, 0 inherited"
+  expect walk_shifted("omit x F", values, ("0 0 0", "2 1 0")) == "fields [1] at 3/4, 0 inherited"
+}
+
+test "so it may in a handler that interrupts that one" {
+  outcome = walk(
+    "omit x F",
+    "1 0 0, F0 0 0, E0 0 0, FF 0 0, FF 0 0, 2 0 0, 3 0 1",
+    "1 0 0, 2 0 0, F0 0 1, E0 0 1, FF 1 1, FF 0 1, 3 0 1",
+  )
+  expect outcome == "agreed, 1 inherited"
+}
+
+test "the shift didn't change omitted bits that differed at either interrupt" {
+  emulator = "1 0 1 0, F0 0 1 0, FF 0 1 1, 2 0 1 0, 3 0 0 0, 4 0 0 0"
+  reference = each(
+    "1 0 0 0, 2 0 0 0, 3 0 0 0, F0 0 0 0, FF 0 0 0, 4 0 0 0",
+    "1 0 1 0, 2 0 1 0, 3 0 2 0, F0 0 2 0, FF 0 2 0, 4 0 2 0",
+  )
+  expect walk("omit x F", emulator, reference) == "fields [3] at 3/5, 0 inherited"
+}
+
+test "nor did it change those that only entering the handler sets" {
+  emulator = "1 0 0 0, F0 0 0 11, FF 0 0 13, 2 0 0 1, 3 0 0 1"
+  expect walk("omit p 30", emulator, "1 0 0 0, 2 0 0 1, F0 0 0 1, FF 0 0 1, 3 0 0 1")
+    == "fields [3] at 3/4, 0 inherited"
+}
+
+test "a handler may copy a timed value that differs only in omitted bits" {
+  log = "8 0 0, F0 T 0, F1 T T, FF T 0, 2 T 0"
+  expect walk("omit a 3\ntimed a when pc 8", log.replace("T", "5"), log.replace("T", "7"))
+    == "agreed, 1 inherited"
+}

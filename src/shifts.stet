@@ -36,9 +36,15 @@ pub type Inheritance { inherited: List<Inherited>, pub readonly is_shifted: Bool
 
 // The two handlers began with different values in this field, and may pass those on. Entering them
 // changes the flags and the stack, so there the values on their first lines count too.
-spec fn is_inherited(fields: [Field], around: Both<Surroundings>, source: Inherited) -> Bool {
+spec fn is_inherited(
+  fields: [Field],
+  around: Both<Surroundings>,
+  in_step: [Int],
+  source: Inherited,
+) -> Bool {
   at = source.field
-  left_out = fields.get(at)?.omitted else 0
+  if not 0 <= at < fields.size { return false }
+  left_out = ignored_bits(fields, around, in_step, at)
   Both { emulator, reference } = around
   are_first = emulator.first_value(at) == source.entered.emulator
     and reference.first_value(at) == source.entered.reference
@@ -55,12 +61,27 @@ spec fn is_inherited(fields: [Field], around: Both<Surroundings>, source: Inheri
         and shows_same(emulator.resumed, reference.resumed, at, left_out)))
 }
 
-// The two handlers begin with values that differ, but only where they're timed in both.
+// Omitted bits only count in what handlers begin with if timing accounts for their differing. Then
+// a handler may copy them to a field that compares them, or set flags by them.
+fn ignored_bits(fields: [Field], around: Both<Surroundings>, in_step: [Int], field: Int) -> u64 {
+  claim result == 0 or result == fields[field].omitted
+  claim result == fields[field].omitted or in_step.has(field) or fields[field].timed_at is not none
+
+  omitted = fields[field].omitted
+  if omitted == 0 { return 0 }
+  is_from_shift = in_step.has(field) and not interrupt_same(around, field, left_out: ~omitted)
+  if is_from_shift or begin_timed_apart(fields, around, field) { 0 } else { omitted }
+}
+
+// The two handlers begin with values that differ, but only where they're timed in both. A mark
+// covers flags that its step leaves alone, so it doesn't account for omitted ones.
 fn begin_timed_apart(fields: [Field], around: Both<Surroundings>, field: Int) -> Bool {
   Both { emulator, reference } = around
   (a, b) = (emulator.began_with(field), reference.began_with(field))
   bits = emulator.timed_bits(fields, field) & reference.timed_bits(fields, field)
-  fields[field].tells_apart(a, b) and timed.is_same_but_for(bits | fields[field].omitted, a, b)
+  Field { role, omitted, .. } = fields[field]
+  left_out = if role is :flags { omitted } else { omitted & ~bits }
+  differ_but_for(left_out, a, b) and timed.is_same_but_for(bits | omitted, a, b)
 }
 
 // Of the value that it began with. If only the entry shows that, it has to have been timed before.
@@ -81,9 +102,10 @@ spec fn shows_same(a: Frozen<Step>?, b: Frozen<Step>?, field: Int, left_out: u64
     and not differ_but_for(left_out, x, y)
 }
 
-pub fn Inheritance.of(fields: [Field], around: Both<Surroundings>) -> Inheritance {
+// Up to these handlers, the logs have had the same omitted bits in the fields that are `in_step`.
+pub fn Inheritance.of(fields: [Field], around: Both<Surroundings>, in_step: [Int]) -> Inheritance {
   claim every source: Inherited {
-    result.inherited.has(source) == is_inherited(fields, around, source)
+    result.inherited.has(source) == is_inherited(fields, around, in_step, source)
   }
 
   var inherited = List<Inherited>()
@@ -92,7 +114,7 @@ pub fn Inheritance.of(fields: [Field], around: Both<Surroundings>) -> Inheritanc
     began = Both { emulator: emulator.began_with(at), reference: reference.began_with(at) }
 
     // If the interrupted code had the same value in both logs, entering the handler is at fault.
-    left_out = field.omitted
+    left_out = ignored_bits(fields, around, in_step, at)
     was_same = interrupt_same(around, at, left_out) and not begin_timed_apart(fields, around, at)
     is_alike = timed.is_same_but_for(left_out, began.emulator, began.reference)
     if not field.role.is_state or is_alike or was_same { continue }
@@ -114,17 +136,18 @@ pub fn Inheritance.of(fields: [Field], around: Both<Surroundings>) -> Inheritanc
 pub fn Inheritance.unshifted(
   fields: [Field],
   around: Both<Surroundings>,
+  in_step: [Int],
   outer: Inheritance?,
 ) -> Inheritance? {
   claim if result is some(found) {
     every source in found.inherited {
-      is_inherited(fields, around, source)
+      is_inherited(fields, around, in_step, source)
         and differ(source.entered.emulator, source.entered.reference)
         and (outer is not none or begin_timed_apart(fields, around, source.field))
     }
   }
 
-  inherited = Inheritance.of(fields, around).inherited.filter(source => {
+  inherited = Inheritance.of(fields, around, in_step).inherited.filter(source => {
     excuse = outer?.excuse(fields, source.field, at => Both {
       emulator: around.emulator.began_with(at),
       reference: around.reference.began_with(at),
@@ -136,6 +159,8 @@ pub fn Inheritance.unshifted(
 
   if inherited.is_empty() { none } else { Inheritance { inherited, is_shifted: false } }
 }
+
+pub fn Inheritance.has(self, field: Int) -> Bool { @inherited.any(source => source.field == field) }
 
 // The code that the handlers interrupt shows the same value in both logs, before them and after.
 fn interrupt_same(around: Both<Surroundings>, field: Int, left_out: u64) -> Bool {
