@@ -111,6 +111,8 @@ The owner has kept the first four as they are, though each makes an exception to
   inherited. What a marked step writes inside a handler counts as timed, and not as inherited.
 - The note on a timed field goes by the diverging step if the field differs as timed there, and otherwise
   by the one above. It's also given for a timed value that a handler inherited.
+- A loop isn't folded while the other log shows omitted bits taking a new value in each of three passes
+  running, even if its own log shows them unchanged.
 - A step that changes only omitted bits of a timed value ends their being timed, and not the other bits'.
 - A copy of an inherited value may have the source's omitted bits as its own log showed them, or in both
   logs as one of them did. Bits that are omitted from the copy's own field may be anything.

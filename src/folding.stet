@@ -311,7 +311,7 @@ fn Walk.waiting_pass(
   none
 }
 
-// The other log's next steps, after `first`. One is enough, unless the pass lacks a value. Then
+// The other log's next steps, after `first`. One is enough, unless the pass may hide a count. Then
 // they go on while that log keeps to the loop, as far as it takes to show that it counts.
 fn Walk.steps_beside(
   self,
@@ -323,7 +323,7 @@ fn Walk.steps_beside(
 
   var steps = copy first
   var at = other.add_upcoming(edit steps, 0, first.size + 1)
-  if not hidden_counts.lacks_a_value(@machine.fields, pass) { return steps }
+  if not hidden_counts.may_hide_a_count(@machine.fields, pass) { return steps }
   for done in first.size..hidden_counts.counting_passes * pass.size {
     step = steps.get(done) else break
     if @machine.address_of(step.value) != @machine.address_of(pass[done % pass.size].value) {

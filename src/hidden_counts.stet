@@ -1,7 +1,8 @@
 // Tells when a loop counts in a field that one log lacks, from what the other log shows of it.
 //
 // A wait may give the field a new value as it begins and another as it ends. It takes a loop that
-// counts to do that in three passes running.
+// counts to do that in three passes running. Omitted bits may be lacking too, since a log can show
+// them as clear whatever they are.
 part proofs/hidden_counts
 
 import ./fields { Field, Pair, Side, Step }
@@ -101,7 +102,8 @@ spec fn is_new_beside(
       and timed.is_kept(fields, field, earlier, step.values))
 }
 
-pub fn lacks_a_value(fields: [Field], pass: [Frozen<Step>]) -> Bool {
+pub fn may_hide_a_count(fields: [Field], pass: [Frozen<Step>]) -> Bool {
+  if fields.any(field => field.omitted != 0) { return true }
   for step in pass {
     for field in 0..fields.size {
       if is_lacking(fields, step.value, field) { return true }
@@ -132,16 +134,19 @@ pub fn is_counting(
 
   claim if result {
     any field in 0..machine.fields.size {
-      machine.fields[field].role is :value | :flags | :stack
-        and any step in pass { step.values.get(field) is some(:unknown) }
+      machine.fields[field].omitted != 0
+        or (machine.fields[field].role is :value | :flags | :stack
+          and any step in pass { step.values.get(field) is some(:unknown) })
     }
   }
 
   for field in 0..machine.fields.size {
-    if not pass.any(step => is_lacking(machine.fields, step.value, field)) { continue }
+    is_lacked = pass.any(step => is_lacking(machine.fields, step.value, field))
+    omitted = machine.fields[field].omitted
+    if not is_lacked and omitted == 0 { continue }
 
     laps = Laps.of(machine, history, side, ahead, one_round(machine, pass))
-    if laps.counts(machine, field, reach) { return true }
+    if laps.counts(machine, field, if is_lacked { 0 } else { ~omitted }, reach) { return true }
     prove every first in 0..history.size {
       not counts_thrice(machine, history, side, pass, ahead, field, first)
     } by {
@@ -205,18 +210,19 @@ fn Laps.of(
   Laps { steps, size, start, now, end }
 }
 
-fn Laps.counts(self, machine: Machine, field: Int, reach: Reach) -> Bool {
+// Here and below, a change in the bits that are `left_out` doesn't count.
+fn Laps.counts(self, machine: Machine, field: Int, left_out: u64, reach: Reach) -> Bool {
   claim every at in @start..@now {
-    if @shows_thrice(machine, field, at) { result }
+    if left_out == 0 and @shows_thrice(machine, field, at) { result }
   }
 
   since = if reach is :current { @now - @size } else { 0 }
   var first = @start
   while first < @now or first == @start {
     (second, third) = (first + @size, first + 2 * @size)
-    if @has_new_value(machine, field, first, second)
-        and @has_new_value(machine, field, second, third)
-        and @has_new_value(machine, field, max(third, since), third + @size) {
+    if @has_new_value(machine, field, left_out, first, second)
+        and @has_new_value(machine, field, left_out, second, third)
+        and @has_new_value(machine, field, left_out, max(third, since), third + @size) {
       return true
     }
 
@@ -228,18 +234,26 @@ fn Laps.counts(self, machine: Machine, field: Int, reach: Reach) -> Bool {
 
 // Whether a step in `from..to` changes the field, and not to what it did a pass earlier or to a
 // timed value.
-fn Laps.has_new_value(self, machine: Machine, field: Int, from: Size, to: Int) -> Bool {
+fn Laps.has_new_value(
+  self,
+  machine: Machine,
+  field: Int,
+  left_out: u64,
+  from: Size,
+  to: Int,
+) -> Bool {
   claim every at in from..min(to, @end) {
-    if @shows_new(machine, field, at) { result }
+    if left_out == 0 and @shows_new(machine, field, at) { result }
   }
 
   for at in from..min(to, @end) {
     line = at + Int(machine.state is :before)  // The one that shows what the step wrote.
     step = @steps.get(line)?.value else return false
+    (value, bits) = (step.values[field], left_out | timed.bits_in(machine.fields, step, field))
     is_repeat = at - @size >= @start
-      and timed.keeps(machine.fields, field, @steps[line - @size].values[field], step)
-    if not step.values[field].is_known() or is_repeat { continue }
-    if not timed.keeps(machine.fields, field, @last_known(field, line), step) { return true }
+      and timed.is_same_but_for(bits, @steps[line - @size].values[field], value)
+    if not value.is_known() or is_repeat { continue }
+    if not timed.is_same_but_for(bits, @last_known(field, line), value) { return true }
   }
 
   false

@@ -205,10 +205,11 @@ pub fn is_waiting(
 
   claim if result { is_spare(machine, history, side, pass, next) }
 
-  // Every such pass is folded, unless its log lacks a value.
+  // Every such pass is folded, unless its log lacks a value or may lack omitted bits.
   claim if is_spare(machine, history, side, pass, next)
       and lacks_nothing(machine.fields, history, side)
-      and not lacks_a_timed_value(machine.fields, pass) {
+      and not lacks_a_timed_value(machine.fields, pass)
+      and every field in machine.fields { field.omitted == 0 } {
     result
   }
 
