@@ -118,4 +118,4 @@ The owner has kept the first four as they are, though each makes an exception to
   logs as one of them did. Bits that are omitted from the copy's own field may be anything.
 - Handlers that begin apart only in omitted bits inherit nothing by that, unless timing accounts for it
   (rule 2). It does if a `value` field is timed in both logs, or if the interrupted code has those bits
-  different, though the logs had them the same from just before one interrupt up to the other.
+  different, though from just before one interrupt up to the other they were the same, or a timed `value`.

@@ -21,6 +21,19 @@ pub fn plain_map(fields: [Str], rules: Str = "") -> Text {
   "{declarations}{rules}\nlog emulator\n{layout}log reference\n{layout}"
 }
 
+type SomeBits = Int where 0 <= it < 0xff
+
+// Bits to omit from three 8-bit fields. The flag 20 is always among them.
+pub data Omitted { a: SomeBits, x: SomeBits, p: SomeBits }
+
+pub fn Omitted.rules(self) -> Text {
+  fields = [("a", @a), ("x", @x), ("p", if @p | 0x20 == 0xff { 0x20 } else { @p | 0x20 })]
+  fields
+    .filter(((_, bits)) => bits != 0)
+    .map(((name, bits)) => "omit {name} {bits.hex(1)}\n")
+    .join("")
+}
+
 // In `text`, a comma ends each line.
 pub fn trace_of(map: TraceMap, side: Side, text: Str, max_handler: Limit) -> Trace {
   path: Path = "./{side.name}"

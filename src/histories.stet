@@ -52,17 +52,22 @@ pub fn History.route(self, address: Size, count: Int) -> List<u64> {
   List.filled_by(size, at => tape.packed(tape.end - size + at, tape.packing.slots[address]))
 }
 
-// Whether the logs have these bits of a number the same in the last `count` steps, where both show
-// it.
-pub fn History.has_same_bits(self, field: Size, bits: u64, count: Int) -> Bool {
+// Whether the logs differ in the field's omitted bits in the last `count` steps, other than in a
+// timed value. Timed flags are no exception, since a mark covers those that its step leaves alone.
+pub fn History.differs_in_omitted_bits(self, at: Size, count: Int) -> Bool {
   Both { emulator, reference } = @tapes
-  slot = emulator.packing.slots[field]
+  (field, slots) = (emulator.packing.fields[at], emulator.packing.slots)
   for index in reverse emulator.end - min(count, @size())..emulator.end {
-    if (emulator.packed(index, slot) ^ reference.packed(index, slot)) & bits == 0 { continue }
-    if differ(emulator.value(index, field), reference.value(index, field)) { return false }
+    var bits =
+      (emulator.packed(index, slots[at]) ^ reference.packed(index, slots[at])) & field.omitted
+    if field.role is :value and field.timed_at is some(timed_at) {
+      bits &= ~(emulator.packed(index, slots[timed_at]) & reference.packed(index, slots[timed_at]))
+    }
+
+    if bits != 0 and differ(emulator.value(index, at), reference.value(index, at)) { return true }
   }
 
-  true
+  false
 }
 
 fn History.add_rows(edit self, traces: Both<Trace>, count: Size) {

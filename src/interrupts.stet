@@ -125,13 +125,13 @@ fn Walk.compare_handlers(
   fail Stop { finding }
 }
 
-// The fields whose omitted bits were the same in the level's latest `steps`, unless it inherited
-// them.
+// The fields whose omitted bits were the same in the level's latest `steps`, or else timed or
+// inherited.
 fn Walk.fields_in_step(self, level: Level, steps: Int) -> List<Int> {
   var found = List<Int>()
   for at, field in @machine.fields {
     if field.omitted == 0 { continue }
-    if level.inheritance?.has(at) == true or level.history.has_same_bits(at, field.omitted, steps) {
+    if level.inheritance?.has(at) == true or not level.history.differs_in_omitted_bits(at, steps) {
       found.push(at)
     }
   }

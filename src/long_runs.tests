@@ -4,7 +4,7 @@ import sim
 import system { FakeDisk }
 import ./alignment { Limits }
 import ./fields { Both, Side }
-import ./helpers { brief, compare_logs, plain_map }
+import ./helpers { Omitted, brief, compare_logs, plain_map }
 import ./maps { State }
 
 with Fs, Disk, FileInfo, FileControl = FakeDisk.new()
@@ -94,6 +94,18 @@ test "runs are compared like single steps" (frames: Frames, state: State, damage
 
   marks = "timed a when pc 103 200 902\ntimed x when op A_LONG_KIND\ntimed p when op ADD\n"
   _ = compare_logs(map.replace("log emulator", "{marks}log emulator"), logs[0], logs[1], limits)
+}
+
+test "so they are if bits are omitted" (
+  frames: Frames,
+  state: State,
+  damage: Both<Damage?>,
+  omitted: Omitted,
+) {
+  logs = Side.all.map(side => log_of(frames, side, damage.of(side)))
+  marks = sim.one_of(["", "timed a when pc 103 200 902\ntimed p when op ADD\n"])
+  map = map_of(state).replace("log emulator", "{omitted.rules()}{marks}log emulator")
+  _ = compare_logs(map, logs[0], logs[1])
 }
 
 test "every step of a long shifted handler that differs in what it inherited is counted" {

@@ -115,3 +115,12 @@ test "a handler may copy a timed value that differs only in omitted bits" {
   expect walk("omit a 3\ntimed a when pc 8", log.replace("T", "5"), log.replace("T", "7"))
     == "agreed, 1 inherited"
 }
+
+test "and set flags by it, though only the later handler begins with it timed" {
+  outcome = walk(
+    "omit a 85\ntimed a when pc 8",
+    "1 0 0 0, 8 0 0 0, 2 1 0 0, F0 1 0 0, FF 1 0 0, 3 1 0 0",
+    "1 0 0 0, F0 0 0 0, FF 0 0 2, 8 0 0 0, 2 80 0 0, 3 80 0 0",
+  )
+  expect outcome == "agreed, 1 inherited"
+}

@@ -102,7 +102,7 @@ spec fn shows_same(a: Frozen<Step>?, b: Frozen<Step>?, field: Int, left_out: u64
     and not differ_but_for(left_out, x, y)
 }
 
-// Up to these handlers, the logs have had the same omitted bits in the fields that are `in_step`.
+// Up to these handlers, only timing has made omitted bits differ in the fields that are `in_step`.
 pub fn Inheritance.of(fields: [Field], around: Both<Surroundings>, in_step: [Int]) -> Inheritance {
   claim every source: Inherited {
     result.inherited.has(source) == is_inherited(fields, around, in_step, source)

@@ -4,7 +4,7 @@ import sim
 import system { FakeDisk }
 import ./alignment { Outcome }
 import ./fields { Both, Side }
-import ./helpers { brief, compare_logs, counts, plain_map }
+import ./helpers { Omitted, brief, compare_logs, counts, plain_map }
 import ./maps { State }
 
 with Fs, Disk, FileInfo, FileControl = FakeDisk.new()
@@ -108,10 +108,11 @@ fn Toy.run_round(edit self, round: Round, addend: Int) -> Int {
 }
 
 // Returns the outcome, and the emulator's line that has the fault.
-fn play(setup: Setup, faulty_round: Int?) -> (Outcome, Int?) {
+fn play(setup: Setup, faulty_round: Int?, omitted: Omitted? = none) -> (Outcome, Int?) {
   var logs: Both<Text> = Both.same(""), faulty_line: Int? = none
   for side in Side.all {
     var toy = Toy { setup, side }
+    if omitted is not none and side is :emulator { toy.now.p = 0x20 }
     toy.step("1 NOP", (edit _) => {})
     for at, round in setup.rounds {
       is_faulty = side is :emulator and at == faulty_round
@@ -123,7 +124,7 @@ fn play(setup: Setup, faulty_round: Int?) -> (Outcome, Int?) {
     logs.of(side) = toy.lines.join(",")
   }
 
-  rules = "state {setup.state.name}\ninterrupt F0\nreturn op RTI\n"
+  rules = "state {setup.state.name}\ninterrupt F0\nreturn op RTI\n{omitted?.rules() else ""}"
     + "timed a when op GET\ntimed x when op INX\ntimed p when op GET CMP INX{if setup.is_poll_marked { " BIT" } else { "" }}"
   map = plain_map(["pc 16 address", "op text kind", "a 8", "x 8", "y 8", "p 8 flags"], rules)
   (compare_logs(map, logs.emulator, logs.reference), faulty_line)
@@ -155,6 +156,20 @@ test "timed values are never a divergence, and just the extra polls are folded" 
 test "a fault among timed values is found, and its step is blamed" (drawn: Setup, round: u8) {
   setup = drawn.with_polls_that_show()
   (outcome, line) = play(setup, Int(round) % setup.rounds.size)
+  :diverged(divergence) = outcome.finding else panic("expected a divergence: {brief(outcome)}")
+  expect divergence.suspects.map(suspect => suspect.field) == [4]
+  expect divergence.suspects[0].writes.emulator?.by.line == line
+}
+
+test "omitting bits of timed values neither makes a divergence nor hides a fault" (
+  drawn: Setup,
+  omitted: Omitted,
+  round: u8,
+) {
+  setup = drawn.with_polls_that_show()
+  expect brief(play(setup, none, omitted).0) == "agreed"
+
+  (outcome, line) = play(setup, Int(round) % setup.rounds.size, omitted)
   :diverged(divergence) = outcome.finding else panic("expected a divergence: {brief(outcome)}")
   expect divergence.suspects.map(suspect => suspect.field) == [4]
   expect divergence.suspects[0].writes.emulator?.by.line == line

@@ -3,7 +3,7 @@
 import system { FakeDisk }
 import ./alignment { Outcome }
 import ./fields { Both, Side }
-import ./helpers { brief, compare_logs, counts, plain_map }
+import ./helpers { Omitted, brief, compare_logs, counts, plain_map }
 import ./maps { State }
 
 with Fs, Disk, FileInfo, FileControl = FakeDisk.new()
@@ -31,6 +31,7 @@ data Registers { a: u8 = 0, x: u8 = 0, p: u8 = 0, sp: u8 = 0xff, cycles: u16 = 0
 type Toy {
   setup: Setup,
   side: Side,
+  has_spare_flag: Bool = false,
   now: Registers = Registers {},
   lines: List<Text> = [],
   until_interrupt: Int? = none,
@@ -53,7 +54,10 @@ fn Toy.execute(edit self, pc: Int, op: Str, cycles: u16, effect: fn(edit Registe
   @now.cycles = @now.cycles +% cycles
   shown = if @setup.state is :before { before } else { @now }
   x = if @setup.lacks_x == @side { "--" } else { Int(shown.x).hex(2) }
-  @lines.push("{pc} {op} {Int(shown.a).hex(2)} {x} {shown.p} {Int(shown.sp).hex(2)} {shown.cycles}")
+  p = Int(shown.p) + if @has_spare_flag { 0x20 } else { 0 }
+  @lines.push(
+    "{pc} {op} {Int(shown.a).hex(2)} {x} {p.hex(1)} {Int(shown.sp).hex(2)} {shown.cycles}"
+  )
 }
 
 fn Registers.load(edit self, value: u8) {
@@ -149,9 +153,14 @@ fn Toy.run_round(edit self, round: Round) {
 }
 
 // Returns the outcome, and the consoles as they ended.
-fn play(setup: Setup, fault: Fault?, faulty_round: Int) -> (Outcome, Both<Toy>) {
+fn play(
+  setup: Setup,
+  fault: Fault?,
+  faulty_round: Int,
+  omitted: Omitted? = none,
+) -> (Outcome, Both<Toy>) {
   var toys = Both {
-    emulator: Toy { setup, side: :emulator },
+    emulator: Toy { setup, side: :emulator, has_spare_flag: omitted is not none },
     reference: Toy { setup, side: :reference },
   }
 
@@ -173,7 +182,10 @@ fn play(setup: Setup, fault: Fault?, faulty_round: Int) -> (Outcome, Both<Toy>) 
   fields = [
     "pc 16 address", "op text kind", "a 8", "x 8", "p 8 flags", "sp 8 stack", "cyc 16 cycles",
   ]
-  map = plain_map(fields, "state {setup.state.name}\ninterrupt 90\nreturn op RTI")
+  map = plain_map(
+    fields,
+    "state {setup.state.name}\ninterrupt 90\nreturn op RTI\n{omitted?.rules() else ""}",
+  )
   outcome = compare_logs(map, toys.emulator.lines.join(","), toys.reference.lines.join(","))
   (outcome, toys)
 }
@@ -223,4 +235,28 @@ test "a planted fault is found, and its step is blamed" (setup: Setup, fault: Fa
   suspect = divergence.suspects[0]
   expect suspect.field == if fault is :wrong_jump { 0 } else { 2 }
   expect suspect.writes.emulator?.by.line == line
+}
+
+test "timing alone is never a divergence, whichever bits are omitted" (
+  drawn: Setup,
+  omitted: Omitted,
+) {
+  setup = Setup { ..drawn, lacks_x: none }
+  (outcome, _) = play(setup, none, 0, omitted)
+  expect brief(outcome) == "agreed"
+
+  (emulator, reference) = counts(outcome, :folded)
+  expect emulator - reference
+    == 2 * setup.rounds.sum(round => round.timing.emulator.polls - round.timing.reference.polls)
+}
+
+test "a wrong jump is found, whichever bits are omitted" (
+  setup: Setup,
+  omitted: Omitted,
+  round: u8,
+) {
+  (outcome, toys) = play(setup, :wrong_jump, Int(round) % setup.rounds.size, omitted)
+  :diverged(divergence) = outcome.finding else panic("expected a divergence: {brief(outcome)}")
+  expect divergence.suspects[0].field == 0
+  expect divergence.suspects[0].writes.emulator?.by.line == toys.emulator.faulty_line
 }
