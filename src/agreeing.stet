@@ -201,10 +201,10 @@ inline fn Walk.differs_in(self, runs: Both<Run>, at: Int, field: Size) -> Bool {
       == runs.reference.tape.packed_at(runs.reference.start + at, slot)
   }
 
-  @compared.selection.has(slot)
-    and (runs.emulator.packed(at, slot) ^ runs.reference.packed(at, slot))
-        & ~@machine.fields[field].omitted
-      != 0
+  if not @compared.selection.has(slot) { return false }
+  (a, b) = (runs.emulator.packed(at, slot), runs.reference.packed(at, slot))
+  proof packing.same_bits_compare_alike(@machine.fields[field], a, b)
+  a != b and (a ^ b) & ~@machine.fields[field].omitted != 0
 }
 
 fn Walk.excuse_in(

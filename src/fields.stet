@@ -12,15 +12,17 @@ pub table Role | is_state: Bool | is_timing: Bool | is_unique: Bool | may_be_tex
   timing       | false          | true            | false           | true
 }
 
+type SomeBits = u64 where it != u64.max_value()
+
 // A field with no width holds a word.
 pub data Field {
   name: Text,
   width: Width?,
   role: Role,
-  omitted: u64 = 0,          // The bits that aren't compared. Steps still have them.
+  omitted: SomeBits = 0,     // The bits that aren't compared. Steps still have them.
   timed_at: Size? = none,    // If steps are marked for it, where its two derived fields begin.
   is_derived: Bool = false,  // It's in neither the map nor the logs. See timed.stet.
-}
+} where width is not none or omitted == 0
 
 // A value that a log could give for this field.
 pub spec fn Field.admits(self, value: Value) -> Bool {

@@ -58,6 +58,31 @@ pub spec fn counts_thrice(
     and is_new(machine.fields, history, side, ahead, field, shown + 2 * size, size)
 }
 
+// The field has no omitted bits, or the other log shows the same ones in all of these lines.
+pub spec fn keeps_omitted_bits(
+  fields: [Field],
+  history: Deque<Pair>,
+  side: Side,
+  ahead: [Frozen<Step>],
+  field: Int,
+) -> Bool {
+  omitted = fields.get(field)?.omitted else 0
+  omitted == 0 or every at in 1..history.size + ahead.size {
+    show_same(
+      field,
+      ~omitted,
+      line_at(history, side, ahead, at - 1),
+      line_at(history, side, ahead, at),
+    )
+  }
+}
+
+spec fn show_same(field: Int, left_out: u64, a: Frozen<Step>?, b: Frozen<Step>?) -> Bool {
+  a?.values.get(field) is some(:number(x))
+    and b?.values.get(field) is some(:number(y))
+    and (x ^ y) & ~left_out == 0
+}
+
 spec fn is_one_round(machine: Machine, pass: [Frozen<Step>]) -> Bool {
   every size in 1..pass.size {
     pass.size % size != 0 or any at in size..pass.size {
@@ -134,7 +159,7 @@ pub fn is_counting(
 
   claim if result {
     any field in 0..machine.fields.size {
-      machine.fields[field].omitted != 0
+      not keeps_omitted_bits(machine.fields, history, side, ahead, field)
         or (machine.fields[field].role is :value | :flags | :stack
           and any step in pass { step.values.get(field) is some(:unknown) })
     }
@@ -216,6 +241,8 @@ fn Laps.counts(self, machine: Machine, field: Int, left_out: u64, reach: Reach) 
     if left_out == 0 and @shows_thrice(machine, field, at) { result }
   }
 
+  claim if @size > 0 and @is_steady(field, left_out) { not result }
+
   since = if reach is :current { @now - @size } else { 0 }
   var first = @start
   while first < @now or first == @start {
@@ -245,6 +272,8 @@ fn Laps.has_new_value(
   claim every at in from..min(to, @end) {
     if left_out == 0 and @shows_new(machine, field, at) { result }
   }
+
+  claim if from > 0 and @is_steady(field, left_out) { not result }
 
   for at in from..min(to, @end) {
     line = at + Int(machine.state is :before)  // The one that shows what the step wrote.

@@ -205,11 +205,13 @@ pub fn is_waiting(
 
   claim if result { is_spare(machine, history, side, pass, next) }
 
-  // Every such pass is folded, unless its log lacks a value or may lack omitted bits.
+  // Every such pass is folded, unless its log lacks a value or the other changes omitted bits.
   claim if is_spare(machine, history, side, pass, next)
       and lacks_nothing(machine.fields, history, side)
       and not lacks_a_timed_value(machine.fields, pass)
-      and every field in machine.fields { field.omitted == 0 } {
+      and every field in 0..machine.fields.size {
+        hidden_counts.keeps_omitted_bits(machine.fields, history, side, ahead, field)
+      } {
     result
   }
 

@@ -111,6 +111,10 @@ pub fn Inheritance.of(fields: [Field], around: Both<Surroundings>, in_step: [Int
   var inherited = List<Inherited>()
   Both { emulator, reference } = around
   for at, field in fields {
+    invariant every source: Inherited {
+      inherited.has(source) == (source.field < at and is_inherited(fields, around, in_step, source))
+    }
+
     began = Both { emulator: emulator.began_with(at), reference: reference.began_with(at) }
 
     // If the interrupted code had the same value in both logs, entering the handler is at fault.

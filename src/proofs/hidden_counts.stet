@@ -17,6 +17,10 @@ spec fn Laps.is_cut_from(
     }
 }
 
+spec fn Laps.is_steady(self, field: Int, left_out: u64) -> Bool {
+  every at in 1..@steps.size { show_same(field, left_out, @steps[at - 1], @steps[at]) }
+}
+
 spec fn Laps.shows_new(self, machine: Machine, field: Int, at: Int) -> Bool {
   line = at + if machine.state is :before { 1 } else { 0 }
   is_new_beside(

@@ -23,6 +23,12 @@ pub proof fn same_bytes_same_number(a: [u8], a_at: Int, b: [u8], b_at: Int, size
   claim number_in(a, a_at, size) == number_in(b, b_at, size)
 }
 
+pub proof fn same_bits_compare_alike(field: Field, a: u64, b: u64) {
+  claim if (a ^ b) & ~field.omitted == 0 {
+    not field.tells_apart(meaning(field, a), meaning(field, b))
+  }
+}
+
 proof fn word_reads_back(field: Field, slot: Slot, word: Text, packed: u64) {
   require slot.is_masked_exactly(), word.size <= slot.size, not word.has(0)
   require every k in 0..8 { u8.wrap(packed >> (8 * k)) == (word.bytes.get(k) else 0) }
