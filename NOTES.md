@@ -5,6 +5,9 @@
   between the logs, so rules 3 and 13 stand. It isn't folded, and an extra pass of it is a divergence.
 - Should `return` and `timed ... when` look past omitted bits? They match a line's whole value, as before,
   since otherwise steps that weren't marked would be timed (rule 14). A map can list each log's value.
+- May an answer for timed values change, to keep rule 2? If a handler's marked step happens to read the
+  very value that it goes on to restore, that stays timed in just its log. A wait's first pass may then be
+  folded for the other log's interrupt, which causes a false divergence. It's left, because of rule 19.
 
 ## Rules that must always hold
 1. A value that really differs is never passed over, and I'm shown the first one.
