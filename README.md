@@ -55,6 +55,7 @@ writes addresses and values in hex.
 | `return FIELD VALUE...` | What marks a handler's last step, as in `return op RTI`. |
 | `writes FIELD KIND...` | Kinds of step that write the field. Without this, a write only shows if it changes the value. |
 | `timed FIELD when OTHER VALUE...` | Marks steps whose write to a `value` or `flags` field depends on timing. Both logs must have OTHER. See [Timed values](#timed-values). |
+| `omit FIELD BITS` | Leaves some bits of a numeric `value` or `flags` field out of the comparison. See [Omitted bits](#omitted-bits). |
 | `log emulator`, `log reference` | Begins that log's layout. |
 
 | Role | Meaning |
@@ -83,6 +84,24 @@ gives each step's own cycles. A field is unknown if a layout or a line lacks it,
 If a `chars` range in `letters` has just as many characters as its field has bits, each blank in it is
 a clear bit, and so is each character that's missing because the line ends inside it. Any other value
 in `letters` that spells too few bits makes its line unreadable, unless it's empty, and so unknown.
+
+## Omitted bits
+
+An emulator may keep a spare bit of its flags set, where the reference writes a dash, as in `P:24` and
+`nv--dIzc`. Name such bits in hex, before the layouts:
+
+    omit p 30
+
+Several lines for one field add up, and they have to leave it a bit to compare. The report always says
+what was omitted, whether or not it differed:
+
+    Not compared
+      p has the bits in 30 omitted by the map
+
+- **Comparing.** A difference in those bits is never a divergence, and isn't counted as timed, inherited or
+  unchecked. It doesn't change the exit code.
+- **The report.** Values are shown with those bits clear. A step that changes only them isn't named as the
+  last write, unless it's declared or marked to write the field.
 
 ## Timed values
 
@@ -144,6 +163,11 @@ The wait is then folded, and the report says what was passed over. That doesn't 
   it then restores. Rarely, that causes a divergence at the next wait, so declare the restore by `writes`.
 - **An interrupt that comes before a wait's first timed value isn't waited for.** The passes that both
   logs go on to make are then compared, and count toward `--max-shift`.
+- **A loop that changes omitted bits has still changed a value,** so it's judged like any other, and its
+  extra passes may be a divergence. If those bits depend on timing, mark the steps as `timed`.
+- **`return` and `timed ... when` match a line's whole value,** with any omitted bits. If the logs differ
+  in those, list both values.
+- **A copy of omitted bits is compared,** unless its own field omits them too, or a handler inherited it.
 - **Bits above a field's width are dropped,** so `01FD` equals `FD` at 8 bits. A register that an
   emulator forgot to wrap isn't a divergence, but the report names the first such line of each field.
 - **A loop that counts in a field that its log lacks may pass for a wait,** unless the other log shows
@@ -203,6 +227,9 @@ With `timed` lines, two logs of ten million lines that mostly wait on timed valu
 (see [test/timed_waits.sh](test/timed_waits.sh)), or about four if the waits are only a few dozen lines
 long. If the bits that are timed change from pass to pass, folding slows to two million lines a second.
 
+If omitted bits differ in every line, two logs of ten million lines take about half a second (see
+[test/omitted_bits.sh](test/omitted_bits.sh)).
+
 ## What's proved and what's tested
 
 The proofs are about calls that return, so they don't rule out a crash or a hang.
@@ -211,8 +238,8 @@ The proofs are about calls that return, so they don't rule out a crash or a hang
 which say what's timed in them. In what follows, the timed values of a pass count as timing.
 - Each pair that's counted as compared has no field that really differs, whether it's taken singly
   or in a run. The only exception is a pair that's passed as a divergence. A field really differs if
-  it isn't timing, is known in both steps, is unequal where it isn't timed in both, and isn't excused
-  as inherited. Each field that's unknown in such a step is counted as unknown.
+  it isn't timing, is known in both steps, is unequal in a bit that's neither omitted nor timed in both,
+  and isn't excused as inherited. Each field that's unknown in such a step is counted as unknown.
 - Outside handlers that inherit values, no pair that differs as timed is passed until each such field is
   on record. One is only taken off where a wait's last poll is paired afresh. The counts, the first steps
   and the record inside those handlers are only tested.
@@ -234,18 +261,23 @@ which say what's timed in them. In what follows, the timed values of a pass coun
 - A pass is only judged to be a wait if it's a loop, ends with every other logged value as it was in the
   last step that agreed, and either changes no value or repeats the addresses, kinds and values that
   were just compared. Every such pass is accepted, if its log lacks no value in the latest steps that
-  agreed, and no timed one in the pass. None is if both logs have gone round it twice, and the other
-  showed a value that this one lacks changing both times, in what isn't timed, unless that loop has been
-  folded in the other log before. Where the search finds a pass in both logs, it gives the shorter.
+  agreed, and no timed one in the pass, and the other shows the same omitted bits throughout those steps
+  and its next few. None is if both logs have gone round it twice, and the other showed a value that this
+  one lacks changing both times, in what isn't timed, unless that loop has been folded in the other log
+  before. Where the search finds a pass in both logs, it gives the shorter. In a pass, omitted bits count
+  like any others.
 - Whatever has been folded before, a pass isn't judged to be a wait if both logs have just gone round it
   three times, and each time the other showed the same step changing a value that this one lacks, to
   something that isn't timed and wasn't there a pass earlier. Other ways of counting, such as in passes
-  that are still ahead, are only tested. So is a pass that goes round a shorter loop several times.
+  that are still ahead or in omitted bits, are only tested. So is a pass that goes round a shorter loop
+  several times.
 - A shift excuses nothing outside handlers, or in handlers that began with the same values, and never
   an address or a kind. Otherwise it excuses exactly: flags, copies of a pair of values that the
   handlers inherited, and copies of stack pointers that are as far apart as they were on entry. An
   inherited value that a log lacks may have been anything, and a value is unchecked just if its excuse
-  needs that. Finding the line that shows what a handler began with is only tested.
+  needs that. A copy's own omitted bits may be anything, and those of its source are as each log showed
+  them, or in both as one did. Finding the line that shows what a handler began with is only tested, and
+  so is whether timing accounts for omitted bits that differ there, in which case they're inherited.
 - Handlers that aren't shifted only inherit values that they begin with, and that differ. Unless they're
   inside one that inherits, those are timed. That they inherit all such values is only tested.
 
@@ -279,9 +311,9 @@ which say what's timed in them. In what follows, the timed values of a pass coun
 - Picking the steps to pair afresh at the end of a wait.
 - Finding handlers and pairing them, whether they're shifted, and when an interrupt is too late.
 - That the lines which aren't compared or folded are each counted under the right reason.
-- The last writer, drift and the report.
+- The last writer, drift and the report, including that it tells of omitted bits and shows them clear.
 
 Those tests include a toy console, one with timed waits and a short polling loop, which are all run with
-generated timing and planted faults, waits whose polls can't be compared, loops that count unseen, logs
-that are cut off at each line, logs of two and ten million lines, deep nests of handlers, and a
-`--max-loop` larger than the logs.
+generated timing and planted faults, the consoles with bits omitted too, waits whose polls can't be
+compared, loops that count unseen, logs that are cut off at each line, logs of two and ten million lines,
+deep nests of handlers, and a `--max-loop` larger than the logs.
