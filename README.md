@@ -227,7 +227,7 @@ With `timed` lines, two logs of ten million lines that mostly wait on timed valu
 (see [test/timed_waits.sh](test/timed_waits.sh)), or about four if the waits are only a few dozen lines
 long. If the bits that are timed change from pass to pass, folding slows to two million lines a second.
 
-If omitted bits differ in every line, two logs of ten million lines take about half a second (see
+If omitted bits differ in every line, two logs of ten million lines take about half a second longer (see
 [test/omitted_bits.sh](test/omitted_bits.sh)).
 
 ## What's proved and what's tested
