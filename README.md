@@ -232,54 +232,57 @@ If omitted bits differ in every line, two logs of ten million lines take about h
 
 ## What's proved and what's tested
 
-The proofs are about calls that return, so they don't rule out a crash or a hang.
+The proofs are about calls that return, so they don't rule out a crash or a hang. Those of the comparison
+start from the steps as they've been loaded, and end before the report is written. So they take on trust
+that each value was found whole in its line, and what's timed in it. Faults that are known in the parts
+that are only tested are in [REVIEWS.md](REVIEWS.md).
 
-**Proved, for every input, of the comparison.** It starts from the steps as they've been loaded,
-which say what's timed in them. In what follows, the timed values of a pass count as timing.
-- Each pair that's counted as compared has no field that really differs, whether it's taken singly
-  or in a run. The only exception is a pair that's passed as a divergence. A field really differs if
-  it isn't timing, is known in both steps, is unequal in a bit that's neither omitted nor timed in both,
-  and isn't excused as inherited. Each field that's unknown in such a step is counted as unknown.
-- Outside handlers that inherit values, no pair that differs as timed is passed until each such field is
-  on record. One is only taken off where a wait's last poll is paired afresh. The counts, the first steps
-  and the record inside those handlers are only tested.
-- Where a divergence is found, the fields that are blamed are just those that really differ in its
-  two steps, and there's at least one.
-- Exit code 0 is only given if both logs were loaded to their ends with no unreadable line, no pair
-  differed, and the walk counted no step as anything but compared or folded. A pass that changes a value
-  after the other log has ended is marked as possible work, unless an interrupt is still owed. That every
-  such pass is looked at, and so that a log which stops short never agrees, is only tested.
-- No unchecked step is passed until one is on record, and exit code 0 is only given if none is left on
-  record. One is only taken off where a wait's last poll is paired afresh. That just the right ones are
-  taken off there, and how many steps the report gives, are only tested.
-- Both logs have the same number of compared steps.
-- Each step that's folded is the same, apart from timing, as a step of a pass that was judged to be
-  a wait in that log. That's proved outright of the repeats that are folded in bulk. For the last
-  pass of each fold, which may have handlers in it, it's checked on every run. The exception is the
-  end of a wait's last pass, when that's paired afresh. It's counted in place of the judged steps, and
-  it's checked on every run to agree with the other log's steps that were picked for it.
-- A pass is only judged to be a wait if it's a loop, ends with every other logged value as it was in the
-  last step that agreed, and either changes no value or repeats the addresses, kinds and values that
-  were just compared. Every such pass is accepted, if its log lacks no value in the latest steps that
-  agreed, and no timed one in the pass, and the other shows the same omitted bits throughout those steps
-  and its next few. None is if both logs have gone round it twice, and the other showed a value that this
-  one lacks changing both times, in what isn't timed, unless that loop has been folded in the other log
-  before. Where the search finds a pass in both logs, it gives the shorter. In a pass, omitted bits count
-  like any others.
-- Whatever has been folded before, a pass isn't judged to be a wait if both logs have just gone round it
-  three times, and each time the other showed the same step changing a value that this one lacks, to
-  something that isn't timed and wasn't there a pass earlier. Other ways of counting, such as in passes
-  that are still ahead or in omitted bits, are only tested. So is a pass that goes round a shorter loop
-  several times.
-- A shift excuses nothing outside handlers, or in handlers that began with the same values, and never
-  an address or a kind. Otherwise it excuses exactly: flags, copies of a pair of values that the
-  handlers inherited, and copies of stack pointers that are as far apart as they were on entry. An
-  inherited value that a log lacks may have been anything, and a value is unchecked just if its excuse
-  needs that. A copy's own omitted bits may be anything, and those of its source are as each log showed
-  them, or in both as one did. Finding the line that shows what a handler began with is only tested, and
-  so is whether timing accounts for omitted bits that differ there, in which case they're inherited.
-- Handlers that aren't shifted only inherit values that they begin with, and that differ. Unless they're
-  inside one that inherits, those are timed. That they inherit all such values is only tested.
+Several rules have one exception, *a wait's last poll*. If a log lacks the value that ends a wait, or a shift
+excuses it, a poll that fails may be paired with one that succeeds. The longer wait's last poll then takes
+its place, and what was noted of the old pair is taken back. Each run checks that the new pair agrees.
+Picking those steps, and taking back just the right notes, are only tested.
+
+**Proved of comparing, for every input.** A field *really differs* if it isn't timing, both steps know it, it's
+unequal in a bit that's neither omitted nor timed in both, and it isn't excused as inherited.
+- No pair that's counted as compared really differs, apart from the divergence itself. Both logs have the same
+  number of compared steps, and each field that's unknown in one is counted as unknown.
+- A divergence blames just the fields that really differ in its two steps, and there's at least one.
+- Outside handlers that inherit values, each field that's passed over as timed is noted at that moment. That
+  the note is kept for the report is only tested, as are its count and first step.
+- Exit code 0 is only given if both logs were loaded to their ends with no unreadable line, no pair differed,
+  no step was counted as anything but compared or folded, and none is noted as unchecked. An unchecked step is
+  always noted, but their number is only tested.
+- That a log which stops short never agrees is only tested. The part that's proved is that a pass which
+  changes a value after the other log has ended is marked as possible work, if it's looked at and no interrupt
+  is still owed. A last line that's cut off counts as a step if it can be read.
+
+**Proved of waits.** Here a pass's timed values count as timing, and its omitted bits count like any others.
+- Each folded step repeats a step of a pass that was judged to be a wait in that log, apart from timing. For the
+  last pass of each fold that's checked on every run, and for the rest it's proved outright.
+- A pass is only judged to be a wait if it's a loop, and ends with the values of the last step that agreed. It
+  also has to change no value on the way, or else repeat the steps that were just compared.
+- Every such pass is accepted, unless its log lacks a value nearby, or the other log changes or lacks
+  omitted bits nearby. Where the search finds a pass in both logs, it takes the shorter.
+- A loop that counts in a field that its log lacks isn't judged to be a wait, once both logs have gone round it
+  three times and the other showed the same step giving that field a new value each time. If the loop has never
+  been folded in the other log, it's enough that the field changed in the last two passes, if neither was the first.
+  Counting in passes that are still ahead or in omitted bits is only tested, and so is a pass that goes round a
+  shorter loop several times.
+
+**Proved of handlers.** Working out what they inherit is partly only tested: finding the line that shows what they
+began with, and judging whether a difference there is timed, or is in omitted bits because of timing.
+- Nothing is excused as inherited outside handlers, or in handlers that inherit nothing. An address or a kind
+  never is.
+- Shifted handlers inherit each value that they begin with and that differs, unless it isn't timed and the
+  interrupted code shows the same value in both logs, before and after them. A value that just one log lacks is
+  inherited, and may have been anything.
+- If handlers inherit anything, even a value that one log lacks, every difference in their flags is excused, and
+  doesn't make a step unchecked.
+- Any other value is excused just if it looks like a copy of a whole inherited value, or of stack pointers that
+  are as far apart as they were on entry. It's unchecked just if it can only be a copy of a value that a log lacks.
+  A copy's own omitted bits may be anything. Its source's are as each log showed them, or in both as one did.
+- Handlers that aren't shifted only inherit values that they begin with, and that differ. That those are just the
+  timed ones, and what an outer handler has inherited, is only tested.
 
 **Proved of reading and packing:**
 - A token is read as the low bits of the number that it spells, in each notation, and is said to be
@@ -296,7 +299,7 @@ which say what's timed in them. In what follows, the timed values of a pass coun
 **Checked on every run:** the counts in the report add up to the number of lines in each log.
 
 **Only tested:**
-- Getting from a file to loaded steps: the map, finding tokens in a line, that they're in the same
+- Getting from a file to loaded steps: the map, finding where tokens begin and end, that they're in the same
   places in every line that fits a stencil, a stencil's cycle counts, its notice of cut numbers,
   storing the numbers that it doesn't read as hex, handing its rows to a batch, and sharing the
   reading among cores. The tests compare these with plain versions, on generated logs and on every
@@ -308,7 +311,6 @@ which say what's timed in them. In what follows, the timed values of a pass coun
   timed, and of a return that it only gives back bits that were timed and have their old value. Finding
   the marked steps and the changes is tested against a plain version, and handlers by examples.
 - That a wait which changes only timed values is found and folded, and the notes on timed values.
-- Picking the steps to pair afresh at the end of a wait.
 - Finding handlers and pairing them, whether they're shifted, and when an interrupt is too late.
 - That the lines which aren't compared or folded are each counted under the right reason.
 - The last writer, drift and the report, including that it tells of omitted bits and shows them clear.
