@@ -122,3 +122,150 @@ These give a divergence for timing alone, or for omitted bits alone:
 
 One more gives a wrong number: a 16-bit cycle counter that's reset from 59,998 to 2 is taken to have wrapped,
 so that step is shown as drifting by 5,536 cycles.
+
+## 2027-01-09, second review, at fc208e7
+
+Eleven more bugs were found, in the same code. None is a panic or lost data. The notation is as above, and
+"two interrupts" stands for `interrupt F000 F100` and `return op RTI`. The fields begin with `pc 16 address`
+and `op text kind`.
+
+**Tried:** about 60,000 runs of a new console with subroutines, a stack, six kinds of wait, two interrupts that
+nest, and logs that lack a field or show only what was written. Also 24 loads of up to two million lines, named
+pipes, and small logs written by hand.
+
+**No fault was found** in waits with two or more failed polls, no interrupt and no field lacking. Drift was never
+put down to the wrong kind of step, and where `writes` was declared, a fault planted in the main code was always
+put down to its own step. Lines of 64 registers, idle loops and handlers that never return were fast. A UTF-16
+or gzipped log was refused, and a full disk was reported.
+
+### Bugs, worst first
+
+**7. A plain `LDA / CMP / BNE` wait is called a divergence, if one log has just one failed poll.** It only takes
+the carry being set on the way in. The fields are `a 8` and `p 8 flags`, with `state after`. Both logs begin
+
+    8000 SEC 00 01 / 8001 LDA 00 03 / 8003 CMP 00 80 / 8005 BNE 00 80
+
+The reference alone goes on with `8001 LDA 00 02 / 8003 CMP 00 80 / 8005 BNE 00 80`, and then both end with
+
+    8001 LDA 01 00 / 8003 CMP 01 03 / 8005 BNE 01 03 / 8007 NOP 01 03
+
+- Right: no divergence (rules 2 and 8), which is the answer with that extra pass in both and more in one.
+  Both logs enter the wait and make its first pass, and neither lacks a field, so no limit in README.md applies.
+- Got: "a, p differ at emulator line 5 and reference line 5", exit code 1. So it is with `state before`, or with
+  just `timed a when pc 8001`. With 1 to 6 failed polls in each wait, 413 of 1,000 runs gave a false divergence.
+- With `state before` and a log that lacks `p`, it also happens with two failed polls against three.
+
+**8. Two interrupts that nest in opposite orders are never paired.** The map has two interrupts.
+
+    emulator   8000 NOP / F000 CLI / F100 CLI / F101 RTI / F001 RTI / 8001 NOP
+    reference  8000 NOP / F100 CLI / F000 CLI / F001 RTI / F101 RTI / 8001 NOP
+
+- Right: the logs agree (rule 2). Each runs both handlers, and only the order of their arrival differs.
+- Got: "the emulator takes an interrupt at line 2, and the reference's log ends without it", exit code 3. With
+  1,100 more steps in both, it's a divergence, with exit code 1. A value that really differs in one of those
+  handlers is passed over, with "no value differs" (rule 1).
+
+**9. A shifted handler that restores a register diverges, if both logs only show a register when it's written.**
+The field is `a 8`, with `a = after A:`, `state after` and interrupts.
+
+    emulator   8000 LDA A:01 / 8001 NOP / F000 PHA / F001 PLA A:01 / F002 RTI / 8002 LDA A:02 / 8003 NOP / 8004 NOP
+    reference  8000 LDA A:01 / 8001 NOP / 8002 LDA A:02 / 8003 NOP / F000 PHA / F001 PLA A:02 / F002 RTI / 8004 NOP
+
+- Right: no divergence (rules 2 and 5). Each handler puts back just what its own log last showed.
+- Got: "a differs at emulator line 4 and reference line 6", exit code 1. So it is if a handler copies a declared
+  register that neither log has, as by `TXA`. If only one lacks it, that's unchecked, with exit code 3.
+
+**10. If `RTI` fails to restore the flags, the step before the interrupt is blamed.** The field is `p 8 flags`,
+with interrupts, `state before` and `writes p RTI`. The emulator's `RTI` leaves the interrupt flag, 04, set.
+
+    emulator   8000 STA 20 / F000 SEC 24 / F001 RTI 25 / 8001 NOP 24
+    reference  8000 STA 20 / F000 SEC 24 / F001 RTI 25 / 8001 NOP 20
+
+- Right: the last write is `RTI`, on line 3. It's declared to write `p`, it changed it, and it's the first step
+  whose result differs between the logs.
+- Got: the right divergence, but "Last write of p: emulator line 1 (8000 STA) 20 -> 24", with no doubt shown.
+  The handler's steps are left out of the table, too. It's the same without `writes`, or with a shift.
+
+**11. A label inside an operand is read in place of the register.** The field is `es 16`, with `es = after ES:`.
+
+    emulator   0100 MOV AX,ES:0040 ES:B800
+    reference  0100 MOV ES:B800
+
+- Right: agreement, or a refusal of the line as ambiguous. README.md doesn't say that the first match is taken.
+- Got: "es differs", 0040 against B800, exit code 1. Against `0100 MOV AX,ES:0040 ES:A000`, "the logs agree",
+  with exit code 0 and no note (rule 1).
+
+**12. A log diverges from itself, if one layout lacks the stack and a handler begins with a wait.** The field is
+`sp 8 stack`, which the emulator's layout lacks, with interrupts. Both logs are
+
+    8000 NOP FF / F000 BVC FC / F000 BVC FC / F002 RTI FC / 8001 NOP FF
+
+- Right: the logs agree (rule 5), which is the answer if both layouts have `sp`, or if neither has.
+- Got: "pc, op differ at emulator line 5 and reference line 4", exit code 1.
+
+**13. It hangs if one program writes both logs to pipes.** The map has just `pc = column 1`. After `mkfifo a b`:
+
+    seq 3 | tee a b >/dev/null & tracediff MAP a b
+    awk 'BEGIN { for (i = 0; i < 2000000; i++) { printf "%04X\n", i % 65536
+      printf "%04X\n", (i == 5 ? 9 : i % 65536) > "b" } }' | tracediff MAP b -
+
+- Right: an answer, since "either log may be a pipe". `cmp a b` and `diff a b` both finish the first, and the
+  second finishes if the logs don't differ.
+- Got: the first prints nothing, and the second prints the divergence. Both then hang, until they're killed.
+
+**14. Some logs take minutes in place of seconds.** The answers were right.
+- *Shifted bursts of interrupts,* as when a request is held for a while: 77 s for a million lines, against 1.7 s
+  for 0.log against itself. With 200 in each burst, 350,000 lines take 3.8 s. The map has interrupts.
+
+      for s in 0 1; do awk -v s=$s 'BEGIN { for (i = 0; i < 150000; i++) { printf "%04X NOP\n", i % 300
+        if (i % 300 == s) for (k = 0; k < 900; k++) print "F000 NOP\nF001 RTI" } }' > $s.log; done
+
+- *Lines that each show one of 32 registers at random,* as in `0005 r17=00000005` with `r17 = after r17=`: 50 s
+  for ten million against themselves. README.md promises a few million lines a second for such logs.
+- *Bug 5, with omitted bits:* map `x` in both logs, with `omit x 7FFF`, and let it be 0 in the emulator's and
+  `i % 32768` in the reference's. A million lines take 18 s, and the ticket allows seconds for ten million.
+
+**15. An interrupt that's one step late is called missed, if long handlers come in a row.** Each log has four
+handlers of 40,002 steps, one straight after another. The emulator's come before `8001 NOP`, and the
+reference's after it.
+
+- Right: the logs agree (rule 2), since each handler is within both limits as README.md gives them.
+- Got: "the reference doesn't take it in time (see --max-shift)", exit code 1. Raising that doesn't help, but
+  `--max-handler 200000` does.
+
+**16. A shifted handler's stack pointer can be blamed, if another handler follows it at once.** The field is
+`sp 8 stack`, with `state before` and two interrupts. It came up in about one run in a thousand at most.
+
+    emulator   9000 PHA FD / 9001 PLA FC / 9002 RTS FD / F000 RTI FC / F100 RTI FC / 8001 NOP FF
+    reference  9000 PHA FD / F000 RTI F9 / 9001 PLA FC / 9002 RTS FD / F100 RTI FC / 8001 NOP FF
+
+- Right: no divergence (rule 2). Each entry pushes three bytes, on stacks that were at FF and FC.
+- Got: "sp differs at emulator line 4 and reference line 2", exit code 1.
+
+**17. An unreadable line in a wait's first extra pass gives a divergence.**
+
+    emulator   8000 BIT / 8001 BPL / 8000 BIT / vblank / 8001 BPL / 8002 NOP
+    reference  8000 BIT / 8001 BPL / 8002 NOP
+
+- Right: exit code 2, as it is a pass later, since the finding depends on what follows that line (NOTES.md).
+  With `ignore vblank`, the logs agree.
+- Got: "pc, op differ at emulator line 3 and reference line 3", exit code 1. The line is mentioned below that.
+
+### More gaps for the owner to decide
+
+README.md or NOTES.md names each of these or implies it, and I saw each one happen.
+
+These give exit code 1 or 3 for timing alone:
+- **Two sources that share a handler's address, and arrive in the other order,** are compared with each other.
+  That's the usual design on a 6502.
+- **A longer wait that takes one more interrupt,** as from a timer, is a missed interrupt.
+- **Two interrupts that swap places in an idle loop,** if one is over `--max-shift` idle steps late. The report
+  blames the other, though that came at almost the same step in both. Without the swap, the logs agree.
+- **A shifted handler that works out a value from what it inherited,** as by `TSX / INX`.
+- **A round of a short main loop is folded around a shifted interrupt,** and then one log "ends first". That was
+  so in about 15 of 8,000 runs with timed waits, and in those that I read, the loop's own wait was folded too.
+
+And these mislead in other ways:
+- **A wrong branch just before an interrupt is blamed on `RTI`,** as the last write of the address.
+- **A colon is just dropped from a number,** so `1:100` differs from `01:0100`, and `1:1234` equals `11:234`.
+- **`skip` can't start further on in a log with headings,** since it skips the header too. That's exit code 2.
