@@ -1,0 +1,64 @@
+// Runs the real main on the owner's cases from ordinary logs, and expects the whole report.
+import server/scenarios { CommandResult }
+import ./helpers { expect_result, plain_map }
+
+test "a wait may be longer though its first pass keeps the carry" with scenarios {
+  map = plain_map(["pc 16 address", "op text kind", "a 8", "p 8 flags"], "state after")
+  emulator = "8000 SEC 00 01, 8001 LDA 00 03, 8003 CMP 00 80, 8005 BNE 00 80, 8001 LDA 01 00, "
+    + "8003 CMP 01 03, 8005 BNE 01 03, 8007 NOP 01 03"
+  reference = "8000 SEC 00 01, 8001 LDA 00 03, 8003 CMP 00 80, 8005 BNE 00 80, 8001 LDA 00 02, "
+    + "8003 CMP 00 80, 8005 BNE 00 80, 8001 LDA 01 00, 8003 CMP 01 03, 8005 BNE 01 03, "
+    + "8007 NOP 01 03"
+  stdout = """
+    No divergence: the logs agree to their ends.
+
+    Extra passes of waiting loops
+      loop at  emulator  reference
+      8001            0          1
+
+    Lines
+      emulator  reference
+             8          8  compared
+             0          3  folded, as extra passes of a waiting loop
+             8         11  in all
+
+    """
+  expect_result(map, emulator, reference, CommandResult { exit_code: 0, stdout })
+}
+
+test "a wrong value after such a wait is found" with scenarios {
+  map = plain_map(["pc 16 address", "op text kind", "a 8", "p 8 flags"])
+  emulator = "8000 SEC 00 00, 8001 LDA 00 01, 8003 CMP 00 03, 8005 BNE 00 80, 8001 LDA 00 80, "
+    + "8003 CMP 00 02, 8005 BNE 00 80, 8001 LDA 00 80, 8003 CMP 00 02, 8005 BNE 00 80, "
+    + "8001 LDA 00 80, 8003 CMP 01 00, 8005 BNE 01 03, 8007 ADC 01 03, 8009 STA 05 00"
+  reference = "8000 SEC 00 00, 8001 LDA 00 01, 8003 CMP 00 03, 8005 BNE 00 80, 8001 LDA 00 80, "
+    + "8003 CMP 01 00, 8005 BNE 01 03, 8007 ADC 01 03, 8009 STA 06 00"
+  stdout = """
+    Divergence: a differs at emulator line 15 and reference line 9.
+
+                 line  pc    op   a   p
+      emulator     13  8005  BNE  01  03
+      reference     7  8005  BNE  01  03
+      emulator     14  8007  ADC  01  03
+      reference     8  8007  ADC  01  03
+    > emulator     15  8009  STA  05  00
+    > reference     9  8009  STA  06  00
+                                  ^^
+
+    Last write of a
+      emulator   line 14 (8007 ADC)  01 -> 05
+      reference  line 8 (8007 ADC)   01 -> 06
+
+    Extra passes of waiting loops
+      loop at  emulator  reference
+      8001            2          0
+
+    Lines
+      emulator  reference
+             9          9  compared
+             6          0  folded, as extra passes of a waiting loop
+            15          9  in all
+
+    """
+  expect_result(map, emulator, reference, CommandResult { exit_code: 1, stdout })
+}
