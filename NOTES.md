@@ -32,6 +32,8 @@
     inherited or unchecked.
 18. I'm always told which bits were omitted.
 19. A map with no `omit` line gives the same answers as it did before there were any, as fast.
+20. What a wait's first pass only keeps from before the loop never makes a longer wait a divergence, unless
+    a log lacks a field.
 
 ## Other rules
 The owner has kept the first four as they are, though each makes an exception to the rules above.
@@ -60,6 +62,8 @@ The owner has kept the first four as they are, though each makes an exception to
   many steps they differed.
 - If the first pass of a loop changes a register, and the other log never makes that pass, that's a
   divergence.
+- A pass began with what the line before it shows. Its own first line is used if a log or a handler begins
+  with it, or if lines show the state before and the line before it leads into the loop.
 - A log that ends in a wait which the other left has diverged where the logs parted. The report has a
   note if a whole pass was folded.
 - If a shifted handler is still in such a wait after `--max-handler` steps, the comparison is

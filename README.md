@@ -139,9 +139,11 @@ The wait is then folded, and the report says what was passed over. That doesn't 
 
 - **Waiting loops.** Where the logs part, one may go round a loop more often. A pass is folded if it
   ends with the values that it began with, and either changes no value on the way or repeats the
-  pass that was just compared. If both logs have such a pass, as they may in a short main loop, the
-  one with the shorter pass is waiting. A pass may have up to `--max-loop` steps (256). A counter
-  that isn't in the map or in either log can't be seen, so look over the list of folded loops.
+  pass that was just compared. It still repeats that one if, wherever they differ, each shows what it
+  began with, as when a first pass keeps a carry from before the loop. Numeric `flags` go bit by bit.
+  If both logs have such a pass, as they may in a short main loop, the one with the shorter pass is
+  waiting. A pass may have up to `--max-loop` steps (256). A counter that isn't in the map or in
+  either log can't be seen, so look over the list of folded loops.
 - **Interrupts.** A handler is set aside until the other log enters the same one, at most
   `--max-shift` compared steps later (1,000), and then the two are compared. It may have up to
   `--max-handler` steps (100,000). Shifted handlers begin with different values, so copies of those,
@@ -193,6 +195,9 @@ The wait is then folded, and the report says what was passed over. That doesn't 
   `A=#10`, unless the label has it.
 - **A wait that only one log enters is a divergence** if its first pass changes a register that
   isn't timed, even though the cause may be timing alone.
+- **A first pass may keep a value from before its loop, but not copy it or work on it.** If it does, and
+  one log has just one failed poll, the other's longer wait is a divergence. So it is if the pass keeps
+  only part of a value that isn't numeric `flags`.
 - **A log that ends in a wait which the other left is a divergence,** though it may only have been
   cut short.
 - **A main loop can pass for a wait** if its rounds repeat exactly. That happens if it's shorter
@@ -260,7 +265,8 @@ unequal in a bit that's neither omitted nor timed in both, and it isn't excused 
 - Each folded step repeats a step of a pass that was judged to be a wait in that log, apart from timing. For the
   last pass of each fold that's checked on every run, and for the rest it's proved outright.
 - A pass is only judged to be a wait if it's a loop, and ends with the values of the last step that agreed. It
-  also has to change no value on the way, or else repeat the steps that were just compared.
+  also has to change no value on the way, or else repeat the steps that were just compared, apart from where
+  each of the two shows what it began with. So each value or flag in it is also in a step that was compared.
 - Every such pass is accepted, unless its log lacks a value nearby, or the other log changes or lacks
   omitted bits nearby. Where the search finds a pass in both logs, it takes the shorter.
 - A loop that counts in a field that its log lacks isn't judged to be a wait, once both logs have gone round it

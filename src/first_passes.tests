@@ -12,7 +12,8 @@ with Fs, Disk, FileInfo, FileControl = FakeDisk.new()
 // These are few, so that they often match by chance.
 type Small = Int where 0 <= it <= 7
 
-data Registers { a: Int = 0, x: Small = 0, p: Small = 0, mode: Bool = false }
+// The status is logged as two more flags.
+data Registers { a: u8 = 0, x: Small = 0, p: Small = 0, status: u8 = 0, mode: Bool = false }
 
 type Move = nothing | load_x(Small) | set_flags(which: Small, to: Small) | set_mode(Bool)
 type Moves = List<Move> where it.size <= 3
@@ -32,6 +33,7 @@ data Setup {
   position: Position,
   state: State,
   is_timed: Bool,
+  polls_flags: Bool,
 }
 
 data Toy { state: State, now: Registers = Registers {}, sp: Int = 9, lines: List<Text> = [] }
@@ -39,8 +41,9 @@ data Toy { state: State, now: Registers = Registers {}, sp: Int = 9, lines: List
 fn Toy.execute(edit self, pc: Int, effect: fn(edit Registers)) {
   before = @now
   effect(edit @now)
-  Registers { a, x, p, mode } = if @state is :before { before } else { @now }
-  @lines.push("{pc.hex(1)} {u8.wrap(a).hex(1)} {x} {p} {if mode { "ON" } else { "OFF" }} {@sp}")
+  Registers { a, x, p, status, mode } = if @state is :before { before } else { @now }
+  flags = p + 8 * (Int(status) % 4)
+  @lines.push("{pc.hex(1)} {a.hex(1)} {x} {flags.hex(1)} {if mode { "ON" } else { "OFF" }} {@sp}")
 }
 
 fn Registers.apply(edit self, move: Move) {
@@ -70,7 +73,8 @@ fn Setup.wait(self, side: Side, stray: Int?, edit toy: Toy) {
       toy.execute(0xf0 * Int(@position is :in_handler) + at, (edit r) => {
         r.apply(move)
         if at != @leading.size { return }
-        r.a = if pass == @polls(side) { 0x80 } else if @is_timed { Sim.below(3) } else { 0 }
+        value = u8(if pass == @polls(side) { 2 } else if @is_timed { Sim.below(2) } else { 0 })
+        if @polls_flags { r.status = value } else { r.a = value }
       })
 
       if stray == pass and at == 1 {
@@ -94,21 +98,22 @@ fn Setup.log(self, side: Side, stray: Int?) -> Text {
 
   if @position is :in_handler {
     if side is :reference {
-      toy.execute(0x21, (edit _) => {})
+      toy.execute(0x21, (edit r) => { r.a ^= 0x80 })
     }
 
+    saved = toy.now
     toy.sp -= 3
     @wait(side, stray, edit toy)
-    toy.execute(0xff, (edit r) => { r = @entered })
+    toy.execute(0xff, (edit r) => { r = saved })
     toy.sp += 3
     if side is :emulator {
-      toy.execute(0x21, (edit _) => {})
+      toy.execute(0x21, (edit r) => { r.a ^= 0x80 })
     }
   } else {
     @wait(side, stray, edit toy)
   }
 
-  toy.execute(0x22, (edit r) => { r.a = 1 })
+  toy.execute(0x22, (edit r) => { r.a = 7 })
   toy.execute(0x23, (edit _) => {})
   toy.lines.join(",")
 }
@@ -117,7 +122,12 @@ fn Setup.compare(self, stray: Int? = none) -> Outcome {
   poll = 0xf0 * Int(@position is :in_handler) + @leading.size
   rules = "state {@state.name}\nreturn pc FF\n"
     + "interrupt {if @position is :in_handler { "F0" } else { "FF" }}\n"
-    + if @is_timed { "timed a when pc {poll.hex(1)}" } else { "" }
+    + if @is_timed {
+      "timed {if @polls_flags { "p" } else { "a" }} when pc {poll.hex(1)}"
+    } else {
+      ""
+    }
+
   map = plain_map(["pc 16 address", "a 8", "x 8", "p 8 flags", "mode text", "sp 8 stack"], rules)
   compare_logs(map, @log(:emulator, stray), @log(:reference, none))
 }

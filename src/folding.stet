@@ -291,7 +291,9 @@ fn Walk.waiting_pass(
 
     following = if next is some(position) { trace.peek(position) } else { none }
     unpacked_to = trace.add_upcoming(edit pass, unpacked_to, size)
-    if not loops.adds_nothing(@machine, history.latest(size), side, pass, following) { continue }
+    if not loops.adds_nothing(@machine, history.latest(size + 1), side, pass, following) {
+      continue
+    }
 
     // Few passes get this far, so it's only now that more of the logs is unpacked.
     ahead = @steps_beside(edit traces.of(side.other()), pass, [])

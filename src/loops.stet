@@ -49,15 +49,67 @@ spec fn is_loop(machine: Machine, start: Step, pass: [Frozen<Step>], next: Froze
         and is_same_place(machine, step.value, pass[0].value)))
 }
 
+// The pass repeats the steps that were just compared. Wherever a value differs between the two,
+// each still shows what it began with.
 spec fn was_just_compared(
-  fields: [Field],
+  machine: Machine,
   history: Deque<Pair>,
   side: Side,
   pass: [Frozen<Step>],
 ) -> Bool {
-  pass.size <= history.size and every at in 0..pass.size {
-    is_repeat(fields, history[history.size - pass.size + at].of(side).values, pass[at].values)
+  if not 0 < pass.size <= history.size { return false }
+  first = history.size - pass.size
+  start = history[history.size - 1].of(side).value
+  is_entered_here = first == 0
+    or (machine.state is :before
+      and not is_same_place(machine, history[first - 1].of(side).value, start))
+  earlier_start = history[if is_entered_here { first } else { first - 1 }].of(side).value
+  every at in 0..pass.size {
+    every field in 0..machine.fields.size {
+      earlier = history[first + at].of(side).value
+      machine.fields[field].role is :cycles | :timing
+        or is_same_in(machine.fields, field, earlier.values, pass[at].values)
+        or are_as_they_began(machine.fields, field, earlier_start, earlier, start, pass[at].value)
+    }
   }
+}
+
+// Apart from what's timed in the later step, and from numeric flags that are the same in both.
+spec fn are_as_they_began(
+  fields: [Field],
+  field: Int,
+  earlier_start: Step,
+  earlier: Step,
+  later_start: Step,
+  later: Step,
+) -> Bool {
+  (some(a), some(b)) = (earlier.values.get(field), later.values.get(field)) else return false
+  role = fields.get(field)?.role
+  same: u64 = if role == :flags and a is :number(x) and b is :number(y) { ~(x ^ y) } else { 0 }
+  left_out = same | timed.bits_of(fields, later.values, field)
+  role is some(:value | :flags | :stack)
+    and earlier_start.values.get(field) is some(a_began)
+    and later_start.values.get(field) is some(b_began)
+    and timed.is_alike(left_out, a_began, a)
+    and timed.is_alike(left_out, b_began, b)
+}
+
+// What isn't timed in the step's value is as in `start` or in `earlier`. Numeric flags may have
+// some bits from each.
+spec fn is_from_either(
+  fields: [Field],
+  field: Int,
+  start: Step,
+  earlier: Step,
+  step: Step,
+) -> Bool {
+  is_same_in(fields, field, start.values, step.values)
+    or is_same_in(fields, field, earlier.values, step.values)
+    or (fields.get(field)?.role == :flags
+      and start.values.get(field) is some(:number(x))
+      and earlier.values.get(field) is some(:number(y))
+      and step.values.get(field) is some(:number(now))
+      and (now ^ x) & (now ^ y) & ~timed.bits_of(fields, step.values, field) == 0)
 }
 
 // It's a loop that either changes nothing, or is the work that was just compared over again.
@@ -72,7 +124,7 @@ spec fn is_spare(
   start = history[history.size - 1].of(side).value
   is_still = every step in pass { changes_nothing(machine.fields, start, step.value) }
   is_loop(machine, start, pass, next)
-    and (is_still or was_just_compared(machine.fields, history, side, pass))
+    and (is_still or was_just_compared(machine, history, side, pass))
 }
 
 spec fn lacks_nothing(fields: [Field], history: Deque<Pair>, side: Side) -> Bool {
@@ -184,19 +236,20 @@ pub fn is_waiting(
     }
   }
 
-  // Folding hides no value that isn't timed: each was also in the last step that agreed, or in that
-  // a pass earlier.
+  // Folding hides no value or flag that isn't timed: each was also in the last step that agreed, or
+  // in that a pass earlier.
   claim if result {
     every index, step in pass {
       every at, field in machine.fields {
         if field.role is :value | :flags | :stack {
           is_same_in(machine.fields, at, history[history.size - 1].of(side).values, step.values)
             or (pass.size <= history.size
-              and is_same_in(
+              and is_from_either(
                 machine.fields,
                 at,
-                history[history.size - pass.size + index].of(side).values,
-                step.values,
+                history[history.size - 1].of(side).value,
+                history[history.size - pass.size + index].of(side).value,
+                step.value,
               ))
         }
       }
@@ -235,7 +288,8 @@ pub fn is_waiting(
     and not is_counting(machine, history, side, pass, ahead, :current)
 }
 
-// Whether the pass is a wait as far as its own log shows. That only takes one pass of the history.
+// Whether the pass is a wait as far as its own log shows. That only takes one pass of the history,
+// and the step before it.
 pub fn adds_nothing(
   machine: Machine,
   history: Deque<Pair>,
@@ -250,7 +304,7 @@ pub fn adds_nothing(
   if not comes_back(machine, start, pass, next) { return false }
 
   // Coming back isn't enough, since a wrong path could do real work and then restore the registers.
-  is_idle(machine.fields, start, pass) or repeats_history(machine.fields, history, side, pass)
+  is_idle(machine.fields, start, pass) or repeats_history(machine, history, side, pass)
 }
 
 // Whether the route returns to one of a pass's addresses in fewer steps than the pass takes.
@@ -286,18 +340,61 @@ fn comes_back(
     and machine.address_of(next.value) == machine.address_of(pass[0].value)
 }
 
+// A wait's first pass may show values from before the loop, up to the steps that overwrite them.
 fn repeats_history(
-  fields: [Field],
+  machine: Machine,
   history: Deque<Pair>,
   side: Side,
   pass: [Frozen<Step>],
 ) -> Bool {
-  claim result == was_just_compared(fields, history, side, pass)
+  require pass.size > 0
+  claim result == was_just_compared(machine, history, side, pass)
 
   if pass.size > history.size { return false }
+  first = history.size - pass.size
+  earlier_start = history[start_of_pass(machine, history, side, first)].of(side).value
+  start = history[history.size - 1].of(side).value
   for at, step in pass {
-    earlier = history[history.size - pass.size + at].of(side)
-    if not is_same_but_for_timing(fields, earlier.value, step.value) { return false }
+    earlier = history[first + at].of(side).value
+    if not repeats_step(machine.fields, earlier_start, earlier, start, step.value) { return false }
+  }
+
+  true
+}
+
+// The line that shows what the history's last pass began with, if that's from `first` on. It's the
+// line before, unless there's none or that shows the state before the step which led into the loop.
+fn start_of_pass(machine: Machine, history: Deque<Pair>, side: Side, first: Size) -> Size {
+  if first == 0 { return first }
+  (before, last) = (history[first - 1].of(side), history[history.size - 1].of(side))
+  leads_in = machine.address_of(before.value) != machine.address_of(last.value)
+  if machine.state is :before and leads_in { first } else { first - 1 }
+}
+
+// The two steps are a pass apart, and each follows the line that its own pass began with.
+fn repeats_step(
+  fields: [Field],
+  earlier_start: Step,
+  earlier: Step,
+  later_start: Step,
+  later: Step,
+) -> Bool {
+  claim result == every field in 0..fields.size {
+    fields[field].role is :cycles | :timing
+      or is_same_in(fields, field, earlier.values, later.values)
+      or are_as_they_began(fields, field, earlier_start, earlier, later_start, later)
+  }
+
+  for at, field in fields {
+    (a, b) = (earlier.values[at], later.values[at])
+    if field.role.is_timing or timed.keeps(fields, at, a, later) { continue }
+
+    var left_out = timed.bits_in(fields, later, at)
+    if field.role is :flags and a is :number(x) and b is :number(y) { left_out |= ~(x ^ y) }
+    is_kept = field.role.is_state
+      and timed.is_same_but_for(left_out, earlier_start.values[at], a)
+      and timed.is_same_but_for(left_out, later_start.values[at], b)
+    if not is_kept { return false }
   }
 
   true
