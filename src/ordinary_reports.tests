@@ -62,3 +62,76 @@ test "a wrong value after such a wait is found" with scenarios {
     """
   expect_result(map, emulator, reference, CommandResult { exit_code: 1, stdout })
 }
+
+test "text after a label has its plus signs and brackets" with scenarios {
+  map = """
+    field pc 16 address
+    field op text kind
+    field f text flags
+    log emulator
+    pc = column 1
+    op = after OP:
+    f = after F:
+    log reference
+    pc = column 1
+    op = after OP:
+    f = after F:
+    """
+  emulator = "C000 [OP:NOP] F:Z-C-, C001 [OP:LD(HL)] F:Z+C-, C002 [OP:LD(HL)] F:Z+C+"
+  reference = "C000 OP:NOP F:Z-C-, C001 OP:LD(HL) F:Z+C-, C002 OP:LD(HL) F:Z+C-"
+  stdout = """
+    Divergence: f differs at emulator line 3 and reference line 3.
+
+                 line  pc    op      f
+      emulator      1  C000  NOP     Z-C-
+      reference     1  C000  NOP     Z-C-
+      emulator      2  C001  LD(HL)  Z+C-
+      reference     2  C001  LD(HL)  Z+C-
+    > emulator      3  C002  LD(HL)  Z+C+
+    > reference     3  C002  LD(HL)  Z+C-
+                                     ^^^^
+
+    Last write of f
+      emulator   line 2 (C001 LD(HL))  Z+C- -> Z+C+
+      reference  line 1 (C000 NOP)     Z-C- -> Z+C-
+
+    Lines
+      emulator  reference
+             3          3  compared
+             3          3  in all
+
+    """
+  expect_result(map, emulator, reference, CommandResult { exit_code: 1, stdout })
+}
+
+test "a value that a mark cuts short is noted" with scenarios {
+  map = """
+    field pc 16 address
+    field a 8
+    field n 16
+    log emulator
+    pc = column 1
+    a = after A:
+    n = after N: decimal
+    log reference
+    pc = column 1
+    a = after A:
+    n = after N: decimal
+    """
+  emulator = "C000 A:01,N:999, C001 A:02,N:1,200, C002 A:03,N:1,300"
+  reference = "C000 [A:01] N:999,, C001 [A:02] N:1, C002 [A:03] N:1,999"
+  stdout = """
+    No divergence: the logs agree to their ends.
+
+    Not compared
+      n is cut short by a mark in the emulator's log, first at line 2
+      n is cut short by a mark in the reference's log, first at line 3
+
+    Lines
+      emulator  reference
+             3          3  compared
+             3          3  in all
+
+    """
+  expect_result(map, emulator, reference, CommandResult { exit_code: 0, stdout })
+}
