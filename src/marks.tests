@@ -1,0 +1,122 @@
+// Draws labelled values that have marks in them or after them, and runs the real main on them.
+import server/scenarios { run_command, write_file }
+import ./main
+
+// Returns the report.
+fn run(width: Str, layout: Str, emulator: Str, reference: Str) -> Text {
+  place = "pc = after PC:\nv = after V:\n{layout}"
+  map = "field pc 16 address\nfield v {width}\nlog emulator\n{place}\nlog reference\n{place}\n"
+  var report = ""
+  scenarios.run(main.main, autostart: false, files: [("map", map)], () => {
+    write_file("emulator", emulator)
+    write_file("reference", reference)
+    report = run_command("map emulator reference").stdout
+  })
+
+  report
+}
+
+// Brackets are closed in the end, innermost first.
+type Piece = letter | digit | plus | minus | open_round | open_square | close
+
+fn text_of(pieces: [Piece]) -> Text {
+  var text = "T", closers = List<Text>()
+  for piece in pieces {
+    text.add(match piece {
+      :letter => "Z"
+      :digit => "5"
+      :plus => "+"
+      :minus => "-"
+      :open_round => "("
+      :open_square => "["
+      :close => closers.pop() else ""
+    })
+
+    if piece is :open_round { closers.push(")") }
+    if piece is :open_square { closers.push("]") }
+  }
+
+  text + closers.reversed().join("")
+}
+
+table Frame | opening: Str | closing: Str {
+  bare      | ""           | ""
+  round     | "("          | ")"
+  square    | "["          | "]"
+}
+
+test "text is read whole, without brackets that are round its label" (
+  pieces: List<Piece>,
+  frame: Frame,
+) with scenarios {
+  text = text_of(pieces)
+  framed = "{frame.opening}V:{text}{frame.closing}"
+  report = run("text", "", "PC:1 {framed}\nPC:2 {framed}\n", "PC:1 V:{text}\nPC:2 V:OTHER\n")
+  expect report.starts_with("Divergence: v differs at emulator line 2 and reference line 2.")
+  expect report.contains("> emulator      2  0002  {text}\n")
+}
+
+// What stands between a value and what follows it.
+table Gap     | text: Str | is_one_mark: Bool {
+  comma       | ","       | true
+  bar         | "|"       | true
+  slash       | "/"       | true
+  equals      | "="       | true
+  quote       | "\""      | true
+  bracket     | "]"       | true
+  apostrophe  | "’"       | true
+  blank       | " "       | false
+  comma_blank | ", "      | false
+  blank_comma | " ,"      | false
+  two_commas  | ",,"      | false
+}
+
+table Follower | text: Str | is_lost: Bool {
+  number       | "2000"    | true
+  word         | "HL B"    | true
+  negative     | "-200"    | true
+  prefixed     | "$2F0"    | true
+  accented     | "é"       | true
+  loose_label  | "X :2"    | true
+  label        | "X:02"    | false
+  long_label   | "R1=2"    | false
+  dashes       | "----"    | false
+  blanks       | "    "    | false
+  nothing      | ""        | false
+}
+
+data Line { gap: Gap, follower: Follower }
+
+test "I'm told of the first line in which one mark cuts a word or a number from a value" (
+  drawn: List<Line>,
+  is_text: Bool,
+  has_separator: Bool,
+) with scenarios {
+  // Plain lines in between pay for more stencils, which then read any later lines that fit them.
+  plain = "PC:1 V:1\n".repeat(99)
+  lines = drawn.first_items(8)
+  log = plain + lines.map(line => "PC:1 V:1{line.gap.text}{line.follower.text}\n{plain}").join("")
+  report = run(
+    if is_text { "text" } else { "8" },
+    if has_separator { "separator ," } else { "" },
+    log,
+    log,
+  )
+
+  first = lines.find_where(line => {
+    line.gap.is_one_mark and line.follower.is_lost and not (has_separator and line.gap is :comma)
+  })
+
+  notes = report.lines().filter(line => line.contains("cut short"))
+  expect report.starts_with("No divergence")
+  expect notes.join("\n")
+    == if first is some(at) {
+      ["emulator", "reference"]
+        .map(
+          side => "  v is cut short by a mark in the {side}'s log, first at line {100 * (at + 1)}"
+        )
+        .join("\n")
+    } else {
+      ""
+    }
+}
