@@ -80,6 +80,7 @@ The owner has kept the first four as they are, though each makes an exception to
   spells no bit, and question marks beside a letter make the line unreadable.
 - A label has no value if another follows its padding, and there's a blank anywhere in that, as in
   `A: "B":`. Its own label again is read as a value.
+- A plus sign or a bracket that's the layout's separator still ends text after a label.
 - A cycle counter that moves by half its range or more is taken to have been reset, and that step
   isn't measured.
 - The cycles for entering a handler can't be told from those of the step that shares their interval,

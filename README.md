@@ -81,6 +81,10 @@ After a place, `hex`, `decimal`, `binary` or `letters` (as in `nvUbdIzc`) says h
 the number. Cycles and timing are decimal by default, and the rest hex. Add `per-step` if a log
 gives each step's own cycles. A field is unknown if a layout or a line lacks it, or shows `--` or `??`.
 
+After a label, a value has letters, digits and the marks `$ - . ? _ :`. Text also takes in plus signs,
+opening round or square brackets, and each closing one that matches one of those. So `OP:LD(HL)` is
+`LD(HL)`, and `[OP:NOP]` is `NOP`.
+
 If a `chars` range in `letters` has just as many characters as its field has bits, each blank in it is
 a clear bit, and so is each character that's missing because the line ends inside it. Any other value
 in `letters` that spells too few bits makes its line unreadable, unless it's empty, and so unknown.

@@ -77,7 +77,7 @@ pub fn Layout.read(self, fields: [Field], line: [u8], accept: fn(Int, Reading)) 
   cells = if @has_columns() { @cells(line) } else { List<Span>() }
   for at, field in fields {
     var reading = Reading { value: :unknown }
-    if @sources[at] is some(source) and @site_of(source.place, line, cells) is some(site) {
+    if @sources[at] is some(source) and @site_of(field, source.place, line, cells) is some(site) {
       reading = read_token(field, source, site.token.of(line))
     }
 
@@ -107,12 +107,12 @@ fn read_token(field: Field, source: Source, token: [u8]) -> Reading {
 }
 
 // Returns none if the line doesn't have that place.
-pub fn Layout.site_of(self, place: Place, line: [u8], cells: [Span]) -> Site? {
+pub fn Layout.site_of(self, field: Field, place: Place, line: [u8], cells: [Span]) -> Site? {
   match place {
     :column(column) =>
       cells.get(column).map(cell => Site { frame: cell, token: @unquoted(line, cell) })
     :heading(_) => panic("the header is read before any step")
-    :after(label) => @site_after(label, line)
+    :after(label) => @site_after(label, line, is_text: field.width is none)
     :chars(from, to) => {
       if from >= min(to, line.size) { return none }
       frame = Span { from, to: min(to, line.size) }
@@ -172,14 +172,20 @@ inline fn Span.trimmed(self, line: [u8], padding: AsciiSet) -> Span {
 }
 
 // The token is empty if another label stands where the value would.
-fn Layout.site_after(self, label: [u8], line: [u8]) -> Site? {
+fn Layout.site_after(self, label: [u8], line: [u8], is_text: Bool) -> Site? {
   var from = 0
   while line[from..].find_bytes(label) is some(offset) {
     start = from + offset
     end = start + label.size
     if has_label(line, label, start) {
       token_start = line.skip(end, label_padding)
-      var token = Span { from: token_start, to: line.skip(token_start, token_bytes) }
+      token_end = if is_text {
+        @end_of_text(line, token_start)
+      } else {
+        line.skip(token_start, token_bytes)
+      }
+
+      var token = Span { from: token_start, to: token_end }
       @each_rival(label, line, Span { from: end, to: token_start }, (rival, at) => {
         if has_label(line, rival, at) { token.to = token_start }
       })
@@ -191,6 +197,25 @@ fn Layout.site_after(self, label: [u8], line: [u8]) -> Site? {
   }
 
   none
+}
+
+// Text also takes in plus signs and brackets, but not a bracket that was opened before it.
+fn Layout.end_of_text(self, line: [u8], from: Size) -> Size {
+  var at = line.skip(from, token_bytes), round = 0, square = 0
+  while line.get(at) is some(byte) and byte != @separator {
+    match byte {
+      '+' => {}
+      '(' => round += 1
+      '[' => square += 1
+      ')' if round > 0 => round -= 1
+      ']' if square > 0 => square -= 1
+      else => break
+    }
+
+    at = line.skip(at + 1, token_bytes)
+  }
+
+  at
 }
 
 // Visits each of the other labels, at each position where it would leave this one with no value.

@@ -69,6 +69,25 @@ test "only another label of the layout, after a blank, leaves a label with no va
   expect values_in(layout, "C A 1") fails BadLine { message: "the line has no pc" }
 }
 
+fn text_in(line: Str, separator: u8? = none) -> Str {
+  layout = Layout { sources: [], separator }
+  field = Field { name: "op", width: none, role: :kind }
+  site = layout.site_of(field, :after("OP:"), line, []) else panic("the line has the label")
+  line[site.token.from..site.token.to]
+}
+
+test "a closing bracket is only part of text if that has one of its kind open" {
+  expect text_in("[OP:LD(HL]") == "LD(HL" and text_in("(OP:LD[HL)") == "LD[HL"
+  expect text_in("(OP:(HL)+)") == "(HL)+" and text_in("OP:A([B)]]") == "A([B)]"
+}
+
+test "the separator still ends text" { expect text_in("OP:NOP+A:01", '+') == "NOP" }
+
+test "a number takes in no plus sign or bracket" {
+  layout = layout_of(:column(0), :after("P:"))
+  expect values_in(layout, each("1 P:24+1", "1 P:24(nv)")) == [:number(1), :number(0x24)]
+}
+
 test "a line with no address or a bad number isn't a step" {
   layout = layout_of(:after("PC:"), :after("P:"))
   expect values_in(layout, "P:24") fails BadLine { message: "the line has no pc" }

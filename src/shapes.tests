@@ -1,9 +1,14 @@
 import sim
+import ./fields { Field }
 import ./layouts { Source }
 
+// The first field is text.
 fn sites_in(layout: Layout, line: [u8]) -> List<Site?> {
   cells = layout.cells(line)
-  layout.sources.map(source => layout.site_of(try source?.place, line, cells))
+  List.filled_by(layout.sources.size, at => {
+    field = Field { name: "", width: if at == 0 { none } else { 8 }, role: :value }
+    layout.site_of(field, try layout.sources[at]?.place, line, cells)
+  })
 }
 
 // Any letter or digit of a token may be any other.
@@ -52,7 +57,7 @@ test "the value of a label that follows an empty one may change" {
 }
 
 // These are few, so that a changed byte often makes a label, a delimiter or an ignored line.
-const alphabet = "AAP1:, \t\"#_="
+const alphabet = "AAP1:, \t\"#_=()+"
 
 fn any_place() -> Place {
   from = Sim.below(12)

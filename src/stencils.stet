@@ -130,7 +130,10 @@ const clock_terms = 16
 // to its width, the stencil may do the same to other lines without saying so.
 pub fn Stencil.of(layout: Layout, packing: Packing, line: [u8], readings: [Reading]) -> Stencil {
   cells = layout.cells(line)
-  sites = layout.sources.map(source => layout.site_of(try source?.place, line, cells))
+  sites = List.filled_by(layout.sources.size, field => {
+    layout.site_of(packing.fields[field], try layout.sources[field]?.place, line, cells)
+  })
+
   Stencil.for_sites(layout, packing, line, readings, sites)
 }
 
