@@ -34,6 +34,8 @@
 19. A map with no `omit` line gives the same answers as it did before there were any, as fast.
 20. What a wait's first pass only keeps from before the loop never makes a longer wait a divergence, unless
     a log lacks a field.
+21. I'm told whenever one mark cuts a word or number from a labelled value, unless that's another label or
+    column.
 
 ## Other rules
 The owner has kept the first four as they are, though each makes an exception to the rules above.
@@ -81,6 +83,8 @@ The owner has kept the first four as they are, though each makes an exception to
 - A label has no value if another follows its padding, and there's a blank anywhere in that, as in
   `A: "B":`. Its own label again is read as a value.
 - A plus sign or a bracket that's the layout's separator still ends text after a label.
+- A mark that cuts a value short is any one character but a blank, and may be the separator if that's in a
+  column's quotes. What it cuts off may have a sign or a `$`. A label with no value, as in `A=#10`, gets no note.
 - A cycle counter that moves by half its range or more is taken to have been reset, and that step
   isn't measured.
 - The cycles for entering a handler can't be told from those of the step that shares their interval,

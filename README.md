@@ -83,7 +83,13 @@ gives each step's own cycles. A field is unknown if a layout or a line lacks it,
 
 After a label, a value has letters, digits and the marks `$ - . ? _ :`. Text also takes in plus signs,
 opening round or square brackets, and each closing one that matches one of those. So `OP:LD(HL)` is
-`LD(HL)`, and `[OP:NOP]` is `NOP`.
+`LD(HL)`, and `[OP:NOP]` is `NOP`. Any other mark ends a value, since `PPU:241,123` holds two numbers. If
+one mark, other than the separator, parts a value from a word or a number that no `:` or `=` directly
+follows, the report names the first such line. So `N:1,200` gets a note, and `A:01,X:02` doesn't. That
+doesn't change the exit code.
+
+    Not compared
+      n is cut short by a mark in the emulator's log, first at line 2
 
 If a `chars` range in `letters` has just as many characters as its field has bits, each blank in it is
 a clear bit, and so is each character that's missing because the line ends inside it. Any other value
@@ -197,6 +203,9 @@ The wait is then folded, and the report says what was passed over. That doesn't 
   as the value if the layout doesn't have it, and in `A:B:01` even if it does. A value that's spelled
   just like another label, after a blank, is unknown. So is one that begins with another mark, as in
   `A=#10`, unless the label has it.
+- **What a mark cuts from a labelled value isn't compared,** so `N:1,200` equals `N:1,999`. There's no note
+  if a blank or a second mark comes between, as in `OP:LD A` or `OP:LD,(HL)`, or if no word follows, as in
+  `F:Z*`. Use a column or a range for those. And text takes in a bracket that touches it, as in `OP:NOP[2]`.
 - **A wait that only one log enters is a divergence** if its first pass changes a register that
   isn't timed, even though the cause may be timing alone.
 - **A first pass may keep a value from before its loop, but not copy it or work on it.** If it does, and

@@ -14,6 +14,9 @@ import ./values { Reading, Width }
 
 pub data Unreadable { line: Int, message: Text }
 
+// A way in which a field's value may have lost something as it was read.
+pub type Cut = to_width(field: Int) | by_mark(field: Int)
+
 // Its lines are numbered from 1, wherever they are in the log.
 pub data Batch {
   tape: Tape,
@@ -21,8 +24,8 @@ pub data Batch {
   lines: Int = 0,
   skipped: Tally = Tally.new(),  // The lines that are neither steps on the tape nor `unreadable`.
   unreadable: Unreadable? = none,
-  first_cut_lines: Map<Int, Int> = Map(),  // By field, the first line that overflows its width.
-  is_unfinished: Bool = false,             // Whether the last line has no ending.
+  first_cut_lines: Map<Cut, Int> = Map(),
+  is_unfinished: Bool = false,  // Whether the last line has no ending.
 }
 
 // How many rows are read before their clocks are turned into ticks.
@@ -121,7 +124,7 @@ fn Scanner.read_with(edit self, stencil: Int, text: [u8], size: Size, edit batch
       max_lines,
       edit rows,
       edit clocks,
-      (row, field) => note_cut(edit batch.first_cut_lines, field, first_line + row),
+      (row, field) => note_cut(edit batch.first_cut_lines, :to_width(field), first_line + row),
     )
 
     at += count * line_size
@@ -154,7 +157,7 @@ fn Scanner.flush(edit self, edit batch: Batch) {
 
     kept = values.low_bits(first, width)
     if kept != first and @packing.cycles is some(field) {
-      note_cut(edit batch.first_cut_lines, field, batch.lines + 1)
+      note_cut(edit batch.first_cut_lines, :to_width(field), batch.lines + 1)
     }
 
     batch.tape.add_rows(batch.lines + 1, @form.fixed, tapes.epoch_of(kept), @ticks[start..end])
@@ -213,8 +216,12 @@ fn Scanner.read_line(edit self, line: [u8], outline: u64, edit batch: Batch) {
   step.values.reserve(@layout.sources.size)
   @layout.read(@packing.fields, line, (field, reading) => {
     if reading.is_cut {
-      note_cut(edit batch.first_cut_lines, field, step.line)
+      note_cut(edit batch.first_cut_lines, :to_width(field), step.line)
       cut_fields.push(field)
+    }
+
+    if reading.is_cut_short {
+      note_cut(edit batch.first_cut_lines, :by_mark(field), step.line)
     }
 
     step.values.push(reading.value)
@@ -237,8 +244,8 @@ fn Scanner.read_line(edit self, line: [u8], outline: u64, edit batch: Batch) {
   })
 }
 
-fn note_cut(edit first_cut_lines: Map<Int, Int>, field: Int, line: Int) {
-  edit first = first_cut_lines.get_or_insert(field, line)
+fn note_cut(edit first_cut_lines: Map<Cut, Int>, cut: Cut, line: Int) {
+  edit first = first_cut_lines.get_or_insert(cut, line)
   first = min(first, line)
 }
 

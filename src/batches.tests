@@ -113,7 +113,7 @@ data Contents {
   lines: Int = 0,
   skipped: Tally = Tally.new(),
   unreadable: Unreadable? = none,
-  first_cut_lines: Map<Int, Int> = Map(),
+  first_cut_lines: Map<Cut, Int> = Map(),
 }
 
 fn Batch.contents(self) -> Contents {
@@ -137,7 +137,14 @@ fn plain_scan(fields: [Field], layout: Layout, text: [u8]) -> Contents {
     } else {
       var values = List<Value>()
       layout.read(fields, line, (field, reading) => {
-        if reading.is_cut { _ = found.first_cut_lines.get_or_insert(field, found.lines) }
+        if reading.is_cut {
+          _ = found.first_cut_lines.get_or_insert(:to_width(field), found.lines)
+        }
+
+        if reading.is_cut_short {
+          _ = found.first_cut_lines.get_or_insert(:by_mark(field), found.lines)
+        }
+
         values.push(reading.value)
       }) catch e {
         found.unreadable = Unreadable { line: found.lines, message: e.message }
@@ -241,6 +248,15 @@ test "so is a line in which a value may become a label, or a label a value" {
       + "log emulator\npc = column 1\na = after A:\nb = after {each("B", "B:")}"
   )
   line = each("10 A: B:01\n", "10 B:2 A: B:01\n", "10 B:2 A: 1:01\n", "10 B:2 A: B1\n")
+  expect_plain_after_any_change(map.machine, map.layouts.emulator, line)
+}
+
+test "so is a line in which a mark may come to cut a value short" {
+  map = maps.parse(
+    "field pc 16 address\nfield a text\nfield b 2\nlog reference\npc = column 1\nlog emulator\n"
+      + "separator ;\npc = chars 1-2\na = after A:\nb = chars 9-10 letters"
+  )
+  line = each("10 A:12,--\n", "10 A:1|XYZ:2\n", "10 A:1,    \n", "10; A:1;10\"\n", "10 A:(1)  ]\n")
   expect_plain_after_any_change(map.machine, map.layouts.emulator, line)
 }
 

@@ -1,4 +1,5 @@
 // Finds each field's value in a line of one log.
+import unicode
 import ./fields { Field }
 import ./tallies { Reason }
 import ./values { Notation, Reading }
@@ -79,6 +80,7 @@ pub fn Layout.read(self, fields: [Field], line: [u8], accept: fn(Int, Reading)) 
     var reading = Reading { value: :unknown }
     if @sources[at] is some(source) and @site_of(field, source.place, line, cells) is some(site) {
       reading = read_token(field, source, site.token.of(line))
+      reading.is_cut_short = source.place is :after(_) and @cuts_short(line, site.token)
     }
 
     if field.role is :address and not reading.value.is_known() {
@@ -216,6 +218,35 @@ fn Layout.end_of_text(self, line: [u8], from: Size) -> Size {
   }
 
   at
+}
+
+// Whether one mark parts a labelled value from a word or a number that isn't another label or
+// column.
+pub fn Layout.cuts_short(self, line: [u8], token: Span) -> Bool {
+  rest = after_mark(line, token) else return false
+  is_loose_word(line, rest)
+    and not (line[token.to] == @separator and @cells(line).any(cell => cell.to == token.to))
+}
+
+// What could be a word or a number, after the mark that ends a value. It may be empty. Returns none
+// if there's no value or no mark.
+pub fn after_mark(line: [u8], token: Span) -> Span? {
+  if token.from == token.to or (try line.get(token.to)).is_space() { return none }
+  from = token.to + (line.decode_char(token.to)?.1 else 1)
+  var to = from
+  while line.decode_char(to) is some((char, size))
+      and char != ':'
+      and (token_bytes.has(line[to]) or unicode.is_letter(char)) {
+    to += size
+  }
+
+  Span { from, to }
+}
+
+// It has a letter or a digit, and isn't a label.
+pub fn is_loose_word(line: [u8], word: Span) -> Bool {
+  line.get(word.to) is not some(':' | '=')
+    and word.of(line).any(byte => byte is not '$' | '-' | '.' | '?' | '_')
 }
 
 // Visits each of the other labels, at each position where it would leave this one with no value.

@@ -1,6 +1,6 @@
 // Takes a log's batches in order, and counts the lines that aren't steps.
 import io
-import ./batches { Batch, Scanner, Unreadable }
+import ./batches { Batch, Cut, Scanner, Unreadable }
 import ./feeds
 import ./fields { Field, Limit, Side }
 import ./heads { Head }
@@ -20,7 +20,7 @@ pub type Log {
   pub readonly is_per_step: Bool,  // Whether it gives each step's own cycles.
   lines: Int,
   tally: Tally,
-  first_cut_lines: List<Int?>,
+  first_cut_lines: Map<Cut, Int> = Map(),
   last: Unreadable? = none,              // The line that ends the steps, once it has been loaded.
   pub readonly is_at_end: Bool = false,  // Whether every one of its steps has been loaded.
   // The log seems to end at this line. It's only an error if the comparison gets that far.
@@ -33,10 +33,7 @@ pub type Log {
 // It has no more steps to give.
 pub spec fn Log.is_over(self) -> Bool { @is_at_end or @unreadable is not none }
 
-pub data Summary {
-  tally: Tally,
-  first_cut_lines: List<Int?>,  // For each field, the first line that overflows its width.
-}
+pub data Summary { tally: Tally, first_cut_lines: Map<Cut, Int> }
 
 // A log that has been read as far as its first step.
 pub data Opened { inputs: List<Input>, head: Head }
@@ -112,7 +109,6 @@ pub fn Log.new(
     is_per_step: head.layout.sources.any(source => source?.is_per_step == true),
     lines: head.tally.total,
     tally: head.tally,
-    first_cut_lines: machine.fields.map(_ => none),
   }
 }
 
@@ -143,8 +139,8 @@ pub fn Log.load(edit self, edit tape: Tape, note: fn(Int)) -> Bool {
     }
 
     for index in batch.landmarks { note(start + index) }
-    for field, line in batch.first_cut_lines {
-      if @first_cut_lines[field] is none { @first_cut_lines[field] = @lines + line }
+    for cut, line in batch.first_cut_lines {
+      _ = @first_cut_lines.get_or_insert(cut, @lines + line)
     }
 
     @last = batch.unreadable.map(bad => Unreadable { ..bad, line: @lines + bad.line })
@@ -187,10 +183,8 @@ pub fn Log.finish(edit self, steps: Tally, first_unread: Int?) -> Summary {
   if tally.total != @lines { panic("every line is counted exactly once") }
 
   unread = first_unread else if @unreadable is none { @last?.line } else { none }
-  first_cut_lines = @first_cut_lines.map(line => {
-    if line is some(cut) and unread is some(first) and cut >= first { none } else { line }
-  })
-
+  var first_cut_lines = @first_cut_lines
+  if unread is some(first) { first_cut_lines.retain((_, line) => line < first) }
   Summary { tally, first_cut_lines }
 }
 

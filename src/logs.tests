@@ -49,7 +49,7 @@ test "every line is a step, or is counted under a reason" {
 
   summary = log.finish(one_compared(tape), first_unread: 7)
   expect counted(summary) == "1 compared, 1 skipped, 1 header, 2 blank, 2 ignored, 2 after_stop"
-  expect summary.first_cut_lines == [5]
+  expect summary.first_cut_lines == Map.of_pairs([(Cut.to_width(0), 5)])
 }
 
 test "the steps end at an unreadable line" {
@@ -65,7 +65,7 @@ test "what's wrong with a line isn't reported unless the line was asked for" {
   expect log.load(edit tape, _ => {}) and log.unreadable is none
   summary = log.finish(one_compared(tape), first_unread: 4)
   expect counted(summary) == "1 compared, 1 skipped, 1 header, 2 after_stop"
-  expect summary.first_cut_lines == [none]
+  expect summary.first_cut_lines.is_empty()
 }
 
 test "a log has to begin with a step that can be read" {

@@ -120,3 +120,19 @@ test "I'm told of the first line in which one mark cuts a word or a number from 
       ""
     }
 }
+
+test "a separator in a column's quotes is a mark like any other" with scenarios {
+  log = "PC:1,V:1,200\nPC:2,\"V:1,200\"\n"
+  expect run("8", "separator ,", log, log).contains("emulator's log, first at line 2\n")
+}
+
+test "the note follows that on too many bits, and a label with no value gets none" with scenarios {
+  expect run("8", "", "PC:1 V:1,2\nPC:2 V:100\n", "PC:1 V:#1\nPC:2 V:0\n").contains("""
+    Not compared
+      v has more than 8 bits in the emulator's log, first at line 2
+      v is cut short by a mark in the emulator's log, first at line 1
+      v is unknown in 1 step of the reference's log
+
+    Lines
+    """)
+}

@@ -294,9 +294,15 @@ pub fn coverage(fields: [Field], seen: Observations, summaries: Both<Summary>) -
         gaps.push("{field.name} is unknown in {share} of the {side.name}'s log")
       }
 
-      if summary.first_cut_lines[at] is some(line) and field.width is some(width) {
+      if summary.first_cut_lines.get(:to_width(at)) is some(line) and field.width is some(width) {
         gaps.push(
           "{field.name} has more than {width} bits in the {side.name}'s log, first at line {line}"
+        )
+      }
+
+      if summary.first_cut_lines.get(:by_mark(at)) is some(line) {
+        gaps.push(
+          "{field.name} is cut short by a mark in the {side.name}'s log, first at line {line}"
         )
       }
     }

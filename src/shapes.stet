@@ -125,22 +125,40 @@ fn Draft.claim_byte(edit self, at: Int, class: Class) {
 
 fn Draft.keep_place(edit self, layout: Layout, place: Place, site: Site?) {
   match place {
-    :column(_) => {
-      end = site.map(found => found.frame.to + 1) else @line.size
-      @keep_delimiters(layout.separator else ' ', end)
-      if layout.separator is not none { @keep_quotes(end) }
-    }
+    :column(_) => @keep_columns(layout, site.map(found => found.frame.to + 1) else @line.size)
     :after(label) => {
       if site is some(Site { frame, token }) {
         @pin(frame.from - 1, frame.from)
         @pin(frame.to, frame.to + 1)
         padding = Span { from: frame.from + label.size, to: token.from }
         layout.each_rival(label, copy @line, padding, (rival, at) => @settle_label(rival, at))
+        @keep_whole(layout, token)
       }
 
       for at in 0..(site?.frame.from else @line.size) { @settle_label(label, at) }
     }
     :heading(_) | :chars(_, _) | :bits(_, _) => {}
+  }
+}
+
+fn Draft.keep_columns(edit self, layout: Layout, end: Int) {
+  @keep_delimiters(layout.separator else ' ', end)
+  if layout.separator is not none { @keep_quotes(end) }
+}
+
+// No mark cuts the value short in other lines of the shape, unless one does in this line. Only the
+// first such line is reported.
+fn Draft.keep_whole(edit self, layout: Layout, token: Span) {
+  rest = layouts.after_mark(@line, token) else return
+  if layout.cuts_short(@line, token) { return }
+  if layouts.is_loose_word(@line, rest) { return @keep_columns(layout, token.to + 1) }
+
+  for at in rest.from..min(rest.to + 1, @line.size) {
+    if not letters_and_digits.has(@line[at]) {
+      @pin(at, at + 1)
+    } else if @is_free[at] {
+      @classes[at] = letters_and_digits
+    }
   }
 }
 

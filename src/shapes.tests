@@ -90,5 +90,10 @@ test "every line of a shape is a step with its tokens in the same places" (size:
 
     expect layout.reason_to_skip(other) is none
     expect sites_in(layout, other) == sites_in(layout, line)
+    for at, found in sites_in(layout, line) {
+      if found is some(Site { token, .. }) and layout.sources[at]?.place is some(:after(_)) {
+        expect layout.cuts_short(line, token) or not layout.cuts_short(other, token)
+      }
+    }
   }
 }

@@ -280,7 +280,7 @@ inline fn Leftover.read(self, line: [u8]) -> (u64, Bool) {
     values.read_number(@token.of(line), @notation, @width)
   }
 
-  some(Reading { value: :number(number), is_cut }) =
+  some(Reading { value: :number(number), is_cut, .. }) =
     found else panic("a line that fits has digits where the first line did")
   (number, is_cut)
 }

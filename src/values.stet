@@ -13,8 +13,9 @@ pub table Notation | radix: u8 | prefix: Str {
   letters          | 2         | ""
 }
 
-// `is_cut` says that the log wrote more bits than the field has.
-pub data Reading { value: Value, is_cut: Bool = false }
+// `is_cut` says that the log wrote more bits than the field has, and `is_cut_short` that a mark
+// ended the value where it may have gone on.
+pub data Reading { value: Value, is_cut: Bool = false, is_cut_short: Bool = false }
 
 pub fn Value.is_known(self) -> Bool { self is not :unknown }
 
@@ -177,7 +178,7 @@ pub fn read_bits(range: [u8], width: Width) -> Reading? {
   require range.size <= width
 
   // Each flag is read at its own bit.
-  claim if result is some(Reading { value: :number(number), is_cut }) {
+  claim if result is some(Reading { value: :number(number), is_cut, .. }) {
     not is_cut and every bit in 0..64 {
       (((number >> bit) & 1) == 1) == (range.get(width - 1 - bit) is some('A'..='Z' | '1'))
     }
