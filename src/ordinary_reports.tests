@@ -2,6 +2,8 @@
 import server/scenarios { CommandResult }
 import ./helpers { expect_result, plain_map }
 
+const interrupts = "interrupt F000\nreturn op RTI"
+
 test "a wait may be longer though its first pass keeps the carry" with scenarios {
   map = plain_map(["pc 16 address", "op text kind", "a 8", "p 8 flags"], "state after")
   emulator = "8000 SEC 00 01, 8001 LDA 00 03, 8003 CMP 00 80, 8005 BNE 00 80, 8001 LDA 01 00, "
@@ -134,4 +136,67 @@ test "a value that a mark cuts short is noted" with scenarios {
 
     """
   expect_result(map, emulator, reference, CommandResult { exit_code: 0, stdout })
+}
+
+test "a shifted handler may write half of a pair, and copy the other half" with scenarios {
+  map = plain_map(["pc 16 address", "op text kind", "a 8", "hl 16"], "state after\n{interrupts}")
+  emulator = "8000 NOP 00 1201, F000 PUSH 00 1201, F001 LDH 00 C001, F002 LDA 01 C001, "
+    + "F003 POP 00 1201, F004 RTI 00 1201, 8001 INC 00 1202, 8002 NOP 00 1202"
+  reference = "8000 NOP 00 1201, 8001 INC 00 1202, F000 PUSH 00 1202, F001 LDH 00 C002, "
+    + "F002 LDA 02 C002, F003 POP 00 1202, F004 RTI 00 1202, 8002 NOP 00 1202"
+  stdout = """
+    No divergence: the logs agree to their ends.
+
+    Interrupts
+      1 matched: the emulator took 1 early and 0 late
+      the largest shift is 1 step, at emulator line 2 and reference line 3
+      5 steps in shifted handlers differed only in inherited values,
+        first at emulator line 2 and reference line 3
+
+    Lines
+      emulator  reference
+             8          8  compared
+             8          8  in all
+
+    """
+  expect_result(map, emulator, reference, CommandResult { exit_code: 0, stdout })
+}
+
+test "a byte that's new in a shifted handler is still compared" with scenarios {
+  map = plain_map(["pc 16 address", "op text kind", "a 8", "hl 16"], "state after\n{interrupts}")
+  emulator = "8000 NOP 00 1201, F000 PUSH 00 1201, F001 LDH 00 C001, F002 INH 00 C101, "
+    + "F003 POP 00 1201, F004 RTI 00 1201, 8001 INC 00 1202, 8002 NOP 00 1202"
+  reference = "8000 NOP 00 1201, 8001 INC 00 1202, F000 PUSH 00 1202, F001 LDH 00 C002, "
+    + "F002 INH 00 C202, F003 POP 00 1202, F004 RTI 00 1202, 8002 NOP 00 1202"
+  stdout = """
+    Divergence: hl differs at emulator line 4 and reference line 5.
+    That's in the interrupt that begins at emulator line 2 and reference line 3.
+
+                 line  pc    op    a   hl
+      emulator      2  F000  PUSH  00  1201
+      reference     3  F000  PUSH  00  1202
+      emulator      3  F001  LDH   00  C001
+      reference     4  F001  LDH   00  C002
+    > emulator      4  F002  INH   00  C101
+    > reference     5  F002  INH   00  C202
+                                       ^^^^
+
+    Last write of hl
+      emulator   line 4 (F002 INH)  C001 -> C101
+      reference  line 5 (F002 INH)  C002 -> C202
+
+    Interrupts
+      1 matched: the emulator took 1 early and 0 late
+      the largest shift is 1 step, at emulator line 2 and reference line 3
+      2 steps in shifted handlers differed only in inherited values,
+        first at emulator line 2 and reference line 3
+
+    Lines
+      emulator  reference
+             5          5  compared
+             3          3  after the comparison stopped
+             8          8  in all
+
+    """
+  expect_result(map, emulator, reference, CommandResult { exit_code: 1, stdout })
 }
