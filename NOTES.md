@@ -36,6 +36,7 @@
     a log lacks a field.
 21. I'm told whenever one mark cuts a word or number from a labelled value, unless that's another label or
     column.
+22. In a handler, a real difference that nothing inherited accounts for is still a divergence.
 
 ## Other rules
 The owner has kept the first four as they are, though each makes an exception to the rules above.
@@ -128,6 +129,7 @@ The owner has kept the first four as they are, though each makes an exception to
 - A step that changes only omitted bits of a timed value ends their being timed, and not the other bits'.
 - A copy of an inherited value may have the source's omitted bits as its own log showed them, or in both
   logs as one of them did. Bits that are omitted from the copy's own field may be anything.
+- The bytes of one copy may come from different inherited values. Text has no bytes to copy.
 - Handlers that begin apart only in omitted bits inherit nothing by that, unless timing accounts for it
   (rule 2). It does if a `value` field is timed in both logs, or if the interrupted code has those bits
   different, though from just before one interrupt up to the other they were the same, or a timed `value`.

@@ -157,8 +157,10 @@ The wait is then folded, and the report says what was passed over. That doesn't 
 - **Interrupts.** A handler is set aside until the other log enters the same one, at most
   `--max-shift` compared steps later (1,000), and then the two are compared. It may have up to
   `--max-handler` steps (100,000). Shifted handlers begin with different values, so copies of those,
-  the offset between their stacks and their flags may differ. The report counts such steps. If a
-  value differs and can only be a copy of one that a log lacks, its step is *unchecked*. Those are
+  the offset between their stacks and their flags may differ. The report counts such steps.
+- **Copies.** A value is also a copy if each byte in which it differs is a copy of a byte of an inherited
+  value, the same one in both logs. So a handler may write half of a register pair. If a value differs
+  and can only be a copy of one that a log lacks, whole or by bytes, its step is *unchecked*. Those are
   counted under "Not compared", and logs that would otherwise agree get exit code 3.
 - **Drift.** A step's cycles are compared when both logs go on to the same place.
 
@@ -192,7 +194,9 @@ The wait is then folded, and the report says what was passed over. That doesn't 
 - **A shifted handler that doesn't restore a register causes a divergence,** in the steps between the
   two interrupts, though the cause is timing alone.
 - **What shifted handlers inherit is excused.** A real fault in their flags, or one that looks like a
-  copy of an inherited value, only shows once it has another effect.
+  copy of an inherited value or of its bytes, only shows once it has another effect.
+- **What a shifted handler works out from an inherited value is a divergence,** as is a copy of less than a
+  byte, or of one byte of a stack pointer that has moved since the entry.
 - **An unchecked step may be right or wrong.** If one log lacks a register, any value looks like a copy
   where the other log's equals what it has in that register. So a handler that only saves that register
   gives exit code 3, and a wrong value there isn't reported as the first divergence.
@@ -298,7 +302,8 @@ began with, and judging whether a difference there is timed, or is in omitted bi
 - If handlers inherit anything, even a value that one log lacks, every difference in their flags is excused, and
   doesn't make a step unchecked.
 - Any other value is excused just if it looks like a copy of a whole inherited value, or of stack pointers that
-  are as far apart as they were on entry. It's unchecked just if it can only be a copy of a value that a log lacks.
+  are as far apart as they were on entry, or if each byte in which it differs looks like a byte of an inherited
+  value. It's unchecked just if it can only be a copy of a value that a log lacks.
   A copy's own omitted bits may be anything. Its source's are as each log showed them, or in both as one did.
 - Handlers that aren't shifted only inherit values that they begin with, and that differ. That those are just the
   timed ones, and what an outer handler has inherited, is only tested.

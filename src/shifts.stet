@@ -182,8 +182,8 @@ fn is_same(a: Frozen<Step>?, b: Frozen<Step>?, field: Int, left_out: u64) -> Boo
     and not differ_but_for(left_out, x.values[field], y.values[field])
 }
 
-// A shift accounts for flags, for copies of an inherited pair of values, and for copies of stack
-// pointers that are still as far apart as they were.
+// A shift accounts for flags, for copies of an inherited pair of values or of their bytes, and for
+// copies of stack pointers that are still as far apart as they were.
 pub spec fn Inheritance.accounts_for(
   self,
   fields: [Field],
@@ -192,10 +192,8 @@ pub spec fn Inheritance.accounts_for(
 ) -> Bool {
   match fields.get(field)?.role {
     some(:flags) => @inherited.size > 0
-    some(:value | :stack) => any source in @inherited {
-      could_be_copy(fields, field, values_of(field), source)
-        or has_stack_offset(fields, field, values_of, source)
-    }
+    some(:value | :stack) => could_be_copy(fields, field, values_of(field), @inherited, false)
+      or any source in @inherited { has_stack_offset(fields, field, values_of, source) }
     else => false
   }
 }
@@ -210,13 +208,8 @@ pub spec fn Inheritance.vouches_for(
 ) -> Bool {
   match fields.get(field)?.role {
     some(:flags) => @inherited.size > 0
-    some(:value | :stack) => any source in @inherited {
-      values_of(field) == source.entered
-        or (could_be_copy(fields, field, values_of(field), source)
-          and has_no_unknown(values_of(field))
-          and has_no_unknown(source.entered))
-        or has_stack_offset(fields, field, values_of, source)
-    }
+    some(:value | :stack) => could_be_copy(fields, field, values_of(field), @inherited, true)
+      or any source in @inherited { has_stack_offset(fields, field, values_of, source) }
     else => false
   }
 }
@@ -244,21 +237,78 @@ spec fn could_be(left_out: u64, now: Both<Value>, entered: Both<Value>) -> Bool 
     and not differ_but_for(left_out, now.reference, entered.reference)
 }
 
-// The source's omitted bits are as each log showed them, or else in both logs as one of them did.
-spec fn could_be_copy(fields: [Field], field: Int, now: Both<Value>, source: Inherited) -> Bool {
-  (own, its) = (omitted_in(fields, field), omitted_in(fields, source.field))
-  could_be(own, now, source.entered)
-    or (could_be(own | its, now, source.entered)
+// The values are a copy of one source, or else each byte in which they differ is a copy of a byte
+// of one. If that `is_sure`, it supposes nothing of a value that a log lacks.
+spec fn could_be_copy(
+  fields: [Field],
+  field: Int,
+  now: Both<Value>,
+  sources: [Inherited],
+  is_sure: Bool,
+) -> Bool {
+  own = omitted_in(fields, field)
+  is_whole = any source in sources {
+    now == source.entered
+      or (could_be_from(own, omitted_in(fields, source.field), now, source.entered)
+        and (not is_sure or (has_no_unknown(now) and has_no_unknown(source.entered))))
+  }
+
+  is_whole
+    or (differing_bits(own, now) != 0 and every place in 0..8 {
+      byte_of(differing_bits(own, now), place) == 0 or any source in sources {
+        (not is_sure or has_no_unknown(source.entered))
+          and could_have_byte(fields, byte_of(own, place), bytes_of(now, place), source)
+      }
+    })
+}
+
+spec fn could_have_byte(fields: [Field], own: u64, now: Both<Value>, source: Inherited) -> Bool {
+  any place in 0..8 {
+    8 * place < (fields.get(source.field)?.width else 0)
+      and could_be_from(
+        own,
+        byte_of(omitted_in(fields, source.field), place),
+        now,
+        bytes_of(source.entered, place),
+      )
+  }
+}
+
+// The copy's `own` omitted bits may be anything. The source's are as each log showed them, or else
+// in both logs as one of them did.
+spec fn could_be_from(own: u64, its: u64, now: Both<Value>, entered: Both<Value>) -> Bool {
+  could_be(own, now, entered)
+    or (could_be(own | its, now, entered)
       and not differ_but_for(own | ~its, now.emulator, now.reference)
-      and any side: Side {
-        not differ_but_for(own, now.of(side), source.entered.of(side))
-      })
+      and any side: Side { not differ_but_for(own, now.of(side), entered.of(side)) })
 }
 
 spec fn are_as_far_apart(now: Both<Value>, entered: Both<Value>, width: Width) -> Bool {
   now is Both { emulator: :number(x), reference: :number(y) }
     and entered is Both { emulator: :number(a), reference: :number(b) }
     and distance(x, y, width) == distance(a, b, width)
+}
+
+// They're numbers that differ, and each byte in which they do is like the same byte of one source
+// in both logs, apart from omitted bits.
+spec fn has_no_new_byte(
+  fields: [Field],
+  field: Int,
+  now: Both<Value>,
+  sources: [Inherited],
+) -> Bool {
+  own = omitted_in(fields, field)
+  differing_bits(own, now) != 0 and every place in 0..8 {
+    byte_of(differing_bits(own, now), place) == 0 or any source in sources {
+      any from in 0..8 {
+        could_be(
+          byte_of(own, place) | byte_of(omitted_in(fields, source.field), from),
+          bytes_of(now, place),
+          bytes_of(source.entered, from),
+        )
+      }
+    }
+  }
 }
 
 // A value is `unchecked` if it can only be a copy of one that a log lacks.
@@ -279,9 +329,10 @@ pub fn Inheritance.excuse(
   // Handlers that began alike are excused nothing.
   claim if @inherited.is_empty() { result is none }
 
-  // Nor is a register whose values are new, unless they're just what the stack pointers hold.
+  // Nor is a register that differs in a byte that's new, unless it has what the stack pointers
+  // hold.
   claim if result is not none and fields[field].role is :value {
-    any source in @inherited {
+    has_no_new_byte(fields, field, values_of(field), @inherited) or any source in @inherited {
       could_be(
         fields[field].omitted | omitted_in(fields, source.field),
         values_of(field),
@@ -302,15 +353,76 @@ pub fn Inheritance.excuse(
   }
 
   now = values_of(field)
-  is_vouched = @inherited.any(source => {
-    now == source.entered
-      or (are_known(now) and are_known(source.entered) and may_be_copy(fields, field, now, source))
-      or (fields[source.field].role is :stack
-        and is_stack_copy(fields, field, now, values_of(source.field), source))
+  has_offset = @inherited.any(source => {
+    fields[source.field].role is :stack
+      and is_stack_copy(fields, field, now, values_of(source.field), source)
   })
 
-  if is_vouched { return :inherited }
-  if @inherited.any(source => may_be_copy(fields, field, now, source)) { :unchecked } else { none }
+  if has_offset or may_be_copy(fields, field, now, @inherited, is_sure: true) { return :inherited }
+  if may_be_copy(fields, field, now, @inherited, is_sure: false) { :unchecked } else { none }
+}
+
+inline fn may_be_copy(
+  fields: [Field],
+  field: Int,
+  now: Both<Value>,
+  sources: [Inherited],
+  is_sure: Bool,
+) -> Bool {
+  claim result == could_be_copy(fields, field, now, sources, is_sure)
+
+  own = fields[field].omitted
+  is_whole = sources.any(source => {
+    now == source.entered
+      or ((not is_sure or (are_known(now) and are_known(source.entered)))
+        and may_be_from(own, fields[source.field].omitted, now, source.entered))
+  })
+
+  if is_whole { return true }
+  differing = differing_bits(own, now)
+  for place in 0..8 {
+    if byte_of(differing, place) == 0 { continue }
+    is_copied = sources.any(source => {
+      (not is_sure or are_known(source.entered))
+        and may_have_byte(fields, byte_of(own, place), bytes_of(now, place), source)
+    })
+
+    if not is_copied { return false }
+  }
+
+  differing != 0
+}
+
+fn may_have_byte(fields: [Field], own: u64, now: Both<Value>, source: Inherited) -> Bool {
+  claim result == could_have_byte(fields, own, now, source)
+
+  Field { width, omitted, .. } = fields[source.field]
+  for place in 0..(width else 0).ceil_div(8) {
+    if may_be_from(own, byte_of(omitted, place), now, bytes_of(source.entered, place)) {
+      return true
+    }
+  }
+
+  false
+}
+
+// There are none unless both values are numbers.
+inline fn differing_bits(left_out: u64, pair: Both<Value>) -> u64 {
+  Both { emulator: :number(a), reference: :number(b) } = pair else return 0
+  (a ^ b) & ~left_out
+}
+
+// Places count from the lowest byte.
+type Place = Int where 0 <= it < 8
+
+inline fn byte_of(number: u64, place: Place) -> u64 { (number >> (8 * place)) & 0xff }
+
+inline fn bytes_of(pair: Both<Value>, place: Place) -> Both<Value> {
+  Both { emulator: byte_in(pair.emulator, place), reference: byte_in(pair.reference, place) }
+}
+
+inline fn byte_in(value: Value, place: Place) -> Value {
+  if value is :number(number) { :number(byte_of(number, place)) } else { :unknown }
 }
 
 inline fn are_known(pair: Both<Value>) -> Bool {
@@ -324,10 +436,9 @@ inline fn may_match(left_out: u64, a: Both<Value>, b: Both<Value>) -> Bool {
 
 // A log may show the source's omitted bits as clear though they aren't, and then its copy has them
 // like the other log's.
-inline fn may_be_copy(fields: [Field], field: Int, now: Both<Value>, source: Inherited) -> Bool {
-  claim result == could_be_copy(fields, field, now, source)
+inline fn may_be_from(own: u64, its: u64, now: Both<Value>, entered: Both<Value>) -> Bool {
+  claim result == could_be_from(own, its, now, entered)
 
-  (own, its, entered) = (fields[field].omitted, fields[source.field].omitted, source.entered)
   if not may_match(own | its, now, entered) { return false }
   is_emulators = not differ_but_for(own, now.emulator, entered.emulator)
   is_references = not differ_but_for(own, now.reference, entered.reference)
