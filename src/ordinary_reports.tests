@@ -200,3 +200,46 @@ test "a byte that's new in a shifted handler is still compared" with scenarios {
     """
   expect_result(map, emulator, reference, CommandResult { exit_code: 1, stdout })
 }
+
+test "a shifted handler may put back what its log last showed" with scenarios {
+  map = """
+    field pc 16 address
+    field op text kind
+    field a 8
+    state after
+    interrupt F000
+    return op RTI
+    log emulator
+    pc = column 1
+    op = column 2
+    a = after A:
+    log reference
+    pc = column 1
+    op = column 2
+    a = after A:
+    """
+  emulator = "8000 LDA A:01, 8001 NOP, F000 PHA, F001 PLA A:01, F002 RTI, 8002 LDA A:02, "
+    + "8003 NOP, 8004 NOP"
+  reference = "8000 LDA A:01, 8001 NOP, 8002 LDA A:02, 8003 NOP, F000 PHA, F001 PLA A:02, "
+    + "F002 RTI, 8004 NOP"
+  stdout = """
+    No divergence: the logs agree to their ends.
+
+    Interrupts
+      1 matched: the emulator took 1 early and 0 late
+      the largest shift is 2 steps, at emulator line 3 and reference line 5
+      1 step in shifted handlers differed only in inherited values,
+        first at emulator line 4 and reference line 6
+
+    Not compared
+      a is unknown in 5 steps of the emulator's log
+      a is unknown in 5 steps of the reference's log
+
+    Lines
+      emulator  reference
+             8          8  compared
+             8          8  in all
+
+    """
+  expect_result(map, emulator, reference, CommandResult { exit_code: 0, stdout })
+}
