@@ -1,0 +1,148 @@
+// Draws programs with a shifted handler that copies and restores registers, in logs that may only
+// show a register when it's written.
+import system { FakeDisk }
+import ./fields { Both, Side }
+import ./helpers { brief, compare_logs, plain_map }
+import ./maps { State }
+
+with Fs, Disk, FileInfo, FileControl = FakeDisk.new()
+
+// These are few, so that they often match by chance.
+type Small = Int where 0 <= it <= 3
+
+// A step may load either register.
+data Loads { a: Small?, x: Small? }
+type Program = List<Loads> where it.size <= 6
+
+// What a handler's step loads into `a`.
+type Move = nothing | constant | from_x | saved_a
+type Moves = List<Move> where it.size <= 4
+
+data Setup {
+  program: Program,
+  interrupt_at: Both<u8>,
+  moves: Moves,
+  is_sparse: Both<Bool>,
+  state: State,
+  is_declared: Bool,
+}
+
+// `written` says which registers the latest step loaded.
+data Toy {
+  setup: Setup,
+  side: Side,
+  now: [Int; 2] = [0, 0],
+  written: [Bool; 2] = [true, true],
+  lines: List<Text> = [],
+}
+
+fn Toy.execute(edit self, pc: Int, a: Int?, x: Int?) {
+  if @setup.state is :before { @show(pc, a) }
+  @now = [a else @now[0], x else @now[1]]
+  @written = [a is not none, x is not none]
+  if @setup.state is :after { @show(pc, a) }
+}
+
+fn Toy.show(edit self, pc: Int, a: Int?) {
+  cells = List.filled_by(2, at => {
+    if @setup.is_sparse.of(@side) and not @written[at] { "?" } else { "{@now[at]}" }
+  })
+
+  @lines.push("{pc.hex(1)} {if a is none { "NOP" } else { "LDA" }} {cells.join(" ")}")
+}
+
+// It loads `last` just before it restores `a`.
+fn Toy.run_handler(edit self, last: Int) {
+  [a, x] = copy @now
+  for at, move in copy @setup.moves {
+    loaded: Int? = match move {
+      :nothing => none
+      :constant => 7
+      :from_x => x
+      :saved_a => a
+    }
+
+    @execute(0xf0 + at, loaded, none)
+  }
+
+  @execute(0xf0 + @setup.moves.size, last, none)
+  @execute(0xfe, a, none)
+  @execute(0xff, none, none)
+}
+
+fn Setup.log(self, side: Side, last: Int) -> Text {
+  var toy = Toy { setup: self, side }
+  toy.execute(0x20, 0, 0)
+  for at, loads in @program + [Loads { a: none, x: none }] {
+    if at == Int(@interrupt_at.of(side)) % (@program.size + 1) { toy.run_handler(last) }
+    toy.execute(at, loads.a, loads.x)
+  }
+
+  toy.lines.join(",")
+}
+
+fn Setup.outcome(self, emulator_loads: Int) -> Text {
+  rules = "state {@state.name}\ninterrupt F0\nreturn pc FF\n{if @is_declared { "writes a LDA" } else { "" }}"
+  map = plain_map(["pc 16 address", "op text kind", "a 8", "x 8"], rules)
+  brief(compare_logs(map, @log(:emulator, emulator_loads), @log(:reference, 8)))
+}
+
+test "a handler may copy and restore registers, though a log only shows their writes" (
+  setup: Setup,
+) {
+  expect setup.outcome(emulator_loads: 8) == "agreed"
+}
+
+test "a value that neither log has shown is still a divergence there" (setup: Setup) {
+  expect setup.outcome(emulator_loads: 9).starts_with("fields [2]")
+}
+
+fn walk(emulator: Str, reference: Str, rules: Str = "") -> Text {
+  fields = ["pc 16 address", "a 16", "x 8", "p 8 flags"]
+  map = plain_map(fields, "state after\ninterrupt F0\nreturn pc FF\n{rules}")
+  brief(compare_logs(map, emulator, reference))
+}
+
+// The handlers' second steps show these. Step 3 loads `a` with 1202, and the flags with `flags`.
+fn shifted(emulator: Str, reference: Str, flags: Str = "0", rules: Str = "") -> Text {
+  (start, load) = ("0 5, 1 1201 ? 0, 2", "3 1202 ? {flags}, 4")
+  walk(
+    "{start}, F0, F1 {emulator}, FF, {load}, 5",
+    "{start}, {load}, F0, F1 {reference}, FF, 5",
+    rules,
+  )
+}
+
+test "only the last value that was shown is a source, whole or by bytes" {
+  expect shifted("1201", "1202") == "agreed" and shifted("C001 1", "C002 2") == "agreed"
+  expect shifted(each("5", "1203"), "1202") == "fields [1] at 5/7"
+}
+
+test "it's still one after a declared write that the log doesn't show" {
+  map = plain_map(
+    ["pc 16 address", "op text kind", "a 8"],
+    "interrupt F0\nreturn pc FF\nwrites a LD",
+  )
+  (start, load) = ("1 NOP 1, 2 LD, 3 NOP", "4 LD, 5 NOP 2, 6 LD, 7 NOP")
+  emulator = "{start}, F0 NOP, FF NOP 1, {load}, 8"
+  expect brief(compare_logs(map, emulator, "{start}, {load}, F0 NOP, FF NOP 2, 8")) == "agreed"
+}
+
+test "it excuses flags only where they're a copy of it" {
+  expect shifted("? ? 0", "? ? 80", flags: "80") == "agreed"
+  expect shifted("1201 ? 0", "1202 ? 4", flags: "80") == "fields [3] at 5/7"
+}
+
+test "a copy is unchecked if the other log has never shown the value" {
+  reference = "1 0, 2, 3, F0, F1 6, FF, 4"
+  expect walk("1 0 5, 2, F0, F1 5, FF, 3, 4", reference) == "unchecked"
+  expect walk("1 0 5, 2, F0, F1 7, FF, 3, 4", reference) == "fields [1] at 4/5"
+}
+
+test "handlers that are entered together only have it as a source if it's timed" {
+  log = "1 0, 2 X, 3, F0, F1 7, F2 X, FF, 4"
+  expect walk(log.replace("X", "1"), log.replace("X", "2"), "timed a when pc 2") == "agreed"
+
+  (emulator, reference) = ("1 1, 2 ?, 3, F0, F1 1, FF", "1 ?, 2 2, 3, F0, F1 2, FF")
+  expect walk(emulator, reference, each("", "timed x when pc 2")) == "fields [1] at 5/5"
+}
