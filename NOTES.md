@@ -129,6 +129,9 @@ The owner has kept the first four as they are, though each makes an exception to
 - A step that changes only omitted bits of a timed value ends their being timed, and not the other bits'.
 - A copy of an inherited value may have the source's omitted bits as its own log showed them, or in both
   logs as one of them did. Bits that are omitted from the copy's own field may be anything.
+- If lines show the state after, the last value that a log showed before a handler is a source of copies even if
+  the handler's first step writes that field. If the other log has never shown the field, a copy is unchecked.
+  In handlers that are entered together, it's only a source if it's timed or an outer one inherited it.
 - The bytes of one copy may come from different inherited values. Text has no bytes to copy.
 - Handlers that begin apart only in omitted bits inherit nothing by that, unless timing accounts for it
   (rule 2). It does if a `value` field is timed in both logs, or if the interrupted code has those bits

@@ -159,9 +159,10 @@ The wait is then folded, and the report says what was passed over. That doesn't 
   `--max-handler` steps (100,000). Shifted handlers begin with different values, so copies of those,
   the offset between their stacks and their flags may differ. The report counts such steps.
 - **Copies.** A value is also a copy if each byte in which it differs is a copy of a byte of an inherited
-  value, the same one in both logs. So a handler may write half of a register pair. If a value differs
-  and can only be a copy of one that a log lacks, whole or by bytes, its step is *unchecked*. Those are
-  counted under "Not compared", and logs that would otherwise agree get exit code 3.
+  value, the same one in both logs. So a handler may write half of a register pair. Where a log doesn't
+  show what a handler began with, the value that it last showed is a source of copies too. If a value
+  differs and can only be a copy of one that a log lacks, whole or by bytes, its step is *unchecked*. Those
+  are counted under "Not compared", and logs that would otherwise agree get exit code 3.
 - **Drift.** A step's cycles are compared when both logs go on to the same place.
 
 ## Limits
@@ -197,6 +198,9 @@ The wait is then folded, and the report says what was passed over. That doesn't 
   copy of an inherited value or of its bytes, only shows once it has another effect.
 - **What a shifted handler works out from an inherited value is a divergence,** as is a copy of less than a
   byte, or of one byte of a stack pointer that has moved since the entry.
+- **A value that a log only last showed excuses copies, and nothing else.** If handlers inherit no other,
+  flags that are set by restoring it are a divergence, and so is the offset between stacks that neither entry
+  shows. And if a step changed it unseen, the old value is taken for the source.
 - **An unchecked step may be right or wrong.** If one log lacks a register, any value looks like a copy
   where the other log's equals what it has in that register. So a handler that only saves that register
   gives exit code 3, and a wrong value there isn't reported as the first divergence.
@@ -293,9 +297,9 @@ unequal in a bit that's neither omitted nor timed in both, and it isn't excused 
   shorter loop several times.
 
 **Proved of handlers.** Working out what they inherit is partly only tested: finding the line that shows what they
-began with, and judging whether a difference there is timed, or is in omitted bits because of timing.
-- Nothing is excused as inherited outside handlers, or in handlers that inherit nothing. An address or a kind
-  never is.
+began with and the values that were last shown, and judging whether a difference there is timed, or is in omitted bits because of timing.
+- Nothing is excused as inherited outside handlers, or in handlers that inherit nothing and have no other
+  source of copies. An address or a kind never is.
 - Shifted handlers inherit each value that they begin with and that differs, unless it isn't timed and the
   interrupted code shows the same value in both logs, before and after them. A value that just one log lacks is
   inherited, and may have been anything.
@@ -305,7 +309,9 @@ began with, and judging whether a difference there is timed, or is in omitted bi
   are as far apart as they were on entry, or if each byte in which it differs looks like a byte of an inherited
   value. It's unchecked just if it can only be a copy of a value that a log lacks.
   A copy's own omitted bits may be anything. Its source's are as each log showed them, or in both as one did.
-- Handlers that aren't shifted only inherit values that they begin with, and that differ. That those are just the
+- The values that the logs last showed are sources of copies, just where they'd be inherited if the handlers
+  began with them. They excuse nothing else, and no flags but a copy of known ones.
+- Handlers that aren't shifted only have values that they begin with or last showed, and that differ. That those are just the
   timed ones, and what an outer handler has inherited, is only tested.
 
 **Proved of reading and packing:**

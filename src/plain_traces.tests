@@ -23,6 +23,7 @@ pub type Trace {
   unread: Deque<Step>,            // A handler's trace has none, since all its steps are in `ahead`.
   ahead: Deque<Marked> = Deque(),
   passed: Int = 0,
+  behind: List<Frozen<Step>> = [],  // All of the log's steps before the next.
   open_handlers: Deque<OpenHandler> = Deque(),  // Outermost first.
   stack_before: Value = :unknown,  // In the last step that was read, outside any that returned.
   latest: Frozen<Step>? = none,  // The last step that was passed, apart from those of handlers.
@@ -131,6 +132,7 @@ pub fn Trace.take_handler(edit self) -> Handler {
     machine: @machine,
     max_handler: @max_handler,
     unread: Deque(),
+    behind: @behind,
     writers: @writers,
   }
 
@@ -149,7 +151,21 @@ pub fn Trace.take_handler(edit self) -> Handler {
   }
 
   start = if is_before { copy entry } else { trace.writers.previous else entry }
-  around = Surroundings { before: @latest, start, entry, resumed }
+  var last_shown = copy start.value
+  for at, field in @machine.fields {
+    if not field.role.is_state or start.values[at].is_known() { continue }
+    earlier = trace.behind.last_where(step => step.values[at].is_known())
+    last_shown.values[at] = earlier?.values[at] else :unknown
+  }
+
+  around = Surroundings {
+    before: @latest,
+    start,
+    last_shown: Frozen.of(last_shown),
+    entry,
+    resumed,
+  }
+
   Handler { around, trace, returns: size is not none }
 }
 
@@ -168,6 +184,7 @@ fn Trace.has(edit self, at: Int) -> Bool {
 fn Trace.pop(edit self) -> Marked {
   marked = @ahead.pop_front() else panic("a step is peeked at before it's passed")
   @passed += 1
+  @behind.push(marked.step)
   @writers.observe(@machine.value, marked.step)
   marked
 }

@@ -11,6 +11,7 @@ pub data Surroundings {
   // The line that shows the values that the handler began with. If lines show the state after their
   // steps, that's the one before the entry, which has what its own step wrote.
   start: Frozen<Step>,
+  last_shown: Frozen<Step>,  // The same, with what its log last showed for any value that it lacks.
   entry: Frozen<Step>,
   resumed: Frozen<Step>?,
 }
@@ -29,10 +30,22 @@ spec fn Surroundings.first_value(self, field: Int) -> Value? {
   }
 }
 
+// As if each handler began with the values that its log last showed.
+fn as_last_shown(around: Both<Surroundings>) -> Both<Surroundings> {
+  Both {
+    emulator: Surroundings { ..around.emulator, start: around.emulator.last_shown },
+    reference: Surroundings { ..around.reference, start: around.reference.last_shown },
+  }
+}
+
 // A field that the two handlers may have begun with different values in.
 data Inherited { field: Int, entered: Both<Value> }
 
-pub type Inheritance { inherited: List<Inherited>, pub readonly is_shifted: Bool }
+pub type Inheritance {
+  inherited: List<Inherited>,
+  sources: List<Inherited>,  // Of copies. They're those, and any values that were only last shown.
+  pub readonly is_shifted: Bool,
+}
 
 // The two handlers began with different values in this field, and may pass those on. Entering them
 // changes the flags and the stack, so there the values on their first lines count too.
@@ -108,6 +121,36 @@ pub fn Inheritance.of(fields: [Field], around: Both<Surroundings>, in_step: [Int
     result.inherited.has(source) == is_inherited(fields, around, in_step, source)
   }
 
+  claim every source: Inherited {
+    result.sources.has(source)
+      == (is_inherited(fields, around, in_step, source)
+        or is_inherited(fields, as_last_shown(around), in_step, source))
+  }
+
+  inherited = inherited_values(fields, around, in_step)
+  shown = if lacks_a_shown_value(around) {
+    inherited_values(fields, as_last_shown(around), in_step)
+  } else {
+    []
+  }
+
+  Inheritance { sources: copy inherited + shown, inherited, is_shifted: true }
+}
+
+fn lacks_a_shown_value(around: Both<Surroundings>) -> Bool {
+  around.emulator.last_shown != around.emulator.start
+    or around.reference.last_shown != around.reference.start
+}
+
+fn inherited_values(
+  fields: [Field],
+  around: Both<Surroundings>,
+  in_step: [Int],
+) -> List<Inherited> {
+  claim every source: Inherited {
+    result.has(source) == is_inherited(fields, around, in_step, source)
+  }
+
   var inherited = List<Inherited>()
   Both { emulator, reference } = around
   for at, field in fields {
@@ -132,7 +175,7 @@ pub fn Inheritance.of(fields: [Field], around: Both<Surroundings>, in_step: [Int
     }
   }
 
-  Inheritance { inherited, is_shifted: true }
+  inherited
 }
 
 // Handlers that the logs enter together only inherit timed values, or what one that they interrupt
@@ -144,14 +187,45 @@ pub fn Inheritance.unshifted(
   outer: Inheritance?,
 ) -> Inheritance? {
   claim if result is some(found) {
-    every source in found.inherited {
-      is_inherited(fields, around, in_step, source)
-        and differ(source.entered.emulator, source.entered.reference)
-        and (outer is not none or begin_timed_apart(fields, around, source.field))
-    }
+    (every source in found.inherited { is_passed_on(fields, around, in_step, outer, source) })
+      and every source in found.sources {
+        is_passed_on(fields, around, in_step, outer, source)
+          or is_passed_on(fields, as_last_shown(around), in_step, outer, source)
+      }
   }
 
-  inherited = Inheritance.of(fields, around, in_step).inherited.filter(source => {
+  inherited = passed_on(fields, around, in_step, outer)
+  shown = if lacks_a_shown_value(around) {
+    passed_on(fields, as_last_shown(around), in_step, outer)
+  } else {
+    []
+  }
+
+  sources = copy inherited + shown
+  if sources.is_empty() { none } else { Inheritance { inherited, sources, is_shifted: false } }
+}
+
+spec fn is_passed_on(
+  fields: [Field],
+  around: Both<Surroundings>,
+  in_step: [Int],
+  outer: Inheritance?,
+  source: Inherited,
+) -> Bool {
+  is_inherited(fields, around, in_step, source)
+    and differ(source.entered.emulator, source.entered.reference)
+    and (outer is not none or begin_timed_apart(fields, around, source.field))
+}
+
+fn passed_on(
+  fields: [Field],
+  around: Both<Surroundings>,
+  in_step: [Int],
+  outer: Inheritance?,
+) -> List<Inherited> {
+  claim every source in result { is_passed_on(fields, around, in_step, outer, source) }
+
+  inherited_values(fields, around, in_step).filter(source => {
     excuse = outer?.excuse(fields, source.field, at => Both {
       emulator: around.emulator.began_with(at),
       reference: around.reference.began_with(at),
@@ -160,8 +234,6 @@ pub fn Inheritance.unshifted(
     differ(source.entered.emulator, source.entered.reference)
       and (begin_timed_apart(fields, around, source.field) or excuse == :inherited)
   })
-
-  if inherited.is_empty() { none } else { Inheritance { inherited, is_shifted: false } }
 }
 
 pub fn Inheritance.has(self, field: Int) -> Bool { @inherited.any(source => source.field == field) }
@@ -191,8 +263,9 @@ pub spec fn Inheritance.accounts_for(
   values_of: fn(Int) -> Both<Value>,
 ) -> Bool {
   match fields.get(field)?.role {
-    some(:flags) => @inherited.size > 0
-    some(:value | :stack) => could_be_copy(fields, field, values_of(field), @inherited, false)
+    some(:flags) =>
+      @inherited.size > 0 or could_be_copy(fields, field, values_of(field), @sources, true)
+    some(:value | :stack) => could_be_copy(fields, field, values_of(field), @sources, false)
       or any source in @inherited { has_stack_offset(fields, field, values_of, source) }
     else => false
   }
@@ -207,8 +280,9 @@ pub spec fn Inheritance.vouches_for(
   values_of: fn(Int) -> Both<Value>,
 ) -> Bool {
   match fields.get(field)?.role {
-    some(:flags) => @inherited.size > 0
-    some(:value | :stack) => could_be_copy(fields, field, values_of(field), @inherited, true)
+    some(:flags) =>
+      @inherited.size > 0 or could_be_copy(fields, field, values_of(field), @sources, true)
+    some(:value | :stack) => could_be_copy(fields, field, values_of(field), @sources, true)
       or any source in @inherited { has_stack_offset(fields, field, values_of, source) }
     else => false
   }
@@ -327,30 +401,30 @@ pub fn Inheritance.excuse(
   claim (result is some(:inherited)) == @vouches_for(fields, field, values_of)
 
   // Handlers that began alike are excused nothing.
-  claim if @inherited.is_empty() { result is none }
+  claim if @inherited.is_empty() and @sources.is_empty() { result is none }
 
   // Nor is a register that differs in a byte that's new, unless it has what the stack pointers
   // hold.
   claim if result is not none and fields[field].role is :value {
-    has_no_new_byte(fields, field, values_of(field), @inherited) or any source in @inherited {
-      could_be(
-        fields[field].omitted | omitted_in(fields, source.field),
-        values_of(field),
-        source.entered,
-      )
-        or (fields.get(source.field)?.role == :stack
-          and has_no_unknown(values_of(field))
-          and has_no_unknown(values_of(source.field))
-          and could_be(fields[field].omitted, values_of(field), values_of(source.field)))
-    }
+    has_no_new_byte(fields, field, values_of(field), @sources)
+      or any source in @inherited + @sources {
+        could_be(
+          fields[field].omitted | omitted_in(fields, source.field),
+          values_of(field),
+          source.entered,
+        )
+          or (fields.get(source.field)?.role == :stack
+            and has_no_unknown(values_of(field))
+            and has_no_unknown(values_of(source.field))
+            and could_be(fields[field].omitted, values_of(field), values_of(source.field)))
+      }
   }
 
   if not fields[field].role.is_state { return none }
 
   // Moving any inherited value about may set flags.
-  if fields[field].role is :flags {
-    return if @inherited.is_empty() { none } else { :inherited }
-  }
+  is_flags = fields[field].role is :flags
+  if is_flags and not @inherited.is_empty() { return :inherited }
 
   now = values_of(field)
   has_offset = @inherited.any(source => {
@@ -358,8 +432,9 @@ pub fn Inheritance.excuse(
       and is_stack_copy(fields, field, now, values_of(source.field), source)
   })
 
-  if has_offset or may_be_copy(fields, field, now, @inherited, is_sure: true) { return :inherited }
-  if may_be_copy(fields, field, now, @inherited, is_sure: false) { :unchecked } else { none }
+  if has_offset or may_be_copy(fields, field, now, @sources, is_sure: true) { return :inherited }
+  if is_flags or not may_be_copy(fields, field, now, @sources, is_sure: false) { return none }
+  :unchecked
 }
 
 inline fn may_be_copy(

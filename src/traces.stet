@@ -309,7 +309,8 @@ pub fn Trace.take_handler(edit self) -> Handler {
   }
 
   start = if is_before { copy entry } else { trace.writers.previous else entry }
-  around = Surroundings { before, start, entry, resumed }
+  last_shown = trace.writers.filled_in(start)
+  around = Surroundings { before, start, last_shown, entry, resumed }
   Handler { around, trace, returns: size is not none }
 }
 

@@ -1,4 +1,4 @@
-// Remembers which step of a log last wrote each field.
+// Remembers which step of a log last wrote each field, and the value that the log last showed.
 import ./fields { Step }
 import ./maps { Machine }
 import ./selections { Selection }
@@ -16,13 +16,28 @@ pub data Write {
 // The latest value that the log showed, and the line that showed it.
 type Track { value: Value = :unknown, line: Int = 0, write: Write? = none }
 
-pub type Writers { tracks: List<Track>, pub readonly previous: Frozen<Step>? = none }
+pub type Writers {
+  tracks: List<Track>,
+  shown: List<Value>,  // Unlike a track's value, these outlast a write that the log doesn't show.
+  pub readonly previous: Frozen<Step>? = none,
+}
 
 pub fn Writers.new(machine: Machine) -> Writers {
-  Writers { tracks: machine.fields.map(_ => Track {}) }
+  Writers { tracks: machine.fields.map(_ => Track {}), shown: machine.fields.map(_ => :unknown) }
 }
 
 pub fn Writers.last_write(self, field: Int) -> Write? { @tracks[field].write }
+
+// The step, with the last value that was shown in place of each that it lacks.
+pub fn Writers.filled_in(self, take step: Frozen<Step>) -> Frozen<Step> {
+  for at, value in @shown {
+    if value.is_known() and not step.values[at].is_known() {
+      step.edit_value(filled => { filled.values[at] = value })
+    }
+  }
+
+  step
+}
 
 // Takes the log's next step into account.
 pub fn Writers.observe(edit self, machine: Machine, step: Frozen<Step>) {
@@ -38,9 +53,10 @@ pub fn Writers.observe(edit self, machine: Machine, step: Frozen<Step>) {
   declared = if author is some(by) { machine.fields_written_by(by.value) } else { [] }
   for at, field in machine.fields {
     if not field.role.is_state { continue }
+    value = step.values[at]
+    if value.is_known() { @shown[at] = value }
     edit track = @tracks[at]
     if track.line == step.line { continue }  // `look_past_handler` has dealt with it.
-    value = step.values[at]
     if author is some(by) {
       if declared.has(at) or machine.is_marked(by.value, at) {
         track = Track { write: Write { by, replaced: track.value } }
