@@ -108,6 +108,8 @@ The owner has kept the first four as they are, though each makes an exception to
   changed, that's a divergence.
 - A handler that saves and restores a value isn't named as its writer. But if lines show the state
   before, its return is named for flags or a stack pointer that the step just before it changed too.
+- If handlers come in a row, both the previous one's return and the interrupted code's step count as the step
+  just before the last interrupt. Only the last return is named beside it.
 - The finding is printed at once. The rest of both logs is then read, only to count its lines.
 - A marked step whose field is unknown begins nothing and ends nothing. If lines lack a timed field, a
   change is judged from the last value that was shown.

@@ -163,6 +163,15 @@ The wait is then folded, and the report says what was passed over. That doesn't 
   show what a handler began with, the value that it last showed is a source of copies too. If a value
   differs and can only be a copy of one that a log lacks, whole or by bytes, its step is *unchecked*. Those
   are counted under "Not compared", and logs that would otherwise agree get exit code 3.
+- **Returns.** If a log's diverging step comes straight after a return, and the last write is given as the
+  step just before that interrupt, the logs can't say which of the two is at fault. So the return is named
+  too, for `flags`, `stack` or a field that it's declared to write, whether or not it's shifted:
+
+      Last write of p
+        emulator   line 1 (8000 STA)  20 -> 24
+        reference  none seen          20 since it was first logged
+        The emulator's return at line 3 (F001 RTI) may have written it instead.
+
 - **Drift.** A step's cycles are compared when both logs go on to the same place.
 
 ## Limits
@@ -204,6 +213,8 @@ The wait is then folded, and the report says what was passed over. That doesn't 
 - **An unchecked step may be right or wrong.** If one log lacks a register, any value looks like a copy
   where the other log's equals what it has in that register. So a handler that only saves that register
   gives exit code 3, and a wrong value there isn't reported as the first divergence.
+- **A return is only named beside that step if the logs diverge straight after it.** If they don't show the
+  field until later, or it's another field that `writes` doesn't declare, a return's fault can be missed.
 - **Flags that are blank when clear need a `chars` range of just their width.** Anywhere else such a
   line is refused, or its flags are unknown if all are blank, and a blank column shifts those after it.
   A log that leaves clear flags out, and so moves the others, is misread in such a range.

@@ -502,9 +502,14 @@ fn Walk.divergence_here(self, edit traces: Both<Trace>, edit level: Level) -> Di
   steps = try next_pair(edit traces)
   emulator = traces.emulator.writers_after(steps.emulator)
   reference = traces.reference.writers_after(steps.reference)
-  suspects = @differing(steps, level).map(field => Suspect {
-    field,
-    writes: Both { emulator: emulator.last_write(field), reference: reference.last_write(field) },
+  suspects = @differing(steps, level).map(field => {
+    writes = Both { emulator: emulator.last_write(field), reference: reference.last_write(field) }
+    returns = Both {
+      emulator: traces.emulator.other_writer(field, writes.emulator),
+      reference: traces.reference.other_writer(field, writes.reference),
+    }
+
+    Suspect { field, writes, returns }
   })
 
   latest = level.history.latest(context_steps)

@@ -21,8 +21,8 @@ pub data Divergence {
   ran_out: Side? = none,  // The log that went into a wait at these steps, and ended in it.
 }
 
-// A field that differs, and what last wrote it in each log.
-pub data Suspect { field: Int, writes: Both<Write?> }
+// A field that differs, what last wrote it in each log, and any return that may have instead.
+pub data Suspect { field: Int, writes: Both<Write?>, returns: Both<Frozen<Step>?> }
 
 // A field that differs as timed at a divergence, and the lines of the marked steps that wrote it.
 pub data Lead { field: Int, origins: Both<Int> }

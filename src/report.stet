@@ -112,7 +112,15 @@ fn last_writes(machine: Machine, steps: Pair, suspect: Suspect) -> Text {
     }
   })
 
-  section("Last write of {field.name}", unicode.format_table(rows, []))
+  var text = unicode.format_table(rows, [])
+  for side in Side.all {
+    step = suspect.returns.of(side) else continue
+    text.add(
+      "The {side.name}'s return at {describe(machine, step.value)} may have written it instead.\n"
+    )
+  }
+
+  section("Last write of {field.name}", text)
 }
 
 fn writer(machine: Machine, write: Write) -> Text {

@@ -13,7 +13,7 @@ import ./shifts { Surroundings }
 import ./tallies { Tally }
 import ./tapes { Tape }
 import ./values { Value, differ }
-import ./writers { Writers }
+import ./writers { Return, Write, Writers }
 
 // A handler is taken out with a copy of all that's inside it, and compared by a recursive call. So
 // any that are nested deeper than this are compared like other code.
@@ -43,6 +43,7 @@ pub type Trace {
   brackets: Brackets,
   latest: Frozen<Step>? = none,  // The last step that was passed, apart from those of handlers.
   writers: Writers,
+  returned: (Int, Return)? = none,  // Of the last handler that was taken, with the index after it.
   observed: Int,  // `latest` and `writers` only cover the steps before this one. See `catch_up`.
   // The entry of a handler that was taken though its end is out of reach. Nothing follows that.
   pub readonly lost_in: Frozen<Step>? = none,
@@ -195,6 +196,16 @@ pub fn Trace.writers_after(edit self, next: Frozen<Step>) -> Writers {
   writers
 }
 
+// The return that the next step comes straight after, if that may have made the write instead.
+pub fn Trace.other_writer(self, field: Int, write: Write?) -> Frozen<Step>? {
+  (end, last) = try @returned
+  if end == @passed and last.may_have_made(@machine.value, field, try write) {
+    last.by
+  } else {
+    none
+  }
+}
+
 // The handler's address, if the step at this position enters one.
 pub fn Trace.interrupt(edit self, at: Int = 0) -> u64? {
   if not @has(at) or @mark(at) is :plain { return none }
@@ -299,6 +310,11 @@ pub fn Trace.take_handler(edit self) -> Handler {
   @catch_up()
   @latest = before
 
+  if size is not none and @writers.previous is some(by) {
+    lines_before = [before?.line, trace.writers.previous?.line].filter_map(line => line)
+    @returned = (@passed, Return { by, lines_before })
+  }
+
   if size is none and @has(0) { @lost_in = entry }
   resumed = @line_at(0)
   trace.resumed = resumed
@@ -348,6 +364,7 @@ fn Trace.excerpt(self, count: Int) -> Trace {
     landmarks,
     brackets: Brackets.new(@max_handler),
     writers: @writers,
+    returned: @returned,
   }
 }
 

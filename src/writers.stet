@@ -13,6 +13,18 @@ pub data Write {
   uncertain_since: Int? = none,
 }
 
+// A handler's last step, and the lines of the steps just before its interrupt. There are two of
+// those if it came straight after another handler: that one's return, and the interrupted code's
+// step.
+pub data Return { by: Frozen<Step>, lines_before: List<Int> }
+
+// Whether the return may have made a write that's put down to the step before its interrupt.
+pub fn Return.may_have_made(self, machine: Machine, field: Int, write: Write) -> Bool {
+  @lines_before.has(write.by.line)
+    and (machine.fields[field].role is :flags | :stack
+      or machine.fields_written_by(@by.value).has(field))
+}
+
 // The latest value that the log showed, and the line that showed it.
 type Track { value: Value = :unknown, line: Int = 0, write: Write? = none }
 
