@@ -40,6 +40,9 @@ const label_padding = ascii_set(" \t=:\"")
 const token_bytes =
   ascii_set_where(c => c.is_letter() or c.is_digit() or c is '$' | '-' | '.' | '?' | '_' | ':')
 
+// Those of a word or a number that has no label, and may be one itself.
+const loose_bytes = token_bytes.without(":")
+
 pub fn Span.of(self, line: [u8]) -> [u8] { line[@from..@to] }
 
 pub fn Layout.has_header(self) -> Bool {
@@ -232,12 +235,12 @@ pub fn Layout.cuts_short(self, line: [u8], token: Span) -> Bool {
 // if there's no value or no mark.
 pub fn after_mark(line: [u8], token: Span) -> Span? {
   if token.from == token.to or (try line.get(token.to)).is_space() { return none }
-  from = token.to + (line.decode_char(token.to)?.1 else 1)
-  var to = from
-  while line.decode_char(to) is some((char, size))
-      and char != ':'
-      and (token_bytes.has(line[to]) or unicode.is_letter(char)) {
-    to += size
+  from = token.to + if line[token.to] < 0x80 { 1 } else { line.decode_char(token.to)?.1 else 1 }
+  var to = line.skip(from, loose_bytes)
+  while (line.get(to) else 0) >= 0x80
+      and line.decode_char(to) is some((char, size))
+      and unicode.is_letter(char) {
+    to = line.skip(to + size, loose_bytes)
   }
 
   Span { from, to }

@@ -151,7 +151,7 @@ fn Draft.keep_columns(edit self, layout: Layout, end: Int) {
 fn Draft.keep_whole(edit self, layout: Layout, token: Span) {
   rest = layouts.after_mark(@line, token) else return
   if layout.cuts_short(@line, token) { return }
-  if layouts.is_loose_word(@line, rest) { return @keep_columns(layout, token.to + 1) }
+  if layouts.is_loose_word(@line, rest) { return @keep_unquoted(layout, token.to) }
 
   for at in rest.from..min(rest.to + 1, @line.size) {
     if not letters_and_digits.has(@line[at]) {
@@ -162,10 +162,23 @@ fn Draft.keep_whole(edit self, layout: Layout, token: Span) {
   }
 }
 
-// Before `end`, the delimiter can be neither added nor taken away. A space stands for any blank,
-// since the others are always pinned.
-fn Draft.keep_delimiters(edit self, delimiter: u8, end: Int) {
-  for at in 0..min(end, @line.size) {
+// The separator here still parts two columns. It would take a quote on each side to change that, so
+// if the line has none, they're only kept out of the side where that narrows fewer bytes.
+fn Draft.keep_unquoted(edit self, layout: Layout, at: Size) {
+  if @line.has('"') { return @keep_columns(layout, at + 1) }
+  before = @classes[..at].count(class => class.has('"'))
+  after = @classes[at..].count(class => class.has('"'))
+  if before <= after {
+    @keep_delimiters('"', at)
+  } else {
+    @keep_delimiters('"', @line.size, start: at)
+  }
+}
+
+// From `start` up to `end`, the delimiter can be neither added nor taken away. A space stands for
+// any blank, since the others are always pinned.
+fn Draft.keep_delimiters(edit self, delimiter: u8, end: Int, start: Size = 0) {
+  for at in start..min(end, @line.size) {
     if not @classes[at].has(delimiter) { continue }
     narrower = [visible, letters_and_digits].first_where(class => {
       @is_free[at]

@@ -56,6 +56,13 @@ test "the value of a label that follows an empty one may change" {
   expect fits(classes, "8004 A: B:7F\n")
 }
 
+test "an operand may change beside values that bare columns follow, but can't put them in quotes" {
+  layout = Layout { ..layout_of([:after("A:"), :after("X:")]), separator: ',' }
+  classes = shape_of(layout, "A:01,LDA #$FF,X:02,12\n")
+  expect fits(classes, "A:01,STA ($1),X:02,34\n")
+  expect not fits(classes, "A:01,\"DA #$FF,X:02,1\"\n")
+}
+
 // These are few, so that a changed byte often makes a label, a delimiter or an ignored line.
 const alphabet = "AAP1:, \t\"#_=()+"
 
