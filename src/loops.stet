@@ -83,15 +83,31 @@ spec fn are_as_they_began(
   later_start: Step,
   later: Step,
 ) -> Bool {
+  claim if result { is_from_either(fields, field, later_start, earlier, later) }
+
   (some(a), some(b)) = (earlier.values.get(field), later.values.get(field)) else return false
   role = fields.get(field)?.role
   same: u64 = if role == :flags and a is :number(x) and b is :number(y) { ~(x ^ y) } else { 0 }
   left_out = same | timed.bits_of(fields, later.values, field)
+  proof if a is :number(x)
+      and b is :number(y)
+      and later_start.values.get(field) is some(:number(began)) {
+    bits_are_from_either(began, x, y, timed.bits_of(fields, later.values, field))
+  }
+
   role is some(:value | :flags | :stack)
     and earlier_start.values.get(field) is some(a_began)
     and later_start.values.get(field) is some(b_began)
     and timed.is_alike(left_out, a_began, a)
     and timed.is_alike(left_out, b_began, b)
+}
+
+proof fn bits_are_from_either(began: u64, earlier: u64, now: u64, timed_bits: u64) {
+  spec left_out = ~(earlier ^ now) | timed_bits
+  claim if left_out == u64.max_value() { earlier | timed_bits == now | timed_bits } by bits
+  claim if began | left_out == now | left_out {
+    (now ^ began) & (now ^ earlier) & ~timed_bits == 0
+  } by bits
 }
 
 // What isn't timed in the step's value is as in `start` or in `earlier`. Numeric flags may have
@@ -112,7 +128,8 @@ spec fn is_from_either(
       and (now ^ x) & (now ^ y) & ~timed.bits_of(fields, step.values, field) == 0)
 }
 
-// It's a loop that either changes nothing, or is the work that was just compared over again.
+// It's a loop that ends with the values that it began with, and either changes nothing on the way
+// or is the work that was just compared over again.
 spec fn is_spare(
   machine: Machine,
   history: Deque<Pair>,
@@ -124,6 +141,7 @@ spec fn is_spare(
   start = history[history.size - 1].of(side).value
   is_still = every step in pass { changes_nothing(machine.fields, start, step.value) }
   is_loop(machine, start, pass, next)
+    and changes_nothing(machine.fields, start, pass[pass.size - 1].value)
     and (is_still or was_just_compared(machine, history, side, pass))
 }
 
@@ -298,6 +316,7 @@ pub fn adds_nothing(
   next: Frozen<Step>?,
 ) -> Bool {
   require pass.size > 0
+  claim result == is_spare(machine, history, side, pass, next)
 
   if history.is_empty() { return false }
   start = history[history.size - 1].of(side).value

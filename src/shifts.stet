@@ -46,6 +46,7 @@ pub type Inheritance {
   sources: List<Inherited>,  // Of copies. They're those, and any values that were only last shown.
   pub readonly is_shifted: Bool,
 }
+  claim every source in @inherited { @sources.has(source) }
 
 // The two handlers began with different values in this field, and may pass those on. Entering them
 // changes the flags and the stack, so there the values on their first lines count too.
@@ -320,6 +321,14 @@ spec fn could_be_copy(
   sources: [Inherited],
   is_sure: Bool,
 ) -> Bool {
+  opaque
+
+  claim if result {
+    has_no_new_byte(fields, field, now, sources) or any source in sources {
+      could_be(omitted_in(fields, field) | omitted_in(fields, source.field), now, source.entered)
+    }
+  }
+
   own = omitted_in(fields, field)
   is_whole = any source in sources {
     now == source.entered
@@ -401,23 +410,22 @@ pub fn Inheritance.excuse(
   claim (result is some(:inherited)) == @vouches_for(fields, field, values_of)
 
   // Handlers that began alike are excused nothing.
-  claim if @inherited.is_empty() and @sources.is_empty() { result is none }
+  claim if @sources.is_empty() { result is none }
 
   // Nor is a register that differs in a byte that's new, unless it has what the stack pointers
   // hold.
   claim if result is not none and fields[field].role is :value {
-    has_no_new_byte(fields, field, values_of(field), @sources)
-      or any source in @inherited + @sources {
-        could_be(
-          fields[field].omitted | omitted_in(fields, source.field),
-          values_of(field),
-          source.entered,
-        )
-          or (fields.get(source.field)?.role == :stack
-            and has_no_unknown(values_of(field))
-            and has_no_unknown(values_of(source.field))
-            and could_be(fields[field].omitted, values_of(field), values_of(source.field)))
-      }
+    has_no_new_byte(fields, field, values_of(field), @sources) or any source in @sources {
+      could_be(
+        fields[field].omitted | omitted_in(fields, source.field),
+        values_of(field),
+        source.entered,
+      )
+        or (fields.get(source.field)?.role == :stack
+          and has_no_unknown(values_of(field))
+          and has_no_unknown(values_of(source.field))
+          and could_be(fields[field].omitted, values_of(field), values_of(source.field)))
+    }
   }
 
   if not fields[field].role.is_state { return none }

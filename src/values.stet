@@ -130,6 +130,7 @@ pub spec fn lacks_letters(token: [u8], notation: Notation, width: Width) -> Bool
 pub spec fn Reading.is_of(self, magnitude: Int, is_negative: Bool, width: Width) -> Bool {
   kept = magnitude % (1 << width)
   @value is :number(number)
+    and not @is_cut_short
     and if is_negative {
       number == ((1 << width) - kept) % (1 << width) and @is_cut == (magnitude > 1 << (width - 1))
     } else {
@@ -178,8 +179,8 @@ pub fn read_bits(range: [u8], width: Width) -> Reading? {
   require range.size <= width
 
   // Each flag is read at its own bit.
-  claim if result is some(Reading { value: :number(number), is_cut, .. }) {
-    not is_cut and every bit in 0..64 {
+  claim if result is some(Reading { value: :number(number), is_cut, is_cut_short }) {
+    not is_cut and not is_cut_short and every bit in 0..64 {
       (((number >> bit) & 1) == 1) == (range.get(width - 1 - bit) is some('A'..='Z' | '1'))
     }
   }
