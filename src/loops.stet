@@ -60,6 +60,8 @@ spec fn was_just_compared(
   if not 0 < pass.size <= history.size { return false }
   first = history.size - pass.size
   start = history[history.size - 1].of(side).value
+
+  // Then its own first line shows what the earlier pass began with.
   is_entered_here = first == 0
     or (machine.state is :before
       and not is_same_place(machine, history[first - 1].of(side).value, start))

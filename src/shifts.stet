@@ -491,6 +491,15 @@ fn may_have_byte(fields: [Field], own: u64, now: Both<Value>, source: Inherited)
 
 // There are none unless both values are numbers.
 inline fn differing_bits(left_out: u64, pair: Both<Value>) -> u64 {
+  claim if pair is Both { emulator: :number(x), reference: :number(y) } {
+    every bit in 0..64 {
+      ((result >> bit) & 1 == 1)
+        == ((left_out >> bit) & 1 == 0 and (x >> bit) & 1 != (y >> bit) & 1)
+    }
+  } else {
+    result == 0
+  }
+
   Both { emulator: :number(a), reference: :number(b) } = pair else return 0
   (a ^ b) & ~left_out
 }
@@ -498,9 +507,22 @@ inline fn differing_bits(left_out: u64, pair: Both<Value>) -> u64 {
 // Places count from the lowest byte.
 type Place = Int where 0 <= it < 8
 
-inline fn byte_of(number: u64, place: Place) -> u64 { (number >> (8 * place)) & 0xff }
+inline fn byte_of(number: u64, place: Place) -> u64 {
+  claim result == u64(number.le_bytes()[place])
+
+  (number >> (8 * place)) & 0xff
+}
 
 inline fn bytes_of(pair: Both<Value>, place: Place) -> Both<Value> {
+  claim every side: Side {
+    result.of(side)
+      == if pair.of(side) is :number(whole) {
+        Value.number(byte_of(whole, place))
+      } else {
+        :unknown
+      }
+  }
+
   Both { emulator: byte_in(pair.emulator, place), reference: byte_in(pair.reference, place) }
 }
 
