@@ -1,13 +1,11 @@
 # Notes
 
 ## Open questions about the spec
-- Should a loop that changes only omitted bits be folded? The ticket for `omit` only speaks of differences
-  between the logs, so rules 3 and 13 stand. It isn't folded, and an extra pass of it is a divergence.
-- Should `return` and `timed ... when` look past omitted bits? They match a line's whole value, as before,
-  since otherwise steps that weren't marked would be timed (rule 14). A map can list each log's value.
-- May an answer for timed values change, to keep rule 2? If a handler's marked step happens to read the
-  very value that it goes on to restore, that stays timed in just its log. A wait's first pass may then be
-  folded for the other log's interrupt, which causes a false divergence. It's left, because of rule 19.
+- Should a value that a log only last showed excuse flags, as an inherited one does? The ticket makes it a source
+  of copies and leaves the rest as it was, so it doesn't. If nothing else is inherited, flags that are set by
+  restoring it are a divergence (rule 2), and a real fault in them is still found (rule 22).
+- Should a first pass that keeps half of a register pair be repeated by the next (rule 20)? The ticket only takes
+  numeric `flags` bit by bit, so it isn't.
 
 ## Rules that must always hold
 1. A value that really differs is never passed over, and I'm shown the first one.
@@ -27,11 +25,13 @@
 14. Only a step that I marked can begin a difference that's passed over as timed, and I'm told of every field
     in which one was.
 15. A wait that changes only timed values is folded like any other.
-16. A map with no `timed` line gives the same answers as it did before there were any, as fast.
+16. A map with no `timed` line gives the same answers as it did before there were any, as fast. That never
+    forbids mending a wrong answer.
 17. A difference between the logs in omitted bits is never a divergence, and isn't counted as timed,
     inherited or unchecked.
 18. I'm always told which bits were omitted.
-19. A map with no `omit` line gives the same answers as it did before there were any, as fast.
+19. A map with no `omit` line gives the same answers as it did before there were any, as fast. That never
+    forbids mending a wrong answer.
 20. What a wait's first pass only keeps from before the loop never makes a longer wait a divergence, unless
     a log lacks a field.
 21. I'm told whenever one mark cuts a word or number from a labelled value, unless that's another label or
@@ -39,16 +39,19 @@
 22. In a handler, a real difference that nothing inherited accounts for is still a divergence.
 
 ## Other rules
-The owner has kept the first four as they are, though each makes an exception to the rules above.
+The owner has kept the first six as they are, though each makes an exception to the rules above.
 - Where both logs have a pass, the shorter is the wait. That holds even if it's a trip round the main
   loop, and the other is a wait with a long pause (rules 2 and 8).
 - A main loop in which nothing has to wait may have a round folded in both logs, around a shifted
   interrupt. If the log that's then a round ahead leaves the loop before the other reaches a wrong value,
   the divergence is reported where it leaves (rules 1 and 9).
 - If a log has only one poll that fails, and that changes a field which the other log lacks, the other's
-  longer wait is a divergence. Rarely, so it is after polls were folded up to an interrupt (rules 2 and 5).
+  longer wait is a divergence. So it is with two, if the first pass keeps something in that field from before
+  the loop, and rarely after polls were folded up to an interrupt (rules 2 and 5).
 - If a shifted handler doesn't restore a register, the steps between the two interrupts differ, and
   that's a divergence (rule 2).
+- A loop that changes only omitted bits isn't folded, and an extra pass of it is a divergence (rules 3 and 17).
+- `return` and `timed ... when` match a line's whole value, with any omitted bits (rules 14 and 17).
 - Only the low bits of a number that's wider than its field count, and the report names the first such
   line of each field.
 - A loop in a log that lacks a field is folded unless the other log shows the field changing in it. A

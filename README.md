@@ -199,8 +199,9 @@ The wait is then folded, and the report says what was passed over. That doesn't 
   the loop has been folded in the other log before. And if the other log has stopped counting and gone
   round without a new value, the loop is a wait again.
 - **One failed poll can look like counting.** A wait in a log that lacks a field is a divergence if the
-  other log has only one poll that fails, and that changes the field. Rarely, folding the other log's
-  polls up to an interrupt has the same effect.
+  other log has only one poll that fails, and that changes the field. So it is with two, if the first pass
+  keeps something in that field from before the loop. Rarely, folding the other log's polls up to an
+  interrupt has the same effect.
 - **A shifted handler that doesn't restore a register causes a divergence,** in the steps between the
   two interrupts, though the cause is timing alone.
 - **What shifted handlers inherit is excused.** A real fault in their flags, or one that looks like a
@@ -284,8 +285,8 @@ unequal in a bit that's neither omitted nor timed in both, and it isn't excused 
 - No pair that's counted as compared really differs, apart from the divergence itself. Both logs have the same
   number of compared steps, and each field that's unknown in one is counted as unknown.
 - A divergence blames just the fields that really differ in its two steps, and there's at least one.
-- Outside handlers that inherit values, each field that's passed over as timed is noted at that moment. That
-  the note is kept for the report is only tested, as are its count and first step.
+- Outside handlers that inherit values or have sources of copies, each field that's passed over as timed is
+  noted at that moment. That the note is kept for the report is only tested, as are its count and first step.
 - Exit code 0 is only given if both logs were loaded to their ends with no unreadable line, no pair differed,
   no step was counted as anything but compared or folded, and none is noted as unchecked. An unchecked step is
   always noted, but their number is only tested.
@@ -307,8 +308,9 @@ unequal in a bit that's neither omitted nor timed in both, and it isn't excused 
   Counting in passes that are still ahead or in omitted bits is only tested, and so is a pass that goes round a
   shorter loop several times.
 
-**Proved of handlers.** Working out what they inherit is partly only tested: finding the line that shows what they
-began with and the values that were last shown, and judging whether a difference there is timed, or is in omitted bits because of timing.
+**Proved of handlers.** Working out what they inherit is partly only tested: finding the line that shows what
+they began with and the values that were last shown, and judging whether a difference there is timed, or is in
+omitted bits because of timing.
 - Nothing is excused as inherited outside handlers, or in handlers that inherit nothing and have no other
   source of copies. An address or a kind never is.
 - Shifted handlers inherit each value that they begin with and that differs, unless it isn't timed and the
@@ -320,10 +322,10 @@ began with and the values that were last shown, and judging whether a difference
   are as far apart as they were on entry, or if each byte in which it differs looks like a byte of an inherited
   value. It's unchecked just if it can only be a copy of a value that a log lacks.
   A copy's own omitted bits may be anything. Its source's are as each log showed them, or in both as one did.
-- The values that the logs last showed are sources of copies, just where they'd be inherited if the handlers
-  began with them. They excuse nothing else, and no flags but a copy of known ones.
-- Handlers that aren't shifted only have values that they begin with or last showed, and that differ. That those are just the
-  timed ones, and what an outer handler has inherited, is only tested.
+- For shifted handlers, the values that the logs last showed are sources of such copies too, just where they'd
+  be inherited if the handlers began with them. They excuse nothing else, and no flags but a copy of known ones.
+- Handlers that aren't shifted only have sources that they begin with or that were last shown, and that differ.
+  That those are just the timed ones, and what an outer handler has inherited, is only tested.
 
 **Proved of reading and packing:**
 - A token is read as the low bits of the number that it spells, in each notation, and is said to be
@@ -341,9 +343,9 @@ began with and the values that were last shown, and judging whether a difference
 
 **Only tested:**
 - Getting from a file to loaded steps: the map, finding where tokens begin and end, that they're in the same
-  places in every line that fits a stencil, a stencil's cycle counts, its notice of cut numbers,
-  storing the numbers that it doesn't read as hex, handing its rows to a batch, and sharing the
-  reading among cores. The tests compare these with plain versions, on generated logs and on every
+  places in every line that fits a stencil, the note on a mark that cuts one short, a stencil's cycle counts,
+  its notice of cut numbers, storing the numbers that it doesn't read as hex, handing its rows to a batch, and
+  sharing the reading among cores. The tests compare these with plain versions, on generated logs and on every
   one-byte change to a few lines.
 - That the search for a wait offers every pass to be judged, beside the right earlier steps, and
   whether a pass before an interrupt is work. So rules 8 and 9 in [NOTES.md](NOTES.md) are only
@@ -351,12 +353,15 @@ began with and the values that were last shown, and judging whether a difference
 - Following what's timed through a log. It's proved of a single step that only a marked one makes bits
   timed, and of a return that it only gives back bits that were timed and have their old value. Finding
   the marked steps and the changes is tested against a plain version, and handlers by examples.
+- That a wait is found and folded whatever its first pass keeps from before it.
 - That a wait which changes only timed values is found and folded, and the notes on timed values.
 - Finding handlers and pairing them, whether they're shifted, and when an interrupt is too late.
 - That the lines which aren't compared or folded are each counted under the right reason.
-- The last writer, drift and the report, including that it tells of omitted bits and shows them clear.
+- The last writer and any return that's named beside it, drift and the report, including that it tells of
+  omitted bits and shows them clear.
 
 Those tests include a toy console, one with timed waits and a short polling loop, which are all run with
-generated timing and planted faults, the consoles with bits omitted too, waits whose polls can't be
-compared, loops that count unseen, logs that are cut off at each line, logs of two and ten million lines,
-deep nests of handlers, and a `--max-loop` larger than the logs.
+generated timing and planted faults, the consoles with bits omitted too, waits whose polls can't be compared,
+waits with any first pass, handlers that copy bytes or values that were last shown, faulty returns, labelled
+values with marks, loops that count unseen, logs that are cut off at each line, logs of two and ten million
+lines, deep nests of handlers, and a `--max-loop` larger than the logs.

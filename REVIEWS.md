@@ -1,5 +1,9 @@
 # Reviews
 
+Bugs 1, 2, 7, 9 and 10 have since been mended, as far as README.md says. Of those, a number that a mark cuts
+is only noted (1), a log that lacks a field keeps its limits (7), and a copy of a register that neither log
+has is still a divergence (9). The other bugs are open.
+
 ## 2027-01-09, at 57209b5
 
 Six bugs were found. None is a panic or lost data.

@@ -88,8 +88,8 @@ test "later passes are folded for it, even if it came straight after the first p
     == "agreed, 2 inherited: field 1 in 2 from 5/2005"
 }
 
-// The emulator's first handler happens to read the 5 that it saved. See the open question in
-// NOTES.md.
+// The emulator's first handler happens to read the 5 that it saved. See the limits in
+// README.md.
 test "a restore that changes nothing leaves a value timed in one log, unless it's declared" {
   emulator = "1 NOP 5, F0 GET 5, F1 PLA 5, F2 RTI 5, 2 NOP 5, 3 GET 5, 4 BPL 1, "
     + "F0 GET 1, F1 PLA 9, F2 RTI 1, 2 NOP 1, 3 GET 1, 4 BPL 80, 5 NOP 80"
