@@ -1,6 +1,9 @@
 # Notes
 
 ## Open questions about the spec
+- If lines show the state after, and only a shifted handler's first line shows a register, is that what it began
+  with? It's taken to be, as before, since a log may show a register that's only read (rule 2). But in logs that
+  only show writes, a wrong value that the first step loads then passes as inherited (rules 1 and 22).
 - Should a value that a log only last showed excuse flags, as an inherited one does? The ticket makes it a source
   of copies and leaves the rest as it was, so it doesn't. If nothing else is inherited, flags that are set by
   restoring it are a divergence (rule 2), and a real fault in them is still found (rule 22).

@@ -211,6 +211,8 @@ The wait is then folded, and the report says what was passed over. That doesn't 
 - **A value that a log only last showed excuses copies, and nothing else.** If handlers inherit no other,
   flags that are set by restoring it are a divergence, and so is the offset between stacks that neither entry
   shows. And if a step changed it unseen, the old value is taken for the source.
+- **A wrong value that a shifted handler's first step loads passes as inherited,** if lines show the state
+  after and neither log shows that register on the line before.
 - **An unchecked step may be right or wrong.** If one log lacks a register, any value looks like a copy
   where the other log's equals what it has in that register. So a handler that only saves that register
   gives exit code 3, and a wrong value there isn't reported as the first divergence.

@@ -70,11 +70,15 @@ fn Toy.run_handler(edit self, last: Int) {
   @execute(0xff, none, none)
 }
 
+fn Setup.steps_before_interrupt(self, side: Side) -> Int {
+  Int(@interrupt_at.of(side)) % (@program.size + 1)
+}
+
 fn Setup.log(self, side: Side, last: Int) -> Text {
   var toy = Toy { setup: self, side }
   toy.execute(0x20, 0, 0)
   for at, loads in @program + [Loads { a: none, x: none }] {
-    if at == Int(@interrupt_at.of(side)) % (@program.size + 1) { toy.run_handler(last) }
+    if at == @steps_before_interrupt(side) { toy.run_handler(last) }
     toy.execute(at, loads.a, loads.x)
   }
 
@@ -87,6 +91,17 @@ fn Setup.outcome(self, emulator_loads: Int) -> Text {
   brief(compare_logs(map, @log(:emulator, emulator_loads), @log(:reference, 8)))
 }
 
+// Only the shifted handlers' first lines show `a`. See the open question in NOTES.md.
+fn Setup.seems_to_begin_with_load(self) -> Bool {
+  entries = Side.all.map(side => @steps_before_interrupt(side))
+  follows_load = entries.any(at => at == 0 or @program[at - 1].a is not none)
+  @state is :after
+    and @moves.is_empty()
+    and @is_sparse == Both.same(true)
+    and entries[0] != entries[1]
+    and not follows_load
+}
+
 test "a handler may copy and restore registers, though a log only shows their writes" (
   setup: Setup,
 ) {
@@ -94,7 +109,12 @@ test "a handler may copy and restore registers, though a log only shows their wr
 }
 
 test "a value that neither log has shown is still a divergence there" (setup: Setup) {
-  expect setup.outcome(emulator_loads: 9).starts_with("fields [2]")
+  outcome = setup.outcome(emulator_loads: 9)
+  if setup.seems_to_begin_with_load() {
+    expect outcome == "agreed"
+  } else {
+    expect outcome.starts_with("fields [2]")
+  }
 }
 
 fn walk(emulator: Str, reference: Str, rules: Str = "") -> Text {
@@ -145,4 +165,8 @@ test "handlers that are entered together only have it as a source if it's timed"
 
   (emulator, reference) = ("1 1, 2 ?, 3, F0, F1 1, FF", "1 ?, 2 2, 3, F0, F1 2, FF")
   expect walk(emulator, reference, each("", "timed x when pc 2")) == "fields [1] at 5/5"
+}
+
+test "what only the handlers' first lines show is still taken for what they began with" {
+  expect walk("0 0, 1, F0 9, FF 0, 2, 3", "0 0, 1, 2, F0 8, FF 0, 3") == "agreed"
 }
