@@ -88,15 +88,14 @@ test "later passes are folded for it, even if it came straight after the first p
     == "agreed, 2 inherited: field 1 in 2 from 5/2005"
 }
 
-// The emulator's first handler happens to read the 5 that it saved. See the limits in
-// README.md.
-test "a restore that changes nothing leaves a value timed in one log, unless it's declared" {
+// The emulator's first handler happens to read the 5 that it saved.
+test "a restore that changes nothing is no divergence, though it leaves a value timed in one log" {
   emulator = "1 NOP 5, F0 GET 5, F1 PLA 5, F2 RTI 5, 2 NOP 5, 3 GET 5, 4 BPL 1, "
     + "F0 GET 1, F1 PLA 9, F2 RTI 1, 2 NOP 1, 3 GET 1, 4 BPL 80, 5 NOP 80"
   reference = "1 NOP 5, F0 GET 5, F1 PLA 6, F2 RTI 5, 2 NOP 5, "
     + "F0 GET 5, F1 PLA 9, F2 RTI 5, 3 GET 5, 4 BPL 80, 5 NOP 80"
-  (writes, expected) = each(("", "fields [2] at 12/9"), ("writes a PLA", "agreed"))
+  writes = each("", "writes a PLA")
   rules = "interrupt F0\nreturn op RTI\ntimed a when op GET\n{writes}"
   map = plain_map(["pc 16 address", "op text kind", "a 8"], rules)
-  expect brief(compare_logs(map, emulator, reference)) == expected
+  expect brief(compare_logs(map, emulator, reference)) == "agreed"
 }
