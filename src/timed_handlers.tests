@@ -99,3 +99,43 @@ test "a restore that changes nothing is no divergence, though it leaves a value 
   map = plain_map(["pc 16 address", "op text kind", "a 8"], rules)
   expect brief(compare_logs(map, emulator, reference)) == "agreed"
 }
+
+// These are few, so that a load often writes the value that was timed.
+type Small = Int where 0 <= it <= 1
+type Offset = Int where 0 <= it <= 5
+
+// A log reads a timer, loads 0, and then waits on the timer. It takes one interrupt on the way.
+data Timing { timer: Small, polls: [Small; 3], failed_polls: Offset, interrupt_at: Offset }
+
+fn Timing.log(self, is_before: Bool) -> Text {
+  // Each step has an address, and the value that it leaves.
+  var steps: List<(Int, Int)> = [(1, 0), (8, @timer), (2, 0)]
+  for poll in 0..=@failed_polls {
+    value = if poll == @failed_polls { 0x80 } else { 4 * @polls[poll % 3] }
+    steps.extend([(3, steps[steps.size - 1].1), (0xf8, value), (4, value)])
+  }
+
+  steps.extend([(5, 7), (6, 7), (7, 7)])
+  steps.insert(min(3 + @interrupt_at, steps.size - 1), (0xf0, 0))
+  var lines = List<Text>(), a = 0
+  for (pc, written) in steps {
+    if pc == 0xf0 {
+      lines.push("F0 {a.hex(1)}, FF {a.hex(1)}")
+      continue
+    }
+
+    lines.push("{pc.hex(1)} {(if is_before { a } else { written }).hex(1)}")
+    a = written
+  }
+
+  lines.join(",")
+}
+
+test "what a timer happened to read earlier never makes a wait a divergence" (
+  emulator: Timing,
+  reference: Timing,
+  is_before: Bool,
+) {
+  state = if is_before { "before" } else { "after" }
+  expect walk(emulator.log(is_before), reference.log(is_before), state).starts_with("agreed")
+}
