@@ -122,7 +122,8 @@ The owner has kept the first six as they are, though each makes an exception to 
 - In judging a wait, what's timed in the pass is left out. The rest of it has to be as it was earlier,
   even if it was timed then.
 - While one log is entering a handler, the other's pass isn't folded if it puts a timed value in place of
-  one that wasn't, as a wait's first pass does. Once both have gone round, only its last step counts.
+  one that wasn't, as a wait's first pass does. A `value` has to have been timed in both logs. Once both have
+  gone round, only its last step counts.
 - If the logs part at a value inside a timed wait, and folding only takes one of them out of the loop, the
   divergence is where they parted.
 - If one log has ended, the other's loop changes a value if a step that isn't marked ends a timed one.

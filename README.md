@@ -183,8 +183,6 @@ The wait is then folded, and the report says what was passed over. That doesn't 
   Rarely, that causes a divergence around an interrupt, so mark the poll too.
 - **If lines show the state before, an interrupt straight after a marked step** hides what that wrote to
   the flags that entering the handler changes. Those aren't timed afterward, nor are any in `text` flags.
-- **A handler that reads a timed value may leave it timed in one log,** if it happens to be the value that
-  it then restores. Rarely, that causes a divergence at the next wait, so declare the restore by `writes`.
 - **An interrupt that comes before a wait's first timed value isn't waited for.** The passes that both
   logs go on to make are then compared, and count toward `--max-shift`.
 - **A loop that changes omitted bits has still changed a value,** so it's judged like any other, and its

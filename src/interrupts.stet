@@ -33,8 +33,9 @@ fn Walk.meet_interrupt(edit self, edit traces: Both<Trace>, edit level: Level) -
   } else if addresses.of(other) is none {
     if traces.of(other).peek() is none { return false }
 
-    if @pass_before_interrupt(edit traces, other, edit level) is some(pass) {
-      @fold(edit traces, pass, @repeats_before_interrupt(pass, level), edit level)
+    entry = traces.of(side).peek() else panic("a handler has a first step")
+    if @pass_before_interrupt(edit traces, other, entry.value, edit level) is some(pass) {
+      @fold(edit traces, pass, @repeats_before_interrupt(pass, entry.value, level), edit level)
       return true
     }
   }
