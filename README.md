@@ -348,7 +348,7 @@ omitted bits because of timing.
   sharing the reading among cores. The tests compare these with plain versions, on generated logs and on every
   one-byte change to a few lines.
 - That the search for a wait offers every pass to be judged, beside the right earlier steps, and
-  whether a pass before an interrupt is work. So rules 8 and 9 in [NOTES.md](NOTES.md) are only
+  whether a pass before an interrupt is work. So rules 4 and 5 in [NOTES.md](NOTES.md) are only
   tested, and so is that timing alone never makes the logs part.
 - Following what's timed through a log. It's proved of a single step that only a marked one makes bits
   timed, and of a return that it only gives back bits that were timed and have their old value. Finding

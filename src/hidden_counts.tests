@@ -10,7 +10,7 @@ with Fs, Disk, FileInfo, FileControl = FakeDisk.new()
 type Steps = Int where 1 <= it <= 4
 
 // The way back to the loop is longer than a pass, or else it would be taken for the wait
-// (NOTES.md).
+// (see README.md).
 type Gap = Int where 4 <= it <= 8
 type Passes = Int where 3 <= it <= 6
 type Extra = Int where 0 <= it <= 8

@@ -91,7 +91,7 @@ fn Setup.outcome(self, emulator_loads: Int) -> Text {
   brief(compare_logs(map, @log(:emulator, emulator_loads), @log(:reference, 8)))
 }
 
-// Only the shifted handlers' first lines show `a`. See the open question in NOTES.md.
+// Only the shifted handlers' first lines show `a`. See the limits in README.md.
 fn Setup.seems_to_begin_with_load(self) -> Bool {
   entries = Side.all.map(side => @steps_before_interrupt(side))
   follows_load = entries.any(at => at == 0 or @program[at - 1].a is not none)

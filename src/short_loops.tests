@@ -109,7 +109,7 @@ fn Setup.has_shifted_interrupt(self) -> Bool {
 // The steps in a `quiet` round whose first poll succeeds.
 const round_size = 6
 
-// Such a loop may have rounds folded (see NOTES.md), but only whole ones, as many in one log as in
+// Such a loop may have rounds folded (see README.md), but only whole ones, as many in one log as in
 // the other, and only if an interrupt is shifted.
 fn Setup.expect_only_whole_rounds_folded(self, outcome: Outcome) {
   passes = outcome.seen.folded_passes.get(0x8000) else Both.same(0)
