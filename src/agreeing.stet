@@ -10,7 +10,7 @@ data Compared { selection: Selection, fixed: Both<List<Fixed>>, skews: Int }
 // It has each field that isn't timing, unless a log has that among its fixed values.
 spec fn covers_values(selection: Selection, packing: Packing, a: [Fixed], b: [Fixed]) -> Bool {
   selection.row_size == packing.row_size and every at, field in packing.fields {
-    if field.role is not :cycles | :timing and fixed_in(a, at) is none and fixed_in(b, at) is none {
+    if field.is_significant() and fixed_in(a, at) is none and fixed_in(b, at) is none {
       selection.covers(packing.slots[at])
     }
   }
@@ -125,10 +125,10 @@ fn Walk.select_fields(edit self, runs: Both<Run>) -> Bool {
 
   // A run stops where a timing field first differs, since the report shows those two steps.
   selection = Selection.of(@packing.value, field => {
-    Field { role, is_derived, .. } = @packing.fields[field]
+    role = @packing.fields[field].role
     emulator.fixed_value(field) is none
       and reference.fixed_value(field) is none
-      and not (role.is_timing and (is_derived or skews.has(field)))
+      and (role.must_match() or (role is :timing and not skews.has(field)))
   })
 
   fixed = Both { emulator: emulator.fixed, reference: reference.fixed }
@@ -184,7 +184,7 @@ spec fn value_of(run: Run, at: Int, field: Int) -> Value {
 
 inline fn Walk.differs_in(self, runs: Both<Run>, at: Int, field: Size) -> Bool {
   proved require 0 <= at and @has_selected(runs, at + 1)
-  claim if not result and @machine.fields[field].role is not :cycles | :timing {
+  claim if not result and @machine.fields[field].is_significant() {
     not @machine.fields[field].tells_apart(
       value_of(runs.emulator, at, field),
       value_of(runs.reference, at, field),

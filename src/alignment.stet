@@ -118,7 +118,7 @@ pub fn compare(
 ) -> Outcome {
   require traces.emulator.tape.packing.fields == machine.fields
   require machine.fields.all(field => {
-    field.timed_at is not some(at) or machine.fields.get(at)?.role == :timing
+    field.timed_at is not some(at) or machine.fields.get(at.bits)?.role == :timed_bits
   })
 
   // The logs only agree if every step of both was passed, and either agreed or was folded.
@@ -166,16 +166,16 @@ pub fn compare(
   backlogs = Both { emulator: Backlog.new(), reference: Backlog.new() }
   packing = copy traces.emulator.tape.packing
   untimed = Selection.of(packing.value, field => {
-    not machine.fields[field].role.is_timing or machine.fields.any(each => each.timed_at == field)
+    machine.fields[field].role.must_match() or machine.fields[field].role is :timed_bits
   })
 
   steady = Selection.of(packing.value, field => {
-    (not machine.fields[field].role.is_timing and machine.fields[field].timed_at is none)
-      or machine.fields.any(each => each.timed_at == field)
+    (machine.fields[field].role.must_match() and machine.fields[field].timed_at is none)
+      or machine.fields[field].role is :timed_bits
   })
 
   selection = Selection.of(packing.value, field => {
-    not (machine.fields[field].role.is_timing and machine.fields[field].is_derived)
+    machine.fields[field].role.must_match() or machine.fields[field].role is :timing
   })
 
   compared = Compared { selection, fixed: Both { emulator: [], reference: [] }, skews: 0 }

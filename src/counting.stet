@@ -12,7 +12,7 @@ spec fn really_differ(
   field: Int,
 ) -> Bool {
   0 <= field < fields.size
-    and fields[field].role is not :cycles | :timing
+    and fields[field].is_significant()
     and fields[field].tells_apart(value_in(emulator, field), value_in(reference, field))
     and not is_timed(fields, emulator, reference, field)
     and not (inheritance is some(shifted) and shifted.accounts_for(fields, field, at => {
@@ -69,7 +69,7 @@ spec fn Walk.has_noted(self, level: Level, emulator: [Value], reference: [Value]
 // inherit values.
 spec fn Walk.has_told(self, level: Level, emulator: [Value], reference: [Value]) -> Bool {
   level.inheritance is not none or every at, field in @machine.fields {
-    if field.role is not :cycles | :timing
+    if field.is_significant()
         and field.tells_apart(value_in(emulator, at), value_in(reference, at)) {
       field.timed_at is not none and @seen.timed.has(at)
     }

@@ -41,7 +41,6 @@ pub fn Drift.new() -> Drift { Drift {} }
 pub fn Drift.measure(edit self, machine: Machine, around: Both<Neighborhood>) {
   (emulator, reference) = (around.emulator.step, around.reference.step)
   for at, field in machine.fields {
-    if field.is_derived { break }
     if field.role is :timing and differ(emulator.values[at], reference.values[at]) {
       @skews.get_or_insert(at, Skew { steps: 0, first: Both { emulator, reference } }).steps += 1
     }

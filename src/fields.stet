@@ -1,16 +1,26 @@
 // The fields that a map declares, and the steps that hold their values.
 import ./values { Value, Width, differ_but_for }
 
+// A log's fields have to match the other's, or else are timing. The `tracked` ones are in no log.
+pub type Family = matched | timing | tracked
+
 // A field that `is_state` holds something that steps write, such as a register.
-pub table Role | is_state: Bool | is_timing: Bool | is_unique: Bool | may_be_text: Bool {
-  address      | false          | false           | true            | false  // Where the step's instruction is.
-  kind         | false          | false           | true            | true  // Its opcode or mnemonic.
-  value        | true           | false           | false           | true
-  flags        | true           | false           | false           | true  // A value that steps set as a side effect.
-  stack        | true           | false           | true            | false  // The stack pointer.
-  cycles       | false          | true            | true            | false
-  timing       | false          | true            | false           | true
+pub table Role | family: Family | is_state: Bool | is_unique: Bool | may_be_text: Bool {
+  address      | :matched       | false          | true            | false  // Where the step's instruction is.
+  kind         | :matched       | false          | true            | true  // Its opcode or mnemonic.
+  value        | :matched       | true           | false           | true
+  flags        | :matched       | true           | false           | true  // A value that steps set as a side effect.
+  stack        | :matched       | true           | true            | false  // The stack pointer.
+  cycles       | :timing        | false          | true            | false
+  timing       | :timing        | false          | false           | true
+  timed_bits   | :tracked       | false          | false           | false  // Those of another field that are timed.
+  timed_origin | :tracked       | false          | false           | false  // The line of the marked step that wrote it.
 }
+
+pub inline fn Role.must_match(self) -> Bool { @family is :matched }
+
+// The positions of the two fields that follow what's timed in another. See timed.stet.
+pub data TimedAt { bits: Size, origin: Size }
 
 type SomeBits = u64 where it != u64.max_value()
 
@@ -19,10 +29,14 @@ pub data Field {
   name: Text,
   width: Width?,
   role: Role,
-  omitted: SomeBits = 0,     // The bits that aren't compared. Steps still have them.
-  timed_at: Size? = none,    // If steps are marked for it, where its two derived fields begin.
-  is_derived: Bool = false,  // It's in neither the map nor the logs. See timed.stet.
+  omitted: SomeBits = 0,      // The bits that aren't compared. Steps still have them.
+  timed_at: TimedAt? = none,  // Only if steps are marked for it.
 } where width is not none or omitted == 0
+
+// A difference in it can be a divergence. The claims go by this, and the code by the table.
+pub spec fn Field.is_significant(self) -> Bool {
+  @role is not :cycles | :timing | :timed_bits | :timed_origin
+}
 
 // A value that a log could give for this field.
 pub spec fn Field.admits(self, value: Value) -> Bool {
@@ -37,7 +51,7 @@ pub spec fn Field.admits(self, value: Value) -> Bool {
 pub inline fn Field.tells_apart(self, a: Value, b: Value) -> Bool { differ_but_for(@omitted, a, b) }
 
 // One line of a log. It has a value for each field, in the order that the map declares them, and
-// then for any derived ones.
+// then for any tracked ones.
 pub data Step { line: Int, values: List<Value> }
 
 // A number of steps that the user allows for something.
@@ -73,15 +87,14 @@ pub fn differences(fields: [Field], a: Step, b: Step) -> List<Int> {
   require a.values.size == fields.size, b.values.size == fields.size
   claim every at in 0..fields.size {
     result.has(at)
-      == (fields[at].role is not :cycles | :timing
-        and fields[at].tells_apart(a.values[at], b.values[at]))
+      == (fields[at].is_significant() and fields[at].tells_apart(a.values[at], b.values[at]))
   }
 
   claim every at in result { 0 <= at < fields.size }
 
   var found = List<Int>()
   for at, field in fields {
-    if not field.role.is_timing and field.tells_apart(a.values[at], b.values[at]) { found.push(at) }
+    if field.role.must_match() and field.tells_apart(a.values[at], b.values[at]) { found.push(at) }
   }
 
   found

@@ -10,16 +10,16 @@ type Repeats = exact | with_any_timed_values
 // It has each field that isn't timing and can't be timed.
 spec fn covers_steady_values(selection: Selection, packing: Packing) -> Bool {
   selection.row_size == packing.row_size and every at, field in packing.fields {
-    if field.role is not :cycles | :timing and field.timed_at is none {
-      selection.covers(packing.slots[at])
-    }
+    if field.is_significant() and field.timed_at is none { selection.covers(packing.slots[at]) }
   }
 }
 
 spec fn covers_timed_bits(selection: Selection, packing: Packing) -> Bool {
   every field in packing.fields {
     if field.timed_at is some(at) {
-      at < packing.slots.size and at != packing.cycles and selection.covers(packing.slots[at])
+      at.bits < packing.slots.size
+        and at.bits != packing.cycles
+        and selection.covers(packing.slots[at.bits])
     }
   }
 }
@@ -221,7 +221,7 @@ fn Walk.count_kept(self, trace: Trace, size: Size, field: Size, count: Size) -> 
   (tape, fixed) = (trace.tape, trace.tape.stretch_at(trace.passed).fixed)
   for at in 0..count {
     (earlier, later) = (trace.passed + at, trace.passed + at + size)
-    bits = timed.as_bits(tape.value_given(fixed, later, timed_at))
+    bits = timed.as_bits(tape.value_given(fixed, later, timed_at.bits))
     (a, b) = (tape.value_given(fixed, earlier, field), tape.value_given(fixed, later, field))
     if not timed.is_same_but_for(bits, a, b) { return at }
   }

@@ -61,7 +61,8 @@ pub fn History.differs_in_omitted_bits(self, at: Size, count: Int) -> Bool {
     var bits =
       (emulator.packed(index, slots[at]) ^ reference.packed(index, slots[at])) & field.omitted
     if field.role is :value and field.timed_at is some(timed_at) {
-      bits &= ~(emulator.packed(index, slots[timed_at]) & reference.packed(index, slots[timed_at]))
+      slot = slots[timed_at.bits]
+      bits &= ~(emulator.packed(index, slot) & reference.packed(index, slot))
     }
 
     if bits != 0 and differ(emulator.value(index, at), reference.value(index, at)) { return true }

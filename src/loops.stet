@@ -26,7 +26,7 @@ spec fn is_same_in(fields: [Field], field: Int, a: [Value], b: [Value]) -> Bool 
 // The same address, kind and values, apart from what's timed in `b`.
 pub spec fn is_repeat(fields: [Field], a: [Value], b: [Value]) -> Bool {
   every at in 0..fields.size {
-    if fields[at].role is not :cycles | :timing { is_same_in(fields, at, a, b) }
+    if fields[at].is_significant() { is_same_in(fields, at, a, b) }
   }
 }
 
@@ -69,7 +69,7 @@ spec fn was_just_compared(
   every at in 0..pass.size {
     every field in 0..machine.fields.size {
       earlier = history[first + at].of(side).value
-      machine.fields[field].role is :cycles | :timing
+      not machine.fields[field].is_significant()
         or is_same_in(machine.fields, field, earlier.values, pass[at].values)
         or are_as_they_began(machine.fields, field, earlier_start, earlier, start, pass[at].value)
     }
@@ -200,7 +200,7 @@ pub fn is_same_but_for_timing(fields: [Field], earlier: Step, later: Step) -> Bo
   claim result == is_repeat(fields, earlier.values, later.values)
 
   for at, field in fields {
-    if not field.role.is_timing and not timed.keeps(fields, at, earlier.values[at], later) {
+    if field.role.must_match() and not timed.keeps(fields, at, earlier.values[at], later) {
       return false
     }
   }
@@ -401,14 +401,14 @@ fn repeats_step(
   later: Step,
 ) -> Bool {
   claim result == every field in 0..fields.size {
-    fields[field].role is :cycles | :timing
+    not fields[field].is_significant()
       or is_same_in(fields, field, earlier.values, later.values)
       or are_as_they_began(fields, field, earlier_start, earlier, later_start, later)
   }
 
   for at, field in fields {
     (a, b) = (earlier.values[at], later.values[at])
-    if field.role.is_timing or timed.keeps(fields, at, a, later) { continue }
+    if not field.role.must_match() or timed.keeps(fields, at, a, later) { continue }
 
     var left_out = timed.bits_in(fields, later, at)
     if field.role is :flags and a is :number(x) and b is :number(y) { left_out |= ~(x ^ y) }

@@ -1,5 +1,5 @@
 // The map file, which declares the fields and says where each log has them.
-import ./fields { Both, Field, Role, Side, Step }
+import ./fields { Both, Field, Role, Side, Step, TimedAt }
 import ./layouts { Layout, Place, Source }
 import ./signs { Signs }
 import ./values { Notation, Value, Width }
@@ -45,8 +45,10 @@ type Draft {
   section: Side? = none,
 }
 
-// The fields that the logs may have. The derived ones come after them.
-pub fn Machine.declared(self) -> [Field] { @fields[..@fields.count(field => not field.is_derived)] }
+// The fields that the logs may have. The tracked ones come after them.
+pub fn Machine.declared(self) -> [Field] {
+  @fields[..@fields.count(field => field.role.family is not :tracked)]
+}
 
 pub fn Machine.timed_fields(self) -> List<Size> {
   claim every at, field in @fields { field.timed_at is none or result.has(at) }
@@ -203,8 +205,9 @@ fn Draft.declare(edit self, name: Str, width_word: Str, role_word: Str) {
     fail Mistake { message: "{name} is declared twice" }
   }
 
-  role = Role.from_name(role_word) else fail Mistake {
-    message: "the role must be one of {Role.all.map(role => role.name).join(", ")}",
+  roles = Role.all.filter(role => role.family is not :tracked)
+  role = roles.first_where(role => role.name == role_word) else fail Mistake {
+    message: "the role must be one of {roles.map(role => role.name).join(", ")}",
   }
 
   if role.is_unique and @fields.any(field => field.role == role) {
@@ -249,7 +252,11 @@ fn read_layout_line(edit layout: Layout, fields: [Field], words: [Str]) {
 }
 
 fn parse_source(field: Field, take place: Place, options: [Str]) -> Source {
-  var source = Source { place, notation: if field.role.is_timing { :decimal } else { :hex } }
+  var source = Source {
+    place,
+    notation: if field.role.family is :timing { :decimal } else { :hex },
+  }
+
   for option in options {
     if option == "per-step" {
       if field.role is not :cycles { fail Mistake { message: "only the cycles can be per-step" } }
@@ -312,7 +319,7 @@ fn Draft.finish(self) -> TraceMap {
 
   kind = @fields.find_where(field => field.role is :kind)
   machine = Machine {
-    fields: @with_derived_fields(),
+    fields: @all_fields(),
     address,
     kind,
     stack: @fields.find_where(field => field.role is :stack),
@@ -327,18 +334,23 @@ fn Draft.finish(self) -> TraceMap {
   TraceMap { machine, layouts: @layouts }
 }
 
-// As timing, they're never a difference themselves.
-fn Draft.with_derived_fields(self) -> List<Field> {
+// The map's fields, and then two tracked ones for each that steps are marked for.
+fn Draft.all_fields(self) -> List<Field> {
   var fields = @fields
   for at, field in @fields {
     if not @marks.any(mark => mark.field == at) { continue }
-    fields[at].timed_at = fields.size
-    for name in ["timed bits of {field.name}", "origin of {field.name}"] {
-      fields.push(Field { name, width: 64, role: :timing, is_derived: true })
-    }
+    bits = append(edit fields, Field { name: field.name, width: 64, role: :timed_bits })
+    origin = append(edit fields, Field { name: field.name, width: 64, role: :timed_origin })
+    fields[at].timed_at = TimedAt { bits, origin }
   }
 
   fields
+}
+
+// Returns its position.
+fn append(edit fields: List<Field>, take field: Field) -> Size {
+  fields.push(field)
+  fields.size - 1
 }
 
 fn Draft.require_in_both_logs(self, at: Int) {

@@ -50,7 +50,8 @@ test "a mistake is reported with its line" {
     == "4: the width must be from 1 to 64 bits, or `text`"
   expect mistake("a 8", "op 8") == "4: op is declared twice"
   expect mistake("a 8", "a 8 kind") == "4: only one field can be the kind"
-  expect mistake("a 8", "a 8 register").starts_with("4: the role must be one of address, kind")
+  expect mistake("a 8", each("a 8 register", "a 8 timed_bits", "a 8 timed_origin"))
+    == "4: the role must be one of address, kind, value, flags, stack, cycles, timing"
   expect mistake("pc 16", "pc text") == "2: the address field must be a number"
   expect mistake("a = after", "b = after") == "12: no field is called b"
   expect mistake("a = after", "op = after") == "12: op is mapped twice"

@@ -30,7 +30,7 @@ fn Walk.untimed_differences(self, pair: Pair, level: Level) -> List<Int> {
   claim emulator.size == fields.size and reference.size == fields.size
   claim every field in result {
     0 <= field < fields.size
-      and fields[field].role is not :cycles | :timing
+      and fields[field].is_significant()
       and fields[field].tells_apart(emulator[field], reference[field])
       and (not is_timed(fields, emulator, reference, field)
         or (level.inheritance is some(inheritance)
@@ -40,7 +40,7 @@ fn Walk.untimed_differences(self, pair: Pair, level: Level) -> List<Int> {
   }
 
   claim every field in 0..fields.size {
-    if fields[field].role is not :cycles | :timing
+    if fields[field].is_significant()
         and fields[field].tells_apart(emulator[field], reference[field]) {
       result.has(field) or is_timed(fields, emulator, reference, field)
     }
@@ -57,7 +57,7 @@ fn Walk.timed_differences(self, pair: Pair, level: Level) -> List<Size> {
   claim if level.inheritance is none
       and agree(@machine.fields, none, pair.emulator.values, pair.reference.values) {
     every at, field in @machine.fields {
-      if field.role is not :cycles | :timing
+      if field.is_significant()
           and field.tells_apart(
             value_in(pair.emulator.values, at),
             value_in(pair.reference.values, at),
@@ -114,7 +114,7 @@ fn Walk.count_timed_in(edit self, runs: Both<Run>, steps: Size, level: Level) {
 }
 
 spec fn Walk.is_same_in_runs(self, runs: Both<Run>, steps: Int, field: Int) -> Bool {
-  @machine.fields.get(field)?.role is none | some(:cycles | :timing) or every at in 0..steps {
+  @machine.fields.get(field)?.is_significant() != true or every at in 0..steps {
     not @machine.fields[field].tells_apart(
       value_of(runs.emulator, at, field),
       value_of(runs.reference, at, field),

@@ -372,7 +372,7 @@ fn show(field: Field, value: Value) -> Text {
   match value {
     :unknown => "?"
     :word(word) => word
-    :number(number) if field.role.is_timing => "{number}"
+    :number(number) if field.role.family is :timing => "{number}"
     :number(number) => in_hex(field, number & ~field.omitted)
   }
 }

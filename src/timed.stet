@@ -1,7 +1,7 @@
 // What's timed in a step, and how values compare once that's left out.
 //
-// A step carries this in two derived fields for each field that can be timed. They have the bits
-// that are timed, and the line of the marked step that last wrote it. See tracking.stet.
+// A step carries this in two tracked fields for each one that can be timed, with the roles
+// `timed_bits` and `timed_origin`. tracking.stet fills them in.
 import ./fields { Both, Field, Step }
 import ./values { Value, differ }
 
@@ -9,7 +9,7 @@ import ./values { Value, differ }
 pub const all_bits = u64.max_value()
 
 pub spec fn bits_of(fields: [Field], values: [Value], field: Int) -> u64 {
-  if fields.get(field)?.timed_at is some(at) and values.get(at) is some(:number(bits)) {
+  if fields.get(field)?.timed_at is some(at) and values.get(at.bits) is some(:number(bits)) {
     bits
   } else {
     0
@@ -32,7 +32,7 @@ pub spec fn differs_as_timed(
   values_of: fn(Int) -> Both<Value>,
 ) -> Bool {
   fields.get(field)?.timed_at is some(at)
-    and values_of(at) is Both { emulator: :number(a), reference: :number(b) }
+    and values_of(at.bits) is Both { emulator: :number(a), reference: :number(b) }
     and fields[field].tells_apart(values_of(field).emulator, values_of(field).reference)
     and is_alike(
       (a & b) | fields[field].omitted,
@@ -45,7 +45,7 @@ pub fn bits_in(fields: [Field], step: Step, field: Int) -> u64 {
   claim result == bits_of(fields, step.values, field)
 
   at = fields[field].timed_at else return 0
-  as_bits(step.values[at])
+  as_bits(step.values[at.bits])
 }
 
 pub inline fn as_bits(value: Value) -> u64 {
@@ -56,7 +56,7 @@ pub inline fn as_bits(value: Value) -> u64 {
 pub inline fn origins(fields: [Field], field: Int, values_of: fn(Int) -> Both<Value>) -> Both<Int> {
   at = fields[field].timed_at else panic("only a marked field is timed")
   Both { emulator: :number(emulator), reference: :number(reference) } =
-    values_of(at + 1) else panic("a derived field is a number")
+    values_of(at.origin) else panic("an origin is a line's number")
   Both { emulator: Int(emulator), reference: Int(reference) }
 }
 
@@ -77,7 +77,7 @@ pub inline fn explains(fields: [Field], field: Int, values_of: fn(Int) -> Both<V
   claim result == differs_as_timed(fields, field, values_of)
 
   at = fields[field].timed_at else return false
-  (now, bits) = (values_of(field), values_of(at))
+  (now, bits) = (values_of(field), values_of(at.bits))
   fields[field].tells_apart(now.emulator, now.reference)
     and is_same_but_for(
       (as_bits(bits.emulator) & as_bits(bits.reference)) | fields[field].omitted,
@@ -106,7 +106,7 @@ pub inline fn changes(fields: [Field], field: Int, earlier: Value, later: Step) 
 pub fn as_timed_in_both(fields: [Field], take step: Step, other: Step) -> Step {
   for at, field in fields {
     if field.role is :value and field.timed_at is some(timed_at) and other.values[at].is_known() {
-      step.values[timed_at] = :number(bits_in(fields, step, at) & bits_in(fields, other, at))
+      step.values[timed_at.bits] = :number(bits_in(fields, step, at) & bits_in(fields, other, at))
     }
   }
 

@@ -1,9 +1,9 @@
 // Follows which of a log's values are timed, and adds that to its steps as they're loaded.
 import ./batches { Batch }
 import ./brackets { Bracket, Brackets }
-import ./fields { Field, Limit, Step }
+import ./fields { Field, Limit, Step, TimedAt }
 import ./maps { Machine }
-import ./packing { Slot }
+import ./packing { Packing }
 import ./signs { Signs }
 import ./tapes { Tape }
 import ./timed { all_bits }
@@ -15,7 +15,7 @@ type Effect = marked | declared | unsaid
 // A field that can be timed, and the steps that are marked for it or declared to write it.
 type Rule {
   field: Size,
-  timed_at: Size,
+  timed_at: TimedAt,
   is_bitwise: Bool,
   omitted: u64,
   marks: List<Signs>,
@@ -24,6 +24,14 @@ type Rule {
 
 // The latest value that the log showed, its timed bits, and the line of the last marked step.
 data Track { value: Value = :unknown, bits: u64 = 0, origin: Int = 0 }
+
+// Where each row has a track's bits and its origin.
+data Offsets { bits: Size, origin: Size, row_size: Size }
+
+fn Offsets.of(packing: Packing, at: TimedAt) -> Offsets {
+  (bits, origin) = (packing.slots[at.bits], packing.slots[at.origin])
+  Offsets { bits: bits.offset, origin: origin.offset, row_size: packing.row_size }
+}
 
 // What a handler may put back, with a track for each rule. If lines show the state before, its
 // first has the flags as entering left them, so those may also go back to how they were `earlier`.
@@ -57,7 +65,7 @@ fn Rule.of(machine: Machine, field: Size) -> Rule {
 
   Rule {
     field,
-    timed_at: timed_at else panic("a timed field has derived ones"),
+    timed_at: timed_at else panic("only a marked field is timed"),
     is_bitwise: role is :flags and width is not none,
     omitted,
     marks: machine.marks.filter(mark => mark.field == field).map(mark => mark.signs),
@@ -65,7 +73,7 @@ fn Rule.of(machine: Machine, field: Size) -> Rule {
   }
 }
 
-// Adds the log's next steps to the tape. The batch's rows lack the derived fields.
+// Adds the log's next steps to the tape. The batch's rows only have the map's fields.
 pub fn Tracker.add(edit self, edit tape: Tape, batch: Batch, lines_before: Int) {
   claim tape.extends(old tape)
 
@@ -107,9 +115,9 @@ fn Tracker.add_run(edit self, edit tracked: Tape, batch: Tape, end: Int, lines_b
   line = batch.line(first)
   for at, rule in @rules {
     rule.find_effects(batch, author, end - first - 1, edit @effects)
-    edit derived = rows[packing.slots[rule.timed_at].offset..]
+    offsets = Offsets.of(packing.value, rule.timed_at)
     author_line = lines_before + line + author - first
-    @tracks[at].follow(rule, batch, first, @effects, author_line, edit derived, packing.row_size)
+    @tracks[at].follow(rule, batch, first, @effects, author_line, edit rows, offsets)
   }
 
   if end - 1 > first { @previous = Frozen.of(step_at(batch, end - 1, lines_before)) }
@@ -226,7 +234,7 @@ inline fn Track.pass(edit self, effect: Effect, author: Int, is_known: Bool, cha
 }
 
 // The step at `first` has been observed. This takes in one more line for each effect, and writes
-// the derived fields of them all. The authors are on consecutive lines.
+// what's timed into the `rows` of them all. The authors are on consecutive lines.
 fn Track.follow(
   edit self,
   rule: Rule,
@@ -234,27 +242,27 @@ fn Track.follow(
   first: Int,
   effects: [Effect],
   first_author: Int,
-  edit derived: [u8],
-  row_size: Size,
+  edit rows: [u8],
+  offsets: Offsets,
 ) {
   slot = batch.packing.slots[rule.field]
   last = batch.value(first + effects.size, rule.field)
   is_known = last.is_known()
   var shown = batch.packed(first, slot)
-  @store(edit derived, 0)
+  @store(edit rows, 0, offsets)
   for at, effect in effects {
     packed = batch.packed(first + at + 1, slot)
     @pass(effect, first_author + at, is_known, rule.widened(shown ^ packed))
-    @store(edit derived, (at + 1) * row_size)
+    @store(edit rows, at + 1, offsets)
     shown = packed
   }
 
   if is_known { @value = last }
 }
 
-inline fn Track.store(self, edit derived: [u8], offset: Int) {
-  derived.store_le64(offset, @bits)
-  derived.store_le64(offset + 8, u64(@origin))
+inline fn Track.store(self, edit rows: [u8], row: Size, offsets: Offsets) {
+  rows.store_le64(row * offsets.row_size + offsets.bits, @bits)
+  rows.store_le64(row * offsets.row_size + offsets.origin, u64(@origin))
 }
 
 fn Rule.effect_of(self, step: Step) -> Effect {
