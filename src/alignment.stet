@@ -3,7 +3,7 @@
 // Steps are paired off while they agree, and a waiting loop is only looked for where they don't. An
 // interrupt's handler is set aside until the other log takes the same interrupt, and then the two
 // handlers are walked through in the same way.
-part agreeing, counting, folding, interrupts, lagging, last_polls, passing_over
+part agreeing, counting, folding, interrupts, lagging, last_polls, passing_over, timed_waits
 
 import ./backlogs { Backlog, Parked }
 import ./drift { Drift, Run, Unsettled }
@@ -360,24 +360,6 @@ fn Walk.wait_for_agreement(edit self, edit traces: Both<Trace>, edit level: Leve
   true
 }
 
-// A timed value may happen to be one that the other log has, though it's not timed there. That
-// matters if nothing else keeps the logs apart, or if a shorter wait may end inside the pass.
-fn Walk.repeats_when_apart(self, edit traces: Both<Trace>, pass: Pass, level: Level) -> Repeats {
-  claim have_looked_ahead(traces, old traces)
-
-  if @timed_fields.is_empty() { return :exact }
-  other = traces.of(pass.side.other()).peek() else return :with_any_timed_values
-  first = pass.steps[0]
-  stays_apart = @differing(Both.led_by(pass.side, first, other), level).any(field => {
-    left_out = timed.bits_in(@machine.fields, first.value, field) | @machine.fields[field].omitted
-    not timed.is_same_but_for(left_out, other.values[field], first.values[field])
-  })
-
-  branch = level.history.route(@machine.address, 1)[0]
-  has_inner_branch = @route(pass.steps[..pass.steps.size - 1]).has(branch)
-  if stays_apart and not has_inner_branch { :with_any_timed_values } else { :exact }
-}
-
 // The other log has ended, so no later step can show that the pass was a wait. If it changes a
 // value it may be a round of work, unless it's on the way to an interrupt that that log has taken.
 fn Walk.overrun_after(self, pass: Pass, level: Level) -> Overrun {
@@ -398,11 +380,6 @@ fn Walk.overrun_after(self, pass: Pass, level: Level) -> Overrun {
     and not @ends_timed_value(pass, level.history)
   if not is_idle and @backlogs.of(ended).count() == 0 { overrun.may_be_work = true }
   overrun
-}
-
-fn Walk.ends_timed_value(self, pass: Pass, history: History) -> Bool {
-  not @timed_fields.is_empty()
-    and loops.ends_timed_value(@machine.fields, history.last_step(pass.side), pass.steps)
 }
 
 fn Walk.is_back_at(self, waiting: Waiting, step: Frozen<Step>) -> Bool {
@@ -443,21 +420,6 @@ fn Walk.fruitless_wait(self, edit traces: Both<Trace>, level: Level) -> Divergen
   }
 
   Divergence { ..parting, waits: level.waits, ran_out: if has_run_out { side } else { none } }
-}
-
-// The poll that ends a timed wait is folded like the others. So a log can be folded right out of a
-// loop that the other is still in, when it's a value that keeps them apart.
-fn Walk.has_overshot(self, edit traces: Both<Trace>, waiting: Waiting, level: Level) -> Bool {
-  claim have_looked_ahead(traces, old traces)
-
-  wait = level.waits.of(waiting.side) else return false
-  if not wait.last_pass.any(step => @machine.marks.any(mark => mark.signs.are_on(step.value))) {
-    return false
-  }
-
-  next = next_pair(edit traces) else return false
-  places = @route([waiting.from, next.of(waiting.side.other()), next.of(waiting.side)])
-  places[0] == places[1] and places[0] != places[2]
 }
 
 // At least one trace has ended.

@@ -4,9 +4,6 @@ part of alignment
 // Steps that the log of `side` goes on with, which could be one more pass of a waiting loop.
 data Pass { side: Side, steps: List<Frozen<Step>> }
 
-// Which later passes would surely be folded just as this one is. All have the same bits timed.
-type Repeats = exact | with_any_timed_values
-
 // It has each field that isn't timing and can't be timed.
 spec fn covers_steady_values(selection: Selection, packing: Packing) -> Bool {
   selection.row_size == packing.row_size and every at, field in packing.fields {
@@ -195,38 +192,6 @@ fn Walk.repeats_of(self, edit trace: Trace, pass: [Frozen<Step>], kind: Repeats)
   proof goes_on_round(self, trace, pass, same + size)
   _ = trace.has((repeats + 1) * size)
   repeats
-}
-
-spec fn Walk.is_kept_at(self, trace: Trace, at: Int, size: Int, field: Int) -> Bool {
-  timed.is_kept(
-    @machine.fields,
-    field,
-    value_in(trace.values_at(at), field),
-    trace.values_at(at + size),
-  )
-}
-
-// How many of the trace's next `count` steps have the same value in the field as the step `size`
-// later, apart from what's timed in that.
-fn Walk.count_kept(self, trace: Trace, size: Size, field: Size, count: Size) -> Size {
-  proved require trace.tape.packing == @packing
-  proved require every at in 0..count + size {
-    trace.tape.all_fixed_at(trace.passed + at) == trace.tape.all_fixed_at(trace.passed)
-  }
-
-  claim result <= count
-  claim every at in 0..result { @is_kept_at(trace, at, size, field) }
-
-  timed_at = @machine.fields[field].timed_at else panic("only a marked field is timed")
-  (tape, fixed) = (trace.tape, trace.tape.stretch_at(trace.passed).fixed)
-  for at in 0..count {
-    (earlier, later) = (trace.passed + at, trace.passed + at + size)
-    bits = timed.as_bits(tape.value_given(fixed, later, timed_at.bits))
-    (a, b) = (tape.value_given(fixed, earlier, field), tape.value_given(fixed, later, field))
-    if not timed.is_same_but_for(bits, a, b) { return at }
-  }
-
-  count
 }
 
 // Whether the trace's next steps are these, apart from timing.

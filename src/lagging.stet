@@ -4,7 +4,7 @@
 // parted, so a pass may also be a round of a short main loop that both of them go on to make.
 part of alignment
 
-// Here and below, `entry` is the other log's next step.
+// `entry` is the other log's next step.
 fn Walk.pass_before_interrupt(
   self,
   edit traces: Both<Trace>,
@@ -29,48 +29,6 @@ fn Walk.pass_before_interrupt(
   // A wait is judged once, on its first pass.
   is_under_way = level.waits.of(late)?.last_pass.size == pass.steps.size
   if is_under_way or not @is_work(edit traces, pass, level) { pass } else { none }
-}
-
-// Whether the pass has a timed value in place of one that isn't, as a wait's first pass does. The
-// other log wouldn't have that timed, so after folding the pass the two could really differ.
-fn Walk.has_new_timed_value(self, pass: Pass, entry: Step, level: Level) -> Bool {
-  if @timed_fields.is_empty() { return false }
-  (base, steps) = @base_and_decisive_steps(pass, entry, level)
-  steps.any(step => @timed_fields.any(field => {
-    not timed.keeps(@machine.fields, field, base.values[field], step.value)
-      or not timed.keeps(@machine.fields, field, step.values[field], base)
-  }))
-}
-
-// Where a bit is newly timed, it's only by its value that the pass could be folded.
-fn Walk.repeats_before_interrupt(self, pass: Pass, entry: Step, level: Level) -> Repeats {
-  if @timed_fields.is_empty() { return :exact }
-  (base, steps) = @base_and_decisive_steps(pass, entry, level)
-  has_new_bits = steps.any(step => timed.has_more_bits(@machine.fields, step.value, than: base))
-  if has_new_bits { :exact } else { :with_any_timed_values }
-}
-
-// A line from this log with values that both have reached, and the steps to set beside it. Once
-// both logs have gone round the loop, it only matters what a pass ends with.
-fn Walk.base_and_decisive_steps(
-  self,
-  pass: Pass,
-  entry: Step,
-  level: Level,
-) -> (Step, [Frozen<Step>]) {
-  agreed = level.history.last_step(pass.side)
-  if level.history.route(@machine.address, pass.steps.size) == @route(pass.steps) {
-    return (agreed, pass.steps.last_items(1))
-  }
-
-  // If lines show the state before, it's the next that has what the last agreed step wrote.
-  next = level.waits.of(pass.side)?.first else pass.steps[0]
-  (own, other) = match @machine.state {
-    :before => (copy next.value, copy entry)
-    :after => (agreed, level.history.last_step(pass.side.other()))
-  }
-
-  (timed.as_timed_in_both(@machine.fields, own, other), pass.steps)
 }
 
 fn Walk.is_work(self, edit traces: Both<Trace>, pass: Pass, level: Level) -> Bool {

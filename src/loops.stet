@@ -224,16 +224,6 @@ pub fn is_idle(fields: [Field], start: Step, pass: [Frozen<Step>]) -> Bool {
   pass.all(step => holds_same_state(fields, start, step.value))
 }
 
-// Whether a step that isn't marked writes over a timed value. `start` comes before the pass.
-pub fn ends_timed_value(fields: [Field], start: Step, pass: [Frozen<Step>]) -> Bool {
-  for at, step in pass {
-    previous = if at == 0 { start } else { pass[at - 1].value }
-    if timed.has_more_bits(fields, previous, than: step.value) { return true }
-  }
-
-  false
-}
-
 // `next` follows the pass in its log, and the other log goes on with `ahead`.
 pub fn is_waiting(
   machine: Machine,

@@ -100,24 +100,3 @@ pub inline fn keeps(fields: [Field], field: Int, earlier: Value, later: Step) ->
 pub inline fn changes(fields: [Field], field: Int, earlier: Value, later: Step) -> Bool {
   differ(earlier, later.values[field]) and not keeps(fields, field, earlier, later)
 }
-
-// The step, with each `value` only timed as far as it is in the other log's too, if that shows it.
-// A write leaves a value timed in a log where it happens not to change it.
-pub fn as_timed_in_both(fields: [Field], take step: Step, other: Step) -> Step {
-  for at, field in fields {
-    if field.role is :value and field.timed_at is some(timed_at) and other.values[at].is_known() {
-      step.values[timed_at.bits] = :number(bits_in(fields, step, at) & bits_in(fields, other, at))
-    }
-  }
-
-  step
-}
-
-// Whether anything is timed in the step and not in the other.
-pub fn has_more_bits(fields: [Field], step: Step, than: Step) -> Bool {
-  for field in 0..fields.size {
-    if bits_in(fields, step, field) & ~bits_in(fields, than, field) != 0 { return true }
-  }
-
-  false
-}
