@@ -7,6 +7,18 @@ part of alignment
 // The fields that have to be equal in a run. They follow from the other two parts.
 data Compared { selection: Selection, fixed: Both<List<Fixed>>, skews: Int }
 
+// A run stops where a timing field first differs, since the report shows those two steps.
+fn Compared.of(packing: Packing, take fixed: Both<List<Fixed>>, skews: Map<Int, Skew>) -> Compared {
+  selection = Selection.of(packing, field => {
+    role = packing.fields[field].role
+    not fixed.emulator.any(each => each.field == field)
+      and not fixed.reference.any(each => each.field == field)
+      and (role.must_match() or (role is :timing and not skews.has(field)))
+  })
+
+  Compared { selection, fixed, skews: skews.size }
+}
+
 // It has each field that isn't timing, unless a log has that among its fixed values.
 spec fn covers_values(selection: Selection, packing: Packing, a: [Fixed], b: [Fixed]) -> Bool {
   selection.row_size == packing.row_size and every at, field in packing.fields {
@@ -123,16 +135,8 @@ fn Walk.select_fields(edit self, runs: Both<Run>) -> Bool {
 
   if emulator.has_long_word() or reference.has_long_word() { return false }
 
-  // A run stops where a timing field first differs, since the report shows those two steps.
-  selection = Selection.of(@packing.value, field => {
-    role = @packing.fields[field].role
-    emulator.fixed_value(field) is none
-      and reference.fixed_value(field) is none
-      and (role.must_match() or (role is :timing and not skews.has(field)))
-  })
-
   fixed = Both { emulator: emulator.fixed, reference: reference.fixed }
-  @compared = Compared { selection, fixed, skews: skews.size }
+  @compared = Compared.of(@packing.value, fixed, skews)
   true
 }
 

@@ -6,7 +6,7 @@
 part agreeing, counting, folding, interrupts, lagging, last_polls, passing_over, timed_waits
 
 import ./backlogs { Backlog, Parked }
-import ./drift { Drift, Run, Unsettled }
+import ./drift { Drift, Run, Skew, Unsettled }
 import ./fields { Both, Field, Limit, Pair, Side, Step, differences }
 import ./findings { Divergence, Ending, Finding, Interrupt, Lead, Missed, Suspect, Wait }
 import ./hidden_counts
@@ -66,8 +66,8 @@ type Walk {
   limits: Limits,
   pace: Pace,
   packing: Frozen<Packing>,
-  untimed: Selection,        // The fields that aren't timing, and which of their bits are timed.
-  steady: Selection,         // The same, without the fields that can be timed.
+  exact_repeats: Selection,  // This and the next are for the two kinds of `Repeats`.
+  timed_repeats: Selection,
   timed_fields: List<Size>,  // Those that steps are marked for.
   omits_bits: Bool,
   compared: Compared,
@@ -79,9 +79,10 @@ type Walk {
   folded_loops: Set<loops.Folded> = Set(),
 }
   claim @packing.fields == @machine.fields
-  claim covers_values(@untimed, @packing.value, [], [])
-  claim covers_steady_values(@steady, @packing.value)
-  claim covers_timed_bits(@untimed, @packing.value) and covers_timed_bits(@steady, @packing.value)
+  claim covers_values(@exact_repeats, @packing.value, [], [])
+  claim covers_steady_values(@timed_repeats, @packing.value)
+  claim covers_timed_bits(@exact_repeats, @packing.value)
+    and covers_timed_bits(@timed_repeats, @packing.value)
   claim every at, field in @machine.fields { field.timed_at is none or @timed_fields.has(at) }
   claim @compared.suits(@packing.value)
   claim @seen.tallies.emulator.count(:compared) == @seen.tallies.reference.count(:compared)
@@ -117,9 +118,7 @@ pub fn compare(
   pace: Pace = :in_bulk,
 ) -> Outcome {
   require traces.emulator.tape.packing.fields == machine.fields
-  require machine.fields.all(field => {
-    field.timed_at is not some(at) or machine.fields.get(at.bits)?.role == :timed_bits
-  })
+  require machine.tracks_timed_fields()
 
   // The logs only agree if every step of both was passed, and either agreed or was folded.
   claim if succeeds and result.finding is :agreed {
@@ -158,62 +157,40 @@ pub fn compare(
   claim never uses Walk.pass_in_exchange except [Walk.fold_last_pass]
   claim before Walk.pass_folded(side: side, pass: steps) { were_judged(side, steps) }
 
-  seen = Observations {
-    tallies: Both.same(Tally.new()),
-    unknown_counts: Both.same(List.filled(machine.fields.size, 0)),
-  }
+  var walk = Walk.new(machine, limits, pace, traces.emulator.tape.packing)
+  at_stop = walk.run(edit traces, walk.new_level()) catch Stop(stop) { stop.finding }
+  lost =
+    Side.all.filter_map(side => traces.of(side).lost_in.map(entry => Interrupt { side, entry }))
+  settled = walk.settle(edit traces, at_stop)
+  outstanding = Side.all
+    .filter_map(side => walk.oldest_interrupt(side))
+    .filter(interrupt => settled.may_follow_from(interrupt))
 
-  backlogs = Both { emulator: Backlog.new(), reference: Backlog.new() }
-  packing = copy traces.emulator.tape.packing
-  untimed = Selection.of(packing.value, field => {
-    machine.fields[field].role.must_match() or machine.fields[field].role is :timed_bits
-  })
+  walk.count_unmatched()
+  walk.seen.drift.settle(machine, walk.packing.value, walk.unsettled)
+  finding = settled.in_view_of(lost, outstanding, has_unchecked: walk.seen.unchecked is not none)
+  Outcome { finding, seen: walk.seen, outstanding }
+}
 
-  steady = Selection.of(packing.value, field => {
-    (machine.fields[field].role.must_match() and machine.fields[field].timed_at is none)
-      or machine.fields[field].role is :timed_bits
-  })
+fn Walk.new(machine: Machine, limits: Limits, pace: Pace, packing: Frozen<Packing>) -> Walk {
+  proved require packing.fields == machine.fields and machine.tracks_timed_fields()
 
-  selection = Selection.of(packing.value, field => {
-    machine.fields[field].role.must_match() or machine.fields[field].role is :timing
-  })
-
-  compared = Compared { selection, fixed: Both { emulator: [], reference: [] }, skews: 0 }
-  timed_fields = machine.timed_fields()
-  var walk = Walk {
+  Walk {
     machine,
     limits,
     pace,
     packing,
-    untimed,
-    steady,
-    timed_fields,
+    exact_repeats: Repeats.exact.selection(packing.value),
+    timed_repeats: Repeats.with_any_timed_values.selection(packing.value),
+    timed_fields: machine.timed_fields(),
     omits_bits: machine.fields.any(field => field.omitted != 0),
-    compared,
-    seen,
-    backlogs,
+    compared: Compared.of(packing.value, fixed: Both { emulator: [], reference: [] }, skews: Map()),
+    seen: Observations {
+      tallies: Both.same(Tally.new()),
+      unknown_counts: Both.same(List.filled(machine.fields.size, 0)),
+    },
+    backlogs: Both { emulator: Backlog.new(), reference: Backlog.new() },
   }
-
-  var finding = walk.run(edit traces, walk.new_level()) catch Stop(stop) { stop.finding }
-  lost =
-    Side.all.filter_map(side => traces.of(side).lost_in.map(entry => Interrupt { side, entry }))
-  finding = walk.settle(edit traces, finding)
-  outstanding = Side.all
-    .filter_map(side => walk.oldest_interrupt(side))
-    .filter(interrupt => finding.may_follow_from(interrupt))
-
-  // A trace that's lost in a handler only seems to have ended.
-  wait = finding.endless_wait()
-  if lost.first_where(each => not finding.is_serious() or each.side == wait?.side) is some(first) {
-    finding = :lost(first, wait)
-  }
-
-  if finding is :agreed and outstanding.first() is some(first) { finding = :unanswered(first) }
-  if finding is :agreed and walk.seen.unchecked is not none { finding = :unchecked }
-
-  walk.count_unmatched()
-  walk.seen.drift.settle(machine, walk.packing.value, walk.unsettled)
-  Outcome { finding, seen: walk.seen, outstanding }
 }
 
 fn Walk.new_level(self) -> Level {

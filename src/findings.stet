@@ -89,6 +89,28 @@ pub fn Finding.endless_wait(self) -> Wait? {
   }
 }
 
+// What to report, given what the comparison left open. The `lost` interrupts have returns that
+// couldn't be found, and only one log has taken the `outstanding` ones.
+pub fn Finding.in_view_of(
+  take self,
+  lost: [Interrupt],
+  outstanding: [Interrupt],
+  has_unchecked: Bool,
+) -> Finding {
+  claim (result is :agreed)
+    == (old self is :agreed and lost.is_empty() and outstanding.is_empty() and not has_unchecked)
+
+  // A trace that's lost in a handler only seems to have ended.
+  wait = @endless_wait()
+  if lost.first_where(each => not @is_serious() or each.side == wait?.side) is some(first) {
+    return :lost(first, wait)
+  }
+
+  if self is not :agreed { return self }
+  if outstanding.first() is some(first) { return :unanswered(first) }
+  if has_unchecked { :unchecked } else { :agreed }
+}
+
 pub fn Finding.exit_code(self) -> u8 {
   match self {
     :agreed => 0

@@ -170,7 +170,7 @@ fn Walk.repeats_of(self, edit trace: Trace, pass: [Frozen<Step>], kind: Repeats)
   size = pass.size
   if trace.plain_steps() <= 2 * size or not @goes_on_with(edit trace, pass) { return 0 }
   count = trace.plain_steps() - size
-  selection = if kind is :exact { @untimed } else { @steady }
+  selection = if kind is :exact { @exact_repeats } else { @timed_repeats }
   var same = trace.tape.count_same(trace.passed, trace.tape, trace.passed + size, selection, count)
   if kind is :with_any_timed_values {
     spec selected = same

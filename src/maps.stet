@@ -50,6 +50,11 @@ pub fn Machine.declared(self) -> [Field] {
   @fields[..@fields.count(field => field.role.family is not :tracked)]
 }
 
+// Each field that can be timed has a place for those bits.
+pub fn Machine.tracks_timed_fields(self) -> Bool {
+  @fields.all(field => field.timed_at is not some(at) or @fields.get(at.bits)?.role == :timed_bits)
+}
+
 pub fn Machine.timed_fields(self) -> List<Size> {
   claim every at, field in @fields { field.timed_at is none or result.has(at) }
 

@@ -7,6 +7,14 @@ part of alignment
 // Which later passes would surely be folded just as this one is. All have the same bits timed.
 type Repeats = exact | with_any_timed_values
 
+// The fields that have to be equal in such passes.
+fn Repeats.selection(self, packing: Packing) -> Selection {
+  Selection.of(packing, at => {
+    Field { role, timed_at, .. } = packing.fields[at]
+    role is :timed_bits or (role.must_match() and (self is :exact or timed_at is none))
+  })
+}
+
 // A timed value may happen to be one that the other log has, though it's not timed there. That
 // matters if nothing else keeps the logs apart, or if a shorter wait may end inside the pass.
 fn Walk.repeats_when_apart(self, edit traces: Both<Trace>, pass: Pass, level: Level) -> Repeats {
