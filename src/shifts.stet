@@ -16,92 +16,98 @@ pub data Surroundings {
   resumed: Frozen<Step>?,
 }
 
-fn Surroundings.began_with(self, field: Int) -> Value {
-  claim result == @first_value(field)
+// What handlers are taken to begin with: their `start` lines, or the values that their logs last
+// showed. Only the first are inherited, but either may be copied.
+type Basis = start | last_shown
 
-  if @start.values[field].is_known() { @start.values[field] } else { @entry.values[field] }
+inline fn Surroundings.line_by(self, basis: Basis) -> read Step {
+  if basis is :start { @start.value } else { @last_shown.value }
 }
 
-spec fn Surroundings.first_value(self, field: Int) -> Value? {
-  if @start.values.get(field) is some(:unknown) {
-    @entry.values.get(field)
-  } else {
-    @start.values.get(field)
-  }
+fn Surroundings.began_with(self, basis: Basis, field: Int) -> Value {
+  claim result == @first_value(basis, field)
+
+  value = @line_by(basis).values[field]
+  if value.is_known() { value } else { @entry.values[field] }
 }
 
-// As if each handler began with the values that its log last showed.
-fn as_last_shown(around: Both<Surroundings>) -> Both<Surroundings> {
-  Both {
-    emulator: Surroundings { ..around.emulator, start: around.emulator.last_shown },
-    reference: Surroundings { ..around.reference, start: around.reference.last_shown },
-  }
+spec fn Surroundings.first_value(self, basis: Basis, field: Int) -> Value? {
+  shown = (if basis is :start { @start } else { @last_shown }).values.get(field)
+  if shown is some(:unknown) { @entry.values.get(field) } else { shown }
 }
 
 // A field that the two handlers may have begun with different values in.
-data Inherited { field: Int, entered: Both<Value> }
+data CopySource { field: Int, entered: Both<Value>, basis: Basis }
 
-pub type Inheritance {
-  inherited: List<Inherited>,
-  sources: List<Inherited>,  // Of copies. They're those, and any values that were only last shown.
-  pub readonly is_shifted: Bool,
-}
-  claim every source in @inherited { @sources.has(source) }
+fn CopySource.is_inherited(self) -> Bool { @basis is :start }
+
+pub type Inheritance { sources: List<CopySource>, pub readonly is_shifted: Bool }
 
 // The two handlers began with different values in this field, and may pass those on. Entering them
 // changes the flags and the stack, so there the values on their first lines count too.
-spec fn is_inherited(
+spec fn began_apart(
   fields: [Field],
   around: Both<Surroundings>,
   in_step: [Int],
-  source: Inherited,
+  source: CopySource,
 ) -> Bool {
-  at = source.field
+  (at, basis) = (source.field, source.basis)
   if not 0 <= at < fields.size { return false }
-  left_out = ignored_bits(fields, around, in_step, at)
+  left_out = ignored_bits(fields, around, basis, in_step, at)
   Both { emulator, reference } = around
-  are_first = emulator.first_value(at) == source.entered.emulator
-    and reference.first_value(at) == source.entered.reference
+  are_first = emulator.first_value(basis, at) == source.entered.emulator
+    and reference.first_value(basis, at) == source.entered.reference
   are_on_entry = emulator.entry.values.get(at) == source.entered.emulator
     and reference.entry.values.get(at) == source.entered.reference
   fields.get(at)?.role is some(:value | :flags | :stack)
     and (are_first or (are_on_entry and fields.get(at)?.role is some(:flags | :stack)))
-    and emulator.first_value(at) is some(a)
-    and reference.first_value(at) is some(b)
+    and emulator.first_value(basis, at) is some(a)
+    and reference.first_value(basis, at) is some(b)
     and not timed.is_alike(left_out, a, b)
     and not timed.is_alike(left_out, source.entered.emulator, source.entered.reference)
-    and (begin_timed_apart(fields, around, at)
+    and (begin_timed_apart(fields, around, basis, at)
       or not (shows_same(emulator.before, reference.before, at, left_out)
         and shows_same(emulator.resumed, reference.resumed, at, left_out)))
 }
 
 // Omitted bits only count in what handlers begin with if timing accounts for their differing. Then
 // a handler may copy them to a field that compares them, or set flags by them.
-fn ignored_bits(fields: [Field], around: Both<Surroundings>, in_step: [Int], field: Int) -> u64 {
+fn ignored_bits(
+  fields: [Field],
+  around: Both<Surroundings>,
+  basis: Basis,
+  in_step: [Int],
+  field: Int,
+) -> u64 {
   claim result == 0 or result == fields[field].omitted
   claim result == fields[field].omitted or in_step.has(field) or fields[field].timed_at is not none
 
   omitted = fields[field].omitted
   if omitted == 0 { return 0 }
   is_from_shift = in_step.has(field) and not interrupt_same(around, field, left_out: ~omitted)
-  if is_from_shift or begin_timed_apart(fields, around, field) { 0 } else { omitted }
+  if is_from_shift or begin_timed_apart(fields, around, basis, field) { 0 } else { omitted }
 }
 
 // The two handlers begin with values that differ, but only where they're timed in both. A mark
 // covers flags that its step leaves alone, so it doesn't account for omitted ones.
-fn begin_timed_apart(fields: [Field], around: Both<Surroundings>, field: Int) -> Bool {
+fn begin_timed_apart(
+  fields: [Field],
+  around: Both<Surroundings>,
+  basis: Basis,
+  field: Int,
+) -> Bool {
   Both { emulator, reference } = around
-  (a, b) = (emulator.began_with(field), reference.began_with(field))
-  bits = emulator.timed_bits(fields, field) & reference.timed_bits(fields, field)
+  (a, b) = (emulator.began_with(basis, field), reference.began_with(basis, field))
+  bits = emulator.timed_bits(fields, basis, field) & reference.timed_bits(fields, basis, field)
   Field { role, omitted, .. } = fields[field]
   left_out = if role is :flags { omitted } else { omitted & ~bits }
   differ_but_for(left_out, a, b) and timed.is_same_but_for(bits | omitted, a, b)
 }
 
 // Of the value that it began with. If only the entry shows that, it has to have been timed before.
-fn Surroundings.timed_bits(self, fields: [Field], field: Int) -> u64 {
-  bits = timed.bits_in(fields, @start.value, field)
-  if @start.values[field].is_known() {
+fn Surroundings.timed_bits(self, fields: [Field], basis: Basis, field: Int) -> u64 {
+  bits = timed.bits_in(fields, @line_by(basis), field)
+  if @line_by(basis).values[field].is_known() {
     bits
   } else {
     bits & timed.bits_in(fields, @entry.value, field)
@@ -116,67 +122,79 @@ spec fn shows_same(a: Frozen<Step>?, b: Frozen<Step>?, field: Int, left_out: u64
     and not differ_but_for(left_out, x, y)
 }
 
-// Up to these handlers, only timing has made omitted bits differ in the fields that are `in_step`.
-pub fn Inheritance.of(fields: [Field], around: Both<Surroundings>, in_step: [Int]) -> Inheritance {
-  claim every source: Inherited {
-    result.inherited.has(source) == is_inherited(fields, around, in_step, source)
-  }
-
-  claim every source: Inherited {
-    result.sources.has(source)
-      == (is_inherited(fields, around, in_step, source)
-        or is_inherited(fields, as_last_shown(around), in_step, source))
-  }
-
-  inherited = inherited_values(fields, around, in_step)
-  shown = if lacks_a_shown_value(around) {
-    inherited_values(fields, as_last_shown(around), in_step)
-  } else {
-    []
-  }
-
-  Inheritance { sources: copy inherited + shown, inherited, is_shifted: true }
-}
-
-fn lacks_a_shown_value(around: Both<Surroundings>) -> Bool {
-  around.emulator.last_shown != around.emulator.start
-    or around.reference.last_shown != around.reference.start
-}
-
-fn inherited_values(
+// What was last shown only adds anything if a log lacks some of it at the start.
+spec fn is_source(
   fields: [Field],
   around: Both<Surroundings>,
   in_step: [Int],
-) -> List<Inherited> {
-  claim every source: Inherited {
-    result.has(source) == is_inherited(fields, around, in_step, source)
+  source: CopySource,
+) -> Bool {
+  began_apart(fields, around, in_step, source)
+    and (source.basis is :start
+      or any side: Side { around.of(side).last_shown != around.of(side).start })
+}
+
+// Up to these handlers, only timing has made omitted bits differ in the fields that are `in_step`.
+pub fn Inheritance.of(fields: [Field], around: Both<Surroundings>, in_step: [Int]) -> Inheritance {
+  claim every source: CopySource {
+    result.sources.has(source) == is_source(fields, around, in_step, source)
   }
 
-  var inherited = List<Inherited>()
+  var sources = sources_by(:start, fields, around, in_step)
+  Both { emulator, reference } = around
+  if emulator.last_shown != emulator.start or reference.last_shown != reference.start {
+    sources.append(sources_by(:last_shown, fields, around, in_step))
+  }
+
+  Inheritance { sources, is_shifted: true }
+}
+
+fn sources_by(
+  basis: Basis,
+  fields: [Field],
+  around: Both<Surroundings>,
+  in_step: [Int],
+) -> List<CopySource> {
+  claim every source: CopySource {
+    result.has(source) == (source.basis == basis and began_apart(fields, around, in_step, source))
+  }
+
+  var sources = List<CopySource>()
   Both { emulator, reference } = around
   for at, field in fields {
-    invariant every source: Inherited {
-      inherited.has(source) == (source.field < at and is_inherited(fields, around, in_step, source))
+    invariant every source: CopySource {
+      sources.has(source)
+        == (source.field < at
+          and source.basis == basis
+          and began_apart(fields, around, in_step, source))
     }
 
-    began = Both { emulator: emulator.began_with(at), reference: reference.began_with(at) }
+    if not field.role.is_state { continue }
+    began = first_values(around, basis, at)
 
     // If the interrupted code had the same value in both logs, entering the handler is at fault.
-    left_out = ignored_bits(fields, around, in_step, at)
-    was_same = interrupt_same(around, at, left_out) and not begin_timed_apart(fields, around, at)
-    is_alike = timed.is_same_but_for(left_out, began.emulator, began.reference)
-    if not field.role.is_state or is_alike or was_same { continue }
-    inherited.push(Inherited { field: at, entered: began })
+    left_out = ignored_bits(fields, around, basis, in_step, at)
+    was_same =
+      interrupt_same(around, at, left_out) and not begin_timed_apart(fields, around, basis, at)
+    if was_same or timed.is_same_but_for(left_out, began.emulator, began.reference) { continue }
+    sources.push(CopySource { field: at, entered: began, basis })
 
     entered = Both { emulator: emulator.entry.values[at], reference: reference.entry.values[at] }
     if field.role is :flags | :stack
         and entered != began
         and not timed.is_same_but_for(left_out, entered.emulator, entered.reference) {
-      inherited.push(Inherited { field: at, entered })
+      sources.push(CopySource { field: at, entered, basis })
     }
   }
 
-  inherited
+  sources
+}
+
+inline fn first_values(around: Both<Surroundings>, basis: Basis, field: Int) -> Both<Value> {
+  Both {
+    emulator: around.emulator.began_with(basis, field),
+    reference: around.reference.began_with(basis, field),
+  }
 }
 
 // Handlers that the logs enter together only inherit timed values, or what one that they interrupt
@@ -188,56 +206,26 @@ pub fn Inheritance.unshifted(
   outer: Inheritance?,
 ) -> Inheritance? {
   claim if result is some(found) {
-    (every source in found.inherited { is_passed_on(fields, around, in_step, outer, source) })
-      and every source in found.sources {
-        is_passed_on(fields, around, in_step, outer, source)
-          or is_passed_on(fields, as_last_shown(around), in_step, outer, source)
-      }
+    every source in found.sources {
+      began_apart(fields, around, in_step, source)
+        and differ(source.entered.emulator, source.entered.reference)
+        and (outer is not none or begin_timed_apart(fields, around, source.basis, source.field))
+    }
   }
 
-  inherited = passed_on(fields, around, in_step, outer)
-  shown = if lacks_a_shown_value(around) {
-    passed_on(fields, as_last_shown(around), in_step, outer)
-  } else {
-    []
-  }
-
-  sources = copy inherited + shown
-  if sources.is_empty() { none } else { Inheritance { inherited, sources, is_shifted: false } }
-}
-
-spec fn is_passed_on(
-  fields: [Field],
-  around: Both<Surroundings>,
-  in_step: [Int],
-  outer: Inheritance?,
-  source: Inherited,
-) -> Bool {
-  is_inherited(fields, around, in_step, source)
-    and differ(source.entered.emulator, source.entered.reference)
-    and (outer is not none or begin_timed_apart(fields, around, source.field))
-}
-
-fn passed_on(
-  fields: [Field],
-  around: Both<Surroundings>,
-  in_step: [Int],
-  outer: Inheritance?,
-) -> List<Inherited> {
-  claim every source in result { is_passed_on(fields, around, in_step, outer, source) }
-
-  inherited_values(fields, around, in_step).filter(source => {
-    excuse = outer?.excuse(fields, source.field, at => Both {
-      emulator: around.emulator.began_with(at),
-      reference: around.reference.began_with(at),
-    })
-
-    differ(source.entered.emulator, source.entered.reference)
-      and (begin_timed_apart(fields, around, source.field) or excuse == :inherited)
+  sources = Inheritance.of(fields, around, in_step).sources.filter(source => {
+    CopySource { field, entered, basis } = source
+    differ(entered.emulator, entered.reference)
+      and (begin_timed_apart(fields, around, basis, field)
+        or outer?.excuse(fields, field, at => first_values(around, basis, at)) == :inherited)
   })
+
+  if sources.is_empty() { none } else { Inheritance { sources, is_shifted: false } }
 }
 
-pub fn Inheritance.has(self, field: Int) -> Bool { @inherited.any(source => source.field == field) }
+pub fn Inheritance.has(self, field: Int) -> Bool {
+  @sources.any(source => source.is_inherited() and source.field == field)
+}
 
 // The code that the handlers interrupt shows the same value in both logs, before them and after.
 fn interrupt_same(around: Both<Surroundings>, field: Int, left_out: u64) -> Bool {
@@ -264,10 +252,10 @@ pub spec fn Inheritance.accounts_for(
   values_of: fn(Int) -> Both<Value>,
 ) -> Bool {
   match fields.get(field)?.role {
-    some(:flags) =>
-      @inherited.size > 0 or could_be_copy(fields, field, values_of(field), @sources, true)
+    some(:flags) => (any source in @sources { source.basis is :start })
+      or could_be_copy(fields, field, values_of(field), @sources, true)
     some(:value | :stack) => could_be_copy(fields, field, values_of(field), @sources, false)
-      or any source in @inherited { has_stack_offset(fields, field, values_of, source) }
+      or any source in @sources { has_stack_offset(fields, field, values_of, source) }
     else => false
   }
 }
@@ -281,10 +269,10 @@ pub spec fn Inheritance.vouches_for(
   values_of: fn(Int) -> Both<Value>,
 ) -> Bool {
   match fields.get(field)?.role {
-    some(:flags) =>
-      @inherited.size > 0 or could_be_copy(fields, field, values_of(field), @sources, true)
+    some(:flags) => (any source in @sources { source.basis is :start })
+      or could_be_copy(fields, field, values_of(field), @sources, true)
     some(:value | :stack) => could_be_copy(fields, field, values_of(field), @sources, true)
-      or any source in @inherited { has_stack_offset(fields, field, values_of, source) }
+      or any source in @sources { has_stack_offset(fields, field, values_of, source) }
     else => false
   }
 }
@@ -293,9 +281,10 @@ spec fn has_stack_offset(
   fields: [Field],
   field: Int,
   values_of: fn(Int) -> Both<Value>,
-  source: Inherited,
+  source: CopySource,
 ) -> Bool {
-  fields.get(source.field) is some(Field { role: :stack, width: some(width), .. })
+  source.basis is :start
+    and fields.get(source.field) is some(Field { role: :stack, width: some(width), .. })
     and has_no_unknown(values_of(field))
     and could_be(omitted_in(fields, field), values_of(field), values_of(source.field))
     and are_as_far_apart(values_of(source.field), source.entered, width)
@@ -318,7 +307,7 @@ spec fn could_be_copy(
   fields: [Field],
   field: Int,
   now: Both<Value>,
-  sources: [Inherited],
+  sources: [CopySource],
   is_sure: Bool,
 ) -> Bool {
   opaque
@@ -345,7 +334,7 @@ spec fn could_be_copy(
     })
 }
 
-spec fn could_have_byte(fields: [Field], own: u64, now: Both<Value>, source: Inherited) -> Bool {
+spec fn could_have_byte(fields: [Field], own: u64, now: Both<Value>, source: CopySource) -> Bool {
   any place in 0..8 {
     8 * place < (fields.get(source.field)?.width else 0)
       and could_be_from(
@@ -378,7 +367,7 @@ spec fn has_no_new_byte(
   fields: [Field],
   field: Int,
   now: Both<Value>,
-  sources: [Inherited],
+  sources: [CopySource],
 ) -> Bool {
   own = omitted_in(fields, field)
   differing_bits(own, now) != 0 and every place in 0..8 {
@@ -432,11 +421,12 @@ pub fn Inheritance.excuse(
 
   // Moving any inherited value about may set flags.
   is_flags = fields[field].role is :flags
-  if is_flags and not @inherited.is_empty() { return :inherited }
+  if is_flags and @sources.any(source => source.is_inherited()) { return :inherited }
 
   now = values_of(field)
-  has_offset = @inherited.any(source => {
-    fields[source.field].role is :stack
+  has_offset = @sources.any(source => {
+    source.is_inherited()
+      and fields[source.field].role is :stack
       and is_stack_copy(fields, field, now, values_of(source.field), source)
   })
 
@@ -449,7 +439,7 @@ inline fn may_be_copy(
   fields: [Field],
   field: Int,
   now: Both<Value>,
-  sources: [Inherited],
+  sources: [CopySource],
   is_sure: Bool,
 ) -> Bool {
   claim result == could_be_copy(fields, field, now, sources, is_sure)
@@ -476,7 +466,7 @@ inline fn may_be_copy(
   differing != 0
 }
 
-fn may_have_byte(fields: [Field], own: u64, now: Both<Value>, source: Inherited) -> Bool {
+fn may_have_byte(fields: [Field], own: u64, now: Both<Value>, source: CopySource) -> Bool {
   claim result == could_have_byte(fields, own, now, source)
 
   Field { width, omitted, .. } = fields[source.field]
@@ -557,7 +547,7 @@ inline fn is_stack_copy(
   field: Int,
   now: Both<Value>,
   stacks: Both<Value>,
-  source: Inherited,
+  source: CopySource,
 ) -> Bool {
   are_known(now)
     and may_match(fields[field].omitted, now, stacks)
@@ -565,7 +555,7 @@ inline fn is_stack_copy(
 }
 
 // Whether the two stack pointers, which are `now`, have moved by the same amount since the entry.
-fn has_kept_offset(fields: [Field], stack: Inherited, now: Both<Value>) -> Bool {
+fn has_kept_offset(fields: [Field], stack: CopySource, now: Both<Value>) -> Bool {
   claim fields[stack.field].width is some(bits)
     and result == are_as_far_apart(now, stack.entered, bits)
 
