@@ -6,6 +6,7 @@
 part agreeing, counting, folding, interrupts, lagging, last_polls, passing_over, timed_waits
 
 import ./backlogs { Backlog, Parked }
+import ./copies { Excuse, Inheritance }
 import ./drift { Drift, Run, Skew, Unsettled }
 import ./fields { Both, Field, Limit, Pair, Side, Step, differences }
 import ./findings { Divergence, Ending, Finding, Interrupt, Lead, Missed, Suspect, Wait }
@@ -16,7 +17,7 @@ import ./loops
 import ./maps { Machine }
 import ./packing { Packing }
 import ./selections { Selection }
-import ./shifts { Excuse, Inheritance }
+import ./shifts
 import ./tallies { Reason, Tally }
 import ./tapes { Fixed, Tape, fixed_in }
 import ./timed

@@ -104,11 +104,11 @@ fn Walk.compare_handlers(
 
   in_step = @fields_in_step(outer, shift + 1)
   inheritance: Inheritance? = if is_shifted {
-    Inheritance.of(@machine.fields, around, in_step)
+    shifts.inheritance(@machine.fields, around, in_step)
   } else if @timed_fields.is_empty() {
     none
   } else {
-    Inheritance.unshifted(@machine.fields, around, in_step, outer.inheritance)
+    shifts.unshifted_inheritance(@machine.fields, around, in_step, outer.inheritance)
   }
 
   level = Level { ..@new_level(), handlers: entries, inheritance }
