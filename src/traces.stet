@@ -303,31 +303,48 @@ pub fn Trace.take_handler(edit self) -> Handler {
   claim @tape.packing == old @tape.packing
 
   size = @handler_size()
+  entry = @unpack(0)
+  var trace = @cut_out_handler(entry, size)
+  around = trace.surroundings(entry, before: @latest)
+  if size is not none { @note_return(around, trace.writers) }
+  @forget_restoring_writes(around, trace.writers)
+  Handler { around, trace, returns: size is not none }
+}
+
+// Passes the steps of the handler that begins with `entry`, and returns a trace of them. It has no
+// `size` if its return is out of reach.
+fn Trace.cut_out_handler(edit self, entry: Frozen<Step>, size: Int?) -> Trace {
+  claim @tape.packing == old @tape.packing
+
   @catch_up()
-  (before, entry) = (copy @latest, @unpack(0))
+  before = copy @latest
   var trace = @excerpt(min(size else @max_handler, @unpassed()))
   @skip(trace.reached - @passed)
   @catch_up()
   @latest = before
-
-  if size is not none and @writers.previous is some(by) {
-    lines_before = [before?.line, trace.writers.previous?.line].filter_map(line => line)
-    @returned = (@passed, Return { by, lines_before })
-  }
-
   if size is none and @has(0) { @lost_in = entry }
-  resumed = @line_at(0)
-  trace.resumed = resumed
-  is_before = @machine.state is :before
-  last: Frozen<Step>? = if is_before { copy resumed } else { copy @writers.previous }
-  if last is some(restored) {
-    @writers.look_past_handler(@machine.value, trace.writers, entry.value, restored)
-  }
+  trace.resumed = @line_at(0)
+  trace
+}
 
-  start = if is_before { copy entry } else { trace.writers.previous else entry }
-  last_shown = trace.writers.filled_in(start)
-  around = Surroundings { before, start, last_shown, entry, resumed }
-  Handler { around, trace, returns: size is not none }
+// Of a handler that has just been cut out. `before` is the last step of the code that it
+// interrupts.
+fn Trace.surroundings(self, entry: Frozen<Step>, before: Frozen<Step>?) -> Surroundings {
+  start = if @machine.state is :before { copy entry } else { @writers.previous else entry }
+  Surroundings { before, start, last_shown: @writers.filled_in(start), entry, resumed: @resumed }
+}
+
+// Here and below, a handler has just been cut out, and `saved` is from before it.
+fn Trace.note_return(edit self, around: Surroundings, saved: Writers) {
+  by = @writers.previous else return
+  lines_before = [around.before?.line, saved.previous?.line].filter_map(line => line)
+  @returned = (@passed, Return { by, lines_before })
+}
+
+fn Trace.forget_restoring_writes(edit self, around: Surroundings, saved: Writers) {
+  last = if @machine.state is :before { copy around.resumed } else { copy @writers.previous }
+  restored = last else return
+  @writers.look_past_handler(@machine.value, saved, around.entry.value, restored)
 }
 
 // Counts all that's left. `passed` says what became of the steps so far.
