@@ -2,6 +2,7 @@
 import sim
 import ./fields { Field, Role }
 import ./layouts { Place, Source }
+import ./signs { Signs }
 import ./values { Notation, Value, Width }
 
 type Style = labels | commas | blanks | fixed_places
@@ -33,9 +34,10 @@ fn Setup.machine(self) -> Machine {
     stack: none,
     cycles: 1,
     state: :before,
-    writes: Map(),
-    entries: [],
-    returns: [],
+    entries: Signs.new(),
+    returns: Signs.new(),
+    writes: fields.map(_ => Signs.new()),
+    marks: fields.map(_ => Signs.new()),
   }
 }
 

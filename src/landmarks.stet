@@ -1,7 +1,7 @@
 // Finds the steps that may enter a handler or return from one, without unpacking any.
 import masks
 import cpu/simd512
-import ./maps { Machine, Sign }
+import ./maps { Machine }
 import ./packing { Packing, Slot }
 import ./tapes { Tape }
 
@@ -22,16 +22,12 @@ type Pattern {
 pub type Landmarks { patterns: List<Pattern>, is_everywhere: Bool }
 
 pub fn Landmarks.new(machine: Machine, packing: Packing) -> Landmarks {
-  entries = machine.entries.map(address => Sign { field: machine.address, value: :number(address) })
-  patterns = (entries + machine.returns).filter(sign => sign.field != packing.cycles).map(sign => {
-    pattern_of(
-      packing.slots[sign.field],
-      packing.pack(sign.field, sign.value) else 0,
-      packing.row_size,
-    )
+  signs = machine.entries.list() + machine.returns.list()
+  patterns = signs.filter(((field, _)) => field != packing.cycles).map(((field, value)) => {
+    pattern_of(packing.slots[field], packing.pack(field, value) else 0, packing.row_size)
   })
 
-  Landmarks { patterns, is_everywhere: machine.returns.any(sign => sign.field == packing.cycles) }
+  Landmarks { patterns, is_everywhere: signs.any(((field, _)) => field == packing.cycles) }
 }
 
 // Returns their indexes in order, for a tape that starts at 0. It may add some whose slot is zero

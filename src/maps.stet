@@ -15,16 +15,11 @@ pub data Machine {
   stack: Size?,
   cycles: Size?,
   state: State,
-  writes: Map<Value, List<Int>>,  // The fields that each kind of step is declared to write.
-  entries: List<u64>,             // The addresses where interrupt handlers begin.
-  returns: List<Sign>,            // A step that has any of these is the last of its handler.
-  marks: List<Mark> = [],
+  entries: Signs,       // Of the first step of an interrupt's handler.
+  returns: Signs,       // Of its last.
+  writes: List<Signs>,  // For each of the map's fields, of the steps that are declared to write it.
+  marks: List<Signs>,   // Likewise, of the steps that are marked as writing a timed value to it.
 }
-
-pub data Sign { field: Size, value: Value }
-
-// A step that has any of the signs writes a timed value in the field.
-pub data Mark { field: Size, signs: Signs }
 
 pub data TraceMap { machine: Machine, layouts: Both<Layout> }
 
@@ -37,10 +32,11 @@ type Mistake { message: Text }
 type Draft {
   fields: List<Field> = [],
   state: State = :before,
-  writes: Map<Value, List<Int>> = Map(),
-  entries: List<u64> = [],
-  returns: List<Sign> = [],
-  marks: List<Mark> = [],
+  entries: Signs = Signs.new(),
+  returns: Signs = Signs.new(),
+  writes: List<Signs> = [],
+  marks: List<Signs> = [],
+  marked_by: List<Size> = [],  // The fields that `timed` lines go by, in the order of those lines.
   layouts: Both<Layout>,
   section: Side? = none,
 }
@@ -71,21 +67,15 @@ pub fn Machine.address_of(self, step: Step) -> u64 {
   address
 }
 
-pub fn Machine.is_entry(self, step: Step) -> Bool { @entries.has(@address_of(step)) }
+pub inline fn Machine.is_entry(self, step: Step) -> Bool { @entries.are_on(step) }
 
-pub fn Machine.is_return(self, step: Step) -> Bool {
-  @returns.any(sign => step.values[sign.field] == sign.value)
+pub inline fn Machine.is_return(self, step: Step) -> Bool { @returns.are_on(step) }
+
+pub inline fn Machine.is_declared(self, step: Step, field: Int) -> Bool {
+  @writes[field].are_on(step)
 }
 
-pub fn Machine.fields_written_by(self, step: Step) -> [Int] {
-  if @writes.is_empty() { return [] }
-  kind = @kind else panic("`writes` is refused without a kind")
-  @writes.get(step.values[kind]) else []
-}
-
-pub fn Machine.is_marked(self, step: Step, field: Int) -> Bool {
-  @marks.any(mark => mark.field == field and mark.signs.are_on(step))
-}
+pub inline fn Machine.is_marked(self, step: Step, field: Int) -> Bool { @marks[field].are_on(step) }
 
 pub fn parse(text: Str) -> TraceMap {
   var draft = Draft { layouts: Both.same(Layout { sources: [] }) }
@@ -120,8 +110,9 @@ fn Draft.read_machine_line(edit self, words: [Str]) {
     ["state", "before"] => @state = :before
     ["state", "after"] => @state = :after
     ["writes", name, _, ..] => @declare_writes(name, words[2..])
-    ["interrupt", _, ..] => @declare_entries(words[1..])
-    ["return", name, _, ..] => @declare_returns(name, words[2..])
+    ["interrupt", _, ..] => add_signs(edit @entries, @fields, @field_with(:address), words[1..])
+    ["return", name, _, ..] =>
+      add_signs(edit @returns, @fields, position_of(@fields, name), words[2..])
     ["timed", name, "when", other, _, ..] => @declare_marks(name, other, words[4..])
     ["omit", name, bits] => @omit(name, bits)
     else => fail Mistake {
@@ -138,25 +129,7 @@ fn Draft.declare_writes(edit self, name: Str, kinds: [Str]) {
     fail Mistake { message: "{name} isn't a value that steps write" }
   }
 
-  kind = @field_with(:kind)
-  for word in kinds {
-    @writes.get_or_insert(parse_value(kind, word), []).push(written)
-  }
-}
-
-fn Draft.declare_entries(edit self, addresses: [Str]) {
-  field = @field_with(:address)
-  for word in addresses {
-    :number(address) = parse_value(field, word) else panic("an address is a number")
-    @entries.push(address)
-  }
-}
-
-fn Draft.declare_returns(edit self, name: Str, words: [Str]) {
-  field = position_of(@fields, name)
-  for word in words {
-    @returns.push(Sign { field, value: parse_value(@fields[field], word) })
-  }
+  add_signs(edit @writes[written], @fields, @field_with(:kind), kinds)
 }
 
 fn Draft.declare_marks(edit self, name: Str, other_name: Str, words: [Str]) {
@@ -166,11 +139,12 @@ fn Draft.declare_marks(edit self, name: Str, other_name: Str, words: [Str]) {
   }
 
   other = position_of(@fields, other_name)
-  at = @marks.find_where(mark => mark.field == field and mark.signs.field == other) else @marks.size
-  if at == @marks.size { @marks.push(Mark { field, signs: Signs.new(other) }) }
-  for word in words {
-    @marks[at].signs.add(@fields, parse_value(@fields[other], word))
-  }
+  add_signs(edit @marks[field], @fields, other, words)
+  @marked_by.push(other)
+}
+
+fn add_signs(edit signs: Signs, fields: [Field], field: Size, words: [Str]) {
+  for word in words { signs.add(fields, field, parse_value(fields[field], word)) }
 }
 
 fn Draft.omit(edit self, name: Str, word: Str) {
@@ -189,8 +163,8 @@ fn Draft.omit(edit self, name: Str, word: Str) {
   field.omitted |= bits
 }
 
-fn Draft.field_with(self, role: Role) -> Field {
-  @fields.first_where(field => field.role == role)
+fn Draft.field_with(self, role: Role) -> Size {
+  @fields.find_where(field => field.role == role)
     else fail Mistake { message: "declare a field with the role `{role.name}` first" }
 }
 
@@ -225,6 +199,8 @@ fn Draft.declare(edit self, name: Str, width_word: Str, role_word: Str) {
   }
 
   @fields.push(Field { name, width, role })
+  @writes.push(Signs.new())
+  @marks.push(Signs.new())
   for side in Side.all { @layouts.of(side).sources.push(none) }
 }
 
@@ -316,8 +292,8 @@ fn Draft.finish(self) -> TraceMap {
   address = @fields.find_where(field => field.role is :address)
     else fail Mistake { message: "no field has the role `address`" }
   @require_in_both_logs(address)
-  for sign in @returns { @require_in_both_logs(sign.field) }
-  for mark in @marks { @require_in_both_logs(mark.signs.field) }
+  for (field, _) in @returns.list() { @require_in_both_logs(field) }
+  for field in @marked_by { @require_in_both_logs(field) }
   if @entries.is_empty() != @returns.is_empty() {
     fail Mistake { message: "`interrupt` and `return` are needed together" }
   }
@@ -330,9 +306,9 @@ fn Draft.finish(self) -> TraceMap {
     stack: @fields.find_where(field => field.role is :stack),
     cycles: @fields.find_where(field => field.role is :cycles),
     state: @state,
-    writes: @writes,
     entries: @entries,
     returns: @returns,
+    writes: @writes,
     marks: @marks,
   }
 
@@ -343,7 +319,7 @@ fn Draft.finish(self) -> TraceMap {
 fn Draft.all_fields(self) -> List<Field> {
   var fields = @fields
   for at, field in @fields {
-    if not @marks.any(mark => mark.field == at) { continue }
+    if @marks[at].is_empty() { continue }
     bits = append(edit fields, Field { name: field.name, width: 64, role: :timed_bits })
     origin = append(edit fields, Field { name: field.name, width: 64, role: :timed_origin })
     fields[at].timed_at = TimedAt { bits, origin }

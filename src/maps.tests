@@ -111,6 +111,11 @@ test "`timed` needs values of a field that both logs show, and comes before the 
   expect mistake("skip 2", "timed a when pc 1").starts_with("8: expected `NAME = PLACE`")
 }
 
+test "of several fields that `timed` lines need, the first that a log lacks is named" {
+  expect timed_mistake("field b 8\ntimed b when op LDA\ntimed a when sp 1")
+    == "0: `log reference` must say where op is"
+}
+
 fn omitted_by(width: Int, lines: Str) -> u64 {
   parse(helpers.plain_map(["pc 16 address", "v {width}"], lines)).machine.fields[1].omitted
 }

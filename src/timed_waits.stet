@@ -39,7 +39,7 @@ fn Walk.has_overshot(self, edit traces: Both<Trace>, waiting: Waiting, level: Le
   claim have_looked_ahead(traces, old traces)
 
   wait = level.waits.of(waiting.side) else return false
-  if not wait.last_pass.any(step => @machine.marks.any(mark => mark.signs.are_on(step.value))) {
+  if not wait.last_pass.any(step => @machine.marks.any(signs => signs.are_on(step.value))) {
     return false
   }
 

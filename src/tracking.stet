@@ -18,8 +18,8 @@ type Rule {
   timed_at: TimedAt,
   is_bitwise: Bool,
   omitted: u64,
-  marks: List<Signs>,
-  writes: Signs?,
+  marks: Signs,
+  writes: Signs,
 }
 
 // The latest value that the log showed, its timed bits, and the line of the last marked step.
@@ -58,18 +58,13 @@ pub fn Tracker.of(machine: Machine, max_handler: Limit) -> Tracker? {
 
 fn Rule.of(machine: Machine, field: Size) -> Rule {
   Field { timed_at, role, width, omitted, .. } = machine.fields[field]
-  var writes = machine.kind.map(kind => Signs.new(kind))
-  for kind, written in machine.writes {
-    if written.has(field) and edit writes is some(signs) { signs.add(machine.fields, kind) }
-  }
-
   Rule {
     field,
     timed_at: timed_at else panic("only a marked field is timed"),
     is_bitwise: role is :flags and width is not none,
     omitted,
-    marks: machine.marks.filter(mark => mark.field == field).map(mark => mark.signs),
-    writes,
+    marks: machine.marks[field],
+    writes: machine.writes[field],
   }
 }
 
@@ -266,23 +261,15 @@ inline fn Track.store(self, edit rows: [u8], row: Size, offsets: Offsets) {
 }
 
 fn Rule.effect_of(self, step: Step) -> Effect {
-  if @marks.any(signs => signs.are_on(step)) { return :marked }
-  if @writes is some(signs) and signs.are_on(step) { :declared } else { :unsaid }
+  if @marks.are_on(step) { :marked } else if @writes.are_on(step) { :declared } else { :unsaid }
 }
 
 // Lists the effects of `count` steps from `from` on.
 fn Rule.find_effects(self, batch: Tape, from: Int, count: Size, edit effects: List<Effect>) {
   effects.clear()
   effects.grow_to(count, :unsaid)
-  if @writes is some(signs) { note_effect(signs, :declared, batch, from, edit effects) }
-  for signs in @marks { note_effect(signs, :marked, batch, from, edit effects) }
-}
-
-fn note_effect(signs: Signs, effect: Effect, batch: Tape, from: Int, edit effects: [Effect]) {
-  signs.visit_backward(batch, from, from + effects.size, index => {
-    effects[index - from] = effect
-    true
-  })
+  @writes.each_in(batch, from, from + count, index => { effects[index - from] = :declared })
+  @marks.each_in(batch, from, from + count, index => { effects[index - from] = :marked })
 }
 
 // The bits that stop being timed if the field goes from one value to the other.

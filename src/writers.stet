@@ -2,7 +2,6 @@
 import ./fields { Step }
 import ./maps { Machine }
 import ./selections { Selection }
-import ./signs { bucket_of }
 import ./tapes { Tape }
 import ./values { Value }
 
@@ -21,8 +20,7 @@ pub data Return { by: Frozen<Step>, lines_before: List<Int> }
 // Whether the return may have made a write that's put down to the step before its interrupt.
 pub fn Return.may_have_made(self, machine: Machine, field: Int, write: Write) -> Bool {
   @lines_before.has(write.by.line)
-    and (machine.fields[field].role is :flags | :stack
-      or machine.fields_written_by(@by.value).has(field))
+    and (machine.fields[field].role is :flags | :stack or machine.is_declared(@by.value, field))
 }
 
 // The latest value that the log showed, and the line that showed it.
@@ -62,7 +60,6 @@ pub fn Writers.observe(edit self, machine: Machine, step: Frozen<Step>) {
   }
 
   author: Frozen<Step>? = if machine.state is :after { step } else { @previous }
-  declared = if author is some(by) { machine.fields_written_by(by.value) } else { [] }
   for at, field in machine.fields {
     if not field.role.is_state { continue }
     value = step.values[at]
@@ -70,7 +67,7 @@ pub fn Writers.observe(edit self, machine: Machine, step: Frozen<Step>) {
     edit track = @tracks[at]
     if track.line == step.line { continue }  // `look_past_handler` has dealt with it.
     if author is some(by) {
-      if declared.has(at) or machine.is_marked(by.value, at) {
+      if machine.is_declared(by.value, at) or machine.is_marked(by.value, at) {
         track = Track { write: Write { by, replaced: track.value } }
       } else if field.tells_apart(track.value, value) {
         uncertain_since: Int? = if @previous?.line == track.line { none } else { track.line }
@@ -151,39 +148,8 @@ fn last_changes(tape: Tape, first: Int, last: Int) -> List<Int?> {
 
 // The last step in `from..to` that's marked for the field, or whose kind is declared to write it.
 fn last_declared(machine: Machine, tape: Tape, field: Int, from: Int, to: Int) -> Int? {
-  var last = last_of_kind(machine, tape, field, from, to)
-  for mark in machine.marks {
-    if mark.field == field {
-      last = mark.signs.last_in(tape, last else from, to) else last
-    }
-  }
-
-  last
-}
-
-fn last_of_kind(machine: Machine, tape: Tape, field: Int, from: Int, to: Int) -> Int? {
-  if machine.writes.is_empty() { return none }
-  kind = machine.kind else panic("`writes` is refused without a kind")
-  var filter = [false; 1024], is_declared = false
-  for value, written in machine.writes {
-    if not written.has(field) { continue }
-    filter[bucket_of(tape.packing.pack(kind, value) else 0)] = true
-    is_declared = true
-  }
-
-  if not is_declared { return none }
-  slot = tape.packing.slots[kind]
-  (rows, row_size) = (tape.rows_from(tape.start)[slot.offset..], tape.packing.row_size)
-  var index = to - 1, offset = (index - tape.start) * row_size
-  while index >= from {
-    if filter[bucket_of(rows.load_le64(offset) & slot.mask)] {
-      if machine.writes.get(tape.value(index, kind))?.has(field) == true { return index }
-    }
-
-    (index, offset) = (index - 1, offset - row_size)
-  }
-
-  none
+  declared = machine.writes[field].last_in(tape, from, to)
+  machine.marks[field].last_in(tape, declared else from, to) else declared
 }
 
 // Forgets a handler's writes to the fields that it put back, since saving and restoring a value
