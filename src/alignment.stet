@@ -13,7 +13,7 @@ import ./findings { Divergence, Ending, Finding, Interrupt, Lead, Missed, Suspec
 import ./hidden_counts
 import ./histories { History }
 import ./logs
-import ./loops
+import ./loops { FoldedLoops }
 import ./maps { Machine }
 import ./packing { Packing }
 import ./selections { Selection }
@@ -75,9 +75,8 @@ type Walk {
   seen: Observations,
   unsettled: Unsettled = Unsettled.new(),
   backlogs: Both<Backlog>,
-  main_steps: Int = 0,                // How many have been compared outside handlers.
-  wait_sizes: Map<u64, Int> = Map(),  // The shortest pass that was folded, by its lowest address.
-  folded_loops: Set<loops.Folded> = Set(),
+  main_steps: Int = 0,  // How many have been compared outside handlers.
+  folded_loops: FoldedLoops = FoldedLoops.new(),
 }
   claim @packing.fields == @machine.fields
   claim covers_values(@exact_repeats, @packing.value, [], [])

@@ -143,10 +143,7 @@ fn Walk.note_passes(
 ) {
   folded = loops.Folded.of(@machine, side, steps)
   @folded_loops.add(folded)
-  address = folded.address
-  @seen.folded_passes.get_or_insert(address, Both.same(0)).of(side) += passes
-  edit shortest = @wait_sizes.get_or_insert(address, steps.size)
-  shortest = min(shortest, steps.size)
+  @seen.folded_passes.get_or_insert(folded.address, Both.same(0)).of(side) += passes
 
   edit wait = level.waits.of(side)
   wait = Wait {

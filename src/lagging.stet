@@ -64,7 +64,7 @@ fn Walk.has_loop_inside(
   claim have_looked_ahead(traces, old traces)
 
   addresses = @route(pass.steps)
-  folded_sizes = addresses.filter_map(address => @wait_sizes.get(address))
+  folded_sizes = addresses.filter_map(address => @folded_loops.shortest_at(address))
   if folded_sizes.min() is some(shortest) and shortest <= addresses.size {
     return shortest < addresses.size
   }

@@ -19,6 +19,27 @@ pub fn Folded.of(machine: Machine, side: Side, pass: [Frozen<Step>]) -> Folded {
   Folded { side, address, size: pass.size }
 }
 
+// All such loops so far.
+pub type FoldedLoops { by_address: Map<u64, List<Folded>> = Map() }
+
+pub fn FoldedLoops.new() -> FoldedLoops { FoldedLoops {} }
+
+pub fn FoldedLoops.add(edit self, folded: Folded) {
+  claim @has(folded)
+    and every other: Folded { other == folded or @has(other) == (old self).has(other) }
+
+  @by_address.get_or_insert(folded.address, []).push_unique(folded)
+}
+
+pub fn FoldedLoops.has(self, folded: Folded) -> Bool {
+  @by_address.get(folded.address)?.has(folded) == true
+}
+
+// The size of the shortest pass at this address, in either log.
+pub fn FoldedLoops.shortest_at(self, address: u64) -> Int? {
+  (try @by_address.get(address)).min_by(folded => folded.size)?.size
+}
+
 spec fn is_same_in(fields: [Field], field: Int, a: [Value], b: [Value]) -> Bool {
   0 <= field < a.size and timed.is_kept(fields, field, a[field], b)
 }
@@ -232,7 +253,7 @@ pub fn is_waiting(
   pass: [Frozen<Step>],
   next: Frozen<Step>?,
   ahead: [Frozen<Step>],
-  folded: Set<Folded>,
+  folded: FoldedLoops,
 ) -> Bool {
   require pass.size > 0
 
