@@ -8,7 +8,11 @@ part of alignment
 data Compared { selection: Selection, fixed: Both<List<Fixed>>, skews: Int }
 
 // A run stops where a timing field first differs, since the report shows those two steps.
-fn Compared.of(packing: Packing, take fixed: Both<List<Fixed>>, skews: Map<Int, Skew>) -> Compared {
+fn Compared.of(
+  packing: Packing,
+  take fixed: Both<List<Fixed>>,
+  skews: Map<Int, Mismatches>,
+) -> Compared {
   selection = Selection.of(packing, field => {
     role = packing.fields[field].role
     not fixed.emulator.any(each => each.field == field)

@@ -7,8 +7,8 @@ part agreeing, counting, folding, interrupts, lagging, last_polls, passing_over,
 
 import ./backlogs { Backlog, Parked }
 import ./copies { Excuse, Inheritance }
-import ./drift { Drift, Run, Skew, Unsettled }
-import ./fields { Both, Field, Limit, Pair, Side, Step, differences }
+import ./drift { Drift, Run, Unsettled }
+import ./fields { Both, Field, Limit, Mismatches, Pair, Side, Step, differences }
 import ./findings { Divergence, Ending, Finding, Interrupt, Lead, Missed, Suspect, Wait }
 import ./hidden_counts
 import ./histories { History }
@@ -41,16 +41,13 @@ pub data Observations {
   interrupts: Int = 0,
   early_interrupts: Both<Int> = Both.same(0),
   largest_shift: Shift? = none,
-  inherited: Excused? = none,
-  unchecked: Excused? = none,
-  timed: Map<Int, Excused> = Map(),  // By field.
+  inherited: Mismatches? = none,
+  unchecked: Mismatches? = none,        // A step is unchecked if any of its values is.
+  timed: Map<Int, Mismatches> = Map(),  // By field.
   drift: Drift = Drift.new(),
 }
 
-// Steps that differed, and had the same excuse. A step is unchecked if any of its values is.
-pub data Excused { steps: Int, first: Pair }
-
-fn Observations.excused(self, excuse: Excuse) -> edit Excused? {
+fn Observations.excused(self, excuse: Excuse) -> edit Mismatches? {
   if excuse is :inherited { @inherited } else { @unchecked }
 }
 

@@ -4,7 +4,7 @@ part bulk_drift
 import masks
 import cpu/simd512
 import ./census { Census }
-import ./fields { Both, Pair, Side, Step }
+import ./fields { Both, Mismatches, Pair, Side, Step }
 import ./maps { Machine }
 import ./packing { Packing, Slot }
 import ./tapes { Stretch, Tape }
@@ -28,12 +28,9 @@ pub data Sample { steps: Pair, cycles: Both<u64> }
 // `excess` is how many more cycles the emulator took in all.
 pub data Totals { measured: Int = 0, drifted: Int = 0, excess: i128 = 0, first: Sample? = none }
 
-// The steps in which a timing field other than the cycle count differed.
-pub data Skew { steps: Int, first: Pair }
-
 pub type Drift {
   pub readonly kinds: Map<Kind, Totals> = Map(),
-  pub readonly skews: Map<Int, Skew> = Map(),
+  pub readonly skews: Map<Int, Mismatches> = Map(),  // By timing field, other than the cycles.
 }
 
 pub fn Drift.new() -> Drift { Drift {} }
@@ -42,7 +39,10 @@ pub fn Drift.measure(edit self, machine: Machine, around: Both<Neighborhood>) {
   (emulator, reference) = (around.emulator.step, around.reference.step)
   for at, field in machine.fields {
     if field.role is :timing and differ(emulator.values[at], reference.values[at]) {
-      @skews.get_or_insert(at, Skew { steps: 0, first: Both { emulator, reference } }).steps += 1
+      @skews.get_or_insert(at, Mismatches {
+        steps: 0,
+        first: Both { emulator, reference },
+      }).steps += 1
     }
   }
 

@@ -64,6 +64,9 @@ pub data Both<T> { emulator: T, reference: T }
 // A step of each log, which the comparison has lined up.
 pub type Pair = Both<Frozen<Step>>
 
+// How many pairs of steps differed in some way, and the first that did.
+pub data Mismatches { steps: Int, first: Pair }
+
 pub fn Side.other(self) -> Side {
   if self is :emulator { :reference } else { :emulator }
 }

@@ -1,8 +1,8 @@
 // Compares logs that are written out in a test.
 import io
 import server/scenarios { CommandResult, run_command, write_file }
-import ./alignment { Excused, Limits, Outcome, Pace }
-import ./fields { Both, Limit, Side }
+import ./alignment { Limits, Outcome, Pace }
+import ./fields { Both, Limit, Mismatches, Side }
 import ./logs { Log }
 import ./main
 import ./maps { TraceMap }
@@ -106,7 +106,7 @@ pub fn counts(outcome: Outcome, reason: Reason) -> (Int, Int) {
 pub fn timed_counts(outcome: Outcome) -> Text {
   fields = outcome.seen.timed.keys().sorted()
   lines = fields.map(field => {
-    Excused { steps, first } = outcome.seen.timed[field]
+    Mismatches { steps, first } = outcome.seen.timed[field]
     "field {field} in {steps} from {first.emulator.line}/{first.reference.line}"
   })
 

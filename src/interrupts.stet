@@ -142,7 +142,7 @@ fn Walk.fields_in_step(self, level: Level, steps: Int) -> List<Int> {
 
 fn Walk.count_excused(edit self, pair: Pair, excuse: Excuse) {
   earlier = @seen.excused(excuse)
-  counted = Excused { steps: (earlier?.steps else 0) + 1, first: earlier?.first else pair }
+  counted = Mismatches { steps: (earlier?.steps else 0) + 1, first: earlier?.first else pair }
   match excuse {
     :inherited => @seen.inherited = counted
     :unchecked => @seen.unchecked = counted

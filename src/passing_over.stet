@@ -78,7 +78,7 @@ fn Walk.count_timed(edit self, pair: Pair, level: Level) {
   }
 
   for field in @timed_differences(pair, level) {
-    @seen.timed.get_or_insert(field, Excused { steps: 0, first: pair }).steps += 1
+    @seen.timed.get_or_insert(field, Mismatches { steps: 0, first: pair }).steps += 1
   }
 }
 
@@ -109,7 +109,10 @@ fn Walk.count_timed_in(edit self, runs: Both<Run>, steps: Size, level: Level) {
     }
 
     found = @timed_steps(runs, steps, field, level) else continue
-    @seen.timed.get_or_insert(field, Excused { steps: 0, first: found.first }).steps += found.steps
+    @seen.timed.get_or_insert(field, Mismatches {
+      steps: 0,
+      first: found.first,
+    }).steps += found.steps
   }
 }
 
@@ -122,7 +125,7 @@ spec fn Walk.is_same_in_runs(self, runs: Both<Run>, steps: Int, field: Int) -> B
   }
 }
 
-fn Walk.timed_steps(self, runs: Both<Run>, steps: Size, field: Size, level: Level) -> Excused? {
+fn Walk.timed_steps(self, runs: Both<Run>, steps: Size, field: Size, level: Level) -> Mismatches? {
   proved require @has_selected(runs, steps)
   claim result is not none or level.inheritance is not none or @is_same_in_runs(runs, steps, field)
 
@@ -139,7 +142,7 @@ fn Walk.timed_steps(self, runs: Both<Run>, steps: Size, field: Size, level: Leve
   }
 
   at = try first
-  Excused {
+  Mismatches {
     steps: count,
     first: Both { emulator: runs.emulator.step(at), reference: runs.reference.step(at) },
   }

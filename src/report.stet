@@ -1,8 +1,8 @@
 // Puts the outcome of a comparison into words.
 import unicode
-import ./alignment { Excused, Observations, Outcome }
+import ./alignment { Observations, Outcome }
 import ./drift { Drift, Kind }
-import ./fields { Both, Field, Pair, Side, Step }
+import ./fields { Both, Field, Mismatches, Pair, Side, Step }
 import ./findings { Divergence, Ending, Finding, Interrupt, Missed, Suspect, Wait }
 import ./logs { Summary }
 import ./maps { Machine }
@@ -223,18 +223,15 @@ fn kind_name(machine: Machine, kind: Kind) -> Text {
 }
 
 fn skew_list(fields: [Field], drift: Drift) -> Text {
-  drift.skews.map((at, skew) => differs_in(fields[at], skew.steps, skew.first)).join("\n")
+  drift.skews.map((at, skew) => differs_in(fields[at], skew)).join("\n")
 }
 
-fn timed_list(fields: [Field], timed: Map<Int, Excused>) -> Text {
-  timed.keys()
-    .sorted()
-    .map(at => differs_in(fields[at], timed[at].steps, timed[at].first))
-    .join("\n")
+fn timed_list(fields: [Field], timed: Map<Int, Mismatches>) -> Text {
+  timed.keys().sorted().map(at => differs_in(fields[at], timed[at])).join("\n")
 }
 
-fn differs_in(field: Field, steps: Int, first: Pair) -> Text {
-  "{field.name} differs in {steps.with_noun("step")}, first at {lines_of(first)}"
+fn differs_in(field: Field, found: Mismatches) -> Text {
+  "{field.name} differs in {found.steps.with_noun("step")}, first at {lines_of(found.first)}"
 }
 
 fn interrupt_summary(seen: Observations) -> Text {
@@ -316,7 +313,7 @@ pub fn coverage(fields: [Field], seen: Observations, summaries: Both<Summary>) -
     }
   }
 
-  if seen.unchecked is some(Excused { steps, first }) {
+  if seen.unchecked is some(Mismatches { steps, first }) {
     gaps.push(
       "{steps.with_noun("step")} in shifted handlers differed in what may be copies of unknown values,"
     )
