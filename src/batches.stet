@@ -15,7 +15,7 @@ import ./values { Reading, Width }
 pub data Unreadable { line: Int, message: Text }
 
 // A way in which a field's value may have lost something as it was read.
-pub type Cut = to_width(field: Int) | by_mark(field: Int)
+pub type Cut = to_width(field: Int) | at_punctuation(field: Int)
 
 // Its lines are numbered from 1, wherever they are in the log.
 pub data Batch {
@@ -212,16 +212,16 @@ fn Scanner.read_line(edit self, line: [u8], outline: u64, edit batch: Batch) {
   batch.lines += 1
   if @layout.reason_to_skip(line) is some(reason) { return batch.skipped.add(reason) }
 
-  var step = Step { line: batch.lines, values: [] }, cut_fields = List<Int>()
+  var step = Step { line: batch.lines, values: [] }, wide_fields = List<Int>()
   step.values.reserve(@layout.sources.size)
   @layout.read(@packing.fields, line, (field, reading) => {
-    if reading.is_cut {
+    if reading.is_cut_to_width {
       note_cut(edit batch.first_cut_lines, :to_width(field), step.line)
-      cut_fields.push(field)
+      wide_fields.push(field)
     }
 
-    if reading.is_cut_short {
-      note_cut(edit batch.first_cut_lines, :by_mark(field), step.line)
+    if reading.is_cut_at_punctuation {
+      note_cut(edit batch.first_cut_lines, :at_punctuation(field), step.line)
     }
 
     step.values.push(reading.value)
@@ -237,7 +237,7 @@ fn Scanner.read_line(edit self, line: [u8], outline: u64, edit batch: Batch) {
     @latest = none
     readings = List.filled_by(step.values.size, field => Reading {
       value: step.values[field],
-      is_cut: cut_fields.has(field),
+      is_cut_to_width: wide_fields.has(field),
     })
 
     Stencil.of(@layout, @packing.value, line, readings)
@@ -253,10 +253,11 @@ fn line_end(text: [u8], start: Int) -> Int {
   min(start + text[start..].find_or_end('\n') + 1, text.size)
 }
 
-// Calls `visit` with the start of each line that begins with a blank or a mark, and maybe others.
-simd fn count_lines(text: [u8], marks: [u8], visit: fn(Int)) -> Int {
+// Calls `visit` with the start of each line that begins with a blank or one of the `initials`, and
+// maybe others.
+simd fn count_lines(text: [u8], initials: [u8], visit: fn(Int)) -> Int {
   simd512.enable()
-  (low, high) = (marks.min() else ' ', marks.max() else ' ')
+  (low, high) = (initials.min() else ' ', initials.max() else ' ')
   visit(0)
   var lines = 1, at: Size = 0
   while at + 64 < text.size {

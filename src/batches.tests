@@ -139,12 +139,12 @@ fn plain_scan(fields: [Field], layout: Layout, text: [u8]) -> Contents {
     } else {
       var values = List<Value>()
       layout.read(fields, line, (field, reading) => {
-        if reading.is_cut {
+        if reading.is_cut_to_width {
           _ = found.first_cut_lines.get_or_insert(:to_width(field), found.lines)
         }
 
-        if reading.is_cut_short {
-          _ = found.first_cut_lines.get_or_insert(:by_mark(field), found.lines)
+        if reading.is_cut_at_punctuation {
+          _ = found.first_cut_lines.get_or_insert(:at_punctuation(field), found.lines)
         }
 
         values.push(reading.value)
@@ -253,7 +253,7 @@ test "so is a line in which a value may become a label, or a label a value" {
   expect_plain_after_any_change(map.machine, map.layouts.emulator, line)
 }
 
-test "so is a line in which a mark may come to cut a value short" {
+test "so is a line in which punctuation may come to cut a value short" {
   map = maps.parse(
     "field pc 16 address\nfield a text\nfield b 2\nlog reference\npc = column 1\nlog emulator\n"
       + "separator ;\npc = chars 1-2\na = after A:\nb = chars 9-10 letters"

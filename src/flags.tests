@@ -10,7 +10,7 @@ type Bits = Int where 1 <= it <= 9
 
 type Spot = exact_range | wider_range | column | quoted_column | label
 
-table Clear | mark: Str {
+table Clear | letter: Str {
   blank     | " "
   left_out  | ""
   dash      | "-"
@@ -31,7 +31,7 @@ fn Style.layout(self) -> Text {
 }
 
 fn Style.letters(self, flags: u64) -> Text {
-  flags.to_radix(2, @bits).replace("1", "Z").replace("0", @clear.mark)
+  flags.to_radix(2, @bits).replace("1", "Z").replace("0", @clear.letter)
 }
 
 fn Style.line(self, flags: u64) -> Text {

@@ -9,7 +9,8 @@ with Fs, Disk, FileInfo, FileControl = FakeDisk.new()
 // The first three could be taken for hex.
 const names = ["A", "B", "DE", "SP"]
 
-// What's on either side of a name, what pads the value, and whether the map's label has the marks.
+// What's on either side of a name, what pads the value, and whether the map's label has the
+// punctuation.
 table Style | opening: Str | closing: Str | padding: Str | is_marked: Bool {
   colon     | ""           | ":"          | ""           | true
   padded    | ""           | ":"          | "  "         | true

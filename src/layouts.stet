@@ -83,7 +83,8 @@ pub fn Layout.read(self, fields: [Field], line: [u8], accept: fn(Int, Reading)) 
     var reading = Reading { value: :unknown }
     if @sources[at] is some(source) and @site_of(field, source.place, line, cells) is some(site) {
       reading = read_token(field, source, site.token.of(line))
-      reading.is_cut_short = source.place is :after(_) and @cuts_short(line, site.token)
+      reading.is_cut_at_punctuation =
+        source.place is :after(_) and @cuts_at_punctuation(line, site.token)
     }
 
     if field.role is :address and not reading.value.is_known() {
@@ -223,17 +224,17 @@ fn Layout.end_of_text(self, line: [u8], from: Size) -> Size {
   at
 }
 
-// Whether one mark parts a labelled value from a word or a number that isn't another label or
-// column.
-pub fn Layout.cuts_short(self, line: [u8], token: Span) -> Bool {
-  rest = after_mark(line, token) else return false
+// Whether one punctuation character parts a labelled value from a word or a number that isn't
+// another label or column.
+pub fn Layout.cuts_at_punctuation(self, line: [u8], token: Span) -> Bool {
+  rest = after_punctuation(line, token) else return false
   is_loose_word(line, rest)
     and not (line[token.to] == @separator and @cells(line).any(cell => cell.to == token.to))
 }
 
-// What could be a word or a number, after the mark that ends a value. It may be empty. Returns none
-// if there's no value or no mark.
-pub fn after_mark(line: [u8], token: Span) -> Span? {
+// What could be a word or a number, after the punctuation that ends a value. It may be empty.
+// Returns none if there's no value or no punctuation.
+pub fn after_punctuation(line: [u8], token: Span) -> Span? {
   if token.from == token.to or (try line.get(token.to)).is_space() { return none }
   from = token.to + if line[token.to] < 0x80 { 1 } else { line.decode_char(token.to)?.1 else 1 }
   var to = line.skip(from, loose_bytes)

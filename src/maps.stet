@@ -175,7 +175,10 @@ fn parse_value(field: Field, word: Str) -> Value {
     none => values.read_word(word).map(value => values.Reading { value })
   }
 
-  if reading is some(read) and read.value.is_known() and not read.is_cut { return read.value }
+  if reading is some(read) and read.value.is_known() and not read.is_cut_to_width {
+    return read.value
+  }
+
   fail Mistake { message: "{field.name} can't be {word}" }
 }
 
@@ -223,7 +226,7 @@ fn read_layout_line(edit layout: Layout, fields: [Field], words: [Str]) {
       layout.sources[at] = parse_source(fields[at], parse_place(how, argument), words[4..])
     }
     ["separator", "tab"] => layout.separator = '\t'
-    ["separator", mark] if mark.size == 1 => layout.separator = mark[0]
+    ["separator", word] if word.size == 1 => layout.separator = word[0]
     ["skip", count] => layout.skipped_lines = parse_count(count)
     ["ignore", _, ..] => layout.ignored_prefixes.push(words[1..].join(" "))
     else => fail Mistake {

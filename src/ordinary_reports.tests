@@ -106,7 +106,7 @@ test "text after a label has its plus signs and brackets" with scenarios {
   expect_result(map, emulator, reference, CommandResult { exit_code: 1, stdout })
 }
 
-test "a value that a mark cuts short is noted" with scenarios {
+test "a value that punctuation cuts short is noted" with scenarios {
   map = """
     field pc 16 address
     field a 8

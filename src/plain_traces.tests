@@ -9,19 +9,19 @@ import ./writers { Writers }
 
 // A step that enters a handler is `open` until its return has been read. Then it has the handler's
 // size, which includes any handlers that interrupt that one.
-type Mark = plain | open | returns(Size)
+type Entrance = plain | open | returns(Size)
 
 // `index` is how many steps come before it in the log.
 type OpenHandler { index: Int, entry: Frozen<Step>, stack_before: Value }
 
-type Marked { step: Frozen<Step>, mark: Mark }
+type ReadStep { step: Frozen<Step>, entrance: Entrance }
 
 pub type Trace {
   machine: Frozen<Machine>,
   max_handler: Limit,
   resumed: Frozen<Step>? = none,  // What follows a handler's trace in its log.
   unread: Deque<Step>,            // A handler's trace has none, since all its steps are in `ahead`.
-  ahead: Deque<Marked> = Deque(),
+  ahead: Deque<ReadStep> = Deque(),
   passed: Int = 0,
   behind: List<Frozen<Step>> = [],  // All of the log's steps before the next.
   open_handlers: Deque<OpenHandler> = Deque(),  // Outermost first.
@@ -65,15 +65,15 @@ pub fn Trace.writers_after(self, next: Frozen<Step>) -> Writers {
 
 // The handler's address, if the step at this position enters one.
 pub fn Trace.interrupt(edit self, at: Int = 0) -> u64? {
-  if not @has(at) or @ahead[at].mark is :plain { return none }
+  if not @has(at) or @ahead[at].entrance is :plain { return none }
   @machine.address_of(@ahead[at].step.value)
 }
 
 // The size of the handler that's entered at this position, or none if it doesn't return in time.
 pub fn Trace.handler_size(edit self, at: Int = 0) -> Int? {
   if not @has(at) { return none }
-  while @ahead[at].mark is :open and @ahead.size - at < @max_handler and @read_step() {}
-  if @ahead[at].mark is :returns(size) and at + size <= @ahead.size { size } else { none }
+  while @ahead[at].entrance is :open and @ahead.size - at < @max_handler and @read_step() {}
+  if @ahead[at].entrance is :returns(size) and at + size <= @ahead.size { size } else { none }
 }
 
 // The first position from `start` on that isn't in a handler. A storm of interrupts has none.
@@ -140,7 +140,7 @@ pub fn Trace.take_handler(edit self) -> Handler {
     trace.ahead.push_back(@pop())
   }
 
-  trace.ahead[0].mark = :plain
+  trace.ahead[0].entrance = :plain
 
   if size is none and @has(0) { @lost_in = entry }
   resumed = @line_at(0)
@@ -181,12 +181,12 @@ fn Trace.has(edit self, at: Int) -> Bool {
   true
 }
 
-fn Trace.pop(edit self) -> Marked {
-  marked = @ahead.pop_front() else panic("a step is peeked at before it's passed")
+fn Trace.pop(edit self) -> ReadStep {
+  next = @ahead.pop_front() else panic("a step is peeked at before it's passed")
   @passed += 1
-  @behind.push(marked.step)
-  @writers.observe(@machine.value, marked.step)
-  marked
+  @behind.push(next.step)
+  @writers.observe(@machine.value, next.step)
+  next
 }
 
 // Reads one more step, and matches entries with returns as if they were brackets.
@@ -202,12 +202,15 @@ fn Trace.read_step(edit self) -> Bool {
     @open_handlers.push_back(OpenHandler { index, entry: step, stack_before: @stack_before })
   }
 
-  @ahead.push_back(Marked { step, mark: if is_entry { :open } else { :plain } })
+  @ahead.push_back(ReadStep { step, entrance: if is_entry { :open } else { :plain } })
 
   if @machine.stack is some(field) { @stack_before = step.values[field] }
   if @machine.is_return(step.value) and @open_handlers.pop_back() is some(handler) {
     start = handler.index
-    if start >= @passed { @ahead[start - @passed].mark = :returns(index - start + 1) }
+    if start >= @passed {
+      @ahead[start - @passed].entrance = :returns(index - start + 1)
+    }
+
     @stack_before = handler.stack_before
   }
 

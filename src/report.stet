@@ -134,20 +134,20 @@ fn step_table(fields: [Field], divergence: Divergence) -> Text {
   for pair in divergence.context { rows.append(pair_rows(fields, pair, " ")) }
   rows.append(pair_rows(fields, divergence.steps, ">"))
 
-  marks = List.filled_by(fields.size, at => {
+  underlines = List.filled_by(fields.size, at => {
     width = show(fields[at], divergence.steps.emulator.values[at]).size
     if divergence.suspects.any(suspect => suspect.field == at) { "^".repeat(width) } else { "" }
   })
 
-  rows.push(cells(["", ""], marks))
+  rows.push(cells(["", ""], underlines))
   unicode.format_table(rows, [:left, :right])
 }
 
-fn pair_rows(fields: [Field], pair: Pair, marker: Str) -> List<List<Text>> {
+fn pair_rows(fields: [Field], pair: Pair, pointer: Str) -> List<List<Text>> {
   Side.all.map(side => {
     step = pair.of(side)
     shown = List.filled_by(fields.size, at => show(fields[at], step.values[at]))
-    cells(["{marker} {side.name}", "{step.line}"], shown)
+    cells(["{pointer} {side.name}", "{step.line}"], shown)
   })
 }
 
@@ -305,7 +305,7 @@ pub fn coverage(fields: [Field], seen: Observations, summaries: Both<Summary>) -
         )
       }
 
-      if summary.first_cut_lines.get(:by_mark(at)) is some(line) {
+      if summary.first_cut_lines.get(:at_punctuation(at)) is some(line) {
         gaps.push(
           "{field.name} is cut short by a mark in the {side.name}'s log, first at line {line}"
         )

@@ -16,7 +16,7 @@ pub type Selection {
   row_starts: u64,  // A bit for each row that begins in a block.
 }
   claim is_blocked(@row_size, @block_rows) and @parts.size == (@row_size + block - 1) / block
-  claim marks_rows(@row_starts, @row_size, @block_rows)
+  claim are_row_starts(@row_starts, @row_size, @block_rows)
   claim repeats_for_each_row(@parts, @row_size, @block_rows)
 
 // Whether it selects the byte at this offset in each row.
@@ -48,9 +48,9 @@ pub fn Selection.of(packing: Packing, is_selected: fn(Int) -> Bool) -> Selection
   prove is_blocked(row_size, block_rows)
   var row_starts: u64 = 0
   for row in 0..block_rows {
-    invariant marks_rows(row_starts, row_size, row)
+    invariant are_row_starts(row_starts, row_size, row)
 
-    proof marks_one_more(row_starts, row_size, row)
+    proof adds_a_row_start(row_starts, row_size, row)
     row_starts |= u64(1) << (row * row_size)
   }
 

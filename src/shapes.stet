@@ -146,11 +146,11 @@ fn Draft.keep_columns(edit self, layout: Layout, end: Int) {
   if layout.separator is not none { @keep_quotes(end) }
 }
 
-// No mark cuts the value short in other lines of the shape, unless one does in this line. Only the
-// first such line is reported.
+// No punctuation cuts the value short in other lines of the shape, unless it does in this line.
+// Only the first such line is reported.
 fn Draft.keep_whole(edit self, layout: Layout, token: Span) {
-  rest = layouts.after_mark(@line, token) else return
-  if layout.cuts_short(@line, token) { return }
+  rest = layouts.after_punctuation(@line, token) else return
+  if layout.cuts_at_punctuation(@line, token) { return }
   if layouts.is_loose_word(@line, rest) { return @keep_unquoted(layout, token.to) }
 
   for at in rest.from..min(rest.to + 1, @line.size) {

@@ -99,7 +99,8 @@ test "every line of a shape is a step with its tokens in the same places" (size:
     expect sites_in(layout, other) == sites_in(layout, line)
     for at, found in sites_in(layout, line) {
       if found is some(Site { token, .. }) and layout.sources[at]?.place is some(:after(_)) {
-        expect layout.cuts_short(line, token) or not layout.cuts_short(other, token)
+        expect layout.cuts_at_punctuation(line, token)
+          or not layout.cuts_at_punctuation(other, token)
       }
     }
   }

@@ -164,7 +164,7 @@ fn Stencil.for_sites(
     if layout.sources[field] is some(source) and sites[field] is some(site) {
       var classes = site.token.of(line).map(byte => Class.only(byte))
       if not is_fixed {
-        draft.add_field(packing, field, site.token, source, reading.is_cut, edit classes)
+        draft.add_field(packing, field, site.token, source, reading.is_cut_to_width, edit classes)
       }
 
       token = Token { site, classes }
@@ -239,8 +239,8 @@ inline fn Leftover.read_all(
 
   slot = packing.slots[@field]
   for at in 0..count {
-    (number, is_cut) = @read(text[at * line_size..])
-    if is_cut { on_cut(at, @field) }
+    (number, is_cut_to_width) = @read(text[at * line_size..])
+    if is_cut_to_width { on_cut(at, @field) }
     if @field == packing.cycles { clocks.store_le64(8 * at, number) }
     for place, edit byte in rows[at * packing.row_size + slot.offset..][..slot.size] {
       byte = u8.wrap(number >> (8 * place))
@@ -251,7 +251,7 @@ inline fn Leftover.read_all(
 // Also returns whether the number was cut to its width.
 inline fn Leftover.read(self, line: [u8]) -> (u64, Bool) {
   spec token = @token.of(line)
-  spec reading = Reading { value: :number(result.0), is_cut: result.1 }
+  spec reading = Reading { value: :number(result.0), is_cut_to_width: result.1 }
   claim if @spelling is :other { values.read_number(token, @notation, @width) == reading }
   claim if @spelling is :bits { values.read_bits(token, @width) == reading }
   claim if @spelling is :short_decimal and every byte in token { byte is '0'..='9' } {
@@ -280,9 +280,9 @@ inline fn Leftover.read(self, line: [u8]) -> (u64, Bool) {
     values.read_number(@token.of(line), @notation, @width)
   }
 
-  some(Reading { value: :number(number), is_cut, .. }) =
+  some(Reading { value: :number(number), is_cut_to_width, .. }) =
     found else panic("a line that fits has digits where the first line did")
-  (number, is_cut)
+  (number, is_cut_to_width)
 }
 
 // Widens the classes of the token's bytes, which begin pinned, as far as it can still read them.
@@ -292,7 +292,7 @@ fn Draft.add_field(
   field: Size,
   token: Span,
   source: Source,
-  is_cut: Bool,
+  is_cut_to_width: Bool,
   edit classes: [Class],
 ) {
   proved require field < packing.fields.size and not is_fixed(@form, field)
@@ -315,7 +315,7 @@ fn Draft.add_field(
     digit_places(text, text.size - values.without_prefix(text[Int(is_negative)..], notation).size)
   is_clock = field == packing.cycles
   if not is_clock and not is_negative and notation is :hex {
-    return add_hex(text, token.from, places, width, is_cut, edit terms, edit classes)
+    return add_hex(text, token.from, places, width, is_cut_to_width, edit terms, edit classes)
   }
 
   for at in places { classes[at] = class_of_digit(text[at], notation) }
@@ -367,7 +367,7 @@ fn add_hex(
   from: Size,
   places: [Int],
   width: Width,
-  is_cut: Bool,
+  is_cut_to_width: Bool,
   edit terms: [Term?],
   edit classes: [Class],
 ) {
@@ -386,7 +386,7 @@ fn add_hex(
     if max_digit > 0 { terms[rank] = term }
 
     // A digit that overflows the width for the first time has to be noticed.
-    if max_digit == 15 or (max_digit == 0 and is_cut) {
+    if max_digit == 15 or (max_digit == 0 and is_cut_to_width) {
       classes[at] = shapes.hex_digits
     } else if text[at] <= '0' + max_digit {
       classes[at] = Class { low: '0', count: max_digit + 1 }

@@ -21,11 +21,11 @@ const max_depth = 32
 
 // A step that enters a handler is `open` until its return has been read. Then it has the handler's
 // size, which includes any handlers that interrupt that one.
-type Mark = plain | open | returns(Size)
+type Entrance = plain | open | returns(Size)
 
 // A step that may enter a handler or return from one. It's `plain` until it has been read.
 // An `index` is how many steps come before it in the log.
-type Landmark { index: Int, mark: Mark = :plain }
+type Landmark { index: Int, entrance: Entrance = :plain }
 
 pub type Trace {
   machine: Frozen<Machine>,
@@ -208,17 +208,17 @@ pub fn Trace.other_writer(self, field: Int, write: Write?) -> Frozen<Step>? {
 
 // The handler's address, if the step at this position enters one.
 pub fn Trace.interrupt(edit self, at: Int = 0) -> u64? {
-  if not @has(at) or @mark(at) is :plain { return none }
+  if not @has(at) or @entrance(at) is :plain { return none }
   @address(at)
 }
 
 // The size of the handler that's entered at this position, or none if it doesn't return in time.
 pub fn Trace.handler_size(edit self, at: Int = 0) -> Int? {
   if not @has(at) { return none }
-  while @mark(at) is :open
+  while @entrance(at) is :open
     and @unpassed() - at < @max_handler
     and @read_steps(@max_handler - (@unpassed() - at)) {}
-  if @mark(at) is :returns(size) and at + size <= @unpassed() { size } else { none }
+  if @entrance(at) is :returns(size) and at + size <= @unpassed() { size } else { none }
 }
 
 // The first position from `start` on that isn't in a handler. A storm of interrupts has none.
@@ -415,9 +415,9 @@ pub fn Trace.address(self, at: Int) -> u64 {
   @tape.packed(@passed + at, @tape.packing.slots[@machine.address])
 }
 
-fn Trace.mark(self, at: Int) -> Mark {
+fn Trace.entrance(self, at: Int) -> Entrance {
   landmark = @landmarks.get(@landmarks_before(@passed + at)) else return :plain
-  if landmark.index == @passed + at { landmark.mark } else { :plain }
+  if landmark.index == @passed + at { landmark.entrance } else { :plain }
 }
 
 fn Trace.landmarks_before(self, index: Int) -> Int {
@@ -467,9 +467,9 @@ fn Trace.read_landmark(edit self, index: Int) {
   }
 
   bracket = @brackets.read(@machine.value, index, Frozen.of(@tape.step(index)), previous_stack)
-  if bracket.enters { @landmarks[@landmarks_read].mark = :open }
+  if bracket.enters { @landmarks[@landmarks_read].entrance = :open }
   @landmarks_read += 1
   if bracket.closes is some(entry) and entry >= @passed {
-    @landmarks[@landmarks_before(entry)].mark = :returns(index - entry + 1)
+    @landmarks[@landmarks_before(entry)].entrance = :returns(index - entry + 1)
   }
 }

@@ -142,7 +142,7 @@ fn expect_same_moves(edit trace: Trace, edit plain: plain_traces.Trace, actions:
   }
 }
 
-test "a trace reads, marks and remembers just what the plain one does" (state: State, size: u8) {
+test "a trace reads, brackets and remembers just what the plain one does" (state: State, size: u8) {
   rules =
     "state {state.name}\ninterrupt 0 F0\nreturn op RTI RETURN_FROM_IT\nwrites a LDA RETURN_FROM_IT"
   map = maps.parse(plain_map(["pc 16 address", "op text kind", "a 8", "sp 8 stack"], rules))

@@ -13,9 +13,11 @@ pub table Notation | radix: u8 | prefix: Str {
   letters          | 2         | ""
 }
 
-// `is_cut` says that the log wrote more bits than the field has, and `is_cut_short` that a mark
-// ended the value where it may have gone on.
-pub data Reading { value: Value, is_cut: Bool = false, is_cut_short: Bool = false }
+pub data Reading {
+  value: Value,
+  is_cut_to_width: Bool = false,        // The log wrote more bits than the field has.
+  is_cut_at_punctuation: Bool = false,  // That ended the value, where it may have gone on.
+}
 
 pub fn Value.is_known(self) -> Bool { self is not :unknown }
 
@@ -130,11 +132,12 @@ pub spec fn lacks_letters(token: [u8], notation: Notation, width: Width) -> Bool
 pub spec fn Reading.is_of(self, magnitude: Int, is_negative: Bool, width: Width) -> Bool {
   kept = magnitude % (1 << width)
   @value is :number(number)
-    and not @is_cut_short
+    and not @is_cut_at_punctuation
     and if is_negative {
-      number == ((1 << width) - kept) % (1 << width) and @is_cut == (magnitude > 1 << (width - 1))
+      number == ((1 << width) - kept) % (1 << width)
+        and @is_cut_to_width == (magnitude > 1 << (width - 1))
     } else {
-      number == kept and @is_cut == (magnitude >= 1 << width)
+      number == kept and @is_cut_to_width == (magnitude >= 1 << width)
     }
 }
 
@@ -169,8 +172,8 @@ pub fn read_number(token: [u8], notation: Notation, width: Width) -> Reading? {
   magnitude = try read_digits(without_prefix(token[1..], notation), notation, width)
   :number(number) = magnitude.value else return none
   proof negating_keeps_remainder(number, width)
-  is_cut = magnitude.is_cut or number > u64(1) << (width - 1)
-  Reading { value: :number(distance(number, 0, width)), is_cut }
+  is_cut_to_width = magnitude.is_cut_to_width or number > u64(1) << (width - 1)
+  Reading { value: :number(distance(number, 0, width)), is_cut_to_width }
 }
 
 // Reads letters from a range that has one character for each bit, highest first. A blank is a clear
@@ -179,8 +182,9 @@ pub fn read_bits(range: [u8], width: Width) -> Reading? {
   require range.size <= width
 
   // Each flag is read at its own bit.
-  claim if result is some(Reading { value: :number(number), is_cut, is_cut_short }) {
-    not is_cut and not is_cut_short and every bit in 0..64 {
+  claim if result
+      is some(Reading { value: :number(number), is_cut_to_width, is_cut_at_punctuation }) {
+    not is_cut_to_width and not is_cut_at_punctuation and every bit in 0..64 {
       (((number >> bit) & 1) == 1) == (range.get(width - 1 - bit) is some('A'..='Z' | '1'))
     }
   }
@@ -247,7 +251,7 @@ fn read_digits(digits: [u8], notation: Notation, width: Width) -> Reading? {
     wrapping_keeps_remainder(number_of(digits, notation), width)
   }
 
-  Reading { value: :number(kept), is_cut: has_wrapped or kept != number }
+  Reading { value: :number(kept), is_cut_to_width: has_wrapped or kept != number }
 }
 
 fn digit_of(byte: u8, notation: Notation) -> u64? {

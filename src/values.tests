@@ -1,5 +1,5 @@
 fn exact(number: u64) -> Reading { Reading { value: :number(number) } }
-fn cut(number: u64) -> Reading { Reading { value: :number(number), is_cut: true } }
+fn cut(number: u64) -> Reading { Reading { value: :number(number), is_cut_to_width: true } }
 
 test "a number is the same in every notation" {
   expect read_number(each("a5", "A5", "$A5", "0xa5", "0X00A5", "A5:"), :hex, 8) == exact(0xa5)
@@ -37,7 +37,7 @@ test "bits above the width are dropped, and that's noticed" {
 
 test "any number reads back at any width" (number: u64, width: Width) {
   kept = if width == 64 { number } else { number % (u64(1) << width) }
-  expected = Reading { value: :number(kept), is_cut: kept != number }
+  expected = Reading { value: :number(kept), is_cut_to_width: kept != number }
   expect read_number(number.hex(1), :hex, width) == expected
   expect read_number("{number}", :decimal, width) == expected
   expect read_number(number.to_radix(2), :binary, width) == expected

@@ -7,7 +7,7 @@ spec fn is_blocked(row_size: Int, block_rows: Int) -> Bool {
     and if row_size <= block { block_rows * row_size <= block } else { block_rows == 1 }
 }
 
-spec fn marks_rows(row_starts: u64, row_size: Int, rows: Int) -> Bool {
+spec fn are_row_starts(row_starts: u64, row_size: Int, rows: Int) -> Bool {
   row_size >= 1 and every k in 0..block {
     has_bit(row_starts, k) == (k < rows * row_size and k % row_size == 0)
   }
@@ -58,10 +58,10 @@ proof fn is_at(size: Int, row: Int, offset: Int) {
   claim (row * size + offset) / size == row and (row * size + offset) % size == offset
 }
 
-proof fn marks_one_more(row_starts: u64, row_size: Int, row: Int) {
-  require marks_rows(row_starts, row_size, row), 0 <= row
+proof fn adds_a_row_start(row_starts: u64, row_size: Int, row: Int) {
+  require are_row_starts(row_starts, row_size, row), 0 <= row
   claim if row * row_size < block {
-    marks_rows(row_starts | u64(1) << (row * row_size), row_size, row + 1)
+    are_row_starts(row_starts | u64(1) << (row * row_size), row_size, row + 1)
   }
 }
 
@@ -73,7 +73,7 @@ proof fn sets_in_each_row(
   at: Int,
   is_selected: Bool,
 ) {
-  require is_blocked(row_size, block_rows), marks_rows(row_starts, row_size, block_rows)
+  require is_blocked(row_size, block_rows), are_row_starts(row_starts, row_size, block_rows)
   require 0 <= at < row_size
   claim every k in 0..block {
     position = at / block * block + k

@@ -1,4 +1,5 @@
-// Draws labelled values that have marks in them or after them, and runs the real main on them.
+// Draws labelled values that have punctuation in them or after them, and runs the real main on
+// them.
 import server/scenarios { run_command, write_file }
 import ./main
 
@@ -57,7 +58,7 @@ test "text is read whole, without brackets that are round its label" (
 }
 
 // What stands between a value and what follows it.
-table Gap     | text: Str | is_one_mark: Bool {
+table Gap     | text: Str | is_one_character: Bool {
   comma       | ","       | true
   bar         | "|"       | true
   slash       | "/"       | true
@@ -87,7 +88,7 @@ table Follower | text: Str | is_lost: Bool {
 
 data Line { gap: Gap, follower: Follower }
 
-test "I'm told of the first line in which one mark cuts a word or a number from a value" (
+test "I'm told of the first line in which punctuation cuts a word or a number from a value" (
   drawn: List<Line>,
   is_text: Bool,
   has_separator: Bool,
@@ -104,7 +105,9 @@ test "I'm told of the first line in which one mark cuts a word or a number from 
   )
 
   first = lines.find_where(line => {
-    line.gap.is_one_mark and line.follower.is_lost and not (has_separator and line.gap is :comma)
+    line.gap.is_one_character
+      and line.follower.is_lost
+      and not (has_separator and line.gap is :comma)
   })
 
   notes = report.lines().filter(line => line.contains("cut short"))
@@ -121,7 +124,7 @@ test "I'm told of the first line in which one mark cuts a word or a number from 
     }
 }
 
-test "a separator in a column's quotes is a mark like any other" with scenarios {
+test "a separator in a column's quotes is punctuation like any other" with scenarios {
   log = "PC:1,V:1,200\nPC:2,\"V:1,200\"\n"
   expect run("8", "separator ,", log, log).contains("emulator's log, first at line 2\n")
 }
