@@ -3,7 +3,7 @@
 // Steps are paired off while they agree, and a waiting loop is only looked for where they don't. An
 // interrupt's handler is set aside until the other log takes the same interrupt, and then the two
 // handlers are walked through in the same way.
-part agreeing, counting, folding, interrupts, lagging, last_polls, passing_over, timed_waits
+part agreeing, folding, interrupts, lagging, last_polls, passing_over, tallying, timed_waits
 
 import ./backlogs { Backlog, Parked }
 import ./copies { Excuse, Inheritance }
@@ -22,7 +22,7 @@ import ./tallies { Reason, Tally }
 import ./tapes { Fixed, Tape, fixed_in }
 import ./timed
 import ./traces { Handler, Trace }
-import ./values { Value, differ, differ_but_for }
+import ./values { Value, are_identical_outside, differ, differ_but_for, is_alike }
 
 const context_steps = 2
 

@@ -21,7 +21,7 @@ const room_made = tasks.Notify.new()
 // What a core reads with.
 pub type Kit { scanners: Both<Scanner?> = Both.same(none), text: List<u8> = [] }
 
-type Job { side: Side, number: Size, input: Input, is_counting: Bool, spare: Batch? }
+type Job { side: Side, number: Size, input: Input, is_after_stop: Bool, spare: Batch? }
 
 type Outcome = under_way | done(Batch) | failed(io.Error) | ended
 
@@ -31,7 +31,7 @@ type Supply {
   ahead: Deque<Outcome> = Deque(),  // For each piece that has been started and not taken.
   spares: List<Batch> = [],
   has_ended: Bool = false,
-  is_counting: Bool = false,
+  is_after_stop: Bool = false,
 }
 
 type Turn = ready(Outcome) | work(Job, Kit)
@@ -75,13 +75,14 @@ pub fn open(side: Side, take inputs: List<Input>, take scanner: Scanner) {
   Feed.open(side, inputs, scanner)
 }
 
-// Returns none at the end of the log. Once `is_counting`, a batch's lines may only have been
+// Returns none at the end of the log. Once `is_after_stop`, a batch's lines may only have been
 // counted. `spent` is an earlier batch, whose memory can be used again.
-pub fn next_batch(side: Side, is_counting: Bool, take spent: Batch?) -> Batch? {
+pub fn next_batch(side: Side, is_after_stop: Bool, take spent: Batch?) -> Batch? {
   var spare = spent
   loop {
-    :ok(turn) = take batch_done.wait_for_item(() => Feed.take_turn(side, is_counting, spare.take()))
-      else panic("the walk is never canceled")
+    :ok(turn) = take batch_done.wait_for_item(
+      () => Feed.take_turn(side, is_after_stop, spare.take())
+    ) else panic("the walk is never canceled")
     match take turn {
       :ready(:done(batch)) => return batch
       :ready(:failed(error)) => fail error
@@ -110,7 +111,7 @@ fn Kit.run(edit self, edit job: Job) -> Outcome {
   edit scanner = @scanners.of(job.side) else panic("a log is opened before it's read")
   var batch = job.spare.take() else scanner.new_batch()
   batch.clear()
-  if job.is_counting {
+  if job.is_after_stop {
     scanner.count(span.of(@text), edit batch)
   } else {
     scanner.scan(@text[span.from..], span.to - span.from, edit batch)
@@ -135,9 +136,9 @@ fn Dispatcher.close(edit self) {
 }
 
 // Returns none if the walk has to wait.
-fn Dispatcher.take_turn(edit self, side: Side, is_counting: Bool, take spent: Batch?) -> Turn? {
+fn Dispatcher.take_turn(edit self, side: Side, is_after_stop: Bool, take spent: Batch?) -> Turn? {
   edit supply = @supplies.of(side)
-  supply.is_counting = is_counting
+  supply.is_after_stop = is_after_stop
   if take spent is some(batch) { supply.spares.push(batch) }
   if supply.ahead.first() is some(:ended) { return :ready(:ended) }
   if supply.ahead.first() is some(:done(_) | :failed(_)) {
@@ -194,7 +195,7 @@ fn Dispatcher.start_job(edit self, side: Side) -> Job? {
   input = try supply.idle_inputs.pop()
   number = supply.taken + supply.ahead.size
   supply.ahead.push_back(:under_way)
-  Job { side, number, input, is_counting: supply.is_counting, spare: supply.spares.pop() }
+  Job { side, number, input, is_after_stop: supply.is_after_stop, spare: supply.spares.pop() }
 }
 
 fn Dispatcher.end_job(edit self, take job: Job, take outcome: Outcome) {

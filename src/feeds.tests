@@ -25,7 +25,7 @@ fn read_both() -> Both<List<u64>> {
   while not is_over {
     is_over = true
     for side in Side.all {
-      batch = next_batch(side, is_counting: false, spent: spent.of(side).take()) else continue
+      batch = next_batch(side, is_after_stop: false, spent: spent.of(side).take()) else continue
       for index in 0..batch.tape.end {
         found.of(side).push(batch.tape.packed(index, batch.tape.packing.slots[0]))
       }
@@ -56,6 +56,6 @@ test "a piece that can't be read fails the walk, and the helpers stop" {
     Feed.plan(3)
     open_counting(:emulator)
     io.open_to_write("./emulator").resize(65)
-    while next_batch(:emulator, is_counting: false, spent: none) is not none {}
+    while next_batch(:emulator, is_after_stop: false, spent: none) is not none {}
   }) fails io.Error { reason: :busy, .. }
 }

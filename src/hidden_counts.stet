@@ -8,7 +8,7 @@ part proofs/hidden_counts
 import ./fields { Field, Pair, Side, Step }
 import ./maps { Machine }
 import ./timed
-import ./values { Value, differ }
+import ./values { Value, are_identical_outside, differ }
 
 pub const counting_passes = 3
 
@@ -143,7 +143,7 @@ fn is_lacking(fields: [Field], step: Step, field: Int) -> Bool {
 }
 
 // `pass` follows the history in the log of `side`, and `ahead` follows it in the other.
-pub fn is_counting(
+pub fn other_log_shows_count(
   machine: Machine,
   history: Deque<Pair>,
   side: Side,
@@ -280,9 +280,9 @@ fn Laps.has_new_value(
     step = @steps.get(line)?.value else return false
     (value, bits) = (step.values[field], left_out | timed.bits_in(machine.fields, step, field))
     is_repeat = at - @size >= @start
-      and timed.is_same_but_for(bits, @steps[line - @size].values[field], value)
+      and are_identical_outside(bits, @steps[line - @size].values[field], value)
     if not value.is_known() or is_repeat { continue }
-    if not timed.is_same_but_for(bits, @last_known(field, line), value) { return true }
+    if not are_identical_outside(bits, @last_known(field, line), value) { return true }
   }
 
   false

@@ -11,7 +11,7 @@ const names = ["A", "B", "DE", "SP"]
 
 // What's on either side of a name, what pads the value, and whether the map's label has the
 // punctuation.
-table Style | opening: Str | closing: Str | padding: Str | is_marked: Bool {
+table Style | opening: Str | closing: Str | padding: Str | is_framed: Bool {
   colon     | ""           | ":"          | ""           | true
   padded    | ""           | ":"          | "  "         | true
   equals    | ""           | "="          | ""           | true
@@ -23,11 +23,11 @@ table Style | opening: Str | closing: Str | padding: Str | is_marked: Bool {
 // A line begins with the register at `first`, and goes round. It may leave any value out.
 data Line { first: u8, numbers: [u8?; 4] }
 
-fn Style.marked(self, name: Str) -> Text { "{@opening}{name}{@closing}" }
+fn Style.framed(self, name: Str) -> Text { "{@opening}{name}{@closing}" }
 
 fn Style.map(self) -> Text {
   fields = names.map(name => "field {name} 8\n").join("")
-  layout = names.map(name => "{name} = after {if @is_marked { @marked(name) } else { name }}\n")
+  layout = names.map(name => "{name} = after {if @is_framed { @framed(name) } else { name }}\n")
   "field pc 16 address\n{fields}log reference\npc = column 1\n"
     + "log emulator\npc = column 1\n{layout.join("")}"
 }
@@ -37,7 +37,7 @@ fn Line.text(self, style: Style) -> Text {
   for turn in 0..names.size {
     at = (Int(@first) + turn) % names.size
     digits = if @numbers[at] is some(number) { Int(number).hex(3).upper_ascii() } else { "" }
-    text.add(" {style.marked(names[at])}{style.padding}{digits}")
+    text.add(" {style.framed(names[at])}{style.padding}{digits}")
   }
 
   "{text}\n"

@@ -127,7 +127,7 @@ pub fn Log.load(edit self, edit tape: Tape, note: fn(Int)) -> Bool {
 
   start = tape.end
   while tape.end == start and @last is none and not @is_at_end {
-    var batch = feeds.next_batch(@side, is_counting: false, spent: @spent.take()) else {
+    var batch = feeds.next_batch(@side, is_after_stop: false, spent: @spent.take()) else {
       @is_at_end = true
       break
     }
@@ -166,7 +166,7 @@ pub fn Log.finish(edit self, steps: Tally, first_unread: Int?) -> Summary {
     @tally.add(if @unreadable is none { :after_stop } else { :unreadable })
   }
 
-  while take feeds.next_batch(@side, is_counting: true, spent: @spent.take()) is some(batch) {
+  while take feeds.next_batch(@side, is_after_stop: true, spent: @spent.take()) is some(batch) {
     @tally.add(:after_stop, batch.tape.size() + Int(batch.unreadable is not none))
     @count(batch)
   }

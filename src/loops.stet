@@ -3,10 +3,10 @@
 // `history` is the latest steps that both logs agreed on, and `pass` comes straight after them in
 // the log of `side`.
 import ./fields { Field, Pair, Side, Step }
-import ./hidden_counts { counts_thrice, is_counting }
+import ./hidden_counts { counts_thrice, other_log_shows_count }
 import ./maps { Machine }
 import ./timed
-import ./values { Value, differ }
+import ./values { Value, are_identical_outside, differ, is_alike }
 
 // How many passes of the history can bear on whether one is a wait.
 pub const passes_judged = hidden_counts.passes_recalled
@@ -121,8 +121,8 @@ spec fn are_as_they_began(
   role is some(:value | :flags | :stack)
     and earlier_start.values.get(field) is some(a_began)
     and later_start.values.get(field) is some(b_began)
-    and timed.is_alike(left_out, a_began, a)
-    and timed.is_alike(left_out, b_began, b)
+    and is_alike(left_out, a_began, a)
+    and is_alike(left_out, b_began, b)
 }
 
 proof fn bits_are_from_either(began: u64, earlier: u64, now: u64, timed_bits: u64) {
@@ -212,7 +212,7 @@ spec fn counts_unseen(
     and middle.get(field) is some(later)
     and differ(earlier, later)
     and not timed.is_kept(machine.fields, field, earlier, middle)
-    and not (last.get(field) is some(latest) and timed.is_alike(left_out, later, latest))
+    and not (last.get(field) is some(latest) and is_alike(left_out, later, latest))
 }
 
 // Here an unknown value only equals another unknown, so a line that logs a store isn't idle.
@@ -313,10 +313,10 @@ pub fn is_waiting(
   }
 
   is_known_wait = folded.has(Folded.of(machine, side.other(), pass))
-    and not is_counting(machine, history, side, pass, ahead, :recent)
+    and not other_log_shows_count(machine, history, side, pass, ahead, :recent)
   not other_log_shows_change(machine, history, side, pass, ahead.first(), is_known_wait)
     and adds_nothing(machine, history, side, pass, next)
-    and not is_counting(machine, history, side, pass, ahead, :current)
+    and not other_log_shows_count(machine, history, side, pass, ahead, :current)
 }
 
 // Whether the pass is a wait as far as its own log shows. That only takes one pass of the history,
@@ -424,8 +424,8 @@ fn repeats_step(
     var left_out = timed.bits_in(fields, later, at)
     if field.role is :flags and a is :number(x) and b is :number(y) { left_out |= ~(x ^ y) }
     is_kept = field.role.is_state
-      and timed.is_same_but_for(left_out, earlier_start.values[at], a)
-      and timed.is_same_but_for(left_out, later_start.values[at], b)
+      and are_identical_outside(left_out, earlier_start.values[at], a)
+      and are_identical_outside(left_out, later_start.values[at], b)
     if not is_kept { return false }
   }
 
@@ -496,7 +496,7 @@ fn other_log_shows_change(
       next = history[to + size].of(side.other()).value
       left_out = timed.bits_in(machine.fields, later.value, position)
         | timed.bits_in(machine.fields, next, position)
-      if not timed.is_same_but_for(left_out, later.values[position], next.values[position]) {
+      if not are_identical_outside(left_out, later.values[position], next.values[position]) {
         return true
       }
     }

@@ -157,14 +157,14 @@ fn Walk.agreeing_steps(self, runs: Both<Run>, from: Int, to: Int, level: Level) 
 
   var end = @equal_steps(runs, from, to)
   if @timed_fields.is_empty() and not @omits_bits { return end }
-  while end < to and @differs_only_as_timed(runs, end, level) {
+  while end < to and @differs_only_as_timed_or_omitted(runs, end, level) {
     end = @equal_steps(runs, end + 1, to)
   }
 
   end
 }
 
-fn Walk.differs_only_as_timed(self, runs: Both<Run>, at: Int, level: Level) -> Bool {
+fn Walk.differs_only_as_timed_or_omitted(self, runs: Both<Run>, at: Int, level: Level) -> Bool {
   proved require 0 <= at and @has_selected(runs, at + 1)
   claim if result { @runs_agree_at(runs, none, at) }
 

@@ -4,7 +4,7 @@
 import ./copies { Basis, CopySource, Inheritance }
 import ./fields { Both, Field, Side, Step }
 import ./timed
-import ./values { Value, differ, differ_but_for }
+import ./values { Value, are_identical_outside, differ, differ_but_for, is_alike }
 
 // A handler's first step, and the steps of its log on either side of the handler.
 pub data Surroundings {
@@ -53,8 +53,8 @@ spec fn began_apart(
     and (are_first or (are_on_entry and fields.get(at)?.role is some(:flags | :stack)))
     and emulator.first_value(basis, at) is some(a)
     and reference.first_value(basis, at) is some(b)
-    and not timed.is_alike(left_out, a, b)
-    and not timed.is_alike(left_out, source.entered.emulator, source.entered.reference)
+    and not is_alike(left_out, a, b)
+    and not is_alike(left_out, source.entered.emulator, source.entered.reference)
     and (begin_timed_apart(fields, around, basis, at)
       or not (shows_same(emulator.before, reference.before, at, left_out)
         and shows_same(emulator.resumed, reference.resumed, at, left_out)))
@@ -91,7 +91,7 @@ fn begin_timed_apart(
   bits = emulator.timed_bits(fields, basis, field) & reference.timed_bits(fields, basis, field)
   Field { role, omitted, .. } = fields[field]
   left_out = if role is :flags { omitted } else { omitted & ~bits }
-  differ_but_for(left_out, a, b) and timed.is_same_but_for(bits | omitted, a, b)
+  differ_but_for(left_out, a, b) and are_identical_outside(bits | omitted, a, b)
 }
 
 // Of the value that it began with. If only the entry shows that, it has to have been timed before.
@@ -166,13 +166,13 @@ fn sources_by(
     left_out = ignored_bits(fields, around, basis, in_step, at)
     was_same =
       interrupt_same(around, at, left_out) and not begin_timed_apart(fields, around, basis, at)
-    if was_same or timed.is_same_but_for(left_out, began.emulator, began.reference) { continue }
+    if was_same or are_identical_outside(left_out, began.emulator, began.reference) { continue }
     sources.push(CopySource { field: at, entered: began, basis })
 
     entered = Both { emulator: emulator.entry.values[at], reference: reference.entry.values[at] }
     if field.role is :flags | :stack
         and entered != began
-        and not timed.is_same_but_for(left_out, entered.emulator, entered.reference) {
+        and not are_identical_outside(left_out, entered.emulator, entered.reference) {
       sources.push(CopySource { field: at, entered, basis })
     }
   }

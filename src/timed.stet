@@ -3,10 +3,7 @@
 // A step carries this in two tracked fields for each one that can be timed, with the roles
 // `timed_bits` and `timed_origin`. tracking.stet fills them in.
 import ./fields { Both, Field, Step }
-import ./values { Value, differ }
-
-// Anything but numeric flags is either timed in all of these or not at all.
-pub const all_bits = u64.max_value()
+import ./values { Value, are_identical_outside, differ, is_alike }
 
 pub spec fn bits_of(fields: [Field], values: [Value], field: Int) -> u64 {
   if fields.get(field)?.timed_at is some(at) and values.get(at.bits) is some(:number(bits)) {
@@ -14,12 +11,6 @@ pub spec fn bits_of(fields: [Field], values: [Value], field: Int) -> u64 {
   } else {
     0
   }
-}
-
-pub spec fn is_alike(left_out: u64, a: Value, b: Value) -> Bool {
-  a == b
-    or left_out == u64.max_value()
-    or (a is :number(x) and b is :number(y) and x | left_out == y | left_out)
 }
 
 pub spec fn is_kept(fields: [Field], field: Int, earlier: Value, later: [Value]) -> Bool {
@@ -60,17 +51,6 @@ pub inline fn origins(fields: [Field], field: Int, values_of: fn(Int) -> Both<Va
   Both { emulator: Int(emulator), reference: Int(reference) }
 }
 
-// Here an unknown value only equals another unknown, unless every bit is left out.
-pub inline fn is_same_but_for(bits: u64, a: Value, b: Value) -> Bool {
-  claim result == is_alike(bits, a, b)
-
-  if a is :number(x) and b is :number(y) {
-    (x ^ y) & ~bits == 0
-  } else {
-    bits == all_bits or a == b
-  }
-}
-
 // Whether the field differs in two steps, but only where it's timed in both. Omitted bits don't
 // count. `values_of` gives their values in a field.
 pub inline fn explains(fields: [Field], field: Int, values_of: fn(Int) -> Both<Value>) -> Bool {
@@ -79,7 +59,7 @@ pub inline fn explains(fields: [Field], field: Int, values_of: fn(Int) -> Both<V
   at = fields[field].timed_at else return false
   (now, bits) = (values_of(field), values_of(at.bits))
   fields[field].tells_apart(now.emulator, now.reference)
-    and is_same_but_for(
+    and are_identical_outside(
       (as_bits(bits.emulator) & as_bits(bits.reference)) | fields[field].omitted,
       now.emulator,
       now.reference,
@@ -93,7 +73,7 @@ pub inline fn keeps(fields: [Field], field: Int, earlier: Value, later: Step) ->
   claim result == is_kept(fields, field, earlier, later.values)
 
   earlier == later.values[field]
-    or is_same_but_for(bits_in(fields, later, field), earlier, later.values[field])
+    or are_identical_outside(bits_in(fields, later, field), earlier, later.values[field])
 }
 
 // Both values are known, and the later isn't kept.

@@ -25,7 +25,7 @@ fn Walk.repeats_when_apart(self, edit traces: Both<Trace>, pass: Pass, level: Le
   first = pass.steps[0]
   stays_apart = @differing(Both.led_by(pass.side, first, other), level).any(field => {
     left_out = timed.bits_in(@machine.fields, first.value, field) | @machine.fields[field].omitted
-    not timed.is_same_but_for(left_out, other.values[field], first.values[field])
+    not are_identical_outside(left_out, other.values[field], first.values[field])
   })
 
   branch = level.history.route(@machine.address, 1)[0]
@@ -151,7 +151,7 @@ fn Walk.count_kept(self, trace: Trace, size: Size, field: Size, count: Size) -> 
     (earlier, later) = (trace.passed + at, trace.passed + at + size)
     bits = timed.as_bits(tape.value_given(fixed, later, timed_at.bits))
     (a, b) = (tape.value_given(fixed, earlier, field), tape.value_given(fixed, later, field))
-    if not timed.is_same_but_for(bits, a, b) { return at }
+    if not are_identical_outside(bits, a, b) { return at }
   }
 
   count

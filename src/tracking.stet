@@ -6,8 +6,10 @@ import ./maps { Machine }
 import ./packing { Packing }
 import ./signs { Signs }
 import ./tapes { Tape }
-import ./timed { all_bits }
 import ./values { Value, differ }
+
+// Anything but numeric flags is either timed in all of these or not at all.
+const all_bits = u64.max_value()
 
 // What the map says that a step does to a field.
 type Effect = marked | declared | unsaid

@@ -3,6 +3,7 @@ import system { FakeDisk }
 import ./fields { Both }
 import ./maps { State }
 import ./helpers { brief, compare_logs, plain_map, trace_of }
+import ./timed
 
 with Fs, Disk, FileInfo, FileControl = FakeDisk.new()
 

@@ -42,6 +42,27 @@ pub inline fn differ_but_for(left_out: u64, a: Value, b: Value) -> Bool {
   if a is :number(x) and b is :number(y) { (x ^ y) & ~left_out != 0 } else { differ(a, b) }
 }
 
+pub spec fn is_alike(left_out: u64, a: Value, b: Value) -> Bool {
+  a == b
+    or left_out == u64.max_value()
+    or (a is :number(x) and b is :number(y) and x | left_out == y | left_out)
+}
+
+// Whether two lines show the same thing, outside these bits. That's stricter than not differing,
+// since an unknown value is only identical to another unknown, unless every bit is left out.
+pub inline fn are_identical_outside(bits: u64, a: Value, b: Value) -> Bool {
+  claim result == is_alike(bits, a, b)
+
+  if a is :number(x) and b is :number(y) {
+    (x ^ y) & ~bits == 0
+  } else {
+    bits == u64.max_value() or a == b
+  }
+}
+
+expect not differ_but_for(0, :unknown, :number(1))
+expect not are_identical_outside(0, :unknown, :number(1))
+
 pub fn low_bits(number: u64, width: Width) -> u64 {
   claim every bit in 0..64 {
     ((result >> bit) & 1) == if bit < width { (number >> bit) & 1 } else { 0 }

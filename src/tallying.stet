@@ -22,7 +22,7 @@ spec fn really_differ(
 
 // The values are the same, apart from bits that are omitted, or timed in both steps.
 spec fn is_timed(fields: [Field], emulator: [Value], reference: [Value], field: Int) -> Bool {
-  timed.is_alike(
+  is_alike(
     (timed.bits_of(fields, emulator, field) & timed.bits_of(fields, reference, field))
       | (fields.get(field)?.omitted else 0),
     value_in(emulator, field),
