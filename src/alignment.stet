@@ -263,9 +263,7 @@ fn Walk.differing(self, pair: Pair, level: Level) -> List<Int> {
 
   found = @untimed_differences(pair, level)
   inheritance = level.inheritance else return found
-  found.filter(
-    field => inheritance.excuse(@machine.fields, field, at => values_in(pair, at)) is none
-  )
+  found.filter(field => excuse_of(@machine.fields, inheritance, pair, field) is none)
 }
 
 // Why two steps agree though they differ. Returns none if they don't differ.
@@ -277,10 +275,28 @@ fn Walk.excuse_for(self, pair: Pair, level: Level) -> Excuse? {
   found = @untimed_differences(pair, level)
   if found.is_empty() { return none }
   has_unchecked = found.any(field => {
-    inheritance.excuse(@machine.fields, field, at => values_in(pair, at)) is some(:unchecked)
+    excuse_of(@machine.fields, inheritance, pair, field) is some(:unchecked)
   })
 
   if has_unchecked { :unchecked } else { :inherited }
+}
+
+fn excuse_of(fields: [Field], inheritance: Inheritance, pair: Pair, field: Int) -> Excuse? {
+  spec emulator = pair.emulator.values
+  spec reference = pair.reference.values
+  claim if emulator.size == fields.size and reference.size == fields.size {
+    (result is not none) == inheritance.accounts_for(fields, field, at => {
+      Both { emulator: value_in(emulator, at), reference: value_in(reference, at) }
+    })
+  }
+
+  claim if emulator.size == fields.size and reference.size == fields.size {
+    (result is some(:inherited)) == inheritance.vouches_for(fields, field, at => {
+      Both { emulator: value_in(emulator, at), reference: value_in(reference, at) }
+    })
+  }
+
+  inheritance.excuse(fields, field, at => values_in(pair, at))
 }
 
 fn values_in(pair: Pair, field: Int) -> Both<Value> {

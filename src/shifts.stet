@@ -42,15 +42,14 @@ spec fn began_apart(
   source: CopySource,
 ) -> Bool {
   (at, basis) = (source.field, source.basis)
-  if not 0 <= at < fields.size { return false }
+  if fields.get(at)?.role is not some(:value | :flags | :stack) { return false }
   left_out = ignored_bits(fields, around, basis, in_step, at)
   Both { emulator, reference } = around
   are_first = emulator.first_value(basis, at) == source.entered.emulator
     and reference.first_value(basis, at) == source.entered.reference
   are_on_entry = emulator.entry.values.get(at) == source.entered.emulator
     and reference.entry.values.get(at) == source.entered.reference
-  fields.get(at)?.role is some(:value | :flags | :stack)
-    and (are_first or (are_on_entry and fields.get(at)?.role is some(:flags | :stack)))
+  (are_first or (are_on_entry and fields.get(at)?.role is some(:flags | :stack)))
     and emulator.first_value(basis, at) is some(a)
     and reference.first_value(basis, at) is some(b)
     and not is_alike(left_out, a, b)

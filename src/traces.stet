@@ -56,7 +56,9 @@ pub type Trace {
   }
 
   // Looking ahead passes no step, and changes none.
-  claim every method except [advance, skip, take_handler, finish] { @looks_further_than(old self) }
+  claim every method except [advance, skip, take_handler, cut_out_handler, finish] {
+    @looks_further_than(old self)
+  }
 
 // The values of the step at this position.
 pub spec fn Trace.values_at(self, at: Int) -> [Value] { @tape.values_at(@passed + at) }
