@@ -1,8 +1,8 @@
 // Runs the real main on generated logs in which each line's reason is known from how it was made,
 // and expects just those counts in the report.
-import server/scenarios { run_command, write_file }
+import server/scenarios
 import ./fields { Both, Side }
-import ./main
+import ./helpers { run_on_files }
 import ./tallies { Reason }
 
 const map = """
@@ -134,11 +134,8 @@ test "each line is counted under its own reason" (events: Events, ending: Ending
   script.work(1)
   exit_code = script.end(ending, later)
 
-  scenarios.run(main.main, autostart: false, files: [("map", map)], () => {
-    for side in Side.all { write_file(side.name, script.log(side)) }
-    result = run_command("map emulator reference")
-    table = result.stdout.cut_text("\nLines\n").1 else panic("no table in {result.stdout}")
-    expect table.lines()[1..].map(row => row.words().list().join(" ")) == script.expected_rows()
-    expect result.exit_code == exit_code
-  })
+  result = run_on_files(map, script.log(:emulator), script.log(:reference))
+  table = result.stdout.cut_text("\nLines\n").1 else panic("no table in {result.stdout}")
+  expect table.lines()[1..].map(row => row.words().list().join(" ")) == script.expected_rows()
+  expect result.exit_code == exit_code
 }

@@ -100,7 +100,7 @@ test "long runs are measured like single steps" (counters: Both<Counter>, state:
       }
 
       logs.of(side).add(
-        "{at % 50} {if is_named { "K{at % 7}" } else { "?" }} {shown} {Int(Sim.below(40) == 0)},"
+        "{at % 50} {if is_named { "K{at % 7}" } else { "?" }} {shown} {Int(Sim.below(40) == 0)}\n"
       )
     }
   }
@@ -110,7 +110,7 @@ test "long runs are measured like single steps" (counters: Both<Counter>, state:
 
 test "a run may end just before, at or after the end of a block" {
   steps = each(64, 65, 66, 129)
-  log = List.filled_by(steps, at => "{at.hex(1)} A {at}").join(",")
-  slow = List.filled_by(steps, at => "{at.hex(1)} A {2 * at % 256}").join(",")
+  log = List.filled_by(steps, at => "{at.hex(1)} A {at}").join(", ")
+  slow = List.filled_by(steps, at => "{at.hex(1)} A {2 * at % 256}").join(", ")
   expect drifts(map_with(""), slow, log) == ["A {steps - 1}/{steps - 1} {steps - 1}"]
 }

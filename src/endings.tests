@@ -33,7 +33,7 @@ test "a log that's cut short only agrees if the other changes no value after tha
   lines = Poller { style, state }.after(rounds).lines
   values = lines.map(line => "{line.words().get(2) else ""}")
   for kept in 1..lines.size {
-    logs = Both.led_by(side, lines[..kept].join(","), lines.join(","))
+    logs = Both.led_by(side, lines[..kept].join(", "), lines.join(", "))
     finding = walk(logs.emulator, logs.reference, "state {state.name}").finding
     if finding is :agreed {
       expect values[kept..].all(value => value == values[kept - 1])
@@ -55,7 +55,7 @@ test "so does one that's cut short after any interrupts" (
   lines = Poller { style, state, interrupts_due: due }.after(rounds).lines
   values = lines.map(line => "{line.words().get(2) else ""}")
   for kept in 1..lines.size {
-    logs = Both.led_by(side, lines[..kept].join(","), lines.join(","))
+    logs = Both.led_by(side, lines[..kept].join(", "), lines.join(", "))
     finding = walk(logs.emulator, logs.reference, "state {state.name}").finding
     is_still = values[kept..].all(value => value == values[kept - 1])
     expect finding.exit_code() == 3 or (finding is :agreed and is_still)
@@ -75,7 +75,7 @@ type Tight = Int where 1 <= it <= 12
 // Each frame goes round the idle loop that many more times before its interrupt.
 fn idle_log(frames: Rounds) -> List<Text> {
   log = frames.map(passes => "1 JMP 0, ".repeat(passes) + frame).join("")
-  "{log}1 JMP 0".split(',').map(line => "{line}")
+  "{log}1 JMP 0".split_text(", ").map(line => "{line}")
 }
 
 test "a log never diverges from the start of itself, whatever the limits" (
@@ -86,7 +86,7 @@ test "a log never diverges from the start of itself, whatever the limits" (
 ) {
   lines = idle_log(frames)
   for kept in 1..=lines.size {
-    logs = Both.led_by(side, lines[..kept].join(","), lines.join(","))
+    logs = Both.led_by(side, lines[..kept].join(", "), lines.join(", "))
     outcome = walk(logs.emulator, logs.reference, limits: Limits { max_shift, max_handler })
     expect not outcome.finding.is_serious()
   }

@@ -115,7 +115,7 @@ fn Setup.log(self, side: Side, stray: Int?) -> Text {
 
   toy.execute(0x22, (edit r) => { r.a = 7 })
   toy.execute(0x23, (edit _) => {})
-  toy.lines.join(",")
+  toy.lines.join(", ")
 }
 
 fn Setup.compare(self, stray: Int? = none) -> Outcome {

@@ -1,4 +1,4 @@
-// Compares logs that are written out in a test.
+// Compares logs that are written out in a test, where a comma and a blank may end each line.
 import io
 import server/scenarios { CommandResult, run_command, write_file }
 import ./alignment { Limits, Outcome, Pace }
@@ -34,10 +34,11 @@ pub fn Omitted.rules(self) -> Text {
     .join("")
 }
 
-// In `text`, a comma ends each line.
+fn with_line_endings(log: Str) -> Text { log.replace(", ", "\n") }
+
 pub fn trace_of(map: TraceMap, side: Side, text: Str, max_handler: Limit) -> Trace {
   path: Path = "./{side.name}"
-  io.save(path, text.replace(",", "\n"), durable: false)
+  io.save(path, with_line_endings(text), durable: false)
   opened = logs.open(path, map.machine.declared(), map.layouts.of(side), max_piece_size: 500)
   packing = Frozen.of(Packing.new(map.machine.fields))
   Trace.new(map.machine, max_handler, Log.new(side, opened, map.machine, packing, max_handler))
@@ -113,11 +114,33 @@ pub fn timed_counts(outcome: Outcome) -> Text {
   lines.join(", ")
 }
 
-// Runs the real main. In the logs, a comma and a blank end each line.
-pub fn expect_result(map: Str, emulator: Str, reference: Str, expected: CommandResult) {
+// Runs the real main on files that have just this text.
+pub fn run_on_files(map: Str, emulator: Str, reference: Str, options: Str = "") -> CommandResult {
+  var result: CommandResult? = none
   scenarios.run(main.main, autostart: false, files: [("console.map", map)], () => {
-    write_file("emulator.log", emulator.replace(", ", "\n") + "\n")
-    write_file("reference.log", reference.replace(", ", "\n") + "\n")
-    expect run_command("console.map emulator.log reference.log") == expected
+    write_file("emulator.log", emulator)
+    write_file("reference.log", reference)
+    result = run_command("console.map emulator.log reference.log {options}")
   })
+
+  result else panic("the command has run")
+}
+
+pub fn run_on_logs(map: Str, emulator: Str, reference: Str, options: Str = "") -> CommandResult {
+  run_on_files(
+    map,
+    with_line_endings(emulator) + "\n",
+    with_line_endings(reference) + "\n",
+    options,
+  )
+}
+
+pub fn expect_result(
+  map: Str,
+  emulator: Str,
+  reference: Str,
+  expected: CommandResult,
+  options: Str = "",
+) {
+  expect run_on_logs(map, emulator, reference, options) == expected
 }

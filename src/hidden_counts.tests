@@ -76,7 +76,7 @@ fn Setup.log(self, side: Side, values: [Int], interrupt_at: u8?) -> Text {
     cpu.lines.insert(at, "F0 {shown}, FF {shown}")
   }
 
-  cpu.lines.join(",")
+  cpu.lines.join(", ")
 }
 
 // The log that has x shows these values, and the other goes round `extra` more times.

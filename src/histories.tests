@@ -9,10 +9,10 @@ type Count = Int where 1 <= it <= 12
 
 test "a history has the latest pairs, however they were added" (counts: List<Count>, limit: Count) {
   map = maps.parse(plain_map(["pc 16 address"]))
-  log = List.filled_by(counts.sum() + 1, at => at.hex(1)).join(",")
+  log = List.filled_by(counts.sum() + 1, at => at.hex(1)).join(", ")
   var traces = Both {
     emulator: trace_of(map, :emulator, log, 1),
-    reference: trace_of(map, :reference, ",{log}", 1),
+    reference: trace_of(map, :reference, ", {log}", 1),
   }
 
   var history = History.new(traces.emulator.tape.packing, limit), plain = List<Pair>()

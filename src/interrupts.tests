@@ -10,13 +10,13 @@ fn walk(emulator: Str, reference: Str, limits: Limits = Limits {}) -> Outcome {
 }
 
 fn expand(log: Str) -> Text {
-  log.split(',')
-    .map(line => match line.trim() {
+  log.split_text(", ")
+    .map(line => match line {
       "F" => "F0, F1, FF"
       "E" => "E0, FF"
       else => line
     })
-    .join(",")
+    .join(", ")
 }
 
 test "a shifted interrupt is no divergence, and its handlers are compared" {

@@ -108,7 +108,7 @@ fn Setup.log(self, side: Side, byte: Int = 5) -> Text {
     cpu.lines.insert(at, "E0 {values}, FF {values}")
   }
 
-  cpu.lines.join(",")
+  cpu.lines.join(", ")
 }
 
 test "a longer wait is folded, whatever hides the poll that ends the shorter" (setup: Setup) {
@@ -145,7 +145,7 @@ fn countdown(passes: Int, size: Int, position: Int, state: State, is_shown: Bool
     )
   }
 
-  lines.join(",")
+  lines.join(", ")
 }
 
 test "a loop that counts is never folded, whichever log lacks the counter" (

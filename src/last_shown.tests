@@ -82,7 +82,7 @@ fn Setup.log(self, side: Side, last: Int) -> Text {
     toy.execute(at, loads.a, loads.x)
   }
 
-  toy.lines.join(",")
+  toy.lines.join(", ")
 }
 
 fn Setup.outcome(self, emulator_loads: Int) -> Text {

@@ -76,7 +76,7 @@ fn log_of(frames: Frames, side: Side, damage: Damage?) -> Text {
     board.lines[Sim.below(board.lines.size)][1 + Sim.below(6)] = change.token
   }
 
-  board.lines.map(line => line.join(" ")).join(",")
+  board.lines.map(line => line.join(" ")).join(", ")
 }
 
 fn map_of(state: State) -> Text {

@@ -25,7 +25,7 @@ test "a bit is compared just if it isn't omitted" (width: Width, drawn: u64, siz
 
   declaration = "v {width} {sim.one_of(["value", "flags"])}"
   map = plain_map(["pc 16 address", declaration[..], "w 8"], "omit v {omitted.hex(1)}")
-  outcome = compare_logs(map, emulator.join(","), reference.join(","))
+  outcome = compare_logs(map, emulator.join(", "), reference.join(", "))
   expect brief(outcome)
     == if omitted & bit == 0 { "fields [1] at {wrong + 1}/{wrong + 1}" } else { "agreed" }
 }

@@ -15,7 +15,7 @@ fn log_of(state: State, values: [Str]) -> Text {
   }
 
   lines.push("4 {if state is :before { values[values.size - 1] } else { "0" }}, 5 0")
-  lines.join(",")
+  lines.join(", ")
 }
 
 // The low four bits of x are omitted. Either log may be the one with the `longer` loop.

@@ -1,20 +1,13 @@
 // Draws labelled values that have punctuation in them or after them, and runs the real main on
 // them.
-import server/scenarios { run_command, write_file }
-import ./main
+import server/scenarios
+import ./helpers { run_on_files }
 
 // Returns the report.
 fn run(width: Str, layout: Str, emulator: Str, reference: Str) -> Text {
   place = "pc = after PC:\nv = after V:\n{layout}"
   map = "field pc 16 address\nfield v {width}\nlog emulator\n{place}\nlog reference\n{place}\n"
-  var report = ""
-  scenarios.run(main.main, autostart: false, files: [("map", map)], () => {
-    write_file("emulator", emulator)
-    write_file("reference", reference)
-    report = run_command("map emulator reference").stdout
-  })
-
-  report
+  run_on_files(map, emulator, reference).stdout
 }
 
 // Brackets are closed in the end, innermost first.

@@ -1,14 +1,6 @@
 // Runs the real main on small logs that the owner wrote, and expects the whole report.
-import server/scenarios { CommandResult, run_command, write_file }
-import ./main
-
-fn expect_result(map: Str, emulator: [Str], reference: [Str], expected: CommandResult) {
-  scenarios.run(main.main, autostart: false, files: [("console.map", map)], () => {
-    write_file("emulator.log", emulator.join("\n") + "\n")
-    write_file("reference.log", reference.join("\n") + "\n")
-    expect run_command("console.map emulator.log reference.log") == expected
-  })
-}
+import server/scenarios { CommandResult }
+import ./helpers { expect_result }
 
 test "flags that are blank when clear differ if other ones are set" with scenarios {
   map = """
@@ -27,8 +19,8 @@ test "flags that are blank when clear differ if other ones are set" with scenari
     f = chars 11-14 letters
     a = after A:
     """
-  emulator = ["0100 XOR [Z   ] A:00", "0101 SUB [Z   ] A:00", "0102 NOP [Z   ] A:00"]
-  reference = ["0100 XOR [Z   ] A:00", "0101 SUB [Z   ] A:00", "0102 NOP [   C] A:00"]
+  emulator = "0100 XOR [Z   ] A:00, 0101 SUB [Z   ] A:00, 0102 NOP [Z   ] A:00"
+  reference = "0100 XOR [Z   ] A:00, 0101 SUB [Z   ] A:00, 0102 NOP [   C] A:00"
   stdout = """
     Divergence: f differs at emulator line 3 and reference line 3.
 
@@ -71,20 +63,10 @@ test "a line may end inside its range of flags, or before it" with scenarios {
     a = after A:
     f = after F:
     """
-  emulator = [
-    "0100 XOR A:01     ",
-    "0101 AND A:00 Z",
-    "0102 SCF A:00 Z H ",
-    "0103 SUB A:00    C",
-    "0104 NOP A:FF",
-  ]
-  reference = [
-    "0100 XOR A:01 F:0",
-    "0101 AND A:00 F:8",
-    "0102 SCF A:00 F:A",
-    "0103 SUB A:00 F:1",
-    "0104 NOP A:FF F:7",
-  ]
+  emulator = "0100 XOR A:01     , 0101 AND A:00 Z, 0102 SCF A:00 Z H , 0103 SUB A:00    C, "
+    + "0104 NOP A:FF"
+  reference = "0100 XOR A:01 F:0, 0101 AND A:00 F:8, 0102 SCF A:00 F:A, 0103 SUB A:00 F:1, "
+    + "0104 NOP A:FF F:7"
   stdout = """
     No divergence: the logs agree to their ends.
 
@@ -114,14 +96,8 @@ test "too few letters make a line unreadable" with scenarios {
     op = column 2
     f = after F: letters
     """
-  emulator = [
-    "0100 XOR F:ZNHC",
-    "0101 SUB F:Z",
-  ]
-  reference = [
-    "0100 XOR F:ZNHC",
-    "0101 SUB F:---C",
-  ]
+  emulator = "0100 XOR F:ZNHC, 0101 SUB F:Z"
+  reference = "0100 XOR F:ZNHC, 0101 SUB F:---C"
   stderr = "tracediff: emulator.log:2: can't read f as letters from \"Z\"\n"
   expect_result(map, emulator, reference, CommandResult { exit_code: 2, stderr })
 }
@@ -143,16 +119,8 @@ test "a label with no value is unknown, and doesn't take the next label for one"
     a = after A:
     b = after B:
     """
-  emulator = [
-    "0100 NOP A:05 B:01",
-    "0101 NOP A: B:01",
-    "0102 NOP A: 5 B: 1",
-  ]
-  reference = [
-    "0100 NOP A:05 B:01",
-    "0101 NOP A:05 B:01",
-    "0102 NOP A:05 B:01",
-  ]
+  emulator = "0100 NOP A:05 B:01, 0101 NOP A: B:01, 0102 NOP A: 5 B: 1"
+  reference = "0100 NOP A:05 B:01, 0101 NOP A:05 B:01, 0102 NOP A:05 B:01"
   stdout = """
     No divergence: the logs agree to their ends.
 
@@ -187,28 +155,11 @@ test "logs don't agree if a shifted handler's value can only be a copy of an unk
     a = after A:
     y = after Y:
     """
-  emulator = [
-    "8000 NOP A:11",
-    "F000 PHA A:11",
-    "F001 LDA A:11",
-    "F003 STA A:7F",
-    "F006 PLA A:7F",
-    "F007 RTI A:11",
-    "8001 NOP A:11",
-    "8002 NOP A:11",
-    "8003 NOP A:11",
-  ]
-  reference = [
-    "8000 NOP A:11 Y:00",
-    "8001 NOP A:11 Y:00",
-    "F000 PHA A:11 Y:00",
-    "F001 LDA A:11 Y:00",
-    "F003 STA A:00 Y:00",
-    "F006 PLA A:00 Y:00",
-    "F007 RTI A:11 Y:00",
-    "8002 NOP A:11 Y:00",
-    "8003 NOP A:11 Y:00",
-  ]
+  emulator = "8000 NOP A:11, F000 PHA A:11, F001 LDA A:11, F003 STA A:7F, F006 PLA A:7F, "
+    + "F007 RTI A:11, 8001 NOP A:11, 8002 NOP A:11, 8003 NOP A:11"
+  reference = "8000 NOP A:11 Y:00, 8001 NOP A:11 Y:00, F000 PHA A:11 Y:00, F001 LDA A:11 Y:00, "
+    + "F003 STA A:00 Y:00, F006 PLA A:00 Y:00, F007 RTI A:11 Y:00, 8002 NOP A:11 Y:00, "
+    + "8003 NOP A:11 Y:00"
   stdout = """
     Incomplete: some values in shifted handlers couldn't be checked.
 
@@ -251,28 +202,12 @@ test "the comparison goes on after such a value, and a later divergence stands" 
     x = after X:
     y = after Y:
     """
-  emulator = [
-    "8000 NOP A:11 X:02",
-    "F000 PHA A:11 X:02",
-    "F001 LDA A:11 X:02",
-    "F003 STA A:7F X:02",
-    "F006 PLA A:7F X:02",
-    "F007 RTI A:11 X:02",
-    "8001 INX A:11 X:02",
-    "8002 ADC A:11 X:03",
-    "8004 STA A:21 X:03",
-  ]
-  reference = [
-    "8000 NOP A:11 X:02 Y:00",
-    "8001 INX A:11 X:02 Y:00",
-    "F000 PHA A:11 X:03 Y:00",
-    "F001 LDA A:11 X:03 Y:00",
-    "F003 STA A:00 X:03 Y:00",
-    "F006 PLA A:00 X:03 Y:00",
-    "F007 RTI A:11 X:03 Y:00",
-    "8002 ADC A:11 X:03 Y:00",
-    "8004 STA A:22 X:03 Y:00",
-  ]
+  emulator = "8000 NOP A:11 X:02, F000 PHA A:11 X:02, F001 LDA A:11 X:02, F003 STA A:7F X:02, "
+    + "F006 PLA A:7F X:02, F007 RTI A:11 X:02, 8001 INX A:11 X:02, 8002 ADC A:11 X:03, "
+    + "8004 STA A:21 X:03"
+  reference = "8000 NOP A:11 X:02 Y:00, 8001 INX A:11 X:02 Y:00, F000 PHA A:11 X:03 Y:00, "
+    + "F001 LDA A:11 X:03 Y:00, F003 STA A:00 X:03 Y:00, F006 PLA A:00 X:03 Y:00, "
+    + "F007 RTI A:11 X:03 Y:00, 8002 ADC A:11 X:03 Y:00, 8004 STA A:22 X:03 Y:00"
   stdout = """
     Divergence: a differs at emulator line 9 and reference line 9.
 
@@ -324,48 +259,12 @@ test "a loop that was once a wait isn't folded if the other log shows it count t
     op = column 2
     x = column 3
     """
-  emulator = [
-    "9000 JSR",
-    "8000 ADX",
-    "8002 BNE",
-    "8000 ADX",
-    "8002 BNE",
-    "8004 LDX",
-    "8006 RTS",
-    "9010 JSR",
-    "8000 ADX",
-    "8002 BNE",
-    "8000 ADX",
-    "8002 BNE",
-    "8000 ADX",
-    "8002 BNE",
-    "8000 ADX",
-    "8002 BNE",
-    "8004 LDX",
-    "8006 RTS",
-  ]
-  reference = [
-    "9000 JSR 00",
-    "8000 ADX 00",
-    "8002 BNE 00",
-    "8000 ADX 00",
-    "8002 BNE 00",
-    "8000 ADX 00",
-    "8002 BNE 00",
-    "8000 ADX 00",
-    "8002 BNE 00",
-    "8004 LDX 00",
-    "8006 RTS 00",
-    "9010 JSR 00",
-    "8000 ADX 00",
-    "8002 BNE 01",
-    "8000 ADX 01",
-    "8002 BNE 02",
-    "8000 ADX 02",
-    "8002 BNE 03",
-    "8004 LDX 03",
-    "8006 RTS 00",
-  ]
+  emulator = "9000 JSR, 8000 ADX, 8002 BNE, 8000 ADX, 8002 BNE, 8004 LDX, 8006 RTS, 9010 JSR, "
+    + "8000 ADX, 8002 BNE, 8000 ADX, 8002 BNE, 8000 ADX, 8002 BNE, 8000 ADX, 8002 BNE, 8004 LDX, "
+    + "8006 RTS"
+  reference = "9000 JSR 00, 8000 ADX 00, 8002 BNE 00, 8000 ADX 00, 8002 BNE 00, 8000 ADX 00, "
+    + "8002 BNE 00, 8000 ADX 00, 8002 BNE 00, 8004 LDX 00, 8006 RTS 00, 9010 JSR 00, 8000 ADX 00, "
+    + "8002 BNE 01, 8000 ADX 01, 8002 BNE 02, 8000 ADX 02, 8002 BNE 03, 8004 LDX 03, 8006 RTS 00"
   stdout = """
     Divergence: pc, op differ at emulator line 15 and reference line 19.
 
@@ -416,42 +315,11 @@ test "a log that stops between rounds after an interrupt doesn't agree" with sce
     op = column 2
     a = column 3
     """
-  emulator = [
-    "7000 CLI 00",
-    "F000 NOP 00",
-    "F001 RTI 00",
-    "7001 NOP 00",
-    "8000 LDA 00",
-    "8002 STA 01",
-    "8005 LDA 01",
-    "8007 JMP 00",
-    "8000 LDA 00",
-    "8002 STA 01",
-    "8005 LDA 01",
-    "8007 JMP 00",
-  ]
-  reference = [
-    "7000 CLI 00",
-    "F000 NOP 00",
-    "F001 RTI 00",
-    "7001 NOP 00",
-    "8000 LDA 00",
-    "8002 STA 01",
-    "8005 LDA 01",
-    "8007 JMP 00",
-    "8000 LDA 00",
-    "8002 STA 01",
-    "8005 LDA 01",
-    "8007 JMP 00",
-    "8000 LDA 00",
-    "8002 STA 01",
-    "8005 LDA 01",
-    "8007 JMP 00",
-    "8000 LDA 00",
-    "8002 STA 01",
-    "8005 LDA 01",
-    "8007 JMP 00",
-  ]
+  emulator = "7000 CLI 00, F000 NOP 00, F001 RTI 00, 7001 NOP 00, 8000 LDA 00, 8002 STA 01, "
+    + "8005 LDA 01, 8007 JMP 00, 8000 LDA 00, 8002 STA 01, 8005 LDA 01, 8007 JMP 00"
+  reference = "7000 CLI 00, F000 NOP 00, F001 RTI 00, 7001 NOP 00, 8000 LDA 00, 8002 STA 01, "
+    + "8005 LDA 01, 8007 JMP 00, 8000 LDA 00, 8002 STA 01, 8005 LDA 01, 8007 JMP 00, 8000 LDA 00, "
+    + "8002 STA 01, 8005 LDA 01, 8007 JMP 00, 8000 LDA 00, 8002 STA 01, 8005 LDA 01, 8007 JMP 00"
   stdout = """
     Incomplete: no value differs, but the emulator's log ends first.
     The reference goes on at line 13 (8000 LDA).

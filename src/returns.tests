@@ -1,20 +1,13 @@
 // Plants faults in handlers' returns, and runs the real main to see which steps it names.
-import server/scenarios { run_command, write_file }
+import server/scenarios
 import ./fields { Side }
-import ./helpers { plain_map }
-import ./main
+import ./helpers { plain_map, run_on_logs }
 
-// The lines of the report on the last write of `v`. In the logs, a comma and a blank end each line.
+// The lines of the report on the last write of `v`.
 fn last_write(role: Str, rules: Str, emulator: Str, reference: Str) -> List<Text> {
   fields: List<Text> = ["pc 16 address", "op text kind", "v 8 {role}"]
   map = plain_map(fields.map(field => field[..]), "interrupt F0 E0\nreturn op RTI\n{rules}")
-  var report = ""
-  scenarios.run(main.main, autostart: false, files: [("map", map)], () => {
-    write_file("emulator", emulator.replace(", ", "\n") + "\n")
-    write_file("reference", reference.replace(", ", "\n") + "\n")
-    report = run_command("map emulator reference").stdout
-  })
-
+  report = run_on_logs(map, emulator, reference).stdout
   section = report.cut_text("Last write of v\n").1 else panic("v should differ: {report}")
   section.cut_text("\n\n").0.lines().map(line => "{line.trim()}")
 }

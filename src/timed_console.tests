@@ -121,7 +121,7 @@ fn play(setup: Setup, faulty_round: Int?, omitted: Omitted? = none) -> (Outcome,
     }
 
     toy.step("2 END", (edit _) => {})
-    logs.of(side) = toy.lines.join(",")
+    logs.of(side) = toy.lines.join(", ")
   }
 
   rules = "state {setup.state.name}\ninterrupt F0\nreturn op RTI\n{omitted?.rules() else ""}"

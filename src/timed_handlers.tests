@@ -83,7 +83,7 @@ test "a wait's first pass isn't folded for an interrupt that only the other log 
 
 test "later passes are folded for it, even if it came straight after the first poll" {
   emulator = "1 0, 8 0, F0 5, FF 5, 2 5, 3 5, 4 0"
-  passes = List.filled_by(1000, at => "2 {at % 90}, 8 {at % 90}").join(",")
+  passes = List.filled_by(1000, at => "2 {at % 90}, 8 {at % 90}").join(", ")
   expect walk(emulator, "1 0, 8 0, {passes}, F0 7, FF 7, 2 7, 3 7, 4 0")
     == "agreed, 2 inherited: field 1 in 2 from 5/2005"
 }
@@ -128,7 +128,7 @@ fn Timing.log(self, is_before: Bool) -> Text {
     a = written
   }
 
-  lines.join(",")
+  lines.join(", ")
 }
 
 test "what a timer happened to read earlier never makes a wait a divergence" (

@@ -74,7 +74,7 @@ fn counting(passes: Int, state: State, shows: Bool, flag_step: Int = 2) -> Text 
     )
   }
 
-  lines.join(",")
+  lines.join(", ")
 }
 
 test "a timed count is no work, though only the other log has its field" {
@@ -110,7 +110,7 @@ test "a log may end in a wait that changes only timed values, but not in a loop 
     "1 0", "2 0", "3 5", "4 0", "2 0", "3 6", "4 0", "2 0", "3 7", "4 0", "2 0", "3 8", "4 0",
   ]
   size = each(4..7)
-  expect brief(walk(reads, rounds[..size].join(","), rounds[..size + 6].join(",")))
+  expect brief(walk(reads, rounds[..size].join(", "), rounds[..size + 6].join(", ")))
     == "emulator ended before {size + 1}"
 }
 
@@ -127,7 +127,7 @@ test "a last poll that's paired afresh is counted in place of the one that's fol
 test "a timed value is paired as soon as it agrees, even with one that isn't timed" {
   // The emulator's step at 3 changes what it read. The reference's leaves it as it is.
   marks = "state after\n{reads}"
-  passes = List.filled_by(9, at => "3 {at}, 4 {at}, 2 {at + 1}").join(",")
+  passes = List.filled_by(9, at => "3 {at}, 4 {at}, 2 {at + 1}").join(", ")
   emulator = "2 F, 3 5, 4 5, 2 6, 3 6"
   expect folding(marks, emulator, "2 0, {passes}, 3 9").ends_with("folding 0/24")
 }
@@ -152,7 +152,7 @@ fn any_rounds(route: [Int], state: State) -> Text {
     }
   }
 
-  lines.join(",") + sim.one_of(["", ", A 0 0 0, B 0 0 0"])
+  lines.join(", ") + sim.one_of(["", ", A 0 0 0, B 0 0 0"])
 }
 
 // `compare_logs` checks that.
@@ -174,7 +174,7 @@ fn scanline_wait(polls: Int, state: State, fault: Int = Int.max_value()) -> Text
     lines.push("{pc} {if state is :before { before } else { "{a} {x}" }} 0")
   }
 
-  lines.join(",")
+  lines.join(", ")
 }
 
 test "a fault inside a timed wait is shown where it is, and not where the other log leaves" {

@@ -186,7 +186,7 @@ fn play(
     fields,
     "state {setup.state.name}\ninterrupt 90\nreturn op RTI\n{omitted?.rules() else ""}",
   )
-  outcome = compare_logs(map, toys.emulator.lines.join(","), toys.reference.lines.join(","))
+  outcome = compare_logs(map, toys.emulator.lines.join(", "), toys.reference.lines.join(", "))
   (outcome, toys)
 }
 

@@ -90,7 +90,7 @@ fn log_of(steps: [Step]) -> Text {
     lines[step.line - 1] = words.join(" ")
   }
 
-  lines.join(",")
+  lines.join(", ")
 }
 
 fn expect_same_moves(edit trace: Trace, edit plain: plain_traces.Trace, actions: Int) {

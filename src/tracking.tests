@@ -168,7 +168,7 @@ fn log_of(lines: [Line], holder: Holder) -> Text {
     text[line.number - 1] = "{line.pc} {line.op} {value} {line.cycles}"
   }
 
-  text.join(",")
+  text.join(", ")
 }
 
 fn drawn_rules(state: State) -> Text {

@@ -112,12 +112,12 @@ test "a handler that puts a value back doesn't change which step last wrote it" 
   }
 
   last = values[values.size - 1]
-  plain = "{lines.join(",")}, 20 NOP {last}, 21 NOP"
+  plain = "{lines.join(", ")}, 20 NOP {last}, 21 NOP"
   lines.insert(
     at + 1,
     "F0 LOAD {entered}, F1 NOP 7, F2 RTI {if state is :before { 7 } else { values[at] }}",
   )
-  interrupted = "{lines.join(",")}, 20 NOP {last}, 21 NOP"
+  interrupted = "{lines.join(", ")}, 20 NOP {last}, 21 NOP"
 
   rules = "state {state.name}\n{interrupts}\n{if is_declared { "writes v LOAD RTI" } else { "" }}"
   map = plain_map(["pc 16 address", "op text kind", "v 8 {role.name}"], rules)
