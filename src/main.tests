@@ -1,7 +1,7 @@
-// These tests run the real main on a simulated machine.
+// Runs the real main on a simulated machine, to try its arguments, input and exit codes. The files
+// that are called *_reports.tests expect whole reports, each on one subject.
 import server/scenarios { CommandResult, run_command, write_file }
 import ./helpers
-import ./poller { Poller }
 
 const map = """
   field pc 16 address
@@ -179,180 +179,6 @@ test "drift is reported, and isn't a divergence" with scenarios {
     result = run_with("1 a9 0 0\n2 69 1 0\n3 69 4 0\n4 00 7 1\n")
     expect result.exit_code == 0 and result.stdout.starts_with(expected)
   })
-}
-
-fn expect_report(emulator: Poller, other: Poller, exit_code: u8, stdout: Str) {
-  fields = ["pc 16 address", "op text kind", "a 8", "cyc 32 cycles"]
-  with_tool(() => {
-    write_file("map", helpers.plain_map(fields, "state {emulator.state.name}"))
-    write_file("ref", other.log())
-    expect run_with(emulator.log()) == CommandResult { exit_code, stdout }
-  })
-}
-
-test "the reference may wait longer in a short main loop" with scenarios {
-  expected = """
-    No divergence: the logs agree to their ends.
-
-    Cycle drift
-      none in the 20 steps that could be measured
-
-    Extra passes of waiting loops
-      loop at  emulator  reference
-      8000            0          3
-
-    Lines
-      emulator  reference
-            21         21  compared
-             0          6  folded, as extra passes of a waiting loop
-            21         27  in all
-
-    """
-  expect_report(Poller {}.after([1, 1, 1]), Poller {}.after([2, 2, 2]), 0, expected)
-}
-
-test "the logs may take turns to wait longer in a short main loop" with scenarios {
-  expected = """
-    No divergence: the logs agree to their ends.
-
-    Cycle drift
-      none in the 27 steps that could be measured
-
-    Extra passes of waiting loops
-      loop at  emulator  reference
-      8000            3          3
-
-    Lines
-      emulator  reference
-            28         28  compared
-             6          6  folded, as extra passes of a waiting loop
-            34         34  in all
-
-    """
-  expect_report(Poller {}.after([2, 1, 3, 1]), Poller {}.after([1, 3, 1, 2]), 0, expected)
-}
-
-test "a wrong value in a later round of a short main loop is found" with scenarios {
-  expected = """
-    Divergence: a differs at emulator line 20 and reference line 26.
-
-                 line  pc    op   a   cyc
-      emulator     18  8003  BPL  80  55
-      reference    24  8003  BPL  80  76
-      emulator     19  8005  LDA  80  57
-      reference    25  8005  LDA  80  78
-    > emulator     20  8007  STA  03  59
-    > reference    26  8007  STA  01  80
-                                  ^^
-
-    Last write of a
-      emulator   line 19 (8005 LDA)  80 -> 03
-      reference  line 25 (8005 LDA)  80 -> 01
-
-    Cycle drift
-      none in the 19 steps that could be measured
-
-    Extra passes of waiting loops
-      loop at  emulator  reference
-      8000            0          3
-
-    Lines
-      emulator  reference
-            20         20  compared
-             0          6  folded, as extra passes of a waiting loop
-             1          1  after the comparison stopped
-            21         27  in all
-
-    """
-  var emulator = Poller {}.after([1, 1])
-  emulator.run_round(1, byte: 3)
-  expect_report(emulator, Poller {}.after([2, 2, 2]), 1, expected)
-}
-
-test "drift is measured in every round of a short main loop" with scenarios {
-  expected = """
-    No divergence: the logs agree to their ends.
-
-    Cycle drift
-      kind   steps  net cycles  first in emulator  in reference
-      STA   3 of 3          +3  5 at line 6        4 at line 10
-
-    Extra passes of waiting loops
-      loop at  emulator  reference
-      8000            0          6
-
-    Lines
-      emulator  reference
-            21         21  compared
-             0         12  folded, as extra passes of a waiting loop
-            21         33  in all
-
-    """
-  emulator = Poller { state: :after, store_cycles: 5 }.after([1, 1, 1])
-  expect_report(emulator, Poller { state: :after }.after([3, 3, 3]), 0, expected)
-}
-
-test "a wait with a counted pause is folded in a short main loop" with scenarios {
-  expected = """
-    No divergence: the logs agree to their ends.
-
-    Cycle drift
-      none in the 38 steps that could be measured
-
-    Extra passes of waiting loops
-      loop at  emulator  reference
-      8000            0          3
-
-    Lines
-      emulator  reference
-            39         39  compared
-             0         24  folded, as extra passes of a waiting loop
-            39         63  in all
-
-    """
-  paused = Poller { style: :paused }
-  expect_report(paused.after([1, 1, 1]), paused.after([2, 2, 2]), 0, expected)
-}
-
-test "the log that's stuck in a short main loop is the one that's blamed" with scenarios {
-  expected = """
-    Divergence: a differs at emulator line 11 and reference line 11.
-
-                 line  pc    op   a   cyc
-      emulator      9  8003  BPL  00  26
-      reference     9  8003  BPL  00  26
-      emulator     10  8000  LDA  00  29
-      reference    10  8000  LDA  00  29
-    > emulator     11  8003  BPL  80  33
-    > reference    11  8003  BPL  00  33
-                                  ^^
-
-    Last write of a
-      emulator   line 10 (8000 LDA)  00 -> 80
-      reference  line 8 (8000 LDA)   01 -> 00
-
-    After this, the reference went round a waiting loop 3 more times, from line 11 (8003 BPL).
-    Its log ends there, so it's stuck, unless the log was cut short.
-
-    Cycle drift
-      none in the 10 steps that could be measured
-
-    Extra passes of waiting loops
-      loop at  emulator  reference
-      8000            0          3
-
-    Lines
-      emulator  reference
-            10         10  compared
-             0          6  folded, as extra passes of a waiting loop
-            11          0  after the comparison stopped
-            21         16  in all
-
-    """
-  var stuck = Poller {}.after([1])
-  stuck.fail_polls(5)
-  stuck.lines.pop()
-  expect_report(Poller {}.after([1, 1, 1]), stuck, 1, expected)
 }
 
 const example_map: [u8] = embed "../example/console.map"

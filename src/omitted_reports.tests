@@ -1,4 +1,4 @@
-// Runs the real main on the owner's cases of omitted bits, and expects the whole report.
+// Expects the whole report on logs whose map omits some bits.
 import server/scenarios { CommandResult }
 import ./helpers { expect_result, plain_map }
 

@@ -1,4 +1,4 @@
-// Runs the real main on the owner's cases of timed values, and expects the whole report.
+// Expects the whole report on logs with timed values.
 import server/scenarios { CommandResult }
 import ./helpers { expect_result, plain_map }
 

@@ -131,7 +131,7 @@ fn Line.is_marked(self) -> Bool {
   @pc == 3 or @op == "LDA" or @op == "A_LONG_LOAD" or @cycles == 9
 }
 
-// Works out one bit of one line from the ticket's words, looking back from it.
+// Works out one bit of one line by README.md's rule for what's timed, looking back from it.
 fn is_timed(lines: [Line], at: Int, bit: Int, holder: Holder, state: State) -> Bool {
   var shown: Int? = none
   for line in reverse 0..=at {
