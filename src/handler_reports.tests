@@ -217,3 +217,30 @@ test "the comparison goes on after such a value, and a later divergence stands" 
     """
   expect_result(map, emulator, reference, CommandResult { exit_code: 1, stdout })
 }
+
+test "a shifted handler may copy its stack pointer" with scenarios {
+  map = plain_map(
+    ["pc 16 address", "op text kind", "x 8", "sp 8 stack"],
+    "state after\ninterrupt F000\nreturn op RTI",
+  )
+  emulator = "8000 NOP 00 FF, F000 TSX FC FC, F001 LDX 00 FC, F002 RTI 00 FF, 8001 PHA 00 FE, "
+    + "8002 NOP 00 FE"
+  reference = "8000 NOP 00 FF, 8001 PHA 00 FE, F000 TSX FB FB, F001 LDX 00 FB, F002 RTI 00 FE, "
+    + "8002 NOP 00 FE"
+  stdout = """
+    No divergence: the logs agree to their ends.
+
+    Interrupts
+      1 matched: the emulator took 1 early and 0 late
+      the largest shift is 1 step, at emulator line 2 and reference line 3
+      3 steps in shifted handlers differed only in inherited values,
+        first at emulator line 2 and reference line 3
+
+    Lines
+      emulator  reference
+             6          6  compared
+             6          6  in all
+
+    """
+  expect_result(map, emulator, reference, CommandResult { exit_code: 0, stdout })
+}

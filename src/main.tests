@@ -206,6 +206,44 @@ test "a last line that may be cut off is pointed out" with scenarios {
   })
 }
 
+test "so is one from standard input, below the last writes" with scenarios {
+  columns = helpers.plain_map(["pc 16 address", "op text kind", "a 8"], "state after")
+  expected = """
+    Divergence: a differs at emulator line 3 and reference line 3.
+
+                 line  pc    op   a
+      emulator      1  8000  LDA  FF
+      reference     1  8000  LDA  FF
+      emulator      2  8002  INC  00
+      reference     2  8002  INC  00
+    > emulator      3  8003  LDA  04
+    > reference     3  8003  LDA  42
+                                  ^^
+
+    Last write of a
+      emulator   line 3 (8003 LDA)  00 -> 04
+      reference  line 3 (8003 LDA)  00 -> 42
+
+    The emulator's line 3 has no line ending, so it may be cut off.
+
+    Not compared
+      a has more than 8 bits in the emulator's log, first at line 2
+
+    Lines
+      emulator  reference
+             3          3  compared
+             0          1  after the comparison stopped
+             3          4  in all
+
+    """
+  with_tool(() => {
+    write_file("map", columns)
+    write_file("ref", "8000 LDA FF\n8002 INC 00\n8003 LDA 42\n8005 NOP 42\n")
+    expect run_with("8000 LDA FF\n8002 INC 100\n8003 LDA 4")
+      == CommandResult { exit_code: 1, stdout: expected }
+  })
+}
+
 test "a log whose lines end in a carriage return alone is refused" with scenarios {
   with_tool(() => {
     write_file("ref", "acc,y,address,mnemonic\n0,0,8000,lda\n")

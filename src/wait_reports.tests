@@ -289,3 +289,39 @@ test "the log that's stuck in a short main loop is the one that's blamed" with s
   stuck.lines.pop()
   expect_report(Poller {}.after([1, 1, 1]), stuck, 1, expected)
 }
+
+test "a pass that's longer than --max-loop isn't folded" with scenarios {
+  map = plain_map(["pc 16 address", "op text kind"])
+  emulator = "8000 BIT, 8003 BPL, 8000 BIT, 8003 BPL, 8005 NOP"
+  reference = "8000 BIT, 8003 BPL, 8005 NOP"
+  stdout = """
+    Divergence: pc, op differ at emulator line 3 and reference line 3.
+
+                 line  pc    op
+      emulator      1  8000  BIT
+      reference     1  8000  BIT
+      emulator      2  8003  BPL
+      reference     2  8003  BPL
+    > emulator      3  8000  BIT
+    > reference     3  8005  NOP
+                       ^^^^  ^^^
+
+    Last write of pc
+      emulator   line 2 (8003 BPL)  8003 -> 8000
+      reference  line 2 (8003 BPL)  8003 -> 8005
+
+    Lines
+      emulator  reference
+             3          3  compared
+             2          0  after the comparison stopped
+             5          3  in all
+
+    """
+  expect_result(
+    map,
+    emulator,
+    reference,
+    CommandResult { exit_code: 1, stdout },
+    options: "--max-loop 1",
+  )
+}

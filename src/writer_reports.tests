@@ -35,3 +35,36 @@ test "a return is named beside the step before its interrupt" with scenarios {
     """
   expect_result(map, emulator, reference, CommandResult { exit_code: 1, stdout })
 }
+
+test "a write is only placed between two lines if those between them lack the value"
+    with scenarios {
+  map = plain_map(["pc 16 address", "op text kind", "a 8"], "state after")
+  emulator = "8000 LDA 01, 8002 ASL --, 8003 NOP --, 8004 STA 03"
+  reference = "8000 LDA 01, 8002 ASL 02, 8003 NOP 02, 8004 STA 02"
+  stdout = """
+    Divergence: a differs at emulator line 4 and reference line 4.
+
+                 line  pc    op   a
+      emulator      2  8002  ASL  ?
+      reference     2  8002  ASL  02
+      emulator      3  8003  NOP  ?
+      reference     3  8003  NOP  02
+    > emulator      4  8004  STA  03
+    > reference     4  8004  STA  02
+                                  ^^
+
+    Last write of a
+      emulator   between line 1 and line 4 (8004 STA)  01 -> 03
+      reference  line 2 (8002 ASL)                     01 -> 02
+
+    Not compared
+      a is unknown in 2 steps of the emulator's log
+
+    Lines
+      emulator  reference
+             4          4  compared
+             4          4  in all
+
+    """
+  expect_result(map, emulator, reference, CommandResult { exit_code: 1, stdout })
+}
