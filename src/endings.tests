@@ -17,7 +17,7 @@ fn walk(emulator: Str, reference: Str, rules: Str = "", limits: Limits = Limits 
 }
 
 test "a log that stops after two rounds of a main loop doesn't agree with one that does more" {
-  (short, long) = (Poller {}.after([1, 1]), Poller {}.after([1, 1, 1, 1, 1]))
+  (short, long) = (Poller().after([1, 1]), Poller().after([1, 1, 1, 1, 1]))
   expect brief(walk(short.log(), long.log())) == "emulator ended before 15"
 }
 
@@ -30,7 +30,8 @@ test "a log that's cut short only agrees if the other changes no value after tha
   state: State,
   side: Side,
 ) {
-  lines = Poller { style, state }.after(rounds).lines
+  log = Poller(style, state).after(rounds).log()
+  lines = log.lines()
   values = lines.map(line => "{line.words().get(2) else ""}")
   for kept in 1..lines.size {
     logs = Both.led_by(side, lines[..kept].join(", "), lines.join(", "))
@@ -52,7 +53,8 @@ test "so does one that's cut short after any interrupts" (
   side: Side,
 ) {
   due = interrupts_due.first_items(3).map(steps => Int(steps))
-  lines = Poller { style, state, interrupts_due: due }.after(rounds).lines
+  log = Poller { ..Poller(style, state), interrupts_due: due }.after(rounds).log()
+  lines = log.lines()
   values = lines.map(line => "{line.words().get(2) else ""}")
   for kept in 1..lines.size {
     logs = Both.led_by(side, lines[..kept].join(", "), lines.join(", "))

@@ -1,6 +1,7 @@
 // Writes the log of a program with a short main loop: it polls a device until it's ready, stores a
 // byte, and goes round again. Every round leaves the registers as it found them.
 import ./maps { State }
+import ./toys { Toy }
 
 // `paused` has a counted pause after each poll that fails. `quiet` polls without loading `a`, and
 // `still` never changes `a` at all.
@@ -11,14 +12,22 @@ pub table Style | pass_size: Int {
   still         | 2
 }
 
+pub data Registers { a: Int, cycles: Int = 0 }
+
 pub data Poller {
+  style: Style,
+  store_cycles: Int,
+  toy: Toy<Registers>,
+  interrupts_due: List<Int> = [],  // For each, the steps that are left before it.
+}
+
+pub fn Poller.new(
   style: Style = :plain,
   state: State = :before,
-  store_cycles: Int = 4,
   a: Int = 1,
-  cycles: Int = 0,
-  lines: List<Text> = [],
-  interrupts_due: List<Int> = [],  // For each, the steps that are left before it.
+  store_cycles: Int = 4,
+) -> Poller {
+  Poller { style, store_cycles, toy: Toy { state, now: Registers { a } } }
 }
 
 // `loaded` is what the step puts in `a`.
@@ -34,11 +43,9 @@ pub fn Poller.run_handler(edit self) {
 }
 
 fn Poller.execute(edit self, code: Str, cycles: Int, loaded: Int?) {
-  before = (@a, @cycles)
-  @a = loaded else @a
-  @cycles += cycles
-  shown = if @state is :before { before } else { (@a, @cycles) }
-  @lines.push("{code} {shown.0.hex(2)} {shown.1}")
+  @toy.execute(code, (edit r) => {
+    r = Registers { a: loaded else r.a, cycles: r.cycles + cycles }
+  })
 }
 
 fn Poller.poll(edit self, status: Int) {
@@ -79,4 +86,4 @@ pub fn Poller.after(take self, rounds: [Int]) -> Poller {
   self
 }
 
-pub fn Poller.log(self) -> Text { @lines.join("\n") + "\n" }
+pub fn Poller.log(self) -> Text { @toy.log(r => "{r.a.hex(2)} {r.cycles}") }

@@ -31,7 +31,7 @@ data Fault { side: Side, round: u8, is_in_status: Bool }
 
 fn Setup.run(self, side: Side, fault: Fault?) -> Poller {
   a = if @style is :quiet { 0 } else { 1 }
-  var poller = Poller { style: @style, state: @state, a }
+  var poller = Poller(@style, @state, a)
   poller.step("7000 NOP", 2)
   is_early = @is_in_handler and side is :reference
   if not is_early { poller.step("7001 NOP", 2) }
@@ -137,7 +137,7 @@ test "no work is folded, wherever the interrupts fall" (setup: Setup) {
 
 // How many rounds the log has finished before this line.
 fn rounds_before(log: Poller, line: Int) -> Int {
-  log.lines[..line - 1].count(step => step.starts_with("800A"))
+  log.toy.lines[..line - 1].count(step => step.code.starts_with("800A"))
 }
 
 fn Setup.expect_fault_shown(self, fault: Fault) {

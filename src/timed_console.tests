@@ -6,6 +6,7 @@ import ./alignment { Outcome }
 import ./fields { Both, Side }
 import ./helpers { Omitted, brief, compare_logs, counts, plain_map }
 import ./maps { State }
+import ./toys { Toy }
 
 with Fs, Disk, FileInfo, FileControl = FakeDisk.new()
 
@@ -32,45 +33,38 @@ data Setup { rounds: Rounds, state: State, lacks_x: Side?, is_poll_marked: Bool 
 
 data Registers { a: Int = 0, x: Int = 0, y: Int = 0, p: Int = 0 }
 
-data Toy {
-  setup: Setup,
-  side: Side,
-  now: Registers = Registers {},
-  lines: List<Text> = [],
-  until_interrupt: Int? = none,
-}
+data Game { setup: Setup, side: Side, toy: Toy<Registers>, until_interrupt: Int? = none }
 
 fn Registers.set_flags(edit self, value: Int) -> Int {
   @p = (@p & 0x7d) | (value & 0x80) | if value == 0 { 2 } else { 0 }
   value
 }
 
-fn Toy.execute(edit self, code: Str, effect: fn(edit Registers)) {
-  before = @now
-  effect(edit @now)
-  shown = if @setup.state is :before { before } else { @now }
-  x = if @setup.lacks_x == @side { "?" } else { shown.x.hex(2) }
-  @lines.push("{code} {shown.a.hex(2)} {x} {shown.y.hex(2)} {shown.p.hex(2)}")
+fn Game.log(self) -> Text {
+  @toy.log(r => {
+    x = if @setup.lacks_x == @side { "?" } else { r.x.hex(2) }
+    "{r.a.hex(2)} {x} {r.y.hex(2)} {r.p.hex(2)}"
+  })
 }
 
 // Entering it sets a flag. It reads a timer of its own.
-fn Toy.run_handler(edit self) {
-  saved = @now
+fn Game.run_handler(edit self) {
+  saved = @toy.now
   @until_interrupt = none
-  @now.p |= 4
-  @execute("F0 PHA", (edit _) => {})
-  @execute("F1 GET", (edit r) => { r.a = r.set_flags(Sim.below(256)) })
-  @execute("F2 PLA", (edit r) => { r.a = r.set_flags(saved.a) })
-  @execute("F3 RTI", (edit r) => { r.p = saved.p })
+  @toy.now.p |= 4
+  @toy.idle("F0 PHA")
+  @toy.execute("F1 GET", (edit r) => { r.a = r.set_flags(Sim.below(256)) })
+  @toy.execute("F2 PLA", (edit r) => { r.a = r.set_flags(saved.a) })
+  @toy.execute("F3 RTI", (edit r) => { r.p = saved.p })
 }
 
-fn Toy.step(edit self, code: Str, effect: fn(edit Registers)) {
+fn Game.step(edit self, code: Str, effect: fn(edit Registers)) {
   if @until_interrupt == 0 { @run_handler() }
   @until_interrupt = @until_interrupt.map(steps => steps - 1)
-  @execute(code, effect)
+  @toy.execute(code, effect)
 }
 
-fn Toy.poll(edit self, style: Style, left: Int) {
+fn Game.poll(edit self, style: Style, left: Int) {
   status = if left == 0 { 0x80 } else { 0 }
   match style {
     :status => @step("20 GET", (edit r) => { r.a = r.set_flags(status + Sim.below(4)) })
@@ -93,7 +87,7 @@ fn Toy.poll(edit self, style: Style, left: Int) {
 }
 
 // The work between waits counts in y, and begins by overwriting all that's timed.
-fn Toy.run_round(edit self, round: Round, addend: Int) -> Int {
+fn Game.run_round(edit self, round: Round, addend: Int) -> Int {
   timing = round.timing.of(@side)
   if round.has_interrupt { @until_interrupt = timing.interrupt_at }
   @step("10 LDX", (edit r) => { r.x = r.set_flags(0) })
@@ -101,7 +95,7 @@ fn Toy.run_round(edit self, round: Round, addend: Int) -> Int {
   @step("11 NOP", (edit _) => {})
   @step("12 LDA", (edit r) => { r.a = r.set_flags(0x55) })
   @step("13 ADD", (edit r) => { r.y = r.set_flags(r.y + addend) })
-  line = @lines.size
+  line = @toy.lines.size
   @step("14 JMP", (edit _) => {})
   if @until_interrupt is not none { @run_handler() }
   line
@@ -111,17 +105,17 @@ fn Toy.run_round(edit self, round: Round, addend: Int) -> Int {
 fn play(setup: Setup, faulty_round: Int?, omitted: Omitted? = none) -> (Outcome, Int?) {
   var logs: Both<Text> = Both.same(""), faulty_line: Int? = none
   for side in Side.all {
-    var toy = Toy { setup, side }
-    if omitted is not none and side is :emulator { toy.now.p = 0x20 }
-    toy.step("1 NOP", (edit _) => {})
+    now = Registers { p: if omitted is not none and side is :emulator { 0x20 } else { 0 } }
+    var game = Game { setup, side, toy: Toy { state: setup.state, now } }
+    game.step("1 NOP", (edit _) => {})
     for at, round in setup.rounds {
       is_faulty = side is :emulator and at == faulty_round
-      line = toy.run_round(round, if is_faulty { 2 } else { 1 })
+      line = game.run_round(round, if is_faulty { 2 } else { 1 })
       if is_faulty { faulty_line = line }
     }
 
-    toy.step("2 END", (edit _) => {})
-    logs.of(side) = toy.lines.join(", ")
+    game.step("2 END", (edit _) => {})
+    logs.of(side) = game.log()
   }
 
   rules = "state {setup.state.name}\ninterrupt F0\nreturn op RTI\n{omitted?.rules() else ""}"

@@ -5,6 +5,7 @@ import ./alignment { Outcome }
 import ./fields { Both, Side }
 import ./helpers { Omitted, brief, compare_logs, counts, plain_map }
 import ./maps { State }
+import ./toys { Toy }
 
 with Fs, Disk, FileInfo, FileControl = FakeDisk.new()
 
@@ -28,12 +29,11 @@ type Fault = wrong_sum | wrong_count_in_handler | wrong_jump
 
 data Registers { a: u8 = 0, x: u8 = 0, p: u8 = 0, sp: u8 = 0xff, cycles: u16 = 0xfff0 }
 
-type Toy {
+type Game {
   setup: Setup,
   side: Side,
   has_spare_flag: Bool = false,
-  now: Registers = Registers {},
-  lines: List<Text> = [],
+  toy: Toy<Registers>,
   until_interrupt: Int? = none,
   interrupts: u8 = 0,
   interrupted: List<Registers> = [],  // As they were before each handler.
@@ -41,23 +41,26 @@ type Toy {
   faulty_line: Int? = none,
 }
 
-fn Toy.strikes(edit self, fault: Fault) -> Bool {
+fn Game.strikes(edit self, fault: Fault) -> Bool {
   if @fault != fault { return false }
   @fault = none
-  @faulty_line = @lines.size + 1
+  @faulty_line = @toy.lines.size + 1
   true
 }
 
-fn Toy.execute(edit self, pc: Int, op: Str, cycles: u16, effect: fn(edit Registers)) {
-  before = @now
-  effect(edit @now)
-  @now.cycles = @now.cycles +% cycles
-  shown = if @setup.state is :before { before } else { @now }
-  x = if @setup.lacks_x == @side { "--" } else { Int(shown.x).hex(2) }
-  p = Int(shown.p) + if @has_spare_flag { 0x20 } else { 0 }
-  @lines.push(
-    "{pc} {op} {Int(shown.a).hex(2)} {x} {p.hex(1)} {Int(shown.sp).hex(2)} {shown.cycles}"
-  )
+fn Game.execute(edit self, pc: Int, op: Str, cycles: u16, effect: fn(edit Registers)) {
+  @toy.execute("{pc} {op}", (edit r) => {
+    effect(edit r)
+    r.cycles = r.cycles +% cycles
+  })
+}
+
+fn Game.log(self) -> Text {
+  @toy.log(r => {
+    x = if @setup.lacks_x == @side { "--" } else { Int(r.x).hex(2) }
+    p = Int(r.p) + if @has_spare_flag { 0x20 } else { 0 }
+    "{Int(r.a).hex(2)} {x} {p.hex(1)} {Int(r.sp).hex(2)} {r.cycles}"
+  })
 }
 
 fn Registers.load(edit self, value: u8) {
@@ -65,13 +68,13 @@ fn Registers.load(edit self, value: u8) {
   @p = if value == 0 { 2 } else { value >> 7 }
 }
 
-fn Toy.run_handler(edit self) {
-  saved = @now
+fn Game.run_handler(edit self) {
+  saved = @toy.now
   @until_interrupt = none
   @interrupts += 1
   @interrupted.push(saved)
-  @now.sp -= 3
-  @now.cycles = @now.cycles +% 7
+  @toy.now.sp -= 3
+  @toy.now.cycles = @toy.now.cycles +% 7
 
   if @setup.saving is :pushes {
     @execute(90, "PHA", 3, (edit r) => { r.sp -= 1 })
@@ -95,9 +98,9 @@ fn Toy.run_handler(edit self) {
   })
 }
 
-fn Toy.restart(edit self) {
+fn Game.restart(edit self) {
   @execute(8, "NOP", 2, (edit _) => {})
-  @now.sp -= 3
+  @toy.now.sp -= 3
   if @setup.saving is :pushes {
     @execute(90, "PHA", 3, (edit r) => { r.sp -= 1 })
   } else {
@@ -109,17 +112,17 @@ fn Toy.restart(edit self) {
 }
 
 // This comes before each step of the main program.
-fn Toy.poll_interrupt(edit self) {
+fn Game.poll_interrupt(edit self) {
   steps = @until_interrupt else return
   if steps == 0 { @run_handler() } else { @until_interrupt = steps - 1 }
 }
 
-fn Toy.step(edit self, pc: Int, op: Str, cycles: u16, effect: fn(edit Registers)) {
+fn Game.step(edit self, pc: Int, op: Str, cycles: u16, effect: fn(edit Registers)) {
   @poll_interrupt()
   @execute(pc, op, cycles, effect)
 }
 
-fn Toy.run_round(edit self, round: Round) {
+fn Game.run_round(edit self, round: Round) {
   if round.restarts { @restart() }
   timing = round.timing.of(@side)
   if round.has_interrupt { @until_interrupt = timing.interrupt_at }
@@ -128,7 +131,7 @@ fn Toy.run_round(edit self, round: Round) {
   addend: u8 = if @strikes(:wrong_sum) { 4 } else { 3 }
   add_cycles: u16 = if @setup.is_add_slow and @side is :emulator { 3 } else { 2 }
   @execute(10, "ADD", add_cycles, (edit r) => r.load(r.a +% addend))
-  sum = @now.a
+  sum = @toy.now.a
   @step(11, "INX", 2, (edit r) => { r.x += 1 })
   @step(12, "PHA", 3, (edit r) => { r.sp -= 1 })
   for poll in 0..=timing.polls {
@@ -158,25 +161,26 @@ fn play(
   fault: Fault?,
   faulty_round: Int,
   omitted: Omitted? = none,
-) -> (Outcome, Both<Toy>) {
-  var toys = Both {
-    emulator: Toy { setup, side: :emulator, has_spare_flag: omitted is not none },
-    reference: Toy { setup, side: :reference },
+) -> (Outcome, Both<Game>) {
+  toy = Toy { state: setup.state, now: Registers {} }
+  var games = Both {
+    emulator: Game { setup, toy, side: :emulator, has_spare_flag: omitted is not none },
+    reference: Game { setup, toy, side: :reference },
   }
 
   // A first line can't show what its own step wrote, so the program begins with one that writes
   // nothing.
   for side in Side.all {
-    toys.of(side).step(9, "NOP", 2, (edit _) => {})
+    games.of(side).step(9, "NOP", 2, (edit _) => {})
   }
 
   for at, round in setup.rounds {
-    if at == faulty_round { toys.emulator.fault = fault }
-    for side in Side.all { toys.of(side).run_round(round) }
+    if at == faulty_round { games.emulator.fault = fault }
+    for side in Side.all { games.of(side).run_round(round) }
   }
 
   for side in Side.all {
-    toys.of(side).step(17, "END", 1, (edit _) => {})
+    games.of(side).step(17, "END", 1, (edit _) => {})
   }
 
   fields = [
@@ -186,16 +190,16 @@ fn play(
     fields,
     "state {setup.state.name}\ninterrupt 90\nreturn op RTI\n{omitted?.rules() else ""}",
   )
-  outcome = compare_logs(map, toys.emulator.lines.join(", "), toys.reference.lines.join(", "))
-  (outcome, toys)
+  outcome = compare_logs(map, games.emulator.log(), games.reference.log())
+  (outcome, games)
 }
 
 // TXA can't be checked if a log lacks x, and it copies a pair of values that no other register had.
-fn expect_no_divergence(outcome: Outcome, toys: Both<Toy>) {
-  setup = toys.emulator.setup
+fn expect_no_divergence(outcome: Outcome, games: Both<Game>) {
+  setup = games.emulator.setup
   var unchecked = 0
-  for at, emulator in toys.emulator.interrupted {
-    reference = toys.reference.interrupted[at]
+  for at, emulator in games.emulator.interrupted {
+    reference = games.reference.interrupted[at]
     is_known = emulator.x == reference.x
       or (emulator.x, reference.x) == (emulator.a, reference.a)
       or (emulator.x, reference.x) == (emulator.p, reference.p)
@@ -207,8 +211,8 @@ fn expect_no_divergence(outcome: Outcome, toys: Both<Toy>) {
 }
 
 test "timing alone is never a divergence, and just the extra polls are folded" (setup: Setup) {
-  (outcome, toys) = play(setup, none, 0)
-  expect_no_divergence(outcome, toys)
+  (outcome, games) = play(setup, none, 0)
+  expect_no_divergence(outcome, games)
   expect outcome.seen.interrupts == setup.rounds.count(round => round.has_interrupt)
 
   (emulator, reference) = counts(outcome, :folded)
@@ -225,9 +229,9 @@ test "timing alone is never a divergence, and just the extra polls are folded" (
 }
 
 test "a planted fault is found, and its step is blamed" (setup: Setup, fault: Fault, round: u8) {
-  (outcome, toys) = play(setup, fault, Int(round) % setup.rounds.size)
-  line = toys.emulator.faulty_line else {
-    expect_no_divergence(outcome, toys)  // No interrupt came, so the handler's fault never struck.
+  (outcome, games) = play(setup, fault, Int(round) % setup.rounds.size)
+  line = games.emulator.faulty_line else {
+    expect_no_divergence(outcome, games)  // No interrupt came, so the handler's fault never struck.
     return
   }
 
@@ -255,8 +259,8 @@ test "a wrong jump is found, whichever bits are omitted" (
   omitted: Omitted,
   round: u8,
 ) {
-  (outcome, toys) = play(setup, :wrong_jump, Int(round) % setup.rounds.size, omitted)
+  (outcome, games) = play(setup, :wrong_jump, Int(round) % setup.rounds.size, omitted)
   :diverged(divergence) = outcome.finding else panic("expected a divergence: {brief(outcome)}")
   expect divergence.suspects[0].field == 0
-  expect divergence.suspects[0].writes.emulator?.by.line == toys.emulator.faulty_line
+  expect divergence.suspects[0].writes.emulator?.by.line == games.emulator.faulty_line
 }

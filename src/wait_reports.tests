@@ -121,7 +121,7 @@ test "a loop that was once a wait isn't folded if the other log shows it count t
 
 fn expect_report(emulator: Poller, reference: Poller, exit_code: u8, stdout: Str) {
   fields = ["pc 16 address", "op text kind", "a 8", "cyc 32 cycles"]
-  map = plain_map(fields, "state {emulator.state.name}")
+  map = plain_map(fields, "state {emulator.toy.state.name}")
   expect run_on_files(map, emulator.log(), reference.log()) == CommandResult { exit_code, stdout }
 }
 
@@ -143,7 +143,7 @@ test "the reference may wait longer in a short main loop" with scenarios {
             21         27  in all
 
     """
-  expect_report(Poller {}.after([1, 1, 1]), Poller {}.after([2, 2, 2]), 0, expected)
+  expect_report(Poller().after([1, 1, 1]), Poller().after([2, 2, 2]), 0, expected)
 }
 
 test "the logs may take turns to wait longer in a short main loop" with scenarios {
@@ -164,7 +164,7 @@ test "the logs may take turns to wait longer in a short main loop" with scenario
             34         34  in all
 
     """
-  expect_report(Poller {}.after([2, 1, 3, 1]), Poller {}.after([1, 3, 1, 2]), 0, expected)
+  expect_report(Poller().after([2, 1, 3, 1]), Poller().after([1, 3, 1, 2]), 0, expected)
 }
 
 test "a wrong value in a later round of a short main loop is found" with scenarios {
@@ -199,9 +199,9 @@ test "a wrong value in a later round of a short main loop is found" with scenari
             21         27  in all
 
     """
-  var emulator = Poller {}.after([1, 1])
+  var emulator = Poller().after([1, 1])
   emulator.run_round(1, byte: 3)
-  expect_report(emulator, Poller {}.after([2, 2, 2]), 1, expected)
+  expect_report(emulator, Poller().after([2, 2, 2]), 1, expected)
 }
 
 test "drift is measured in every round of a short main loop" with scenarios {
@@ -223,8 +223,8 @@ test "drift is measured in every round of a short main loop" with scenarios {
             21         33  in all
 
     """
-  emulator = Poller { state: :after, store_cycles: 5 }.after([1, 1, 1])
-  expect_report(emulator, Poller { state: :after }.after([3, 3, 3]), 0, expected)
+  emulator = Poller(state: :after, store_cycles: 5).after([1, 1, 1])
+  expect_report(emulator, Poller(state: :after).after([3, 3, 3]), 0, expected)
 }
 
 test "a wait with a counted pause is folded in a short main loop" with scenarios {
@@ -245,7 +245,7 @@ test "a wait with a counted pause is folded in a short main loop" with scenarios
             39         63  in all
 
     """
-  paused = Poller { style: :paused }
+  paused = Poller(style: :paused)
   expect_report(paused.after([1, 1, 1]), paused.after([2, 2, 2]), 0, expected)
 }
 
@@ -284,10 +284,10 @@ test "the log that's stuck in a short main loop is the one that's blamed" with s
             21         16  in all
 
     """
-  var stuck = Poller {}.after([1])
+  var stuck = Poller().after([1])
   stuck.fail_polls(5)
-  stuck.lines.pop()
-  expect_report(Poller {}.after([1, 1, 1]), stuck, 1, expected)
+  stuck.toy.lines.pop()
+  expect_report(Poller().after([1, 1, 1]), stuck, 1, expected)
 }
 
 test "a pass that's longer than --max-loop isn't folded" with scenarios {
