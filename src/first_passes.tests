@@ -6,6 +6,7 @@ import ./alignment { Outcome }
 import ./fields { Both, Side }
 import ./helpers { brief, compare_logs, counts, plain_map }
 import ./maps { State }
+import ./toys { Toy }
 
 with Fs, Disk, FileInfo, FileControl = FakeDisk.new()
 
@@ -36,14 +37,14 @@ data Setup {
   polls_flags: Bool,
 }
 
-data Toy { state: State, now: Registers = Registers {}, sp: Int = 9, lines: List<Text> = [] }
+// The stack pointer isn't drawn, and only a line that has been tampered with `is_stray`.
+data Core { registers: Registers = Registers {}, sp: Int = 9, is_stray: Bool = false }
 
-fn Toy.execute(edit self, pc: Int, effect: fn(edit Registers)) {
-  before = @now
-  effect(edit @now)
-  Registers { a, x, p, status, mode } = if @state is :before { before } else { @now }
+fn Core.columns(self) -> Text {
+  Registers { a, x, p, status, mode } = @registers
   flags = p + 8 * (Int(status) % 4)
-  @lines.push("{pc.hex(1)} {a.hex(1)} {x} {flags.hex(1)} {if mode { "ON" } else { "OFF" }} {@sp}")
+  prefix = if @is_stray { "STRAY_" } else { "" }
+  "{a.hex(1)} {x} {flags.hex(1)} {prefix}{if mode { "ON" } else { "OFF" }} {@sp}"
 }
 
 fn Registers.apply(edit self, move: Move) {
@@ -61,61 +62,56 @@ fn Setup.pass_size(self) -> Int { @leading.size + @trailing.size + 2 }
 fn Setup.polls(self, side: Side) -> Int { @failed_polls.of(side) + Int(not @is_timed) }
 
 // In the pass `stray`, one line shows a `mode` that no other does.
-fn Setup.wait(self, side: Side, stray: Int?, edit toy: Toy) {
+fn Setup.wait(self, side: Side, stray: Int?, edit toy: Toy<Core>) {
   var steps = 0
   for pass in 0..=@polls(side) {
     for at, move in @leading + [Move.nothing] + @trailing + [Move.nothing] {
-      if @position is :later and @interrupt_at?.of(side) == steps {
-        toy.execute(0xff, (edit _) => {})
-      }
+      if @position is :later and @interrupt_at?.of(side) == steps { toy.idle("FF") }
 
       steps += 1
-      toy.execute(0xf0 * Int(@position is :in_handler) + at, (edit r) => {
+      toy.execute((0xf0 * Int(@position is :in_handler) + at).hex(1), (edit core) => {
+        edit r = core.registers
         r.apply(move)
         if at != @leading.size { return }
         value = u8(if pass == @polls(side) { 2 } else if @is_timed { Sim.below(2) } else { 0 })
         if @polls_flags { r.status = value } else { r.a = value }
       })
 
-      if stray == pass and at == 1 {
-        toy.lines.push((toy.lines.pop() else panic("a step has a line")).replace(" O", " STRAY_O"))
-      }
+      if stray == pass and at == 1 { toy.lines[toy.lines.size - 1].shown.is_stray = true }
     }
   }
 
-  if @position is :later and @interrupt_at?.of(side) is some(at) and at >= steps {
-    toy.execute(0xff, (edit _) => {})
-  }
+  if @position is :later and @interrupt_at?.of(side) is some(at) and at >= steps { toy.idle("FF") }
 }
 
 fn Setup.log(self, side: Side, stray: Int?) -> Text {
-  var toy = Toy { state: @state }
+  var toy = Toy { state: @state, now: Core {} }
   if @position is :first {
-    toy.now = @entered
+    toy.now.registers = @entered
   } else {
-    toy.execute(0x20, (edit r) => { r = @entered })
+    toy.execute("20", (edit core) => { core.registers = @entered })
   }
 
   if @position is :in_handler {
     if side is :reference {
-      toy.execute(0x21, (edit r) => { r.a ^= 0x80 })
+      toy.execute("21", (edit core) => { core.registers.a ^= 0x80 })
     }
 
-    saved = toy.now
-    toy.sp -= 3
+    saved = toy.now.registers
+    toy.now.sp -= 3
     @wait(side, stray, edit toy)
-    toy.execute(0xff, (edit r) => { r = saved })
-    toy.sp += 3
+    toy.execute("FF", (edit core) => { core.registers = saved })
+    toy.now.sp += 3
     if side is :emulator {
-      toy.execute(0x21, (edit r) => { r.a ^= 0x80 })
+      toy.execute("21", (edit core) => { core.registers.a ^= 0x80 })
     }
   } else {
     @wait(side, stray, edit toy)
   }
 
-  toy.execute(0x22, (edit r) => { r.a = 7 })
-  toy.execute(0x23, (edit _) => {})
-  toy.lines.join(", ")
+  toy.execute("22", (edit core) => { core.registers.a = 7 })
+  toy.idle("23")
+  toy.log(core => core.columns())
 }
 
 fn Setup.compare(self, stray: Int? = none) -> Outcome {

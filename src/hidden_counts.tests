@@ -4,6 +4,7 @@ import ./alignment { Outcome }
 import ./fields { Both, Side }
 import ./helpers { brief, compare_logs, plain_map }
 import ./maps { State }
+import ./toys { Toy }
 
 with Fs, Disk, FileInfo, FileControl = FakeDisk.new()
 
@@ -28,55 +29,50 @@ data Shape { size: Steps, counter: u8, exit: u8, style: Style, gap: Gap }
 
 data Setup { shape: Shape, past: Past, state: State, blind: Side }
 
-data Cpu { setup: Setup, side: Side, x: Int = 0, p: Int = 0, lines: List<Text> = [] }
+data Registers { x: Int = 0, p: Int = 0 }
 
 fn Shape.last_step(self) -> Int { Int(@exit) % @size }
 
 // It comes before the exit, so that every pass counts.
 fn Shape.counting_step(self) -> Int { Int(@counter) % (@last_step() + 1) }
 
-fn Cpu.step(edit self, pc: Int, x: Int? = none, p: Int? = none) {
-  before = (@x, @p)
-  (@x, @p) = (x else @x, p else @p)
-  shown = if @setup.state is :before { before } else { (@x, @p) }
-  is_blind = @side == @setup.blind
-  @lines.push(if is_blind { "{pc} ? {shown.1}" } else { "{pc} {shown.0} ?" })
-}
-
 // There's a pass for each of the values that x is given.
-fn Cpu.run_loop(edit self, values: [Int]) {
-  shape = @setup.shape
-  for at in 0..shape.gap { @step(100 + at, x: 0, p: 0) }
+fn Shape.run_loop(self, edit toy: Toy<Registers>, values: [Int]) {
+  for at in 0..@gap {
+    toy.execute("{100 + at}", (edit r) => { r = Registers {} })
+  }
+
   for pass, value in values {
     is_last = pass == values.size - 1
-    for at in 0..if is_last { shape.last_step() + 1 } else { shape.size } {
-      if at == shape.counting_step() {
-        @step(10 + at, x: value, p: Int(is_last and value > 0 and shape.style is :sets_flag))
-      } else {
-        @step(10 + at, x: if shape.style is :loads { 0 } else { none })
-      }
+    for at in 0..if is_last { @last_step() + 1 } else { @size } {
+      toy.execute("{10 + at}", (edit r) => {
+        if at == @counting_step() {
+          r = Registers { x: value, p: Int(is_last and value > 0 and @style is :sets_flag) }
+        } else if @style is :loads {
+          r.x = 0
+        }
+      })
     }
   }
 
-  @step(20)
+  toy.idle("20")
 }
 
 // An interrupt comes that many steps after the loop begins to count, or else once it has been left.
 fn Setup.log(self, side: Side, values: [Int], interrupt_at: u8?) -> Text {
-  var cpu = Cpu { setup: self, side }
+  var toy = Toy { state: @state, now: Registers {} }
   if @past is not :never_ran {
-    cpu.run_loop(List.filled(if @past is :was_folded and side != @blind { 4 } else { 3 }, 0))
+    passes = if @past is :was_folded and side != @blind { 4 } else { 3 }
+    @shape.run_loop(edit toy, List.filled(passes, 0))
   }
 
-  start = cpu.lines.size + @shape.gap
-  cpu.run_loop(values)
+  start = toy.lines.size + @shape.gap
+  @shape.run_loop(edit toy, values)
   if interrupt_at is some(steps) {
-    at = min(start + Int(steps), cpu.lines.size - 1)
-    shown = cpu.lines[at - Int(@state is :after)].cut(' ').1 else panic("a line has values")
-    cpu.lines.insert(at, "F0 {shown}, FF {shown}")
+    toy.insert_handler(min(start + Int(steps), toy.lines.size - 1), ["F0", "FF"])
   }
 
-  cpu.lines.join(", ")
+  toy.log(r => if side == @blind { "? {r.p}" } else { "{r.x} ?" })
 }
 
 // The log that has x shows these values, and the other goes round `extra` more times.

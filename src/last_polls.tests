@@ -4,6 +4,7 @@ import ./alignment { Outcome }
 import ./fields { Both, Side }
 import ./helpers { brief, compare_logs, counts, plain_map }
 import ./maps { State }
+import ./toys { Toy }
 
 with Fs, Disk, FileInfo, FileControl = FakeDisk.new()
 
@@ -48,7 +49,7 @@ data Setup {
   interrupt_at: Both<Polls>?,
 }
 
-data Cpu { setup: Setup, side: Side, a: Int = 9, p: Int = 0, lines: List<Text> = [] }
+data Registers { a: Int = 9, p: Int = 0 }
 
 // If the log that shows the field only has one poll that fails, that may as well be a pass of a
 // loop that counts in it. So the other can't be folded (see README.md).
@@ -59,56 +60,52 @@ fn Setup.may_be_counting(self) -> Bool {
   is_changed and sighted == 1 and blind > 1
 }
 
-fn Cpu.step(edit self, pc: Str, a: Int? = none, p: Int? = none) {
-  before = (@a, @p)
-  (@a, @p) = (a else @a, p else @p)
-  shown = if @setup.state is :before { before } else { (@a, @p) }
-  lacks = if @side == @setup.blind_side { some(@setup.blindness) } else { none }
-  shown_a = if lacks == :lacks_a { "?" } else { "{shown.0}" }
-  shown_p = if lacks == :lacks_flags { "?" } else { "{shown.1}" }
-  @lines.push("{pc} {shown_a} {shown_p}")
+fn step(edit toy: Toy<Registers>, pc: Str, a: Int? = none, p: Int? = none) {
+  toy.execute(pc, (edit r) => { r = Registers { a: a else r.a, p: p else r.p } })
 }
 
-fn Cpu.poll(edit self, is_ready: Bool) {
+fn Setup.poll(self, edit toy: Toy<Registers>, is_ready: Bool) {
   (a, p) = if is_ready { (80, 80) } else { (0, 2) }
-  match @setup.style {
-    :tests | :left_in_the_middle => @step("10", p: p)
-    :loads => @step("10", a, p)
+  match @style {
+    :tests | :left_in_the_middle => step(edit toy, "10", p: p)
+    :loads => step(edit toy, "10", a, p)
     :compares => {
-      @step("10", a, 1)
-      @step("11", p: p)
+      step(edit toy, "10", a, 1)
+      step(edit toy, "11", p: p)
     }
   }
 
-  @step("12")
-  if @setup.style is :left_in_the_middle and not is_ready { @step("13") }
+  toy.idle("12")
+  if @style is :left_in_the_middle and not is_ready { toy.idle("13") }
 }
 
 // After the wait it loads `byte`.
 fn Setup.log(self, side: Side, byte: Int = 5) -> Text {
-  var cpu = Cpu { setup: self, side }
+  var toy = Toy { state: @state, now: Registers {} }
   is_in_handler = @blindness is :is_in_shifted_handler
   is_early = is_in_handler and side is :emulator
-  cpu.step("1")
-  if not is_early { cpu.step("2", p: 8) }
-  saved = (cpu.a, cpu.p)
-  if is_in_handler { cpu.step("F0") }
+  toy.idle("1")
+  if not is_early { step(edit toy, "2", p: 8) }
+  saved = toy.now
+  if is_in_handler { toy.idle("F0") }
 
-  for _ in 0..@failed_polls.of(side) { cpu.poll(false) }
-  cpu.poll(true)
-  end = cpu.lines.size
-  cpu.step("20", byte, 0)
-  if is_in_handler { cpu.step("FF", saved.0, saved.1) }
-  if is_early { cpu.step("2", p: 8) }
-  cpu.step("3")
-
+  for _ in 0..@failed_polls.of(side) { @poll(edit toy, false) }
+  @poll(edit toy, true)
+  end = toy.lines.size
+  step(edit toy, "20", byte, 0)
+  if is_in_handler { step(edit toy, "FF", saved.a, saved.p) }
+  if is_early { step(edit toy, "2", p: 8) }
+  toy.idle("3")
   if @interrupt_at is some(distances) {
-    at = end + 1 - distances.of(side)
-    values = cpu.lines[at - Int(@state is :after)].cut(' ').1 else panic("a line has values")
-    cpu.lines.insert(at, "E0 {values}, FF {values}")
+    toy.insert_handler(end + 1 - distances.of(side), ["E0", "FF"])
   }
 
-  cpu.lines.join(", ")
+  lacks = if side == @blind_side { some(@blindness) } else { none }
+  toy.log(r => {
+    a = if lacks == :lacks_a { "?" } else { "{r.a}" }
+    p = if lacks == :lacks_flags { "?" } else { "{r.p}" }
+    "{a} {p}"
+  })
 }
 
 test "a longer wait is folded, whatever hides the poll that ends the shorter" (setup: Setup) {
@@ -134,18 +131,14 @@ test "a wrong value after such a wait is still found" (setup: Setup, side: Side)
 
 // A pass is `size` steps, of which the one at `position` counts down in `a`.
 fn countdown(passes: Int, size: Int, position: Int, state: State, is_shown: Bool) -> Text {
-  var a = 9, lines = List<Text>()
-  for step in -1..=passes * size {
-    before = a
-    is_inside = 0 <= step < passes * size
-    if is_inside and step % size == position { a -= 1 }
-    pc = if is_inside { 10 + step % size } else if step < 0 { 1 } else { 20 }
-    lines.push(
-      "{pc} {if not is_shown { "?" } else { "{if state is :before { before } else { a }}" }} 0"
-    )
+  var toy = Toy { state, now: 9 }
+  toy.idle("1")
+  for at in 0..passes * size {
+    toy.execute("{10 + at % size}", (edit a) => { a -= Int(at % size == position) })
   }
 
-  lines.join(", ")
+  toy.idle("20")
+  toy.log(a => if is_shown { "{a} 0" } else { "? 0" })
 }
 
 test "a loop that counts is never folded, whichever log lacks the counter" (

@@ -4,6 +4,7 @@ import system { FakeDisk }
 import ./fields { Both, Side }
 import ./helpers { brief, compare_logs, plain_map }
 import ./maps { State }
+import ./toys { Toy }
 
 with Fs, Disk, FileInfo, FileControl = FakeDisk.new()
 
@@ -27,34 +28,26 @@ data Setup {
   is_declared: Bool,
 }
 
-// `written` says which registers the latest step loaded.
-data Toy {
-  setup: Setup,
-  side: Side,
-  now: [Int; 2] = [0, 0],
-  written: [Bool; 2] = [true, true],
-  lines: List<Text> = [],
+// `written` says which of them the latest step loaded.
+data Registers { values: [Int; 2] = [0, 0], written: [Bool; 2] = [true, true] }
+
+fn Registers.columns(self, is_sparse: Bool) -> Text {
+  List
+    .filled_by(2, at => if is_sparse and not @written[at] { "?" } else { "{@values[at]}" })
+    .join(" ")
 }
 
-fn Toy.execute(edit self, pc: Int, a: Int?, x: Int?) {
-  if @setup.state is :before { @show(pc, a) }
-  @now = [a else @now[0], x else @now[1]]
-  @written = [a is not none, x is not none]
-  if @setup.state is :after { @show(pc, a) }
-}
-
-fn Toy.show(edit self, pc: Int, a: Int?) {
-  cells = List.filled_by(2, at => {
-    if @setup.is_sparse.of(@side) and not @written[at] { "?" } else { "{@now[at]}" }
+fn step(edit toy: Toy<Registers>, pc: Int, a: Int?, x: Int?) {
+  toy.execute("{pc.hex(1)} {if a is none { "NOP" } else { "LDA" }}", (edit r) => {
+    r.values = [a else r.values[0], x else r.values[1]]
+    r.written = [a is not none, x is not none]
   })
-
-  @lines.push("{pc.hex(1)} {if a is none { "NOP" } else { "LDA" }} {cells.join(" ")}")
 }
 
 // It loads `last` just before it restores `a`.
-fn Toy.run_handler(edit self, last: Int) {
-  [a, x] = copy @now
-  for at, move in copy @setup.moves {
+fn Setup.run_handler(self, edit toy: Toy<Registers>, last: Int) {
+  [a, x] = copy toy.now.values
+  for at, move in @moves {
     loaded: Int? = match move {
       :nothing => none
       :constant => 7
@@ -62,12 +55,12 @@ fn Toy.run_handler(edit self, last: Int) {
       :saved_a => a
     }
 
-    @execute(0xf0 + at, loaded, none)
+    step(edit toy, 0xf0 + at, loaded, none)
   }
 
-  @execute(0xf0 + @setup.moves.size, last, none)
-  @execute(0xfe, a, none)
-  @execute(0xff, none, none)
+  step(edit toy, 0xf0 + @moves.size, last, none)
+  step(edit toy, 0xfe, a, none)
+  step(edit toy, 0xff, none, none)
 }
 
 fn Setup.steps_before_interrupt(self, side: Side) -> Int {
@@ -75,14 +68,14 @@ fn Setup.steps_before_interrupt(self, side: Side) -> Int {
 }
 
 fn Setup.log(self, side: Side, last: Int) -> Text {
-  var toy = Toy { setup: self, side }
-  toy.execute(0x20, 0, 0)
+  var toy = Toy { state: @state, now: Registers {} }
+  step(edit toy, 0x20, 0, 0)
   for at, loads in @program + [Loads { a: none, x: none }] {
-    if at == @steps_before_interrupt(side) { toy.run_handler(last) }
-    toy.execute(at, loads.a, loads.x)
+    if at == @steps_before_interrupt(side) { @run_handler(edit toy, last) }
+    step(edit toy, at, loads.a, loads.x)
   }
 
-  toy.lines.join(", ")
+  toy.log(r => r.columns(@is_sparse.of(side)))
 }
 
 fn Setup.outcome(self, emulator_loads: Int) -> Text {

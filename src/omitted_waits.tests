@@ -3,19 +3,22 @@ import system { FakeDisk }
 import ./fields { Both, Side }
 import ./helpers { brief, compare_logs, counts, plain_map }
 import ./maps { State }
+import ./toys { Toy }
 
 with Fs, Disk, FileInfo, FileControl = FakeDisk.new()
 
 // The loop's first step gives x each of the values in turn, and the step after the loop clears it.
 fn log_of(state: State, values: [Str]) -> Text {
-  var lines: List<Text> = ["1 {values[0]}"]
-  for at, value in values {
-    lines.push("2 {if state is :before { values[max(at - 1, 0)] } else { value }}")
-    lines.push("3 {value}")
+  var toy = Toy<Text> { state, now: values[0] }
+  toy.idle("1")
+  for value in values {
+    toy.execute("2", (edit x) => { x = value })
+    toy.idle("3")
   }
 
-  lines.push("4 {if state is :before { values[values.size - 1] } else { "0" }}, 5 0")
-  lines.join(", ")
+  toy.execute("4", (edit x) => { x = "0" })
+  toy.idle("5")
+  toy.log(x => x)
 }
 
 // The low four bits of x are omitted. Either log may be the one with the `longer` loop.

@@ -3,6 +3,7 @@ import sim
 import system { FakeDisk }
 import ./alignment { Outcome }
 import ./maps { State }
+import ./toys { Toy }
 import ./helpers { brief, compare_logs, counts, plain_map, timed_counts }
 
 with Fs, Disk, FileInfo, FileControl = FakeDisk.new()
@@ -62,19 +63,21 @@ test "a loop isn't folded if another step changes a flag for good" {
     == "fields [0, 3] at 3/3, folding 0/0"
 }
 
+data Registers { a: Int = 0, x: Int = 0, p: Int = 0 }
+
+fn Registers.columns(self) -> Text { "{@a} {@x} {@p}" }
+
 // Each pass counts in x, at the address 2, and in the flags.
 fn counting(passes: Int, state: State, shows: Bool, flag_step: Int = 2) -> Text {
-  var lines = List<Text>(), x = 0, p = 0
+  var toy = Toy { state, now: Registers {} }
   for pc in [1] + List.filled(passes, [2, 3, 4]).flat_map(pass => pass[..]) + [5] {
-    before = "{x} {p}"
-    x += Int(pc == 2)
-    p += Int(pc == flag_step)
-    lines.push(
-      "{pc} 0 {if not shows { "? ?" } else if state is :before { before } else { "{x} {p}" }}"
-    )
+    toy.execute("{pc}", (edit r) => {
+      r.x += Int(pc == 2)
+      r.p += Int(pc == flag_step)
+    })
   }
 
-  lines.join(", ")
+  toy.log(r => if shows { r.columns() } else { "0 ? ?" })
 }
 
 test "a timed count is no work, though only the other log has its field" {
@@ -135,24 +138,27 @@ test "a timed value is paired as soon as it agrees, even with one that isn't tim
 // Goes round a loop whose steps each read a value, load a constant or do nothing. The values are so
 // few that they often happen to be the same.
 fn any_rounds(route: [Int], state: State) -> Text {
-  var lines: List<Text> = ["9 0 0 0"], a = 0, p = 0
+  var toy = Toy { state, now: Registers {} }
+  toy.idle("9")
   for _ in 0..Sim.below(14) {
     for pc in route {
-      if Sim.below(40) == 0 { lines.push("F0 {a} 0 {p}, FF {a} 0 {p}") }
-      before = "{a} 0 {p}"
-      match pc {
-        1 => a = Sim.below(3)
-        2 => p = Sim.below(4)
-        3 => a = Int(Sim.below(12) == 0)
-        4 => p = (p & 2) | Int(Sim.below(12) == 0)
-        else => {}
+      if Sim.below(40) == 0 {
+        for code in ["F0", "FF"] { toy.idle(code) }
       }
 
-      lines.push("{pc} {if state is :before { before } else { "{a} 0 {p}" }}")
+      toy.execute("{pc}", (edit r) => {
+        match pc {
+          1 => r.a = Sim.below(3)
+          2 => r.p = Sim.below(4)
+          3 => r.a = Int(Sim.below(12) == 0)
+          4 => r.p = (r.p & 2) | Int(Sim.below(12) == 0)
+          else => {}
+        }
+      })
     }
   }
 
-  lines.join(", ") + sim.one_of(["", ", A 0 0 0, B 0 0 0"])
+  toy.log(r => r.columns()) + sim.one_of(["", "A 0 0 0, B 0 0 0"])
 }
 
 // `compare_logs` checks that.
@@ -166,15 +172,15 @@ test "timed passes are folded in bulk just as they are one at a time" (state: St
 
 // Its first `polls - 1` polls fail. From the step `fault` on, x is 1.
 fn scanline_wait(polls: Int, state: State, fault: Int = Int.max_value()) -> Text {
-  var lines = List<Text>(), a = 0, x = 0
+  var toy = Toy { state, now: Registers {} }
   for at, pc in [1] + List.filled(polls, [2, 3, 4]).flat_map(pass => pass[..]) + [5, 6] {
-    before = "{a} {x}"
-    if pc == 2 { a = polls + at }
-    if at == fault { x = 1 }
-    lines.push("{pc} {if state is :before { before } else { "{a} {x}" }} 0")
+    toy.execute("{pc}", (edit r) => {
+      if pc == 2 { r.a = polls + at }
+      if at == fault { r.x = 1 }
+    })
   }
 
-  lines.join(", ")
+  toy.log(r => r.columns())
 }
 
 test "a fault inside a timed wait is shown where it is, and not where the other log leaves" {
