@@ -32,7 +32,7 @@ Cycle drift
   STA   3 of 3          +3  5 at line 19       4 at line 9
 ```
 
-Either log may be a pipe, or `-` for standard input.
+Either log may be a pipe, or `-` for standard input, if one program doesn't write them both.
 
 | Exit code | Meaning |
 |-|-|
@@ -74,7 +74,7 @@ writes addresses and values in hex.
 | `NAME = after A:` | The value that follows a label. It's unknown if blanks and then another label of this layout follow. |
 | `NAME = chars 17-19` | A fixed position, in bytes. |
 | `separator ,` | What parts the columns: one character, or `tab`, unless it's in a column's double quotes. By default, blanks do. |
-| `skip 2` | Passes over the first lines. Use it to start further on, too. |
+| `skip 2` | Passes over the first lines. |
 | `ignore #` | Passes over lines that begin with this. |
 
 After a place, `hex`, `decimal`, `binary` or `letters` (as in `nvUbdIzc`) says how the log writes
@@ -140,8 +140,7 @@ The wait is then folded, and the report says what was passed over. That doesn't 
   Copies, and values worked out from it, aren't timed unless you mark those steps too.
 - **Comparing.** A difference is only passed over where it's timed in both logs. If a field differs as
   timed at a divergence, or in the step above it, a note names the marked steps that wrote it.
-- **Waits.** Timed values count as timing, even if only one log has the field. If a poll may succeed at
-  once, mark the poll.
+- **Waits.** Timed values count as timing, even if only one log has the field.
 - **Interrupts.** A value that a handler leaves alone or puts back stays timed. Handlers inherit timed
   values that differ, as shifted ones do, and their steps are counted under "Interrupts".
 
@@ -152,8 +151,7 @@ The wait is then folded, and the report says what was passed over. That doesn't 
   pass that was just compared. It still repeats that one if, wherever they differ, each shows what it
   began with, as when a first pass keeps a carry from before the loop. Numeric `flags` go bit by bit.
   If both logs have such a pass, as they may in a short main loop, the one with the shorter pass is
-  waiting. A pass may have up to `--max-loop` steps (256). A counter that isn't in the map or in
-  either log can't be seen, so look over the list of folded loops.
+  waiting. A pass may have up to `--max-loop` steps (256).
 - **Interrupts.** A handler is set aside until the other log enters the same one, at most
   `--max-shift` compared steps later (1,000), and then the two are compared. It may have up to
   `--max-handler` steps (100,000). Shifted handlers begin with different values, so copies of those,
@@ -176,104 +174,149 @@ The wait is then folded, and the report says what was passed over. That doesn't 
 
 ## Limits
 
-- **A wrong value that a marked step writes goes unseen until it has another effect.** So mark as few
-  steps as you can. A step that's marked for the flags makes all of them timed, even those that it leaves
-  alone. And a write that doesn't change a timed value only ends it if `writes` declares it.
-- **A poll that isn't marked can be hidden by timed flags,** if it happens to leave them as it found them.
-  Rarely, that causes a divergence around an interrupt, so mark the poll too.
-- **If lines show the state before, an interrupt straight after a marked step** hides what that wrote to
-  the flags that entering the handler changes. Those aren't timed afterward, nor are any in `text` flags.
-- **An interrupt that comes before a wait's first timed value isn't waited for.** The passes that both
-  logs go on to make are then compared, and count toward `--max-shift`.
-- **A loop that changes omitted bits has still changed a value,** so it's judged like any other, and its
-  extra passes may be a divergence. If those bits depend on timing, mark the steps as `timed`.
-- **`return` and `timed ... when` match a line's whole value,** with any omitted bits. If the logs differ
-  in those, list both values.
-- **A copy of omitted bits is compared,** unless its own field omits them too, or a handler inherited it.
-- **Bits above a field's width are dropped,** so `01FD` equals `FD` at 8 bits. A register that an
-  emulator forgot to wrap isn't a divergence, but the report names the first such line of each field.
-- **A loop that counts in a field that its log lacks may pass for a wait,** unless the other log shows
-  the field taking a new value in each of three passes running. One or two are often enough, but not if
-  the loop has been folded in the other log before. And if the other log has stopped counting and gone
-  round without a new value, the loop is a wait again.
-- **One failed poll can look like counting.** A wait in a log that lacks a field is a divergence if the
-  other log has only one poll that fails, and that changes the field. So it is with two, if the first pass
-  keeps something in that field from before the loop. Rarely, folding the other log's polls up to an
-  interrupt has the same effect.
-- **A shifted handler that doesn't restore a register causes a divergence,** in the steps between the
-  two interrupts, though the cause is timing alone.
-- **What shifted handlers inherit is excused.** A real fault in their flags, or one that looks like a
-  copy of an inherited value or of its bytes, only shows once it has another effect.
-- **What a shifted handler works out from an inherited value is a divergence,** as is a copy of less than a
-  byte, or of one byte of a stack pointer that has moved since the entry.
-- **A value that a log only last showed excuses copies, and nothing else.** If handlers inherit no other,
-  flags that are set by restoring it are a divergence, and so is the offset between stacks that neither entry
-  shows. And if a step changed it unseen, the old value is taken for the source.
-- **A wrong value that a shifted handler's first step loads passes as inherited,** if lines show the state
-  after and neither log shows that register on the line before.
-- **An unchecked step may be right or wrong.** If one log lacks a register, any value looks like a copy
-  where the other log's equals what it has in that register. So a handler that only saves that register
-  gives exit code 3, and a wrong value there isn't reported as the first divergence.
-- **A return is only named beside that step if the logs diverge straight after it.** If they don't show the
-  field until later, or it's another field that `writes` doesn't declare, a return's fault can be missed.
-- **Flags that are blank when clear need a `chars` range of just their width.** Anywhere else such a
-  line is refused, or its flags are unknown if all are blank, and a blank column shifts those after it.
-  A log that leaves clear flags out, and so moves the others, is misread in such a range.
-- **After a label, blanks, `=`, `:` and quotes are passed over.** So in `A: B:01` the next label is read
-  as the value if the layout doesn't have it, and in `A:B:01` even if it does. A value that's spelled
-  just like another label, after a blank, is unknown. So is one that begins with another mark, as in
-  `A=#10`, unless the label has it.
-- **What a mark cuts from a labelled value isn't compared,** so `N:1,200` equals `N:1,999`. There's no note
-  if a blank or a second mark comes between, as in `OP:LD A` or `OP:LD,(HL)`, or if no word follows, as in
-  `F:Z*`. Use a column or a range for those. And text takes in a bracket that touches it, as in `OP:NOP[2]`.
-- **A wait that only one log enters is a divergence** if its first pass changes a register that
-  isn't timed, even though the cause may be timing alone.
-- **A first pass may keep a value from before its loop, but not copy it or work on it.** If it does, and
-  one log has just one failed poll, the other's longer wait is a divergence. So it is if the pass keeps
-  only part of a value that isn't numeric `flags`.
-- **A log that ends in a wait which the other left is a divergence,** though it may only have been
-  cut short.
-- **A main loop can pass for a wait** if its rounds repeat exactly. That happens if it's shorter
-  than a pass of a wait that changes no logged value, which can cause a false divergence. Around a
-  shifted interrupt, a round may be folded if the interrupt would otherwise be too late, if no wait
-  shows in the loop within `--max-loop` steps, as when nothing has to wait, or if only whole rounds of
-  it have been folded so far. If the log that's then a round ahead leaves the loop first, the divergence
-  is reported there, and not at a wrong value that the other goes on to show. And rounds after a
-  divergence may be counted as folded.
+### A fault can be missed
+
+In reading the logs:
+- Bits above a field's width are dropped, so `01FD` equals `FD` at 8 bits. The report names the first such line
+  of each field.
+- A colon is dropped from a number, so `1:1234` equals `11:234`, and `1:100` differs from `01:0100`.
+- Flags in `text` ignore case, so `nvzC` equals `nvZc`, and `----` is unknown. Give them a width and `letters`.
+- A log that leaves clear flags out, and so moves the others, is misread in a `chars` range of their width.
+- A label is read where it first matches, even in an operand, as in `MOV AX,ES:0040 ES:B800`.
+- After a label, blanks, `=`, `:` and quotes are passed over. So in `A: B:01` the next label is read as the value
+  if the layout doesn't have it, and in `A:B:01` even if it does. A value that's spelled like another label, after
+  a blank, is unknown. So is one that begins with other punctuation, as in `A=#10`, unless the label has that.
+- What punctuation cuts from a labelled value isn't compared, so `N:1,200` equals `N:1,999`. There's no note if a
+  blank or more punctuation comes between, as in `OP:LD A` or `OP:LD,(HL)`, or if no word follows, as in `F:Z*`.
+  Use a column or a range for those.
+- A last line that's cut off counts as a step if it can be read, so the logs may agree if both end there.
+
+In loops:
+- Work that changes no logged value is folded, such as an extra pass that only stores, or a detour that comes
+  back. So look over the report's list of folded loops.
+- A loop that counts in a field that its log lacks may pass for a wait, unless the other log shows the field
+  taking a new value in each of three passes running. One or two are often enough, but not if the loop has been
+  folded in the other log before.
+
+In shifted handlers:
+- A wrong flag is excused if the handlers inherit anything, even a register that one log lacks. So is a wrong
+  value that looks like a copy. Such a fault only shows once it has another effect.
+- A wrong value that the first step loads passes as inherited, if lines show the state after and neither log
+  shows that register on the line before.
+- An unchecked step may be right or wrong. If one log lacks a register, any value looks like a copy where the
+  other log's equals what it has in that register. So even a handler that only saves it gives exit code 3.
+- In logs that only show writes, a wrong value may be called unchecked, though both logs showed every register
+  earlier.
+
+With timed values:
+- A wrong value that a marked step writes goes unseen until it has another effect, so mark as few steps as you
+  can. A step that's marked for the flags makes all of them timed, even those that it leaves alone.
+
+### There can be a false alarm
+
+Each of these is called a divergence, unless it says otherwise.
+
+In waits:
+- Only one log enters a wait, and its first pass changes a register that isn't timed. If a poll may succeed at
+  once, mark it as timed.
+- One log has just one failed poll, and its first pass copies or works on a value from before the loop, or keeps
+  only part of one that isn't numeric `flags`.
+- A log lacks a field, and the other has just one failed poll, which changes that field and so looks like
+  counting. So it is with two, if the first pass keeps something in that field from before the loop. Rarely,
+  folding the other log's polls up to an interrupt has the same effect.
+- A short loop counts in a field that its log lacks, and a pass of it is folded before a shifted interrupt.
+- A main loop's rounds repeat exactly, and are shorter than a pass of a wait that changes no logged value. The
+  main loop is then taken for the wait.
+- A log was cut short in a wait which the other left, or has an unreadable line in a wait's first extra pass.
+
+Around interrupts:
+- A longer wait takes one more interrupt, as from a timer.
+- Two sources share a handler's address and arrive in the other order, so they're compared with each other.
+- Two interrupts nest in opposite orders. They're never paired or compared, and near the logs' ends that gives
+  exit code 3.
+- Two interrupts swap places in an idle loop, and one is over `--max-shift` idle steps late. The report blames
+  the other.
+- Shifted handlers come in a row, and together have more than `--max-handler` steps. The report points to
+  `--max-shift`, but it's the other limit that you have to raise.
+- Just one layout lacks the stack pointer, and a handler begins with a wait.
+
+In shifted handlers:
+- A handler doesn't restore a register, so the steps between the two interrupts differ.
+- A handler works something out from an inherited value, as by `TSX` and `INX`. So it is if it copies less than a
+  byte, one byte of a stack pointer that has moved since the entry, or a register that neither log has.
+- A handler reads the timed value which it then restores.
+- A banked register holds the return address, as on an ARM.
+- Another handler follows at once, and then the stack pointer is occasionally blamed.
+- The logs only last showed a value, and the handlers inherit no other. That excuses copies of it, but not flags
+  that are set by restoring it, or the offset between stacks that neither entry shows. And if a step changed it
+  unseen, the old value is taken for the source.
+
+With timed values:
+- Timed flags hide a poll that isn't marked, if it happens to leave them as it found them. That rarely matters,
+  and only around an interrupt, but mark the poll too.
+- An interrupt comes straight after a marked step, and lines show the state before. The flags that entering the
+  handler changes aren't timed afterward, nor are any in `text` flags.
+- An interrupt comes before a wait's first timed value, and so isn't waited for. The passes that both logs go on
+  to make count toward `--max-shift`.
+- Logs that end just at a successful poll that's marked as timed may get "log ends first", with exit code 3.
+
+With omitted bits:
+- Extra passes of a loop change omitted bits, which counts as changing a value. If those depend on timing, mark
+  the steps as timed.
+- Omitted bits are copied to a field that doesn't omit them, and no handler inherited them.
+- The logs differ in omitted bits of a value that `return` or `timed ... when` goes by. Those match the whole
+  value, so list both.
+
+### The report can mislead
+
+- Around a shifted interrupt, a round of a short main loop may be folded if the rounds repeat exactly. That
+  happens if the interrupt would otherwise be too late, if no wait shows in the loop within `--max-loop` steps, or
+  if only whole rounds of it have been folded so far. That log is then a round ahead. So it may be said to end
+  first, or to diverge where it leaves the loop, ahead of a wrong value that the other goes on to show.
+- After a wrong value in a short main loop whose rounds are all alike, the other log may be called stuck. Rounds
+  after a divergence may also be counted as folded.
+- A return's fault is put down to the step before its interrupt, with no doubt shown, if the logs don't diverge
+  straight after the return, or if the field isn't `flags`, `stack` or one that `writes` declares for it.
+- A wrong branch just before an interrupt is blamed on the handler's return.
+- A cycle counter that's reset from the top half of its range may be taken to have wrapped, which shows as drift.
+- Flags that are blank when clear need a `chars` range of just their width. Anywhere else the line is refused, or
+  its flags are unknown if all are blank, and a blank column shifts those after it.
+- After a label, text takes in a bracket that touches it, as in `OP:NOP[2]`.
+- `skip` passes over the header too, so using it to start further on in a log with headings gives an error.
+
+### A run can be slow, or hang
+
+- It can hang if one program writes both logs to pipes, either at the start or after the finding is printed.
+  Send one of the logs to a file.
+- Interrupts that come late in a loop that counts in a field that its log lacks, or in omitted bits, can take
+  from 10 to 40 seconds for each million lines. Even without interrupts, the time for such a loop grows with the
+  square of `--max-loop`, and is seconds when that's 100,000.
+- Shifted bursts of hundreds of interrupts can take over a minute for a million lines.
+- If lines each show one of many registers, a million can take five seconds. So they can if every round of a short
+  main loop has a wait of another length.
+- It slows to a few million lines a second at best if every few lines there's an ignored line, a value that only
+  some lines show, or a word of over 8 bytes. If the words in the first 4 KB of both logs all have one size, any
+  longer one counts as such a word.
+- Ten million lines that mostly wait on timed values take one or two seconds, or about four if the waits are only
+  a few dozen lines long. If the bits that are timed change from pass to pass, folding slows to two million lines
+  a second.
+- Omitted bits that differ in every line add about half a second for ten million lines.
 
 ## Speed
 
-[slow/load.sh](slow/load.sh) writes two logs of 11 million lines, 1 GB in all, and times the program
-on them. On four cores with AVX-512, and with the files in the system's cache, that takes 65 to
-110 ms and 6 MB. About half of the time is the system copying the files. Up to six cores are used,
-and `STET_CORES=1` keeps it to one. The report is the same with any number.
+[slow/load.sh](slow/load.sh) writes two logs of 11 million lines, 1 GB in all, and times the program on them. On
+four cores with AVX-512, and with the files in the system's cache, that takes 65 to 110 ms and 6 MB. Up to six
+cores are used, and `STET_CORES=1` keeps it to one.
 
-- **Reading.** A *stencil* is cut from one line, and reads others of the same shape into short rows
-  of bytes with a few vector instructions each. Other cores do that for the pieces ahead.
-- **Comparing.** Runs of steps that agree, and the repeats of a waiting loop's pass, are compared on
-  those rows. Wherever there's something to decide, the steps are unpacked and taken one at a time.
-
-So it slows to a few million lines a second if runs are very short: when every few lines there's an
-ignored line, a value that only some lines show, or a word of over 8 bytes. If the words in the first
-4 KB of both logs all have one size, any longer one counts as such a word.
-
-Searching for a wait can be slower still. If every round of a short main loop has a wait of another
-length, a million lines can take several seconds. And if a loop counts in a field that its log lacks,
-the search takes time that grows with the square of `--max-loop`: seconds, when that's 100,000.
-
-With `timed` lines, two logs of ten million lines that mostly wait on timed values take one or two seconds
-(see [test/timed_waits.sh](test/timed_waits.sh)), or about four if the waits are only a few dozen lines
-long. If the bits that are timed change from pass to pass, folding slows to two million lines a second.
-
-If omitted bits differ in every line, two logs of ten million lines take about half a second longer (see
-[test/omitted_bits.sh](test/omitted_bits.sh)).
+The logs are streamed. A *stencil* is cut from one line, and reads others of the same shape into short rows of
+bytes. Runs of steps that agree, and the repeats of a wait's pass, are compared on those rows. Steps are only
+unpacked where there's something to decide.
 
 ## What's proved and what's tested
 
 The proofs are about calls that return, so they don't rule out a crash or a hang. Those of the comparison
 start from the steps as they've been loaded, and end before the report is written. So they take on trust
-that each value was found whole in its line, and what's timed in it. Faults that are known in the parts
-that are only tested are in [REVIEWS.md](REVIEWS.md).
+that each value was found whole in its line, and what's timed in it.
 
 Several rules have one exception, *a wait's last poll*. If a log lacks the value that ends a wait, or a shift
 excuses it, a poll that fails may be paired with one that succeeds. The longer wait's last poll then takes
@@ -292,7 +335,7 @@ unequal in a bit that's neither omitted nor timed in both, and it isn't excused 
   always noted, but their number is only tested.
 - That a log which stops short never agrees is only tested. The part that's proved is that a pass which
   changes a value after the other log has ended is marked as possible work, if it's looked at and no interrupt
-  is still owed. A last line that's cut off counts as a step if it can be read.
+  is still owed.
 
 **Proved of waits.** Here a pass's timed values count as timing, and its omitted bits count like any others.
 - Each folded step repeats a step of a pass that was judged to be a wait in that log, apart from timing. For the
