@@ -1,176 +1,235 @@
 # tracediff
 
-Finds the first difference that matters between an emulator's execution trace and a reference
-trace. It folds waiting loops, realigns around shifted interrupts, and tells timing drift from
-values that really differ. The logs are streamed, and two of 11 million lines each are compared in
-about a tenth of a second.
+When you write an emulator, you can check it by logging every step that it executes, and setting that log beside
+one from a machine that you trust. A plain diff is no use for that, since the logs are laid out differently, wait
+for different times and take their interrupts at different steps. tracediff looks past all that. It shows the
+first value that really differs, the step that wrote it, and the kinds of step whose cycle counts drift.
 
-    stet build -o tracediff
-    ./tracediff example/console.map example/emulator.log example/reference.csv
+The comparison's main rules are [proved, and the rest are tested](#whats-proved-and-whats-tested).
 
-The report begins like this. It goes on to list the folded loops, the shifted interrupts, the
-fields that couldn't be compared, and what became of every line.
+## An example
+
+These three files are in [example/short](example/short). The emulator wrote emulator.log:
 
 ```
-Divergence: a differs at emulator line 27 and reference line 21.
+C000 BIT $2002 A:80 CYC:0
+C003 BPL $C000 A:80 CYC:4
+C000 BIT $2002 A:80 CYC:7
+C003 BPL $C000 A:80 CYC:11
+C005 STA $0200 A:80 CYC:13
+C008 ADC #$11  A:80 CYC:18
+C00A RTS       A:90 CYC:20
+```
 
-             line  pc    op   a   x   y   p  sp  cyc
-  emulator     25  C013  SEC  80  03  ?   0  FF  88
-  reference    19  C013  SEC  80  03  00  0  FF  71
-  emulator     26  C014  ADC  80  03  ?   1  FF  90
-  reference    20  C014  ADC  80  03  00  1  FF  73
-> emulator     27  C016  STA  90  03  ?   8  FF  92
-> reference    21  C016  STA  91  03  00  8  FF  75
+The trusted machine wrote reference.csv:
+
+```
+clock,address,mnemonic,acc
+7,0xc000,bit,128
+11,0xc003,bpl,128
+13,0xc005,sta,128
+17,0xc008,adc,128
+19,0xc00a,rts,145
+```
+
+You write a *map*, console.map, which declares the fields and says where each log has them:
+
+```
+field pc  16   address
+field op  text kind
+field a   8
+field cyc 32   cycles
+
+log emulator
+  pc  = column 1
+  op  = column 2
+  a   = after A:
+  cyc = after CYC:
+
+log reference
+  separator ,
+  pc  = heading address
+  op  = heading mnemonic
+  a   = heading acc decimal
+  cyc = heading clock
+```
+
+From the top of the project, build the program and run it:
+
+```
+stet build -o tracediff
+./tracediff example/short/console.map example/short/emulator.log example/short/reference.csv
+```
+
+The emulator went round the wait at C000 once more, which is no fault, so that pass is *folded* away. But its
+`ADC` gave the wrong sum, and its `STA` took a cycle too long:
+
+```
+Divergence: a differs at emulator line 7 and reference line 6.
+
+             line  pc    op   a   cyc
+  emulator      5  C005  STA  80  13
+  reference     4  C005  STA  80  13
+  emulator      6  C008  ADC  80  18
+  reference     5  C008  ADC  80  17
+> emulator      7  C00A  RTS  90  20
+> reference     6  C00A  RTS  91  19
                               ^^
 
 Last write of a
-  emulator   line 26 (C014 ADC)  80 -> 90
-  reference  line 20 (C014 ADC)  80 -> 91
+  emulator   line 6 (C008 ADC)  80 -> 90
+  reference  line 5 (C008 ADC)  80 -> 91
 
 Cycle drift
   kind   steps  net cycles  first in emulator  in reference
-  STA   3 of 3          +3  5 at line 19       4 at line 9
+  STA   1 of 1          +1  5 at line 5        4 at line 4
+
+Extra passes of waiting loops
+  loop at  emulator  reference
+  C000            1          0
+
+Lines
+  emulator  reference
+         5          5  compared
+         2          0  folded, as extra passes of a waiting loop
+         0          1  the header
+         7          6  in all
 ```
 
-Either log may be a pipe, or `-` for standard input, if one program doesn't write them both.
+[example/console.map](example/console.map) and the two logs beside it are a longer example, with flags and an
+interrupt.
+
+## Running it
+
+    tracediff MAP EMULATOR REFERENCE [--max-loop N] [--max-shift N] [--max-handler N]
+
+Either log may be a pipe, or `-` for standard input, though [two pipes can hang](#a-run-can-be-slow-or-hang).
+The options are explained under [How the logs are lined up](#how-the-logs-are-lined-up).
 
 | Exit code | Meaning |
 |-|-|
-| 0 | The logs agree to their ends, apart from timing. |
+| 0 | The logs agree to their ends, apart from timing and omitted bits. |
 | 1 | A value differs, or only one log takes an interrupt. |
 | 2 | An argument, the map or a log couldn't be used. |
 | 3 | The comparison is incomplete, as when one log ends first or a value couldn't be checked. |
 
 ## The map
 
-A map declares the fields, and then says where each log has them. See
-[example/console.map](example/console.map). A line that begins with `#` is a comment, and the map
-writes addresses and values in hex.
+A map describes the machine, and then gives each log's layout. A line that begins with `#` is a comment, and
+addresses and values are in hex.
 
 | Line | Meaning |
 |-|-|
-| `field NAME WIDTH [ROLE]` | The width is 1 to 64 bits, or `text` for a word in either case. |
-| `state before`, `state after` | Whether a line shows the values from before its step (the default) or after it. Both logs must do the same. |
-| `interrupt ADDRESS...` | Where handlers begin. |
-| `return FIELD VALUE...` | What marks a handler's last step, as in `return op RTI`. |
-| `writes FIELD KIND...` | Kinds of step that write the field. Without this, a write only shows if it changes the value. |
-| `timed FIELD when OTHER VALUE...` | Marks steps whose write to a `value` or `flags` field depends on timing. Both logs must have OTHER. See [Timed values](#timed-values). |
-| `omit FIELD BITS` | Leaves some bits of a numeric `value` or `flags` field out of the comparison. See [Omitted bits](#omitted-bits). |
+| `field NAME WIDTH [ROLE]` | Declares a field. Its width is 1 to 64 bits, or `text` for a word in either case. |
+| `state before`, `state after` | Says whether a line shows the values from before its step (the default) or after it. Both logs must do the same. |
+| `interrupt ADDRESS...` | Says where the handlers of interrupts begin. |
+| `return FIELD VALUE...` | Picks out a handler's last step, as in `return op RTI`. |
+| `writes FIELD KIND...` | Lists kinds of step that write the field. Without this, a write only shows if it changes the value. |
+| `timed FIELD when OTHER VALUE...` | Marks steps that write a [timed value](#timed-values) to a `value` or `flags` field. Both logs must have OTHER. |
+| `omit FIELD BITS` | [Omits some bits](#omitted-bits) of a numeric `value` or `flags` field. |
 | `log emulator`, `log reference` | Begins that log's layout. |
 
 | Role | Meaning |
 |-|-|
-| `address` | Where the step's instruction is. It's the only field that's required. |
-| `kind` | The opcode or mnemonic. Drift is grouped by it. |
-| `value` | A register, or anything else that has to match. This is the default. |
-| `flags`, `stack` | Values too. Naming them keeps a shifted handler from being blamed for what it inherits. |
-| `cycles` | The cycle counter, which may wrap at its width. |
-| `timing` | Anything else that may differ, such as a scanline. |
+| `address` | This is where the step's instruction is. It's the only field that's required. |
+| `kind` | This is the opcode or mnemonic. Drift is grouped by it. |
+| `value` | This is a register, or anything else that has to match. It's the default. |
+| `flags`, `stack` | These are values too. Naming them keeps a handler from being blamed for what it inherits. |
+| `cycles` | This is the cycle counter, which may wrap at its width. |
+| `timing` | This is anything else that may differ, such as a scanline. |
 
 | Layout line | Meaning |
 |-|-|
-| `NAME = column 3` | Columns and characters count from 1. |
-| `NAME = heading PC` | The column with that name, in the first line that isn't skipped or ignored. Case only matters if it tells two columns apart. |
-| `NAME = after A:` | The value that follows a label. It's unknown if blanks and then another label of this layout follow. |
-| `NAME = chars 17-19` | A fixed position, in bytes. |
-| `separator ,` | What parts the columns: one character, or `tab`, unless it's in a column's double quotes. By default, blanks do. |
+| `NAME = column 3` | Reads a column. Columns and characters count from 1. |
+| `NAME = heading PC` | Reads the column with that name, in the first line that isn't skipped or ignored. Case only matters if it tells two columns apart. |
+| `NAME = after A:` | Reads the value that follows a label. It's unknown if blanks and then another label of this layout follow. |
+| `NAME = chars 17-19` | Reads a fixed range of bytes. |
+| `separator ,` | Parts the columns at one character, or at a `tab`, outside a column's double quotes. By default, blanks part them. |
 | `skip 2` | Passes over the first lines. |
 | `ignore #` | Passes over lines that begin with this. |
 
-After a place, `hex`, `decimal`, `binary` or `letters` (as in `nvUbdIzc`) says how the log writes
-the number. Cycles and timing are decimal by default, and the rest hex. Add `per-step` if a log
-gives each step's own cycles. A field is unknown if a layout or a line lacks it, or shows `--` or `??`.
+After a place, `hex`, `decimal`, `binary` or `letters` (as in `nvUbdIzc`) says how the log writes the number.
+Cycles and timing are decimal by default, and the rest are hex. Add `per-step` if a log gives each step's own
+cycles. A field is *unknown* if a layout or a line lacks it, or shows `--` or `??`.
 
-After a label, a value has letters, digits and the marks `$ - . ? _ :`. Text also takes in plus signs,
-opening round or square brackets, and each closing one that matches one of those. So `OP:LD(HL)` is
-`LD(HL)`, and `[OP:NOP]` is `NOP`. Any other mark ends a value, since `PPU:241,123` holds two numbers. If
-one mark, other than the separator, parts a value from a word or a number that no `:` or `=` directly
-follows, the report names the first such line. So `N:1,200` gets a note, and `A:01,X:02` doesn't. That
-doesn't change the exit code.
+## The finer rules
 
-    Not compared
-      n is cut short by a mark in the emulator's log, first at line 2
+[NOTES.md](NOTES.md) has the rules that must always hold, and those for rarer cases.
 
-If a `chars` range in `letters` has just as many characters as its field has bits, each blank in it is
-a clear bit, and so is each character that's missing because the line ends inside it. Any other value
-in `letters` that spells too few bits makes its line unreadable, unless it's empty, and so unknown.
+### How the logs are lined up
 
-## Omitted bits
+**Waits.** Where the logs part, one may go round a loop more often. A pass is folded if it ends with the values
+that it began with, and either changes no value on the way or repeats the pass that was just compared. It still
+repeats that one if, wherever they differ, each shows what it began with, as when a first pass keeps a carry from
+before the loop. Numeric `flags` go bit by bit. If both logs have such a pass, the one with the shorter is
+waiting. A pass may have up to `--max-loop` steps (256).
 
-An emulator may keep a spare bit of its flags set, where the reference writes a dash, as in `P:24` and
-`nv--dIzc`. Name such bits in hex, before the layouts:
+**Last polls.** If a log lacks the value that ends a wait, or a shift excuses it, a poll that fails may be paired
+with one that succeeds. The longer wait's last poll then takes its place, the old one is folded, and what was
+noted of the old pair is taken back.
 
-    omit p 30
+**Interrupts.** A handler is set aside until the other log enters the same one, at most `--max-shift` compared
+steps later (1,000), and then the two are compared. It may have up to `--max-handler` steps (100,000). Handlers
+that interrupt different steps are *shifted*, and begin with different values, which they *inherit*. So copies of
+those, the offset between their stacks and their flags may differ. The report counts such steps.
 
-Several lines for one field add up, and they have to leave it a bit to compare. The report always says
-what was omitted, whether or not it differed:
+**Copies.** A value is also a copy if each byte in which it differs is a byte of an inherited value, the same one
+in both logs. So a handler may write half of a register pair. Where a log doesn't show what a handler began with,
+the value that it last showed is a source of copies too. If a value differs and can only be a copy of one that a
+log lacks, its step is *unchecked*. It's counted under "Not compared", and logs that would otherwise agree get exit
+code 3.
 
-    Not compared
-      p has the bits in 30 omitted by the map
+**Returns.** If a log diverges straight after a return, and the last write seems to be the step just before that
+interrupt, either may be at fault. So the report names both, for `flags`, `stack` or a field that the return is
+declared to write.
 
-- **Comparing.** A difference in those bits is never a divergence, and isn't counted as timed, inherited or
-  unchecked. It doesn't change the exit code.
-- **The report.** Values are shown with those bits clear. A step that changes only them isn't named as the
-  last write, unless it's declared or marked to write the field.
+**Drift.** A step's cycles are compared when both logs go on to the same place.
 
-## Timed values
+### Timed values
 
-A game may wait for a scanline by reading its number, which differs between the logs for no fault of
-the emulator's:
+A game may wait for a scanline by reading its number, which differs between the logs for no fault of the
+emulator's:
 
     8001  LDA $4006
     8004  CMP #$90
     8006  BNE $8001
 
-Mark each step for the fields that it writes such a value to. Here the load writes `a` and the flags,
-and the comparison writes the flags:
+Mark each step for the fields that it writes such a value to. Here the load writes `a` and the flags, and the
+comparison writes the flags:
 
     timed a when pc 8001
     timed p when pc 8001 8004
 
-The wait is then folded, and the report says what was passed over. That doesn't change the exit code.
+A marked step writes its field, even if it doesn't change it. The value is then *timed* until a step that isn't
+marked for that field changes it, or is declared by `writes` to write it. In numeric `flags`, a change only ends
+this for the bits that changed. Copies, and values worked out from it, aren't timed unless you mark those steps
+too. A value that a handler leaves alone or puts back stays timed.
 
-    Timed values
-      a differs in 5 steps, first at emulator line 3 and reference line 3
-      p differs in 1 step, first at emulator line 7 and reference line 7
+A difference is passed over where it's timed in both logs, and the report counts it under "Timed values". In a
+wait, timed values count as timing, even if only one log has the field. Handlers inherit timed values that differ,
+and those steps are counted under "Interrupts". If a field differs as timed at a divergence, or in the step above
+it, a note names the marked steps that wrote it.
 
-- **What's timed.** A marked step writes its field, even if it doesn't change it. Unless the field is
-  unknown there, the value is timed until a step that isn't marked for that field changes it, or is
-  declared by `writes` to write it. In numeric `flags`, a change only ends this for the bits that changed.
-  Copies, and values worked out from it, aren't timed unless you mark those steps too.
-- **Comparing.** A difference is only passed over where it's timed in both logs. If a field differs as
-  timed at a divergence, or in the step above it, a note names the marked steps that wrote it.
-- **Waits.** Timed values count as timing, even if only one log has the field.
-- **Interrupts.** A value that a handler leaves alone or puts back stays timed. Handlers inherit timed
-  values that differ, as shifted ones do, and their steps are counted under "Interrupts".
+### Omitted bits
 
-## How the logs are lined up
+An emulator may keep a spare bit of its flags set, where the reference writes a dash, as in `P:24` and `nv--dIzc`.
+The line `omit p 30` leaves those bits out of the comparison. Several lines for one field add up, and they have to
+leave it a bit to compare. The report lists the omitted bits under "Not compared", and shows values with them
+clear. A step that changes only them isn't named as the last write, unless it's declared or marked to write the
+field.
 
-- **Waiting loops.** Where the logs part, one may go round a loop more often. A pass is folded if it
-  ends with the values that it began with, and either changes no value on the way or repeats the
-  pass that was just compared. It still repeats that one if, wherever they differ, each shows what it
-  began with, as when a first pass keeps a carry from before the loop. Numeric `flags` go bit by bit.
-  If both logs have such a pass, as they may in a short main loop, the one with the shorter pass is
-  waiting. A pass may have up to `--max-loop` steps (256).
-- **Interrupts.** A handler is set aside until the other log enters the same one, at most
-  `--max-shift` compared steps later (1,000), and then the two are compared. It may have up to
-  `--max-handler` steps (100,000). Shifted handlers begin with different values, so copies of those,
-  the offset between their stacks and their flags may differ. The report counts such steps.
-- **Copies.** A value is also a copy if each byte in which it differs is a copy of a byte of an inherited
-  value, the same one in both logs. So a handler may write half of a register pair. Where a log doesn't
-  show what a handler began with, the value that it last showed is a source of copies too. If a value
-  differs and can only be a copy of one that a log lacks, whole or by bytes, its step is *unchecked*. Those
-  are counted under "Not compared", and logs that would otherwise agree get exit code 3.
-- **Returns.** If a log's diverging step comes straight after a return, and the last write is given as the
-  step just before that interrupt, the logs can't say which of the two is at fault. So the return is named
-  too, for `flags`, `stack` or a field that it's declared to write, whether or not it's shifted:
+### Labels and letters
 
-      Last write of p
-        emulator   line 1 (8000 STA)  20 -> 24
-        reference  none seen          20 since it was first logged
-        The emulator's return at line 3 (F001 RTI) may have written it instead.
+After a label, a value has letters, digits and any of `$ - . ? _ :`. Text also takes in plus signs, opening round
+or square brackets, and each closing one that matches one of those. So `OP:LD(HL)` is `LD(HL)`, and `[OP:NOP]` is
+`NOP`. Any other punctuation ends a value, since `PPU:241,123` holds two numbers. If one such character, other
+than the separator, parts a value from a word or a number that no `:` or `=` directly follows, the report notes
+the first line where the field is "cut short by a mark". So `N:1,200` gets a note, and `A:01,X:02` doesn't. The
+note doesn't change the exit code.
 
-- **Drift.** A step's cycles are compared when both logs go on to the same place.
+If a `chars` range in `letters` has just as many characters as its field has bits, each blank in it is a clear
+bit, and so is each character that's missing because the line ends inside it. Any other value in `letters` that
+spells too few bits makes its line unreadable, unless it's empty, and so unknown.
 
 ## Limits
 
@@ -214,7 +273,7 @@ With timed values:
 
 ### There can be a false alarm
 
-Each of these is called a divergence, unless it says otherwise.
+Each of these can be called a divergence, unless it says otherwise.
 
 In waits:
 - Only one log enters a wait, and its first pass changes a register that isn't timed. If a poll may succeed at
@@ -292,7 +351,7 @@ With omitted bits:
   from 10 to 40 seconds for each million lines. Even without interrupts, the time for such a loop grows with the
   square of `--max-loop`, and is seconds when that's 100,000.
 - Shifted bursts of hundreds of interrupts can take over a minute for a million lines.
-- If lines each show one of many registers, a million can take five seconds. So they can if every round of a short
+- A million lines can take several seconds if each shows just one of many registers, or if every round of a short
   main loop has a wait of another length.
 - It slows to a few million lines a second at best if every few lines there's an ignored line, a value that only
   some lines show, or a word of over 8 bytes. If the words in the first 4 KB of both logs all have one size, any
@@ -314,97 +373,80 @@ unpacked where there's something to decide.
 
 ## What's proved and what's tested
 
-The proofs are about calls that return, so they don't rule out a crash or a hang. Those of the comparison
-start from the steps as they've been loaded, and end before the report is written. So they take on trust
-that each value was found whole in its line, and what's timed in it.
+The proofs hold for every input, but only of calls that return, so they don't rule out a crash or a hang. Those of
+the comparison start from the steps as they've been loaded, and end before the report is written. A wait's last
+poll is an exception to several of them. Each run checks that its new pair agrees, but picking those steps, and
+taking back just the right notes, are only tested.
 
-Several rules have one exception, *a wait's last poll*. If a log lacks the value that ends a wait, or a shift
-excuses it, a poll that fails may be paired with one that succeeds. The longer wait's last poll then takes
-its place, and what was noted of the old pair is taken back. Each run checks that the new pair agrees.
-Picking those steps, and taking back just the right notes, are only tested.
+### Proved
 
-**Proved of comparing, for every input.** A field *really differs* if it isn't timing, both steps know it, it's
-unequal in a bit that's neither omitted nor timed in both, and it isn't excused as inherited.
+A field *really differs* if it isn't timing, both steps know it, it's unequal in a bit that's neither omitted nor
+timed in both, and it isn't excused as inherited.
+
+Of comparing:
 - No pair that's counted as compared really differs, apart from the divergence itself. Both logs have the same
   number of compared steps, and each field that's unknown in one is counted as unknown.
 - A divergence blames just the fields that really differ in its two steps, and there's at least one.
-- Outside handlers that inherit values or have sources of copies, each field that's passed over as timed is
-  noted at that moment. That the note is kept for the report is only tested, as are its count and first step.
-- Exit code 0 is only given if both logs were loaded to their ends with no unreadable line, no pair differed,
-  no step was counted as anything but compared or folded, and none is noted as unchecked. An unchecked step is
-  always noted, but their number is only tested.
-- That a log which stops short never agrees is only tested. The part that's proved is that a pass which
-  changes a value after the other log has ended is marked as possible work, if it's looked at and no interrupt
-  is still owed.
+- Exit code 0 is only given if both logs were loaded to their ends with no unreadable line, no pair differed, no
+  step was counted as anything but compared or folded, and none is noted as unchecked. An unchecked step is always
+  noted.
+- Each field that's passed over as timed is noted at that moment, except in handlers that are shifted or have
+  sources of copies.
+- Only a marked step makes bits timed, and a return only gives back bits that were timed and have their old value.
+  That's proved of a single step, and not of a whole log.
 
-**Proved of waits.** Here a pass's timed values count as timing, and its omitted bits count like any others.
+Of waits, where timed values count as timing and omitted bits count like any others:
 - Each folded step repeats a step of a pass that was judged to be a wait in that log, apart from timing. For the
-  last pass of each fold that's checked on every run, and for the rest it's proved outright.
-- A pass is only judged to be a wait if it's a loop, and ends with the values of the last step that agreed. It
-  also has to change no value on the way, or else repeat the steps that were just compared, apart from where
-  each of the two shows what it began with. So each value or flag in it is also in a step that was compared.
-- Every such pass is accepted, unless its log lacks a value nearby, or the other log changes or lacks
-  omitted bits nearby. Where the search finds a pass in both logs, it takes the shorter.
+  last pass of each fold, that's checked on every run instead.
+- A pass is only judged to be a wait if it's a loop that meets the rule for [waits](#how-the-logs-are-lined-up).
+  So each value or flag in it is also in a step that was compared.
+- Every such pass is accepted, unless its log lacks a value nearby, or the other log changes or lacks omitted bits
+  nearby. Where the search finds a pass in both logs, it takes the shorter.
 - A loop that counts in a field that its log lacks isn't judged to be a wait, once both logs have gone round it
   three times and the other showed the same step giving that field a new value each time. If the loop has never
   been folded in the other log, it's enough that the field changed in the last two passes, if neither was the first.
-  Counting in passes that are still ahead or in omitted bits is only tested, and so is a pass that goes round a
-  shorter loop several times.
+- A pass that changes a value after the other log has ended is taken for possible work, if it's looked at and no
+  interrupt is still owed.
 
-**Proved of handlers.** Working out what they inherit is partly only tested: finding the line that shows what
-they began with and the values that were last shown, and judging whether a difference there is timed, or is in
-omitted bits because of timing.
-- Nothing is excused as inherited outside handlers, or in handlers that inherit nothing and have no other
-  source of copies. An address or a kind never is.
-- Shifted handlers inherit each value that they begin with and that differs, unless it isn't timed and the
-  interrupted code shows the same value in both logs, before and after them. A value that just one log lacks is
-  inherited, and may have been anything.
-- If handlers inherit anything, even a value that one log lacks, every difference in their flags is excused, and
-  doesn't make a step unchecked.
-- Any other value is excused just if it looks like a copy of a whole inherited value, or of stack pointers that
-  are as far apart as they were on entry, or if each byte in which it differs looks like a byte of an inherited
-  value. It's unchecked just if it can only be a copy of a value that a log lacks.
-  A copy's own omitted bits may be anything. Its source's are as each log showed them, or in both as one did.
-- For shifted handlers, the values that the logs last showed are sources of such copies too, just where they'd
-  be inherited if the handlers began with them. They excuse nothing else, and no flags but a copy of known ones.
+Of handlers:
+- Nothing is excused as inherited outside handlers, or in handlers that have no source of copies. An address or a
+  kind never is.
+- Shifted handlers inherit each value that they begin with and that differs or that just one log lacks, unless it
+  isn't timed and the interrupted code shows the same value in both logs, before and after them. The values that
+  the logs last showed are sources of copies by the same test.
+- If handlers inherit anything, every difference in their flags is excused, and none is unchecked. Otherwise flags
+  are only excused as a copy of known values.
+- Any other value is excused just if it looks like a copy of a source, whole or by bytes, or of inherited stack
+  pointers that are as far apart as they were on entry. It's unchecked just if it can only be a copy of a value
+  that a log lacks.
 - Handlers that aren't shifted only have sources that they begin with or that were last shown, and that differ.
-  That those are just the timed ones, and what an outer handler has inherited, is only tested.
 
-**Proved of reading and packing:**
-- A token is read as the low bits of the number that it spells, in each notation, and is said to be
-  cut exactly if other bits mattered. Just the tokens that spell none, or too few letters, are refused
-  or unknown.
+Of reading and packing:
+- A token is read as the low bits of the number that it spells, in each notation, and is said to be too wide
+  exactly if other bits mattered. Just the tokens that spell none, or too few letters, are refused or unknown.
 - In a range with one character for each bit, each flag is read at its own bit, and the rest are clear.
-  Telling such a range from others, and finding it in a line, are only tested.
-- For any line that fits it, a stencil puts the same low bits of a hex number, or a word in upper
-  case, in the field's slot. That goes by where the token was in the line that it was cut from, and
-  leaves out the cycle count.
-- A step that's packed is unpacked as it was, if its values suit their fields. Moving or copying
-  rows changes no step, and the vector search finds the first row that differs.
+- For any line that fits it, a stencil puts the same low bits of a hex number, or a word in upper case, in the
+  field's slot. That goes by where the token was in the line that it was cut from, and leaves out the cycle count.
+- A step that's packed is unpacked as it was, if its values suit their fields. Moving or copying rows changes no
+  step, and the vector search finds the first row that differs.
 
-**Checked on every run:** the counts in the report add up to the number of lines in each log.
+Every run also checks that the counts in the report add up to the number of lines in each log.
 
-**Only tested:**
-- Getting from a file to loaded steps: the map, finding where tokens begin and end, that they're in the same
-  places in every line that fits a stencil, the note on a mark that cuts one short, a stencil's cycle counts,
-  its notice of cut numbers, storing the numbers that it doesn't read as hex, handing its rows to a batch, and
-  sharing the reading among cores. The tests compare these with plain versions, on generated logs and on every
-  one-byte change to a few lines.
-- That the search for a wait offers every pass to be judged, beside the right earlier steps, and
-  whether a pass before an interrupt is work. So rules 4 and 5 in [NOTES.md](NOTES.md) are only
-  tested, and so is that timing alone never makes the logs part.
-- Following what's timed through a log. It's proved of a single step that only a marked one makes bits
-  timed, and of a return that it only gives back bits that were timed and have their old value. Finding
-  the marked steps and the changes is tested against a plain version, and handlers by examples.
-- That a wait is found and folded whatever its first pass keeps from before it.
-- That a wait which changes only timed values is found and folded, and the notes on timed values.
-- Finding handlers and pairing them, whether they're shifted, and when an interrupt is too late.
-- That the lines which aren't compared or folded are each counted under the right reason.
-- The last writer and any return that's named beside it, drift and the report, including that it tells of
-  omitted bits and shows them clear.
+### Only tested
 
-Those tests include a toy console, one with timed waits and a short polling loop, which are all run with
-generated timing and planted faults, the consoles with bits omitted too, waits whose polls can't be compared,
-waits with any first pass, handlers that copy bytes or values that were last shown, faulty returns, labelled
-values with marks, loops that count unseen, logs that are cut off at each line, logs of two and ten million
-lines, deep nests of handlers, and a `--max-loop` larger than the logs.
+- The rest of reading is only tested. That's the map, where tokens and ranges are in a line, that they're in the
+  same places in every line that fits a stencil, the other jobs of a stencil, the note on punctuation, following
+  what's timed through a log, and sharing the work among cores.
+- It's only tested that timing alone never makes the logs part, and that a log which stops short never agrees.
+- It's only tested that the search finds every wait, including those with timed values or an unlike first pass,
+  and tells a wait from work before an interrupt. So are counts that show in passes still ahead or in omitted
+  bits, and passes that go round a shorter loop several times.
+- Finding and pairing handlers is only tested, as is whether they're shifted or too late. So is finding what they
+  began with or last showed, whether timing accounts for a difference there, and that those which aren't shifted
+  inherit just what's timed or what an outer one has.
+- The report is only tested. That includes the last writer, drift, omitted bits, the counts of timed and unchecked
+  steps, that a timed field's note is kept, and the reason for each line that isn't compared or folded.
+
+The tests run toy machines with generated timing and planted faults, and compare the fast code with plain
+versions. They also try logs that are cut off at each line, every one-byte change to a few lines, deep nests of
+handlers, and logs of ten million lines.

@@ -185,7 +185,22 @@ const example_map: [u8] = embed "../example/console.map"
 const example_emulator: [u8] = embed "../example/emulator.log"
 const example_reference: [u8] = embed "../example/reference.csv"
 
-test "the README's example" with scenarios {
+const readme: [u8] = embed "../README.md"
+const short_example = embed "../example/short/"
+
+test "the README's example runs as it's shown" with scenarios {
+  with_tool(() => {
+    for (name, text) in short_example {
+      expect readme.contains(concat(["```\n", text, "```\n"]))
+      write_file(name, text)
+    }
+
+    result = run_command("console.map emulator.log reference.csv")
+    expect result.exit_code == 1 and readme.contains("```\n{result.stdout}```\n")
+  })
+}
+
+test "the longer example" with scenarios {
   with_tool(() => {
     write_file("map", example_map)
     write_file("emulator", example_emulator)
